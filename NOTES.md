@@ -1,0 +1,13 @@
+# Notes
+
+## Open questions about the spec
+- **Which messages are "furthest-future"?** We take those that were *sent* latest, as Jefferson's cancelback does. A message that's due late but whose sender is already final can't go back, since its sender can't roll back.
+- **What is "the sequential run's memory"?** We count message buffers: the most messages that exist at once, including the one being handled and those that it sends. The margin is then a fixed amount for each thread, which README.md states.
+
+## Rules that must always hold
+1. I get the same events and final states as from a plain sequential run, with any number of threads.
+2. Simultaneous events happen in one fixed order, and nothing happens before its cause.
+3. Output that I've been given is never taken back, repeated or out of order.
+4. The engine's memory is fixed when a run starts, however long it runs.
+5. With the stated margin over the sequential run's memory, my run finishes. With less, I'm told so, and it never hangs or drops a message.
+6. A failure that happened only in a future that was rolled back never reaches me.
