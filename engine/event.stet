@@ -1,0 +1,51 @@
+// Events, and the one order in which they all happen.
+
+// Virtual time, in whatever unit the model chooses.
+pub type Time = Int where it >= 0
+
+// What a handler is given: `message` has reached `process`, at `time`.
+pub data Event<Message: Plain> { time: Time, process: Int, message: Message }
+
+// An event's place in the order, which also identifies it. The fields are compared in turn. None
+// depends on when, or on which thread, the sender really ran.
+pub data Stamp {
+  time: Time,
+  depth: u32,   // The length of the chain of sends with no delay that led to it.
+  origin: u32,  // 0 for a starting event, and otherwise the sender's number plus 1.
+  serial: Int,  // How many messages that origin had sent before.
+}
+
+pub inline fn Stamp.is_before(self, other: Stamp) -> Bool {
+  claim result
+    == ((@time, @depth, @origin, @serial) < (other.time, other.depth, other.origin, other.serial))
+
+  if @time != other.time { return @time < other.time }
+  if @depth != other.depth { return @depth < other.depth }
+  if @origin != other.origin { return @origin < other.origin }
+  @serial < other.serial
+}
+
+// Any two different stamps are ordered, and in only one way.
+claim every a: Stamp, b: Stamp { a == b or a.is_before(b) != b.is_before(a) }
+claim every a: Stamp { not a.is_before(a) }
+
+claim every a: Stamp, b: Stamp, c: Stamp {
+  if a.is_before(b) and b.is_before(c) { a.is_before(c) }
+}
+
+// Returns the stamp of a message that's sent by the event with this stamp.
+pub inline fn Stamp.after(self, delay: Time, origin: u32, serial: Int) -> Stamp {
+  require delay <= Int.max_value() - @time, delay > 0 or @depth < u32.max_value()
+
+  claim @is_before(result)
+  claim result.time == @time + delay, result.origin == origin, result.serial == serial
+
+  Stamp { time: @time + delay, depth: if delay == 0 { @depth + 1 } else { 0 }, origin, serial }
+}
+
+// A message with its address. Each one takes up a buffer from its sending until it's final.
+pub data Envelope<Message: Plain> { stamp: Stamp, to: u32, message: Message }
+
+pub inline fn Envelope.event(self) -> Event<Message> {
+  Event { time: @stamp.time, process: @to, message: @message }
+}
