@@ -15,6 +15,9 @@ pub data Stamp {
   serial: Int,  // How many messages that origin had sent before.
 }
 
+// No event is before this.
+pub fn Stamp.first() -> Stamp { Stamp { time: 0, depth: 0, origin: 0, serial: 0 } }
+
 pub inline fn Stamp.is_before(self, other: Stamp) -> Bool {
   claim result
     == ((@time, @depth, @origin, @serial) < (other.time, other.depth, other.origin, other.serial))
@@ -49,3 +52,8 @@ pub data Envelope<Message: Plain> { stamp: Stamp, to: u32, message: Message }
 pub inline fn Envelope.event(self) -> Event<Message> {
   Event { time: @stamp.time, process: @to, message: @message }
 }
+
+// All that it takes to find a message again. An anti-message is just this.
+pub data Label { stamp: Stamp, to: u32 }
+
+pub inline fn Envelope.label(self) -> Label { Label { stamp: @stamp, to: @to } }
