@@ -57,3 +57,14 @@ pub inline fn Envelope.event(self) -> Event<Message> {
 pub data Label { stamp: Stamp, to: u32 }
 
 pub inline fn Envelope.label(self) -> Label { Label { stamp: @stamp, to: @to } }
+
+// Returns whichever is earlier, where none stands for never.
+pub inline fn earlier(a: Label?, b: Label?) -> Label? {
+  claim result == a or result == b
+  claim if a is some(first) { result is some(r) and not first.stamp.is_before(r.stamp) }
+  claim if b is some(second) { result is some(r) and not second.stamp.is_before(r.stamp) }
+
+  first = a else return b
+  second = b else return a
+  if second.stamp.is_before(first.stamp) { b } else { a }
+}
