@@ -5,9 +5,18 @@
 
 pub module
 
+import ./engine/coordinator
 import ./engine/event
 import ./engine/sequential
 import ./engine/simulation
+import ./engine/partition
+import ./engine/history
+
+pub type Capacity = history.Capacity
+
+pub type BufferCount = coordinator.BufferCount
+
+pub type WorkerCount = partition.WorkerCount
 
 pub type Time = event.Time
 pub type Event<Message: Plain> = event.Event<Message>
@@ -15,6 +24,25 @@ pub type Simulation<State: Plain, Message: Plain> = simulation.Simulation<State,
 pub type Outbox<Message: Plain> = simulation.Outbox<Message>
 pub type SendError = simulation.SendError
 pub type SequentialRun<State: Plain> = sequential.SequentialRun<State>
+pub type Limits = coordinator.Limits
+pub type Run<State: Plain> = coordinator.Run<State>
+pub type Statistics = coordinator.Statistics
+pub type Shortage = coordinator.Shortage
+
+// Runs a simulation on several threads, in fixed memory, with the results of `run_sequentially`.
+// `release` is called on this thread, with each output in order, once it can't be undone.
+//
+// `handle` may be called many times for one event, and on states that a sequential run never
+// reaches. If it meets one that makes no sense, it should fail, and not panic or loop. A failure
+// ends the run only if its event becomes final, after all earlier output has been released.
+pub fn run<State: Plain, Message: Plain, Output: Plain, E>(
+  model: Simulation<State, Message>,
+  limits: Limits,
+  handle: pure fn(edit State, Event<Message>, edit Outbox<Message>) -> Output? fails E,
+  release: fn(Output) fails E,
+) -> Run<State> fails Shortage | E {
+  coordinator.run(model, limits, handle, release)
+}
 
 // Handles every event in order on this thread, with as much memory as that takes. Whatever `handle`
 // returns is passed to `release`. If either of them fails, so does the run.

@@ -18,6 +18,11 @@ pub data Stamp {
 // No event is before this.
 pub fn Stamp.first() -> Stamp { Stamp { time: 0, depth: 0, origin: 0, serial: 0 } }
 
+// Every event is before this, since a simulation ends before the largest time.
+pub fn Stamp.last() -> Stamp {
+  Stamp { time: Int.max_value(), depth: 0, origin: 0, serial: 0 }
+}
+
 pub inline fn Stamp.is_before(self, other: Stamp) -> Bool {
   claim result
     == ((@time, @depth, @origin, @serial) < (other.time, other.depth, other.origin, other.serial))

@@ -120,15 +120,21 @@ pub fn Queue.remove(edit self, stamp: Stamp) -> Bool {
   true
 }
 
-pub fn Queue.add_page(edit self, take page: Page<Message>) {
-  start = @pages.size * page_size
-  @pages.push(page)
-  for slot in reverse start..start + page_size { @vacate(u32(slot)) }
+// Takes pages from `spare` until it can hold `room` messages.
+pub fn Queue.grow_to(edit self, room: Size, edit spare: List<Page<Message>>) {
+  while @pages.size * page_size < room {
+    start = @pages.size * page_size
+    @pages.push(spare.pop() else panic("there are pages for all the buffers"))
+    for slot in reverse start..start + page_size { @vacate(u32(slot)) }
+  }
 }
 
-// Moves all but `keep` of the pages to `spare`, after moving their messages to the others.
-pub fn Queue.give_up_pages(edit self, keep: Size, edit spare: List<Page<Message>>) {
-  require @size <= keep * page_size, keep <= @pages.size
+// Gives `spare` the pages that it doesn't need for `room` messages, after emptying them.
+pub fn Queue.shrink_to(edit self, room: Size, edit spare: List<Page<Message>>) {
+  require @size <= room
+
+  keep = room.ceil_div(page_size)
+  if keep >= @pages.size { return }
 
   limit = keep * page_size
   var next = replace(edit @vacant, nowhere)

@@ -18,10 +18,7 @@ test "a queue agrees with a sorted list while its pages come and go" (seed: u32,
     if step % 150 == 0 { latest = Int.max_value() >> rng.below(64) }
     is_growing = step / 200 % 2 == 0
     if model.is_empty() or rng.below(8) < (if is_growing { 7 } else { 1 }) {
-      if model.size == queue.page_count() * page_size {
-        queue.add_page(spare.pop() else panic("400 messages fit in 8 pages"))
-      }
-
+      queue.grow_to(model.size + 1, edit spare)
       added = envelope_at(latest - rng.below(max(latest, 1)), step)
       queue.insert(added)
       model.insert(model.partition_point(each => each.stamp.time <= added.stamp.time), added)
@@ -34,9 +31,7 @@ test "a queue agrees with a sorted list while its pages come and go" (seed: u32,
       expect not queue.remove(removed.stamp)
     }
 
-    if rng.below(10) == 0 {
-      queue.give_up_pages(model.size.ceil_div(page_size), edit spare)
-    }
+    if rng.below(10) == 0 { queue.shrink_to(model.size, edit spare) }
 
     expect queue.size == model.size and queue.first() == model.first()
     expect queue.page_count() + spare.size == 8
@@ -46,14 +41,16 @@ test "a queue agrees with a sorted list while its pages come and go" (seed: u32,
 test "messages that arrive in order don't make the tree deep" {
   var queue = Queue<Int>.new(64, 1)
   step = each(1, -1, 0)
-  for _ in 0..64 { queue.add_page(Page.new(envelope_at(0, 0))) }
+  var spare = List.filled(64, Page.new(envelope_at(0, 0)))
+  queue.grow_to(4096, edit spare)
   for i in 0..4096 { queue.insert(envelope_at(5000 + i * step, i)) }
   expect queue.height(queue.roots[0]) <= 40
 }
 
 test "days are tuned to the spacing of the messages, and again when it changes" {
   var rng = random.new(1), queue = Queue<Int>.new(4, 256)
-  for _ in 0..4 { queue.add_page(Page.new(envelope_at(0, 0))) }
+  var spare = List.filled(4, Page.new(envelope_at(0, 0)))
+  queue.grow_to(200, edit spare)
   for spacing_bits in [20, 4] {
     for serial in 0..200 { queue.insert(envelope_at(0, serial)) }
     for serial in 200..20_000 {

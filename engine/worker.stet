@@ -109,6 +109,19 @@ pub fn Worker.speculate<State: Plain, Message: Plain, Output: Plain, E>(
   }
 }
 
+// Tries the first pending event on a copy of its state. Returns how many messages it sends, or
+// fails as the handler does.
+pub fn Worker.rehearse<State: Plain, Message: Plain, Output: Plain, E>(
+  edit self,
+  handle: pure fn(edit State, Event<Message>, edit Outbox<Message>) -> Output? fails E,
+) -> Size fails E {
+  next = @pending.first() else panic("the event at GVT has been delivered")
+  var process = copy @processes[next.to - @first_process]
+  @outbox.open(next, process.sent_count)
+  _ = handle(edit process.state, next.event(), edit @outbox)
+  @outbox.sent().size
+}
+
 inline fn Worker.owns(self, process: u32) -> Bool {
   0 <= Int(process) - @first_process < @processes.size
 }

@@ -20,7 +20,8 @@ fn digit(time: Int, message: Int) -> Envelope<Int> {
 // Returns a worker that has processes 0 and 1. Another has 2 and 3.
 fn new_worker() -> DigitWorker {
   var pending = Queue<Int>.new(1, 16)
-  pending.add_page(Page.new(digit(0, 0)))
+  var spare = List.filled(1, Page.new(digit(0, 0)))
+  pending.grow_to(64, edit spare)
   model = Simulation<Int, Int>.new([0, 0, 0, 0], 100)
   partition = Partition { processes: 4, workers: 2 }
   var worker = DigitWorker.new(model, partition, 0, 16, pending, digit(0, 0))

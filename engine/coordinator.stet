@@ -1,0 +1,224 @@
+// Runs the workers in rounds. Within a round they share nothing that changes, so they need no
+// locks. Between rounds, this finds global virtual time (GVT), releases what's before it, shares
+// out the free buffers and hands over the mail.
+import ./event { Envelope, Event, Label, Stamp, Time, earlier }
+import ./history { Capacity, label_capacity }
+import ./mailbag { Mailbag }
+import ./partition { Partition, WorkerCount }
+import ./queue { Page, Queue, page_size }
+import ./simulation { Outbox, Simulation }
+import ./worker { Worker }
+
+// A queue numbers its slots with a u32.
+pub type BufferCount = Int where 0 <= it <= 4_000_000_000
+
+pub data Limits {
+  threads: WorkerCount,
+  // How many messages can exist at once, on all threads together. The run finishes if this is at
+  // least a sequential run's `peak_buffers`, and runs faster with a few thousand more per thread.
+  buffers: BufferCount,
+  // How many events each thread can have handled that aren't final yet.
+  saved_states: Capacity = 2048,
+}
+
+// At `time`, even a sequential run has `needed` messages. It may have more later.
+pub data Shortage { time: Time, needed: Int, buffers: Int }
+
+Shortage is Shown {
+  fn text(self) -> Text {
+    "out of memory at time {@time}: {@needed} buffers are needed, but there are only {@buffers}"
+  }
+}
+
+pub data Statistics {
+  events: Int = 0,       // Those that became final.
+  rolled_back: Int = 0,  // Those that were handled and then undone.
+  anti_messages: Int = 0,
+  rounds: Int = 0,
+}
+
+pub data Run<State: Plain> { states: List<State>, statistics: Statistics }
+
+type Coordinator<State: Plain, Message: Plain, Output: Plain> {
+  limits: Limits,
+  partition: Partition,
+  max_credit: Int,
+  workers: List<Worker<State, Message, Output>>,
+  in_transit: List<Mailbag<Message>>,  // From each worker, while they're being delivered.
+  spare_pages: List<Page<Message>>,
+  statistics: Statistics = Statistics {},
+}
+
+pub fn run<State: Plain, Message: Plain, Output: Plain, E>(
+  model: Simulation<State, Message>,
+  limits: Limits,
+  handle: pure fn(edit State, Event<Message>, edit Outbox<Message>) -> Output? fails E,
+  release: fn(Output) fails E,
+) -> Run<State> fails Shortage | E {
+  if model.starts.size > limits.buffers {
+    fail Shortage { time: 0, needed: model.starts.size, buffers: limits.buffers }
+  }
+
+  filler = model.starts.first() else return Run { states: model.states, statistics: Statistics {} }
+  var coordinator = Coordinator<State, Message, Output>.new(model, limits, filler)
+  coordinator.run_rounds(handle, release)
+  coordinator.summary()
+}
+
+// Allocates all the memory that the run will use.
+fn Coordinator.new(
+  model: Simulation<State, Message>,
+  limits: Limits,
+  filler: Envelope<Message>,
+) -> Coordinator<State, Message, Output> {
+  count = min(limits.threads, model.states.size)
+  partition = Partition { processes: model.states.size, workers: count }
+
+  // Each worker may have a page that's only partly used.
+  page_count = limits.buffers / page_size + count
+  workers = List.filled_by(count, number => {
+    pending = Queue<Message>.new(page_count, limits.buffers / count)
+    Worker<State, Message, Output>.new(
+      model, partition, number, limits.saved_states, pending, filler,
+    )
+  })
+
+  var coordinator = Coordinator {
+    limits,
+    partition,
+    max_credit: label_capacity(limits.saved_states, model.max_sends),
+    in_transit: workers.map(worker => worker.outgoing),
+    workers,
+    spare_pages: List.filled(page_count, Page.new(filler)),
+  }
+
+  for envelope in model.starts {
+    edit pending = coordinator.workers[partition.owner(envelope.to)].pending
+    pending.grow_to(pending.size + 1, edit coordinator.spare_pages)
+    pending.insert(envelope)
+  }
+
+  coordinator
+}
+
+fn Coordinator.run_rounds<State: Plain, Message: Plain, Output: Plain, E>(
+  edit self,
+  handle: pure fn(edit State, Event<Message>, edit Outbox<Message>) -> Output? fails E,
+  release: fn(Output) fails E,
+) fails Shortage | E {
+  var previous: Stamp? = none
+  while @earliest() is some(gvt) {
+    @commit(gvt.stamp, release)
+
+    // The *leader* has the earliest event. That can't be undone, so only a failure or a lack of
+    // memory keeps GVT where it was.
+    leader = @partition.owner(gvt.to)
+    if previous == gvt.stamp {
+      needed = @buffers_in_use() + @workers[leader].rehearse(handle)
+      fail Shortage { time: gvt.stamp.time, needed, buffers: @limits.buffers }
+    }
+
+    previous = gvt.stamp
+
+    @share_credit(leader)
+    @share_pages()
+    @hand_over_mail()
+    @workers.parallel_each((_, edit worker) => {
+      worker.receive(@in_transit)
+      worker.speculate(handle)
+    })
+
+    @statistics.rounds += 1
+  }
+
+  @commit(Stamp.last(), release)
+}
+
+// Returns GVT, or none if nothing is left to do. Nothing can roll back to before it.
+fn Coordinator.earliest(self) -> Label? {
+  var found: Label? = none
+  for worker in @workers { found = earlier(found, worker.earliest()) }
+  found
+}
+
+// Collects the fossils before `gvt`, and merges the workers' output from them.
+fn Coordinator.commit<State: Plain, Message: Plain, Output: Plain, E>(
+  edit self,
+  gvt: Stamp,
+  release: fn(Output) fails E,
+) fails E {
+  @workers.parallel_each((_, edit worker) => worker.history.collect_fossils(gvt))
+  loop {
+    var first = 0, first_stamp = gvt
+    for number, worker in @workers {
+      if worker.history.next_final() is some(stamp) and stamp.is_before(first_stamp) {
+        (first, first_stamp) = (number, stamp)
+      }
+    }
+
+    output = @workers[first].history.take_final() else return
+    release(output)
+  }
+}
+
+// The buffers that a worker will hold once its mail has arrived.
+fn Coordinator.buffers_for(self, number: Int) -> Int {
+  @workers[number].buffers_held() + @workers.sum(sender => sender.outgoing.messages_for[number])
+}
+
+fn Coordinator.buffers_in_use(self) -> Int {
+  var total = 0
+  for number in 0..@workers.size { total += @buffers_for(number) }
+  total
+}
+
+// A send uses up one credit, and each credit is backed by a free buffer. So mail always fits.
+fn Coordinator.share_credit(edit self, leader: Int) {
+  free = @limits.buffers - @buffers_in_use()
+  share = free / @workers.size
+  for edit worker in @workers { worker.credit = min(share, @max_credit) }
+  @workers[leader].credit = min(share + free % @workers.size, @max_credit)
+}
+
+// Gives each worker room for what it holds, its mail and its credit. Pages are only taken back when
+// the spare ones run out.
+fn Coordinator.share_pages(edit self) {
+  var wanted = 0
+  for number, worker in @workers {
+    wanted += max(@room_needed(number).ceil_div(page_size) - worker.pending.page_count(), 0)
+  }
+
+  if wanted > @spare_pages.size {
+    for number in 0..@workers.size {
+      room = @room_needed(number)
+      @workers[number].pending.shrink_to(room, edit @spare_pages)
+    }
+  }
+
+  for number in 0..@workers.size {
+    room = @room_needed(number)
+    @workers[number].pending.grow_to(room, edit @spare_pages)
+  }
+}
+
+fn Coordinator.room_needed(self, number: Int) -> Int {
+  @buffers_for(number) + @workers[number].credit
+}
+
+fn Coordinator.hand_over_mail(edit self) {
+  for number in 0..@workers.size {
+    @in_transit[number].clear()
+    swap(edit @in_transit[number], edit @workers[number].outgoing)
+  }
+}
+
+fn Coordinator.summary(self) -> Run<State> {
+  var statistics = @statistics
+  for worker in @workers {
+    statistics.events += worker.tally.handled - worker.tally.undone
+    statistics.rolled_back += worker.tally.undone
+    statistics.anti_messages += worker.tally.anti_messages
+  }
+
+  Run { states: @workers.flat_map(worker => worker.states()), statistics }
+}
