@@ -1,12 +1,14 @@
 // Runs the workers in rounds. Within a round they share nothing that changes, so they need no
 // locks. Between rounds, this finds global virtual time (GVT), releases what's before it, shares
 // out the free buffers and hands over the mail.
+import sorted
 import ./event { Envelope, Event, Label, Stamp, Time, earlier }
 import ./history { Capacity, label_capacity }
 import ./mailbag { Mailbag }
 import ./partition { Partition, WorkerCount }
 import ./queue { Page, Queue, page_size }
 import ./simulation { Outbox, Simulation }
+import ./stack { Stack }
 import ./worker { Worker }
 
 // A queue numbers its slots with a u32.
@@ -34,6 +36,7 @@ pub data Statistics {
   events: Int = 0,       // Those that became final.
   rolled_back: Int = 0,  // Those that were handled and then undone.
   anti_messages: Int = 0,
+  cancelbacks: Int = 0,  // The times that messages were returned to make room.
   rounds: Int = 0,
 }
 
@@ -46,6 +49,7 @@ type Coordinator<State: Plain, Message: Plain, Output: Plain> {
   workers: List<Worker<State, Message, Output>>,
   in_transit: List<Mailbag<Message>>,  // From each worker, while they're being delivered.
   spare_pages: List<Page<Message>>,
+  senders: Stack<Stamp>,  // Scratch space for cancelback.
   statistics: Statistics = Statistics {},
 }
 
@@ -90,6 +94,7 @@ fn Coordinator.new(
     in_transit: workers.map(worker => worker.outgoing),
     workers,
     spare_pages: List.filled(page_count, Page.new(filler)),
+    senders: Stack.new(count * limits.saved_states, filler.stamp),
   }
 
   for envelope in model.starts {
@@ -114,13 +119,14 @@ fn Coordinator.run_rounds<State: Plain, Message: Plain, Output: Plain, E>(
     // memory keeps GVT where it was.
     leader = @partition.owner(gvt.to)
     if previous == gvt.stamp {
-      needed = @buffers_in_use() + @workers[leader].rehearse(handle)
-      fail Shortage { time: gvt.stamp.time, needed, buffers: @limits.buffers }
+      sends = @workers[leader].rehearse(handle)
+      @unblock(leader, gvt.stamp, sends)
+    } else {
+      if @workers[leader].is_starved and @is_crowded() { @cancel_back() }
+      @share_credit(leader)
     }
 
     previous = gvt.stamp
-
-    @share_credit(leader)
     @share_pages()
     @hand_over_mail()
     @workers.parallel_each((_, edit worker) => {
@@ -166,15 +172,62 @@ fn Coordinator.buffers_for(self, number: Int) -> Int {
   @workers[number].buffers_held() + @workers.sum(sender => sender.outgoing.messages_for[number])
 }
 
-fn Coordinator.buffers_in_use(self) -> Int {
-  var total = 0
-  for number in 0..@workers.size { total += @buffers_for(number) }
-  total
+fn Coordinator.free_buffers(self) -> Int {
+  var free: Int = @limits.buffers
+  for number in 0..@workers.size { free -= @buffers_for(number) }
+  free
+}
+
+// The messages whose senders aren't final, and so could take them back.
+fn Coordinator.returnable_messages(self) -> Int { @workers.sum(each => each.history.send_count) }
+
+// Whether speculation has nearly all the buffers that the leader could be using. Without an early
+// cancelback, it would creep along on the few that its own fossils free.
+fn Coordinator.is_crowded(self) -> Bool { @free_buffers() * 8 < @returnable_messages() }
+
+// Returns the furthest-future messages to their senders, which are the later half of the events
+// that could take any back. Those on another worker free their buffers in the next round.
+fn Coordinator.cancel_back(edit self) {
+  require @returnable_messages() > 0
+
+  @senders.truncate(0)
+  for worker in @workers {
+    for step in worker.history.log() {
+      if step.is_sender() { @senders.push(step.envelope.stamp) }
+    }
+  }
+
+  sorted.sort_unstable(edit @senders.items(), (a, b) => a.is_before(b))
+  median = copy @senders.items()[@senders.size / 2]
+  for edit worker in @workers { worker.take_back_messages(median) }
+  @statistics.cancelbacks += 1
+}
+
+// Makes room for the event at GVT, which sends `sends` messages.
+//
+// It may take several rounds, but nobody else gets credit meanwhile, so each leaves fewer messages
+// that could be returned. With none of those and no mail, the messages that exist are exactly those
+// of a sequential run at this event. So a shortage is never the fault of speculation.
+fn Coordinator.unblock(edit self, leader: Int, gvt: Stamp, sends: Size) fails Shortage {
+  if not @workers[leader].history.has_room(sends) {
+    @workers[leader].roll_back_all()
+    @workers[leader].history.collect_fossils(gvt)
+  }
+
+  missing = sends - @free_buffers()
+  if missing > 0 and @returnable_messages() > 0 {
+    @cancel_back()
+  } else if missing > 0 and @workers.all(worker => worker.outgoing.earliest is none) {
+    fail Shortage { time: gvt.time, needed: @limits.buffers + missing, buffers: @limits.buffers }
+  }
+
+  for edit worker in @workers { worker.credit = 0 }
+  @workers[leader].credit = min(@free_buffers(), @max_credit)
 }
 
 // A send uses up one credit, and each credit is backed by a free buffer. So mail always fits.
 fn Coordinator.share_credit(edit self, leader: Int) {
-  free = @limits.buffers - @buffers_in_use()
+  free = @free_buffers()
   share = free / @workers.size
   for edit worker in @workers { worker.credit = min(share, @max_credit) }
   @workers[leader].credit = min(share + free % @workers.size, @max_credit)

@@ -22,6 +22,9 @@ pub data Step<State: Plain, Message: Plain, Output: Plain> {
   is_undone: Bool = false,
 }
 
+// Whether undoing it would free any buffers.
+pub inline fn Step.is_sender(self) -> Bool { @send_count > 0 and not @is_undone }
+
 pub data Final<Output: Plain> { stamp: Stamp, output: Output? }
 
 pub type History<State: Plain, Message: Plain, Output: Plain> {
@@ -89,6 +92,9 @@ pub inline fn History.undo(edit self, process: u32, from: Stamp) -> Step<State, 
   @send_count -= step.send_count
   step
 }
+
+// Every step in the log, including those that have been undone.
+pub inline fn History.log(self) -> [Step<State, Message, Output>] { @steps.items() }
 
 // The labels of what a step sent. They last until the next fossil collection.
 pub inline fn History.sent_by(self, step: Step<State, Message, Output>) -> [Label] {

@@ -25,7 +25,8 @@ pub type Worker<State: Plain, Message: Plain, Output: Plain> {
   internal pending: Queue<Message>,
   internal history: History<State, Message, Output>,
   internal outgoing: Mailbag<Message>,
-  internal credit: Int = 0,  // How many more messages it may send in this round.
+  internal credit: Int = 0,               // How many more messages it may send in this round.
+  pub readonly is_starved: Bool = false,  // Whether its last round ended for lack of credit.
   pub readonly tally: Tally = Tally {},
 }
 
@@ -84,6 +85,7 @@ pub fn Worker.speculate<State: Plain, Message: Plain, Output: Plain, E>(
   edit self,
   handle: pure fn(edit State, Event<Message>, edit Outbox<Message>) -> Output? fails E,
 ) {
+  @is_starved = false
   while @history.has_room(0) and @pending.first() is some(next) {
     edit process = @processes[next.to - @first_process]
     saved = copy process.state
@@ -96,6 +98,7 @@ pub fn Worker.speculate<State: Plain, Message: Plain, Output: Plain, E>(
     count = @outbox.sent().size
     if count > @credit or not @history.has_room(count) {
       process.state = saved
+      @is_starved = count > @credit
       return
     }
 
@@ -120,6 +123,24 @@ pub fn Worker.rehearse<State: Plain, Message: Plain, Output: Plain, E>(
   @outbox.open(next, process.sent_count)
   _ = handle(edit process.state, next.event(), edit @outbox)
   @outbox.sent().size
+}
+
+// Takes back every message that was sent at `from` or later, by rolling back its sender.
+pub fn Worker.take_back_messages(edit self, from: Stamp) {
+  for at in 0..@history.log().size {
+    step = copy @history.log()[at]
+    if step.is_sender() and not step.envelope.stamp.is_before(from) {
+      @roll_back(step.envelope.to, step.envelope.stamp)
+    }
+  }
+
+  @finish_cascade()
+}
+
+// Undoes everything that isn't final.
+pub fn Worker.roll_back_all(edit self) {
+  for at in 0..@history.log().size { @roll_back(@history.log()[at].envelope.to, Stamp.first()) }
+  @finish_cascade()
 }
 
 inline fn Worker.owns(self, process: u32) -> Bool {

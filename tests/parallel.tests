@@ -47,6 +47,74 @@ test "only a failure that a sequential run meets is reported" {
   _ = check(world, Limits { threads: 4, buffers: 4000 })
 }
 
+type Margin = Int where 0 <= it <= 300
+type SavedStates = Int where 1 <= it <= 100
+
+test "a run finishes in the sequential run's buffers, or any more" (
+  world: World,
+  threads: Threads,
+  margin: Margin,
+  saved_states: SavedStates,
+) {
+  peak = plain.run(world).peak_buffers
+  _ = check(world, Limits { threads, buffers: peak, saved_states })
+  _ = check(world, Limits { threads, buffers: peak + margin, saved_states })
+}
+
+test "cancelback makes room when the buffers fill, even as the load moves" {
+  world = World { ..busy, starts: 150, fuel: 8, max_delay: 40, has_hot_spot: each(false, true) }
+  margin = each(0, 1, 30)
+  buffers = plain.run(world).peak_buffers + margin
+  statistics = check(world, Limits { threads: each(2, 5), buffers }) else panic("it can't fail")
+
+  // One thread has most of a hot spot's work, so the others may never use up a margin of 30.
+  expect statistics.cancelbacks > 0 or (margin == 30 and world.has_hot_spot)
+}
+
+test "a run finishes with hardly any saved states, even if everything happens at once" {
+  world = World { ..busy, max_delay: each(0, 1, 9) }
+  _ = check(world, Limits { threads: 3, buffers: 1000, saved_states: each(1, 2, 7) })
+}
+
+// Expects a run to stop at the very event where a sequential one needs more buffers than it has.
+fn check_shortage(world: World, limits: Limits) {
+  expected = plain.run(world)
+  starts = world.first_sends().count(send => send.delay < world.until)
+  (done, time, needed) = if starts > limits.buffers {
+    (0, 0, starts)
+  } else {
+    at = expected.buffers.find_where(n => n > limits.buffers) else panic("it's meant to be short")
+    (at, expected.log[at].time, expected.buffers[at])
+  }
+
+  var log = List<Entry>()
+  expect timewarp.run(
+    world.simulation(),
+    limits,
+    (edit state, event, edit outbox) => world.handle(edit state, event, edit outbox),
+    entry => log.push(entry),
+  ) fails Shortage { time, needed, buffers: limits.buffers }
+
+  expect log == expected.log[..done]
+}
+
+test "with fewer buffers than a sequential run, the shortage is reported" (
+  world: World,
+  threads: Threads,
+  lack: Margin,
+  saved_states: SavedStates,
+) {
+  peak = plain.run(world).peak_buffers
+  if peak == 0 { return }
+  check_shortage(world, Limits { threads, buffers: peak - 1, saved_states })
+  check_shortage(world, Limits { threads, buffers: lack % peak, saved_states })
+}
+
+test "a shortage comes after all the output that a sequential run could give" {
+  buffers = plain.run(busy).peak_buffers - each(1, 2, 20)
+  check_shortage(busy, Limits { threads: each(1, 2, 5), buffers })
+}
+
 data Enough {}
 
 test "output is released as the run goes on, and `release` can end it" {
