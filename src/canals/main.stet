@@ -3,7 +3,7 @@
 import cli
 import cores
 import splitmix
-import timewarp { BufferCount, Limits, Simulation, WorkerCount }
+import timewarp { BufferCount, Capacity, Limits, Simulation, WorkerCount }
 import ./network { LockCount, Network, market_name }
 import ./traffic { Delivery, Lock, Message, day, hour }
 
@@ -19,6 +19,7 @@ data Options {
   seed: Int = 1,            // picks the continent and its cargo
   threads: WorkerCount?,    // by default, one for each core
   buffers: BufferCount?,    // by default, the sequential run's and 4096 for each thread
+  saved_states: Capacity = 2048,  // for each thread
   log: Bool,                // print each delivery as it becomes final
 }
 
@@ -66,7 +67,7 @@ fn compare_runs(options: Options) -> Bool {
   start = Clock.monotonic()
   run = timewarp.run(
     simulation,
-    Limits { threads, buffers },
+    Limits { threads, buffers, saved_states: options.saved_states },
     (edit lock, event, edit outbox) => traffic.handle(network, edit lock, event, edit outbox),
     delivery => {
       ledger.add(delivery)
