@@ -2,6 +2,7 @@
 // locks. Between rounds, this finds global virtual time (GVT), releases what's before it, shares
 // out the free buffers and hands over the mail.
 import sorted
+import ./crew { Crew }
 import ./event { Envelope, Event, Label, Stamp, Time, earlier }
 import ./history { Capacity, label_capacity }
 import ./mailbag { Mailbag }
@@ -46,7 +47,7 @@ type Coordinator<State: Plain, Message: Plain, Output: Plain> {
   limits: Limits,
   partition: Partition,
   max_credit: Int,
-  workers: List<Worker<State, Message, Output>>,
+  workers: Crew<Worker<State, Message, Output>>,
   in_transit: List<Mailbag<Message>>,  // From each worker, while they're being delivered.
   spare_pages: List<Page<Message>>,
   senders: Stack<Stamp>,  // Scratch space for cancelback.
@@ -80,7 +81,7 @@ fn Coordinator.new(
 
   // Each worker may have a page that's only partly used.
   page_count = limits.buffers / page_size + count
-  workers = List.filled_by(count, number => {
+  workers = Crew.new(count, number => {
     pending = Queue<Message>.new(page_count, limits.buffers / count)
     Worker<State, Message, Output>.new(
       model, partition, number, limits.saved_states, pending, filler,
@@ -91,14 +92,14 @@ fn Coordinator.new(
     limits,
     partition,
     max_credit: label_capacity(limits.saved_states, model.max_sends),
-    in_transit: workers.map(worker => worker.outgoing),
+    in_transit: List.filled(count, workers.at(0).outgoing),
     workers,
     spare_pages: List.filled(page_count, Page.new(filler)),
     senders: Stack.new(count * limits.saved_states, filler.stamp),
   }
 
   for envelope in model.starts {
-    edit pending = coordinator.workers[partition.owner(envelope.to)].pending
+    edit pending = coordinator.workers.at(partition.owner(envelope.to)).pending
     pending.grow_to(pending.size + 1, edit coordinator.spare_pages)
     pending.insert(envelope)
   }
@@ -119,17 +120,17 @@ fn Coordinator.run_rounds<State: Plain, Message: Plain, Output: Plain, E>(
     // memory keeps GVT where it was.
     leader = @partition.owner(gvt.to)
     if previous == gvt.stamp {
-      sends = @workers[leader].rehearse(handle)
+      sends = @workers.at(leader).rehearse(handle)
       @unblock(leader, gvt.stamp, sends)
     } else {
-      if @workers[leader].is_starved and @is_crowded() { @cancel_back() }
+      if @workers.at(leader).is_starved and @is_crowded() { @cancel_back() }
       @share_credit(leader)
     }
 
     previous = gvt.stamp
     @share_pages()
     @hand_over_mail()
-    @workers.parallel_each((_, edit worker) => {
+    @workers.each_in_parallel((edit worker) => {
       worker.receive(@in_transit)
       worker.speculate(handle)
     })
@@ -143,7 +144,7 @@ fn Coordinator.run_rounds<State: Plain, Message: Plain, Output: Plain, E>(
 // Returns GVT, or none if nothing is left to do. Nothing can roll back to before it.
 fn Coordinator.earliest(self) -> Label? {
   var found: Label? = none
-  for worker in @workers { found = earlier(found, worker.earliest()) }
+  for number in 0..@workers.size { found = earlier(found, @workers.at(number).earliest()) }
   found
 }
 
@@ -153,23 +154,23 @@ fn Coordinator.commit<State: Plain, Message: Plain, Output: Plain, E>(
   gvt: Stamp,
   release: fn(Output) fails E,
 ) fails E {
-  @workers.parallel_each((_, edit worker) => worker.history.collect_fossils(gvt))
+  @workers.each_in_parallel((edit worker) => worker.history.collect_fossils(gvt))
   loop {
     var first = 0, first_stamp = gvt
-    for number, worker in @workers {
-      if worker.history.next_final() is some(stamp) and stamp.is_before(first_stamp) {
+    for number in 0..@workers.size {
+      if @workers.at(number).history.next_final() is some(stamp) and stamp.is_before(first_stamp) {
         (first, first_stamp) = (number, stamp)
       }
     }
 
-    output = @workers[first].history.take_final() else return
+    output = @workers.at(first).history.take_final() else return
     release(output)
   }
 }
 
 // The buffers that a worker will hold once its mail has arrived.
 fn Coordinator.buffers_for(self, number: Int) -> Int {
-  @workers[number].buffers_held() + @workers.sum(sender => sender.outgoing.messages_for[number])
+  @workers.at(number).buffers_held() + @workers.sum(sender => sender.outgoing.messages_for[number])
 }
 
 fn Coordinator.free_buffers(self) -> Int {
@@ -191,15 +192,15 @@ fn Coordinator.cancel_back(edit self) {
   require @returnable_messages() > 0
 
   @senders.truncate(0)
-  for worker in @workers {
-    for step in worker.history.log() {
+  for number in 0..@workers.size {
+    for step in @workers.at(number).history.log() {
       if step.is_sender() { @senders.push(step.envelope.stamp) }
     }
   }
 
   sorted.sort_unstable(edit @senders.items(), (a, b) => a.is_before(b))
   median = copy @senders.items()[@senders.size / 2]
-  for edit worker in @workers { worker.take_back_messages(median) }
+  @workers.each((edit worker) => worker.take_back_messages(median))
   @statistics.cancelbacks += 1
 }
 
@@ -209,69 +210,72 @@ fn Coordinator.cancel_back(edit self) {
 // that could be returned. With none of those and no mail, the messages that exist are exactly those
 // of a sequential run at this event. So a shortage is never the fault of speculation.
 fn Coordinator.unblock(edit self, leader: Int, gvt: Stamp, sends: Size) fails Shortage {
-  if not @workers[leader].history.has_room(sends) {
-    @workers[leader].roll_back_all()
-    @workers[leader].history.collect_fossils(gvt)
+  if not @workers.at(leader).history.has_room(sends) {
+    @workers.at(leader).roll_back_all()
+    @workers.at(leader).history.collect_fossils(gvt)
   }
 
   missing = sends - @free_buffers()
   if missing > 0 and @returnable_messages() > 0 {
     @cancel_back()
-  } else if missing > 0 and @workers.all(worker => worker.outgoing.earliest is none) {
+  } else if missing > 0 and @workers.sum(worker => worker.outgoing.all().size) == 0 {
     fail Shortage { time: gvt.time, needed: @limits.buffers + missing, buffers: @limits.buffers }
   }
 
-  for edit worker in @workers { worker.credit = 0 }
-  @workers[leader].credit = min(@free_buffers(), @max_credit)
+  @workers.each((edit worker) => worker.credit = 0)
+  @workers.at(leader).credit = min(@free_buffers(), @max_credit)
 }
 
 // A send uses up one credit, and each credit is backed by a free buffer. So mail always fits.
 fn Coordinator.share_credit(edit self, leader: Int) {
   free = @free_buffers()
   share = free / @workers.size
-  for edit worker in @workers { worker.credit = min(share, @max_credit) }
-  @workers[leader].credit = min(share + free % @workers.size, @max_credit)
+  @workers.each((edit worker) => worker.credit = min(share, @max_credit))
+  @workers.at(leader).credit = min(share + free % @workers.size, @max_credit)
 }
 
 // Gives each worker room for what it holds, its mail and its credit. Pages are only taken back when
 // the spare ones run out.
 fn Coordinator.share_pages(edit self) {
   var wanted = 0
-  for number, worker in @workers {
-    wanted += max(@room_needed(number).ceil_div(page_size) - worker.pending.page_count(), 0)
+  for number in 0..@workers.size {
+    pages = @room_needed(number).ceil_div(page_size)
+    wanted += max(pages - @workers.at(number).pending.page_count(), 0)
   }
 
   if wanted > @spare_pages.size {
     for number in 0..@workers.size {
       room = @room_needed(number)
-      @workers[number].pending.shrink_to(room, edit @spare_pages)
+      @workers.at(number).pending.shrink_to(room, edit @spare_pages)
     }
   }
 
   for number in 0..@workers.size {
     room = @room_needed(number)
-    @workers[number].pending.grow_to(room, edit @spare_pages)
+    @workers.at(number).pending.grow_to(room, edit @spare_pages)
   }
 }
 
 fn Coordinator.room_needed(self, number: Int) -> Int {
-  @buffers_for(number) + @workers[number].credit
+  @buffers_for(number) + @workers.at(number).credit
 }
 
 fn Coordinator.hand_over_mail(edit self) {
   for number in 0..@workers.size {
     @in_transit[number].clear()
-    swap(edit @in_transit[number], edit @workers[number].outgoing)
+    swap(edit @in_transit[number], edit @workers.at(number).outgoing)
   }
 }
 
 fn Coordinator.summary(self) -> Run<State> {
-  var statistics = @statistics
-  for worker in @workers {
+  var statistics = @statistics, states = List<State>()
+  for number in 0..@workers.size {
+    worker = @workers.at(number)
+    states.append(worker.states())
     statistics.events += worker.tally.handled - worker.tally.undone
     statistics.rolled_back += worker.tally.undone
     statistics.anti_messages += worker.tally.anti_messages
   }
 
-  Run { states: @workers.flat_map(worker => worker.states()), statistics }
+  Run { states, statistics }
 }

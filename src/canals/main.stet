@@ -14,13 +14,13 @@ type Days = Int where 0 <= it <= 1_000_000
 
 // Simulates the barges on a continent's canals, sequentially and on threads, and compares the runs.
 data Options {
-  locks: LockCount = 4096,  // how many locks there are
-  days: Days = 10,          // how long to simulate
-  seed: Int = 1,            // picks the continent and its cargo
-  threads: WorkerCount?,    // by default, one for each core
-  buffers: BufferCount?,    // by default, the sequential run's and 4096 for each thread
+  locks: LockCount = 4096,        // how many locks there are
+  days: Days = 10,                // how long to simulate
+  seed: Int = 1,                  // picks the continent and its cargo
+  threads: WorkerCount?,          // by default, one for each core
+  buffers: BufferCount?,          // by default, the sequential run's and 4096 for each thread
   saved_states: Capacity = 2048,  // for each thread
-  log: Bool,                // print each delivery as it becomes final
+  log: Bool,                      // print each delivery as it becomes final
 }
 
 Options is cli.Cli
