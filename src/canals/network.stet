@@ -77,9 +77,9 @@ fn Network.neighbor(self, lock: Int, heading: Heading) -> Int {
   lock + heading.dx + heading.dy * @columns
 }
 
-// Digs a canal that takes from 20 minutes to 2 hours to sail.
+// Digs a canal that takes up to 2 hours to sail. In a flight of locks, it takes only a minute.
 fn Network.dig(edit self, lock: Int, heading: Heading, edit rng: random.Rng) {
-  seconds = u16(rng.between(20 * 60, 120 * 60))
+  seconds = if rng.below(8) == 0 { u16(60) } else { u16(rng.between(20 * 60, 120 * 60)) }
   other = @neighbor(lock, heading)
   @sites[lock].seconds[Int(heading)] = seconds
   @sites[other].seconds[Int(opposite(heading))] = seconds

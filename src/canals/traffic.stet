@@ -7,9 +7,9 @@ import ./network { Network }
 pub const hour = 3600
 pub const day = 24 * hour
 
-const lockage_time = 6 * 60
-const turning_time = 4 * 60  // To fill or drain an empty chamber.
-const berths = 4
+const lockage_time = 4 * 60
+const turning_time = 3 * 60  // To fill or drain an empty chamber.
+const berths = 8
 const mean_loading_time = 16 * hour
 
 pub data Barge { home: u32, market: u8, tonnes: u16, sailed: Int }

@@ -1,7 +1,8 @@
 test "barges that go the same way share a lockage until it's full, and the rest queue" {
   var lock = Lock { dice: 0 }
-  expect List.filled_by(5, _ => lock.book(0, false)) == [240, 240, 240, 240, 840]
-  expect lock.book(0, true) == 1200
+  for _ in 0..8 { expect lock.book(0, false) == 180 }
+  expect lock.book(0, false) == 600
+  expect lock.book(0, true) == 840
   expect lock.book(5000, false) == 0
 }
 
