@@ -10,6 +10,7 @@ import ./partition { Partition, WorkerCount }
 import ./queue { Page, Queue, page_size }
 import ./simulation { Outbox, Simulation }
 import ./stack { Stack }
+import ./throttle { Throttle }
 import ./worker { Worker }
 
 // A queue numbers its slots with a u32.
@@ -21,7 +22,7 @@ pub data Limits {
   // least a sequential run's `peak_buffers`, and runs faster with a few thousand more per thread.
   buffers: BufferCount,
   // How many events each thread can have handled that aren't final yet.
-  saved_states: Capacity = 2048,
+  saved_states: Capacity = 1024,
 }
 
 // At `time`, even a sequential run has `needed` messages. It may have more later.
@@ -47,6 +48,7 @@ type Coordinator<State: Plain, Message: Plain, Output: Plain> {
   limits: Limits,
   partition: Partition,
   max_credit: Int,
+  throttle: Throttle,
   workers: Crew<Worker<State, Message, Output>>,
   in_transit: List<Mailbag<Message>>,  // From each worker, while they're being delivered.
   spare_pages: List<Page<Message>>,
@@ -92,6 +94,7 @@ fn Coordinator.new(
     limits,
     partition,
     max_credit: label_capacity(limits.saved_states, model.max_sends),
+    throttle: Throttle.new(limits.saved_states),
     in_transit: List.filled(count, workers.at(0).outgoing),
     workers,
     spare_pages: List.filled(page_count, Page.new(filler)),
@@ -132,9 +135,11 @@ fn Coordinator.run_rounds<State: Plain, Message: Plain, Output: Plain, E>(
     @hand_over_mail()
     @workers.each_in_parallel((edit worker) => {
       worker.receive(@in_transit)
-      worker.speculate(handle)
+      worker.speculate(@throttle.reach, handle)
     })
 
+    handled = @workers.sum(worker => worker.tally.handled)
+    @throttle.update(handled, @workers.sum(worker => worker.tally.undone))
     @statistics.rounds += 1
   }
 

@@ -79,14 +79,21 @@ pub fn Worker.receive(edit self, in_transit: [Mailbag<Message>]) {
   @finish_cascade()
 }
 
-// Handles events until it has none, runs out of room or meets one that fails. That one stays
-// pending, since its failure may belong to a future that will be rolled back.
+// Handles up to twice `reach` events. It stops sooner if it's `reach` steps ahead, runs out of room
+// or meets one that fails. That one stays pending, since its future may yet be rolled back.
 pub fn Worker.speculate<State: Plain, Message: Plain, Output: Plain, E>(
   edit self,
+  reach: Int,
   handle: pure fn(edit State, Event<Message>, edit Outbox<Message>) -> Output? fails E,
 ) {
   @is_starved = false
-  while @history.has_room(0) and @pending.first() is some(next) {
+  for _ in 0..2 * reach {
+    if not @history.has_room(0) { return }
+    next = @pending.first() else return
+
+    // A straggler doesn't take it further ahead, and GVT may be waiting for one.
+    if @history.step_count >= reach and @history.frontier.is_before(next.stamp) { return }
+
     edit process = @processes[next.to - @first_process]
     saved = copy process.state
     @outbox.open(next, process.sent_count)

@@ -34,7 +34,7 @@ fn deliver(edit worker: DigitWorker, messages: [Envelope<Int>], withdrawn: [Enve
   for each in messages { bag.post(0, each) }
   for each in withdrawn { bag.post_anti_message(0, each.label()) }
   worker.receive([bag])
-  worker.speculate(append_digit)
+  worker.speculate(16, append_digit)
 }
 
 fn describe_mail(worker: DigitWorker) -> List<Text> {

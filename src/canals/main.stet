@@ -19,7 +19,7 @@ data Options {
   seed: Int = 1,                  // picks the continent and its cargo
   threads: WorkerCount?,          // by default, one for each core
   buffers: BufferCount?,          // by default, the sequential run's and 4096 for each thread
-  saved_states: Capacity = 2048,  // for each thread
+  saved_states: Capacity = 1024,  // for each thread
   log: Bool,                      // print each delivery as it becomes final
 }
 
