@@ -35,7 +35,7 @@ pub fn Page.new(filler: Envelope<Message>) -> Page<Message> {
 
 // The work that a queue has done since it was last tuned.
 data Effort {
-  inserts: Int = 0,
+  operations: Int = 0,
   comparisons: Int = 0,   // These mount up if days are too long.
   skipped_days: Int = 0,  // These mount up if days are too short.
 }
@@ -75,9 +75,7 @@ pub fn Queue.insert(edit self, envelope: Envelope<Message>) {
   @link(slot)
   if @size == 0 or envelope.stamp.is_before(@node(@earliest).envelope.stamp) { @earliest = slot }
   @size += 1
-
-  @effort.inserts += 1
-  if @effort.comparisons + @effort.skipped_days > 8 * (@size + @roots.size) { @tune() }
+  @count_operation()
 }
 
 pub fn Queue.remove_first(edit self) {
@@ -89,6 +87,7 @@ pub fn Queue.remove_first(edit self) {
   @vacate(slot)
   @size -= 1
   @earliest = if @size == 0 { nowhere } else { @find_earliest(day) }
+  @count_operation()
 }
 
 // Removes the message that has this stamp. Returns false if there's none.
@@ -205,13 +204,18 @@ inline fn Queue.find_earliest(edit self, today: Int) -> u32 {
   best
 }
 
-// Changes the length of a day if one kind of effort far outweighs the other. It's only called after
-// enough effort to pay for relinking every node.
+// Tunes the queue once there's been enough effort to pay for relinking every node.
+inline fn Queue.count_operation(edit self) {
+  @effort.operations += 1
+  if @effort.comparisons + @effort.skipped_days > 8 * (@size + @roots.size) { @tune() }
+}
+
+// Changes the length of a day if one kind of effort far outweighs the other.
 fn Queue.tune(edit self) {
-  Effort { inserts, comparisons, skipped_days } = replace(edit @effort, Effort {})
-  if skipped_days > 2 * comparisons + 2 * inserts and @day_bits < 62 {
-    @day_bits = min(@day_bits + max(u64(skipped_days / inserts).bit_width() - 2, 1), 62)
-  } else if comparisons > inserts + 2 * skipped_days and @day_bits > 0 {
+  Effort { operations, comparisons, skipped_days } = replace(edit @effort, Effort {})
+  if skipped_days > 2 * comparisons + operations and @day_bits < 62 {
+    @day_bits = min(@day_bits + max(u64(skipped_days / operations).bit_width() - 1, 1), 62)
+  } else if comparisons > operations / 2 + 2 * skipped_days and @day_bits > 0 {
     @day_bits -= 1
   } else {
     return

@@ -63,3 +63,11 @@ test "days are tuned to the spacing of the messages, and again when it changes" 
     while queue.size > 0 { queue.remove_first() }
   }
 }
+
+test "days are tuned even if messages are only being taken" {
+  var queue = Queue<Int>.new(4, 256), spare = List.filled(4, Page.new(envelope_at(0, 0)))
+  queue.grow_to(200, edit spare)
+  for i in 0..200 { queue.insert(envelope_at(i * 1_000_003, i)) }
+  while queue.size > 0 { queue.remove_first() }
+  expect (queue.day_bits - 20).abs() <= 3
+}
