@@ -52,6 +52,7 @@ type Coordinator<State: Plain, Message: Plain, Output: Plain> {
   workers: Crew<Worker<State, Message, Output>>,
   in_transit: List<Mailbag<Message>>,  // From each worker, while they're being delivered.
   spare_pages: List<Page<Message>>,
+  rooms: List<Int>,       // Scratch space for sharing out pages.
   senders: Stack<Stamp>,  // Scratch space for cancelback.
   statistics: Statistics = Statistics {},
 }
@@ -98,6 +99,7 @@ fn Coordinator.new(
     in_transit: List.filled(count, workers.at(0).outgoing),
     workers,
     spare_pages: List.filled(page_count, Page.new(filler)),
+    rooms: List.filled(count, 0),
     senders: Stack.new(count * limits.saved_states, filler.stamp),
   }
 
@@ -131,8 +133,8 @@ fn Coordinator.run_rounds<State: Plain, Message: Plain, Output: Plain, E>(
     }
 
     previous = gvt.stamp
-    @share_pages()
     @hand_over_mail()
+    @share_pages()
     @workers.each_in_parallel((edit worker) => {
       worker.receive(@in_transit)
       worker.speculate(@throttle.reach, handle)
@@ -173,15 +175,8 @@ fn Coordinator.commit<State: Plain, Message: Plain, Output: Plain, E>(
   }
 }
 
-// The buffers that a worker will hold once its mail has arrived.
-fn Coordinator.buffers_for(self, number: Int) -> Int {
-  @workers.at(number).buffers_held() + @workers.sum(sender => sender.outgoing.messages_for[number])
-}
-
 fn Coordinator.free_buffers(self) -> Int {
-  var free: Int = @limits.buffers
-  for number in 0..@workers.size { free -= @buffers_for(number) }
-  free
+  @limits.buffers - @workers.sum(worker => worker.buffers_held() + worker.outgoing.message_count)
 }
 
 // The messages whose senders aren't final, and so could take them back.
@@ -223,7 +218,7 @@ fn Coordinator.unblock(edit self, leader: Int, gvt: Stamp, sends: Size) fails Sh
   missing = sends - @free_buffers()
   if missing > 0 and @returnable_messages() > 0 {
     @cancel_back()
-  } else if missing > 0 and @workers.sum(worker => worker.outgoing.all().size) == 0 {
+  } else if missing > 0 and @workers.sum(worker => worker.outgoing.size()) == 0 {
     fail Shortage { time: gvt.time, needed: @limits.buffers + missing, buffers: @limits.buffers }
   }
 
@@ -244,25 +239,19 @@ fn Coordinator.share_credit(edit self, leader: Int) {
 fn Coordinator.share_pages(edit self) {
   var wanted = 0
   for number in 0..@workers.size {
-    pages = @room_needed(number).ceil_div(page_size)
-    wanted += max(pages - @workers.at(number).pending.page_count(), 0)
+    worker = @workers.at(number)
+    arriving = @in_transit.sum(bag => bag.messages_for(number))
+    @rooms[number] = worker.buffers_held() + arriving + worker.credit
+    wanted += max(@rooms[number].ceil_div(page_size) - worker.pending.page_count(), 0)
   }
 
   if wanted > @spare_pages.size {
-    for number in 0..@workers.size {
-      room = @room_needed(number)
+    for number, room in @rooms {
       @workers.at(number).pending.shrink_to(room, edit @spare_pages)
     }
   }
 
-  for number in 0..@workers.size {
-    room = @room_needed(number)
-    @workers.at(number).pending.grow_to(room, edit @spare_pages)
-  }
-}
-
-fn Coordinator.room_needed(self, number: Int) -> Int {
-  @buffers_for(number) + @workers.at(number).credit
+  for number, room in @rooms { @workers.at(number).pending.grow_to(room, edit @spare_pages) }
 }
 
 fn Coordinator.hand_over_mail(edit self) {

@@ -2,40 +2,66 @@
 import ./event { Envelope, Label, earlier }
 import ./stack { Stack }
 
+const no_letter = -1
+
 pub type Contents<Message: Plain> = message(Envelope<Message>) | anti_message(Label)
 
-pub data Letter<Message: Plain> { worker: Int, contents: Contents<Message> }
+data Letter<Message: Plain> { contents: Contents<Message>, next: Int = no_letter }
 
-// Letters stay in the order they were posted. So an anti-message arrives after its twin, and before
-// any message that's sent again with the same stamp.
+// The letters for one worker, chained in the order they were posted. So an anti-message arrives
+// after its twin, and before any message that's sent again with the same stamp.
+data Bundle { first: Int = no_letter, last: Int = no_letter, message_count: Int = 0 }
+
 pub type Mailbag<Message: Plain> {
   letters: Stack<Letter<Message>>,
-  pub readonly messages_for: List<Int>,  // For each worker, the buffers that its letters take up.
+  bundles: List<Bundle>,
+  pub readonly message_count: Int = 0,  // Each takes up a buffer, which an anti-message doesn't.
   pub readonly earliest: Label? = none,
 }
 
 pub fn Mailbag.new(capacity: Size, workers: Size, filler: Label) -> Mailbag<Message> {
   Mailbag {
-    letters: Stack.new(capacity, Letter<Message> { worker: 0, contents: :anti_message(filler) }),
-    messages_for: List.filled(workers, 0),
+    letters: Stack.new(capacity, Letter<Message> { contents: :anti_message(filler) }),
+    bundles: List.filled(workers, Bundle {}),
   }
 }
 
+pub fn Mailbag.size(self) -> Size { @letters.size }
+
+pub inline fn Mailbag.messages_for(self, worker: Int) -> Int { @bundles[worker].message_count }
+
 pub inline fn Mailbag.post(edit self, worker: Int, envelope: Envelope<Message>) {
-  @letters.push(Letter { worker, contents: :message(envelope) })
-  @messages_for[worker] += 1
-  @earliest = earlier(@earliest, envelope.label())
+  @add(worker, :message(envelope), envelope.label())
+  @bundles[worker].message_count += 1
+  @message_count += 1
 }
 
 pub fn Mailbag.post_anti_message(edit self, worker: Int, label: Label) {
-  @letters.push(Letter { worker, contents: :anti_message(label) })
-  @earliest = earlier(@earliest, label)
+  @add(worker, :anti_message(label), label)
 }
 
-pub inline fn Mailbag.all(self) -> [Letter<Message>] { @letters.items() }
+pub inline fn Mailbag.each_for(self, worker: Int, visit: fn(Contents<Message>)) {
+  var at = @bundles[worker].first
+  while at != no_letter {
+    letter = @letters.items()[at]
+    visit(letter.contents)
+    at = letter.next
+  }
+}
 
 pub fn Mailbag.clear(edit self) {
+  if @letters.size == 0 { return }
   @letters.truncate(0)
-  @messages_for.fill(0)
+  @bundles.fill(Bundle {})
+  @message_count = 0
   @earliest = none
+}
+
+inline fn Mailbag.add(edit self, worker: Int, contents: Contents<Message>, label: Label) {
+  at = @letters.size
+  @letters.push(Letter { contents })
+  edit bundle = @bundles[worker]
+  if bundle.last == no_letter { bundle.first = at } else { @letters.items()[bundle.last].next = at }
+  bundle.last = at
+  @earliest = earlier(@earliest, label)
 }

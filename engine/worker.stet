@@ -67,13 +67,10 @@ pub fn Worker.earliest(self) -> Label? {
 
 pub fn Worker.receive(edit self, in_transit: [Mailbag<Message>]) {
   for bag in in_transit {
-    for letter in bag.all() {
-      if letter.worker != @number { continue }
-      match letter.contents {
-        :message(envelope) => @accept(envelope)
-        :anti_message(label) => @annihilate(label)
-      }
-    }
+    bag.each_for(copy @number, contents => match contents {
+      :message(envelope) => @accept(envelope)
+      :anti_message(label) => @annihilate(label)
+    })
   }
 
   @finish_cascade()

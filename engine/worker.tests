@@ -38,10 +38,13 @@ fn deliver(edit worker: DigitWorker, messages: [Envelope<Int>], withdrawn: [Enve
 }
 
 fn describe_mail(worker: DigitWorker) -> List<Text> {
-  worker.outgoing.all().map(letter => match letter.contents {
-    :message(envelope) => "+{envelope.stamp.time}"
-    :anti_message(label) => "-{label.stamp.time}"
+  var letters = List<Text>()
+  worker.outgoing.each_for(1, contents => match contents {
+    :message(envelope) => letters.push("+{envelope.stamp.time}")
+    :anti_message(label) => letters.push("-{label.stamp.time}")
   })
+
+  letters
 }
 
 test "a straggler rolls back its process and those that it sent to, and withdraws their mail" {
