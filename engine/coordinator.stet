@@ -175,7 +175,8 @@ fn Coordinator.commit<State: Plain, Message: Plain, Output: Plain, E>(
   }
 }
 
-fn Coordinator.free_buffers(self) -> Int {
+// The result's type checks, in every round, that no more messages exist than there are buffers.
+fn Coordinator.free_buffers(self) -> Size {
   @limits.buffers - @workers.sum(worker => worker.buffers_held() + worker.outgoing.message_count)
 }
 

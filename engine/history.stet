@@ -103,6 +103,8 @@ pub inline fn History.sent_by(self, step: Step<State, Message, Output>) -> [Labe
 
 // Forgets the steps before global virtual time, and makes their output ready to be released.
 pub fn History.collect_fossils(edit self, gvt: Stamp) {
+  claim never allocates
+
   var kept = 0, kept_labels = 0
   @frontier = Stamp.first()
   edit steps = @steps.items()

@@ -66,6 +66,8 @@ pub fn Worker.earliest(self) -> Label? {
 }
 
 pub fn Worker.receive(edit self, in_transit: [Mailbag<Message>]) {
+  claim never allocates
+
   for bag in in_transit {
     bag.each_for(copy @number, contents => match contents {
       :message(envelope) => @accept(envelope)
@@ -83,6 +85,8 @@ pub fn Worker.speculate<State: Plain, Message: Plain, Output: Plain, E>(
   reach: Int,
   handle: pure fn(edit State, Event<Message>, edit Outbox<Message>) -> Output? fails E,
 ) {
+  claim never allocates
+
   @is_starved = false
   for _ in 0..2 * reach {
     if not @history.has_room(0) { return }
@@ -131,6 +135,8 @@ pub fn Worker.rehearse<State: Plain, Message: Plain, Output: Plain, E>(
 
 // Takes back every message that was sent at `from` or later, by rolling back its sender.
 pub fn Worker.take_back_messages(edit self, from: Stamp) {
+  claim never allocates
+
   for at in 0..@history.log().size {
     step = copy @history.log()[at]
     if step.is_sender() and not step.envelope.stamp.is_before(from) {
@@ -143,6 +149,8 @@ pub fn Worker.take_back_messages(edit self, from: Stamp) {
 
 // Undoes everything that isn't final.
 pub fn Worker.roll_back_all(edit self) {
+  claim never allocates
+
   for at in 0..@history.log().size { @roll_back(@history.log()[at].envelope.to, Stamp.first()) }
   @finish_cascade()
 }
