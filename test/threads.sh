@@ -1,0 +1,36 @@
+#!/bin/sh
+# Other tests run parallel loops in order, so this is where the engine meets real threads. The demo
+# exits with 1 unless its deliveries and final states match its sequential run's.
+set -e
+scratch=$(mktemp -d)
+trap 'rm -r "$scratch"' EXIT
+cd "$scratch"
+
+field() { awk -v line="$1" -v column="$2" 'NR == line { print $column }' out; }
+
+for threads in 1 2 3 4 16; do
+  "$PROGRAM" --threads $threads > out
+  grep -q '^The runs match\.$' out
+done
+test "$(field 1 2)" -gt 2000000
+test "$(field 3 3)" -gt 0  # Events were rolled back.
+
+# The sequential run's buffers are enough, thanks to cancelback.
+peak=$(field 1 5)
+"$PROGRAM" --threads 4 --buffers "$peak" > out
+grep -q '^The runs match\.$' out
+test "$(field 4 3)" -gt 0
+
+# Every delivery is printed the same, even from a small and crowded network.
+"$PROGRAM" --locks 50 --days 100 --threads 1 --log | grep '^day ' > expected
+"$PROGRAM" --locks 50 --days 100 --threads 7 --log > out
+grep '^day ' out | cmp - expected
+
+# One buffer fewer is too few. What was printed before the shortage still stands.
+status=0
+"$PROGRAM" --locks 50 --days 100 --threads 4 --log --buffers $(($(field 1 5) - 1)) \
+  > short 2> error || status=$?
+test $status = 1
+grep -q 'out of memory at time' error
+grep '^day ' short > released
+head -n "$(wc -l < released)" expected | cmp - released
