@@ -132,3 +132,31 @@ test "output is released as the run goes on, and `release` can end it" {
 
   expect times == [0, 1, 2]
 }
+
+// One event sends to all 500 processes at once, and each of them answers.
+fn broadcast(buffers: timewarp.BufferCount) -> List<Int> {
+  var simulation = Simulation<Int, Int>.new(List.filled(500, 0), 10, max_sends: 500)
+  var answers = List<Int>()
+  simulation.schedule(0, 0, 0)
+  _ = timewarp.run(
+    simulation,
+    Limits { threads: 4, buffers, saved_states: 8 },
+    (edit _, event, edit outbox) => {
+      match event.time {
+        0 => for to in reverse 0..500 { outbox.send(to, 1, 0) }
+        1 => outbox.send(0, 1, event.process)
+        else => return some(event.message)
+      }
+
+      none
+    },
+    answer => answers.push(answer),
+  )
+
+  answers
+}
+
+test "one event can send more messages than there are saved states" {
+  expect broadcast(each(501, 5000)) == List.filled_by(500, process => process)
+  expect broadcast(500) fails Shortage { time: 0, needed: 501, buffers: 500 }
+}
