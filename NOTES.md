@@ -11,3 +11,12 @@
 4. The engine's memory is fixed when a run starts, however long it runs.
 5. With the stated margin over the sequential run's memory, my run finishes. With less, I'm told so, and it never hangs or drops a message.
 6. A failure that happened only in a future that was rolled back never reaches me.
+
+## Other rules
+- Time is a whole number from 0. A message that's due at `until` or later is dropped when it's sent, so it takes no buffer and doesn't count toward `max_sends`.
+- A send to a process that doesn't exist, with a negative delay or beyond `max_sends` fails with a `SendError`. So does one that would make a chain of 2^32 sends at one instant.
+- If an event both fails and wouldn't fit, its failure is reported, and not the shortage.
+- If the starting events alone don't fit, the shortage is at time 0.
+- A run that fails returns no states. The output that it released still stands.
+- A run uses at most one thread for each process and for each core, and accepts up to 256. Its results and statistics don't depend on how many cores it really gets.
+- The demo exits with 1 on a shortage or if its two runs differ.

@@ -7,25 +7,27 @@ pub module
 
 import ./engine/coordinator
 import ./engine/event
+import ./engine/history
+import ./engine/partition
 import ./engine/sequential
 import ./engine/simulation
-import ./engine/partition
-import ./engine/history
 
-pub type Capacity = history.Capacity
-
-pub type BufferCount = coordinator.BufferCount
-
-pub type WorkerCount = partition.WorkerCount
-
+// Describing a model.
 pub type Time = event.Time
 pub type Event<Message: Plain> = event.Event<Message>
 pub type Simulation<State: Plain, Message: Plain> = simulation.Simulation<State, Message>
 pub type Outbox<Message: Plain> = simulation.Outbox<Message>
 pub type SendError = simulation.SendError
-pub type SequentialRun<State: Plain> = sequential.SequentialRun<State>
+
+// What a run may use.
 pub type Limits = coordinator.Limits
+pub type WorkerCount = partition.WorkerCount
+pub type BufferCount = coordinator.BufferCount
+pub type Capacity = history.Capacity
+
+// How a run ends.
 pub type Run<State: Plain> = coordinator.Run<State>
+pub type SequentialRun<State: Plain> = sequential.SequentialRun<State>
 pub type Statistics = coordinator.Statistics
 pub type Shortage = coordinator.Shortage
 
