@@ -1,0 +1,50 @@
+import random
+
+fn numbered(serial: Int) -> Envelope<Int> {
+  Envelope { stamp: Stamp { time: 0, depth: 0, origin: 0, serial }, to: 0, message: serial }
+}
+
+fn messages(pool: Pool<Int>, chain: Chain) -> List<Int> {
+  var found = List<Int>()
+  pool.each(chain, envelope => found.push(envelope.message))
+  found.reversed()
+}
+
+test "chains agree with lists while slabs come and go" (seed: u32) {
+  var rng = random.new(seed), pool = Pool<Int>.new(4), spare = List.filled(4, Slab.new(numbered(0)))
+  var chains = [Chain {}; 3], lists = List.filled(3, List<Int>())
+  for step in 0..900 {
+    // Each chain may have a page that's partly used, and a drain needs one more.
+    slabs = (lists.sum(list => list.size) + 5 * page_size).ceil_div(slab_size)
+    pool.shrink_to(slabs, edit chains, edit spare)
+    while pool.slab_count() < slabs { pool.add(spare.pop() else panic("four are enough")) }
+
+    (a, b) = (rng.below(3), rng.below(3))
+    if lists[a].is_empty() or rng.below(8) < (if step < 500 { 7 } else { 1 }) {
+      pool.append(edit chains[a], numbered(step))
+      lists[a].push(step)
+    } else if rng.below(10) > 0 {
+      stamp = numbered(lists[a].swap_remove(rng.below(lists[a].size))).stamp
+      expect pool.remove(edit chains[a], stamp) and not pool.remove(edit chains[a], stamp)
+    } else {
+      drained = replace(edit chains[a], Chain {})
+      pool.drain(drained, (edit same, envelope) => same.append(edit chains[b], envelope))
+      moved = lists[a].take()
+      lists[b].append(moved)
+    }
+
+    expect messages(pool, chains[a]) == lists[a] and messages(pool, chains[b]) == lists[b]
+  }
+}
+
+test "samples are spread over a chain, and a freed chain's pages can be used again" {
+  var pool = Pool<Int>.new(1), samples = [Stamp.first(); 3]
+  pool.add(Slab.new(numbered(0)))
+  for _ in 0..2 {
+    var chain = Chain {}
+    for serial in 0..250 { pool.append(edit chain, numbered(serial)) }
+    pool.sample(chain, edit samples)
+    expect samples.map(stamp => stamp.serial) == [0, 83, 166]
+    pool.free(chain)
+  }
+}
