@@ -27,10 +27,12 @@ pub inline fn Stamp.is_before(self, other: Stamp) -> Bool {
   claim result
     == ((@time, @depth, @origin, @serial) < (other.time, other.depth, other.origin, other.serial))
 
-  if @time != other.time { return @time < other.time }
-  if @depth != other.depth { return @depth < other.depth }
-  if @origin != other.origin { return @origin < other.origin }
-  @serial < other.serial
+  // This has no branches, since ties are common and hard to predict.
+  @leading_fields() - Int(@serial < other.serial) < other.leading_fields()
+}
+
+inline fn Stamp.leading_fields(self) -> i128 {
+  (i128(@time) << 64) + i128((u64(@depth) << 32) + u64(@origin))
 }
 
 // Any two different stamps are ordered, and in only one way.

@@ -1,0 +1,47 @@
+import random
+import ./pool { Slab }
+
+type Bits = Int where 0 <= it <= 62
+
+// Most stamps are within `bits` bits of 0, and a few are outliers.
+fn any_envelope(edit rng: random.Rng, bits: Int, serial: Int) -> Envelope<Int> {
+  time = rng.below(if rng.below(100) == 0 { Int.max_value() } else { 1 << bits })
+  depth = u32(rng.below(if rng.below(100) == 0 { 1 << 32 } else { 2 }))
+  stamp = Stamp { time, depth, origin: u32(rng.below(1 << (bits / 2))), serial }
+  Envelope { stamp, to: 0, message: serial }
+}
+
+fn in_order(envelopes: List<Envelope<Int>>) -> List<Envelope<Int>> {
+  envelopes.sorted_by(each => (each.stamp.time, each.stamp.depth, each.stamp.origin, each.message))
+}
+
+test "a batch agrees with a sorted list" (seed: u32, size: u8, bits: Bits) {
+  var rng = random.new(seed), model = List<Envelope<Int>>(), chain = Chain {}
+  filler = any_envelope(edit rng, bits, 0)
+  var pool = Pool<Int>.new(1), batch = Batch<Int>.new(256, filler)
+  pool.add(Slab.new(filler))
+  for serial in reverse 0..=Int(size) { model.push(any_envelope(edit rng, bits, serial)) }
+  for envelope in model { pool.append(edit chain, envelope) }
+  batch.load(pool, chain)
+  model = in_order(model)
+
+  for serial in 1000..1600 {
+    if model.is_empty() { break }
+    expect batch.first() == model[0]
+    added = any_envelope(edit rng, bits, serial)
+    expect batch.holds(added.stamp) == added.stamp.is_before(model[model.size - 1].stamp)
+    if rng.chance(0.5) and batch.holds(added.stamp) and batch.has_room() {
+      batch.insert(added)
+      model.insert(model.partition_point(each => each.stamp.is_before(added.stamp)), added)
+    } else if rng.chance(0.5) and model.size > 1 {
+      stamp = model.remove(rng.below(model.size - 1)).stamp
+      expect batch.remove(stamp) and not batch.remove(stamp)
+    } else if rng.chance(0.5) {
+      expect batch.take_first() == model.remove(0)
+    }
+  }
+
+  var rest = List<Envelope<Int>>()
+  batch.drain(envelope => rest.push(envelope))
+  expect in_order(rest) == model and batch.is_empty()
+}
