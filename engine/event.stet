@@ -15,13 +15,13 @@ pub data Stamp {
   serial: Int,  // How many messages that origin had sent before.
 }
 
-// No event is before this.
-pub fn Stamp.first() -> Stamp { Stamp { time: 0, depth: 0, origin: 0, serial: 0 } }
+// No event at `time` is before this.
+pub inline fn Stamp.at(time: Time) -> Stamp { Stamp { time, depth: 0, origin: 0, serial: 0 } }
+
+pub inline fn Stamp.first() -> Stamp { Stamp.at(0) }
 
 // Every event is before this, since a simulation ends before the largest time.
-pub fn Stamp.last() -> Stamp {
-  Stamp { time: Int.max_value(), depth: 0, origin: 0, serial: 0 }
-}
+pub inline fn Stamp.last() -> Stamp { Stamp.at(Int.max_value()) }
 
 pub inline fn Stamp.is_before(self, other: Stamp) -> Bool {
   claim result

@@ -1,0 +1,281 @@
+// Pending messages, which are only sorted when they're nearly due. From the latest to the earliest,
+// they wait in:
+// - the *far* chain, which is searched once for each lap of the ring;
+// - a ring with a chain for each of the coming *days*, whose length is tuned as it runs;
+// - today's *segments*, of which there's one unless it's had to be split to fit the batch;
+// - the batch, in order.
+import sorted
+import ./batch { Batch, max_capacity }
+import ./event { Envelope, Stamp, Time }
+import ./pool { Chain, Pool, Slab, page_size }
+
+const max_days = 1 << 12
+const max_day_bits = 50  // So the end of the ring fits in a u64.
+const max_segments = 16
+
+// Places in `chains`. The latest segment is first.
+const far = max_segments
+const first_day = far + 1
+
+// Rough costs, in nanoseconds.
+const day_cost = 150
+const latecomer_cost = 40
+const move_cost = 5
+
+// The time that's been lost since the last tuning, because days are too long or too short.
+data Waste { long_days: Int = 0, short_days: Int = 0 }
+
+pub type Calendar<Message: Plain> {
+  internal batch: Batch<Message>,
+  pool: Pool<Message>,
+  chains: List<Chain>,
+  // Nothing in a segment is before its floor, and everything in the earlier ones is.
+  floors: [Stamp; max_segments],
+  earliest_segment: Int where 0 <= it < max_segments = 0,
+  day_count: Size,  // A power of two.
+  day_bits: Int where 0 <= it <= max_day_bits = 0,
+  tomorrow: u64 = 0,  // When the ring starts.
+  far_floor: Time = Int.max_value(),
+  waste: Waste = Waste {},
+  pub readonly size: Size = 0,
+}
+
+// Returns an empty calendar, which has no room until it's given slabs.
+pub fn Calendar.new(
+  usual_size: Size,
+  max_slabs: Size,
+  filler: Envelope<Message>,
+) -> Calendar<Message> {
+  day_count = days_for(usual_size)
+  Calendar {
+    batch: Batch.new((usual_size / 2).clamp(16, max_capacity), filler),
+    pool: Pool.new(max_slabs),
+    chains: List.filled(first_day + day_count, Chain {}),
+    floors: [Stamp.last(); max_segments],
+    day_count,
+  }
+}
+
+// The room that a calendar needs beyond its messages, for pages that are only partly used.
+pub fn overhead(usual_size: Size) -> Size { (first_day + days_for(usual_size) + 1) * page_size }
+
+// A lap should have more events than the far chain has messages, or searching it would dominate.
+fn days_for(usual_size: Size) -> Size {
+  var days = 16
+  while days < max_days and days * (if days < 256 { 32 } else { 256 }) < usual_size { days *= 2 }
+  days
+}
+
+pub inline fn Calendar.slab_count(self) -> Size { @pool.slab_count() }
+
+pub fn Calendar.add(edit self, take slab: Slab<Message>) { @pool.add(slab) }
+
+// Gives all but `keep` slabs to `spare`.
+pub fn Calendar.shrink_to(edit self, keep: Size, edit spare: List<Slab<Message>>) {
+  @pool.shrink_to(keep, edit @chains, edit spare)
+}
+
+pub inline fn Calendar.insert(edit self, envelope: Envelope<Message>) {
+  @size += 1
+  time = envelope.stamp.time
+  if @is_in_ring(time) {
+    at = @day_chain(time >> @day_bits)
+    @pool.append(edit @chains[at], envelope)
+  } else {
+    @insert_outside_ring(envelope)
+  }
+}
+
+// Sorts more messages into the batch if it's empty, unless they're all sure to be `end` or later.
+// Returns whether the batch has any.
+pub inline fn Calendar.prepare(edit self, end: Stamp) -> Bool {
+  if @batch.is_empty() { @refill(end) }
+  not @batch.is_empty()
+}
+
+pub inline fn Calendar.take_first(edit self) -> Envelope<Message> {
+  @size -= 1
+  @batch.take_first()
+}
+
+// No message is before this. It's the first one's stamp if the batch has any.
+pub fn Calendar.floor(self) -> Stamp {
+  if not @batch.is_empty() { return @batch.first().stamp }
+  for segment in reverse 0..=@earliest_segment {
+    if @chains[segment].size > 0 { return @floors[segment] }
+  }
+
+  if @size == 0 { return Stamp.last() }
+  today = @tomorrow >> @day_bits
+  for day in today..today + u64(@day_count) {
+    if day << @day_bits >= u64(@far_floor) { break }
+    if @chains[@day_chain(Int(day))].size > 0 { return Stamp.at(Int(day << @day_bits)) }
+  }
+
+  Stamp.at(@far_floor)
+}
+
+// Removes the message that has this stamp. Returns false if there's none.
+pub fn Calendar.remove(edit self, stamp: Stamp) -> Bool {
+  if not @batch.is_empty() and stamp == @batch.boundary { @spill() }
+
+  is_found = if @batch.holds(stamp) {
+    @batch.remove(stamp)
+  } else if u64(stamp.time) < @tomorrow {
+    segment = @segment_for(stamp)
+    @pool.remove(edit @chains[segment], stamp)
+  } else {
+    at = @day_chain(stamp.time >> @day_bits)
+    (@is_in_ring(stamp.time) and @pool.remove(edit @chains[at], stamp))
+      or @pool.remove(edit @chains[far], stamp)
+  }
+
+  if is_found { @size -= 1 }
+  is_found
+}
+
+inline fn Calendar.is_in_ring(self, time: Time) -> Bool {
+  // A time before tomorrow wraps around to a large number.
+  (u64(time) -% @tomorrow) >> @day_bits < u64(@day_count)
+}
+
+inline fn Calendar.day_chain(self, day: Int) -> Int { first_day + (day & (@day_count - 1)) }
+
+inline fn Calendar.segment_for(self, stamp: Stamp) -> Int {
+  var segment = @earliest_segment
+  while segment > 0 and not stamp.is_before(@floors[segment - 1]) { segment -= 1 }
+  segment
+}
+
+fn Calendar.insert_outside_ring(edit self, envelope: Envelope<Message>) {
+  stamp = envelope.stamp
+  if u64(stamp.time) >= @tomorrow {
+    @far_floor = min(@far_floor, stamp.time)
+    @pool.append(edit @chains[far], envelope)
+    return
+  }
+
+  // Shorter days wouldn't help a message that had no delay, or one that came between batches.
+  if stamp.depth == 0 and not @batch.is_empty() { @waste.long_days += latecomer_cost }
+  if @batch.holds(stamp) {
+    if @batch.has_room() {
+      @batch.insert(envelope)
+      return
+    }
+
+    @spill()
+  }
+
+  segment = @segment_for(stamp)
+  if stamp.is_before(@floors[segment]) { @floors[segment] = stamp }
+  @pool.append(edit @chains[segment], envelope)
+}
+
+// Puts the batch's messages back, to be sorted again.
+fn Calendar.spill(edit self) {
+  @floors[@earliest_segment] = @batch.first().stamp
+  @batch.drain(envelope => @pool.append(edit @chains[@earliest_segment], envelope))
+}
+
+fn Calendar.refill(edit self, end: Stamp) {
+  if @waste.long_days + @waste.short_days > 4 * move_cost * (@size + @chains.size) { @tune() }
+
+  loop {
+    while @earliest_segment > 0 and @chains[@earliest_segment].size == 0 { @earliest_segment -= 1 }
+    floor = @floor()
+    if not floor.is_before(end) { return }
+
+    chain = copy @chains[@earliest_segment]
+    if chain.size == 0 {
+      @start_day(floor.time)
+    } else if chain.size > @batch.capacity {
+      @split()
+    } else {
+      @batch.load(@pool, chain)
+      @pool.free(chain)
+      @chains[@earliest_segment] = Chain {}
+      @floors[@earliest_segment] = Stamp.last()
+      return
+    }
+  }
+}
+
+// Moves on to the day that has `time`, given that no message is earlier.
+fn Calendar.start_day(edit self, time: Time) {
+  day = time >> @day_bits
+  @waste.short_days += day_cost + min(day - Int(@tomorrow >> @day_bits), @day_count)
+  @tomorrow = u64(day) << @day_bits
+  if @far_floor >> @day_bits == day { @search_far() }
+
+  at = @day_chain(day)
+  @chains[0] = replace(edit @chains[at], Chain {})
+  @floors[0] = Stamp.at(time)
+  @tomorrow += u64(1) << @day_bits
+}
+
+// Moves the far messages that the ring now reaches into it.
+fn Calendar.search_far(edit self) {
+  searched = replace(edit @chains[far], Chain {})
+  @waste.short_days += move_cost * searched.size
+  @far_floor = Int.max_value()
+  (today, day_bits, day_count) = (Int(@tomorrow >> @day_bits), @day_bits, @day_count)
+  @pool.drain(searched, (edit pool, envelope) => {
+    day = envelope.stamp.time >> day_bits
+    is_far = day - today >= day_count
+    @far_floor = min(@far_floor, if is_far { envelope.stamp.time } else { Int.max_value() })
+    at = if is_far { far } else { first_day + (day & (day_count - 1)) }
+    pool.append(edit @chains[at], envelope)
+  })
+}
+
+// Divides the earliest segment in two, near its median.
+fn Calendar.split(edit self) {
+  if @earliest_segment == max_segments - 1 {
+    @move_chain(1, 0)
+    @chains.copy_items(2, 1, max_segments - 2)
+    @floors.copy_items(1, 0, max_segments - 1)
+    @chains[max_segments - 1] = Chain {}
+    @earliest_segment -= 1
+  }
+
+  later = @earliest_segment
+  whole = replace(edit @chains[later], Chain {})
+  var samples = [Stamp.first(); 15]
+  @pool.sample(whole, edit samples)
+  sorted.sort_unstable(edit samples, (a, b) => a.is_before(b))
+  median = samples[7]
+  @pool.drain(whole, (edit pool, envelope) => {
+    pool.append(edit @chains[later + Int(envelope.stamp.is_before(median))], envelope)
+  })
+
+  @floors[later + 1] = replace(edit @floors[later], median)
+  @earliest_segment += 1
+  @waste.long_days += move_cost * whole.size
+}
+
+fn Calendar.move_chain(edit self, from: Int, to: Int) {
+  moved = replace(edit @chains[from], Chain {})
+  @pool.drain(moved, (edit pool, envelope) => pool.append(edit @chains[to], envelope))
+}
+
+// Changes the length of a day if one kind of waste far outweighs the other. The batch is empty.
+fn Calendar.tune(edit self) {
+  Waste { long_days, short_days } = replace(edit @waste, Waste {})
+  day_bits = if short_days > 3 * long_days {
+    min(@day_bits + 1, max_day_bits)
+  } else if long_days > 3 * short_days {
+    max(@day_bits - 1, 0)
+  } else {
+    @day_bits
+  }
+
+  if day_bits == @day_bits or @size == 0 { return }
+  @far_floor = @floor().time
+  for at in 0..@chains.size {
+    if at != far { @move_chain(at, far) }
+  }
+
+  @earliest_segment = 0
+  @day_bits = day_bits
+  @tomorrow = u64(@far_floor) >> day_bits << day_bits
+}
