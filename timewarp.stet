@@ -29,7 +29,7 @@ pub type Capacity = history.Capacity
 pub type Run<State: Plain> = coordinator.Run<State>
 pub type SequentialRun<State: Plain> = sequential.SequentialRun<State>
 pub type Statistics = coordinator.Statistics
-pub type Shortage = coordinator.Shortage
+pub type Shortage = sequential.Shortage
 
 // Runs a simulation on several threads, in fixed memory, with the results of `run_sequentially`.
 // `release` is called on this thread, with each output in order, once it can't be undone.

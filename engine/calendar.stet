@@ -5,9 +5,9 @@
 // - today's *segments*, of which there's one unless it's had to be split to fit the batch;
 // - the batch, in order.
 import sorted
-import ./batch { Batch, max_capacity }
+import ./batch { Batch, BatchCapacity, max_capacity }
 import ./event { Envelope, Stamp, Time }
-import ./pool { Chain, Pool, Slab, page_size }
+import ./pool { Chain, Pool, Slab, page_size, slab_size }
 
 const max_days = 1 << 12
 const max_day_bits = 50  // So the end of the ring fits in a u64.
@@ -29,6 +29,7 @@ pub type Calendar<Message: Plain> {
   internal batch: Batch<Message>,
   pool: Pool<Message>,
   chains: List<Chain>,
+  usual_size: Size,
   // Nothing in a segment is before its floor, and everything in the earlier ones is.
   floors: [Stamp; max_segments],
   earliest_segment: Int where 0 <= it < max_segments = 0,
@@ -48,9 +49,10 @@ pub fn Calendar.new(
 ) -> Calendar<Message> {
   day_count = days_for(usual_size)
   Calendar {
-    batch: Batch.new((usual_size / 2).clamp(16, max_capacity), filler),
+    batch: Batch.new(batch_for(usual_size), filler),
     pool: Pool.new(max_slabs),
     chains: List.filled(first_day + day_count, Chain {}),
+    usual_size,
     floors: [Stamp.last(); max_segments],
     day_count,
   }
@@ -59,11 +61,28 @@ pub fn Calendar.new(
 // The room that a calendar needs beyond its messages, for pages that are only partly used.
 pub fn overhead(usual_size: Size) -> Size { (first_day + days_for(usual_size) + 1) * page_size }
 
+fn batch_for(usual_size: Size) -> BatchCapacity { (usual_size / 2).clamp(16, max_capacity) }
+
 // A lap should have more events than the far chain has messages, or searching it would dominate.
 fn days_for(usual_size: Size) -> Size {
   var days = 16
   while days < max_days and days * (if days < 256 { 32 } else { 256 }) < usual_size { days *= 2 }
   days
+}
+
+// Allocates whatever it needs to hold `size` messages, for a calendar that shares no slabs. It's
+// only reshaped each time that the size doubles.
+pub fn Calendar.make_room(edit self, size: Size, filler: Envelope<Message>) {
+  if size > @usual_size {
+    if not @batch.is_empty() { @spill() }
+    @start_over(@day_bits)
+    @usual_size = max(size, 2 * @usual_size)
+    @day_count = days_for(@usual_size)
+    @chains.grow_to(first_day + @day_count, Chain {})
+    @batch = Batch.new(batch_for(@usual_size), filler)
+  }
+
+  while @slab_count() * slab_size < size + overhead(@usual_size) { @add(Slab.new(filler)) }
 }
 
 pub inline fn Calendar.slab_count(self) -> Size { @pool.slab_count() }
@@ -269,7 +288,12 @@ fn Calendar.tune(edit self) {
     @day_bits
   }
 
-  if day_bits == @day_bits or @size == 0 { return }
+  if day_bits != @day_bits { @start_over(day_bits) }
+}
+
+// Moves every message to the far chain, from which the ring will be filled. The batch is empty.
+fn Calendar.start_over(edit self, day_bits: Int) {
+  if @size == 0 { return }
   @far_floor = @floor().time
   for at in 0..@chains.size {
     if at != far { @move_chain(at, far) }

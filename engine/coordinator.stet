@@ -8,6 +8,7 @@ import ./history { Capacity, label_capacity }
 import ./mailbag { Mailbag }
 import ./partition { Partition, WorkerCount }
 import ./queue { Page, Queue, page_size }
+import ./sequential { Shortage }
 import ./simulation { Outbox, Simulation }
 import ./stack { Stack }
 import ./throttle { Throttle }
@@ -23,15 +24,6 @@ pub data Limits {
   buffers: BufferCount,
   // How many events each thread can have handled that aren't final yet.
   saved_states: Capacity = 1024,
-}
-
-// At `time`, even a sequential run has `needed` messages. It may have more later.
-pub data Shortage { time: Time, needed: Int, buffers: Int }
-
-Shortage is Shown {
-  fn text(self) -> Text {
-    "out of memory at time {@time}: {@needed} buffers are needed, but there are only {@buffers}"
-  }
 }
 
 pub data Statistics {
@@ -65,6 +57,12 @@ pub fn run<State: Plain, Message: Plain, Output: Plain, E>(
 ) -> Run<State> fails Shortage | E {
   if model.starts.size > limits.buffers {
     fail Shortage { time: 0, needed: model.starts.size, buffers: limits.buffers }
+  }
+
+  // With one worker nothing can arrive in the past, so there's no need to be able to roll back.
+  if limits.threads == 1 or model.states.size == 1 {
+    finished = sequential.run_within(model, limits.buffers, handle, release)
+    return Run { states: finished.states, statistics: Statistics { events: finished.events } }
   }
 
   filler = model.starts.first() else return Run { states: model.states, statistics: Statistics {} }

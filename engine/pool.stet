@@ -25,7 +25,7 @@ pub type Pool<Message: Plain> {
   vacant: u32 = no_page,
 }
 
-// Returns a pool that has no room until it's given slabs.
+// Returns a pool that has no room until it's given slabs. It allocates no more for `max_slabs`.
 pub fn Pool.new(max_slabs: Size) -> Pool<Message> {
   var slabs = List<Slab<Message>>()
   slabs.reserve_exact(max_slabs)
@@ -119,6 +119,7 @@ pub fn Pool.remove(edit self, edit chain: Chain, stamp: Stamp) -> Bool {
 pub fn Pool.add(edit self, take slab: Slab<Message>) {
   first = @slabs.size * slab_pages
   @slabs.push(slab)
+  @links.grow_to(first + slab_pages, 0)
   for page in reverse first..first + slab_pages { @vacate(u32(page)) }
 }
 

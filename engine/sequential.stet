@@ -1,5 +1,6 @@
-// The plain sequential run, which defines what a parallel one has to give.
-import ./event { Envelope, Event }
+// Runs a simulation in order on one thread, which defines what a parallel run has to give.
+import ./calendar { Calendar }
+import ./event { Envelope, Event, Stamp, Time }
 import ./simulation { Outbox, Simulation }
 
 pub data SequentialRun<State: Plain> {
@@ -9,30 +10,68 @@ pub data SequentialRun<State: Plain> {
   peak_buffers: Size,
 }
 
+// At `time`, even a sequential run has `needed` messages. It may have more later.
+pub data Shortage { time: Time, needed: Int, buffers: Int }
+
+Shortage is Shown {
+  fn text(self) -> Text {
+    "out of memory at time {@time}: {@needed} buffers are needed, but there are only {@buffers}"
+  }
+}
+
+// Runs in as much memory as that takes.
 pub fn run<State: Plain, Message: Plain, Output: Plain, E>(
   model: Simulation<State, Message>,
   handle: pure fn(edit State, Event<Message>, edit Outbox<Message>) -> Output? fails E,
   release: fn(Output) fails E,
 ) -> SequentialRun<State> fails E {
-  var finished = SequentialRun { states: model.states, events: 0, peak_buffers: model.starts.size }
-  filler = model.starts.first() else return finished
-  var outbox = model.new_outbox(filler)
-  var sent_counts = List.filled(model.states.size, 0)
-  var pending = Heap.of(model.starts, is_earlier)
+  run_from(model, model.starts.size, handle, release, (_, _) => {})
+}
 
-  while pending.pop(is_earlier) is some(next) {
-    outbox.open(next, sent_counts[next.to])
-    output = handle(edit finished.states[next.to], next.event(), edit outbox)
-    for envelope in outbox.sent() { pending.push(envelope, is_earlier) }
-    sent_counts[next.to] += outbox.sent().size
-    finished.events += 1
-    finished.peak_buffers = max(finished.peak_buffers, pending.size + 1)
+// Runs in fixed memory. The starting events have to fit.
+pub fn run_within<State: Plain, Message: Plain, Output: Plain, E>(
+  model: Simulation<State, Message>,
+  buffers: Size,
+  handle: pure fn(edit State, Event<Message>, edit Outbox<Message>) -> Output? fails E,
+  release: fn(Output) fails E,
+) -> SequentialRun<State> fails Shortage | E {
+  run_from(model, buffers, handle, release, (time, needed) => {
+    if needed > buffers { fail Shortage { time, needed, buffers } }
+  })
+}
+
+// Starts with room for `buffers` messages, and asks `check_peak` about each new peak.
+fn run_from<State: Plain, Message: Plain, Output: Plain, E>(
+  model: Simulation<State, Message>,
+  buffers: Size,
+  handle: pure fn(edit State, Event<Message>, edit Outbox<Message>) -> Output? fails E,
+  release: fn(Output) fails E,
+  check_peak: fn(Time, Size) fails E,
+) -> SequentialRun<State> fails E {
+  var states = copy model.states, events = 0, peak_buffers = model.starts.size
+  filler = model.starts.first() else return SequentialRun { states, events, peak_buffers }
+  var outbox = model.new_outbox(filler), sent = 0
+  var pending = Calendar<Message>.new(buffers, 0, filler)
+  pending.make_room(buffers, filler)
+  for envelope in model.starts { pending.insert(envelope) }
+
+  while pending.prepare(Stamp.last()) {
+    next = pending.take_first()
+    states.prefetch(pending.batch.upcoming())
+    outbox.open(next, sent)
+    output = handle(edit states[next.to], next.event(), edit outbox)
+    needed = pending.size + 1 + outbox.sent().size
+    if needed > peak_buffers {
+      check_peak(next.stamp.time, needed)
+      pending.make_room(needed, filler)
+      peak_buffers = needed
+    }
+
+    for envelope in outbox.sent() { pending.insert(envelope) }
+    sent += outbox.sent().size
+    events += 1
     if output is some(value) { release(value) }
   }
 
-  finished
-}
-
-inline fn is_earlier<Message: Plain>(a: Envelope<Message>, b: Envelope<Message>) -> Bool {
-  a.stamp.is_before(b.stamp)
+  SequentialRun { states, events, peak_buffers }
 }
