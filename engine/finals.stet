@@ -1,0 +1,195 @@
+// Output that has become final, and how it's merged into order.
+//
+// Only one thread can release it, so that thread is given as little to do as possible. Each worker
+// packs the stamps of its own outputs into one-word *keys*, and then only those have to be merged.
+import sorted
+import ./event { Stamp, Time }
+
+// Limits on all the stamps that become final in one round.
+pub data Extent { first_time: Time, last_time: Time, depth: u32, origin: u32, serial: Int }
+
+// Where a field of the stamp goes in a key. If its low bits don't fit, they're dropped.
+data Field { dropped: Int where 0 <= it < 64 = 63, at: Int where 0 <= it < 64 = 0 }
+
+inline fn Field.place(self, value: Int) -> u64 { u64(value) >> @dropped << @at }
+
+// From the top, a key has as much of a stamp as fits, then a worker's number, and then the output's
+// place among that worker's.
+pub type Layout {
+  first_time: Time,
+  fields: [Field; 4],
+  place_bits: Int where 0 <= it <= 32,
+  address_bits: Int where 0 <= it <= 40,
+}
+
+pub fn Layout.new(extent: Extent, workers: Size, capacity: Size) -> Layout {
+  place_bits = u64(capacity - 1).bit_width()
+  address_bits = place_bits + u64(workers - 1).bit_width()
+  largest = [extent.last_time - extent.first_time, extent.depth, extent.origin, extent.serial]
+  var fields = [Field {}; 4], top = 64
+  for i, value in largest {
+    width = u64(value).bit_width()
+    kept = min(width, top - address_bits)
+    top -= kept
+    if kept > 0 { fields[i] = Field { dropped: width - kept, at: top } }
+  }
+
+  Layout { first_time: extent.first_time, fields, place_bits, address_bits }
+}
+
+inline fn Layout.key(self, stamp: Stamp, worker: Int, place: Int) -> u64 {
+  @fields[0].place(stamp.time - @first_time)
+    | @fields[1].place(stamp.depth)
+    | @fields[2].place(stamp.origin)
+    | @fields[3].place(stamp.serial)
+    | (u64(worker) << @place_bits)
+    | u64(place)
+}
+
+// One worker's final output from a round.
+pub type Finals<Output: Plain> {
+  worker: Int,
+  keys: List<u64>,
+  stamps: List<Stamp>,
+  outputs: List<Output?>,
+  scratch: List<u64>,
+  size: Size = 0,
+  sorted_size: Size = 0,
+}
+
+pub fn Finals.new(worker: Int, capacity: Size) -> Finals<Output> {
+  Finals {
+    worker,
+    keys: List.filled(capacity, 0),
+    stamps: List.filled(capacity, Stamp.first()),
+    outputs: List.filled(capacity, none),
+    scratch: List.filled(capacity, 0),
+  }
+}
+
+pub fn Finals.clear(edit self) { (@size, @sorted_size) = (0, 0) }
+
+// Adds an output, which has to be later than the others since the last `end_run`.
+pub inline fn Finals.add(edit self, layout: Layout, stamp: Stamp, output: Output) {
+  @keys[@size] = layout.key(stamp, @worker, @size)
+  @stamps[@size] = stamp
+  @outputs[@size] = output
+  @size += 1
+}
+
+// Merges the keys that have just been added with the earlier ones. Few of them overlap, as a rule.
+pub fn Finals.end_run(edit self) {
+  var older = replace(edit @sorted_size, @size)
+  if older == 0 { return }
+
+  edit keys = @keys[..@size]
+  overlap = keys[older..].partition_point(key => key < keys[older - 1])
+  @scratch[..overlap].copy_from(keys[older..older + overlap])
+  for i in reverse 0..overlap {
+    key = @scratch[i]
+    while older > 0 and keys[older - 1] > key {
+      keys[older + i] = keys[older - 1]
+      older -= 1
+    }
+
+    keys[older + i] = key
+  }
+}
+
+// Merges all the workers' output.
+pub type Merger<Output: Plain> {
+  // Each worker's is lent to it between rounds.
+  internal sources: List<Finals<Output>>,
+  keys: List<u64>,
+  scratch: List<u64>,
+  bounds: List<Int>,  // Where each sorted run of `keys` starts, and where the last one ends.
+}
+
+pub fn Merger.new(workers: Size, capacity: Size) -> Merger<Output> {
+  Merger {
+    sources: List.filled(workers, Finals.new(0, 0)),
+    keys: List.filled(workers * capacity, 0),
+    scratch: List.filled(workers * capacity, 0),
+    bounds: List.filled(workers + 1, 0),
+  }
+}
+
+pub fn Merger.release_all<Output: Plain, E>(edit self, layout: Layout, release: fn(Output) fails E)
+    fails E {
+  count = @merge_keys()
+  edit keys = @keys[..count]
+  (place_bits, address_bits) = (layout.place_bits, layout.address_bits)
+  address = (u64(1) << address_bits) - 1
+  place = (u64(1) << place_bits) - 1
+
+  var at = 0
+  while at < count {
+    // Keys tie if their stamps only differ in bits that were dropped.
+    var end = at + 1
+    while end < count and keys[end] ^ keys[at] <= address { end += 1 }
+    if end > at + 1 {
+      sorted.sort_unstable(edit keys[at..end], (a, b) => {
+        first = @sources[Int((a & address) >> place_bits)].stamps[Int(a & place)]
+        first.is_before(@sources[Int((b & address) >> place_bits)].stamps[Int(b & place)])
+      })
+    }
+
+    for key in keys[at..end] {
+      output = @sources[Int((key & address) >> place_bits)].outputs[Int(key & place)]
+      release(output else panic("each key has an output"))
+    }
+
+    at = end
+  }
+}
+
+// Puts every source's keys in `keys`, in order, and returns how many there are.
+fn Merger.merge_keys(edit self) -> Size {
+  var runs = 0, count = 0
+  for source in @sources {
+    if source.size == 0 { continue }
+    @keys[count..count + source.size].copy_from(source.keys[..source.size])
+    count += source.size
+    runs += 1
+    @bounds[runs] = count
+  }
+
+  while runs > 1 {
+    for pair in 0..runs.ceil_div(2) {
+      start = @bounds[2 * pair]
+      middle = @bounds[2 * pair + 1]
+      end = @bounds[min(2 * pair + 2, runs)]
+      merge(@keys[start..middle], @keys[middle..end], edit @scratch[start..end])
+      @bounds[pair + 1] = end
+    }
+
+    swap(edit @keys, edit @scratch)
+    runs = runs.ceil_div(2)
+  }
+
+  count
+}
+
+// Merges two sorted lists that have no key in common. Each step has to wait for the one before it,
+// so it works from both ends at once.
+fn merge(a: [u64], b: [u64], edit merged: [u64]) {
+  require merged.size == a.size + b.size
+
+  var a_start = 0, b_start = 0, a_end = a.size, b_end = b.size
+  while a_start < a_end and b_start < b_end {
+    for _ in 0..min(a_end - a_start, b_end - b_start) {
+      (a_first, b_first) = (a[a_start], b[b_start])
+      merged[a_start + b_start] = min(a_first, b_first)
+      a_start += Int(a_first < b_first)
+      b_start += Int(a_first >= b_first)
+
+      (a_last, b_last) = (a[a_end - 1], b[b_end - 1])
+      merged[a_end + b_end - 1] = max(a_last, b_last)
+      a_end -= Int(a_last > b_last)
+      b_end -= Int(a_last <= b_last)
+    }
+  }
+
+  rest = if a_start < a_end { a[a_start..a_end] } else { b[b_start..b_end] }
+  merged[a_start + b_start..a_end + b_end].copy_from(rest)
+}
