@@ -1,0 +1,78 @@
+// Decides how far in virtual time the workers run in each round. Too far, and much of their work is
+// rolled back. Not far enough, and they spend their time waiting for each other. It has no effect
+// on the results.
+import ./event { Stamp, Time }
+
+// Rough costs, as numbers of events that could have been handled instead.
+const round_cost = 250
+const straggler_cost = 1
+const rollback_cost = 6
+
+const rounds_per_period = 4
+const max_patience = 1 << 10
+
+// At this width, a round has only the events that share GVT's time and depth. None of those can
+// cause another, so nothing is rolled back.
+const one_depth = -1
+
+// What happened in some rounds, to an average worker.
+pub data Activity { rounds: Int = 0, handled: Int = 0, stragglers: Int = 0, undone: Int = 0 }
+
+pub type Window {
+  reach: Size,  // The most events that a worker can handle in a round.
+  // The width is 2 to this power, and so are the calendars' days, which then end when a round does.
+  bits: Int where one_depth <= it <= 62 = one_depth,
+  end_time: Time = 0,
+  activity: Activity = Activity {},
+  // A widening that has to be taken back doubles the number of periods before the next try.
+  is_on_trial: Bool = false,
+  patience: Int = 1,
+  calm_periods: Int = 0,
+}
+
+pub fn Window.new(reach: Size) -> Window { Window { reach } }
+
+// Returns where the next round ends, which is after `gvt`. No worker has anything pending before
+// `slowest`. GVT may be earlier, for mail in transit, and the window doesn't wait for that.
+pub fn Window.advance(edit self, gvt: Stamp, slowest: Time) -> Stamp {
+  require gvt.time < Int.max_value()
+
+  claim gvt.is_before(result)
+
+  if @bits == one_depth and gvt.depth < u32.max_value() {
+    @end_time = gvt.time
+    return Stamp { ..Stamp.at(gvt.time), depth: gvt.depth + 1 }
+  }
+
+  width = 1 << max(@bits, 0)
+  start = max(gvt.time, min(slowest, @end_time))
+  @end_time = start.saturating_add(width / 2).saturating_add(width) / width * width
+  if @end_time <= start { @end_time = Int.max_value() }
+  Stamp.at(@end_time)
+}
+
+// Takes what's been done since the last call. Waste grows with the square of the width, so the best
+// width is the one that wastes about as much as a round costs.
+pub fn Window.update(edit self, latest: Activity) {
+  @activity.rounds += latest.rounds
+  @activity.handled += latest.handled
+  @activity.stragglers += latest.stragglers
+  @activity.undone += latest.undone
+  waste = @activity.stragglers * straggler_cost + @activity.undone * rollback_cost
+  is_too_wide = waste > 2 * round_cost * rounds_per_period
+  if not is_too_wide and @activity.rounds < rounds_per_period { return }
+
+  could_double = 5 * waste < 2 * round_cost * rounds_per_period
+    and 3 * @activity.handled < @reach * rounds_per_period
+  @activity = Activity {}
+  @calm_periods = if could_double { @calm_periods + 1 } else { 0 }
+  if is_too_wide {
+    @bits = max(@bits - 1, one_depth)
+    if @is_on_trial { @patience = min(2 * @patience, max_patience) }
+    @is_on_trial = false
+  } else if @calm_periods >= @patience and @bits < 62 {
+    if @is_on_trial { @patience = @patience.ceil_div(2) }
+    @bits += 1
+    (@is_on_trial, @calm_periods) = (true, 0)
+  }
+}

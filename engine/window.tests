@@ -1,0 +1,39 @@
+// Runs rounds in which a worker handles 4 events for each tick of the width. Returns the widths.
+fn widths(edit window: Window, rounds: Int, undone: fn(Int) -> Int) -> List<Int> {
+  var seen = List<Int>()
+  for _ in 0..rounds {
+    width = if window.bits == one_depth { 0 } else { 1 << window.bits }
+    window.update(Activity { rounds: 1, handled: 4 * width, undone: undone(width) })
+    seen.push(width)
+  }
+
+  seen
+}
+
+test "the window narrows while work is wasted, and comes back afterward" {
+  var window = Window.new(3000)
+  expect widths(edit window, 100, _ => 0).last() == 256
+  expect widths(edit window, 100, width => width * width / 20).last() == 32
+  expect widths(edit window, 100, _ => 0).last() == 256
+}
+
+test "a width that has been far too wide is seldom tried again" {
+  var window = Window.new(3000)
+  expect widths(edit window, 10_000, width => width * 5000).count(width => width > 0) < 15
+}
+
+test "the window moves on past mail in transit, but waits for a slow worker" {
+  var window = Window { reach: 100, bits: 4 }
+  expect window.advance(Stamp.at(3), 3) == Stamp.at(16)
+  expect window.advance(Stamp.at(5), 16) == Stamp.at(32)
+  expect window.advance(Stamp.at(18), 20) == Stamp.at(32)
+  expect window.advance(Stamp.at(100), 9000) == Stamp.at(112)
+  expect window.advance(Stamp.at(Int.max_value() - 1), 0) == Stamp.last()
+}
+
+test "the narrowest window has one depth of one instant" {
+  var window = Window.new(100)
+  gvt = Stamp { time: 7, depth: 2, origin: 5, serial: 9 }
+  expect window.advance(gvt, 7) == Stamp { time: 7, depth: 3, origin: 0, serial: 0 }
+  expect window.advance(Stamp { ..gvt, depth: u32.max_value() }, 7) == Stamp.at(8)
+}
