@@ -1,7 +1,7 @@
 // The front of a queue: a few thousand messages that were sorted together, and a small heap of
 // *latecomers* that have been added among them since.
 import sorted
-import ./event { Envelope, Stamp }
+import ./event { Envelope, Stamp, Time }
 import ./pool { Chain, Pool }
 
 pub const max_capacity = 1 << 13
@@ -58,6 +58,13 @@ pub inline fn Batch.upcoming(self) -> u32 { @items[@next + lookahead - 1].to }
 
 pub inline fn Batch.holds(self, stamp: Stamp) -> Bool {
   not @is_empty() and not @boundary.is_before(stamp)
+}
+
+// A message that one of its events sends for this time or later is sure not to belong in it.
+pub inline fn Batch.horizon(self) -> Time {
+  first = @first().stamp
+  is_one_depth = first.time == @boundary.time and first.depth == @boundary.depth
+  if is_one_depth { 0 } else { @boundary.time + 1 }
 }
 
 pub inline fn Batch.has_room(self) -> Bool { @late_count < @latecomers.size }

@@ -1,29 +1,28 @@
 // Runs the workers in rounds. Within a round they share nothing that changes, so they need no
-// locks. Between rounds, this finds global virtual time (GVT), releases what's before it, shares
-// out the free buffers and hands over the mail.
-import sorted
+// locks. Between rounds, this releases what's become final, finds global virtual time (GVT), hands
+// over the mail and shares out the free buffers.
+import ./calendar { Calendar, overhead }
 import ./crew { Crew }
-import ./event { Envelope, Event, Label, Stamp, Time, earlier }
-import ./history { Capacity, label_capacity }
+import ./event { Envelope, Event, Stamp, earlier }
+import ./finals { Extent, Layout, Merger }
+import ./history { Capacity }
 import ./mailbag { Mailbag }
 import ./partition { Partition, WorkerCount }
-import ./queue { Page, Queue, page_size }
+import ./pool { Slab, slab_size }
 import ./sequential { Shortage }
 import ./simulation { Outbox, Simulation }
-import ./stack { Stack }
-import ./throttle { Throttle }
-import ./worker { Worker }
+import ./window { Activity, Window }
+import ./worker { Allowance, Cancelback, Orders, Tally, Worker, reach }
 
-// A queue numbers its slots with a u32.
 pub type BufferCount = Int where 0 <= it <= 4_000_000_000
 
 pub data Limits {
   threads: WorkerCount,
-  // How many messages can exist at once, on all threads together. The run finishes if this is at
-  // least a sequential run's `peak_buffers`, and runs faster with a few thousand more per thread.
+  // How many messages can be waiting at once, on all threads together. The run finishes if this is
+  // at least a sequential run's `peak_buffers`, and may be faster with a few more.
   buffers: BufferCount,
   // How many events each thread can have handled that aren't final yet.
-  saved_states: Capacity = 1024,
+  saved_states: Capacity = 4096,
 }
 
 pub data Statistics {
@@ -39,13 +38,16 @@ pub data Run<State: Plain> { states: List<State>, statistics: Statistics }
 type Coordinator<State: Plain, Message: Plain, Output: Plain> {
   limits: Limits,
   partition: Partition,
-  max_credit: Int,
-  throttle: Throttle,
+  window: Window,
+  merger: Merger<Output>,
   workers: Crew<Worker<State, Message, Output>>,
   in_transit: List<Mailbag<Message>>,  // From each worker, while they're being delivered.
-  spare_pages: List<Page<Message>>,
-  rooms: List<Int>,       // Scratch space for sharing out pages.
-  senders: Stack<Stamp>,  // Scratch space for cancelback.
+  spare_slabs: List<Slab<Message>>,
+  overhead: Size,    // Of each worker's calendar.
+  total_room: Size,  // For all the messages that are pending, in transit or not yet final.
+  needs: List<Int>,  // The room that each worker needs before it sends anything.
+  start_count: Size,
+  tally: Tally = Tally {},
   statistics: Statistics = Statistics {},
 }
 
@@ -65,9 +67,10 @@ pub fn run<State: Plain, Message: Plain, Output: Plain, E>(
     return Run { states: finished.states, statistics: Statistics { events: finished.events } }
   }
 
-  filler = model.starts.first() else return Run { states: model.states, statistics: Statistics {} }
-  var coordinator = Coordinator<State, Message, Output>.new(model, limits, filler)
-  coordinator.run_rounds(handle, release)
+  first = model.starts.min_by(start => start.stamp.time)
+    else return Run { states: model.states, statistics: Statistics {} }
+  var coordinator = Coordinator<State, Message, Output>.new(model, limits, first)
+  coordinator.run_rounds(first.stamp, handle, release)
   coordinator.summary()
 }
 
@@ -75,199 +78,235 @@ pub fn run<State: Plain, Message: Plain, Output: Plain, E>(
 fn Coordinator.new(
   model: Simulation<State, Message>,
   limits: Limits,
-  filler: Envelope<Message>,
+  first: Envelope<Message>,
 ) -> Coordinator<State, Message, Output> {
   count = min(limits.threads, model.states.size)
   partition = Partition { processes: model.states.size, workers: count }
+  usual_size = limits.buffers / count
+  total_room = limits.buffers + count * limits.saved_states
 
-  // Each worker may have a page that's only partly used.
-  page_count = limits.buffers / page_size + count
+  // Each worker may have a slab that's only partly used.
+  slab_count = (total_room + count * overhead(usual_size)) / slab_size + count
   workers = Crew.new(count, number => {
-    pending = Queue<Message>.new(page_count, limits.buffers / count)
+    pending = Calendar.new(usual_size, slab_count, first)
     Worker<State, Message, Output>.new(
-      model, partition, number, limits.saved_states, pending, filler,
+      model, partition, number, limits.saved_states, pending, first,
     )
   })
 
   var coordinator = Coordinator {
     limits,
     partition,
-    max_credit: label_capacity(limits.saved_states, model.max_sends),
-    throttle: Throttle.new(limits.saved_states),
+    window: Window.new(reach(limits.saved_states)),
+    merger: Merger<Output>.new(count, limits.saved_states),
     in_transit: List.filled(count, workers.at(0).outgoing),
     workers,
-    spare_pages: List.filled(page_count, Page.new(filler)),
-    rooms: List.filled(count, 0),
-    senders: Stack.new(count * limits.saved_states, filler.stamp),
+    spare_slabs: List.filled(slab_count, Slab.new(first)),
+    overhead: overhead(usual_size),
+    total_room,
+    needs: List.filled(count, overhead(usual_size)),
+    start_count: model.starts.size,
   }
 
+  for envelope in model.starts { coordinator.needs[partition.owner(envelope.to)] += 1 }
+  coordinator.share_slabs(none)
   for envelope in model.starts {
-    edit pending = coordinator.workers.at(partition.owner(envelope.to)).pending
-    pending.grow_to(pending.size + 1, edit coordinator.spare_pages)
-    pending.insert(envelope)
+    coordinator.workers.at(partition.owner(envelope.to)).pending.insert(envelope)
   }
 
+  coordinator.workers.each((edit worker) => worker.find_floor(Stamp.at(first.stamp.time + 1)))
+
+  // An event's own buffer is free again once it's been handled, so one is kept out of the credit.
+  // That leaves a debt if the starting events fill them all, which the first event has to pay off.
+  credit = limits.buffers - 1 - model.starts.size
+  coordinator.workers.at(partition.owner(first.to)).allowance.credit = credit
   coordinator
 }
 
 fn Coordinator.run_rounds<State: Plain, Message: Plain, Output: Plain, E>(
   edit self,
+  first: Stamp,
   handle: pure fn(edit State, Event<Message>, edit Outbox<Message>) -> Output? fails E,
   release: fn(Output) fails E,
 ) fails Shortage | E {
-  var previous: Stamp? = none
-  while @earliest() is some(gvt) {
-    @commit(gvt.stamp, release)
-
-    // The *leader* has the earliest event. That can't be undone, so only a failure or a lack of
-    // memory keeps GVT where it was.
-    leader = @partition.owner(gvt.to)
-    if previous == gvt.stamp {
-      sends = @workers.at(leader).rehearse(handle)
-      @unblock(leader, gvt.stamp, sends)
-    } else {
-      if @workers.at(leader).is_starved and @is_crowded() { @cancel_back() }
-      @share_credit(leader)
-    }
-
-    previous = gvt.stamp
-    @hand_over_mail()
-    @share_pages()
-    @workers.each_in_parallel((edit worker) => {
-      worker.receive(@in_transit)
-      worker.speculate(@throttle.reach, handle)
-    })
-
-    handled = @workers.sum(worker => worker.tally.handled)
-    @throttle.update(handled, @workers.sum(worker => worker.tally.undone))
-    @statistics.rounds += 1
-  }
-
-  @commit(Stamp.last(), release)
-}
-
-// Returns GVT, or none if nothing is left to do. Nothing can roll back to before it.
-fn Coordinator.earliest(self) -> Label? {
-  var found: Label? = none
-  for number in 0..@workers.size { found = earlier(found, @workers.at(number).earliest()) }
-  found
-}
-
-// Collects the fossils before `gvt`, and merges the workers' output from them.
-fn Coordinator.commit<State: Plain, Message: Plain, Output: Plain, E>(
-  edit self,
-  gvt: Stamp,
-  release: fn(Output) fails E,
-) fails E {
-  @workers.each_in_parallel((edit worker) => worker.history.collect_fossils(gvt))
-  loop {
-    var first = 0, first_stamp = gvt
+  var previous = first
+  while previous != Stamp.last() {
+    // The *leader* has the earliest pending event.
+    var leader = 0, gvt = Stamp.last()
     for number in 0..@workers.size {
-      if @workers.at(number).history.next_final() is some(stamp) and stamp.is_before(first_stamp) {
-        (first, first_stamp) = (number, stamp)
-      }
+      worker = @workers.at(number)
+      if worker.floor.is_before(@workers.at(leader).floor) { leader = number }
+      gvt = earlier(gvt, earlier(worker.floor, worker.outgoing.earliest))
     }
 
-    output = @workers.at(first).history.take_final() else return
-    release(output)
+    free = @hand_over_mail()
+    var cancelback: Cancelback? = none
+
+    // An event at GVT can't be undone, so only a failure or a lack of memory keeps GVT where it
+    // was. The first event is checked in the same way, for the sake of the debt.
+    if gvt == previous {
+      sends = @workers.at(leader).rehearse(handle)
+      cancelback = @unblock(leader, gvt, sends, free)
+    } else {
+      @share_allowance(leader, free)
+    }
+
+    slowest = @workers.at(leader).floor.time
+    end = if gvt.time == Int.max_value() { gvt } else { @window.advance(gvt, slowest) }
+    orders = Orders { gvt, end, layout: @layout(previous, gvt), cancelback }
+    @workers.each_in_parallel((edit worker) => worker.run_round(orders, @in_transit, handle))
+
+    @swap_finals()
+    @merger.release_all(orders.layout, release)
+    @swap_finals()
+    @count_round(cancelback is not none)
+    previous = gvt
   }
 }
 
-// The result's type checks, in every round, that no more messages exist than there are buffers.
-fn Coordinator.free_buffers(self) -> Size {
-  @limits.buffers - @workers.sum(worker => worker.buffers_held() + worker.outgoing.message_count)
-}
-
-// The messages whose senders aren't final, and so could take them back.
-fn Coordinator.returnable_messages(self) -> Int { @workers.sum(each => each.history.send_count) }
-
-// Whether speculation has nearly all the buffers that the leader could be using. Without an early
-// cancelback, it would creep along on the few that its own fossils free.
-fn Coordinator.is_crowded(self) -> Bool { @free_buffers() * 8 < @returnable_messages() }
-
-// Returns the furthest-future messages to their senders, which are the later half of the events
-// that could take any back. Those on another worker free their buffers in the next round.
-fn Coordinator.cancel_back(edit self) {
-  require @returnable_messages() > 0
-
-  @senders.truncate(0)
+// Returns how much room is free.
+fn Coordinator.hand_over_mail(edit self) -> Size {
   for number in 0..@workers.size {
-    for step in @workers.at(number).history.log() {
-      if step.is_sender() { @senders.push(step.envelope.stamp) }
-    }
+    swap(edit @in_transit[number], edit @workers.at(number).outgoing)
   }
 
-  sorted.sort_unstable(edit @senders.items(), (a, b) => a.is_before(b))
-  median = copy @senders.items()[@senders.size / 2]
-  @workers.each((edit worker) => worker.take_back_messages(median))
-  @statistics.cancelbacks += 1
+  // The result's type checks, in every round, that no more messages exist than there's room for.
+  var free = @total_room
+  for number in 0..@workers.size {
+    held =
+      @workers.at(number).messages_held() + @in_transit.sum(bag => bag.messages_for(number).size)
+    @needs[number] = held + @overhead
+    free -= held
+  }
+
+  free
 }
 
-// Makes room for the event at GVT, which sends `sends` messages.
+// Makes room for the event at GVT, which sends `sends` messages, or returns the cancelback that's
+// needed first. That may take several rounds, but nothing is handled meanwhile.
 //
-// It may take several rounds, but nobody else gets credit meanwhile, so each leaves fewer messages
-// that could be returned. With none of those and no mail, the messages that exist are exactly those
-// of a sequential run at this event. So a shortage is never the fault of speculation.
-fn Coordinator.unblock(edit self, leader: Int, gvt: Stamp, sends: Size) fails Shortage {
-  if not @workers.at(leader).history.has_room(sends) {
-    @workers.at(leader).roll_back_all()
-    @workers.at(leader).history.collect_fossils(gvt)
-  }
-
-  missing = sends - @free_buffers()
-  if missing > 0 and @returnable_messages() > 0 {
-    @cancel_back()
-  } else if missing > 0 and @workers.sum(worker => worker.outgoing.size()) == 0 {
+// Once no speculation is using credit, what's left is exactly what a sequential run has free at
+// this event. So a shortage is never the fault of speculation.
+fn Coordinator.unblock(edit self, leader: Int, gvt: Stamp, sends: Size, free: Size) -> Cancelback?
+    fails Shortage {
+  credit = @workers.sum(worker => worker.allowance.credit)
+  missing = sends - 1 - credit
+  if missing > 0 and @workers.sum(worker => worker.speculation.growth) == 0 {
     fail Shortage { time: gvt.time, needed: @limits.buffers + missing, buffers: @limits.buffers }
   }
 
-  @workers.each((edit worker) => worker.credit = 0)
-  @workers.at(leader).credit = min(@free_buffers(), @max_credit)
+  @workers.each((edit worker) => worker.allowance = Allowance {})
+  if @is_short_of_slabs(0) or @room_of(leader) < min(sends, free) { @share_slabs(leader) }
+  @workers.at(leader).allowance = Allowance { credit, room: min(@room_of(leader), free) }
+  if missing > 0 { return :growing }
+  if sends > free or not @workers.at(leader).can_record(sends) { :any } else { none }
 }
 
-// A send uses up one credit, and each credit is backed by a free buffer. So mail always fits.
-fn Coordinator.share_credit(edit self, leader: Int) {
-  free = @free_buffers()
-  share = free / @workers.size
-  @workers.each((edit worker) => worker.credit = min(share, @max_credit))
-  @workers.at(leader).credit = min(share + free % @workers.size, @max_credit)
-}
+// A send uses up some room, which is backed both by the sender's slabs and by what's free in all.
+// So mail always fits. A debt stays with the worker that has it.
+fn Coordinator.share_allowance(edit self, leader: Int, free: Size) {
+  fair_room = free / @workers.size
+  if @is_short_of_slabs(min(fair_room / 2, @limits.saved_states)) { @share_slabs(none) }
 
-// Gives each worker room for what it holds, its mail and its credit. Pages are only taken back when
-// the spare ones run out.
-fn Coordinator.share_pages(edit self) {
-  var wanted = 0
+  credit = @workers.sum(worker => max(worker.allowance.credit, 0))
   for number in 0..@workers.size {
-    worker = @workers.at(number)
-    arriving = @in_transit.sum(bag => bag.messages_for(number))
-    @rooms[number] = worker.buffers_held() + arriving + worker.credit
-    wanted += max(@rooms[number].ceil_div(page_size) - worker.pending.page_count(), 0)
+    room = min(@room_of(number), fair_room)
+    share = credit / @workers.size + (if number == leader { credit % @workers.size } else { 0 })
+    edit allowance = @workers.at(number).allowance
+    allowance = Allowance { credit: min(allowance.credit, 0) + share, room }
+  }
+}
+
+inline fn Coordinator.room_of(self, number: Int) -> Int {
+  @workers.at(number).pending.slab_count() * slab_size - @needs[number]
+}
+
+inline fn Coordinator.is_short_of_slabs(self, room: Int) -> Bool {
+  for number in 0..@workers.size {
+    if @room_of(number) < room { return true }
   }
 
-  if wanted > @spare_pages.size {
-    for number, room in @rooms {
-      @workers.at(number).pending.shrink_to(room, edit @spare_pages)
+  false
+}
+
+// Gives each worker the slabs that it needs. The rest go to `favorite`, or else are shared evenly.
+fn Coordinator.share_slabs(edit self, favorite: Int?) {
+  count = @workers.size
+  extra = @spare_slabs.size
+    + @workers.sum(worker => worker.pending.slab_count())
+    - @needs.sum(need => need.ceil_div(slab_size))
+  for is_giving in [false, true] {
+    for number, need in @needs {
+      share = match favorite {
+        some(chosen) => if number == chosen { extra } else { 0 }
+        none => extra / count
+      }
+
+      slabs = need.ceil_div(slab_size) + share
+      edit pending = @workers.at(number).pending
+      pending.shrink_to(slabs, edit @spare_slabs)
+      while is_giving and pending.slab_count() < slabs {
+        pending.add(@spare_slabs.pop() else panic("there are slabs for all the buffers"))
+      }
     }
   }
-
-  for number, room in @rooms { @workers.at(number).pending.grow_to(room, edit @spare_pages) }
 }
 
-fn Coordinator.hand_over_mail(edit self) {
+// Returns the keys for the output from `previous` up to `gvt`.
+fn Coordinator.layout(self, previous: Stamp, gvt: Stamp) -> Layout {
+  var latest = previous.time, depth: u32 = 0, serial = @start_count
   for number in 0..@workers.size {
-    @in_transit[number].clear()
-    swap(edit @in_transit[number], edit @workers.at(number).outgoing)
+    worker = @workers.at(number)
+    latest = max(latest, worker.latest_time)
+    depth = max(depth, worker.deepest)
+    serial = max(serial, worker.next_serial())
   }
+
+  origin = u32(@partition.processes)
+  extent = Extent {
+    first_time: previous.time,
+    last_time: min(latest, gvt.time),
+    depth,
+    origin,
+    serial,
+  }
+
+  Layout.new(extent, @workers.size, @limits.saved_states)
+}
+
+fn Coordinator.swap_finals(edit self) {
+  for number in 0..@workers.size {
+    swap(edit @merger.sources[number], edit @workers.at(number).finals)
+  }
+}
+
+fn Coordinator.count_round(edit self, is_cancelback: Bool) {
+  before = replace(edit @tally, Tally {
+    handled: @workers.sum(worker => worker.tally.handled),
+    undone: @workers.sum(worker => worker.tally.undone),
+    anti_messages: @workers.sum(worker => worker.tally.anti_messages),
+    stragglers: @workers.sum(worker => worker.tally.stragglers),
+  })
+
+  @statistics.rounds += 1
+  @statistics.cancelbacks += Int(is_cancelback)
+  @window.update(Activity {
+    rounds: 1,
+    handled: (@tally.handled - before.handled) / @workers.size,
+    stragglers: (@tally.stragglers - before.stragglers) / @workers.size,
+    undone: (@tally.undone - before.undone) / @workers.size,
+  })
 }
 
 fn Coordinator.summary(self) -> Run<State> {
-  var statistics = @statistics, states = List<State>()
-  for number in 0..@workers.size {
-    worker = @workers.at(number)
-    states.append(worker.states())
-    statistics.events += worker.tally.handled - worker.tally.undone
-    statistics.rolled_back += worker.tally.undone
-    statistics.anti_messages += worker.tally.anti_messages
+  var states = List<State>()
+  states.reserve_exact(@partition.processes)
+  for number in 0..@workers.size { states.append(@workers.at(number).states()) }
+  statistics = Statistics {
+    ..@statistics,
+    events: @tally.handled - @tally.undone,
+    rolled_back: @tally.undone,
+    anti_messages: @tally.anti_messages,
   }
 
   Run { states, statistics }

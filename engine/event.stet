@@ -6,13 +6,13 @@ pub type Time = Int where it >= 0
 // What a handler is given: `message` has reached `process`, at `time`.
 pub data Event<Message: Plain> { time: Time, process: Int, message: Message }
 
-// An event's place in the order, which also identifies it. The fields are compared in turn. None
-// depends on when, or on which thread, the sender really ran.
+// An event's place in the order, which also identifies it. The fields are compared in turn, and the
+// outcome doesn't depend on when, or on which thread, the senders really ran.
 pub data Stamp {
   time: Time,
   depth: u32,   // The length of the chain of sends with no delay that led to it.
   origin: u32,  // 0 for a starting event, and otherwise the sender's number plus 1.
-  serial: Int,  // How many messages that origin had sent before.
+  serial: Int,  // It grows with each message from that origin, even one that's withdrawn.
 }
 
 // No event at `time` is before this.
@@ -53,7 +53,7 @@ pub inline fn Stamp.after(self, delay: Time, origin: u32, serial: Int) -> Stamp 
   Stamp { time: @time + delay, depth: if delay == 0 { @depth + 1 } else { 0 }, origin, serial }
 }
 
-// A message with its address. Each one takes up a buffer from its sending until it's final.
+// A message with its address. Each one takes up a buffer from its sending until it's handled.
 pub data Envelope<Message: Plain> { stamp: Stamp, to: u32, message: Message }
 
 pub inline fn Envelope.event(self) -> Event<Message> {
@@ -65,13 +65,9 @@ pub data Label { stamp: Stamp, to: u32 }
 
 pub inline fn Envelope.label(self) -> Label { Label { stamp: @stamp, to: @to } }
 
-// Returns whichever is earlier, where none stands for never.
-pub inline fn earlier(a: Label?, b: Label?) -> Label? {
+pub inline fn earlier(a: Stamp, b: Stamp) -> Stamp {
   claim result == a or result == b
-  claim if a is some(first) { result is some(r) and not first.stamp.is_before(r.stamp) }
-  claim if b is some(second) { result is some(r) and not second.stamp.is_before(r.stamp) }
+  claim not a.is_before(result), not b.is_before(result)
 
-  first = a else return b
-  second = b else return a
-  if second.stamp.is_before(first.stamp) { b } else { a }
+  if b.is_before(a) { b } else { a }
 }

@@ -1,145 +1,128 @@
 // What one worker has done that isn't final yet, with all that it takes to undo it.
 //
-// Steps are logged in the order that they ran, and each process's are chained from its newest, so
-// that one process can roll back by itself. Undoing a step leaves a hole, until fossil collection
-// closes up the log.
-import sorted
-import ./event { Envelope, Label, Stamp }
+// Steps are numbered in the order that they ran, and kept in a ring. Each process's are chained
+// from its newest, so that one process can roll back by itself. The steps of one round are a *run*,
+// and are in the order of their stamps. So fossil collection only looks at the start of each run.
+import ./event { Envelope, Stamp }
+import ./simulation { ring_size }
 import ./stack { Stack }
 
-const no_step: u32 = 0xffff_ffff
+pub const no_step = -1
 
-pub type Capacity = Int where 1 <= it <= no_step
+// GVT is seldom more than a few rounds behind.
+const max_runs = 32
 
-// One handled event.
+pub type Capacity = Int where 1 <= it <= 0xffff_ffff
+
+// One handled event. Its messages are in the outbox, with serials from `first_send` on.
 pub data Step<State: Plain, Message: Plain, Output: Plain> {
   envelope: Envelope<Message>,
   state_before: State,
   output: Output? = none,
-  first_label: Int = 0,
+  previous: Int = no_step,
+  first_send: Int = 0,
   send_count: Int = 0,
-  previous: u32 = no_step,
   is_undone: Bool = false,
 }
 
-// Whether undoing it would free any buffers.
-pub inline fn Step.is_sender(self) -> Bool { @send_count > 0 and not @is_undone }
+// How many more messages exist because of it, if any.
+pub inline fn Step.growth(self) -> Int { max(@send_count - 1, 0) }
 
-pub data Final<Output: Plain> { stamp: Stamp, output: Output? }
+data Run { start: Int, end: Int }
 
 pub type History<State: Plain, Message: Plain, Output: Plain> {
-  first_process: u32,
-  newest: List<u32>,  // For each process.
-  steps: Stack<Step<State, Message, Output>>,
-  labels: Stack<Label>,  // The anti-messages for what the steps sent.
-  finals: Stack<Final<Output>>,  // Output that's ready to be released, with the earliest on top.
-  pub readonly frontier: Stamp = Stamp.first(),  // No step is later than this.
-  pub readonly step_count: Int = 0,  // These two leave out what's been undone.
-  pub readonly send_count: Int = 0,
+  pub readonly capacity: Capacity,
+  ring: List<Step<State, Message, Output>>,
+  runs: Stack<Run>,
+  pub readonly oldest: Int = 0,  // The steps before this one have been forgotten.
+  pub readonly next: Int = 0,
+  // No step from an earlier round is later than this. It's set by fossil collection.
+  pub readonly frontier: Stamp = Stamp.first(),
+  run_start: Int = 0,
 }
 
-// An empty history has room for any event, so it keeps `max_sends` more labels than steps.
-pub fn label_capacity(capacity: Capacity, max_sends: Size) -> Size { capacity + max_sends }
-
 pub fn History.new(
-  first_process: u32,
-  process_count: Size,
   capacity: Capacity,
-  max_sends: Size,
   filler: Step<State, Message, Output>,
 ) -> History<State, Message, Output> {
-  History {
-    first_process,
-    newest: List.filled(process_count, no_step),
-    steps: Stack.new(capacity, filler),
-    labels: Stack.new(label_capacity(capacity, max_sends), filler.envelope.label()),
-    finals: Stack.new(capacity, Final { stamp: Stamp.first(), output: filler.output }),
+  ring = List.filled(ring_size(capacity), filler)
+  History { capacity, ring, runs: Stack.new(max_runs, Run { start: 0, end: 0 }) }
+}
+
+pub inline fn History.step(self, number: Int) -> edit Step<State, Message, Output> {
+  @ring[number & (@ring.size - 1)]
+}
+
+// How many more steps it can record, if it may use `capacity` places in all.
+pub inline fn History.room(self, capacity: Int) -> Int {
+  if @runs.room() == 0 { 0 } else { max(@oldest + capacity - @next, 0) }
+}
+
+// Keeps the step that's been written at `next`, which has to be later than the others in its run.
+pub inline fn History.record(edit self) { @next += 1 }
+
+pub fn History.end_run(edit self) {
+  if @run_start < @next {
+    @runs.push(Run { start: replace(edit @run_start, @next), end: @next })
   }
 }
 
-pub inline fn History.has_room(self, send_count: Size) -> Bool {
-  @steps.room() > 0 and @labels.room() >= send_count
-}
-
-// Logs an event, which has to be later than its process's other steps.
-pub inline fn History.record(
+// Takes back the process's newest step and returns it, unless it's before `from`.
+pub inline fn History.undo(
   edit self,
-  envelope: Envelope<Message>,
-  state_before: State,
-  output: Output?,
-  sent: [Envelope<Message>],
-) {
-  previous = replace(edit @newest[envelope.to - @first_process], u32(@steps.size))
-  first_label = @labels.size
-  @steps.push(Step { envelope, state_before, output, first_label, send_count: sent.size, previous })
-  for each in sent { @labels.push(each.label()) }
-  if @frontier.is_before(envelope.stamp) { @frontier = envelope.stamp }
-  @step_count += 1
-  @send_count += sent.size
-}
-
-// Takes back a process's newest step and returns it, unless it's before `from`.
-pub inline fn History.undo(edit self, process: u32, from: Stamp) -> Step<State, Message, Output>? {
-  if @frontier.is_before(from) { return none }
-  edit newest = @newest[process - @first_process]
-  if newest == no_step { return none }
-  edit step = @steps.items()[newest]
+  edit newest: Int,
+  from: Stamp,
+) -> Step<State, Message, Output>? {
+  if newest < @oldest { return none }
+  edit step = @step(newest)
   if step.envelope.stamp.is_before(from) { return none }
 
   step.is_undone = true
   newest = step.previous
-  @step_count -= 1
-  @send_count -= step.send_count
   step
 }
 
-// Every step in the log, including those that have been undone.
-pub inline fn History.log(self) -> [Step<State, Message, Output>] { @steps.items() }
-
-// The labels of what a step sent. They last until the next fossil collection.
-pub inline fn History.sent_by(self, step: Step<State, Message, Output>) -> [Label] {
-  @labels.items()[step.first_label..step.first_label + step.send_count]
+// Visits the number of each step that's neither final nor undone.
+pub inline fn History.each(self, visit: fn(Int)) {
+  for run in @runs.items() {
+    for number in run.start..run.end {
+      if not @step(number).is_undone { visit(number) }
+    }
+  }
 }
 
-// Forgets the steps before global virtual time, and makes their output ready to be released.
-pub fn History.collect_fossils(edit self, gvt: Stamp) {
-  claim never allocates
-
-  var kept = 0, kept_labels = 0
+// Forgets the steps before global virtual time. It shows them to `collect` a run at a time, and
+// calls `end_run` after each.
+pub inline fn History.collect_fossils<State: Plain, Message: Plain, Output: Plain, T>(
+  edit self,
+  gvt: Stamp,
+  edit collector: T,
+  collect: fn(edit T, Step<State, Message, Output>),
+  end_run: fn(edit T),
+) {
+  var kept = 0
   @frontier = Stamp.first()
-  edit steps = @steps.items()
-  for at in 0..steps.size {
-    if steps[at].is_undone { continue }
-    stamp = copy steps[at].envelope.stamp
-    edit newest = @newest[steps[at].envelope.to - @first_process]
-    if stamp.is_before(gvt) {
-      newest = no_step
-      if steps[at].output is not none { @finals.push(Final { stamp, output: steps[at].output }) }
-      continue
+  for at in 0..@runs.size {
+    var start = @runs.items()[at].start, end = @runs.items()[at].end
+    while start < end {
+      step = @step(start)
+      if not step.is_undone {
+        if not step.envelope.stamp.is_before(gvt) { break }
+        collect(edit collector, step)
+      }
+
+      start += 1
     }
 
-    // The process's previous step came earlier in this loop, and left its new place in `newest`.
-    if kept != at { steps[kept] = steps[at] }
-    edit step = steps[kept]
-    if step.previous != no_step { step.previous = newest }
-    newest = u32(kept)
+    end_run(edit collector)
+    if start == end { continue }
+    while @step(end - 1).is_undone { end -= 1 }
+    latest = copy @step(end - 1).envelope.stamp
+    if @frontier.is_before(latest) { @frontier = latest }
+    @runs.items()[kept] = Run { start, end }
     kept += 1
-
-    edit labels = @labels.items()
-    for i in 0..step.send_count { labels[kept_labels + i] = labels[step.first_label + i] }
-    step.first_label = kept_labels
-    kept_labels += step.send_count
-    if @frontier.is_before(stamp) { @frontier = stamp }
   }
 
-  @steps.truncate(kept)
-  @labels.truncate(kept_labels)
-  @step_count = kept
-  @send_count = kept_labels
-  sorted.sort_unstable(edit @finals.items(), (a, b) => b.stamp.is_before(a.stamp))
+  @runs.truncate(kept)
+  @oldest = @runs.items().first()?.start else @next
 }
-
-// The stamp of the earliest output that's ready.
-pub inline fn History.next_final(self) -> Stamp? { @finals.items().last()?.stamp }
-
-pub inline fn History.take_final(edit self) -> Output? { (try @finals.pop()).output }

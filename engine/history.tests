@@ -1,57 +1,74 @@
-fn at(time: Int) -> Stamp { Stamp { time, depth: 0, origin: 0, serial: 0 } }
+// Two processes' newest steps, and their history.
+type Sample { history: History<Int, Int, Int>, newest: [Int; 2] = [no_step, no_step] }
 
-fn envelope(to: u32, time: Int) -> Envelope<Int> { Envelope { stamp: at(time), to, message: 0 } }
-
-// Processes 10 and 11 have each handled events out of step with the other, and the history is full.
-// Each step's saved state and output are its time, and it sent a message for 100 ticks later.
-fn sample() -> History<Int, Int, Int> {
-  filler = Step<Int, Int, Int> { envelope: envelope(0, 0), state_before: 0 }
-  var history = History.new(10, 2, 5, 1, filler)
-  for (process, time) in [(10, 3), (10, 6), (11, 2), (10, 8), (11, 5)] {
-    history.record(envelope(u32(process), time), time, time, [envelope(0, time + 100)])
-  }
-
-  history
+fn step_at(process: Int, time: Int) -> Step<Int, Int, Int> {
+  envelope = Envelope { stamp: Stamp.at(time), to: u32(process), message: 0 }
+  Step { envelope, state_before: time, output: time, first_send: time + 100, send_count: 1 }
 }
 
-// Returns the saved state and the anti-message's time for each step that's undone.
-fn History.undo_all(edit self, process: u32, from: Int) -> List<(State, Int)> {
-  var undone = List<(State, Int)>()
-  while @undo(process, at(from)) is some(step) {
-    undone.push((step.state_before, @sent_by(step)[0].stamp.time))
+// In two rounds, the processes have handled events out of step with each other, and the history is
+// full. Each step's saved state and output are its time, and it sent the serial 100 higher.
+fn sample() -> Sample {
+  var sample = Sample { history: History.new(5, step_at(0, 0)) }
+  rounds: List<List<(Int, Int)>> = [[(0, 3), (0, 6)], [(1, 2), (1, 5), (0, 8)]]
+  for round in rounds {
+    for (process, time) in round {
+      number = sample.history.next
+      previous = replace(edit sample.newest[process], number)
+      sample.history.step(number) = Step { ..step_at(process, time), previous }
+      sample.history.record()
+    }
+
+    sample.history.end_run()
+  }
+
+  sample
+}
+
+// Returns the saved state and the anti-message's serial for each step that's undone.
+fn Sample.undo_all(edit self, process: Int, from: Int) -> List<(Int, Int)> {
+  var undone = List<(Int, Int)>()
+  while @history.undo(edit @newest[process], Stamp.at(from)) is some(step) {
+    undone.push((step.state_before, step.first_send))
   }
 
   undone
 }
 
-fn History.take_all(edit self) -> List<Output> {
-  var outputs = List<Output>()
-  while @take_final() is some(output) { outputs.push(output) }
+// Returns the output that's become final, with a 0 after each run's.
+fn Sample.collect(edit self, gvt: Int) -> List<Int> {
+  var outputs = List<Int>()
+  @history.collect_fossils(
+    Stamp.at(gvt),
+    edit outputs,
+    (edit list, step) => list.push(step.output else panic("each has one")),
+    (edit list) => list.push(0),
+  )
+
   outputs
 }
 
 test "one process rolls back, newest first, and leaves the others alone" {
-  var history = sample()
-  expect history.undo_all(10, 6) == [(8, 108), (6, 106)]
-  expect history.undo_all(10, 4) == []
-  expect history.step_count == 3 and history.send_count == 3
-  expect history.undo_all(11, 0) == [(5, 105), (2, 102)]
+  var sample = sample(), left = List<Int>()
+  expect sample.undo_all(0, 6) == [(8, 108), (6, 106)]
+  expect sample.undo_all(0, 4) == []
+  sample.history.each(number => left.push(sample.history.step(number).state_before))
+  expect left == [3, 2, 5]
+  expect sample.undo_all(1, 0) == [(5, 105), (2, 102)]
 }
 
-test "only output from before GVT is released, in order, and the rest can still be undone" {
-  var history = sample()
-  history.collect_fossils(at(5))
-  expect history.next_final() == at(2) and history.take_all() == [2, 3]
-  expect history.undo_all(10, 0) == [(8, 108), (6, 106)]
-  expect history.undo_all(11, 0) == [(5, 105)]
+test "only output from before GVT is collected, and the rest can still be undone" {
+  var sample = sample()
+  expect sample.collect(5) == [3, 0, 2, 0]
+  expect sample.undo_all(0, 5) == [(8, 108), (6, 106)]
+  expect sample.undo_all(1, 5) == [(5, 105)]
 }
 
-test "an undone step has no output, and its room comes back at the next collection" {
-  var history = sample()
-  _ = history.undo_all(10, 6)
-  expect not history.has_room(0)
-  history.collect_fossils(at(0))
-  expect history.has_room(3) and not history.has_room(4) and history.frontier == at(5)
-  history.collect_fossils(at(99))
-  expect history.take_all() == [2, 3, 5]
+test "an undone step has no output, and its room comes back once the earlier steps are final" {
+  var sample = sample()
+  _ = sample.undo_all(0, 6)
+  expect sample.collect(0) == [0, 0]
+  expect sample.history.room(5) == 0 and sample.history.frontier == Stamp.at(5)
+  expect sample.collect(4) == [3, 0, 2, 0] and sample.history.room(5) == 3
+  expect sample.collect(99) == [5, 0] and sample.history.room(5) == 5
 }

@@ -1,67 +1,71 @@
 // What one worker has sent to the others during a round. These are the messages in transit.
-import ./event { Envelope, Label, earlier }
+import ./event { Envelope, Label, Stamp, earlier }
+import ./partition { Partition }
+import ./simulation { Outbox }
 import ./stack { Stack }
 
-const no_letter = -1
-
-pub type Contents<Message: Plain> = message(Envelope<Message>) | anti_message(Label)
-
-data Letter<Message: Plain> { contents: Contents<Message>, next: Int = no_letter }
-
-// The letters for one worker, chained in the order they were posted. So an anti-message arrives
-// after its twin, and before any message that's sent again with the same stamp.
-data Bundle { first: Int = no_letter, last: Int = no_letter, message_count: Int = 0 }
-
+// An anti-message is always sent in a later round than its twin, so it can't overtake it.
 pub type Mailbag<Message: Plain> {
-  letters: Stack<Letter<Message>>,
-  bundles: List<Bundle>,
-  pub readonly message_count: Int = 0,  // Each takes up a buffer, which an anti-message doesn't.
-  pub readonly earliest: Label? = none,
+  messages: List<Envelope<Message>>,  // Each worker's are together, so that it reads no others.
+  owners: List<u8>,                   // Scratch space for sorting them.
+  bounds: List<Int>,
+  anti_messages: Stack<Label>,
+  pub readonly earliest: Stamp = Stamp.last(),
 }
 
-pub fn Mailbag.new(capacity: Size, workers: Size, filler: Label) -> Mailbag<Message> {
+pub fn Mailbag.new(
+  messages: Size,
+  anti_messages: Size,
+  workers: Size,
+  filler: Envelope<Message>,
+) -> Mailbag<Message> {
   Mailbag {
-    letters: Stack.new(capacity, Letter<Message> { contents: :anti_message(filler) }),
-    bundles: List.filled(workers, Bundle {}),
+    messages: List.filled(messages, filler),
+    owners: List.filled(messages, 0),
+    bounds: List.filled(workers + 1, 0),
+    anti_messages: Stack.new(anti_messages, Label { stamp: Stamp.first(), to: 0 }),
   }
 }
 
-pub fn Mailbag.size(self) -> Size { @letters.size }
-
-pub inline fn Mailbag.messages_for(self, worker: Int) -> Int { @bundles[worker].message_count }
-
-pub inline fn Mailbag.post(edit self, worker: Int, envelope: Envelope<Message>) {
-  @add(worker, :message(envelope), envelope.label())
-  @bundles[worker].message_count += 1
-  @message_count += 1
+pub inline fn Mailbag.messages_for(self, worker: Int) -> [Envelope<Message>] {
+  @messages[@bounds[worker]..@bounds[worker + 1]]
 }
 
-pub fn Mailbag.post_anti_message(edit self, worker: Int, label: Label) {
-  @add(worker, :anti_message(label), label)
-}
-
-pub inline fn Mailbag.each_for(self, worker: Int, visit: fn(Contents<Message>)) {
-  var at = @bundles[worker].first
-  while at != no_letter {
-    letter = @letters.items()[at]
-    visit(letter.contents)
-    at = letter.next
-  }
-}
+// These are for any of the workers.
+pub inline fn Mailbag.anti_messages(self) -> [Label] { @anti_messages.items() }
 
 pub fn Mailbag.clear(edit self) {
-  if @letters.size == 0 { return }
-  @letters.truncate(0)
-  @bundles.fill(Bundle {})
-  @message_count = 0
-  @earliest = none
+  @bounds.fill(0)
+  @anti_messages.truncate(0)
+  @earliest = Stamp.last()
 }
 
-inline fn Mailbag.add(edit self, worker: Int, contents: Contents<Message>, label: Label) {
-  at = @letters.size
-  @letters.push(Letter { contents })
-  edit bundle = @bundles[worker]
-  if bundle.last == no_letter { bundle.first = at } else { @letters.items()[bundle.last].next = at }
-  bundle.last = at
-  @earliest = earlier(@earliest, label)
+pub fn Mailbag.post_anti_message(edit self, label: Label) {
+  @anti_messages.push(label)
+  @earliest = earlier(@earliest, label.stamp)
+}
+
+// Posts all of a round's messages, which are those in `outbox` that have these serials.
+pub fn Mailbag.post(edit self, outbox: Outbox<Message>, serials: [Int], partition: Partition) {
+  edit owners = @owners[..serials.size]
+  edit bounds = @bounds[..]
+  var earliest = @earliest
+  for i, serial in serials {
+    envelope = outbox.sent(serial)
+    owner = partition.owner(envelope.to)
+    owners[i] = u8(owner)
+    bounds[owner + 1] += 1
+    if envelope.stamp.is_before(earliest) { earliest = envelope.stamp }
+  }
+
+  // Each worker's count gives way to its start, which moves on to its end as its mail is added.
+  var total = 0
+  for edit bound in bounds { total += replace(edit bound, total) }
+  for i, serial in serials {
+    edit at = bounds[Int(owners[i]) + 1]
+    @messages[at] = outbox.sent(serial)
+    at += 1
+  }
+
+  @earliest = earliest
 }

@@ -3,6 +3,9 @@ import ./calendar { Calendar }
 import ./event { Envelope, Event, Stamp, Time }
 import ./simulation { Outbox, Simulation }
 
+// This many messages still fit in the fastest cache.
+const max_burst = 128
+
 pub data SequentialRun<State: Plain> {
   states: List<State>,
   events: Int,
@@ -50,27 +53,39 @@ fn run_from<State: Plain, Message: Plain, Output: Plain, E>(
 ) -> SequentialRun<State> fails E {
   var states = copy model.states, events = 0, peak_buffers = model.starts.size
   filler = model.starts.first() else return SequentialRun { states, events, peak_buffers }
-  var outbox = model.new_outbox(filler), sent = 0
+  var outbox = model.new_outbox(max_burst, filler), count = model.starts.size
   var pending = Calendar<Message>.new(buffers, 0, filler)
   pending.make_room(buffers, filler)
   for envelope in model.starts { pending.insert(envelope) }
 
+  // It's quicker to handle a burst of events and then queue what they sent, than to take turns.
   while pending.prepare(Stamp.last()) {
-    next = pending.take_first()
-    states.prefetch(pending.batch.upcoming())
-    outbox.open(next, sent)
-    output = handle(edit states[next.to], next.event(), edit outbox)
-    needed = pending.size + 1 + outbox.sent().size
-    if needed > peak_buffers {
-      check_peak(next.stamp.time, needed)
-      pending.make_room(needed, filler)
-      peak_buffers = needed
+    horizon = pending.batch.horizon()
+    burst_start = outbox.next_serial
+    burst_end = burst_start + outbox.capacity()
+    outbox.soonest = Int.max_value()
+    loop {
+      next = pending.take_first()
+      states.prefetch(pending.batch.upcoming())
+      first_send = outbox.next_serial
+      outbox.open(next)
+      output = handle(edit states[next.to], next.event(), edit outbox)
+      needed = count + outbox.next_serial - first_send
+      if needed > peak_buffers {
+        check_peak(next.stamp.time, needed)
+        pending.make_room(needed, filler)
+        peak_buffers = needed
+      }
+
+      count = needed - 1
+      events += 1
+      if output is some(value) { release(value) }
+      if pending.batch.is_empty() or outbox.soonest < horizon or outbox.next_serial > burst_end {
+        break
+      }
     }
 
-    for envelope in outbox.sent() { pending.insert(envelope) }
-    sent += outbox.sent().size
-    events += 1
-    if output is some(value) { release(value) }
+    for serial in burst_start..outbox.next_serial { pending.insert(outbox.sent(serial)) }
   }
 
   SequentialRun { states, events, peak_buffers }

@@ -1,6 +1,5 @@
 // A simulation's starting point, and the outbox through which its handler sends messages.
 import ./event { Envelope, Stamp, Time }
-import ./stack { Stack }
 
 // A stamp holds a process's number plus 1 in a u32.
 const max_processes = 0xffff_ffff
@@ -51,34 +50,52 @@ pub fn Simulation.schedule(edit self, to: Int, at: Int, message: Message) fails 
   @starts.push(Envelope { stamp, to: u32(to), message })
 }
 
-// Collects the messages that one event sends.
+// Collects the messages that events send. It numbers them in order, and keeps the latest in a ring,
+// so that they can be passed on many at a time, and withdrawn later.
 pub type Outbox<Message: Plain> {
   process_count: Size,
   until: Time,
+  max_sends: Size,
+  ring: List<Envelope<Message>>,  // Its size is a power of two.
   cause: Stamp,
   origin: u32 = 0,
-  next_serial: Int = 0,
-  envelopes: Stack<Envelope<Message>>,
+  last_allowed: Int = 0,
+  internal next_serial: Int = 0,
+  // The earliest time of a message since this was last set.
+  internal soonest: Time = Int.max_value(),
 } where process_count <= max_processes
 
-internal fn Simulation.new_outbox(self, filler: Envelope<Message>) -> Outbox<Message> {
+// Its ring holds at least `capacity` messages, and at least two events' worth.
+internal fn Simulation.new_outbox(
+  self,
+  capacity: Size,
+  filler: Envelope<Message>,
+) -> Outbox<Message> {
   Outbox {
     process_count: @states.size,
     until: @until,
+    max_sends: @max_sends,
+    ring: List.filled(ring_size(max(capacity, 2 * @max_sends)), filler),
     cause: filler.stamp,
-    envelopes: Stack.new(@max_sends, filler),
   }
 }
 
-// Empties the outbox for the event `cause`, whose process has sent `sent_before` messages so far.
-internal inline fn Outbox.open(edit self, cause: Envelope<Message>, sent_before: Int) {
+// Returns the first power of two that's at least `capacity`.
+internal fn ring_size(capacity: Size) -> Size { 1 << u64(max(capacity, 1) - 1).bit_width() }
+
+// How many messages it can keep, and still have room for whatever the next event sends.
+internal inline fn Outbox.capacity(self) -> Size { @ring.size - @max_sends }
+
+// Gets ready for the messages that the event `cause` sends.
+internal inline fn Outbox.open(edit self, cause: Envelope<Message>) {
   @cause = cause.stamp
   @origin = cause.to + 1
-  @next_serial = sent_before
-  @envelopes.truncate(0)
+  @last_allowed = @next_serial + @max_sends - 1
 }
 
-internal inline fn Outbox.sent(self) -> [Envelope<Message>] { @envelopes.items() }
+internal inline fn Outbox.sent(self, serial: Int) -> read Envelope<Message> {
+  @ring[serial & (@ring.size - 1)]
+}
 
 // Sends `message` to process `to`, where it arrives after `delay`, which may be 0. A message that
 // would arrive after the simulation has ended is dropped.
@@ -86,10 +103,11 @@ pub inline fn Outbox.send(edit self, to: Int, delay: Int, message: Message) fail
   if not (0 <= to < @process_count) { fail :no_such_process(to) }
   if delay < 0 { fail :in_the_past }
   if delay >= @until - @cause.time { return }
-  if delay == 0 and @cause.depth == u32.max_value() { fail :endless_instant }
-  if @envelopes.room() == 0 { fail :too_many_sends(@envelopes.size) }
+  if @cause.depth == u32.max_value() and delay == 0 { fail :endless_instant }
+  if @next_serial > @last_allowed { fail :too_many_sends(@max_sends) }
 
   stamp = @cause.after(delay, @origin, @next_serial)
-  @envelopes.push(Envelope { stamp, to: u32(to), message })
+  @ring[@next_serial & (@ring.size - 1)] = Envelope { stamp, to: u32(to), message }
   @next_serial += 1
+  @soonest = min(@soonest, stamp.time)
 }

@@ -29,3 +29,12 @@ pub inline fn Stack.truncate(edit self, size: Size) {
 
   @size = size
 }
+
+// The slots after its items. `keep` adds the first few of them.
+pub inline fn Stack.unused(self) -> edit [T] { @slots[@size..] }
+
+pub inline fn Stack.keep(edit self, count: Size) {
+  require count <= @room()
+
+  @size += count
+}

@@ -62,13 +62,22 @@ test "a run finishes in the sequential run's buffers, or any more" (
 }
 
 test "cancelback makes room when the buffers fill, even as the load moves" {
-  world = World { ..busy, starts: 150, fuel: 8, max_delay: 40, has_hot_spot: each(false, true) }
-  margin = each(0, 1, 30)
-  buffers = plain.run(world).peak_buffers + margin
-  statistics = check(world, Limits { threads: each(2, 5), buffers }) else panic("it can't fail")
+  (has_hot_spot, margin, threads) = (each(false, true), each(0, 1, 30), each(2, 5))
+  var cancelbacks = 0
+  for seed in u32(1)..9 {
+    world = World { ..busy, seed, starts: 150, fuel: 8, max_delay: 40, has_hot_spot }
+    buffers = plain.run(world).peak_buffers + margin
+    statistics = check(world, Limits { threads, buffers }) else panic("it can't fail")
+    cancelbacks += statistics.cancelbacks
+  }
 
-  // One thread has most of a hot spot's work, so the others may never use up a margin of 30.
-  expect statistics.cancelbacks > 0 or (margin == 30 and world.has_hot_spot)
+  // Only an event that sends several messages takes up spare buffers, so 30 of them never fill.
+  expect (cancelbacks > 0) == (margin < 30)
+}
+
+test "cancelback makes room when the saved states fill" {
+  limits = Limits { threads: 3, buffers: 1000, saved_states: 4 }
+  expect (check(busy, limits) else panic("it can't fail")).cancelbacks > 0
 }
 
 test "a run finishes with hardly any saved states, even if everything happens at once" {
