@@ -7,12 +7,14 @@ type Bits = Int where 0 <= it <= 62
 fn any_envelope(edit rng: random.Rng, bits: Int, serial: Int) -> Envelope<Int> {
   time = rng.below(if rng.below(100) == 0 { Int.max_value() } else { 1 << bits })
   depth = u32(rng.below(if rng.below(100) == 0 { 1 << 32 } else { 2 }))
-  stamp = Stamp { time, depth, origin: u32(rng.below(1 << (bits / 2))), serial }
+  stamp = Stamp.new(time, depth, u32(rng.below(1 << (bits / 2))), serial)
   Envelope { stamp, to: 0, message: serial }
 }
 
 fn in_order(envelopes: List<Envelope<Int>>) -> List<Envelope<Int>> {
-  envelopes.sorted_by(each => (each.stamp.time, each.stamp.depth, each.stamp.origin, each.message))
+  envelopes.sorted_by(
+    each => (each.stamp.time, each.stamp.depth(), each.stamp.origin(), each.message)
+  )
 }
 
 test "a batch agrees with a sorted list" (seed: u32, size: u8, bits: Bits) {
@@ -22,7 +24,7 @@ test "a batch agrees with a sorted list" (seed: u32, size: u8, bits: Bits) {
   pool.add(Slab.new(filler))
   for serial in reverse 0..=Int(size) { model.push(any_envelope(edit rng, bits, serial)) }
   for envelope in model { pool.append(edit chain, envelope) }
-  batch.load(pool, chain)
+  batch.load(pool, chain, none)
   model = in_order(model)
 
   for serial in 1000..1600 {
@@ -37,7 +39,12 @@ test "a batch agrees with a sorted list" (seed: u32, size: u8, bits: Bits) {
       stamp = model.remove(rng.below(model.size - 1)).stamp
       expect batch.remove(stamp) and not batch.remove(stamp)
     } else if rng.chance(0.5) {
-      expect batch.take_first() == model.remove(0)
+      batch.settle()
+      burst = batch.burst(rng.between(1, 4))
+      count = burst.events.count(each => each.stamp.prefix() < burst.fence)
+      expect count > 0 and burst.events[..count] == model[..count]
+      batch.skip(count)
+      model.remove_range(0, count)
     }
   }
 

@@ -4,10 +4,12 @@
 // - a ring with a chain for each of the coming *days*, whose length is tuned as it runs;
 // - today's *segments*, of which there's one unless it's had to be split to fit the batch;
 // - the batch, in order.
+import hint
 import sorted
-import ./batch { Batch, BatchCapacity, max_capacity }
+import ./batch { Batch }
 import ./event { Envelope, Stamp, Time }
 import ./pool { Chain, Pool, Slab, page_size, slab_size }
+import ./sorter { Bounds, Range, SorterCapacity, max_capacity }
 
 const max_days = 1 << 12
 const max_day_bits = 50  // So the end of the ring fits in a u64.
@@ -30,6 +32,7 @@ pub type Calendar<Message: Plain> {
   pool: Pool<Message>,
   chains: List<Chain>,
   usual_size: Size,
+  process_count: u32,
   // Nothing in a segment is before its floor, and everything in the earlier ones is.
   floors: [Stamp; max_segments],
   earliest_segment: Int where 0 <= it < max_segments = 0,
@@ -38,11 +41,12 @@ pub type Calendar<Message: Plain> {
   tomorrow: u64 = 0,  // When the ring starts.
   far_floor: Time = Int.max_value(),
   waste: Waste = Waste {},
-  pub readonly size: Size = 0,
+  pub readonly size: Int = 0,
 }
 
 // Returns an empty calendar, which has no room until it's given slabs.
 pub fn Calendar.new(
+  process_count: u32,
   usual_size: Size,
   max_slabs: Size,
   filler: Envelope<Message>,
@@ -53,6 +57,7 @@ pub fn Calendar.new(
     pool: Pool.new(max_slabs),
     chains: List.filled(first_day + day_count, Chain {}),
     usual_size,
+    process_count,
     floors: [Stamp.last(); max_segments],
     day_count,
   }
@@ -61,7 +66,7 @@ pub fn Calendar.new(
 // The room that a calendar needs beyond its messages, for pages that are only partly used.
 pub fn overhead(usual_size: Size) -> Size { (first_day + days_for(usual_size) + 1) * page_size }
 
-fn batch_for(usual_size: Size) -> BatchCapacity { (usual_size / 2).clamp(16, max_capacity) }
+fn batch_for(usual_size: Size) -> SorterCapacity { (usual_size / 2).clamp(16, max_capacity) }
 
 // A lap should have more events than the far chain has messages, or searching it would dominate.
 fn days_for(usual_size: Size) -> Size {
@@ -94,41 +99,53 @@ pub fn Calendar.shrink_to(edit self, keep: Size, edit spare: List<Slab<Message>>
   @pool.shrink_to(keep, edit @chains, edit spare)
 }
 
-pub inline fn Calendar.insert(edit self, envelope: Envelope<Message>) {
-  @size += 1
-  time = envelope.stamp.time
-  if @is_in_ring(time) {
-    at = @day_chain(time >> @day_bits)
-    @pool.append(edit @chains[at], envelope)
-  } else {
-    @insert_outside_ring(envelope)
+pub fn Calendar.insert(edit self, envelope: Envelope<Message>) { @insert_each(1, _ => envelope) }
+
+// Inserts `envelope_at(i)` for each `i` up to `count`.
+pub inline fn Calendar.insert_each(
+  edit self,
+  count: Int,
+  envelope_at: fn(Int) -> read Envelope<Message>,
+) {
+  @size += count
+  (today, day_bits, day_count) = (Int(@tomorrow >> @day_bits), @day_bits, @day_count)
+  for i in 0..count {
+    envelope = envelope_at(i)
+    day = envelope.stamp.time >> day_bits
+    if 0 <= day - today < day_count {
+      @pool.append(edit @chains[first_day + (day & (day_count - 1))], envelope)
+    } else {
+      hint.cold_path()
+      @insert_outside_ring(envelope)
+    }
   }
 }
 
 // Sorts more messages into the batch if it's empty, unless they're all sure to be `end` or later.
-// Returns whether the batch has any.
+// Returns whether the batch has any, and so is ready for a burst.
 pub inline fn Calendar.prepare(edit self, end: Stamp) -> Bool {
-  if @batch.is_empty() { @refill(end) }
+  if @batch.is_empty() { @refill(end) } else { @batch.settle() }
   not @batch.is_empty()
 }
 
-pub inline fn Calendar.take_first(edit self) -> Envelope<Message> {
-  @size -= 1
-  @batch.take_first()
+// Removes the first `count` events of a burst.
+pub inline fn Calendar.skip(edit self, count: Int) {
+  @size -= count
+  @batch.skip(count)
 }
 
 // No message is before this. It's the first one's stamp if the batch has any.
 pub fn Calendar.floor(self) -> Stamp {
   if not @batch.is_empty() { return @batch.first().stamp }
   for segment in reverse 0..=@earliest_segment {
-    if @chains[segment].size > 0 { return @floors[segment] }
+    if not @chains[segment].is_empty() { return @floors[segment] }
   }
 
   if @size == 0 { return Stamp.last() }
   today = @tomorrow >> @day_bits
   for day in today..today + u64(@day_count) {
     if day << @day_bits >= u64(@far_floor) { break }
-    if @chains[@day_chain(Int(day))].size > 0 { return Stamp.at(Int(day << @day_bits)) }
+    if not @chains[@day_chain(Int(day))].is_empty() { return Stamp.at(Int(day << @day_bits)) }
   }
 
   Stamp.at(@far_floor)
@@ -175,7 +192,7 @@ fn Calendar.insert_outside_ring(edit self, envelope: Envelope<Message>) {
   }
 
   // Shorter days wouldn't help a message that had no delay, or one that came between batches.
-  if stamp.depth == 0 and not @batch.is_empty() { @waste.long_days += latecomer_cost }
+  if stamp.depth() == 0 and not @batch.is_empty() { @waste.long_days += latecomer_cost }
   if @batch.holds(stamp) {
     if @batch.has_room() {
       @batch.insert(envelope)
@@ -199,18 +216,20 @@ fn Calendar.spill(edit self) {
 fn Calendar.refill(edit self, end: Stamp) {
   if @waste.long_days + @waste.short_days > 4 * move_cost * (@size + @chains.size) { @tune() }
 
+  var bounds: Bounds? = none
   loop {
-    while @earliest_segment > 0 and @chains[@earliest_segment].size == 0 { @earliest_segment -= 1 }
+    while @earliest_segment > 0 and @chains[@earliest_segment].is_empty() { @earliest_segment -= 1 }
     floor = @floor()
     if not floor.is_before(end) { return }
 
     chain = copy @chains[@earliest_segment]
-    if chain.size == 0 {
-      @start_day(floor.time)
-    } else if chain.size > @batch.capacity {
+    if chain.is_empty() {
+      bounds = @start_day(floor.time)
+    } else if chain.size() > @batch.capacity {
       @split()
+      bounds = none
     } else {
-      @batch.load(@pool, chain)
+      @batch.load(@pool, chain, bounds)
       @pool.free(chain)
       @chains[@earliest_segment] = Chain {}
       @floors[@earliest_segment] = Stamp.last()
@@ -220,7 +239,7 @@ fn Calendar.refill(edit self, end: Stamp) {
 }
 
 // Moves on to the day that has `time`, given that no message is earlier.
-fn Calendar.start_day(edit self, time: Time) {
+fn Calendar.start_day(edit self, time: Time) -> Bounds {
   day = time >> @day_bits
   @waste.short_days += day_cost + min(day - Int(@tomorrow >> @day_bits), @day_count)
   @tomorrow = u64(day) << @day_bits
@@ -230,12 +249,19 @@ fn Calendar.start_day(edit self, time: Time) {
   @chains[0] = replace(edit @chains[at], Chain {})
   @floors[0] = Stamp.at(time)
   @tomorrow += u64(1) << @day_bits
+
+  // Nearly all of a new day's messages had a delay, and so have no depth.
+  Bounds {
+    times: Range { low: time, high: Int(@tomorrow - 1) },
+    depths: Range { low: 0, high: 0 },
+    origins: Range { low: 0, high: @process_count },
+  }
 }
 
 // Moves the far messages that the ring now reaches into it.
 fn Calendar.search_far(edit self) {
   searched = replace(edit @chains[far], Chain {})
-  @waste.short_days += move_cost * searched.size
+  @waste.short_days += move_cost * searched.size()
   @far_floor = Int.max_value()
   (today, day_bits, day_count) = (Int(@tomorrow >> @day_bits), @day_bits, @day_count)
   @pool.drain(searched, (edit pool, envelope) => {
@@ -269,7 +295,7 @@ fn Calendar.split(edit self) {
 
   @floors[later + 1] = replace(edit @floors[later], median)
   @earliest_segment += 1
-  @waste.long_days += move_cost * whole.size
+  @waste.long_days += move_cost * whole.size()
 }
 
 fn Calendar.move_chain(edit self, from: Int, to: Int) {

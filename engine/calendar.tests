@@ -2,24 +2,26 @@ import random
 import ./pool { slab_size }
 
 fn envelope_at(time: Int, serial: Int) -> Envelope<Int> {
-  Envelope { stamp: Stamp { time, depth: 0, origin: 0, serial }, to: 0, message: serial }
+  Envelope { stamp: Stamp.new(time, 0, 0, serial), to: 0, message: serial }
 }
 
 // Returns a calendar with room for `most` messages and no more.
 fn calendar_for(usual_size: Size, most: Size) -> Calendar<Int> {
   slabs = (most + overhead(usual_size)).ceil_div(slab_size)
-  var calendar = Calendar<Int>.new(usual_size, slabs, envelope_at(0, 0))
+  var calendar = Calendar<Int>.new(1, usual_size, slabs, envelope_at(0, 0))
   for _ in 0..slabs { calendar.add(Slab.new(envelope_at(0, 0))) }
   calendar
 }
 
 fn Calendar.pop(edit self) -> Envelope<Message> {
   expect @prepare(Stamp.last())
-  @take_first()
+  first = copy @batch.burst(1).events[0]
+  @skip(1)
+  first
 }
 
 test "a calendar agrees with a sorted list while its slabs come and go" (seed: u32, usual: u8) {
-  var rng = random.new(seed), calendar = Calendar<Int>.new(usual, 8, envelope_at(0, 0))
+  var rng = random.new(seed), calendar = Calendar<Int>.new(1, usual, 8, envelope_at(0, 0))
   var model = List<Envelope<Int>>(), latest = 0
   var spare = List.filled(8, Slab.new(envelope_at(0, 0)))
   for step in 0..800 {

@@ -88,7 +88,7 @@ fn Coordinator.new(
   // Each worker may have a slab that's only partly used.
   slab_count = (total_room + count * overhead(usual_size)) / slab_size + count
   workers = Crew.new(count, number => {
-    pending = Calendar.new(usual_size, slab_count, first)
+    pending = Calendar.new(u32(model.states.size), usual_size, slab_count, first)
     Worker<State, Message, Output>.new(
       model, partition, number, limits.saved_states, pending, first,
     )

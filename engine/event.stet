@@ -10,13 +10,24 @@ pub data Event<Message: Plain> { time: Time, process: Int, message: Message }
 // outcome doesn't depend on when, or on which thread, the senders really ran.
 pub data Stamp {
   time: Time,
-  depth: u32,   // The length of the chain of sends with no delay that led to it.
-  origin: u32,  // 0 for a starting event, and otherwise the sender's number plus 1.
+  rank: u64,    // Its depth and then its origin, in one word for speed.
   serial: Int,  // It grows with each message from that origin, even one that's withdrawn.
 }
 
+pub inline fn Stamp.new(time: Time, depth: u32, origin: u32, serial: Int) -> Stamp {
+  claim result.depth() == depth, result.origin() == origin
+
+  Stamp { time, rank: (u64(depth) << 32) + origin, serial }
+}
+
+// The length of the chain of sends with no delay that led to it.
+pub inline fn Stamp.depth(self) -> u32 { u32(@rank >> 32) }
+
+// This is 0 for a starting event, and otherwise the sender's number plus 1.
+pub inline fn Stamp.origin(self) -> u32 { u32.wrap(@rank) }
+
 // No event at `time` is before this.
-pub inline fn Stamp.at(time: Time) -> Stamp { Stamp { time, depth: 0, origin: 0, serial: 0 } }
+pub inline fn Stamp.at(time: Time) -> Stamp { Stamp { time, rank: 0, serial: 0 } }
 
 pub inline fn Stamp.first() -> Stamp { Stamp.at(0) }
 
@@ -25,15 +36,22 @@ pub inline fn Stamp.last() -> Stamp { Stamp.at(Int.max_value()) }
 
 pub inline fn Stamp.is_before(self, other: Stamp) -> Bool {
   claim result
-    == ((@time, @depth, @origin, @serial) < (other.time, other.depth, other.origin, other.serial))
+    == ((@time, @depth(), @origin(), @serial)
+      < (other.time, other.depth(), other.origin(), other.serial))
 
-  // This has no branches, since ties are common and hard to predict.
-  @leading_fields() - Int(@serial < other.serial) < other.leading_fields()
+  // Ties are common and hard to predict. So this subtracts, where comparing i128s would branch.
+  Int((@prefix() - other.prefix() - Int(@serial < other.serial)) >> 64) < 0
 }
 
-inline fn Stamp.leading_fields(self) -> i128 {
-  (i128(@time) << 64) + i128((u64(@depth) << 32) + u64(@origin))
+// The same, but quicker if this one nearly always has a later time.
+pub inline fn Stamp.is_seldom_before(self, other: Stamp) -> Bool {
+  claim result == @is_before(other)
+
+  @time <= other.time and @is_before(other)
 }
+
+// All but the serial, as one number.
+pub inline fn Stamp.prefix(self) -> i128 { (i128(@time) << 64) + @rank }
 
 // Any two different stamps are ordered, and in only one way.
 claim every a: Stamp, b: Stamp { a == b or a.is_before(b) != b.is_before(a) }
@@ -45,12 +63,12 @@ claim every a: Stamp, b: Stamp, c: Stamp {
 
 // Returns the stamp of a message that's sent by the event with this stamp.
 pub inline fn Stamp.after(self, delay: Time, origin: u32, serial: Int) -> Stamp {
-  require delay <= Int.max_value() - @time, delay > 0 or @depth < u32.max_value()
+  require delay <= Int.max_value() - @time, delay > 0 or @depth() < u32.max_value()
 
   claim @is_before(result)
-  claim result.time == @time + delay, result.origin == origin, result.serial == serial
+  claim result.time == @time + delay, result.origin() == origin, result.serial == serial
 
-  Stamp { time: @time + delay, depth: if delay == 0 { @depth + 1 } else { 0 }, origin, serial }
+  Stamp.new(@time + delay, if delay == 0 { @depth() + 1 } else { 0 }, origin, serial)
 }
 
 // A message with its address. Each one takes up a buffer from its sending until it's handled.

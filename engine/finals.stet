@@ -39,8 +39,8 @@ pub fn Layout.new(extent: Extent, workers: Size, capacity: Size) -> Layout {
 
 inline fn Layout.key(self, stamp: Stamp, worker: Int, place: Int) -> u64 {
   @fields[0].place(stamp.time - @first_time)
-    | @fields[1].place(stamp.depth)
-    | @fields[2].place(stamp.origin)
+    | @fields[1].place(stamp.depth())
+    | @fields[2].place(stamp.origin())
     | @fields[3].place(stamp.serial)
     | (u64(worker) << @place_bits)
     | u64(place)

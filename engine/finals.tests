@@ -29,12 +29,12 @@ test "output is released in order, however much of its stamps fits in a key" (
     for _ in 0..rng.below(5) {
       var run = List<Stamp>()
       for _ in 0..rng.below(26) {
-        stamp = Stamp {
+        stamp = Stamp.new(
           time: first_time + any_field(edit rng, bits[0]),
           depth: u32(any_field(edit rng, bits[1])),
           origin: u32(any_field(edit rng, bits[2])),
           serial: any_field(edit rng, bits[3]),
-        }
+        )
 
         if not all.has(stamp) {
           run.push(stamp)
@@ -55,5 +55,5 @@ test "output is released in order, however much of its stamps fits in a key" (
 }
 
 fn in_order(stamps: List<Stamp>) -> List<Stamp> {
-  stamps.sorted_by(each => (each.time, each.depth, each.origin, each.serial))
+  stamps.sorted_by(each => (each.time, each.depth(), each.origin(), each.serial))
 }

@@ -21,12 +21,12 @@ pub data Step<State: Plain, Message: Plain, Output: Plain> {
   output: Output? = none,
   previous: Int = no_step,
   first_send: Int = 0,
-  send_count: Int = 0,
+  send_count: u32 = 0,
   is_undone: Bool = false,
 }
 
 // How many more messages exist because of it, if any.
-pub inline fn Step.growth(self) -> Int { max(@send_count - 1, 0) }
+pub inline fn Step.growth(self) -> Int { max(Int(@send_count) - 1, 0) }
 
 data Run { start: Int, end: Int }
 
@@ -58,8 +58,13 @@ pub inline fn History.room(self, capacity: Int) -> Int {
   if @runs.room() == 0 { 0 } else { max(@oldest + capacity - @next, 0) }
 }
 
-// Keeps the step that's been written at `next`, which has to be later than the others in its run.
-pub inline fn History.record(edit self) { @next += 1 }
+// Places for up to `most` new steps, which have to be later than the others in their run.
+pub inline fn History.blank_steps(self, most: Int) -> edit [Step<State, Message, Output>] {
+  @ring[@next & (@ring.size - 1)..].first_items(most)
+}
+
+// Keeps the first `count` of those.
+pub inline fn History.record(edit self, count: Int) { @next += count }
 
 pub fn History.end_run(edit self) {
   if @run_start < @next {

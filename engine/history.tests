@@ -16,7 +16,7 @@ fn sample() -> Sample {
       number = sample.history.next
       previous = replace(edit sample.newest[process], number)
       sample.history.step(number) = Step { ..step_at(process, time), previous }
-      sample.history.record()
+      sample.history.record(1)
     }
 
     sample.history.end_run()

@@ -46,7 +46,7 @@ pub fn Mailbag.post_anti_message(edit self, label: Label) {
 }
 
 // Posts all of a round's messages, which are those in `outbox` that have these serials.
-pub fn Mailbag.post(edit self, outbox: Outbox<Message>, serials: [Int], partition: Partition) {
+pub simd fn Mailbag.post(edit self, outbox: Outbox<Message>, serials: [Int], partition: Partition) {
   edit owners = @owners[..serials.size]
   edit bounds = @bounds[..]
   var earliest = @earliest
@@ -55,7 +55,7 @@ pub fn Mailbag.post(edit self, outbox: Outbox<Message>, serials: [Int], partitio
     owner = partition.owner(envelope.to)
     owners[i] = u8(owner)
     bounds[owner + 1] += 1
-    if envelope.stamp.is_before(earliest) { earliest = envelope.stamp }
+    if envelope.stamp.is_seldom_before(earliest) { earliest = envelope.stamp }
   }
 
   // Each worker's count gives way to its start, which moves on to its end as its mail is added.

@@ -5,19 +5,31 @@
 import ./event { Envelope, Stamp }
 
 pub const page_size = 16
-const slab_pages = 16
-pub const slab_size = slab_pages * page_size
+const slab_bits = 8
+pub const slab_size = 1 << slab_bits
+const slab_pages = slab_size / page_size
 
 const no_page: u32 = 0xffff_ffff
 
-pub type Slab<Message: Plain> { pages: Box<[[Envelope<Message>; page_size]; slab_pages]> }
+pub type Slab<Message: Plain> { slots: Box<[Envelope<Message>; slab_size]> }
 
 pub fn Slab.new(filler: Envelope<Message>) -> Slab<Message> {
-  Slab { pages: Box.of([[filler; page_size]; slab_pages]) }
+  Slab { slots: Box.of([filler; slab_size]) }
 }
 
-// All of a chain's pages are full, apart from the newest.
-pub data Chain { newest: u32 = no_page, size: Size = 0 }
+// All of a chain's pages are full, apart from the newest. `end` is the slot after its newest
+// message.
+pub data Chain { end: Int = 0, pages: Int = 0 }
+
+pub inline fn Chain.is_empty(self) -> Bool { @pages == 0 }
+
+pub inline fn Chain.size(self) -> Size { @pages * page_size - (-@end & (page_size - 1)) }
+
+inline fn Chain.newest(self) -> u32 {
+  if @is_empty() { no_page } else { u32((@end - 1) / page_size) }
+}
+
+inline fn Chain.newest_size(self) -> Int { ((@end - 1) & (page_size - 1)) + 1 }
 
 pub type Pool<Message: Plain> {
   slabs: List<Slab<Message>>,
@@ -35,24 +47,31 @@ pub fn Pool.new(max_slabs: Size) -> Pool<Message> {
 pub inline fn Pool.slab_count(self) -> Size { @slabs.size }
 
 pub inline fn Pool.append(edit self, edit chain: Chain, envelope: Envelope<Message>) {
-  at = chain.size % page_size
-  if at == 0 {
+  var slot = chain.end
+  if slot & (page_size - 1) == 0 {
     page = @vacant
-    @vacant = replace(edit @links[page], chain.newest)
-    chain.newest = page
+    @vacant = replace(edit @links[page], chain.newest())
+    chain.pages += 1
+    slot = Int(page) * page_size
   }
 
-  @page(chain.newest)[at] = envelope
-  chain.size += 1
+  @slabs[slot >> slab_bits].slots.value[slot & (slab_size - 1)] = envelope
+  chain.end = slot + 1
 }
 
-// Visits a chain's messages, newest first.
-pub inline fn Pool.each(self, chain: Chain, visit: fn(Envelope<Message>)) {
-  var page = chain.newest, count = (chain.size + page_size - 1) % page_size + 1
-  while page != no_page {
+// Visits a chain's pages, newest first, with the place in the chain at which each starts. If they
+// may not be in the cache, it fetches them ahead.
+pub inline fn Pool.each_page(
+  self,
+  chain: Chain,
+  is_cold: Bool,
+  visit: fn(Size, [Envelope<Message>]),
+) {
+  var page = chain.newest(), count = chain.newest_size()
+  for number in reverse 0..chain.pages {
     older = @links[page]
-    @prefetch(older)
-    for envelope in reverse @page(page)[..count] { visit(envelope) }
+    if is_cold { @prefetch(older) }
+    visit(number * page_size, @page(page)[..count])
     (page, count) = (older, page_size)
   }
 }
@@ -63,10 +82,10 @@ pub inline fn Pool.drain(
   chain: Chain,
   visit: fn(edit Pool<Message>, Envelope<Message>),
 ) {
-  var page = no_page, older = chain.newest
+  var page = no_page, older = chain.newest()
   while older != no_page { (page, older) = (older, replace(edit @links[older], page)) }
 
-  var left = chain.size
+  var left = chain.size()
   while page != no_page {
     newer = @links[page]
     @prefetch(newer)
@@ -77,7 +96,7 @@ pub inline fn Pool.drain(
 }
 
 pub fn Pool.free(edit self, chain: Chain) {
-  var page = chain.newest
+  var page = chain.newest()
   while page != no_page {
     older = @links[page]
     @vacate(page)
@@ -87,11 +106,11 @@ pub fn Pool.free(edit self, chain: Chain) {
 
 // Fills `samples` with stamps from evenly spaced places in a chain.
 pub fn Pool.sample(self, chain: Chain, edit samples: [Stamp]) {
-  require 0 < samples.size <= chain.size
+  require 0 < samples.size <= chain.size()
 
-  var page = chain.newest, start = (chain.size - 1) / page_size * page_size
+  var page = chain.newest(), start = (chain.pages - 1) * page_size
   for i in reverse 0..samples.size {
-    at = i * (chain.size / samples.size)
+    at = i * (chain.size() / samples.size)
     while start > at { (page, start) = (@links[page], start - page_size) }
     samples[i] = @page(page)[at - start].stamp
   }
@@ -100,13 +119,18 @@ pub fn Pool.sample(self, chain: Chain, edit samples: [Stamp]) {
 // Removes the message that has this stamp, and returns false if there's none. The search starts at
 // the newest, since only a recent message can be withdrawn.
 pub fn Pool.remove(edit self, edit chain: Chain, stamp: Stamp) -> Bool {
-  last = (chain.size + page_size - 1) % page_size
-  var page = chain.newest, count = last + 1
+  (newest, last) = (chain.newest(), chain.newest_size() - 1)
+  var page = newest, count = last + 1
   while page != no_page {
     if @page(page)[..count].find_where(each => each.stamp == stamp) is some(at) {
-      @page(page)[at] = copy @page(chain.newest)[last]
-      chain.size -= 1
-      if last == 0 { @vacate(replace(edit chain.newest, @links[chain.newest])) }
+      @page(page)[at] = copy @page(newest)[last]
+      chain.end -= 1
+      if last == 0 {
+        older = Chain { end: (Int(@links[newest]) + 1) * page_size, pages: chain.pages - 1 }
+        chain = if older.is_empty() { Chain {} } else { older }
+        @vacate(newest)
+      }
+
       return true
     }
 
@@ -140,8 +164,9 @@ pub fn Pool.shrink_to(
   }
 
   for edit chain in chains {
-    chain.newest = @move_below(limit, chain.newest)
-    var page = chain.newest
+    if chain.is_empty() { continue }
+    var page = @move_below(limit, chain.newest())
+    chain.end = Int(page) * page_size + chain.newest_size()
     while page != no_page {
       older = @move_below(limit, @links[page])
       @links[page] = older
@@ -157,17 +182,18 @@ fn Pool.move_below(edit self, limit: Int, page: u32) -> u32 {
   if page < limit or page == no_page { return page }
   home = @vacant
   @vacant = replace(edit @links[home], @links[page])
-  @page(home) = copy @page(page)
+  for at in 0..page_size { @page(home)[at] = copy @page(page)[at] }
   home
 }
 
-inline fn Pool.page(self, page: u32) -> edit [Envelope<Message>; page_size] {
-  @slabs[page / slab_pages].pages.value[page % slab_pages]
+inline fn Pool.page(self, page: u32) -> edit [Envelope<Message>] {
+  @slabs[page / slab_pages].slots.value.chunk(page % slab_pages, page_size)
 }
 
 inline fn Pool.prefetch(self, page: u32) {
   if page == no_page { return }
-  for at in 0..page_size { @page(page).prefetch(at) }
+  slots = @page(page)
+  for at in 0..page_size { slots.prefetch(at) }
 }
 
 inline fn Pool.vacate(edit self, page: u32) { @links[page] = replace(edit @vacant, page) }

@@ -1,13 +1,17 @@
 import random
 
 fn numbered(serial: Int) -> Envelope<Int> {
-  Envelope { stamp: Stamp { time: 0, depth: 0, origin: 0, serial }, to: 0, message: serial }
+  Envelope { stamp: Stamp.new(0, 0, 0, serial), to: 0, message: serial }
 }
 
 fn messages(pool: Pool<Int>, chain: Chain) -> List<Int> {
   var found = List<Int>()
-  pool.each(chain, envelope => found.push(envelope.message))
-  found.reversed()
+  pool.each_page(chain, true, (start, page) => {
+    found = page.map(envelope => envelope.message) + found
+    expect start + found.size == chain.size()
+  })
+
+  found
 }
 
 test "chains agree with lists while slabs come and go" (seed: u32) {

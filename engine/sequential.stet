@@ -4,7 +4,7 @@ import ./event { Envelope, Event, Stamp, Time }
 import ./simulation { Outbox, Simulation }
 
 // This many messages still fit in the fastest cache.
-const max_burst = 128
+const max_burst = 192
 
 pub data SequentialRun<State: Plain> {
   states: List<State>,
@@ -44,7 +44,7 @@ pub fn run_within<State: Plain, Message: Plain, Output: Plain, E>(
 }
 
 // Starts with room for `buffers` messages, and asks `check_peak` about each new peak.
-fn run_from<State: Plain, Message: Plain, Output: Plain, E>(
+simd fn run_from<State: Plain, Message: Plain, Output: Plain, E>(
   model: Simulation<State, Message>,
   buffers: Size,
   handle: pure fn(edit State, Event<Message>, edit Outbox<Message>) -> Output? fails E,
@@ -53,39 +53,51 @@ fn run_from<State: Plain, Message: Plain, Output: Plain, E>(
 ) -> SequentialRun<State> fails E {
   var states = copy model.states, events = 0, peak_buffers = model.starts.size
   filler = model.starts.first() else return SequentialRun { states, events, peak_buffers }
-  var outbox = model.new_outbox(max_burst, filler), count = model.starts.size
-  var pending = Calendar<Message>.new(buffers, 0, filler)
-  pending.make_room(buffers, filler)
+  var outbox = model.new_outbox(max_burst + model.max_sends, filler), count = model.starts.size
+  var pending = Calendar<Message>.new(u32(states.size), buffers, 0, filler)
+  var room = buffers
+  pending.make_room(room, filler)
   for envelope in model.starts { pending.insert(envelope) }
 
   // It's quicker to handle a burst of events and then queue what they sent, than to take turns.
   while pending.prepare(Stamp.last()) {
-    horizon = pending.batch.horizon()
-    burst_start = outbox.next_serial
-    burst_end = burst_start + outbox.capacity()
-    outbox.soonest = Int.max_value()
-    loop {
-      next = pending.take_first()
-      states.prefetch(pending.batch.upcoming())
-      first_send = outbox.next_serial
+    burst = pending.batch.burst(max_burst)
+    first_serial = outbox.next_serial
+    var handled = 0, spare = outbox.capacity() - burst.events.size
+    outbox.start_burst()
+
+    // An event that sends one message changes no count, and only the first can set a peak.
+    usual_sends = if count < peak_buffers { 1 } else { -1 }
+    for i, next in burst.events {
+      if next.stamp.prefix() >= burst.fence { break }
+      states.prefetch(burst.upcoming[i].to)
       outbox.open(next)
       output = handle(edit states[next.to], next.event(), edit outbox)
-      needed = count + outbox.next_serial - first_send
-      if needed > peak_buffers {
-        check_peak(next.stamp.time, needed)
-        pending.make_room(needed, filler)
-        peak_buffers = needed
+      sends = outbox.send_count()
+      if sends != usual_sends {
+        if count + sends > peak_buffers {
+          peak_buffers = count + sends
+          check_peak(next.stamp.time, peak_buffers)
+        }
+
+        count += sends - 1
+        spare -= sends - 1
+        if spare < 0 { outbox.end_burst() }
       }
 
-      count = needed - 1
-      events += 1
+      handled = i + 1
       if output is some(value) { release(value) }
-      if pending.batch.is_empty() or outbox.soonest < horizon or outbox.next_serial > burst_end {
-        break
-      }
+      if outbox.is_burst_over(burst.horizon) { break }
     }
 
-    for serial in burst_start..outbox.next_serial { pending.insert(outbox.sent(serial)) }
+    events += handled
+    pending.skip(handled)
+    if peak_buffers > room {
+      room = peak_buffers
+      pending.make_room(room, filler)
+    }
+
+    pending.insert_each(outbox.next_serial - first_serial, i => outbox.sent(first_serial + i))
   }
 
   SequentialRun { states, events, peak_buffers }

@@ -46,7 +46,7 @@ pub fn Simulation.schedule(edit self, to: Int, at: Int, message: Message) fails 
   if at < 0 { fail :in_the_past }
   if at >= @until { return }
 
-  stamp = Stamp { time: at, depth: 0, origin: 0, serial: @starts.size }
+  stamp = Stamp.new(at, 0, 0, @starts.size)
   @starts.push(Envelope { stamp, to: u32(to), message })
 }
 
@@ -57,12 +57,12 @@ pub type Outbox<Message: Plain> {
   until: Time,
   max_sends: Size,
   ring: List<Envelope<Message>>,  // Its size is a power of two.
-  cause: Stamp,
+  time: Time = 0,                 // These four are about the event that is sending.
+  depth: u32 = 0,
   origin: u32 = 0,
-  last_allowed: Int = 0,
+  first_send: Int = 0,
   internal next_serial: Int = 0,
-  // The earliest time of a message since this was last set.
-  internal soonest: Time = Int.max_value(),
+  soonest: Int = Int.max_value(),  // The earliest time of a message in this burst of events.
 } where process_count <= max_processes
 
 // Its ring holds at least `capacity` messages, and at least two events' worth.
@@ -76,7 +76,6 @@ internal fn Simulation.new_outbox(
     until: @until,
     max_sends: @max_sends,
     ring: List.filled(ring_size(max(capacity, 2 * @max_sends)), filler),
-    cause: filler.stamp,
   }
 }
 
@@ -86,12 +85,26 @@ internal fn ring_size(capacity: Size) -> Size { 1 << u64(max(capacity, 1) - 1).b
 // How many messages it can keep, and still have room for whatever the next event sends.
 internal inline fn Outbox.capacity(self) -> Size { @ring.size - @max_sends }
 
+internal inline fn Outbox.start_burst(edit self) { @soonest = Int.max_value() }
+
+internal inline fn Outbox.end_burst(edit self) { @soonest = Int.min_value() }
+
+// Whether the burst has been ended, or has sent a message for `horizon` or earlier.
+internal inline fn Outbox.is_burst_over(self, horizon: Int) -> Bool { @soonest <= horizon }
+
 // Gets ready for the messages that the event `cause` sends.
 internal inline fn Outbox.open(edit self, cause: Envelope<Message>) {
-  @cause = cause.stamp
+  @time = cause.stamp.time
+  @depth = cause.stamp.depth()
   @origin = cause.to + 1
-  @last_allowed = @next_serial + @max_sends - 1
+  @first_send = @next_serial
 }
+
+// How many messages the latest event has sent.
+internal inline fn Outbox.send_count(self) -> Int { @next_serial - @first_send }
+
+// Drops those messages.
+internal inline fn Outbox.abandon(edit self) { @next_serial = @first_send }
 
 internal inline fn Outbox.sent(self, serial: Int) -> read Envelope<Message> {
   @ring[serial & (@ring.size - 1)]
@@ -102,11 +115,11 @@ internal inline fn Outbox.sent(self, serial: Int) -> read Envelope<Message> {
 pub inline fn Outbox.send(edit self, to: Int, delay: Int, message: Message) fails SendError {
   if not (0 <= to < @process_count) { fail :no_such_process(to) }
   if delay < 0 { fail :in_the_past }
-  if delay >= @until - @cause.time { return }
-  if @cause.depth == u32.max_value() and delay == 0 { fail :endless_instant }
-  if @next_serial > @last_allowed { fail :too_many_sends(@max_sends) }
+  if delay >= @until - @time { return }
+  if @depth == u32.max_value() and delay == 0 { fail :endless_instant }
+  if @send_count() >= @max_sends { fail :too_many_sends(@max_sends) }
 
-  stamp = @cause.after(delay, @origin, @next_serial)
+  stamp = Stamp.new(@time, @depth, 0, 0).after(delay, @origin, @next_serial)
   @ring[@next_serial & (@ring.size - 1)] = Envelope { stamp, to: u32(to), message }
   @next_serial += 1
   @soonest = min(@soonest, stamp.time)

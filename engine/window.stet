@@ -39,9 +39,9 @@ pub fn Window.advance(edit self, gvt: Stamp, slowest: Time) -> Stamp {
 
   claim gvt.is_before(result)
 
-  if @bits == one_depth and gvt.depth < u32.max_value() {
+  if @bits == one_depth and gvt.depth() < u32.max_value() {
     @end_time = gvt.time
-    return Stamp { ..Stamp.at(gvt.time), depth: gvt.depth + 1 }
+    return Stamp.new(gvt.time, gvt.depth() + 1, 0, 0)
   }
 
   width = 1 << max(@bits, 0)

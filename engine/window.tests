@@ -33,7 +33,7 @@ test "the window moves on past mail in transit, but waits for a slow worker" {
 
 test "the narrowest window has one depth of one instant" {
   var window = Window.new(100)
-  gvt = Stamp { time: 7, depth: 2, origin: 5, serial: 9 }
-  expect window.advance(gvt, 7) == Stamp { time: 7, depth: 3, origin: 0, serial: 0 }
-  expect window.advance(Stamp { ..gvt, depth: u32.max_value() }, 7) == Stamp.at(8)
+  gvt = Stamp.new(7, 2, 5, 9)
+  expect window.advance(gvt, 7) == Stamp.new(7, 3, 0, 0)
+  expect window.advance(Stamp.new(7, u32.max_value(), 5, 9), 7) == Stamp.at(8)
 }

@@ -11,7 +11,7 @@ import ./simulation { Outbox, Simulation }
 import ./stack { Stack }
 
 // This many messages still fit in the fastest cache.
-const max_burst = 128
+const max_burst = 192
 
 data Process<State: Plain> { state: State, newest_step: Int = no_step }
 
@@ -133,13 +133,14 @@ pub fn Worker.rehearse<State: Plain, Message: Plain, Output: Plain, E>(
 
   next = copy @pending.batch.first()
   var state = copy @processes[next.to - @first_process].state
-  first_send = @outbox.next_serial
   @outbox.open(next)
   _ = handle(edit state, next.event(), edit @outbox)
-  replace(edit @outbox.next_serial, first_send) - first_send
+  count = @outbox.send_count()
+  @outbox.abandon()
+  count
 }
 
-fn Worker.collect_fossils(edit self, gvt: Stamp, layout: Layout) {
+simd fn Worker.collect_fossils(edit self, gvt: Stamp, layout: Layout) {
   var steps = 0, growth = 0, dead_ends = 0
   @finals.clear()
   @history.collect_fossils(
@@ -160,9 +161,14 @@ fn Worker.collect_fossils(edit self, gvt: Stamp, layout: Layout) {
   @allowance.credit += dead_ends
 }
 
-fn Worker.receive(edit self, in_transit: [Mailbag<Message>]) {
+simd fn Worker.receive(edit self, in_transit: [Mailbag<Message>]) {
   for bag in in_transit {
-    for envelope in bag.messages_for(@number) { @accept(envelope) }
+    messages = bag.messages_for(@number)
+    @pending.insert_each(messages.size, i => messages[i])
+    if bag.earliest.is_before(@history.frontier) {
+      for envelope in messages { @make_way_for(envelope.label()) }
+    }
+
     for label in bag.anti_messages() {
       if @owns(label.to) { @annihilate(label) }
     }
@@ -182,12 +188,13 @@ fn Worker.speculate<State: Plain, Message: Plain, Output: Plain, E>(
   @outbound.truncate(0)
   serial_limit = min(first_serial + min(@allowance.room, @outbound.room()), @last_free_serial())
   while @pending.prepare(end) {
+    first = copy @pending.batch.first().stamp
+    if not first.is_before(end) { break }
+
     // A straggler doesn't take it further ahead, and GVT may be waiting for one.
-    room = if @history.room(reach(@history.capacity)) > 0 {
-      @history.room(reach(@history.capacity))
-    } else {
-      Int(@pending.batch.first().stamp.is_before(@history.frontier))
-        * min(@history.room(@history.capacity), 1)
+    var room = @history.room(reach(@history.capacity))
+    if room == 0 and first.is_before(@history.frontier) {
+      room = min(@history.room(@history.capacity), 1)
     }
 
     if room == 0 { break }
@@ -211,82 +218,84 @@ fn Worker.speculate<State: Plain, Message: Plain, Output: Plain, E>(
 
 // Handles up to `room` events from the batch, for as long as what they send can wait in the outbox.
 // Returns false if it met one that has to wait for another round.
-inline fn Worker.handle_burst<State: Plain, Message: Plain, Output: Plain, E>(
+simd fn Worker.handle_burst<State: Plain, Message: Plain, Output: Plain, E>(
   edit self,
   end: Stamp,
   room: Size,
   serial_limit: Int,
   handle: pure fn(edit State, Event<Message>, edit Outbox<Message>) -> Output? fails E,
 ) -> Bool {
-  horizon = @pending.batch.horizon()
-  is_all_due = @pending.batch.boundary.is_before(end)
-  burst_end = @outbox.next_serial + max_burst
-  @outbox.soonest = Int.max_value()
-  for _ in 0..room {
-    if not is_all_due and not @pending.batch.first().stamp.is_before(end) { return false }
-    next = @pending.take_first()
-    @processes.prefetch(Int(@pending.batch.upcoming()) - @first_process)
+  // There's room for each event to send one message, unless there's none at all. Only an event that
+  // sends some other number has to be looked at.
+  sends_left = serial_limit - @outbox.next_serial
+  usual_sends = if sends_left > 0 { 1 } else { -1 }
+  first_step = @history.next
+  edit steps = @history.blank_steps(min(room, sends_left.clamp(1, max_burst)))
+  burst = @pending.batch.burst(steps.size)
+  fence = min(burst.fence, end.prefix())
+  var handled = 0, spare = min(sends_left, max_burst) - burst.events.size, is_blocked = false
+  @outbox.start_burst()
+  for i, next in burst.events {
+    if next.stamp.prefix() >= fence { break }
+    @processes.prefetch(Int(burst.upcoming[i].to) - @first_process)
     edit process = @processes[next.to - @first_process]
-    edit step = @history.step(@history.next)
+    edit step = steps[i]
     step.envelope = next
     step.state_before = process.state
-    first_send = @outbox.next_serial
+    (step.first_send, step.send_count, step.is_undone) = (@outbox.next_serial, 1, false)
     @outbox.open(next)
     step.output = handle(edit process.state, next.event(), edit @outbox) catch _ {
-      @abandon_step(first_send)
-      return false
-    }
-
-    count = @outbox.next_serial - first_send
-    if @outbox.next_serial > serial_limit or (count > 1 and count - 1 > @allowance.credit) {
-      @abandon_step(first_send)
-      return false
-    }
-
-    if count > 1 {
-      @allowance.credit -= count - 1
-      @speculation.growth += count - 1
-    }
-
-    step.previous = replace(edit process.newest_step, @history.next)
-    (step.first_send, step.send_count, step.is_undone) = (first_send, count, false)
-    @history.record()
-    if @pending.batch.is_empty() or @outbox.soonest < horizon or @outbox.next_serial > burst_end {
+      is_blocked = true
       break
     }
+
+    if @outbox.send_count() != usual_sends {
+      step.send_count = u32(@outbox.send_count())
+      is_blocked = @outbox.next_serial > serial_limit or step.growth() > max(@allowance.credit, 0)
+      if is_blocked { break }
+      @allowance.credit -= step.growth()
+      @speculation.growth += step.growth()
+      spare -= Int(step.send_count) - 1
+      if spare < 0 { @outbox.end_burst() }
+    }
+
+    step.previous = replace(edit process.newest_step, first_step + i)
+    handled = i + 1
+    if @outbox.is_burst_over(burst.horizon) { break }
   }
 
-  true
-}
+  if is_blocked {
+    @processes[steps[handled].envelope.to - @first_process].state = steps[handled].state_before
+    @outbox.abandon()
+  }
 
-// Undoes the step that was being written, and puts its event back.
-fn Worker.abandon_step(edit self, first_send: Int) {
-  step = @history.step(@history.next)
-  @processes[step.envelope.to - @first_process].state = step.state_before
-  @outbox.next_serial = first_send
-  @pending.insert(step.envelope)
+  @history.record(handled)
+  @pending.skip(handled)
+  not is_blocked
 }
 
 // Queues the messages for its own processes, from `first_serial` on, and lists the others.
-fn Worker.route(edit self, first_serial: Int) {
+simd fn Worker.route(edit self, first_serial: Int) {
   // Whose a message is can be hard to predict, so they're divided without a branch.
-  var own_count = 0, other_count = 0, deepest = @deepest
+  var own_count = 0, ranks: u64 = 0
   edit own = @scratch[..]
   edit others = @outbound.unused()
-  for serial in first_serial..@outbox.next_serial {
-    envelope = @outbox.sent(serial)
-    is_own = u64(envelope.to -% @first_process) < u64(@processes.size)
-    own[own_count] = serial
-    others[other_count] = serial
-    own_count += Int(is_own)
-    other_count += Int(not is_own)
-    deepest = max(deepest, envelope.stamp.depth)
+  count = @outbox.next_serial - first_serial
+  for i in 0..count {
+    envelope = @outbox.sent(first_serial + i)
+    own[own_count] = first_serial + i
+    others[i - own_count] = first_serial + i
+    own_count += Int(u64(envelope.to -% @first_process) < u64(@processes.size))
+    ranks |= envelope.stamp.rank
   }
 
-  @deepest = deepest
-  @outbound.keep(other_count)
-  for i in 0..own_count { @accept(copy @outbox.sent(@scratch[i])) }
-  if @work_list.size > 0 { @finish_cascade() }
+  @deepest |= u32(ranks >> 32)
+  @outbound.keep(count - own_count)
+  @pending.insert_each(own_count, i => @outbox.sent(@scratch[i]))
+  if @outbox.is_burst_over(@history.frontier.time) {
+    for i in 0..own_count { @make_way_for(@outbox.sent(@scratch[i]).label()) }
+    @finish_cascade()
+  }
 }
 
 // Returns the furthest-future messages to their senders, which are the later half of the events of
@@ -321,14 +330,12 @@ inline fn Worker.owns(self, process: u32) -> Bool {
   0 <= Int(process) - @first_process < @processes.size
 }
 
-// Queues a message. If it's a straggler, its process first rolls back to before it.
-inline fn Worker.accept(edit self, envelope: Envelope<Message>) {
-  if envelope.stamp.is_before(@history.frontier) {
+// If a message that has arrived is a straggler, its process rolls back to before it.
+inline fn Worker.make_way_for(edit self, label: Label) {
+  if label.stamp.is_seldom_before(@history.frontier) {
     @tally.stragglers += 1
-    @roll_back(envelope.to, envelope.stamp)
+    @roll_back(label.to, label.stamp)
   }
-
-  @pending.insert(envelope)
 }
 
 fn Worker.annihilate(edit self, label: Label) {

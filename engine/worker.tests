@@ -24,7 +24,7 @@ fn new_model() -> Simulation<Int, Int> { Simulation<Int, Int>.new([0, 0, 0, 0], 
 
 // Returns a worker that has processes 0 and 1. Another has 2 and 3.
 fn new_worker() -> DigitWorker {
-  var pending = Calendar<Int>.new(64, 0, digit(0, 0))
+  var pending = Calendar<Int>.new(4, 64, 0, digit(0, 0))
   pending.make_room(64, digit(0, 0))
   var worker = DigitWorker.new(new_model(), halves, 0, 32, pending, digit(0, 0))
   worker.allowance = Allowance { credit: 32, room: 32 }
@@ -41,7 +41,11 @@ fn orders() -> Orders {
 fn deliver(edit worker: DigitWorker, messages: [Envelope<Int>], withdrawn: [Envelope<Int>] = []) {
   var bag = Mailbag<Int>.new(8, 8, 2, digit(0, 0))
   for each in withdrawn { bag.post_anti_message(each.label()) }
-  for each in messages { worker.accept(each) }
+  for each in messages {
+    worker.pending.insert(each)
+    worker.make_way_for(each.label())
+  }
+
   worker.receive([bag])
   worker.speculate(Stamp.last(), append_digit)
   worker.collect_fossils(Stamp.first(), orders().layout)
