@@ -21,7 +21,7 @@ pub data Lock {
   dice: u64,  // Randomness is part of the state, so that it rolls back too.
   last_start: Int = -lockage_time,
   last_is_uphill: Bool = false,
-  free_berths: Int = 0,
+  free_berths: u8 = 0,
   passages: Int = 0,
   seconds_waited: Int = 0,
 }
@@ -43,7 +43,7 @@ pub fn new_simulation(
   simulation
 }
 
-pub fn handle(
+pub inline fn handle(
   network: Network,
   edit lock: Lock,
   event: Event<Message>,
@@ -74,17 +74,16 @@ fn Lock.roll(edit self, low: Int, high: Int) -> Int {
 }
 
 // Books a berth for a barge that arrives `now`, and returns how long it has to wait.
-fn Lock.book(edit self, now: Int, is_uphill: Bool) -> Int {
+// Which way a barge goes is hard to predict, so it works out both answers and takes no branch.
+inline fn Lock.book(edit self, now: Int, is_uphill: Bool) -> Int {
   is_same_way = is_uphill == @last_is_uphill
-  if not (is_same_way and @free_berths > 0 and now <= @last_start) {
-    // A lockage leaves the water at the right level only for one that goes the other way.
-    @last_start =
-      max(now, @last_start + lockage_time) + (if is_same_way { turning_time } else { 0 })
-    @last_is_uphill = is_uphill
-    @free_berths = berths
-  }
+  can_share = is_same_way & (@free_berths > 0) & (now <= @last_start)
 
-  @free_berths -= 1
+  // A lockage leaves the water at the right level only for one that goes the other way.
+  next_start = max(now, @last_start + lockage_time) + Int(is_same_way) * turning_time
+  @last_start = if can_share { @last_start } else { next_start }
+  @free_berths = (if can_share { @free_berths } else { berths }) - 1
+  @last_is_uphill = is_uphill
   @passages += 1
   @seconds_waited += @last_start - now
   @last_start - now
