@@ -107,10 +107,24 @@ pub inline fn Calendar.insert_each(
   count: Int,
   envelope_at: fn(Int) -> read Envelope<Message>,
 ) {
+  @insert_each_if(count, envelope_at, (_, _) => true)
+}
+
+pub inline fn Calendar.insert_each_if(
+  edit self,
+  count: Int,
+  envelope_at: fn(Int) -> read Envelope<Message>,
+  is_wanted: fn(Int, Envelope<Message>) -> Bool,
+) {
   @size += count
   (today, day_bits, day_count) = (Int(@tomorrow >> @day_bits), @day_bits, @day_count)
   for i in 0..count {
     envelope = envelope_at(i)
+    if not is_wanted(i, envelope) {
+      @size -= 1
+      continue
+    }
+
     day = envelope.stamp.time >> day_bits
     if 0 <= day - today < day_count {
       @pool.append(edit @chains[first_day + (day & (day_count - 1))], envelope)

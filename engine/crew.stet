@@ -5,7 +5,7 @@
 // than the threads gain. A long loop of mostly cheap items is instead divided into the same ranges
 // each time. So the members sit far apart in a long list. Only speed depends on this.
 
-const spacing = 64
+const spacing = 32
 
 pub type Crew<T: Owned> { seats: List<Box<T>?>, pub readonly size: Size }
 

@@ -8,58 +8,60 @@ import ./event { Stamp, Time }
 // Limits on all the stamps that become final in one round.
 pub data Extent { first_time: Time, last_time: Time, depth: u32, origin: u32, serial: Int }
 
-// Where a field of the stamp goes in a key. If its low bits don't fit, they're dropped.
-data Field { dropped: Int where 0 <= it < 64 = 63, at: Int where 0 <= it < 64 = 0 }
+// How a field of the stamp goes in a key. If its low bits don't fit, they're dropped.
+data Field { dropped: Int where 0 <= it < 64 = 0, weight: Int = 0 }
 
-inline fn Field.place(self, value: Int) -> u64 { u64(value) >> @dropped << @at }
+inline fn Field.place(self, value: Int) -> Int { (value >> @dropped) * @weight }
 
-// From the top, a key has as much of a stamp as fits, then a worker's number, and then the output's
-// place among that worker's.
+// From the top, a key has as much of a stamp as fits, and then the output's *address*. Each worker
+// has its own range of those.
 pub type Layout {
   first_time: Time,
   fields: [Field; 4],
-  place_bits: Int where 0 <= it <= 32,
   address_bits: Int where 0 <= it <= 40,
+  is_exact: Bool,
 }
 
 pub fn Layout.new(extent: Extent, workers: Size, capacity: Size) -> Layout {
-  place_bits = u64(capacity - 1).bit_width()
-  address_bits = place_bits + u64(workers - 1).bit_width()
+  address_bits = u64(workers * capacity - 1).bit_width()
   largest = [extent.last_time - extent.first_time, extent.depth, extent.origin, extent.serial]
-  var fields = [Field {}; 4], top = 64
+  var fields = [Field {}; 4], top = 63, is_exact = true
   for i, value in largest {
     width = u64(value).bit_width()
     kept = min(width, top - address_bits)
     top -= kept
-    if kept > 0 { fields[i] = Field { dropped: width - kept, at: top } }
+    if kept > 0 {
+      fields[i] = Field { dropped: width - kept, weight: 1 << top }
+    }
+
+    if kept < width { is_exact = false }
   }
 
-  Layout { first_time: extent.first_time, fields, place_bits, address_bits }
+  Layout { first_time: extent.first_time, fields, address_bits, is_exact }
 }
 
-inline fn Layout.key(self, stamp: Stamp, worker: Int, place: Int) -> u64 {
+inline fn Layout.key(self, stamp: Stamp, address: Int) -> Int {
   @fields[0].place(stamp.time - @first_time)
     | @fields[1].place(stamp.depth())
     | @fields[2].place(stamp.origin())
     | @fields[3].place(stamp.serial)
-    | (u64(worker) << @place_bits)
-    | u64(place)
+    | address
 }
 
 // One worker's final output from a round.
 pub type Finals<Output: Plain> {
-  worker: Int,
-  keys: List<u64>,
-  stamps: List<Stamp>,
+  first_address: Int,
+  keys: List<Int>,
+  stamps: List<Stamp>,  // These are only kept if the keys may tie.
   outputs: List<Output?>,
-  scratch: List<u64>,
+  scratch: List<Int>,
   size: Size = 0,
   sorted_size: Size = 0,
 }
 
 pub fn Finals.new(worker: Int, capacity: Size) -> Finals<Output> {
   Finals {
-    worker,
+    first_address: worker * capacity,
     keys: List.filled(capacity, 0),
     stamps: List.filled(capacity, Stamp.first()),
     outputs: List.filled(capacity, none),
@@ -71,8 +73,8 @@ pub fn Finals.clear(edit self) { (@size, @sorted_size) = (0, 0) }
 
 // Adds an output, which has to be later than the others since the last `end_run`.
 pub inline fn Finals.add(edit self, layout: Layout, stamp: Stamp, output: Output) {
-  @keys[@size] = layout.key(stamp, @worker, @size)
-  @stamps[@size] = stamp
+  @keys[@size] = layout.key(stamp, @first_address + @size)
+  if not layout.is_exact { @stamps[@size] = stamp }
   @outputs[@size] = output
   @size += 1
 }
@@ -100,9 +102,10 @@ pub fn Finals.end_run(edit self) {
 pub type Merger<Output: Plain> {
   // Each worker's is lent to it between rounds.
   internal sources: List<Finals<Output>>,
-  keys: List<u64>,
-  scratch: List<u64>,
-  bounds: List<Int>,  // Where each sorted run of `keys` starts, and where the last one ends.
+  keys: List<Int>,
+  scratch: List<Int>,
+  outputs: List<Output?>,  // By address.
+  bounds: List<Int>,       // Where each sorted run of `keys` starts, and where the last one ends.
 }
 
 pub fn Merger.new(workers: Size, capacity: Size) -> Merger<Output> {
@@ -110,33 +113,40 @@ pub fn Merger.new(workers: Size, capacity: Size) -> Merger<Output> {
     sources: List.filled(workers, Finals.new(0, 0)),
     keys: List.filled(workers * capacity, 0),
     scratch: List.filled(workers * capacity, 0),
+    outputs: List.filled(workers * capacity, none),
     bounds: List.filled(workers + 1, 0),
   }
 }
 
 pub fn Merger.release_all<Output: Plain, E>(edit self, layout: Layout, release: fn(Output) fails E)
     fails E {
-  count = @merge_keys()
-  edit keys = @keys[..count]
-  (place_bits, address_bits) = (layout.place_bits, layout.address_bits)
-  address = (u64(1) << address_bits) - 1
-  place = (u64(1) << place_bits) - 1
+  // One copy from each worker's cache is much quicker than a fetch for each output.
+  for source in @sources {
+    @outputs[source.first_address..][..source.size].copy_from(source.outputs[..source.size])
+  }
 
+  count = @merge_keys()
+  address_mask = (1 << layout.address_bits) - 1
+  if not layout.is_exact { @break_ties(count, address_mask) }
+  for key in @keys[..count] {
+    release(@outputs[key & address_mask] else panic("each key has an output"))
+  }
+}
+
+// Keys tie if their stamps only differ in bits that were dropped.
+fn Merger.break_ties(edit self, count: Size, address_mask: Int) {
+  capacity = @outputs.size / @sources.size
+  edit keys = @keys[..count]
   var at = 0
   while at < count {
-    // Keys tie if their stamps only differ in bits that were dropped.
     var end = at + 1
-    while end < count and keys[end] ^ keys[at] <= address { end += 1 }
+    while end < count and keys[end] ^ keys[at] <= address_mask { end += 1 }
     if end > at + 1 {
       sorted.sort_unstable(edit keys[at..end], (a, b) => {
-        first = @sources[Int((a & address) >> place_bits)].stamps[Int(a & place)]
-        first.is_before(@sources[Int((b & address) >> place_bits)].stamps[Int(b & place)])
+        (first, second) = (a & address_mask, b & address_mask)
+        stamp = @sources[first / capacity].stamps[first % capacity]
+        stamp.is_before(@sources[second / capacity].stamps[second % capacity])
       })
-    }
-
-    for key in keys[at..end] {
-      output = @sources[Int((key & address) >> place_bits)].outputs[Int(key & place)]
-      release(output else panic("each key has an output"))
     }
 
     at = end
@@ -172,7 +182,7 @@ fn Merger.merge_keys(edit self) -> Size {
 
 // Merges two sorted lists that have no key in common. Each step has to wait for the one before it,
 // so it works from both ends at once.
-fn merge(a: [u64], b: [u64], edit merged: [u64]) {
+fn merge(a: [Int], b: [Int], edit merged: [Int]) {
   require merged.size == a.size + b.size
 
   var a_start = 0, b_start = 0, a_end = a.size, b_end = b.size

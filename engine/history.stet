@@ -96,30 +96,26 @@ pub inline fn History.each(self, visit: fn(Int)) {
   }
 }
 
-// Forgets the steps before global virtual time. It shows them to `collect` a run at a time, and
-// calls `end_run` after each.
-pub inline fn History.collect_fossils<State: Plain, Message: Plain, Output: Plain, T>(
+// Forgets the steps before global virtual time. It shows them to `collect` in slices that are each
+// in order, and that still have the steps that were undone.
+pub inline fn History.collect_fossils(
   edit self,
   gvt: Stamp,
-  edit collector: T,
-  collect: fn(edit T, Step<State, Message, Output>),
-  end_run: fn(edit T),
+  collect: fn([Step<State, Message, Output>]),
 ) {
   var kept = 0
   @frontier = Stamp.first()
   for at in 0..@runs.size {
     var start = @runs.items()[at].start, end = @runs.items()[at].end
     while start < end {
-      step = @step(start)
-      if not step.is_undone {
-        if not step.envelope.stamp.is_before(gvt) { break }
-        collect(edit collector, step)
-      }
-
-      start += 1
+      steps = @ring[start & (@ring.size - 1)..].first_items(end - start)
+      final = steps.partition_point(step => step.envelope.stamp.is_before(gvt))
+      collect(steps[..final])
+      start += final
+      if final < steps.size { break }
     }
 
-    end_run(edit collector)
+    while start < end and @step(start).is_undone { start += 1 }
     if start == end { continue }
     while @step(end - 1).is_undone { end -= 1 }
     latest = copy @step(end - 1).envelope.stamp

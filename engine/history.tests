@@ -38,12 +38,10 @@ fn Sample.undo_all(edit self, process: Int, from: Int) -> List<(Int, Int)> {
 // Returns the output that's become final, with a 0 after each run's.
 fn Sample.collect(edit self, gvt: Int) -> List<Int> {
   var outputs = List<Int>()
-  @history.collect_fossils(
-    Stamp.at(gvt),
-    edit outputs,
-    (edit list, step) => list.push(step.output else panic("each has one")),
-    (edit list) => list.push(0),
-  )
+  @history.collect_fossils(Stamp.at(gvt), steps => {
+    outputs.extend(steps.filter(step => not step.is_undone).filter_map(step => step.output))
+    outputs.push(0)
+  })
 
   outputs
 }

@@ -48,6 +48,7 @@ pub type Worker<State: Plain, Message: Plain, Output: Plain> {
   outbound: Stack<Int>,   // The serials of this round's messages for other workers.
   work_list: Stack<Int>,  // The serials that a cascade of rollbacks has yet to withdraw.
   scratch: List<Int>,
+  is_traffic_local: Bool = false,  // Whether nearly all of last round's messages were its own.
   internal pending: Calendar<Message>,
   internal outgoing: Mailbag<Message>,
   internal finals: Finals<Output>,
@@ -55,8 +56,9 @@ pub type Worker<State: Plain, Message: Plain, Output: Plain> {
   pub readonly speculation: Speculation = Speculation {},
   pub readonly tally: Tally = Tally {},
   pub readonly floor: Stamp = Stamp.last(),  // Nothing is pending before this.
-  pub readonly latest_time: Time = 0,        // Of all the events that it has handled.
-  pub readonly deepest: u32 = 0,             // Of all the messages that it has sent.
+  // No event that it has handled is later than the first, or deeper than the second.
+  pub readonly latest_time: Time = 0,
+  pub readonly deepest: u32 = 0,
 }
 
 // How many steps a worker may have before it stops moving further ahead. The rest of its saved
@@ -140,25 +142,39 @@ pub fn Worker.rehearse<State: Plain, Message: Plain, Output: Plain, E>(
   count
 }
 
-simd fn Worker.collect_fossils(edit self, gvt: Stamp, layout: Layout) {
-  var steps = 0, growth = 0, dead_ends = 0
+fn Worker.collect_fossils(edit self, gvt: Stamp, layout: Layout) {
   @finals.clear()
-  @history.collect_fossils(
-    gvt,
-    edit @finals,
-    (edit finals, step) => {
-      steps += 1
-      growth += step.growth()
-      dead_ends += Int(step.send_count == 0)
-      if step.output is some(output) { finals.add(layout, step.envelope.stamp, output) }
-    },
-    (edit finals) => finals.end_run(),
-  )
+  @history.collect_fossils(gvt, steps => {
+    collect(steps, layout, edit @finals, edit @speculation, edit @allowance)
+  })
+}
 
-  @speculation.steps -= steps
-  @speculation.growth -= growth
-  @allowance.room += steps
-  @allowance.credit += dead_ends
+// Takes the output from steps that are final, and frees what they held.
+simd fn collect<State: Plain, Message: Plain, Output: Plain>(
+  steps: [Step<State, Message, Output>],
+  layout: Layout,
+  edit finals: Finals<Output>,
+  edit speculation: Speculation,
+  edit allowance: Allowance,
+) {
+  var count = steps.size
+  for step in steps {
+    if step.is_undone {
+      count -= 1
+      continue
+    }
+
+    if step.send_count != 1 {
+      speculation.growth -= step.growth()
+      allowance.credit += Int(step.send_count == 0)
+    }
+
+    if step.output is some(output) { finals.add(layout, step.envelope.stamp, output) }
+  }
+
+  finals.end_run()
+  speculation.steps -= count
+  allowance.room += count
 }
 
 simd fn Worker.receive(edit self, in_transit: [Mailbag<Message>]) {
@@ -213,6 +229,7 @@ fn Worker.speculate<State: Plain, Message: Plain, Output: Plain, E>(
   @tally.handled += handled
   @speculation.steps += handled
   @allowance.room -= @outbox.next_serial - first_serial
+  @is_traffic_local = 8 * @outbound.size < @outbox.next_serial - first_serial
   @outgoing.post(@outbox, @outbound.items(), @partition)
 }
 
@@ -234,12 +251,14 @@ simd fn Worker.handle_burst<State: Plain, Message: Plain, Output: Plain, E>(
   burst = @pending.batch.burst(steps.size)
   fence = min(burst.fence, end.prefix())
   var handled = 0, spare = min(sends_left, max_burst) - burst.events.size, is_blocked = false
+  var ranks: u64 = 0
   @outbox.start_burst()
   for i, next in burst.events {
     if next.stamp.prefix() >= fence { break }
     @processes.prefetch(Int(burst.upcoming[i].to) - @first_process)
     edit process = @processes[next.to - @first_process]
     edit step = steps[i]
+    ranks |= next.stamp.rank
     step.envelope = next
     step.state_before = process.state
     (step.first_send, step.send_count, step.is_undone) = (@outbox.next_serial, 1, false)
@@ -269,6 +288,7 @@ simd fn Worker.handle_burst<State: Plain, Message: Plain, Output: Plain, E>(
     @outbox.abandon()
   }
 
+  @deepest |= u32(ranks >> 32)
   @history.record(handled)
   @pending.skip(handled)
   not is_blocked
@@ -276,24 +296,39 @@ simd fn Worker.handle_burst<State: Plain, Message: Plain, Output: Plain, E>(
 
 // Queues the messages for its own processes, from `first_serial` on, and lists the others.
 simd fn Worker.route(edit self, first_serial: Int) {
-  // Whose a message is can be hard to predict, so they're divided without a branch.
-  var own_count = 0, ranks: u64 = 0
-  edit own = @scratch[..]
-  edit others = @outbound.unused()
   count = @outbox.next_serial - first_serial
-  for i in 0..count {
-    envelope = @outbox.sent(first_serial + i)
-    own[own_count] = first_serial + i
-    others[i - own_count] = first_serial + i
-    own_count += Int(u64(envelope.to -% @first_process) < u64(@processes.size))
-    ranks |= envelope.stamp.rank
+  (first_process, process_count) = (@first_process, u64(@processes.size))
+  if @is_traffic_local {
+    @pending.insert_each_if(
+      count,
+      i => @outbox.sent(first_serial + i),
+      (i, envelope) => {
+        is_own = u64(envelope.to -% first_process) < process_count
+        if not is_own { @outbound.push(first_serial + i) }
+        is_own
+      },
+    )
+  } else {
+    // Whose a message is would be hard to predict, so they're divided without a branch.
+    var own_count = 0
+    edit own = @scratch[..]
+    edit others = @outbound.unused()
+    for i in 0..count {
+      own[own_count] = first_serial + i
+      others[i - own_count] = first_serial + i
+      own_count += Int(u64(@outbox.sent(first_serial + i).to -% first_process) < process_count)
+    }
+
+    @outbound.keep(count - own_count)
+    @pending.insert_each(own_count, i => @outbox.sent(@scratch[i]))
   }
 
-  @deepest |= u32(ranks >> 32)
-  @outbound.keep(count - own_count)
-  @pending.insert_each(own_count, i => @outbox.sent(@scratch[i]))
   if @outbox.is_burst_over(@history.frontier.time) {
-    for i in 0..own_count { @make_way_for(@outbox.sent(@scratch[i]).label()) }
+    for serial in first_serial..first_serial + count {
+      label = @outbox.sent(serial).label()
+      if @owns(label.to) { @make_way_for(label) }
+    }
+
     @finish_cascade()
   }
 }
