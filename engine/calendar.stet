@@ -184,6 +184,32 @@ pub fn Calendar.remove(edit self, stamp: Stamp) -> Bool {
   is_found
 }
 
+// Moves up to `most` of the messages that are for `processes` to another calendar. Returns whether
+// that was all of them.
+pub fn Calendar.hand_over(
+  edit self,
+  edit other: Calendar<Message>,
+  processes: Range,
+  most: Int,
+) -> Bool {
+  if not @batch.is_empty() { @spill() }
+  var left = most
+  for edit chain in @chains {
+    @pool.drain(replace(edit chain, Chain {}), (edit pool, envelope) => {
+      is_leaving = processes.low <= envelope.to <= processes.high
+      left -= Int(is_leaving)
+      if is_leaving and left >= 0 {
+        other.insert(envelope)
+      } else {
+        pool.append(edit chain, envelope)
+      }
+    })
+  }
+
+  @size -= most - max(left, 0)
+  left >= 0
+}
+
 inline fn Calendar.is_in_ring(self, time: Time) -> Bool {
   // A time before tomorrow wraps around to a large number.
   (u64(time) -% @tomorrow) >> @day_bits < u64(@day_count)

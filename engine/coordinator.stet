@@ -11,6 +11,7 @@ import ./partition { Partition, WorkerCount }
 import ./pool { Slab, slab_size }
 import ./sequential { Shortage }
 import ./simulation { Outbox, Simulation }
+import ./sorter { Range }
 import ./window { Activity, Window }
 import ./worker { Allowance, Cancelback, Orders, Tally, Worker, reach }
 
@@ -47,6 +48,10 @@ type Coordinator<State: Plain, Message: Plain, Output: Plain> {
   total_room: Size,  // For all the messages that are pending, in transit or not yet final.
   needs: List<Int>,  // The room that each worker needs before it sends anything.
   start_count: Size,
+  loads: List<Int>,    // The events that each worker has handled since processes last moved.
+  handled: List<Int>,  // And in all.
+  goals: List<Int>,    // Scratch space for moving them.
+  moves: Int = 0,
   tally: Tally = Tally {},
   statistics: Statistics = Statistics {},
 }
@@ -81,7 +86,7 @@ fn Coordinator.new(
   first: Envelope<Message>,
 ) -> Coordinator<State, Message, Output> {
   count = min(limits.threads, model.states.size)
-  partition = Partition { processes: model.states.size, workers: count }
+  partition = Partition.new(model.states.size, count)
   usual_size = limits.buffers / count
   total_room = limits.buffers + count * limits.saved_states
 
@@ -106,6 +111,9 @@ fn Coordinator.new(
     total_room,
     needs: List.filled(count, overhead(usual_size)),
     start_count: model.starts.size,
+    loads: List.filled(count, 0),
+    handled: List.filled(count, 0),
+    goals: List.filled(count, 0),
   }
 
   for envelope in model.starts { coordinator.needs[partition.owner(envelope.to)] += 1 }
@@ -139,28 +147,89 @@ fn Coordinator.run_rounds<State: Plain, Message: Plain, Output: Plain, E>(
       gvt = earlier(gvt, earlier(worker.floor, worker.outgoing.earliest))
     }
 
+    slowest = @workers.at(leader).floor.time
+    end = if gvt.time == Int.max_value() { gvt } else { @window.advance(gvt, slowest) }
+    var orders = Orders { gvt, end, layout: @layout(previous, gvt) }
     free = @hand_over_mail()
-    var cancelback: Cancelback? = none
 
     // An event at GVT can't be undone, so only a failure or a lack of memory keeps GVT where it
     // was. The first event is checked in the same way, for the sake of the debt.
     if gvt == previous {
       sends = @workers.at(leader).rehearse(handle)
-      cancelback = @unblock(leader, gvt, sends, free)
+      orders.cancelback = @unblock(leader, gvt, sends, free)
+      @statistics.cancelbacks += Int(orders.cancelback is not none)
     } else {
       @share_allowance(leader, free)
+      if @is_unbalanced(free) { orders.cancelback = :everything }
     }
 
-    slowest = @workers.at(leader).floor.time
-    end = if gvt.time == Int.max_value() { gvt } else { @window.advance(gvt, slowest) }
-    orders = Orders { gvt, end, layout: @layout(previous, gvt), cancelback }
-    @workers.each_in_parallel((edit worker) => worker.run_round(orders, @in_transit, handle))
+    @run_round(orders, handle, release)
+    if orders.cancelback == :everything {
+      // Another round delivers the anti-messages.
+      @share_allowance(leader, @hand_over_mail())
+      @run_round(orders, handle, release)
+      @rebalance()
+      @workers.each((edit worker) => worker.find_floor(end))
+    }
 
-    @swap_finals()
-    @merger.release_all(orders.layout, release)
-    @swap_finals()
-    @count_round(cancelback is not none)
     previous = gvt
+  }
+}
+
+fn Coordinator.run_round<State: Plain, Message: Plain, Output: Plain, E>(
+  edit self,
+  orders: Orders,
+  handle: pure fn(edit State, Event<Message>, edit Outbox<Message>) -> Output? fails E,
+  release: fn(Output) fails E,
+) fails E {
+  @workers.each_in_parallel(
+    (edit worker) => worker.run_round(orders, @partition, @in_transit, handle)
+  )
+  @swap_finals()
+  @merger.release_all(orders.layout, release)
+  @swap_finals()
+  @count_round(orders.cancelback != :everything)
+}
+
+// Whether waiting for the busiest worker has cost more than moving some processes would. The first
+// few moves come sooner, since they gain the most.
+fn Coordinator.is_unbalanced(self, free: Size) -> Bool {
+  waited = (@loads.max() else panic("there are workers")) - @loads.sum() / @workers.size
+  messages = @total_room - free
+  instalments = 1 + messages / (4 * (free + 1))
+  cost = i128(messages / 2) * instalments + @partition.processes() / 8 + @limits.saved_states
+  waited > cost * min(@moves + 1, 8)
+}
+
+// Moves processes from the busier workers to their neighbors. Nothing may be speculative.
+fn Coordinator.rebalance(edit self) {
+  @partition.find_goals(@loads, edit @goals)
+  @loads.fill(0)
+  @moves += 1
+  for number in 1..@workers.size {
+    was = @partition.start(number)
+    @partition.move_start(number, @goals[number])
+    now = @partition.start(number)
+    if now == was { continue }
+
+    (from, to) = if now > was { (number, number - 1) } else { (number - 1, number) }
+    moving = Range { low: min(was, now), high: max(was, now) - 1 }
+    @workers.edit_two(
+      from,
+      to,
+      (edit giver, edit taker) => giver.give_processes(edit taker, (now - was).abs()),
+    )
+
+    // The taker can only have the giver's slabs once they're empty.
+    var is_done = false
+    while not is_done {
+      for each in 0..@workers.size { @needs[each] = @workers.at(each).messages_held() + @overhead }
+      @share_slabs(to)
+      room = @room_of(to)
+      @workers.edit_two(from, to, (edit giver, edit taker) => {
+        is_done = giver.pending.hand_over(edit taker.pending, moving, room)
+      })
+    }
   }
 }
 
@@ -198,8 +267,8 @@ fn Coordinator.unblock(edit self, leader: Int, gvt: Stamp, sends: Size, free: Si
   @workers.each((edit worker) => worker.allowance = Allowance {})
   if @is_short_of_slabs(0) or @room_of(leader) < min(sends, free) { @share_slabs(leader) }
   @workers.at(leader).allowance = Allowance { credit, room: min(@room_of(leader), free) }
-  if missing > 0 { return :growing }
-  if sends > free or not @workers.at(leader).can_record(sends) { :any } else { none }
+  if missing > 0 { return :half_of_growth }
+  if sends > free or not @workers.at(leader).can_record(sends) { :half } else { none }
 }
 
 // A send uses up some room, which is backed both by the sender's slabs and by what's free in all.
@@ -262,7 +331,7 @@ fn Coordinator.layout(self, previous: Stamp, gvt: Stamp) -> Layout {
     serial = max(serial, worker.next_serial())
   }
 
-  origin = u32(@partition.processes)
+  origin = u32(@partition.processes())
   extent = Extent {
     first_time: previous.time,
     last_time: min(latest, gvt.time),
@@ -280,7 +349,7 @@ fn Coordinator.swap_finals(edit self) {
   }
 }
 
-fn Coordinator.count_round(edit self, is_cancelback: Bool) {
+fn Coordinator.count_round(edit self, is_typical: Bool) {
   before = replace(edit @tally, Tally {
     handled: @workers.sum(worker => worker.tally.handled),
     undone: @workers.sum(worker => worker.tally.undone),
@@ -289,7 +358,12 @@ fn Coordinator.count_round(edit self, is_cancelback: Bool) {
   })
 
   @statistics.rounds += 1
-  @statistics.cancelbacks += Int(is_cancelback)
+  for number in 0..@workers.size {
+    handled = @workers.at(number).tally.handled
+    @loads[number] += handled - replace(edit @handled[number], handled)
+  }
+
+  if not is_typical { return }
   @window.update(Activity {
     rounds: 1,
     handled: (@tally.handled - before.handled) / @workers.size,
@@ -300,7 +374,7 @@ fn Coordinator.count_round(edit self, is_cancelback: Bool) {
 
 fn Coordinator.summary(self) -> Run<State> {
   var states = List<State>()
-  states.reserve_exact(@partition.processes)
+  states.reserve_exact(@partition.processes())
   for number in 0..@workers.size { states.append(@workers.at(number).states()) }
   statistics = Statistics {
     ..@statistics,

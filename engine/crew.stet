@@ -33,6 +33,15 @@ pub inline fn Crew.each(edit self, f: fn(edit T)) {
   for number in 0..@size { f(edit @at(number)) }
 }
 
+pub fn Crew.edit_two(edit self, first: Int, second: Int, f: fn(edit T, edit T)) {
+  @seats.edit_two(first * spacing, second * spacing, (edit a, edit b) => {
+    f(
+      edit (a else panic("each member has a seat")).value,
+      edit (b else panic("each member has a seat")).value,
+    )
+  })
+}
+
 pub fn Crew.each_in_parallel(edit self, f: pure fn(edit T)) {
   @seats.parallel_each((_, edit seat) => if edit seat is some(member) { f(edit member.value) })
 }

@@ -23,8 +23,8 @@ pub data Allowance {
   room: Int = 0,    // How many messages it may send.
 }
 
-// The events whose furthest-future half is rolled back, to free credit or else everything.
-pub type Cancelback = growing | any
+// What's rolled back to free credit, to free anything else, or so that processes can move.
+pub type Cancelback = half_of_growth | half | everything
 
 pub data Orders {
   gvt: Stamp,
@@ -40,7 +40,6 @@ pub data Speculation { steps: Int = 0, growth: Int = 0 }
 // room for both. So a rollback never needs memory.
 pub type Worker<State: Plain, Message: Plain, Output: Plain> {
   number: Int,
-  partition: Partition,
   first_process: u32,
   processes: List<Process<State>>,
   outbox: Outbox<Message>,
@@ -75,19 +74,21 @@ pub fn Worker.new(
 ) -> Worker<State, Message, Output> {
   first_process = u32(partition.start(number))
   states = model.states[first_process..partition.start(number + 1)]
+  var processes = List<Process<State>>()
+  processes.reserve_exact(partition.max_share())
+  for state in states { processes.push(Process { state }) }
   outbox = model.new_outbox(saved_states, filler)
   round_sends = max(reach(saved_states), model.max_sends)
   Worker {
     number,
-    partition,
     first_process,
-    processes: states.map(state => Process { state }),
+    processes,
     history: History.new(saved_states, Step { envelope: filler, state_before: states[0] }),
     outbound: Stack.new(round_sends, 0),
     work_list: Stack.new(outbox.capacity(), 0),
     scratch: List.filled(max(saved_states, max_burst + model.max_sends), 0),
     pending,
-    outgoing: Mailbag.new(round_sends, outbox.capacity(), partition.workers, filler),
+    outgoing: Mailbag.new(round_sends, outbox.capacity(), partition.workers(), filler),
     finals: Finals.new(number, saved_states),
     outbox,
   }
@@ -113,6 +114,7 @@ pub fn Worker.find_floor(edit self, end: Stamp) {
 pub fn Worker.run_round<State: Plain, Message: Plain, Output: Plain, E>(
   edit self,
   orders: Orders,
+  partition: Partition,
   in_transit: [Mailbag<Message>],
   handle: pure fn(edit State, Event<Message>, edit Outbox<Message>) -> Output? fails E,
 ) {
@@ -121,8 +123,41 @@ pub fn Worker.run_round<State: Plain, Message: Plain, Output: Plain, E>(
   @outgoing.clear()
   @collect_fossils(orders.gvt, orders.layout)
   @receive(in_transit)
-  if orders.cancelback is some(kind) { @cancel_back(kind) } else { @speculate(orders.end, handle) }
+  if orders.cancelback is some(kind) {
+    @cancel_back(kind)
+  } else {
+    @speculate(orders.end, partition, handle)
+  }
+
   @find_floor(orders.end)
+}
+
+// Gives the `count` processes that are nearest to a neighbor to it, without their messages. Neither
+// may have any steps.
+pub fn Worker.give_processes(edit self, edit neighbor: Worker<State, Message, Output>, count: Int) {
+  require @speculation.steps == 0, neighbor.speculation.steps == 0
+
+  (kept, had) = (@processes.size - count, neighbor.processes.size)
+  neighbor.processes.grow_by(count, @processes[0])
+  if neighbor.number < @number {
+    for i in 0..count {
+      neighbor.processes[had + i] = Process { state: @processes[i].state }
+    }
+
+    @processes.remove_range(0, count)
+    @first_process += u32(count)
+  } else {
+    neighbor.processes.copy_items(0, count, had)
+    for i in 0..count {
+      neighbor.processes[i] = Process { state: @processes[kept + i].state }
+    }
+
+    @processes.truncate(kept)
+    neighbor.first_process -= u32(count)
+  }
+
+  // What those processes send next has to come after what they've sent already.
+  neighbor.outbox.next_serial = max(neighbor.outbox.next_serial, @outbox.next_serial)
 }
 
 // Tries the event at `floor` on a copy of its state. Returns how many messages it sends, or fails
@@ -198,6 +233,7 @@ simd fn Worker.receive(edit self, in_transit: [Mailbag<Message>]) {
 fn Worker.speculate<State: Plain, Message: Plain, Output: Plain, E>(
   edit self,
   end: Stamp,
+  partition: Partition,
   handle: pure fn(edit State, Event<Message>, edit Outbox<Message>) -> Output? fails E,
 ) {
   (first_step, first_serial) = (@history.next, @outbox.next_serial)
@@ -230,7 +266,7 @@ fn Worker.speculate<State: Plain, Message: Plain, Output: Plain, E>(
   @speculation.steps += handled
   @allowance.room -= @outbox.next_serial - first_serial
   @is_traffic_local = 8 * @outbound.size < @outbox.next_serial - first_serial
-  @outgoing.post(@outbox, @outbound.items(), @partition)
+  @outgoing.post(@outbox, @outbound.items(), partition)
 }
 
 // Handles up to `room` events from the batch, for as long as what they send can wait in the outbox.
@@ -333,11 +369,11 @@ simd fn Worker.route(edit self, first_serial: Int) {
   }
 }
 
-// Returns the furthest-future messages to their senders, which are the later half of the events of
-// this kind. Any that went to another worker are withdrawn in the next round.
+// Returns the furthest-future messages to their senders, which roll back. Any that went to another
+// worker are withdrawn in the next round.
 fn Worker.cancel_back(edit self, kind: Cancelback) {
   var count = 0
-  @history.each(number => if kind == :any or @history.step(number).growth() > 0 {
+  @history.each(number => if kind != :half_of_growth or @history.step(number).growth() > 0 {
     @scratch[count] = number
     count += 1
   })
@@ -346,7 +382,7 @@ fn Worker.cancel_back(edit self, kind: Cancelback) {
     @history.step(a).envelope.stamp.is_before(@history.step(b).envelope.stamp)
   })
 
-  for i in reverse count / 2..count {
+  for i in reverse (if kind == :everything { 0 } else { count / 2 })..count {
     sender = @history.step(@scratch[i]).envelope.label()
     @roll_back(sender.to, sender.stamp)
   }

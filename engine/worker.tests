@@ -4,7 +4,7 @@ type DigitWorker = Worker<Int, Int, Int>
 
 data Unlucky {}
 
-const halves = Partition { processes: 4, workers: 2 }
+const halves = Partition.new(4, 2)
 
 // Appends the message to the state as a digit, and passes the digit to the next process 10 ticks
 // later. So a state shows what a process has seen, and in what order. A 9 is passed on twice.
@@ -47,7 +47,7 @@ fn deliver(edit worker: DigitWorker, messages: [Envelope<Int>], withdrawn: [Enve
   }
 
   worker.receive([bag])
-  worker.speculate(Stamp.last(), append_digit)
+  worker.speculate(Stamp.last(), halves, append_digit)
   worker.collect_fossils(Stamp.first(), orders().layout)
   worker.find_floor(Stamp.last())
 }
@@ -103,10 +103,10 @@ test "cancelback returns the furthest-future messages to their senders" {
   var worker = new_worker()
   deliver(edit worker, [digit(1, 9), digit(2, 2), digit(3, 9)])
   expect worker.states() == [929, 929] and worker.allowance.credit == 30
-  worker.run_round(Orders { ..orders(), cancelback: :growing }, [], append_digit)
+  worker.run_round(Orders { ..orders(), cancelback: :half_of_growth }, halves, [], append_digit)
   expect worker.states() == [92, 92] and worker.allowance.credit == 31
   expect take_mail(edit worker) == ["-53", "-23"]
-  worker.run_round(Orders { ..orders(), cancelback: :any }, [], append_digit)
+  worker.run_round(Orders { ..orders(), cancelback: :half }, halves, [], append_digit)
   expect worker.states() == [92, 0] and take_mail(edit worker) == ["-22", "-21"]
 }
 
