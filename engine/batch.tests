@@ -1,5 +1,6 @@
 import random
 import ./pool { Slab }
+import ./sorter { Range }
 
 type Bits = Int where 0 <= it <= 62
 
@@ -51,4 +52,26 @@ test "a batch agrees with a sorted list" (seed: u32, size: u8, bits: Bits) {
   var rest = List<Envelope<Int>>()
   batch.drain(envelope => rest.push(envelope))
   expect in_order(rest) == model and batch.is_empty()
+}
+
+test "a batch is sorted even if some messages are deeper than its bounds say" (
+  seed: u32,
+  size: u8,
+) {
+  var rng = random.new(seed), model = List<Envelope<Int>>(), chain = Chain {}
+  for serial in 0..=Int(size) {
+    stamp = Stamp.new(rng.below(4), u32(rng.below(3)), u32(rng.below(50)), serial)
+    model.push(Envelope { stamp, to: 0, message: serial })
+  }
+
+  var pool = Pool<Int>.new(1), batch = Batch<Int>.new(256, model[0])
+  pool.add(Slab.new(model[0]))
+  for envelope in model { pool.append(edit chain, envelope) }
+  batch.load(pool, chain, Bounds {
+    times: Range { low: 0, high: 3 },
+    depths: Range { low: 0, high: 0 },
+    origins: Range { low: 0, high: 49 },
+  })
+
+  expect batch.burst(256).events == in_order(model)
 }

@@ -4,7 +4,6 @@
 // - a ring with a chain for each of the coming *days*, whose length is tuned as it runs;
 // - today's *segments*, of which there's one unless it's had to be split to fit the batch;
 // - the batch, in order.
-import hint
 import sorted
 import ./batch { Batch }
 import ./event { Envelope, Stamp, Time }
@@ -129,7 +128,6 @@ pub inline fn Calendar.insert_each_if(
     if 0 <= day - today < day_count {
       @pool.append(edit @chains[first_day + (day & (day_count - 1))], envelope)
     } else {
-      hint.cold_path()
       @insert_outside_ring(envelope)
     }
   }

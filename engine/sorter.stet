@@ -1,7 +1,7 @@
 // Sorts a chain of messages. A counting sort, by where each stamp lies in the range of them all,
-// gets them nearly in order, and an insertion sort does the rest.
+// gets them nearly in order, and an insertion sort settles the few that share a slot.
 import sorted
-import ./event { Envelope }
+import ./event { Envelope, Stamp }
 import ./pool { Chain, Pool }
 
 pub const max_capacity = 1 << 13
@@ -14,6 +14,7 @@ const few = 8
 const slots_per_message = 4
 
 const fraction_bits = 48
+const each_quarter: u64 = 0x0001_0001_0001_0001
 
 // The least and the greatest of some numbers.
 pub data Range { low: Int = Int.max_value(), high: Int = 0 }
@@ -25,13 +26,21 @@ inline fn Range.size(self) -> u64 { u64(@high - @low) + 1 }
 // The range of some stamps. A few may be deeper than it says, which only costs time.
 pub data Bounds { times: Range, depths: Range, origins: Range }
 
+// A message's slot, and how many of the later ones in its chain are there too.
+data Place { slot: u16, later: u16 }
+
 pub type Sorter {
-  slots: List<u16>,  // For each message.
-  ends: List<u8>,    // A u16 for each slot. They're bytes so that four can be read as one word.
+  places: List<Place>,  // For each message.
+  ends: List<u8>,       // A u16 for each slot. They're bytes so that four can be read as one word.
+  unsettled: List<u16>,
 }
 
 pub fn Sorter.new(capacity: SorterCapacity) -> Sorter {
-  Sorter { slots: List.filled(capacity, 0), ends: List.filled(2 * slots_per_message * capacity, 0) }
+  Sorter {
+    places: List.filled(capacity, Place { slot: 0, later: 0 }),
+    ends: List.filled(2 * slots_per_message * capacity, 0),
+    unsettled: List.filled(capacity, 0),
+  }
 }
 
 pub simd fn Sorter.sort<Message: Plain>(
@@ -43,15 +52,16 @@ pub simd fn Sorter.sort<Message: Plain>(
 ) {
   if items.size <= few {
     pool.each_page(chain, false, (_, page) => items.copy_from(page))
-  } else {
-    edit slots = @slots[..items.size]
-    edit ends = @ends[..2 * slots_per_message * items.size]
-    count(pool, chain, bounds else measure(pool, chain), edit slots, edit ends)
-    add_up(edit ends)
-    scatter(pool, chain, slots, edit ends, edit items)
+    for at in reverse 0..items.size - 1 { _ = settle(edit items, at) }
+    return
   }
 
-  finish(edit items)
+  edit places = @places[..items.size]
+  edit ends = @ends[..2 * slots_per_message * items.size]
+  count(pool, chain, bounds else measure(pool, chain), edit places, edit ends)
+  add_up(edit ends)
+  unsettled_count = scatter(pool, chain, places, ends, edit items, edit @unsettled)
+  finish(edit items, @unsettled[..unsettled_count])
 }
 
 fn measure<Message: Plain>(pool: Pool<Message>, chain: Chain) -> Bounds {
@@ -69,12 +79,13 @@ fn measure<Message: Plain>(pool: Pool<Message>, chain: Chain) -> Bounds {
   Bounds { times, depths, origins }
 }
 
-// Finds each message's slot, and counts those in each.
+// Finds each message's place, and counts those in each slot. A later stamp never has an earlier
+// slot.
 simd fn count<Message: Plain>(
   pool: Pool<Message>,
   chain: Chain,
   bounds: Bounds,
-  edit slots: [u16],
+  edit places: [Place],
   edit ends: [u8],
 ) {
   Bounds { times, depths, origins } = bounds
@@ -85,20 +96,21 @@ simd fn count<Message: Plain>(
   // The products wrap around, but what's left after taking this away is less than 2^63.
   least =
     u64(times.low) *% per_time +% u64(depths.low) *% per_depth +% u64(origins.low) *% per_origin
-  deepest = u32(depths.high)
+  last_rank = Stamp.new(0, u32(depths.high), u32(origins.high), 0).rank
 
   ends.fill(0)
   pool.each_page(chain, true, (start, page) => {
-    edit page_slots = slots[start..start + page.size]
-    for i, envelope in page {
-      stamp = envelope.stamp
-      place = u64(stamp.time) *% per_time
-        +% u64(min(stamp.depth(), deepest)) *% per_depth
+    edit page_places = places[start..start + page.size]
+    for i, envelope in reverse page {
+      stamp = Stamp { ..envelope.stamp, rank: min(envelope.stamp.rank, last_rank) }
+      position = u64(stamp.time) *% per_time
+        +% u64(stamp.depth()) *% per_depth
         +% u64(stamp.origin()) *% per_origin
         -% least
-      slot = u16(place >> fraction_bits)
-      page_slots[i] = slot
-      ends.store_le16(2 * Int(slot), ends.load_le16(2 * Int(slot)) + 1)
+      slot = u16(position >> fraction_bits)
+      later = ends.load_le16(2 * Int(slot))
+      page_places[i] = Place { slot, later }
+      ends.store_le16(2 * Int(slot), later + 1)
     }
   })
 }
@@ -107,54 +119,62 @@ simd fn count<Message: Plain>(
 fn add_up(edit ends: [u8]) {
   var total: u64 = 0
   for word in 0..ends.size / 8 {
-    totals = (ends.load_le64(8 * word) + total) *% 0x0001_0001_0001_0001
-    ends.store_le64(8 * word, totals)
-    total = totals >> 48
+    sums = ends.load_le64(8 * word) *% each_quarter
+    ends.store_le64(8 * word, sums +% total *% each_quarter)
+    total +%= sums >> 48
   }
 }
 
-// It goes backward, so that those in one slot stay in the order that they were sent.
+// Puts each message in its slot, where they stay in the order that they were sent. It lists the
+// positions of all but the last in each slot, from back to front, and returns how many those are.
 simd fn scatter<Message: Plain>(
   pool: Pool<Message>,
   chain: Chain,
-  slots: [u16],
-  edit ends: [u8],
+  places: [Place],
+  ends: [u8],
   edit items: [Envelope<Message>],
-) {
+  edit unsettled: [u16],
+) -> Size {
+  var unsettled_count = 0
   pool.each_page(chain, false, (start, page) => {
-    page_slots = slots[start..start + page.size]
+    page_places = places[start..start + page.size]
     for i, envelope in reverse page {
-      at = ends.load_le16(2 * Int(page_slots[i])) - 1
-      ends.store_le16(2 * Int(page_slots[i]), at)
+      Place { slot, later } = page_places[i]
+      at = Int(ends.load_le16(2 * Int(slot))) - 1 - later
+      items.prefetch(at)  // Stores wait for each other, and fetches don't.
       items[at] = envelope
+      unsettled[unsettled_count] = u16(at)
+      unsettled_count += Int(later > 0)
     }
   })
+
+  unsettled_count
 }
 
 // This is an insertion sort, which gives way to a general one if the items are far from in order.
-simd fn finish<Message: Plain>(edit items: [Envelope<Message>]) {
+simd fn finish<Message: Plain>(edit items: [Envelope<Message>], unsettled: [u16]) {
   var moves_left = 8 * items.size
-  var latest = items[0].stamp
-  for i in 1..items.size {
-    if not items[i].stamp.is_before(latest) {
-      latest = items[i].stamp
-      continue
+  for at in unsettled {
+    moves_left -= settle(edit items, at)
+    if moves_left < 0 {
+      sorted.sort_unstable(edit items, (a, b) => a.stamp.is_before(b.stamp))
+      return
     }
+  }
+}
 
-    item = copy items[i]
-    var at = i
-    loop {
-      items[at] = items[at - 1]
-      at -= 1
-      if at == 0 or not item.stamp.is_before(items[at - 1].stamp) { break }
-    }
+// Moves an item past the earlier ones that follow it, and returns how many there were.
+inline fn settle<Message: Plain>(edit items: [Envelope<Message>], from: Int) -> Int {
+  if not items[from + 1].stamp.is_before(items[from].stamp) { return 0 }
 
-    items[at] = item
-    moves_left -= i - at
-    if moves_left < 0 { break }
+  item = copy items[from]
+  var at = from
+  loop {
+    items[at] = items[at + 1]
+    at += 1
+    if at + 1 == items.size or not items[at + 1].stamp.is_before(item.stamp) { break }
   }
 
-  if moves_left < 0 {
-    sorted.sort_unstable(edit items, (a, b) => a.stamp.is_before(b.stamp))
-  }
+  items[at] = item
+  at - from
 }
