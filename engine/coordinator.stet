@@ -23,7 +23,7 @@ pub data Limits {
   // at least a sequential run's `peak_buffers`, and may be faster with a few more.
   buffers: BufferCount,
   // How many events each thread can have handled that aren't final yet.
-  saved_states: Capacity = 4096,
+  saved_states: Capacity = 1024,
 }
 
 pub data Statistics {

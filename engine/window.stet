@@ -4,9 +4,9 @@
 import ./event { Stamp, Time }
 
 // Rough costs, as numbers of events that could have been handled instead.
-const round_cost = 250
-const straggler_cost = 1
-const rollback_cost = 6
+const round_cost = 150
+const straggler_cost = 2
+const rollback_cost = 30
 
 const rounds_per_period = 4
 const max_patience = 1 << 10
@@ -20,7 +20,7 @@ pub data Activity { rounds: Int = 0, handled: Int = 0, stragglers: Int = 0, undo
 
 pub type Window {
   reach: Size,  // The most events that a worker can handle in a round.
-  // The width is 2 to this power, and so are the calendars' days, which then end when a round does.
+  // The width is 2 to this power. So is the length of a calendar's day, so they often end together.
   bits: Int where one_depth <= it <= 62 = one_depth,
   end_time: Time = 0,
   activity: Activity = Activity {},
@@ -33,7 +33,8 @@ pub type Window {
 pub fn Window.new(reach: Size) -> Window { Window { reach } }
 
 // Returns where the next round ends, which is after `gvt`. No worker has anything pending before
-// `slowest`. GVT may be earlier, for mail in transit, and the window doesn't wait for that.
+// `slowest`. GVT may be earlier, for mail in transit, and the window only waits for that once it's
+// a whole width behind. Otherwise new work would keep just ahead of the anti-messages that undo it.
 pub fn Window.advance(edit self, gvt: Stamp, slowest: Time) -> Stamp {
   require gvt.time < Int.max_value()
 
@@ -45,7 +46,7 @@ pub fn Window.advance(edit self, gvt: Stamp, slowest: Time) -> Stamp {
   }
 
   width = 1 << max(@bits, 0)
-  start = max(gvt.time, min(slowest, @end_time))
+  start = min(slowest, @end_time).clamp(gvt.time, gvt.time.saturating_add(width))
   @end_time = start.saturating_add(width / 2).saturating_add(width) / width * width
   if @end_time <= start { @end_time = Int.max_value() }
   Stamp.at(@end_time)

@@ -13,7 +13,7 @@ fn widths(edit window: Window, rounds: Int, undone: fn(Int) -> Int) -> List<Int>
 test "the window narrows while work is wasted, and comes back afterward" {
   var window = Window.new(3000)
   expect widths(edit window, 100, _ => 0).last() == 256
-  expect widths(edit window, 100, width => width * width / 20).last() == 32
+  expect widths(edit window, 100, width => width * width / 20).last() == 8
   expect widths(edit window, 100, _ => 0).last() == 256
 }
 
@@ -29,6 +29,12 @@ test "the window moves on past mail in transit, but waits for a slow worker" {
   expect window.advance(Stamp.at(18), 20) == Stamp.at(32)
   expect window.advance(Stamp.at(100), 9000) == Stamp.at(112)
   expect window.advance(Stamp.at(Int.max_value() - 1), 0) == Stamp.last()
+}
+
+test "the window waits for anti-messages that have fallen far behind" {
+  var window = Window { reach: 100, bits: 4, end_time: 160 }
+  expect window.advance(Stamp.at(96), 160) == Stamp.at(128)
+  expect window.advance(Stamp.at(97), 160) == Stamp.at(128)
 }
 
 test "the narrowest window has one depth of one instant" {

@@ -64,7 +64,7 @@ test "a run finishes in the sequential run's buffers, or any more" (
 test "cancelback makes room when the buffers fill, even as the load moves" {
   (has_hot_spot, margin, threads) = (each(false, true), each(0, 1, 30), each(2, 5))
   var cancelbacks = 0
-  for seed in u32(1)..9 {
+  for seed in u32(1)..17 {
     world = World { ..busy, seed, starts: 150, fuel: 8, max_delay: 40, has_hot_spot }
     buffers = plain.run(world).peak_buffers + margin
     statistics = check(world, Limits { threads, buffers }) else panic("it can't fail")
