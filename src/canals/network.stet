@@ -1,5 +1,6 @@
 // A made-up continent. Its locks stand on a grid, numbered row by row, so that the engine gives
 // each thread a band of neighbors. Some of them are market towns, where all cargo is bound.
+import parallel
 import random
 
 // The upper limit keeps the sites to 32 MB.
@@ -62,11 +63,10 @@ pub fn Network.new(locks: LockCount, seed: Int) -> Network {
     if has_north and (choice != 1 or not has_west) { network.dig(lock, :north, heights, edit rng) }
   }
 
-  for market in 0..market_count {
-    ways = network.quickest_ways_to(network.markets[market])
-    for lock, way in ways {
-      network.sites[lock].ways[market / 4] |= u8(Int(way) << (market % 4 * 2))
-    }
+  // Four markets share each byte of a site's ways.
+  groups = parallel.map(network.markets.chunks(4).list(), goals => network.packed_ways_to(goals))
+  for lock, edit site in network.sites {
+    for group, ways in groups { site.ways[group] = ways[lock] }
   }
 
   network
@@ -101,6 +101,16 @@ fn Network.dig(edit self, lock: Int, heading: Heading, heights: [u16], edit rng:
     @sites[from].seconds[Int(way)] = seconds
     @sites[from].uphill |= u8(heights[to] > heights[from]) << Int(way)
   }
+}
+
+// Returns a byte for each lock, with two bits for its heading to each of up to four goals.
+fn Network.packed_ways_to(self, goals: [Int]) -> List<u8> {
+  var packed = List.filled(@sites.size, u8(0))
+  for i, goal in goals {
+    for lock, way in @quickest_ways_to(goal) { packed[lock] |= u8(Int(way) << (2 * i)) }
+  }
+
+  packed
 }
 
 // This is Dijkstra's algorithm, with a ring of buckets for its queue. No leg is shorter than a
