@@ -15,6 +15,9 @@ import ./sorter { Range }
 import ./window { Activity, Window }
 import ./worker { Allowance, Cancelback, Orders, Tally, Worker, reach }
 
+// Collecting this many takes less time than starting a parallel loop.
+const few_fossils = 32
+
 pub type BufferCount = Int where 0 <= it <= 4_000_000_000
 
 pub data Limits {
@@ -182,13 +185,31 @@ fn Coordinator.run_round<State: Plain, Message: Plain, Output: Plain, E>(
   handle: pure fn(edit State, Event<Message>, edit Outbox<Message>) -> Output? fails E,
   release: fn(Output) fails E,
 ) fails E {
-  @workers.each_in_parallel(
-    (edit worker) => worker.run_round(orders, @partition, @in_transit, handle)
-  )
+  if @needs_threads(orders.end) {
+    @workers.each_in_parallel(
+      (edit worker) => worker.run_round(orders, @partition, @in_transit, handle)
+    )
+  } else {
+    @workers.each((edit worker) => worker.run_round(orders, @partition, @in_transit, handle))
+  }
+
   @swap_finals()
   @merger.release_all(orders.layout, release)
   @swap_finals()
   @count_round(orders.cancelback != :everything)
+}
+
+// Whether more than one worker has anything much to do before `end`. Only speed depends on this.
+fn Coordinator.needs_threads(self, end: Stamp) -> Bool {
+  var busy = 0
+  for number in 0..@workers.size {
+    worker = @workers.at(number)
+    has_mail = @in_transit.any(bag => not bag.messages_for(number).is_empty())
+    busy += Int(has_mail or worker.floor.is_before(end) or worker.speculation.steps > few_fossils)
+    if busy > 1 { return true }
+  }
+
+  false
 }
 
 // Whether waiting for the busiest worker has cost more than moving some processes would. The first
