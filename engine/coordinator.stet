@@ -393,10 +393,14 @@ fn Coordinator.count_round(edit self, is_typical: Bool) {
   })
 }
 
-fn Coordinator.summary(self) -> Run<State> {
+fn Coordinator.summary(take self) -> Run<State> {
+  // The final states can have the buffers' memory.
+  @workers.each((edit worker) => worker.pending.shrink_to(0, edit @spare_slabs))
+  @spare_slabs.clear()
+
   var states = List<State>()
   states.reserve_exact(@partition.processes())
-  for number in 0..@workers.size { states.append(@workers.at(number).states()) }
+  for number in 0..@workers.size { @workers.at(number).add_states(edit states) }
   statistics = Statistics {
     ..@statistics,
     events: @tally.handled - @tally.undone,

@@ -94,7 +94,9 @@ pub fn Worker.new(
   }
 }
 
-pub fn Worker.states(self) -> List<State> { @processes.map(process => process.state) }
+pub fn Worker.add_states(self, edit states: List<State>) {
+  for process in @processes { states.push(process.state) }
+}
 
 pub inline fn Worker.messages_held(self) -> Int { @pending.size + @speculation.steps }
 

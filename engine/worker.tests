@@ -4,6 +4,8 @@ type DigitWorker = Worker<Int, Int, Int>
 
 data Unlucky {}
 
+fn Worker.states(self) -> List<State> { @processes.map(process => process.state) }
+
 const halves = Partition.new(4, 2)
 
 // Appends the message to the state as a digit, and passes the digit to the next process 10 ticks
