@@ -11,9 +11,10 @@ pub data World {
   starts: Int where 0 <= it <= 200,
   fuel: Int where 1 <= it <= 40,  // The most events that each starting event leads to.
   max_delay: Int where 0 <= it <= 50,
-  until: Int where 0 <= it <= 2000 = 2000,
-  has_hot_spot: Bool = false,  // Whether most messages go to a process that moves.
-  is_fragile: Bool = false,    // Whether a few states make the handler fail.
+  ticks: Int where 0 <= it <= 2000 = 2000,  // How long it runs.
+  tick_bits: Int where 0 <= it <= 52 = 0,   // Delays are in ticks, and a tick is 2 to this power.
+  has_hot_spot: Bool = false,               // Whether most messages go to a process that moves.
+  is_fragile: Bool = false,                 // Whether a few states make the handler fail.
 }
 
 pub data Token { fuel: Int, value: u64 }
@@ -22,11 +23,15 @@ pub data Reaction { state: u64, sends: List<Send>, is_broken: Bool }
 pub data Entry { time: Int, process: Int, value: u64, state: u64 }
 pub data Broken { time: Int, process: Int }
 
+pub fn World.until(self) -> Int { @ticks << @tick_bits }
+
+fn World.any_delay(self, edit rng: random.Rng) -> Int { rng.below(@max_delay + 1) << @tick_bits }
+
 pub fn World.first_sends(self) -> List<Send> {
   var rng = random.new(@seed), sends = List<Send>()
   for _ in 0..@starts {
     token = Token { fuel: @fuel, value: rng.next() }
-    sends.push(Send { to: rng.below(@processes), delay: rng.below(@max_delay + 1), token })
+    sends.push(Send { to: rng.below(@processes), delay: @any_delay(edit rng), token })
   }
 
   sends
@@ -40,8 +45,8 @@ pub fn World.react(self, state: u64, time: Int, token: Token) -> Reaction {
     share = if left == 0 { fuel } else { rng.between(1, fuel) }
     fuel -= share
     is_hot = @has_hot_spot and rng.below(8) > 0
-    to = if is_hot { time / 20 % @processes } else { rng.below(@processes) }
-    delay = rng.below(@max_delay + 1)
+    to = if is_hot { (time >> @tick_bits) / 20 % @processes } else { rng.below(@processes) }
+    delay = @any_delay(edit rng)
     sends.push(Send { to, delay, token: Token { fuel: share, value: rng.next() } })
   }
 
@@ -49,7 +54,7 @@ pub fn World.react(self, state: u64, time: Int, token: Token) -> Reaction {
 }
 
 pub fn World.simulation(self) -> Simulation<u64, Token> {
-  var simulation = Simulation<u64, Token>.new(List.filled(@processes, 0), @until, max_sends)
+  var simulation = Simulation<u64, Token>.new(List.filled(@processes, 0), @until(), max_sends)
   for send in @first_sends() {
     simulation.schedule(send.to, send.delay, send.token) catch e { panic("{e}") }
   }

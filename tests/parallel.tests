@@ -42,6 +42,25 @@ test "a busy world rolls back on several threads, and not on one" {
   expect (statistics.anti_messages > 0) == (threads > 1)
 }
 
+test "times can be far apart, right up to the largest" {
+  world = World { ..busy, max_delay: 50, starts: 4, fuel: 40, tick_bits: each(1, 30, 52) }
+  _ = check(world, Limits { threads: each(1, 3), buffers: 100 })
+
+  var simulation = Simulation<Int, Int>.new([0, 0], Int.max_value()), times = List<Int>()
+  simulation.schedule(0, 0, Int.max_value() - 2)
+  _ = timewarp.run(
+    simulation,
+    Limits { threads: each(1, 2), buffers: 2 },
+    (edit _, event, edit outbox) => {
+      outbox.send(1 - event.process, event.message, 1)
+      some(event.time)
+    },
+    time => times.push(time),
+  )
+
+  expect times == [0, Int.max_value() - 2, Int.max_value() - 1]
+}
+
 test "only a failure that a sequential run meets is reported" {
   world = World { ..busy, seed: u32(each(0..20)), starts: 8, is_fragile: true }
   _ = check(world, Limits { threads: 4, buffers: 4000 })
@@ -88,7 +107,7 @@ test "a run finishes with hardly any saved states, even if everything happens at
 // Expects a run to stop at the very event where a sequential one needs more buffers than it has.
 fn check_shortage(world: World, limits: Limits) {
   expected = plain.run(world)
-  starts = world.first_sends().count(send => send.delay < world.until)
+  starts = world.first_sends().count(send => send.delay < world.until())
   (done, time, needed) = if starts > limits.buffers {
     (0, 0, starts)
   } else {
@@ -143,13 +162,13 @@ test "output is released as the run goes on, and `release` can end it" {
 }
 
 // One event sends to all 500 processes at once, and each of them answers.
-fn broadcast(buffers: timewarp.BufferCount) -> List<Int> {
+fn broadcast(threads: Threads, buffers: timewarp.BufferCount) -> List<Int> {
   var simulation = Simulation<Int, Int>.new(List.filled(500, 0), 10, max_sends: 500)
   var answers = List<Int>()
   simulation.schedule(0, 0, 0)
   _ = timewarp.run(
     simulation,
-    Limits { threads: 4, buffers, saved_states: 8 },
+    Limits { threads, buffers, saved_states: 8 },
     (edit _, event, edit outbox) => {
       match event.time {
         0 => for to in reverse 0..500 { outbox.send(to, 1, 0) }
@@ -166,6 +185,7 @@ fn broadcast(buffers: timewarp.BufferCount) -> List<Int> {
 }
 
 test "one event can send more messages than there are saved states" {
-  expect broadcast(each(501, 5000)) == List.filled_by(500, process => process)
-  expect broadcast(500) fails Shortage { time: 0, needed: 501, buffers: 500 }
+  threads = each(1, 4)
+  expect broadcast(threads, each(501, 5000)) == List.filled_by(500, process => process)
+  expect broadcast(threads, 500) fails Shortage { time: 0, needed: 501, buffers: 500 }
 }

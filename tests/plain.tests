@@ -18,7 +18,7 @@ pub fn run(world: World) -> Outcome {
   var waiting = List<Waiting>(), sent = 0
   for send in world.first_sends() {
     sent += 1
-    if send.delay < world.until {
+    if send.delay < world.until() {
       waiting.push(Waiting { order: (send.delay, 0, -1, sent), to: send.to, token: send.token })
     }
   }
@@ -35,8 +35,8 @@ pub fn run(world: World) -> Outcome {
 
     for send in reaction.sends {
       sent += 1
-      later = (time + send.delay, if send.delay == 0 { depth + 1 } else { 0 }, process, sent)
-      if later.0 < world.until {
+      if send.delay < world.until() - time {
+        later = (time + send.delay, if send.delay == 0 { depth + 1 } else { 0 }, process, sent)
         waiting.push(Waiting { order: later, to: send.to, token: send.token })
       }
     }
