@@ -221,7 +221,7 @@ inline fn Calendar.segment_for(self, stamp: Stamp) -> Int {
   segment
 }
 
-fn Calendar.insert_outside_ring(edit self, envelope: Envelope<Message>) {
+inline fn Calendar.insert_outside_ring(edit self, envelope: Envelope<Message>) {
   stamp = envelope.stamp
   if u64(stamp.time) >= @tomorrow {
     @far_floor = min(@far_floor, stamp.time)
