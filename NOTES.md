@@ -1,8 +1,8 @@
 # Notes
 
 ## Open questions about the spec
-- **Which messages are "furthest-future"?** We take those that were *sent* latest, as Jefferson's cancelback does. A message that's due late but whose sender is already final can't go back, since its sender can't roll back.
-- **What is "the sequential run's memory"?** We count message buffers: the most messages that exist at once, including the one being handled and those that it sends. The margin is then a fixed amount for each thread, which README.md states.
+- **Which messages are "furthest-future"?** We take those that were *sent* latest, as Jefferson's cancelback does, and each thread returns the later half of its own. A message that's due late but whose sender is already final can't go back, since its sender can't roll back.
+- **What is "the sequential run's memory"?** We count message buffers: the most messages that exist at once, including the one being handled and those that it sends. The margin is then fixed when the run starts, and README.md states it.
 
 ## Rules that must always hold
 1. I get the same events and final states as from a plain sequential run, with any number of threads.
@@ -19,4 +19,6 @@
 - If the starting events alone don't fit, the shortage is at time 0.
 - A run that fails returns no states. The output that it released still stands.
 - A run uses at most one thread for each process and for each core, and accepts up to 256. Its results and statistics don't depend on how many cores it really gets.
+- A run on one thread, or with one process, never speculates. It ignores `saved_states`, and all its statistics but `events` are 0.
+- The count of events rolled back includes those that were undone so that processes could move to another thread.
 - The demo exits with 1 on a shortage or if its two runs differ.

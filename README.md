@@ -42,12 +42,12 @@ minute 50: barge 1 at lock 2
 barges seen: [2, 1, 2, 1]
 ```
 
-`timewarp.run_sequentially(ring, handle, release)` is the plain run. It takes no limits, and reports its `peak_buffers`.
+`timewarp.run_sequentially(ring, handle, release)` is the plain run. It takes no limits, and reports its `peak_buffers`. A `run` on one thread is the same loop, held to its `buffers`.
 
 - **States, messages and outputs are plain values,** with arrays in place of lists. A handler can read anything that it captures, such as a map. Keep a random number generator in the state, so that it rolls back too.
 - **An event returns at most one output,** and sends at most `max_sends` messages. That's 16 unless you tell `Simulation.new` otherwise.
 - **A handler should fail, and not panic or loop,** if a state makes no sense. Speculation can show it states that a sequential run never reaches. A failure only ends the run if its event becomes final.
-- **Give neighbors nearby numbers.** Each thread gets a run of consecutive processes, and traffic between threads is what causes rollbacks.
+- **Give neighbors nearby numbers.** Each thread gets a run of consecutive processes, and traffic between threads is what causes rollbacks. The runs shift if one thread is busier than the rest.
 
 ### Simultaneous events
 Events at the same time go in this order:
@@ -56,7 +56,7 @@ Events at the same time go in this order:
 3. In the order that they were scheduled or sent.
 
 ### Memory
-All of the engine's memory is allocated when `run` starts, apart from the list of final states. A message takes up one of the `buffers` from when it's sent until it's final, and all threads share them.
+All of the engine's memory is allocated when `run` starts, apart from the list of final states. A message takes up one of the `buffers` from when it's sent until it's handled, and all threads share them. From then until it's final, it's kept with a saved state.
 
 **A run finishes if `buffers` is at least the sequential run's `peak_buffers`,** with any number of threads and saved states. With fewer, it fails with a `Shortage`, at the first event that a sequential run couldn't fit either, after releasing all the output before it.
 
@@ -64,10 +64,14 @@ The margin over the sequential run's memory is then fixed, however long the run 
 
 | For each | The margin | In the demo |
 |-|-|-|
-| Thread | 64 more buffers, and `saved_states` saved states (1,024 by default) with their outputs. For anti-messages and mail, 6 × (`saved_states` + `max_sends`) records. | 0.6 MB |
-| Buffer | 16 bytes of links, and up to 8 of index, plus 1 for every 8 threads | 72 bytes in all |
+| Thread | `saved_states` saved states (1,024 by default), each with its output, a buffer to roll back into and its share of the mail. The outbox and the mail grow with `max_sends` too. | 0.5 MB |
+| Thread's queue | Partly filled pages, and space to sort in. That grows with the thread's share of the buffers, from about 850 more of them to at most 75,000. | 0.5 MB |
+| Buffer | 1 byte of links for every 4 threads | 49 bytes in all |
+| Process | A copy of its state and 8 bytes, with as much again reserved so that processes can move | 96 bytes |
 
-Speculation needs spare buffers, so for speed add a few thousand for each thread.
+One thread needs only its queue, its outbox and a copy of the states.
+
+Only an event that sends several messages needs a spare buffer to run ahead. If those are common, add a few thousand buffers for each thread, for speed.
 
 ## The demo
 It makes up a continent of 4,096 locks and 64 market towns, and sails ten days of barges across it, first sequentially and then on threads.
@@ -76,31 +80,47 @@ It makes up a continent of 4,096 locks and 64 market towns, and sails ten days o
     tmp/canals --threads 4
 
 ```text
-Sequential: 2961682 events in 14998 buffers, 534 ms
-4 threads: 2961682 events in 31382 buffers, 257 ms
-  2103 rounds, 1118 events rolled back
-  1129 anti-messages, 0 cancelbacks
+Sequential: 2961682 events in 14998 buffers, 140 ms
+4 threads: 2961682 events in 31382 buffers, 87 ms
+  1439 rounds, 7057 events rolled back
+  7102 anti-messages, 0 cancelbacks
 51133 barges delivered 10218188 tonnes.
 The busiest lock passed 11333 barges, with a mean wait of 4 min.
 The runs match.
 ```
 
-Add `--buffers 14998` to see cancelback fit the run into the sequential run's buffers, in about 1.3 s, or `--buffers 14997` to see a shortage. `--log` prints each delivery as it becomes final, and `--help` has the rest.
+Add `--buffers 14998` to see cancelback fit the run into the sequential run's buffers, in about the same time, or `--buffers 14997` to see a shortage. `--log` prints each delivery as it becomes final, and `--help` has the rest.
 
-Those times are the best of seven on four cores. Any speedup depends on the model: with only 64 locks, four threads take three times as long as a sequential run. More threads than cores only adds rollbacks.
+## Speed
+bench/batch.stet runs a modeller's batch, as in `--load hops --threads 4`. These are medians on a shared machine with four cores, where times vary by a fifth, and the whole program's peak memory.
+
+| Load | Events | Four threads | One thread |
+|-|-|-|-|
+| `canals`: 4,096 locks for 100 days | 32 million | 0.8 s, 9 MB | 1.5 s, 5 MB |
+| `continent`: 40,000 locks for 5 days | 18 million | 0.6 s, 27 MB | 1.2 s, 24 MB |
+| `tight`: 4,096 locks for 30 days, with no spare buffers | 9 million | 0.3 s, 7 MB | 0.4 s, 4 MB |
+| `hops`: random hops with delays up to 1,000, and output from most | 16 million | 0.6 s, 7 MB | 0.55 s, 4 MB |
+| `ties`: the same with delays up to 3 | 16 million | 0.7 s, 7 MB | 0.8 s, 4 MB |
+
+Any speedup depends on the model. Threads gain little if the handler is cheap, most messages cross between them and most events have output, which only one thread can release. With only 64 locks, four threads take three or four times as long as one. More threads than cores only adds rollbacks.
+
+package.counts is a profile that saves about 5% on one thread. bench/train.sh says how to take it again.
 
 ## How it works
 The threads work in rounds, and share nothing that changes during one. So even the statistics are the same on every run with the same limits. Between rounds, the coordinator:
 1. finds global virtual time (GVT), the earliest of all pending messages and all messages and anti-messages in transit;
-2. collects the fossils before it, and releases their output;
-3. if the buffers are full, returns the furthest-future messages to their senders, which roll back;
-4. shares out the free buffers, and hands over the mail.
+2. sets how far ahead the workers may run, by how much of their work has been rolled back lately;
+3. hands over the mail, and shares out the free buffers.
 
-Start reading at engine/coordinator.stet, and then engine/worker.stet.
+Each worker then collects its fossils before GVT, takes its mail and runs ahead. If the buffers are full, it instead returns its furthest-future messages to their senders, which roll back. Afterward the coordinator merges the fossils' output and releases it.
+
+Pending messages wait unsorted in a calendar, which sorts a few thousand at a time when they're nearly due.
+
+Start reading at engine/coordinator.stet, and then engine/worker.stet and engine/calendar.stet.
 
 ## What's proved, and what's tested
-**Proved:** the rule that compares events is a strict total order, and the place that it computes for a message is after that of the event that sent it. The thread that's computed for a process is the one whose range holds it. The compiler also checks that delivering mail, rolling back, collecting fossils and handling events allocate nothing, for the demo's handler.
+**Proved:** the rule that compares events is a strict total order, and the place that it computes for a message is after that of the event that sent it. The thread that's computed for a process is the one whose range holds it. The compiler also checks that a worker's round allocates nothing, for the demo's handler. That covers delivering mail, rolling back, collecting fossils and handling events, but not the coordinator or a run on one thread.
 
-**Only tested:** that a run matches a sequential one, releases only final output, finishes in `peak_buffers`, reports a shortage exactly, and hides failures that were rolled back. Generated models, with ties, bursts, moving hot spots and failures, are compared with an independent plain simulator (tests/plain.tests). Those tests run the workers in turn. The scripts in test/ run the demo on real threads, and check that a run 30 times as long takes no more memory.
+**Only tested:** that the calendar and the merging of output keep to that order, and that a run matches a sequential one, releases only final output, finishes in `peak_buffers`, reports a shortage exactly, and hides failures that were rolled back. Generated models, with ties, bursts, moving hot spots, far-apart times and failures, are compared with an independent plain simulator (tests/plain.tests). Those tests run the workers in turn. The scripts in test/ run the demo and the benchmark on real threads, compare the benchmark's checksums with those from before the engine was tuned, and check that a run 30 times as long takes no more memory.
 
-**Checked as it runs:** no more messages exist than there are buffers, no fixed list overflows, and every anti-message finds its twin. A bug there would be a panic.
+**Checked as it runs:** no more messages exist than there's room for in the buffers and saved states, no fixed list overflows, and every anti-message finds its twin. A bug there would be a panic.
