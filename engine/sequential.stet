@@ -22,13 +22,27 @@ Shortage is Shown {
   }
 }
 
+// A run that's under way.
+pub type Sequencer<State: Plain, Message: Plain> {
+  states: List<State>,
+  pending: Calendar<Message>,
+  outbox: Outbox<Message>,
+  room: Size,  // How many messages the calendar can hold.
+  events: Int = 0,
+  peak_buffers: Size,
+  queued_serial: Int = 0,  // The messages from this one on are still in the outbox.
+}
+
 // Runs in as much memory as that takes.
 pub fn run<State: Plain, Message: Plain, Output: Plain, E>(
   model: Simulation<State, Message>,
   handle: pure fn(edit State, Event<Message>, edit Outbox<Message>) -> Output? fails E,
   release: fn(Output) fails E,
 ) -> SequentialRun<State> fails E {
-  run_from(model, model.starts.size, handle, release, (_, _) => {})
+  filler = model.starts.first() else return without_events(model)
+  var sequencer = Sequencer.new(model, model.starts.size, filler)
+  while not sequencer.run_while_it_fits(handle, release, (_, _) => {}) { sequencer.grow(filler) }
+  sequencer.summary()
 }
 
 // Runs in fixed memory. The starting events have to fit.
@@ -38,36 +52,74 @@ pub fn run_within<State: Plain, Message: Plain, Output: Plain, E>(
   handle: pure fn(edit State, Event<Message>, edit Outbox<Message>) -> Output? fails E,
   release: fn(Output) fails E,
 ) -> SequentialRun<State> fails Shortage | E {
-  run_from(model, buffers, handle, release, (time, needed) => {
-    if needed > buffers { fail Shortage { time, needed, buffers } }
-  })
+  filler = model.starts.first() else return without_events(model)
+  var sequencer = Sequencer.new(model, buffers, filler)
+  sequencer.run_to_end(handle, release)
+  sequencer.summary()
 }
 
-// Starts with room for `buffers` messages, and asks `check_peak` about each new peak.
-simd fn run_from<State: Plain, Message: Plain, Output: Plain, E>(
+fn without_events<State: Plain, Message: Plain>(
   model: Simulation<State, Message>,
-  buffers: Size,
+) -> SequentialRun<State> {
+  SequentialRun { states: model.states, events: 0, peak_buffers: 0 }
+}
+
+// Allocates all the memory for a run that has up to `room` messages at once.
+fn Sequencer.new(
+  model: Simulation<State, Message>,
+  room: Size,
+  filler: Envelope<Message>,
+) -> Sequencer<State, Message> {
+  var pending = Calendar<Message>.new(u32(model.states.size), room, 0, filler)
+  pending.make_room(room, filler)
+  for envelope in model.starts { pending.insert(envelope) }
+  outbox = model.new_outbox(max_burst + model.max_sends, filler)
+  Sequencer { states: model.states, pending, outbox, room, peak_buffers: model.starts.size }
+}
+
+fn Sequencer.grow(edit self, filler: Envelope<Message>) {
+  @room = @peak_buffers
+  @pending.make_room(@room, filler)
+}
+
+// Handles every event in the room that it has. proved.stet claims that this allocates nothing.
+pub fn Sequencer.run_to_end<State: Plain, Message: Plain, Output: Plain, E>(
+  edit self,
+  handle: pure fn(edit State, Event<Message>, edit Outbox<Message>) -> Output? fails E,
+  release: fn(Output) fails E,
+) fails Shortage | E {
+  buffers = @room
+  is_done = @run_while_it_fits(handle, release, (time, needed) => {
+    if needed > buffers { fail Shortage { time, needed, buffers } }
+  })
+
+  if not is_done { panic("a run that outgrows its room has already failed") }
+}
+
+// Handles events, and asks `check_peak` about each new peak. Returns true at the end of the run, or
+// false if it has to grow before it can go on.
+simd fn Sequencer.run_while_it_fits<State: Plain, Message: Plain, Output: Plain, E>(
+  edit self,
   handle: pure fn(edit State, Event<Message>, edit Outbox<Message>) -> Output? fails E,
   release: fn(Output) fails E,
   check_peak: fn(Time, Size) fails E,
-) -> SequentialRun<State> fails E {
-  var states = copy model.states, events = 0, peak_buffers = model.starts.size
-  filler = model.starts.first() else return SequentialRun { states, events, peak_buffers }
-  var outbox = model.new_outbox(max_burst + model.max_sends, filler), count = model.starts.size
-  var pending = Calendar<Message>.new(u32(states.size), buffers, 0, filler)
-  var room = buffers
-  pending.make_room(room, filler)
-  for envelope in model.starts { pending.insert(envelope) }
+) -> Bool fails E {
+  edit states = @states[..]
+  edit outbox = @outbox
+  edit pending = @pending
 
   // It's quicker to handle a burst of events and then queue what they sent, than to take turns.
-  while pending.prepare(Stamp.last()) {
+  while @peak_buffers <= @room {
+    first_serial = replace(edit @queued_serial, outbox.next_serial)
+    pending.insert_each(outbox.next_serial - first_serial, i => outbox.sent(first_serial + i))
+    if not pending.prepare(Stamp.last()) { return true }
+
     burst = pending.batch.burst(max_burst)
-    first_serial = outbox.next_serial
-    var handled = 0, spare = outbox.capacity() - burst.events.size
+    var count = pending.size, handled = 0, spare = outbox.capacity() - burst.events.size
     outbox.start_burst()
 
     // An event that sends one message changes no count, and only the first can set a peak.
-    usual_sends = if count < peak_buffers { 1 } else { -1 }
+    usual_sends = if count < @peak_buffers { 1 } else { -1 }
     for i, next in burst.events {
       if next.stamp.prefix() >= burst.fence { break }
       states.prefetch(burst.upcoming[i].to)
@@ -75,9 +127,9 @@ simd fn run_from<State: Plain, Message: Plain, Output: Plain, E>(
       output = handle(edit states[next.to], next.event(), edit outbox)
       sends = outbox.send_count()
       if sends != usual_sends {
-        if count + sends > peak_buffers {
-          peak_buffers = count + sends
-          check_peak(next.stamp.time, peak_buffers)
+        if count + sends > @peak_buffers {
+          @peak_buffers = count + sends
+          check_peak(next.stamp.time, @peak_buffers)
         }
 
         count += sends - 1
@@ -90,15 +142,13 @@ simd fn run_from<State: Plain, Message: Plain, Output: Plain, E>(
       if outbox.is_burst_over(burst.horizon) { break }
     }
 
-    events += handled
+    @events += handled
     pending.skip(handled)
-    if peak_buffers > room {
-      room = peak_buffers
-      pending.make_room(room, filler)
-    }
-
-    pending.insert_each(outbox.next_serial - first_serial, i => outbox.sent(first_serial + i))
   }
 
-  SequentialRun { states, events, peak_buffers }
+  false
+}
+
+fn Sequencer.summary(take self) -> SequentialRun<State> {
+  SequentialRun { states: take @states, events: @events, peak_buffers: @peak_buffers }
 }

@@ -1,0 +1,24 @@
+// Claims about a whole run, once its memory has been allocated.
+//
+// They can't go on the engine's own functions, since those call `release`, and a caller's may well
+// allocate. So they run the engine with a handler and a `release` that don't, but that do all else
+// that a model can: send, give output and fail.
+import ./engine/event { Event }
+import ./engine/sequential { Sequencer }
+import ./engine/simulation { Outbox }
+
+data Stopped {}
+
+pub fn run_on_one_thread(edit sequencer: Sequencer<Int, Int>, edit total: Int) {
+  claim never allocates
+
+  sequencer.run_to_end(handle, output => add(edit total, output))
+}
+
+fn handle(edit state: Int, event: Event<Int>, edit outbox: Outbox<Int>) -> Int? {
+  for _ in 0..event.message { outbox.send(state, event.time, event.process) }
+  if state < 0 { fail Stopped {} }
+  if replace(edit state, event.message) == 0 { none } else { event.time }
+}
+
+fn add(edit total: Int, output: Int) { total = total.checked_add(output) else fail Stopped {} }
