@@ -3,7 +3,8 @@
 // They can't go on the engine's own functions, since those call `release`, and a caller's may well
 // allocate. So they run the engine with a handler and a `release` that don't, but that do all else
 // that a model can: send, give output and fail.
-import ./engine/event { Event }
+import ./engine/coordinator { Coordinator }
+import ./engine/event { Event, Stamp }
 import ./engine/sequential { Sequencer }
 import ./engine/simulation { Outbox }
 
@@ -13,6 +14,18 @@ pub fn run_on_one_thread(edit sequencer: Sequencer<Int, Int>, edit total: Int) {
   claim never allocates
 
   sequencer.run_to_end(handle, output => add(edit total, output))
+}
+
+// This covers the work between rounds too, such as moving processes and merging output.
+pub fn run_in_rounds(edit coordinator: Coordinator<Int, Int, Int>, first: Stamp, edit total: Int) {
+  claim never allocates
+
+  coordinator.run_rounds(
+    first,
+    handle,
+    output => add(edit total, output),
+    (edit same, orders) => { same.run_workers_in_turn(orders, handle) },
+  )
 }
 
 fn handle(edit state: Int, event: Event<Int>, edit outbox: Outbox<Int>) -> Int? {

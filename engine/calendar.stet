@@ -7,7 +7,7 @@
 import sorted
 import ./batch { Batch }
 import ./event { Envelope, Stamp, Time }
-import ./pool { Chain, Pool, Slab, page_size, slab_size }
+import ./pool { Chain, Pool, Shelf, Slab, page_size, slab_size }
 import ./sorter { Bounds, Range, SorterCapacity, max_capacity }
 
 const max_days = 1 << 12
@@ -86,7 +86,7 @@ pub fn Calendar.make_room(edit self, size: Size, filler: Envelope<Message>) {
     @batch = Batch.new(batch_for(@usual_size), filler)
   }
 
-  while @slab_count() * slab_size < size + overhead(@usual_size) { @add(Slab.new(filler)) }
+  @pool.grow_to((size + overhead(@usual_size)).ceil_div(slab_size), filler)
 }
 
 pub inline fn Calendar.slab_count(self) -> Size { @pool.slab_count() }
@@ -94,7 +94,7 @@ pub inline fn Calendar.slab_count(self) -> Size { @pool.slab_count() }
 pub fn Calendar.add(edit self, take slab: Slab<Message>) { @pool.add(slab) }
 
 // Gives all but `keep` slabs to `spare`.
-pub fn Calendar.shrink_to(edit self, keep: Size, edit spare: List<Slab<Message>>) {
+pub fn Calendar.shrink_to(edit self, keep: Size, edit spare: Shelf<Message>) {
   @pool.shrink_to(keep, edit @chains, edit spare)
 }
 

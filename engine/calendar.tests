@@ -23,7 +23,7 @@ fn Calendar.pop(edit self) -> Envelope<Message> {
 test "a calendar agrees with a sorted list while its slabs come and go" (seed: u32, usual: u8) {
   var rng = random.new(seed), calendar = Calendar<Int>.new(1, usual, 8, envelope_at(0, 0))
   var model = List<Envelope<Int>>(), latest = 0
-  var spare = List.filled(8, Slab.new(envelope_at(0, 0)))
+  var spare = Shelf<Int>.full(8, envelope_at(0, 0))
   for step in 0..800 {
     slabs = (model.size + 1 + overhead(usual)).ceil_div(slab_size)
     calendar.shrink_to(slabs, edit spare)

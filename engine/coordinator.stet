@@ -8,7 +8,7 @@ import ./finals { Extent, Layout, Merger }
 import ./history { Capacity }
 import ./mailbag { Mailbag }
 import ./partition { Partition, WorkerCount }
-import ./pool { Slab, slab_size }
+import ./pool { Shelf, slab_size }
 import ./sequential { Shortage }
 import ./simulation { Outbox, Simulation }
 import ./sorter { Range }
@@ -39,14 +39,14 @@ pub data Statistics {
 
 pub data Run<State: Plain> { states: List<State>, statistics: Statistics }
 
-type Coordinator<State: Plain, Message: Plain, Output: Plain> {
+pub type Coordinator<State: Plain, Message: Plain, Output: Plain> {
   limits: Limits,
   partition: Partition,
   window: Window,
   merger: Merger<Output>,
   workers: Crew<Worker<State, Message, Output>>,
   in_transit: List<Mailbag<Message>>,  // From each worker, while they're being delivered.
-  spare_slabs: List<Slab<Message>>,
+  spare_slabs: Shelf<Message>,
   overhead: Size,    // Of each worker's calendar.
   total_room: Size,  // For all the messages that are pending, in transit or not yet final.
   needs: List<Int>,  // The room that each worker needs before it sends anything.
@@ -78,7 +78,10 @@ pub fn run<State: Plain, Message: Plain, Output: Plain, E>(
   first = model.starts.min_by(start => start.stamp.time)
     else return Run { states: model.states, statistics: Statistics {} }
   var coordinator = Coordinator<State, Message, Output>.new(model, limits, first)
-  coordinator.run_rounds(first.stamp, handle, release)
+  coordinator.run_rounds(first.stamp, handle, release, (edit same, orders) => {
+    same.run_workers(orders, handle)
+  })
+
   coordinator.summary()
 }
 
@@ -109,7 +112,7 @@ fn Coordinator.new(
     merger: Merger<Output>.new(count, limits.saved_states),
     in_transit: List.filled(count, workers.at(0).outgoing),
     workers,
-    spare_slabs: List.filled(slab_count, Slab.new(first)),
+    spare_slabs: Shelf.full(slab_count, first),
     overhead: overhead(usual_size),
     total_room,
     needs: List.filled(count, overhead(usual_size)),
@@ -134,11 +137,14 @@ fn Coordinator.new(
   coordinator
 }
 
-fn Coordinator.run_rounds<State: Plain, Message: Plain, Output: Plain, E>(
+// Runs to the end, and leaves the workers' part of each round to `run_workers`. That's a parameter
+// so that proved.stet can claim that all the rest allocates nothing, since starting threads does.
+pub fn Coordinator.run_rounds<State: Plain, Message: Plain, Output: Plain, E>(
   edit self,
   first: Stamp,
   handle: pure fn(edit State, Event<Message>, edit Outbox<Message>) -> Output? fails E,
   release: fn(Output) fails E,
+  run_workers: fn(edit Coordinator<State, Message, Output>, Orders),
 ) fails Shortage | E {
   var previous = first
   while previous != Stamp.last() {
@@ -166,11 +172,13 @@ fn Coordinator.run_rounds<State: Plain, Message: Plain, Output: Plain, E>(
       if @is_unbalanced(free) { orders.cancelback = :everything }
     }
 
-    @run_round(orders, handle, release)
+    run_workers(edit self, orders)
+    @finish_round(orders, release)
     if orders.cancelback == :everything {
       // Another round delivers the anti-messages.
       @share_allowance(leader, @hand_over_mail())
-      @run_round(orders, handle, release)
+      run_workers(edit self, orders)
+      @finish_round(orders, release)
       @rebalance()
       @workers.each((edit worker) => worker.find_floor(end))
     }
@@ -179,20 +187,33 @@ fn Coordinator.run_rounds<State: Plain, Message: Plain, Output: Plain, E>(
   }
 }
 
-fn Coordinator.run_round<State: Plain, Message: Plain, Output: Plain, E>(
+fn Coordinator.run_workers<State: Plain, Message: Plain, Output: Plain, E>(
   edit self,
   orders: Orders,
   handle: pure fn(edit State, Event<Message>, edit Outbox<Message>) -> Output? fails E,
-  release: fn(Output) fails E,
-) fails E {
+) {
   if @needs_threads(orders.end) {
     @workers.each_in_parallel(
       (edit worker) => worker.run_round(orders, @partition, @in_transit, handle)
     )
   } else {
-    @workers.each((edit worker) => worker.run_round(orders, @partition, @in_transit, handle))
+    @run_workers_in_turn(orders, handle)
   }
+}
 
+pub fn Coordinator.run_workers_in_turn<State: Plain, Message: Plain, Output: Plain, E>(
+  edit self,
+  orders: Orders,
+  handle: pure fn(edit State, Event<Message>, edit Outbox<Message>) -> Output? fails E,
+) {
+  @workers.each((edit worker) => worker.run_round(orders, @partition, @in_transit, handle))
+}
+
+fn Coordinator.finish_round<State: Plain, Message: Plain, Output: Plain, E>(
+  edit self,
+  orders: Orders,
+  release: fn(Output) fails E,
+) fails E {
   @swap_finals()
   @merger.release_all(orders.layout, release)
   @swap_finals()
@@ -201,6 +222,8 @@ fn Coordinator.run_round<State: Plain, Message: Plain, Output: Plain, E>(
 
 // Whether more than one worker has anything much to do before `end`. Only speed depends on this.
 fn Coordinator.needs_threads(self, end: Stamp) -> Bool {
+  claim never allocates
+
   var busy = 0
   for number in 0..@workers.size {
     worker = @workers.at(number)
@@ -396,7 +419,7 @@ fn Coordinator.count_round(edit self, is_typical: Bool) {
 fn Coordinator.summary(take self) -> Run<State> {
   // The final states can have the buffers' memory.
   @workers.each((edit worker) => worker.pending.shrink_to(0, edit @spare_slabs))
-  @spare_slabs.clear()
+  @spare_slabs = Shelf.empty(0)
 
   var states = List<State>()
   states.reserve_exact(@partition.processes())

@@ -9,7 +9,12 @@ test "processes move to an idle worker, along with their states and messages" {
   limits = Limits { threads: 2, buffers: each(601, 5000), saved_states: 64 }
   var coordinator = Coordinator<Int, Int, Int>.new(model, limits, model.starts[0])
   var outputs = List<Int>(), expected = List<Int>()
-  coordinator.run_rounds(model.starts[0].stamp, pass_on, output => outputs.push(output))
+  coordinator.run_rounds(
+    model.starts[0].stamp,
+    pass_on,
+    output => outputs.push(output),
+    (edit same, orders) => same.run_workers(orders, pass_on),
+  )
   plain = sequential.run(model, pass_on, output => expected.push(output))
   expect 28 <= coordinator.partition.start(1) <= 32
   expect outputs == expected and coordinator.summary().states == plain.states

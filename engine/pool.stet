@@ -17,6 +17,32 @@ pub fn Slab.new(filler: Envelope<Message>) -> Slab<Message> {
   Slab { slots: Box.of([filler; slab_size]) }
 }
 
+// A stack of slabs that has a place ready for each, so that moving one allocates nothing.
+pub type Shelf<Message: Plain> { places: List<Slab<Message>?>, pub readonly size: Size }
+
+pub fn Shelf.empty(capacity: Size) -> Shelf<Message> {
+  Shelf { places: List.filled(capacity, none), size: 0 }
+}
+
+pub fn Shelf.full(size: Size, filler: Envelope<Message>) -> Shelf<Message> {
+  Shelf { places: List.filled_by(size, _ => some(Slab.new(filler))), size }
+}
+
+pub fn Shelf.push(edit self, take slab: Slab<Message>) {
+  @places[@size] = slab
+  @size += 1
+}
+
+pub fn Shelf.pop(edit self) -> Slab<Message>? {
+  if @size == 0 { return none }
+  @size -= 1
+  @places[@size].take()
+}
+
+inline fn Shelf.slots(self, slab: Int) -> edit [Envelope<Message>; slab_size] {
+  (@places[slab] else panic("a page in use is in a slab")).slots.value
+}
+
 // All of a chain's pages are full, apart from the newest. `end` is the slot after its newest
 // message.
 pub data Chain { end: Int = 0, pages: Int = 0 }
@@ -32,16 +58,21 @@ inline fn Chain.newest(self) -> u32 {
 inline fn Chain.newest_size(self) -> Int { ((@end - 1) & (page_size - 1)) + 1 }
 
 pub type Pool<Message: Plain> {
-  slabs: List<Slab<Message>>,
+  slabs: Shelf<Message>,
   links: List<u32>,  // For each page, the next in its chain or among the vacant ones.
   vacant: u32 = no_page,
 }
 
-// Returns a pool that has no room until it's given slabs. It allocates no more for `max_slabs`.
+// Returns a pool that has no room until it's given slabs, of which it can take `max_slabs`.
 pub fn Pool.new(max_slabs: Size) -> Pool<Message> {
-  var slabs = List<Slab<Message>>()
-  slabs.reserve_exact(max_slabs)
-  Pool { slabs, links: List.filled(max_slabs * slab_pages, 0) }
+  Pool { slabs: Shelf.empty(max_slabs), links: List.filled(max_slabs * slab_pages, 0) }
+}
+
+// Allocates slabs of its own until it has `count`.
+pub fn Pool.grow_to(edit self, count: Size, filler: Envelope<Message>) {
+  @slabs.places.grow_to(count, none)
+  @links.grow_to(count * slab_pages, 0)
+  while @slabs.size < count { @add(Slab.new(filler)) }
 }
 
 pub inline fn Pool.slab_count(self) -> Size { @slabs.size }
@@ -55,7 +86,7 @@ pub inline fn Pool.append(edit self, edit chain: Chain, envelope: Envelope<Messa
     slot = Int(page) * page_size
   }
 
-  @slabs[slot >> slab_bits].slots.value[slot & (slab_size - 1)] = envelope
+  @slabs.slots(slot >> slab_bits)[slot & (slab_size - 1)] = envelope
   chain.end = slot + 1
 }
 
@@ -143,17 +174,11 @@ pub fn Pool.remove(edit self, edit chain: Chain, stamp: Stamp) -> Bool {
 pub fn Pool.add(edit self, take slab: Slab<Message>) {
   first = @slabs.size * slab_pages
   @slabs.push(slab)
-  @links.grow_to(first + slab_pages, 0)
   for page in reverse first..first + slab_pages { @vacate(u32(page)) }
 }
 
 // Gives all but `keep` slabs to `spare`, after emptying them. `chains` has to be all that it holds.
-pub fn Pool.shrink_to(
-  edit self,
-  keep: Size,
-  edit chains: [Chain],
-  edit spare: List<Slab<Message>>,
-) {
+pub fn Pool.shrink_to(edit self, keep: Size, edit chains: [Chain], edit spare: Shelf<Message>) {
   if keep >= @slabs.size { return }
 
   limit = keep * slab_pages
@@ -187,7 +212,7 @@ fn Pool.move_below(edit self, limit: Int, page: u32) -> u32 {
 }
 
 inline fn Pool.page(self, page: u32) -> edit [Envelope<Message>] {
-  @slabs[page / slab_pages].slots.value.chunk(page % slab_pages, page_size)
+  @slabs.slots(page / slab_pages).chunk(page % slab_pages, page_size)
 }
 
 inline fn Pool.prefetch(self, page: u32) {

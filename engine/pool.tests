@@ -15,7 +15,7 @@ fn messages(pool: Pool<Int>, chain: Chain) -> List<Int> {
 }
 
 test "chains agree with lists while slabs come and go" (seed: u32) {
-  var rng = random.new(seed), pool = Pool<Int>.new(4), spare = List.filled(4, Slab.new(numbered(0)))
+  var rng = random.new(seed), pool = Pool<Int>.new(4), spare = Shelf<Int>.full(4, numbered(0))
   var chains = [Chain {}; 3], lists = List.filled(3, List<Int>())
   for step in 0..900 {
     // Each chain may have a page that's partly used, and a drain needs one more.

@@ -41,7 +41,7 @@ pub data Speculation { steps: Int = 0, growth: Int = 0 }
 pub type Worker<State: Plain, Message: Plain, Output: Plain> {
   number: Int,
   first_process: u32,
-  processes: List<Process<State>>,
+  processes: Stack<Process<State>>,
   outbox: Outbox<Message>,
   history: History<State, Message, Output>,
   outbound: Stack<Int>,   // The serials of this round's messages for other workers.
@@ -74,8 +74,7 @@ pub fn Worker.new(
 ) -> Worker<State, Message, Output> {
   first_process = u32(partition.start(number))
   states = model.states[first_process..partition.start(number + 1)]
-  var processes = List<Process<State>>()
-  processes.reserve_exact(partition.max_share())
+  var processes = Stack.new(partition.max_share(), Process { state: states[0] })
   for state in states { processes.push(Process { state }) }
   outbox = model.new_outbox(saved_states, filler)
   round_sends = max(reach(saved_states), model.max_sends)
@@ -95,7 +94,7 @@ pub fn Worker.new(
 }
 
 pub fn Worker.add_states(self, edit states: List<State>) {
-  for process in @processes { states.push(process.state) }
+  for process in @processes.items() { states.push(process.state) }
 }
 
 pub inline fn Worker.messages_held(self) -> Int { @pending.size + @speculation.steps }
@@ -140,23 +139,20 @@ pub fn Worker.give_processes(edit self, edit neighbor: Worker<State, Message, Ou
   require @speculation.steps == 0, neighbor.speculation.steps == 0
 
   (kept, had) = (@processes.size - count, neighbor.processes.size)
-  neighbor.processes.grow_by(count, @processes[0])
+  neighbor.processes.keep(count)
+  edit given = @processes.items()
+  edit taken = neighbor.processes.items()
   if neighbor.number < @number {
-    for i in 0..count {
-      neighbor.processes[had + i] = Process { state: @processes[i].state }
-    }
-
-    @processes.remove_range(0, count)
+    for i in 0..count { taken[had + i] = Process { state: given[i].state } }
+    given.copy_items(count, 0, kept)
     @first_process += u32(count)
   } else {
-    neighbor.processes.copy_items(0, count, had)
-    for i in 0..count {
-      neighbor.processes[i] = Process { state: @processes[kept + i].state }
-    }
-
-    @processes.truncate(kept)
+    taken.copy_items(0, count, had)
+    for i in 0..count { taken[i] = Process { state: given[kept + i].state } }
     neighbor.first_process -= u32(count)
   }
+
+  @processes.truncate(kept)
 
   // What those processes send next has to come after what they've sent already.
   neighbor.outbox.next_serial = max(neighbor.outbox.next_serial, @outbox.next_serial)
@@ -171,7 +167,7 @@ pub fn Worker.rehearse<State: Plain, Message: Plain, Output: Plain, E>(
   require not @pending.batch.is_empty()
 
   next = copy @pending.batch.first()
-  var state = copy @processes[next.to - @first_process].state
+  var state = copy @processes.items()[next.to - @first_process].state
   @outbox.open(next)
   _ = handle(edit state, next.event(), edit @outbox)
   count = @outbox.send_count()
@@ -293,8 +289,8 @@ simd fn Worker.handle_burst<State: Plain, Message: Plain, Output: Plain, E>(
   @outbox.start_burst()
   for i, next in burst.events {
     if next.stamp.prefix() >= fence { break }
-    @processes.prefetch(Int(burst.upcoming[i].to) - @first_process)
-    edit process = @processes[next.to - @first_process]
+    @processes.items().prefetch(Int(burst.upcoming[i].to) - @first_process)
+    edit process = @processes.items()[next.to - @first_process]
     edit step = steps[i]
     ranks |= next.stamp.rank
     step.envelope = next
@@ -322,7 +318,8 @@ simd fn Worker.handle_burst<State: Plain, Message: Plain, Output: Plain, E>(
   }
 
   if is_blocked {
-    @processes[steps[handled].envelope.to - @first_process].state = steps[handled].state_before
+    @processes.items()[steps[handled].envelope.to - @first_process].state =
+      steps[handled].state_before
     @outbox.abandon()
   }
 
@@ -418,7 +415,7 @@ fn Worker.annihilate(edit self, label: Label) {
 
 // Undoes a process's steps from `from` on. The caller has to finish the cascade.
 fn Worker.roll_back(edit self, number: u32, from: Stamp) {
-  edit process = @processes[number - @first_process]
+  edit process = @processes.items()[number - @first_process]
   while @history.undo(edit process.newest_step, from) is some(step) {
     process.state = step.state_before
     @pending.insert(step.envelope)

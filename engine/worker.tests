@@ -4,7 +4,7 @@ type DigitWorker = Worker<Int, Int, Int>
 
 data Unlucky {}
 
-fn Worker.states(self) -> List<State> { @processes.map(process => process.state) }
+fn Worker.states(self) -> List<State> { @processes.items().map(process => process.state) }
 
 const halves = Partition.new(4, 2)
 
