@@ -60,16 +60,18 @@ All of the engine's memory is allocated when `run` starts, apart from the list o
 
 **A run finishes if `buffers` is at least the sequential run's `peak_buffers`,** with any number of threads and saved states. With fewer, it fails with a `Shortage`, at the first event that a sequential run couldn't fit either, after releasing all the output before it.
 
-The margin over the sequential run's memory is then fixed, however long the run is:
+The margin over the buffers and the final states is then fixed, however long the run is. Here *m*, *s* and *o* are the sizes of a message, a state and an output, each rounded up to 8 bytes. A buffer takes 32 + *m* bytes.
 
-| For each | The margin | In the demo |
-|-|-|-|
-| Thread | `saved_states` saved states (1,024 by default), each with its output, a buffer to roll back into and its share of the mail. The outbox and the mail grow with `max_sends` too. | 0.5 MB |
-| Thread's queue | Partly filled pages, and space to sort in. That grows with the thread's share of the buffers, from about 850 more of them to at most 75,000. | 0.5 MB |
-| Buffer | 1 byte of links for every 4 threads | 49 bytes in all |
-| Process | A copy of its state and 8 bytes, with as much again reserved so that processes can move | 96 bytes |
+| For each | How many there are | Bytes, at most | In the demo |
+|-|-|-|-|
+| Saved state | For each thread, `saved_states` (1,024 by default), rounded up to a power of two | 176 + 2*m* + *s* + 3*o* | 320 |
+| Place in an outbox, with its mail | For each thread, its saved states or twice `max_sends` if that's more, rounded up to a power of two | 184 + 3*m* | 232 |
+| Extra buffer, for a queue's partly filled pages and space to sort in | For each thread whose share of the buffers is *n*, the least of 1,000 + 2*n*, 18,000 + *n*/8 and 81,000 | 32 + *m* | 48 |
+| Link | For each thread, one for each of the run's buffers, extra buffers and saved states | 1/3 | |
+| Process, with room for it to move | The processes, and one more for each thread | 16 + 2*s* | 96 |
+| Thread | | 10,000 | |
 
-One thread needs only its queue, its outbox and a copy of the states.
+A run on one thread has no saved states, and needs nothing more for its processes. Its outbox has `max_sends` places and as many again, or 192 more if that's greater, rounded up to a power of two. Each of those is just a buffer.
 
 Only an event that sends several messages needs a spare buffer to run ahead. If those are common, add a few thousand buffers for each thread, for speed.
 

@@ -1,7 +1,7 @@
 // Counts every byte that a run asks for.
 import sim
 import splitmix
-import timewarp { Event, Limits, Outbox, Simulation }
+import timewarp { Event, Limits, Outbox, Simulation, WorkerCount }
 
 const processes = 64
 
@@ -28,4 +28,81 @@ fn bytes_for(until: Int, limits: Limits) -> Int {
 test "a long run allocates no more than one that ends at once" {
   limits = Limits { threads: each(1, 2, 5), buffers: each(513, 3000), saved_states: each(8, 256) }
   expect bytes_for(400, limits) == bytes_for(1, limits)
+}
+
+data Setup { limits: Limits, processes: Int, max_sends: Int }
+
+// README.md's table, for a message of `m` bytes, a state of `s` and an output of `o`.
+fn Setup.stated_margin(self, m: Int, s: Int, o: Int) -> Int {
+  (threads, buffer) = (min(@limits.threads, @processes), 32 + m)
+  share = @limits.buffers / threads
+  queue = min(min(1000 + 2 * share, 18_000 + share / 8), 81_000)
+  saved_states = if threads == 1 { 0 } else { power_of_two(@limits.saved_states) }
+  links = (@limits.buffers + threads * (saved_states + queue)) / 3
+  each_thread = 10_000 + queue * buffer + links
+  if threads == 1 {
+    return each_thread + power_of_two(@max_sends + max(@max_sends, 192)) * buffer
+  }
+
+  outbox = power_of_two(max(saved_states, 2 * @max_sends))
+  threads * (each_thread + saved_states * (176 + 2 * m + s + 3 * o) + outbox * (184 + 3 * m))
+    + (@processes + threads) * (16 + 2 * s)
+}
+
+fn power_of_two(least: Int) -> Int {
+  var power = 1
+  while power < least { power *= 2 }
+  power
+}
+
+// The sizes here are in words. The margin has to be enough, and less than twice what's needed.
+fn check_margin<m, s, o>(setup: Setup, message: [Int; m], state: [Int; s], output: [Int; o]) {
+  states = List.filled(setup.processes, state)
+  var simulation = Simulation<[Int; s], [Int; m]>.new(states, 1, setup.max_sends)
+  simulation.schedule(0, 0, message)
+  allocated = sim.bytes_allocated(() => {
+    _ = timewarp.run(simulation, setup.limits, (edit _, _, edit _) => some(output), _ => {})
+  })
+
+  margin = allocated - setup.limits.buffers * (32 + 8 * m) - setup.processes * 8 * s
+  expect margin <= setup.stated_margin(8 * m, 8 * s, 8 * o) < 2 * margin
+}
+
+fn check_margins(setup: Setup) {
+  check_margin(setup, [0; 1], [0; 1], [0; 1])
+  check_margin(setup, [0; 2], [0; 5], [0; 3])  // These are the demo's.
+  check_margin(setup, [0; 12], [0; 1], [0; 1])
+  check_margin(setup, [0; 1], [0; 30], [0; 20])
+}
+
+type Count = Int where 1 <= it <= 3000
+
+test "a run allocates no more than the stated margin" (
+  threads: u8,
+  buffers: Count,
+  saved_states: Count,
+  process_count: Count,
+  max_sends: u8,
+) {
+  limits = Limits { threads: 1 + threads % 8, buffers, saved_states }
+  check_margins(Setup { limits, processes: process_count, max_sends })
+}
+
+// Each row is large in one way, so that no line of the table can hide behind the others.
+test "each line of the stated margin holds by itself" {
+  (threads, buffers, saved_states, process_count, max_sends) = each(
+    (2, 1, 1, 2, 0),
+    (2, 1, 16_384, 2, 1),
+    (2, 1, 8193, 2, 1),
+    (2, 1, 1, 2, 8192),
+    (1, 1, 1, 2, 8193),
+    (2, 1, 1, 50_001, 1),
+    (2, 8194, 1, 2, 1),
+    (2, 32_768, 1, 2, 1),
+    (1, 524_289, 1, 2, 1),
+    (256, 100, 64, 256, 1),
+  )
+
+  limits = Limits { threads: WorkerCount(threads), buffers, saved_states }
+  check_margins(Setup { limits, processes: process_count, max_sends })
 }
