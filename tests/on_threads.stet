@@ -1,0 +1,39 @@
+// Runs models that fail on real threads, which a test never has. test/failures.sh builds it.
+import cores
+import timewarp { Limits, Statistics }
+import ./chaos { World }
+import ./traps { Fault, Traps }
+
+const seeds: u32 = 60
+
+fn main() {
+  statistics = check_all()
+  cores.at_most(1)
+  if check_all() != statistics { panic("the statistics depend on the number of cores") }
+  Console.print("{statistics.size} runs match the plain model.")
+}
+
+fn check_all() -> List<Statistics?> {
+  var statistics = List<Statistics?>()
+  for fault in Fault.all {
+    var sprung = 0
+    for seed in 0..seeds {
+      world = World { seed, processes: 24, starts: 200, fuel: 20, max_delay: 1 + seed % 50 }
+      var traps = Traps.new(World { ..world, has_hot_spot: seed % 5 == 0 }, fault)
+      buffers = traps.expected.peak_buffers + (if seed % 4 == 0 { 0 } else { 1000 })
+      limits = Limits { threads: 2 + seed % 7, buffers }
+      sprung += Int(traps.is_sprung(limits))
+      statistics.push(traps.check(limits))
+
+      last = traps.expected.log.size - 1
+      for fatal in [0, last * Int(seed) / Int(seeds), last] {
+        traps.fatal = fatal
+        statistics.push(traps.check(limits))
+      }
+    }
+
+    if sprung < Int(seeds) / 2 { panic("only {sprung} runs met a trap for {fault.name}") }
+  }
+
+  statistics
+}

@@ -1,0 +1,81 @@
+// A chaos.World with traps in it. Many of the events that only speculation can reach fail, and so
+// may one that a sequential run does reach. The tests share this with tests/on_threads.stet.
+import timewarp { Event, Limits, Outbox, Statistics }
+import ./chaos { Broken, Entry, Token, World }
+import ./plain
+
+pub type Fault = broken | past_the_last_process | before_the_first_process | in_the_past | too_many
+
+pub data Traps {
+  world: World,
+  fault: Fault,
+  expected: plain.Outcome,
+  true_states: Set<u64>,  // Those that a sequential run reaches.
+  is_armed: Bool = true,  // Whether the other states can fail.
+  fatal: Int? = none,     // Which of the sequential run's events fails.
+}
+
+pub fn Traps.new(world: World, fault: Fault) -> Traps {
+  expected = plain.run(world)
+  Traps { world, fault, true_states: Set.of(expected.log.map(entry => entry.state)), expected }
+}
+
+// It fails after it has changed its state and sent its messages, so that there's something to undo.
+fn Traps.handle(self, edit state: u64, event: Event<Token>, edit outbox: Outbox<Token>) -> Entry? {
+  entry = @world.handle(edit state, event, edit outbox)
+  is_fatal = @fatal is some(at) and state == @expected.log[at].state
+  if is_fatal or (@is_armed and state % 2 == 0 and not @true_states.has(state)) {
+    match @fault {
+      :broken => fail Broken { time: event.time, process: event.process }
+      :past_the_last_process => outbox.send(@world.processes, 0, event.message)
+      :before_the_first_process => outbox.send(-1, 0, event.message)
+      :in_the_past => outbox.send(0, -1, event.message)
+      :too_many => for _ in 0..=chaos.max_sends { outbox.send(0, 0, event.message) }
+    }
+  }
+
+  entry
+}
+
+fn Traps.failure_at(self, entry: Entry) -> Text {
+  match @fault {
+    :broken => "broken at {entry.time} in {entry.process}"
+    :past_the_last_process => "{timewarp.SendError.no_such_process(@world.processes)}"
+    :before_the_first_process => "{timewarp.SendError.no_such_process(-1)}"
+    :in_the_past => "{timewarp.SendError.in_the_past}"
+    :too_many => "{timewarp.SendError.too_many_sends(chaos.max_sends)}"
+  }
+}
+
+// Panics unless a run releases and returns just what the plain model does, up to the fatal event.
+// Returns its statistics, or none if there's such an event.
+pub fn Traps.check(self, limits: Limits) -> Statistics? {
+  var log = List<Entry>()
+  run = timewarp.run(
+    @world.simulation(),
+    limits,
+    (edit state, event, edit outbox) => @handle(edit state, event, edit outbox),
+    entry => log.push(entry),
+  ) catch e {
+    failure = match e {
+      Broken(broken) => "broken at {broken.time} in {broken.process}"
+      timewarp.SendError(error) => "{error}"
+      timewarp.Shortage(shortage) => "{shortage}"
+    }
+
+    at = @fatal else panic("a failure that was never final was reported: {failure}")
+    if failure != @failure_at(@expected.log[at]) { panic("the wrong failure: {failure}") }
+    if log != @expected.log[..at] { panic("the output before a failure is wrong") }
+    return none
+  }
+
+  if @fatal is not none { panic("a final failure was lost") }
+  if log != @expected.log or run.states != @expected.states { panic("the results are wrong") }
+  run.statistics
+}
+
+// Checks a run that only fails in futures that are rolled back, and returns whether it met a trap.
+// That leaves no trace but in the statistics, which are otherwise the same on every run.
+pub fn Traps.is_sprung(self, limits: Limits) -> Bool {
+  @check(limits) != Traps { ..self, is_armed: false }.check(limits)
+}
