@@ -42,6 +42,19 @@ pub fn Simulation.new(
 
 // Adds a starting event.
 pub fn Simulation.schedule(edit self, to: Int, at: Int, message: Message) fails SendError {
+  claim fails == (to < 0 or to >= @states.size or at < 0)
+  claim if succeeds and at < @until {
+    @starts.size == old @starts.size + 1
+      and identical(@starts[..old @starts.size], old @starts)
+      and identical(@starts[old @starts.size], Envelope {
+        stamp: Stamp { time: at, rank: 0, serial: old @starts.size },
+        to: u32(to),
+        message,
+      })
+  } else {
+    identical(self, old self)
+  }
+
   if not (0 <= to < @states.size) { fail :no_such_process(to) }
   if at < 0 { fail :in_the_past }
   if at >= @until { return }
@@ -94,6 +107,9 @@ internal inline fn Outbox.is_burst_over(self, horizon: Int) -> Bool { @soonest <
 
 // Gets ready for the messages that the event `cause` sends.
 internal inline fn Outbox.open(edit self, cause: Envelope<Message>) {
+  claim @time == cause.stamp.time, @depth == cause.stamp.depth(), @origin == cause.to + 1
+  claim @next_serial == old @next_serial, @send_count() == 0
+
   @time = cause.stamp.time
   @depth = cause.stamp.depth()
   @origin = cause.to + 1
@@ -113,6 +129,42 @@ internal inline fn Outbox.sent(self, serial: Int) -> read Envelope<Message> {
 // Sends `message` to process `to`, where it arrives after `delay`, which may be 0. A message that
 // would arrive after the simulation has ended is dropped.
 pub inline fn Outbox.send(edit self, to: Int, delay: Int, message: Message) fails SendError {
+  spec serial = old @next_serial
+  spec is_in_time = (old @time) + delay < old @until
+
+  // Each bad send fails in its own way, and no other send fails.
+  claim if to < 0 or to >= @process_count {
+    fails :no_such_process(to)
+  } else if delay < 0 {
+    fails :in_the_past
+  } else if is_in_time and delay == 0 and @depth == u32.max_value() {
+    fails :endless_instant
+  } else if is_in_time and serial - @first_send >= @max_sends {
+    fails :too_many_sends(_)
+  } else {
+    succeeds
+  }
+
+  // A send that fails or is too late leaves no trace. Any other is kept, in its place in the order.
+  claim if fails or not is_in_time { identical(self, old self) }
+  claim if succeeds and is_in_time {
+    sent = @sent(serial)
+    @next_serial == serial + 1
+      and sent.to == to
+      and identical(sent.message, message)
+      and sent.stamp.time == @time + delay
+      and sent.stamp.depth() == (if delay == 0 { @depth + 1 } else { 0 })
+      and sent.stamp.origin() == @origin
+      and sent.stamp.serial == serial
+      and @soonest == min(old @soonest, sent.stamp.time)
+  }
+
+  // No message is before its cause, whoever sent that, and no event sends too many.
+  claim if succeeds and is_in_time {
+    Stamp.new(@time, @depth, u32.max_value(), Int.max_value()).is_before(@sent(serial).stamp)
+      and @next_serial - @first_send <= @max_sends
+  }
+
   if not (0 <= to < @process_count) { fail :no_such_process(to) }
   if delay < 0 { fail :in_the_past }
   if delay >= @until - @time { return }
