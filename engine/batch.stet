@@ -2,7 +2,8 @@
 // *latecomers* that have been added among them since.
 import ./event { Envelope, Stamp }
 import ./pool { Chain, Pool }
-import ./sorter { Bounds, Sorter, SorterCapacity }
+import ./scale { Bounds }
+import ./sorter { Sorter, SorterCapacity }
 
 // How many events ahead a process's state is fetched.
 const lookahead = 8
@@ -52,6 +53,30 @@ pub inline fn Batch.settle(edit self) {
 
 // Returns up to `most` events, starting with the first.
 pub inline fn Batch.burst(self, most: Int) -> Burst<Message> {
+  spec head = @items[@next].stamp
+  spec is_settled = @late_count == 0 or head.is_before(@items[0].stamp)
+
+  claim identical(result.events, @items[@next..@next + result.events.size])
+  claim if most > 0 and @next < @end { result.events.size <= min(most, @end - @next) }
+
+  // It stops before the first latecomer, but always has its first event.
+  claim if @late_count > 0 and is_settled {
+    every event in result.events {
+      if event.stamp.prefix() < result.fence { event.stamp.is_before(@items[0].stamp) }
+    }
+  }
+
+  claim if is_settled and most > 0 and @next < @end and head.time < Int.max_value() {
+    result.events.size > 0 and head.prefix() < result.fence
+  }
+
+  // A message that its events send, and that doesn't end it, comes after the whole batch.
+  claim every sent: Stamp {
+    if (head.time, head.depth()) < (sent.time, sent.depth()) and sent.time > result.horizon {
+      @boundary.is_before(sent)
+    }
+  }
+
   first = @items[@next].stamp
   var count = min(most, @end - @next), fence = Stamp.last().prefix()
   if @late_count > 0 {

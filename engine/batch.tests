@@ -1,6 +1,6 @@
 import random
 import ./pool { Slab }
-import ./sorter { Range }
+import ./scale { Range }
 
 type Bits = Int where 0 <= it <= 62
 

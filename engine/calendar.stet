@@ -8,7 +8,8 @@ import sorted
 import ./batch { Batch }
 import ./event { Envelope, Stamp, Time }
 import ./pool { Chain, Pool, Shelf, Slab, page_size, slab_size }
-import ./sorter { Bounds, Range, SorterCapacity, max_capacity }
+import ./scale { Bounds, Range }
+import ./sorter { SorterCapacity, max_capacity }
 
 const max_days = 1 << 12
 const max_day_bits = 50  // So the end of the ring fits in a u64.

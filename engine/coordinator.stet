@@ -9,9 +9,9 @@ import ./history { Capacity }
 import ./mailbag { Mailbag }
 import ./partition { Partition, WorkerCount }
 import ./pool { Shelf, slab_size }
+import ./scale { Range }
 import ./sequential { Shortage }
 import ./simulation { Outbox, Simulation }
-import ./sorter { Range }
 import ./window { Activity, Window }
 import ./worker { Allowance, Cancelback, Orders, Tally, Worker, reach }
 

@@ -53,6 +53,16 @@ pub inline fn Stamp.is_seldom_before(self, other: Stamp) -> Bool {
 // All but the serial, as one number.
 pub inline fn Stamp.prefix(self) -> i128 { (i128(@time) << 64) + @rank }
 
+// A burst compares prefixes in place of stamps. That never disagrees with the order, and it gives
+// the very same answer at the end of a round, which has no serial.
+claim every a: Stamp, b: Stamp {
+  if a.prefix() < b.prefix() { a.is_before(b) }
+}
+
+claim every a: Stamp, end: Stamp {
+  if end.serial == 0 and a.serial >= 0 { (a.prefix() < end.prefix()) == a.is_before(end) }
+}
+
 // Any two different stamps are ordered, and in only one way.
 claim every a: Stamp, b: Stamp { a == b or a.is_before(b) != b.is_before(a) }
 claim every a: Stamp { not a.is_before(a) }

@@ -3,6 +3,7 @@
 import sorted
 import ./event { Envelope, Stamp }
 import ./pool { Chain, Pool }
+import ./scale { Bounds, Range, Scale }
 
 pub const max_capacity = 1 << 13
 pub type SorterCapacity = Int where 16 <= it <= max_capacity
@@ -13,18 +14,7 @@ const few = 8
 // So few messages have to share a slot.
 const slots_per_message = 4
 
-const fraction_bits = 48
 const each_quarter: u64 = 0x0001_0001_0001_0001
-
-// The least and the greatest of some numbers.
-pub data Range { low: Int = Int.max_value(), high: Int = 0 }
-
-inline fn Range.include(edit self, n: Int) { (@low, @high) = (min(@low, n), max(@high, n)) }
-
-inline fn Range.size(self) -> u64 { u64(@high - @low) + 1 }
-
-// The range of some stamps. A few may be deeper than it says, which only costs time.
-pub data Bounds { times: Range, depths: Range, origins: Range }
 
 // A message's slot, and how many of the later ones in its chain are there too.
 data Place { slot: u16, later: u16 }
@@ -79,8 +69,7 @@ fn measure<Message: Plain>(pool: Pool<Message>, chain: Chain) -> Bounds {
   Bounds { times, depths, origins }
 }
 
-// Finds each message's place, and counts those in each slot. A later stamp never has an earlier
-// slot.
+// Finds each message's place, and counts those in each slot.
 simd fn count<Message: Plain>(
   pool: Pool<Message>,
   chain: Chain,
@@ -88,26 +77,12 @@ simd fn count<Message: Plain>(
   edit places: [Place],
   edit ends: [u8],
 ) {
-  Bounds { times, depths, origins } = bounds
-  per_time = (u64(ends.size / 2) << fraction_bits) / times.size()
-  per_depth = per_time / depths.size()
-  per_origin = per_depth / origins.size()
-
-  // The products wrap around, but what's left after taking this away is less than 2^63.
-  least =
-    u64(times.low) *% per_time +% u64(depths.low) *% per_depth +% u64(origins.low) *% per_origin
-  last_rank = Stamp.new(0, u32(depths.high), u32(origins.high), 0).rank
-
+  scale = Scale.new(bounds, ends.size / 2)
   ends.fill(0)
   pool.each_page(chain, true, (start, page) => {
     edit page_places = places[start..start + page.size]
     for i, envelope in reverse page {
-      stamp = Stamp { ..envelope.stamp, rank: min(envelope.stamp.rank, last_rank) }
-      position = u64(stamp.time) *% per_time
-        +% u64(stamp.depth()) *% per_depth
-        +% u64(stamp.origin()) *% per_origin
-        -% least
-      slot = u16(position >> fraction_bits)
+      slot = scale.slot(envelope.stamp)
       later = ends.load_le16(2 * Int(slot))
       page_places[i] = Place { slot, later }
       ends.store_le16(2 * Int(slot), later + 1)

@@ -38,7 +38,7 @@ pub fn Window.new(reach: Size) -> Window { Window { reach } }
 pub fn Window.advance(edit self, gvt: Stamp, slowest: Time) -> Stamp {
   require gvt.time < Int.max_value()
 
-  claim gvt.is_before(result)
+  claim gvt.is_before(result), result.serial == 0
 
   if @bits == one_depth and gvt.depth() < u32.max_value() {
     @end_time = gvt.time
