@@ -4,8 +4,9 @@
 import ./calendar { Calendar, overhead }
 import ./crew { Crew }
 import ./event { Envelope, Event, Stamp, earlier }
-import ./finals { Extent, Layout, Merger }
+import ./finals { Merger }
 import ./history { Capacity }
+import ./layout { Extent, Layout }
 import ./mailbag { Mailbag }
 import ./partition { Partition, WorkerCount }
 import ./pool { Shelf, slab_size }
@@ -384,7 +385,7 @@ fn Coordinator.layout(self, previous: Stamp, gvt: Stamp) -> Layout {
     serial,
   }
 
-  Layout.new(extent, @workers.size, @limits.saved_states)
+  Layout.new(extent, @workers.size * @limits.saved_states)
 }
 
 fn Coordinator.swap_finals(edit self) {

@@ -3,50 +3,8 @@
 // Only one thread can release it, so that thread is given as little to do as possible. Each worker
 // packs the stamps of its own outputs into one-word *keys*, and then only those have to be merged.
 import sorted
-import ./event { Stamp, Time }
-
-// Limits on all the stamps that become final in one round.
-pub data Extent { first_time: Time, last_time: Time, depth: u32, origin: u32, serial: Int }
-
-// How a field of the stamp goes in a key. If its low bits don't fit, they're dropped.
-data Field { dropped: Int where 0 <= it < 64 = 0, weight: Int = 0 }
-
-inline fn Field.place(self, value: Int) -> Int { (value >> @dropped) * @weight }
-
-// From the top, a key has as much of a stamp as fits, and then the output's *address*. Each worker
-// has its own range of those.
-pub type Layout {
-  first_time: Time,
-  fields: [Field; 4],
-  address_bits: Int where 0 <= it <= 40,
-  is_exact: Bool,
-}
-
-pub fn Layout.new(extent: Extent, workers: Size, capacity: Size) -> Layout {
-  address_bits = u64(workers * capacity - 1).bit_width()
-  largest = [extent.last_time - extent.first_time, extent.depth, extent.origin, extent.serial]
-  var fields = [Field {}; 4], top = 63, is_exact = true
-  for i, value in largest {
-    width = u64(value).bit_width()
-    kept = min(width, top - address_bits)
-    top -= kept
-    if kept > 0 {
-      fields[i] = Field { dropped: width - kept, weight: 1 << top }
-    }
-
-    if kept < width { is_exact = false }
-  }
-
-  Layout { first_time: extent.first_time, fields, address_bits, is_exact }
-}
-
-inline fn Layout.key(self, stamp: Stamp, address: Int) -> Int {
-  @fields[0].place(stamp.time - @first_time)
-    | @fields[1].place(stamp.depth())
-    | @fields[2].place(stamp.origin())
-    | @fields[3].place(stamp.serial)
-    | address
-}
+import ./event { Stamp }
+import ./layout { Layout }
 
 // One worker's final output from a round.
 pub type Finals<Output: Plain> {
@@ -126,24 +84,23 @@ pub fn Merger.release_all<Output: Plain, E>(edit self, layout: Layout, release: 
   }
 
   count = @merge_keys()
-  address_mask = (1 << layout.address_bits) - 1
-  if not layout.is_exact { @break_ties(count, address_mask) }
+  if not layout.is_exact { @break_ties(count, layout) }
   for key in @keys[..count] {
-    release(@outputs[key & address_mask] else panic("each key has an output"))
+    release(@outputs[layout.address(key)] else panic("each key has an output"))
   }
 }
 
 // Keys tie if their stamps only differ in bits that were dropped.
-fn Merger.break_ties(edit self, count: Size, address_mask: Int) {
+fn Merger.break_ties(edit self, count: Size, layout: Layout) {
   capacity = @outputs.size / @sources.size
   edit keys = @keys[..count]
   var at = 0
   while at < count {
     var end = at + 1
-    while end < count and keys[end] ^ keys[at] <= address_mask { end += 1 }
+    while end < count and layout.is_tie(keys[at], keys[end]) { end += 1 }
     if end > at + 1 {
       sorted.sort_unstable(edit keys[at..end], (a, b) => {
-        (first, second) = (a & address_mask, b & address_mask)
+        (first, second) = (layout.address(a), layout.address(b))
         stamp = @sources[first / capacity].stamps[first % capacity]
         stamp.is_before(@sources[second / capacity].stamps[second % capacity])
       })

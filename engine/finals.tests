@@ -1,4 +1,5 @@
 import random
+import ./layout { Extent }
 
 type Workers = Int where 1 <= it <= 9
 
@@ -23,7 +24,7 @@ test "output is released in order, however much of its stamps fits in a key" (
     serial: Int.max_value() >> (63 - bits[3]),
   }
 
-  layout = Layout.new(extent, workers, 100)
+  layout = Layout.new(extent, workers * 100)
   for worker in 0..workers {
     var finals = Finals<Stamp>.new(worker, 100)
     for _ in 0..rng.below(5) {

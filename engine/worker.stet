@@ -3,8 +3,9 @@
 import sorted
 import ./calendar { Calendar }
 import ./event { Envelope, Event, Label, Stamp, Time }
-import ./finals { Finals, Layout }
+import ./finals { Finals }
 import ./history { Capacity, History, Step, no_step }
+import ./layout { Layout }
 import ./mailbag { Mailbag }
 import ./partition { Partition }
 import ./simulation { Outbox, Simulation }

@@ -1,4 +1,4 @@
-import ./finals { Extent }
+import ./layout { Extent }
 
 type DigitWorker = Worker<Int, Int, Int>
 
@@ -36,7 +36,7 @@ fn new_worker() -> DigitWorker {
 // GVT stays at 0, so nothing becomes final.
 fn orders() -> Orders {
   extent = Extent { first_time: 0, last_time: 0, depth: 0, origin: 0, serial: 0 }
-  Orders { gvt: Stamp.first(), end: Stamp.last(), layout: Layout.new(extent, 2, 32) }
+  Orders { gvt: Stamp.first(), end: Stamp.last(), layout: Layout.new(extent, 2 * 32) }
 }
 
 // Runs a round in which these arrive.
