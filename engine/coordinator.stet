@@ -149,14 +149,7 @@ pub fn Coordinator.run_rounds<State: Plain, Message: Plain, Output: Plain, E>(
 ) fails Shortage | E {
   var previous = first
   while previous != Stamp.last() {
-    // The *leader* has the earliest pending event.
-    var leader = 0, gvt = Stamp.last()
-    for number in 0..@workers.size {
-      worker = @workers.at(number)
-      if worker.floor.is_before(@workers.at(leader).floor) { leader = number }
-      gvt = earlier(gvt, earlier(worker.floor, worker.outgoing.earliest))
-    }
-
+    (gvt, leader) = @find_gvt()
     slowest = @workers.at(leader).floor.time
     end = if gvt.time == Int.max_value() { gvt } else { @window.advance(gvt, slowest) }
     var orders = Orders { gvt, end, layout: @layout(previous, gvt) }
@@ -165,7 +158,7 @@ pub fn Coordinator.run_rounds<State: Plain, Message: Plain, Output: Plain, E>(
     // An event at GVT can't be undone, so only a failure or a lack of memory keeps GVT where it
     // was. The first event is checked in the same way, for the sake of the debt.
     if gvt == previous {
-      sends = @workers.at(leader).rehearse(handle)
+      sends = @workers.at(leader).rehearse(gvt, handle)
       orders.cancelback = @unblock(leader, gvt, sends, free)
       @statistics.cancelbacks += Int(orders.cancelback is not none)
     } else {
@@ -186,6 +179,38 @@ pub fn Coordinator.run_rounds<State: Plain, Message: Plain, Output: Plain, E>(
 
     previous = gvt
   }
+}
+
+// Returns GVT and the *leader*, which is the worker that has the earliest pending event.
+fn Coordinator.find_gvt(self) -> (Stamp, Int) {
+  // No worker has anything pending or in transit before it, and it's no earlier than it has to be.
+  claim every number in 0..@workers.size { @workers.at(number).is_done_before(result.0) }
+  claim result.0 == Stamp.last() or any number in 0..@workers.size {
+    result.0 == @workers.at(number).floor or result.0 == @workers.at(number).outgoing.earliest
+  }
+
+  claim every number in 0..@workers.size {
+    not @workers.at(number).floor.is_before(@workers.at(result.1).floor)
+  }
+
+  var leader = 0, gvt = Stamp.last()
+  for number in 0..@workers.size {
+    invariant 0 <= leader <= max(number - 1, 0)
+    invariant every seen in 0..number { @workers.at(seen).is_done_before(gvt) }
+    invariant gvt == Stamp.last() or any seen in 0..number {
+      gvt == @workers.at(seen).floor or gvt == @workers.at(seen).outgoing.earliest
+    }
+
+    invariant every seen in 0..number {
+      not @workers.at(seen).floor.is_before(@workers.at(leader).floor)
+    }
+
+    worker = @workers.at(number)
+    if worker.floor.is_before(@workers.at(leader).floor) { leader = number }
+    gvt = earlier(gvt, earlier(worker.floor, worker.outgoing.earliest))
+  }
+
+  (gvt, leader)
 }
 
 fn Coordinator.run_workers<State: Plain, Message: Plain, Output: Plain, E>(

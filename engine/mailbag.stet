@@ -41,16 +41,24 @@ pub fn Mailbag.clear(edit self) {
 }
 
 pub fn Mailbag.post_anti_message(edit self, label: Label) {
+  claim not label.stamp.is_before(@earliest), not (old @earliest).is_before(@earliest)
+
   @anti_messages.push(label)
   @earliest = earlier(@earliest, label.stamp)
 }
 
 // Posts all of a round's messages, which are those in `outbox` that have these serials.
 pub simd fn Mailbag.post(edit self, outbox: Outbox<Message>, serials: [Int], partition: Partition) {
+  claim every serial in serials { not outbox.sent(serial).stamp.is_before(@earliest) }
+  claim not (old @earliest).is_before(@earliest)
+
   edit owners = @owners[..serials.size]
   edit bounds = @bounds[..]
   var earliest = @earliest
   for i, serial in serials {
+    invariant every j in 0..i { not outbox.sent(serials[j]).stamp.is_before(earliest) }
+    invariant not (old @earliest).is_before(earliest)
+
     envelope = outbox.sent(serial)
     owner = partition.owner(envelope.to)
     owners[i] = u8(owner)

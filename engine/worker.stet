@@ -107,6 +107,10 @@ pub fn Worker.can_record(self, count: Size) -> Bool {
   @history.room(@history.capacity) > 0 and @outbox.next_serial + count <= @last_free_serial()
 }
 
+pub spec fn Worker.is_done_before(self, gvt: Stamp) -> Bool {
+  not @floor.is_before(gvt) and not @outgoing.earliest.is_before(gvt)
+}
+
 // Afterward, `floor` is either an event's stamp or at least `end`.
 pub fn Worker.find_floor(edit self, end: Stamp) {
   _ = @pending.prepare(end)
@@ -128,7 +132,7 @@ pub fn Worker.run_round<State: Plain, Message: Plain, Output: Plain, E>(
   if orders.cancelback is some(kind) {
     @cancel_back(kind)
   } else {
-    @speculate(orders.end, partition, handle)
+    @speculate(orders.gvt, orders.end, partition, handle)
   }
 
   @find_floor(orders.end)
@@ -159,13 +163,14 @@ pub fn Worker.give_processes(edit self, edit neighbor: Worker<State, Message, Ou
   neighbor.outbox.next_serial = max(neighbor.outbox.next_serial, @outbox.next_serial)
 }
 
-// Tries the event at `floor` on a copy of its state. Returns how many messages it sends, or fails
-// as the handler does.
+// Tries the event at GVT on a copy of its state. Returns how many messages it sends, or fails as
+// the handler does. No other method passes on a handler's failure, and this event can't be undone.
 pub fn Worker.rehearse<State: Plain, Message: Plain, Output: Plain, E>(
   edit self,
+  gvt: Stamp,
   handle: pure fn(edit State, Event<Message>, edit Outbox<Message>) -> Output? fails E,
 ) -> Size fails E {
-  require not @pending.batch.is_empty()
+  require not @pending.batch.is_empty(), @pending.batch.first().stamp == gvt
 
   next = copy @pending.batch.first()
   var state = copy @processes.items()[next.to - @first_process].state
@@ -231,6 +236,7 @@ simd fn Worker.receive(edit self, in_transit: [Mailbag<Message>]) {
 // fails. That one stays pending, since its future may yet be rolled back.
 fn Worker.speculate<State: Plain, Message: Plain, Output: Plain, E>(
   edit self,
+  gvt: Stamp,
   end: Stamp,
   partition: Partition,
   handle: pure fn(edit State, Event<Message>, edit Outbox<Message>) -> Output? fails E,
@@ -240,6 +246,7 @@ fn Worker.speculate<State: Plain, Message: Plain, Output: Plain, E>(
   serial_limit = min(first_serial + min(@allowance.room, @outbound.room()), @last_free_serial())
   while @pending.prepare(end) {
     first = copy @pending.batch.first().stamp
+    if first.is_before(gvt) { panic("nothing is pending before GVT") }
     if not first.is_before(end) { break }
 
     // A straggler doesn't take it further ahead, and GVT may be waiting for one.

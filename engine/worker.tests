@@ -49,7 +49,7 @@ fn deliver(edit worker: DigitWorker, messages: [Envelope<Int>], withdrawn: [Enve
   }
 
   worker.receive([bag])
-  worker.speculate(Stamp.last(), halves, append_digit)
+  worker.speculate(Stamp.first(), Stamp.last(), halves, append_digit)
   worker.collect_fossils(Stamp.first(), orders().layout)
   worker.find_floor(Stamp.last())
 }
