@@ -99,7 +99,11 @@ pub fn Calendar.shrink_to(edit self, keep: Size, edit spare: Shelf<Message>) {
   @pool.shrink_to(keep, edit @chains, edit spare)
 }
 
-pub fn Calendar.insert(edit self, envelope: Envelope<Message>) { @insert_each(1, _ => envelope) }
+pub fn Calendar.insert(edit self, envelope: Envelope<Message>) {
+  claim @size == old @size + 1
+
+  @insert_each(1, _ => envelope)
+}
 
 // Inserts `envelope_at(i)` for each `i` up to `count`.
 pub inline fn Calendar.insert_each(

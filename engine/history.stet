@@ -72,12 +72,30 @@ pub fn History.end_run(edit self) {
   }
 }
 
+// Whether a process with this newest step has none to undo from `from` on.
+pub spec fn History.ends_before(self, newest: Int, from: Stamp) -> Bool {
+  newest < @oldest or @step(newest).envelope.stamp.is_before(from)
+}
+
 // Takes back the process's newest step and returns it, unless it's before `from`.
 pub inline fn History.undo(
   edit self,
   edit newest: Int,
   from: Stamp,
 ) -> Step<State, Message, Output>? {
+  spec number = old newest
+  spec before = (old self).step(number)
+
+  // It takes back exactly the steps that haven't been collected and aren't before `from`.
+  claim (result is none) == (old self).ends_before(number, from)
+  claim if result is some(step) {
+    identical(step, Step { ..before, is_undone: true })
+      and identical(@ring, (old @ring).with_item_at(number & (@ring.size - 1), step))
+      and newest == before.previous
+  } else {
+    identical(self, old self) and newest == number
+  }
+
   if newest < @oldest { return none }
   edit step = @step(newest)
   if step.envelope.stamp.is_before(from) { return none }
@@ -96,6 +114,26 @@ pub inline fn History.each(self, visit: fn(Int)) {
   }
 }
 
+pub spec fn is_in_order<State: Plain, Message: Plain, Output: Plain>(
+  steps: [Step<State, Message, Output>],
+) -> Bool {
+  every j in 0..steps.size {
+    every i in 0..j { steps[i].envelope.stamp.is_before(steps[j].envelope.stamp) }
+  }
+}
+
+// Returns how many of a run's steps are final.
+inline fn count_final<State: Plain, Message: Plain, Output: Plain>(
+  steps: [Step<State, Message, Output>],
+  gvt: Stamp,
+) -> Size {
+  claim if is_in_order(steps) {
+    every i, step in steps { (i < result) == step.envelope.stamp.is_before(gvt) }
+  }
+
+  steps.partition_point(step => step.envelope.stamp.is_before(gvt))
+}
+
 // Forgets the steps before global virtual time. It shows them to `collect` in slices that are each
 // in order, and that still have the steps that were undone.
 pub inline fn History.collect_fossils(
@@ -109,7 +147,7 @@ pub inline fn History.collect_fossils(
     var start = @runs.items()[at].start, end = @runs.items()[at].end
     while start < end {
       steps = @ring[start & (@ring.size - 1)..].first_items(end - start)
-      final = steps.partition_point(step => step.envelope.stamp.is_before(gvt))
+      final = count_final(steps, gvt)
       collect(steps[..final])
       start += final
       if final < steps.size { break }

@@ -4,7 +4,7 @@ import sorted
 import ./calendar { Calendar }
 import ./event { Envelope, Event, Label, Stamp, Time }
 import ./finals { Finals }
-import ./history { Capacity, History, Step, no_step }
+import ./history { Capacity, History, Step, is_in_order, no_step }
 import ./layout { Layout }
 import ./mailbag { Mailbag }
 import ./partition { Partition }
@@ -182,6 +182,13 @@ pub fn Worker.rehearse<State: Plain, Message: Plain, Output: Plain, E>(
 }
 
 fn Worker.collect_fossils(edit self, gvt: Stamp, layout: Layout) {
+  // Only what's before GVT is collected, and so released.
+  claim before collect<State, Message, Output>(steps) {
+    if is_in_order(steps) {
+      every step in steps { step.envelope.stamp.is_before(gvt) }
+    }
+  }
+
   @finals.clear()
   @history.collect_fossils(gvt, steps => {
     collect(steps, layout, edit @finals, edit @speculation, edit @allowance)
@@ -423,8 +430,35 @@ fn Worker.annihilate(edit self, label: Label) {
 
 // Undoes a process's steps from `from` on. The caller has to finish the cascade.
 fn Worker.roll_back(edit self, number: u32, from: Stamp) {
+  spec at = number - old @first_process
+  spec was = (old @processes).items()[at]
+
+  // It leaves no step from `from` on, and has the state from before the earliest that it undid.
+  claim @history.ends_before(@processes.items()[at].newest_step, from)
+  claim if (old @history).ends_before(was.newest_step, from) {
+    identical(self, old self)
+  } else {
+    any undone: Int { @has_gone_back_to(at, undone, from) }
+  }
+
+  claim every other, process in @processes.items() {
+    other == at or identical(process, (old @processes).items()[other])
+  }
+
+  // Each event that's undone is pending again, and gives back the credit that it took.
+  claim @pending.size + @speculation.steps == old @pending.size + old @speculation.steps
+  claim @allowance.credit + @speculation.growth == old @allowance.credit + old @speculation.growth
+
+  spec var latest = no_step
   edit process = @processes.items()[number - @first_process]
-  while @history.undo(edit process.newest_step, from) is some(step) {
+  loop {
+    invariant @pending.size + @speculation.steps == old @pending.size + old @speculation.steps
+    invariant @allowance.credit + @speculation.growth
+      == old @allowance.credit + old @speculation.growth
+
+    spec newest = process.newest_step
+    step = @history.undo(edit process.newest_step, from) else break
+    spec latest = newest
     process.state = step.state_before
     @pending.insert(step.envelope)
     @speculation.steps -= 1
@@ -438,6 +472,15 @@ fn Worker.roll_back(edit self, number: u32, from: Stamp) {
       if is_own { @work_list.push(serial) } else { @outgoing.post_anti_message(label) }
     }
   }
+}
+
+// Whether a process is as it was just before the step `undone`, which isn't before `from`.
+spec fn Worker.has_gone_back_to(self, at: Int, undone: Int, from: Stamp) -> Bool {
+  (process, step) = (@processes.items()[at], @history.step(undone))
+  step.is_undone
+    and not step.envelope.stamp.is_before(from)
+    and identical(process.state, step.state_before)
+    and process.newest_step == step.previous
 }
 
 fn Worker.finish_cascade(edit self) {
