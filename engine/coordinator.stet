@@ -1,6 +1,7 @@
 // Runs the workers in rounds. Within a round they share nothing that changes, so they need no
 // locks. Between rounds, this releases what's become final, finds global virtual time (GVT), hands
 // over the mail and shares out the free buffers.
+import ./allowance { Allowance, share_out }
 import ./calendar { Calendar, overhead }
 import ./crew { Crew }
 import ./event { Envelope, Event, Stamp, earlier }
@@ -14,7 +15,7 @@ import ./scale { Range }
 import ./sequential { Shortage }
 import ./simulation { Outbox, Simulation }
 import ./window { Activity, Window }
-import ./worker { Allowance, Cancelback, Orders, Tally, Worker, reach }
+import ./worker { Cancelback, Orders, Tally, Worker, reach }
 
 // Collecting this many takes less time than starting a parallel loop.
 const few_fossils = 32
@@ -48,9 +49,10 @@ pub type Coordinator<State: Plain, Message: Plain, Output: Plain> {
   workers: Crew<Worker<State, Message, Output>>,
   in_transit: List<Mailbag<Message>>,  // From each worker, while they're being delivered.
   spare_slabs: Shelf<Message>,
-  overhead: Size,    // Of each worker's calendar.
+  overhead: Size,  // Of each worker's calendar.
   total_room: Size,  // For all the messages that are pending, in transit or not yet final.
   needs: List<Int>,  // The room that each worker needs before it sends anything.
+  allowances: List<Allowance>,  // Scratch space for sharing them out.
   start_count: Size,
   loads: List<Int>,    // The events that each worker has handled since processes last moved.
   handled: List<Int>,  // And in all.
@@ -117,6 +119,7 @@ fn Coordinator.new(
     overhead: overhead(usual_size),
     total_room,
     needs: List.filled(count, overhead(usual_size)),
+    allowances: List.filled(count, Allowance {}),
     start_count: model.starts.size,
     loads: List.filled(count, 0),
     handled: List.filled(count, 0),
@@ -347,13 +350,13 @@ fn Coordinator.share_allowance(edit self, leader: Int, free: Size) {
   fair_room = free / @workers.size
   if @is_short_of_slabs(min(fair_room / 2, @limits.saved_states)) { @share_slabs(none) }
 
-  credit = @workers.sum(worker => max(worker.allowance.credit, 0))
   for number in 0..@workers.size {
-    room = min(@room_of(number), fair_room)
-    share = credit / @workers.size + (if number == leader { credit % @workers.size } else { 0 })
-    edit allowance = @workers.at(number).allowance
-    allowance = Allowance { credit: min(allowance.credit, 0) + share, room }
+    credit = @workers.at(number).allowance.credit
+    @allowances[number] = Allowance { credit, room: @room_of(number) }
   }
+
+  share_out(edit @allowances, leader, free)
+  for number, allowance in @allowances { @workers.at(number).allowance = allowance }
 }
 
 inline fn Coordinator.room_of(self, number: Int) -> Int {

@@ -1,6 +1,7 @@
 // One thread's share of a simulation. A worker handles its pending events in order, without waiting
 // to hear whether another worker has something earlier for it, and rolls back when it was wrong.
 import sorted
+import ./allowance { Allowance }
 import ./calendar { Calendar }
 import ./event { Envelope, Event, Label, Stamp, Time }
 import ./finals { Finals }
@@ -17,12 +18,6 @@ const max_burst = 192
 data Process<State: Plain> { state: State, newest_step: Int = no_step }
 
 pub data Tally { handled: Int = 0, undone: Int = 0, anti_messages: Int = 0, stragglers: Int = 0 }
-
-// What a worker may use. It gets some back when its steps become final or are undone.
-pub data Allowance {
-  credit: Int = 0,  // How far it may raise the number of messages that a sequential run would have.
-  room: Int = 0,    // How many messages it may send.
-}
 
 // What's rolled back to free credit, to free anything else, or so that processes can move.
 pub type Cancelback = half_of_growth | half | everything
@@ -203,6 +198,12 @@ simd fn collect<State: Plain, Message: Plain, Output: Plain>(
   edit speculation: Speculation,
   edit allowance: Allowance,
 ) {
+  // Each step that wasn't undone frees its room, and if it sent nothing, its buffer's credit.
+  claim allowance.room == old allowance.room + steps.count(step => not step.is_undone)
+  claim allowance.room + speculation.steps == old allowance.room + old speculation.steps
+  claim allowance.credit
+    == old allowance.credit + steps.count(step => not step.is_undone and step.send_count == 0)
+
   var count = steps.size
   for step in steps {
     if step.is_undone {
@@ -291,6 +292,10 @@ simd fn Worker.handle_burst<State: Plain, Message: Plain, Output: Plain, E>(
   serial_limit: Int,
   handle: pure fn(edit State, Event<Message>, edit Outbox<Message>) -> Output? fails E,
 ) -> Bool {
+  // An event pays for the messages that it adds, and never runs up a debt to do so.
+  claim @allowance.credit + @speculation.growth == old @allowance.credit + old @speculation.growth
+  claim @allowance.credit >= min(old @allowance.credit, 0)
+
   // There's room for each event to send one message, unless there's none at all. Only an event that
   // sends some other number has to be looked at.
   sends_left = serial_limit - @outbox.next_serial
@@ -303,6 +308,10 @@ simd fn Worker.handle_burst<State: Plain, Message: Plain, Output: Plain, E>(
   var ranks: u64 = 0
   @outbox.start_burst()
   for i, next in burst.events {
+    invariant @allowance.credit + @speculation.growth
+      == old @allowance.credit + old @speculation.growth
+    invariant @allowance.credit >= min(old @allowance.credit, 0)
+
     if next.stamp.prefix() >= fence { break }
     @processes.items().prefetch(Int(burst.upcoming[i].to) - @first_process)
     edit process = @processes.items()[next.to - @first_process]
