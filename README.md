@@ -121,8 +121,29 @@ Pending messages wait unsorted in a calendar, which sorts a few thousand at a ti
 Start reading at engine/coordinator.stet, and then engine/worker.stet and engine/calendar.stet.
 
 ## What's proved, and what's tested
-**Proved:** the rule that compares events is a strict total order, and the place that it computes for a message is after that of the event that sent it. The thread that's computed for a process is the one whose range holds it. The compiler also checks that a worker's round allocates nothing, for the demo's handler. That covers delivering mail, rolling back, collecting fossils and handling events, but not the coordinator or a run on one thread.
+The proofs are about the engine's parts. That a whole run matches a sequential one, releases only final output, finishes in `peak_buffers`, reports a shortage exactly and hides failures that were rolled back is only tested. A proof covers the calls that return, and for generic code, the types that this project gives it.
 
-**Only tested:** that the calendar and the merging of output keep to that order, and that a run matches a sequential one, releases only final output, finishes in `peak_buffers`, reports a shortage exactly, and hides failures that were rolled back. Generated models, with ties, bursts, moving hot spots, far-apart times and failures, are compared with an independent plain simulator (tests/plain.tests). Those tests run the workers in turn. The scripts in test/ run the demo and the benchmark on real threads, compare the benchmark's checksums with those from before the engine was tuned, and check that a run 30 times as long takes no more memory.
+| Part | Proved | Where the proof stops, and tests take over |
+|-|-|-|
+| The order | Comparing events is a strict total order. | That the calendar and its heap keep to it. |
+| Sends | A send fails exactly when it's bad, and each kind in its own way. One that fails or is too late changes nothing. Any other is recorded as it was given, and comes after its cause. The same checks hold for a starting event. | Its delivery. |
+| Bursts | A burst's fence comes before the first message that was added late, and a round's fence agrees with the order. A message that's sent past the burst's horizon comes after the whole batch. | That the loops stop there. |
+| Sorting | Within a batch's bounds, a later event never gets an earlier slot. | Finding the bounds, and the sort itself. |
+| Merging output | Within a round's limits, keys are in the order of their events, or else tie in a round that's marked to have its ties broken. A key gives back its output's address. | Finding the limits, merging the keys and breaking the ties. |
+| GVT | It's the earliest of every worker's *floor* and every mailbag's mark. Posting moves that mark to or before each message and anti-message that's posted. | That nothing is pending before a worker's floor. |
+| Fossils | From steps that are in order, only those before GVT are collected. | That each round's steps are in order, and that no later ones are forgotten. |
+| Rollback | It leaves a process's newest step before the given event, with the state that was saved before the last step that it undid. No other process changes. There's one more pending message for each step that's undone, and the step's credit comes back. | Saving the state, withdrawing what was sent, and putting things back after a handler fails. |
+| Credit and room | Sharing out makes and loses no credit, and gives out no more room than is free. Handling events moves credit to the messages that they add, and runs up no debt. A final step frees its room, and a credit if it sent nothing. | The totals over a whole run, making room for the event at GVT, and deciding on a shortage. |
+| Partition | The thread that's computed for a process is the one whose range holds it. | Moving processes. |
 
-**Checked as it runs:** no more messages exist than there's room for in the buffers and saved states, no fixed list overflows, and every anti-message finds its twin. A bug there would be a panic.
+**Checked by the compiler:** once a run has been set up, nothing allocates until its final states are listed. That covers a run on one thread, the workers' rounds and all the work between rounds (proved.stet). It leaves out your handler, your `release` and Stet's own parallel loop. A worker's round also can't fail, so a handler's failure only gets out when the coordinator tries one event again.
+
+**Checked as it runs:** the event that's tried again is at GVT, so it can't be undone. No worker starts a burst before GVT, no more messages exist than there's room for in the buffers and saved states, no fixed list overflows, and every anti-message finds its twin. A bug there would be a panic.
+
+**Tested with the workers in turn:**
+- Generated models, with ties, bursts, moving hot spots, far-apart times and failures, are compared with an independent plain simulator (tests/plain.stet).
+- In every round of small generated runs, GVT is compared with each message that's pending or in transit, and the credit and room are added up (engine/coordinator.tests).
+- Failures and bad sends are met by speculation and undone, or become final (tests/failures.tests). A chain of 2^32 sends is only tried on an outbox.
+- The bytes that a run allocates don't depend on its length, and are within the table under Memory, which is less than twice what's needed (tests/memory.tests). That leaves out the threads' stacks and the allocator's own overhead.
+
+**Tested on real threads,** by the scripts in test/: the demo matches its sequential run, the benchmark's checksums match those from before the engine was tuned, and those failures and bad sends give the plain simulator's results. A run 30 times as long takes no more memory, on one thread or four.
