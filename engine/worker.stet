@@ -119,8 +119,6 @@ pub fn Worker.run_round<State: Plain, Message: Plain, Output: Plain, E>(
   in_transit: [Mailbag<Message>],
   handle: pure fn(edit State, Event<Message>, edit Outbox<Message>) -> Output? fails E,
 ) {
-  claim never allocates
-
   @outgoing.clear()
   @collect_fossils(orders.gvt, orders.layout)
   @receive(in_transit)

@@ -49,6 +49,8 @@ pub inline fn handle(
   event: Event<Message>,
   edit outbox: Outbox<Message>,
 ) -> Delivery? fails SendError {
+  claim never allocates
+
   match event.message {
     // The wharf beside the lock sends off a barge at once, and starts to load another.
     :loaded => {
