@@ -1,3 +1,6 @@
+import ../tests/chaos { Entry, Token, World }
+import ../tests/plain as plain_model
+
 // Of 40 processes, only the last 20 have any messages, and each passes its own to the next of them.
 test "processes move to an idle worker, along with their states and messages" {
   var model = Simulation<Int, Int>.new(List.filled(40, 0), 200)
@@ -24,4 +27,87 @@ fn pass_on(edit state: Int, event: Event<Int>, edit outbox: Outbox<Int>) -> Int?
   state = (state * 31 + event.message) % 1_000_003
   outbox.send(20 + (event.process + 1) % 20, 1 + state % 20, state)
   state
+}
+
+// Checks what the proofs take for granted, as a round starts. `final` events have been collected.
+fn audit(
+  coordinator: Coordinator<u64, Token, Entry>,
+  orders: Orders,
+  expected: plain_model.Outcome,
+  final: Int,
+) {
+  var credit = 0, room = 0
+  for number in 0..coordinator.workers.size {
+    worker = coordinator.workers.at(number)
+    var stamps = coordinator.in_transit[number].anti_messages().map(label => label.stamp)
+    for bag in coordinator.in_transit {
+      for envelope in bag.messages_for(number) { stamps.push(envelope.stamp) }
+      room += bag.messages_for(number).size
+    }
+
+    var pending = copy worker.pending
+    while pending.prepare(Stamp.last()) {
+      first = copy pending.batch.first()
+      expect not first.stamp.is_before(worker.floor)
+      expect coordinator.partition.owner(first.to) == number
+      stamps.push(first.stamp)
+      pending.skip(1)
+      room += 1
+    }
+
+    expect stamps.all(stamp => not stamp.is_before(orders.gvt))
+    expect worker.allowance.room <= coordinator.room_of(number)
+    credit += worker.allowance.credit + worker.speculation.growth
+    room += worker.allowance.room + worker.speculation.steps
+  }
+
+  // The credit, spent or not, is just what a sequential run has free after the same events.
+  in_use = if final == 0 { coordinator.start_count + 1 } else { expected.buffers[final - 1] }
+  expect credit == coordinator.limits.buffers - in_use
+  expect room <= coordinator.total_room
+}
+
+type Threads = Int where 2 <= it <= 5
+type SavedStates = Int where 1 <= it <= 40
+
+test "in every round, nothing is left before GVT, and the credit and the room add up" (
+  any_world: World,
+  threads: Threads,
+  margin: u8,
+  saved_states: SavedStates,
+) {
+  world = World {
+    ..any_world,
+    starts: any_world.starts % 50,
+    fuel: 1 + any_world.fuel % 10,
+    is_fragile: false,
+  }
+
+  (model, expected) = (world.simulation(), plain_model.run(world))
+  first = model.starts.min_by(start => start.stamp.time) else return
+  limits = Limits { threads, buffers: expected.peak_buffers + margin % 8, saved_states }
+  var coordinator = Coordinator<u64, Token, Entry>.new(model, limits, first)
+  var log = List<Entry>(), gvt = Stamp.first()
+  coordinator.run_rounds(
+    first.stamp,
+    (edit state, event, edit outbox) => world.handle(edit state, event, edit outbox),
+    entry => log.push(entry),
+    (edit same, orders) => {
+      // All that's before the last round's GVT has been collected, and nothing that's after it.
+      final = same.tally.handled
+        - same.tally.undone
+        - same.workers.sum(worker => worker.speculation.steps)
+      expect expected.log[..final].all(entry => entry.time <= gvt.time)
+      expect expected.log[final..].all(entry => entry.time >= gvt.time)
+      expect not orders.gvt.is_before(gvt)
+      gvt = orders.gvt
+      audit(same, orders, expected, final)
+      same.run_workers(
+        orders,
+        (edit state, event, edit outbox) => world.handle(edit state, event, edit outbox),
+      )
+    },
+  )
+
+  expect log == expected.log
 }
