@@ -126,14 +126,14 @@ The proofs are about the engine's parts. That a whole run matches a sequential o
 | Part | Proved | Where the proof stops, and tests take over |
 |-|-|-|
 | The order | Comparing events is a strict total order. | That the calendar and its heap keep to it. |
-| Sends | A send fails exactly when it's bad, and each kind in its own way. One that fails or is too late changes nothing. Any other is recorded as it was given, and comes after its cause. The same checks hold for a starting event. | Its delivery. |
+| Sends | A send fails exactly when it's bad, and each kind in its own way. One that fails or is too late changes nothing. Any other is recorded as it was given, and comes after its cause. A starting event is refused exactly when its process or its time is bad. | Its delivery. |
 | Bursts | A burst's fence comes before the first message that was added late, and a round's fence agrees with the order. A message that's sent past the burst's horizon comes after the whole batch. | That the loops stop there. |
 | Sorting | Within a batch's bounds, a later event never gets an earlier slot. | Finding the bounds, and the sort itself. |
 | Merging output | Within a round's limits, keys are in the order of their events, or else tie in a round that's marked to have its ties broken. A key gives back its output's address. | Finding the limits, merging the keys and breaking the ties. |
 | GVT | It's the earliest of every worker's *floor* and every mailbag's mark. Posting moves that mark to or before each message and anti-message that's posted. | That nothing is pending before a worker's floor. |
 | Fossils | From steps that are in order, only those before GVT are collected. | That each round's steps are in order, and that no later ones are forgotten. |
-| Rollback | It leaves a process's newest step before the given event, with the state that was saved before the last step that it undid. No other process changes. There's one more pending message for each step that's undone, and the step's credit comes back. | Saving the state, withdrawing what was sent, and putting things back after a handler fails. |
-| Credit and room | Sharing out makes and loses no credit, and gives out no more room than is free. Handling events moves credit to the messages that they add, and runs up no debt. A final step frees its room, and a credit if it sent nothing. | The totals over a whole run, making room for the event at GVT, and deciding on a shortage. |
+| Rollback | Afterward a process's newest step, if it has one, is before the given event. If it had to go back, it has the state and the place in its history that an undone step saved. No other process changes, and nor does the number of messages held, or the sum of free and spent credit. | Saving the state, withdrawing what was sent, and putting things back after a handler fails. |
+| Credit and room | Sharing out makes and loses no credit, and gives out no more room than is free. Handling events keeps the sum of free and spent credit, and runs up no debt. A final step frees its room, and a credit if it sent nothing. | What each event is charged, the totals over a whole run, making room for the event at GVT, and deciding on a shortage. |
 | Partition | The thread that's computed for a process is the one whose range holds it. | Moving processes. |
 
 **Checked by the compiler:** once a run has been set up, nothing allocates until its final states are listed. That covers a run on one thread, the workers' rounds and all the work between rounds (proved.stet). It leaves out your handler, your `release` and Stet's own parallel loop. A worker's round also can't fail, so a handler's failure only gets out when the coordinator tries one event again.
