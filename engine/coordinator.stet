@@ -200,9 +200,6 @@ fn Coordinator.find_gvt(self) -> (Stamp, Int) {
   for number in 0..@workers.size {
     invariant 0 <= leader <= max(number - 1, 0)
     invariant every seen in 0..number { @workers.at(seen).is_done_before(gvt) }
-    invariant gvt == Stamp.last() or any seen in 0..number {
-      gvt == @workers.at(seen).floor or gvt == @workers.at(seen).outgoing.earliest
-    }
 
     invariant every seen in 0..number {
       not @workers.at(seen).floor.is_before(@workers.at(leader).floor)

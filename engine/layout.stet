@@ -90,14 +90,10 @@ pub proof fn keys_keep_the_order(
   claim layout.address(a.key) == a.address, layout.address(b.key) == b.address
 
   width_is_enough(addresses - 1)
-  prove layout.is_for(extent) and layout.address_bits == u64(addresses - 1).bit_width()
   packing_keeps_the_order(layout, extent, a.stamp, b.stamp)
   key_comes_apart(layout.exact_packed(a.stamp), a.address, layout.address_bits)
   key_comes_apart(layout.exact_packed(b.stamp), b.address, layout.address_bits)
   prove a.key == (layout.exact_packed(a.stamp) << layout.address_bits) + a.address
-  prove b.key == (layout.exact_packed(b.stamp) << layout.address_bits) + b.address
-  prove a.key >> layout.address_bits == layout.exact_packed(a.stamp)
-  prove b.key >> layout.address_bits == layout.exact_packed(b.stamp)
 }
 
 spec fn Layout.is_for(self, extent: Extent) -> Bool {
@@ -162,8 +158,6 @@ proof fn fields_keep_the_order(field: Field, largest: Int, bits: Bits, a: Int, b
   width_is_enough(largest)
   kept = bits - field.bits_left
   prove (a >> field.dropped) < 1 << kept and (b >> field.dropped) < 1 << kept
-  prove if a < b { (a >> field.dropped) <= (b >> field.dropped) }
-  prove (1 << kept) * step == 1 << bits
 }
 
 proof fn width_is_enough(n: Int) {

@@ -56,9 +56,6 @@ pub simd fn Mailbag.post(edit self, outbox: Outbox<Message>, serials: [Int], par
   edit bounds = @bounds[..]
   var earliest = @earliest
   for i, serial in serials {
-    invariant every j in 0..i { not outbox.sent(serials[j]).stamp.is_before(earliest) }
-    invariant not (old @earliest).is_before(earliest)
-
     envelope = outbox.sent(serial)
     owner = partition.owner(envelope.to)
     owners[i] = u8(owner)

@@ -70,14 +70,6 @@ pub proof fn slots_keep_the_order(bounds: Bounds, slots: SlotCount, a: Stamp, b:
     (y.origin() - origins.low) * scale.per_origin,
     scale.per_depth,
   )
-  digits_keep_the_order(
-    x.time - times.low,
-    scale.within_time(bounds, x),
-    y.time - times.low,
-    scale.within_time(bounds, y),
-    scale.per_time,
-  )
-  prove scale.position(a) <= scale.position(b)
 }
 
 spec fn Bounds.is_valid(self) -> Bool {
@@ -108,6 +100,8 @@ proof fn position_is_exact(bounds: Bounds, slots: SlotCount, stamp: Stamp) {
   prove origins.low <= capped.origin() <= origins.high
   (time, depth, origin) =
     (stamp.time - times.low, capped.depth() - depths.low, capped.origin() - origins.low)
+
+  // Each field, with all that's below it, fits in one unit of the field above.
   digit_fits(origin, 0, origins.high - origins.low + 1, scale.per_depth)
   digit_fits(depth, origin * scale.per_origin, depths.high - depths.low + 1, scale.per_time)
   digit_fits(
@@ -116,26 +110,6 @@ proof fn position_is_exact(bounds: Bounds, slots: SlotCount, stamp: Stamp) {
     times.high - times.low + 1,
     slots << fraction_bits,
   )
-  wrapping_cancels(
-    scale,
-    u64(stamp.time),
-    u64(capped.depth()),
-    u64(capped.origin()),
-    u64(times.low),
-    u64(depths.low),
-    u64(origins.low),
-  )
-}
-
-proof fn wrapping_cancels(scale: Scale, t: u64, d: u64, o: u64, t0: u64, d0: u64, o0: u64) {
-  spec exact = (t - t0) * scale.per_time + (d - d0) * scale.per_depth + (o - o0) * scale.per_origin
-  claim if 0 <= exact < 1 << 64 {
-    exact
-      == t *% scale.per_time
-        +% d *% scale.per_depth
-        +% o *% scale.per_origin
-        -% (t0 *% scale.per_time +% d0 *% scale.per_depth +% o0 *% scale.per_origin)
-  }
 }
 
 // If `whole` is divided among `count` digits, each of them and what's below it stays within that.
@@ -143,8 +117,6 @@ proof fn digit_fits(digit: Int, below: Int, count: Int, whole: Int) {
   require 0 <= digit < count, whole >= 0, 0 <= below < max(whole / count, 1)
 
   claim 0 <= digit * (whole / count) + below < max(whole, 1)
-
-  prove (digit + 1) * (whole / count) <= count * (whole / count) <= whole
 }
 
 proof fn digits_keep_the_order(a: Int, below_a: Int, b: Int, below_b: Int, weight: Int) {

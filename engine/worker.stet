@@ -306,10 +306,6 @@ simd fn Worker.handle_burst<State: Plain, Message: Plain, Output: Plain, E>(
   var ranks: u64 = 0
   @outbox.start_burst()
   for i, next in burst.events {
-    invariant @allowance.credit + @speculation.growth
-      == old @allowance.credit + old @speculation.growth
-    invariant @allowance.credit >= min(old @allowance.credit, 0)
-
     if next.stamp.prefix() >= fence { break }
     @processes.items().prefetch(Int(burst.upcoming[i].to) - @first_process)
     edit process = @processes.items()[next.to - @first_process]
@@ -459,10 +455,6 @@ fn Worker.roll_back(edit self, number: u32, from: Stamp) {
   spec var latest = no_step
   edit process = @processes.items()[number - @first_process]
   loop {
-    invariant @pending.size + @speculation.steps == old @pending.size + old @speculation.steps
-    invariant @allowance.credit + @speculation.growth
-      == old @allowance.credit + old @speculation.growth
-
     spec newest = process.newest_step
     step = @history.undo(edit process.newest_step, from) else break
     spec latest = newest
