@@ -99,7 +99,7 @@ bench/batch.stet runs a modeller's batch, as in `--load hops --threads 4`. These
 | Load | Events | Four threads | One thread |
 |-|-|-|-|
 | `canals`: 4,096 locks for 100 days | 32 million | 0.8 s, 9 MB | 1.5 s, 5 MB |
-| `continent`: 40,000 locks for 5 days | 18 million | 0.6 s, 27 MB | 1.2 s, 24 MB |
+| `continent`: 40,000 locks for 5 days | 18 million | 0.6 s, 29 MB | 1.2 s, 24 MB |
 | `tight`: 4,096 locks for 30 days, with no spare buffers | 9 million | 0.3 s, 7 MB | 0.4 s, 4 MB |
 | `hops`: random hops with delays up to 1,000, and output from most | 16 million | 0.6 s, 7 MB | 0.55 s, 4 MB |
 | `ties`: the same with delays up to 3 | 16 million | 0.7 s, 7 MB | 0.8 s, 4 MB |
