@@ -111,7 +111,7 @@ package.counts is a profile that saves about 5% on one thread. bench/train.sh sa
 ## How it works
 The threads work in rounds, and share nothing that changes during one. So even the statistics are the same on every run with the same limits. Between rounds, the coordinator:
 1. finds global virtual time (GVT), the earliest of all pending messages and all messages and anti-messages in transit;
-2. sets how far ahead the workers may run, by how much of their work has been rolled back lately;
+2. sets how far ahead the workers may run, by how much of their work has been rolled back lately. If nothing has become final for a few rounds, they don't run ahead at all, so anti-messages always catch up;
 3. hands over the mail, and shares out the free buffers.
 
 Each worker then collects its fossils before GVT, takes its mail and runs ahead. If the buffers are full, it instead returns its furthest-future messages to their senders, which roll back. Afterward the coordinator merges the fossils' output and releases it.
@@ -144,6 +144,7 @@ The proofs are about the engine's parts. That a whole run matches a sequential o
 - Generated models, with ties, bursts, moving hot spots, far-apart times and failures, are compared with an independent plain simulator (tests/plain.stet).
 - In every round of small generated runs, GVT is compared with each message that's pending or in transit, and the credit and room are added up (engine/coordinator.tests).
 - Failures and bad sends are met by speculation and undone, or become final (tests/failures.tests). A chain of 2^32 sends is only tried on an outbox.
+- A wrong future that would go on forever is withdrawn, within a few rounds for each real event (tests/strays.tests).
 - The bytes that a run allocates don't depend on its length, and are within the table under Memory, which is less than twice what's needed (tests/memory.tests). That leaves out the threads' stacks and the allocator's own overhead.
 
 **Tested on real threads,** by the scripts in test/: the demo matches its sequential run, the benchmark's checksums match those from before the engine was tuned, and those failures and bad sends give the plain simulator's results. A run 30 times as long takes no more memory, on one thread or four.

@@ -427,6 +427,8 @@ fn Coordinator.count_round(edit self, is_typical: Bool) {
     stragglers: @workers.sum(worker => worker.tally.stragglers),
   })
 
+  final = @tally.handled - @tally.undone - @workers.sum(worker => worker.speculation.steps)
+  @window.count_final(final - replace(edit @statistics.events, final))
   @statistics.rounds += 1
   for number in 0..@workers.size {
     handled = @workers.at(number).tally.handled
@@ -452,7 +454,6 @@ fn Coordinator.summary(take self) -> Run<State> {
   for number in 0..@workers.size { @workers.at(number).add_states(edit states) }
   statistics = Statistics {
     ..@statistics,
-    events: @tally.handled - @tally.undone,
     rolled_back: @tally.undone,
     anti_messages: @tally.anti_messages,
   }

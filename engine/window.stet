@@ -15,6 +15,11 @@ const max_patience = 1 << 10
 // cause another, so nothing is rolled back.
 const one_depth = -1
 
+// A wrong future can pass from worker to worker just as fast as the anti-messages behind it, and
+// GVT follows them both forever. So after this many rounds in which nothing has become final,
+// rounds have one depth until something does.
+const max_idle_rounds = 4
+
 // What happened in some rounds, to an average worker.
 pub data Activity { rounds: Int = 0, handled: Int = 0, stragglers: Int = 0, undone: Int = 0 }
 
@@ -28,19 +33,21 @@ pub type Window {
   is_on_trial: Bool = false,
   patience: Int = 1,
   calm_periods: Int = 0,
+  idle_rounds: Int = 0,
 }
 
 pub fn Window.new(reach: Size) -> Window { Window { reach } }
 
 // Returns where the next round ends, which is after `gvt`. No worker has anything pending before
 // `slowest`. GVT may be earlier, for mail in transit, and the window only waits for that once it's
-// a whole width behind. Otherwise new work would keep just ahead of the anti-messages that undo it.
+// a whole width behind.
 pub fn Window.advance(edit self, gvt: Stamp, slowest: Time) -> Stamp {
   require gvt.time < Int.max_value()
 
   claim gvt.is_before(result), result.serial == 0
 
-  if @bits == one_depth and gvt.depth() < u32.max_value() {
+  is_narrowest = @bits == one_depth or @idle_rounds >= max_idle_rounds
+  if is_narrowest and gvt.depth() < u32.max_value() {
     @end_time = gvt.time
     return Stamp.new(gvt.time, gvt.depth() + 1, 0, 0)
   }
@@ -50,6 +57,11 @@ pub fn Window.advance(edit self, gvt: Stamp, slowest: Time) -> Stamp {
   @end_time = start.saturating_add(width / 2).saturating_add(width) / width * width
   if @end_time <= start { @end_time = Int.max_value() }
   Stamp.at(@end_time)
+}
+
+// Takes the number of events that became final in a round.
+pub fn Window.count_final(edit self, events: Int) {
+  @idle_rounds = if events > 0 { 0 } else { @idle_rounds + 1 }
 }
 
 // Takes what's been done since the last call. Waste grows with the square of the width, so the best
