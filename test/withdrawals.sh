@@ -1,0 +1,7 @@
+#!/bin/sh
+# A rollback that withdraws hundreds of thousands of messages takes time in proportion to them.
+set -e
+scratch=$(mktemp -d)
+trap 'rm -r "$scratch"' EXIT
+stet build tests/withdrawals.stet -o "$scratch/withdrawals"
+"$scratch/withdrawals"
