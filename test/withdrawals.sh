@@ -1,5 +1,5 @@
 #!/bin/sh
-# A rollback that withdraws hundreds of thousands of messages takes time in proportion to them.
+# A rollback that withdraws 100,000 messages takes time in proportion to them.
 set -e
 scratch=$(mktemp -d)
 trap 'rm -r "$scratch"' EXIT
