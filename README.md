@@ -147,4 +147,4 @@ The proofs are about the engine's parts. That a whole run matches a sequential o
 - A wrong future that would go on forever is withdrawn, within a few rounds for each real event (tests/strays.tests).
 - The bytes that a run allocates don't depend on its length, and are within the table under Memory, which is less than twice what's needed (tests/memory.tests). That leaves out the threads' stacks and the allocator's own overhead.
 
-**Tested on real threads,** by the scripts in test/: the demo matches its sequential run, the benchmark's checksums match those from before the engine was tuned, and those failures and bad sends give the plain simulator's results. A run 30 times as long takes no more memory, on one thread or four.
+**Tested on real threads,** by the scripts in test/: the demo matches its sequential run, the benchmark's checksums match those from before the engine was tuned, and those failures and bad sends give the plain simulator's results. A run 30 times as long takes no more memory, on one thread or four. Withdrawing 100,000 messages at once makes a run at most 15 times slower.

@@ -168,23 +168,45 @@ pub fn Calendar.floor(self) -> Stamp {
   Stamp.at(@far_floor)
 }
 
-// Removes the message that has this stamp. Returns false if there's none.
-pub fn Calendar.remove(edit self, stamp: Stamp) -> Bool {
-  if not @batch.is_empty() and stamp == @batch.boundary { @spill() }
+// Removes the messages whose stamps are `stamp_at(i)` for each `i` up to `count`, and returns how
+// many it found. The stamps have to be in order, so that each chain is only searched once.
+pub fn Calendar.remove_each(edit self, count: Int, stamp_at: fn(Int) -> Stamp) -> Int {
+  var start = 0, removed = 0
+  while start < count {
+    stamp = stamp_at(start)
+    if not @batch.is_empty() and stamp == @batch.boundary { @spill() }
 
-  is_found = if @batch.holds(stamp) {
-    @batch.remove(stamp)
-  } else if u64(stamp.time) < @tomorrow {
-    segment = @segment_for(stamp)
-    @pool.remove(edit @chains[segment], stamp)
-  } else {
-    at = @day_chain(stamp.time >> @day_bits)
-    (@is_in_ring(stamp.time) and @pool.remove(edit @chains[at], stamp))
-      or @pool.remove(edit @chains[far], stamp)
+    var end = start + 1
+    if @batch.holds(stamp) {
+      removed += Int(@batch.remove(stamp))
+    } else if @near_chain(stamp) is some(at) {
+      while end < count and @near_chain(stamp_at(end)) == at { end += 1 }
+      removed += @pool.remove_where(edit @chains[at], end - start, each => {
+        is_among(each, start, end, stamp_at)
+      })
+    }
+
+    start = end
   }
 
-  if is_found { @size -= 1 }
-  is_found
+  // A message stays in the far chain for a while after the ring has reached it.
+  removed += @pool.remove_where(edit @chains[far], count - removed, each => {
+    is_among(each, 0, count, stamp_at)
+  })
+
+  @size -= removed
+  removed
+}
+
+// Whether `stamp` is one of the sorted stamps from `start` up to `end`, of which there are some.
+inline fn is_among(stamp: Stamp, start: Int, end: Int, stamp_at: fn(Int) -> Stamp) -> Bool {
+  var low = start, high = end
+  while high - low > 1 {
+    middle = (low + high) / 2
+    if stamp.is_before(stamp_at(middle)) { high = middle } else { low = middle }
+  }
+
+  stamp == stamp_at(low)
 }
 
 // Moves up to `most` of the messages that are for `processes` to another calendar. Returns whether
@@ -219,6 +241,12 @@ inline fn Calendar.is_in_ring(self, time: Time) -> Bool {
 }
 
 inline fn Calendar.day_chain(self, day: Int) -> Int { first_day + (day & (@day_count - 1)) }
+
+// The segment or the day that a stamp belongs in, unless it's beyond the ring.
+inline fn Calendar.near_chain(self, stamp: Stamp) -> Int? {
+  if u64(stamp.time) < @tomorrow { return @segment_for(stamp) }
+  if @is_in_ring(stamp.time) { @day_chain(stamp.time >> @day_bits) } else { none }
+}
 
 inline fn Calendar.segment_for(self, stamp: Stamp) -> Int {
   var segment = @earliest_segment

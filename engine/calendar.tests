@@ -39,8 +39,7 @@ test "a calendar agrees with a sorted list while its slabs come and go" (seed: u
       expect calendar.pop() == model.remove(0)
     } else {
       removed = model.remove(rng.below(model.size))
-      expect calendar.remove(removed.stamp)
-      expect not calendar.remove(removed.stamp)
+      for found in [1, 0] { expect calendar.remove_each(1, _ => removed.stamp) == found }
     }
 
     first = model.first()?.stamp else Stamp.last()
@@ -53,6 +52,29 @@ test "a calendar agrees with a sorted list while its slabs come and go" (seed: u
       not calendar.floor().is_before(end)
     }
   }
+}
+
+test "messages are removed together, wherever they're waiting" (seed: u32, usual: u8) {
+  var rng = random.new(seed), calendar = calendar_for(usual, 600), model = List<Envelope<Int>>()
+  for wave in 0..6 {
+    for i in 0..100 {
+      added = envelope_at(wave + rng.below(1 << rng.below(8)), wave * 100 + i)
+      calendar.insert(added)
+      model.push(added)
+    }
+
+    model.sort_by(each => each.stamp.time)
+    for _ in 0..rng.below(80) { expect calendar.pop() == model.remove(0) }
+    share = rng.float()
+    gone = model.filter(_ => rng.chance(share))
+    model.retain(each => not gone.has(each))
+    for found in [gone.size, 0] {
+      expect calendar.remove_each(gone.size, i => gone[i].stamp) == found
+    }
+  }
+
+  expect calendar.size == model.size
+  for envelope in model { expect calendar.pop() == envelope }
 }
 
 test "an instant can have far more messages than the batch, in any order" {

@@ -1,4 +1,5 @@
 // What one worker has sent to the others during a round. These are the messages in transit.
+import sorted
 import ./event { Envelope, Label, Stamp, earlier }
 import ./partition { Partition }
 import ./simulation { Outbox }
@@ -33,6 +34,20 @@ pub inline fn Mailbag.messages_for(self, worker: Int) -> [Envelope<Message>] {
 
 // These are for any of the workers.
 pub inline fn Mailbag.anti_messages(self) -> [Label] { @anti_messages.items() }
+
+// Those for the worker that has the processes from `start` up to `end`, once they've been sorted.
+pub fn Mailbag.anti_messages_for(self, start: Int, end: Int) -> [Label] {
+  all = @anti_messages()
+  all[all.partition_point(label => label.to < start)..all.partition_point(label => label.to < end)]
+}
+
+// Puts each worker's anti-messages together, in the order of their stamps.
+pub fn Mailbag.sort_anti_messages(edit self, partition: Partition) {
+  sorted.sort_unstable(edit @anti_messages.items(), (a, b) => {
+    (first, second) = (partition.owner(a.to), partition.owner(b.to))
+    if first == second { a.stamp.is_before(b.stamp) } else { first < second }
+  })
+}
 
 pub fn Mailbag.clear(edit self) {
   @bounds.fill(0)

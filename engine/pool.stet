@@ -147,28 +147,42 @@ pub fn Pool.sample(self, chain: Chain, edit samples: [Stamp]) {
   }
 }
 
-// Removes the message that has this stamp, and returns false if there's none. The search starts at
-// the newest, since only a recent message can be withdrawn.
-pub fn Pool.remove(edit self, edit chain: Chain, stamp: Stamp) -> Bool {
-  (newest, last) = (chain.newest(), chain.newest_size() - 1)
-  var page = newest, count = last + 1
+// Removes up to `most` messages whose stamps are unwanted, and returns how many it found. The
+// search starts at the newest, since only a recent message can be withdrawn.
+pub fn Pool.remove_where(
+  edit self,
+  edit chain: Chain,
+  most: Int,
+  is_unwanted: fn(Stamp) -> Bool,
+) -> Int {
+  var page = chain.newest(), count = chain.newest_size(), removed = 0
   while page != no_page {
-    if @page(page)[..count].find_where(each => each.stamp == stamp) is some(at) {
-      @page(page)[at] = copy @page(newest)[last]
-      chain.end -= 1
-      if last == 0 {
-        older = Chain { end: (Int(@links[newest]) + 1) * page_size, pages: chain.pages - 1 }
-        chain = if older.is_empty() { Chain {} } else { older }
-        @vacate(newest)
+    older = @links[page]
+    for at in reverse 0..count {
+      if removed == most { return removed }
+      if is_unwanted(@page(page)[at].stamp) {
+        newest = @pop(edit chain)
+        @page(page)[at] = newest
+        removed += 1
       }
-
-      return true
     }
 
-    (page, count) = (@links[page], page_size)
+    (page, count) = (older, page_size)
   }
 
-  false
+  removed
+}
+
+fn Pool.pop(edit self, edit chain: Chain) -> Envelope<Message> {
+  (page, last) = (chain.newest(), chain.newest_size() - 1)
+  chain.end -= 1
+  if last == 0 {
+    older = Chain { end: (Int(@links[page]) + 1) * page_size, pages: chain.pages - 1 }
+    chain = if older.is_empty() { Chain {} } else { older }
+    @vacate(page)
+  }
+
+  @page(page)[last]
 }
 
 pub fn Pool.add(edit self, take slab: Slab<Message>) {

@@ -29,7 +29,9 @@ test "chains agree with lists while slabs come and go" (seed: u32) {
       lists[a].push(step)
     } else if rng.below(10) > 0 {
       stamp = numbered(lists[a].swap_remove(rng.below(lists[a].size))).stamp
-      expect pool.remove(edit chains[a], stamp) and not pool.remove(edit chains[a], stamp)
+      for found in [1, 0] {
+        expect pool.remove_where(edit chains[a], 1, each => each == stamp) == found
+      }
     } else {
       drained = replace(edit chains[a], Chain {})
       pool.drain(drained, (edit same, envelope) => same.append(edit chains[b], envelope))
@@ -39,6 +41,17 @@ test "chains agree with lists while slabs come and go" (seed: u32) {
 
     expect messages(pool, chains[a]) == lists[a] and messages(pool, chains[b]) == lists[b]
   }
+}
+
+test "many messages are removed in one search, newest first" {
+  var pool = Pool<Int>.new(1), chain = Chain {}
+  pool.add(Slab.new(numbered(0)))
+  all = List.filled_by(each(48, 49), serial => serial)
+  for serial in all { pool.append(edit chain, numbered(serial)) }
+  (spacing, most) = (each(1, 2, 16), each(0, 20, 99))
+  gone = copy all.filter(serial => serial % spacing == 0).last_items(most)
+  expect pool.remove_where(edit chain, most, stamp => stamp.serial % spacing == 0) == gone.size
+  expect messages(pool, chain).sorted() == all.filter(serial => not gone.has(serial))
 }
 
 test "samples are spread over a chain, and a freed chain's pages can be used again" {

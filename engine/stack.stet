@@ -18,12 +18,6 @@ pub inline fn Stack.push(edit self, item: T) {
   @size += 1
 }
 
-pub inline fn Stack.pop(edit self) -> T? {
-  if @size == 0 { return none }
-  @size -= 1
-  @slots[@size]
-}
-
 pub inline fn Stack.truncate(edit self, size: Size) {
   require size <= @size
 

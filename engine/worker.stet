@@ -128,6 +128,7 @@ pub fn Worker.run_round<State: Plain, Message: Plain, Output: Plain, E>(
     @speculate(orders.gvt, orders.end, partition, handle)
   }
 
+  @outgoing.sort_anti_messages(partition)
   @find_floor(orders.end)
 }
 
@@ -230,9 +231,9 @@ simd fn Worker.receive(edit self, in_transit: [Mailbag<Message>]) {
       for envelope in messages { @make_way_for(envelope.label()) }
     }
 
-    for label in bag.anti_messages() {
-      if @owns(label.to) { @annihilate(label) }
-    }
+    labels = bag.anti_messages_for(@first_process, @first_process + @processes.size)
+    for label in labels { @roll_back(label.to, label.stamp) }
+    annihilate(edit @pending, labels.size, i => labels[i].stamp)
   }
 
   @finish_cascade()
@@ -426,9 +427,16 @@ inline fn Worker.make_way_for(edit self, label: Label) {
   }
 }
 
-fn Worker.annihilate(edit self, label: Label) {
-  @roll_back(label.to, label.stamp)
-  if not @pending.remove(label.stamp) { panic("an anti-message always follows its twin") }
+// Removes the twins of some anti-messages, which are in order. One at a time, it could take a
+// search of the whole calendar for each.
+inline fn annihilate<Message: Plain>(
+  edit pending: Calendar<Message>,
+  count: Int,
+  stamp_at: fn(Int) -> Stamp,
+) {
+  if count > 0 and pending.remove_each(count, stamp_at) < count {
+    panic("an anti-message always follows its twin")
+  }
 }
 
 // Undoes a process's steps from `from` on. The caller has to finish the cascade.
@@ -483,5 +491,18 @@ spec fn Worker.has_gone_back_to(self, at: Int, undone: Int, from: Stamp) -> Bool
 }
 
 fn Worker.finish_cascade(edit self) {
-  while @work_list.pop() is some(serial) { @annihilate(@outbox.sent(serial).label()) }
+  var done = 0
+  while done < @work_list.size {
+    label = @outbox.sent(@work_list.items()[done]).label()
+    @roll_back(label.to, label.stamp)
+    done += 1
+  }
+
+  edit serials = @work_list.items()
+  sorted.sort_unstable(
+    edit serials,
+    (a, b) => @outbox.sent(a).stamp.is_before(@outbox.sent(b).stamp),
+  )
+  annihilate(edit @pending, serials.size, i => @outbox.sent(serials[i]).stamp)
+  @work_list.truncate(0)
 }

@@ -43,6 +43,7 @@ fn orders() -> Orders {
 fn deliver(edit worker: DigitWorker, messages: [Envelope<Int>], withdrawn: [Envelope<Int>] = []) {
   var bag = Mailbag<Int>.new(8, 8, 2, digit(0, 0))
   for each in withdrawn { bag.post_anti_message(each.label()) }
+  bag.sort_anti_messages(halves)
   for each in messages {
     worker.pending.insert(each)
     worker.make_way_for(each.label())
@@ -107,9 +108,9 @@ test "cancelback returns the furthest-future messages to their senders" {
   expect worker.states() == [929, 929] and worker.allowance.credit == 30
   worker.run_round(Orders { ..orders(), cancelback: :half_of_growth }, halves, [], append_digit)
   expect worker.states() == [92, 92] and worker.allowance.credit == 31
-  expect take_mail(edit worker) == ["-53", "-23"]
+  expect take_mail(edit worker) == ["-23", "-53"]
   worker.run_round(Orders { ..orders(), cancelback: :half }, halves, [], append_digit)
-  expect worker.states() == [92, 0] and take_mail(edit worker) == ["-22", "-21"]
+  expect worker.states() == [92, 0] and take_mail(edit worker) == ["-21", "-22"]
 }
 
 test "mail that hasn't been delivered counts as unfinished" {
