@@ -121,7 +121,7 @@ Pending messages wait unsorted in a calendar, which sorts a few thousand at a ti
 Start reading at engine/coordinator.stet, and then engine/worker.stet and engine/calendar.stet.
 
 ## What's proved, and what's tested
-The proofs are about the engine's parts. That a whole run matches a sequential one, releases only final output, finishes in `peak_buffers`, reports a shortage exactly and hides failures that were rolled back is only tested. A proof covers the calls that return, and for generic code, the types that this project gives it.
+The proofs are about the engine's parts. That a whole run matches a sequential one, releases only final output, finishes in `peak_buffers`, reports a shortage exactly and hides failures that were rolled back is only tested. No claim says that GVT ever advances, or how long anything takes. A proof covers the calls that return, and for generic code, the types that this project gives it.
 
 | Part | Proved | Where the proof stops, and tests take over |
 |-|-|-|
@@ -136,7 +136,7 @@ The proofs are about the engine's parts. That a whole run matches a sequential o
 | Credit and room | Sharing out makes and loses no credit, and gives out no more room than is free. Handling events keeps the sum of free and spent credit, and runs up no debt. A final step frees its room, and a credit if it sent nothing. | What each event is charged, the totals over a whole run, making room for the event at GVT, and deciding on a shortage. |
 | Partition | The thread that's computed for a process is the one whose range holds it. | Moving processes. |
 
-**Checked by the compiler:** once a run has been set up, nothing allocates until its final states are listed. That covers a run on one thread, the workers' rounds and all the work between rounds (proved.stet). It leaves out your handler, your `release` and Stet's own parallel loop. A worker's round also can't fail, so a handler's failure only gets out when the coordinator tries one event again.
+**Checked by the compiler:** once a run has been set up, nothing allocates until its final states are listed. That covers a run on one thread, the workers' rounds and all the work between rounds, for a model made of Ints (proved.stet). It leaves out your handler, your `release` and Stet's own parallel loop. A worker's round also can't fail, so a handler's failure only gets out when the coordinator tries one event again.
 
 **Checked as it runs:** the event that's tried again is at GVT, so it can't be undone. No worker starts a burst before GVT, no more messages exist than there's room for in the buffers and saved states, no fixed list overflows, and every anti-message finds its twin. A bug there would be a panic.
 

@@ -186,7 +186,7 @@ pub fn Coordinator.run_rounds<State: Plain, Message: Plain, Output: Plain, E>(
 
 // Returns GVT and the *leader*, which is the worker that has the earliest pending event.
 fn Coordinator.find_gvt(self) -> (Stamp, Int) {
-  // No worker has anything pending or in transit before it, and it's no earlier than it has to be.
+  // It's the earliest of the workers' floors and their mailbags' marks.
   claim every number in 0..@workers.size { @workers.at(number).is_done_before(result.0) }
   claim result.0 == Stamp.last() or any number in 0..@workers.size {
     result.0 == @workers.at(number).floor or result.0 == @workers.at(number).outgoing.earliest

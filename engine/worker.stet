@@ -176,7 +176,7 @@ pub fn Worker.rehearse<State: Plain, Message: Plain, Output: Plain, E>(
 }
 
 fn Worker.collect_fossils(edit self, gvt: Stamp, layout: Layout) {
-  // Only what's before GVT is collected, and so released.
+  // From steps that are in order, only what's before GVT is collected, and so released.
   claim before collect<State, Message, Output>(steps) {
     if is_in_order(steps) {
       every step in steps { step.envelope.stamp.is_before(gvt) }
@@ -291,7 +291,7 @@ simd fn Worker.handle_burst<State: Plain, Message: Plain, Output: Plain, E>(
   serial_limit: Int,
   handle: pure fn(edit State, Event<Message>, edit Outbox<Message>) -> Output? fails E,
 ) -> Bool {
-  // An event pays for the messages that it adds, and never runs up a debt to do so.
+  // Whatever credit is spent is counted as growth, and it never runs up a debt.
   claim @allowance.credit + @speculation.growth == old @allowance.credit + old @speculation.growth
   claim @allowance.credit >= min(old @allowance.credit, 0)
 
@@ -444,7 +444,7 @@ fn Worker.roll_back(edit self, number: u32, from: Stamp) {
   spec at = number - old @first_process
   spec was = (old @processes).items()[at]
 
-  // It leaves no step from `from` on, and has the state from before the earliest that it undid.
+  // Its newest step is then before `from`. If it went back, it has an undone step's saved state.
   claim @history.ends_before(@processes.items()[at].newest_step, from)
   claim if (old @history).ends_before(was.newest_step, from) {
     identical(self, old self)
