@@ -1,6 +1,9 @@
 # Notes
 
 ## Open questions about the spec
+- **Must a run match the sequential one even if its handler panics or loops on a state that only speculation reaches?** It doesn't: a model that's right on one thread can crash or hang on two, and README.md tells handlers to fail there instead. Stet only contains a panic in an isolated task, which can't change a worker in place. So a yes needs another design.
+- **Is it a shortage if the machine can't supply the memory that the limits ask for?** We say no. Such a `max_sends`, `buffers` or `saved_states` runs the program out of memory as the run starts. The alternative is a limit in bytes, which `run` would check first.
+- **Should threads beyond the machine's cores be ignored?** Each gets its own share of the processes, so that the statistics are the same on any machine. That can make a run over 100 times slower.
 - **Which messages are "furthest-future"?** We take those that were *sent* latest, as Jefferson's cancelback does, and each thread returns the later half of its own. A message that's due late but whose sender is already final can't go back, since its sender can't roll back.
 - **What is "the sequential run's memory"?** We count message buffers: the most messages that exist at once, including the one being handled and those that it sends. The margin is then fixed when the run starts, and README.md states it.
 
@@ -9,7 +12,7 @@
 2. Simultaneous events happen in one fixed order, and nothing happens before its cause.
 3. Output that I've been given is never taken back, repeated or out of order.
 4. The engine's memory is fixed when a run starts, however long it runs.
-5. With the stated margin over the sequential run's memory, my run finishes. With less, I'm told so, and it never hangs or drops a message.
+5. With the stated margin over the sequential run's memory, my run finishes, even if a future that's rolled back would never have ended. With less, I'm told so, and it never hangs or drops a message.
 6. A failure that happened only in a future that was rolled back never reaches me.
 
 ## Other rules

@@ -46,7 +46,7 @@ barges seen: [2, 1, 2, 1]
 
 - **States, messages and outputs are plain values,** with arrays in place of lists. A handler can read anything that it captures, such as a map. Keep a random number generator in the state, so that it rolls back too.
 - **An event returns at most one output,** and sends at most `max_sends` messages. That's 16 unless you tell `Simulation.new` otherwise.
-- **A handler should fail, and not panic or loop,** if a state makes no sense. Speculation can show it states that a sequential run never reaches. A failure only ends the run if its event becomes final.
+- **A handler should fail, and not panic or loop,** if a state makes no sense. Speculation can show it states that a sequential run never reaches. A failure only ends the run if its event becomes final. A panic, such as a bad index or an overflow, ends the program at once.
 - **Give neighbors nearby numbers.** Each thread gets a run of consecutive processes, and traffic between threads is what causes rollbacks. The runs shift if one thread is busier than the rest.
 
 ### Simultaneous events
@@ -104,7 +104,7 @@ bench/batch.stet runs a modeller's batch, as in `--load hops --threads 4`. These
 | `hops`: random hops with delays up to 1,000, and output from most | 16 million | 0.6 s, 7 MB | 0.55 s, 4 MB |
 | `ties`: the same with delays up to 3 | 16 million | 0.7 s, 7 MB | 0.8 s, 4 MB |
 
-Any speedup depends on the model. Threads gain little if the handler is cheap, most messages cross between them and most events have output, which only one thread can release. With only 64 locks, four threads take three or four times as long as one. More threads than cores only adds rollbacks.
+Any speedup depends on the model. Threads gain little if the handler is cheap, most messages cross between them and most events have output, which only one thread can release. With only 64 locks, four threads take three or four times as long as one. More threads than cores only slows a run. On four cores, the demo takes 2 s with 256 threads, or 20 s if it also has no spare buffers.
 
 package.counts is a profile that saves about 5% on one thread. bench/train.sh says how to take it again.
 
