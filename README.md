@@ -46,6 +46,7 @@ barges seen: [2, 1, 2, 1]
 
 - **States, messages and outputs are plain values,** with arrays in place of lists. A handler can read anything that it captures, such as a map. Keep a random number generator in the state, so that it rolls back too.
 - **An event returns at most one output,** and sends at most `max_sends` messages. That's 16 unless you tell `Simulation.new` otherwise.
+- **A model can declare a `lookahead`** to `Simulation.new`, which is the least delay of a message to another process. It's 0 by default. In every kind of run, a shorter delay fails with `SendError.too_soon`. It doesn't apply to starting events, or to a process's messages to itself.
 - **A handler should fail, and not panic or loop,** if a state makes no sense. Speculation can show it states that a sequential run never reaches. A failure only ends the run if its event becomes final. A panic, such as a bad index or an overflow, ends the program at once.
 - **Give neighbors nearby numbers.** Each thread gets a run of consecutive processes, and traffic between threads is what causes rollbacks. The runs shift if one thread is busier than the rest.
 

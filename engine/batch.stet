@@ -6,7 +6,7 @@ import ./scale { Bounds }
 import ./sorter { Sorter, SorterCapacity }
 
 // How many events ahead a process's state is fetched.
-const lookahead = 8
+const fetch_ahead = 8
 
 pub type Batch<Message: Plain> {
   pub readonly capacity: SorterCapacity,
@@ -29,7 +29,7 @@ pub data Burst<Message: Plain> {
 }
 
 pub fn Batch.new(capacity: SorterCapacity, filler: Envelope<Message>) -> Batch<Message> {
-  items = List.filled(headroom(capacity) + capacity + lookahead, filler)
+  items = List.filled(headroom(capacity) + capacity + fetch_ahead, filler)
   Batch { capacity, items, sorter: Sorter.new(capacity) }
 }
 
@@ -88,7 +88,7 @@ pub inline fn Batch.burst(self, most: Int) -> Burst<Message> {
   is_one_depth = first.time == @boundary.time and first.depth() == @boundary.depth()
   Burst {
     events: @items[@next..@next + count],
-    upcoming: @items[@next + lookahead..@next + lookahead + count],
+    upcoming: @items[@next + fetch_ahead..@next + fetch_ahead + count],
     fence,
     horizon: if is_one_depth { -1 } else { @boundary.time },
   }

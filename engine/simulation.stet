@@ -9,6 +9,7 @@ pub type SendError =
   | in_the_past
   | too_many_sends(max_sends: Int)
   | endless_instant
+  | too_soon(delay: Int, lookahead: Int)
 
 SendError is Shown {
   fn text(self) -> Text {
@@ -17,6 +18,9 @@ SendError is Shown {
       :in_the_past => "a message was sent into the past"
       :too_many_sends(limit) => "an event sent more messages than max_sends, which is {limit}"
       :endless_instant => "a chain of 2^32 messages was sent without any time passing"
+      :too_soon(delay, lookahead) =>
+        "a message was sent to another process with a delay of {delay}, "
+          + "but the lookahead is {lookahead}"
     }
   }
 }
@@ -25,19 +29,22 @@ pub type Simulation<State: Plain, Message: Plain> {
   pub readonly states: List<State>,
   pub readonly until: Time,
   pub readonly max_sends: Size,
+  pub readonly lookahead: Time,
   internal readonly starts: List<Envelope<Message>> = [],
 } where states.size <= max_processes
 
 // Makes a simulation with one process for each of `states`, numbered from 0. It ends just before
-// the time `until`. One event may send at most `max_sends` messages.
+// the time `until`. One event may send at most `max_sends` messages. `lookahead` is the least delay
+// of a message from one process to another.
 pub fn Simulation.new(
   take states: List<State>,
   until: Time,
   max_sends: Size = 16,
+  lookahead: Time = 0,
 ) -> Simulation<State, Message> {
   require states.size <= max_processes
 
-  Simulation { states, until, max_sends }
+  Simulation { states, until, max_sends, lookahead }
 }
 
 // Adds a starting event.
@@ -69,6 +76,7 @@ pub type Outbox<Message: Plain> {
   process_count: Size,
   until: Time,
   max_sends: Size,
+  lookahead: Time,
   ring: List<Envelope<Message>>,  // Its size is a power of two.
   time: Time = 0,                 // These four are about the event that is sending.
   depth: u32 = 0,
@@ -88,6 +96,7 @@ internal fn Simulation.new_outbox(
     process_count: @states.size,
     until: @until,
     max_sends: @max_sends,
+    lookahead: @lookahead,
     ring: List.filled(ring_size(max(capacity, 2 * @max_sends)), filler),
   }
 }
@@ -126,10 +135,12 @@ internal inline fn Outbox.sent(self, serial: Int) -> read Envelope<Message> {
   @ring[serial & (@ring.size - 1)]
 }
 
-// Sends `message` to process `to`, where it arrives after `delay`, which may be 0. A message that
-// would arrive after the simulation has ended is dropped.
+// Sends `message` to process `to`, where it arrives after `delay`. That has to be at least the
+// lookahead, or 0 if a process sends to itself. A message that would arrive after the simulation
+// has ended is dropped.
 pub inline fn Outbox.send(edit self, to: Int, delay: Int, message: Message) fails SendError {
   spec serial = old @next_serial
+  spec lookahead = old @lookahead
   spec is_in_time = (old @time) + delay < old @until
 
   // Each bad send fails in its own way, and no other send fails.
@@ -137,6 +148,8 @@ pub inline fn Outbox.send(edit self, to: Int, delay: Int, message: Message) fail
     fails :no_such_process(to)
   } else if delay < 0 {
     fails :in_the_past
+  } else if to + 1 != @origin and delay < lookahead {
+    fails :too_soon(delay, lookahead)
   } else if is_in_time and delay == 0 and @depth == u32.max_value() {
     fails :endless_instant
   } else if is_in_time and serial - @first_send >= @max_sends {
@@ -166,7 +179,11 @@ pub inline fn Outbox.send(edit self, to: Int, delay: Int, message: Message) fail
   }
 
   if not (0 <= to < @process_count) { fail :no_such_process(to) }
-  if delay < 0 { fail :in_the_past }
+  if delay < @lookahead {
+    if delay < 0 { fail :in_the_past }
+    if to + 1 != @origin { fail :too_soon(delay, @lookahead) }
+  }
+
   if delay >= @until - @time { return }
   if @depth == u32.max_value() and delay == 0 { fail :endless_instant }
   if @send_count() >= @max_sends { fail :too_many_sends(@max_sends) }

@@ -15,6 +15,7 @@ pub data World {
   tick_bits: Int where 0 <= it <= 52 = 0,   // Delays are in ticks, and a tick is 2 to this power.
   has_hot_spot: Bool = false,               // Whether most messages go to a process that moves.
   is_fragile: Bool = false,                 // Whether a few states make the handler fail.
+  has_lookahead: Bool = false,
 }
 
 pub data Token { fuel: Int, value: u64 }
@@ -24,6 +25,10 @@ pub data Entry { time: Int, process: Int, value: u64, state: u64 }
 pub data Broken { time: Int, process: Int }
 
 pub fn World.until(self) -> Int { @ticks << @tick_bits }
+
+pub fn World.lookahead(self) -> Int {
+  if @has_lookahead { (1 + @seed % (@max_delay + 1)) << @tick_bits } else { 0 }
+}
 
 fn World.any_delay(self, edit rng: random.Rng) -> Int { rng.below(@max_delay + 1) << @tick_bits }
 
@@ -37,7 +42,7 @@ pub fn World.first_sends(self) -> List<Send> {
   sends
 }
 
-pub fn World.react(self, state: u64, time: Int, token: Token) -> Reaction {
+pub fn World.react(self, process: Int, state: u64, time: Int, token: Token) -> Reaction {
   var rng = random.stream(state ^ token.value, time), sends = List<Send>(), fuel = token.fuel - 1
   count = if rng.below(4) == 0 { rng.between(1, max_sends) } else { 1 }
   for left in reverse 0..count {
@@ -46,7 +51,7 @@ pub fn World.react(self, state: u64, time: Int, token: Token) -> Reaction {
     fuel -= share
     is_hot = @has_hot_spot and rng.below(8) > 0
     to = if is_hot { (time >> @tick_bits) / 20 % @processes } else { rng.below(@processes) }
-    delay = @any_delay(edit rng)
+    delay = max(@any_delay(edit rng), if to == process { 0 } else { @lookahead() })
     sends.push(Send { to, delay, token: Token { fuel: share, value: rng.next() } })
   }
 
@@ -54,7 +59,8 @@ pub fn World.react(self, state: u64, time: Int, token: Token) -> Reaction {
 }
 
 pub fn World.simulation(self) -> Simulation<u64, Token> {
-  var simulation = Simulation<u64, Token>.new(List.filled(@processes, 0), @until(), max_sends)
+  var simulation =
+    Simulation<u64, Token>.new(List.filled(@processes, 0), @until(), max_sends, @lookahead())
   for send in @first_sends() {
     simulation.schedule(send.to, send.delay, send.token) catch e { panic("{e}") }
   }
@@ -69,7 +75,7 @@ pub fn World.handle(
   event: Event<Token>,
   edit outbox: Outbox<Token>,
 ) -> Entry? {
-  reaction = @react(state, event.time, event.message)
+  reaction = @react(event.process, state, event.time, event.message)
   state = reaction.state
   for send in reaction.sends {
     outbox.send(send.to, send.delay, send.token) catch e { panic("{e}") }

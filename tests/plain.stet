@@ -27,7 +27,7 @@ pub fn run(world: World) -> Outcome {
   while waiting.find_min_by(each => each.order) is some(first) {
     Waiting { order, to: process, token } = waiting.swap_remove(first)
     (time, depth, _, _) = order
-    reaction = world.react(outcome.states[process], time, token)
+    reaction = world.react(process, outcome.states[process], time, token)
     if reaction.is_broken {
       outcome.broken = Broken { time, process }
       break

@@ -4,7 +4,13 @@ import timewarp { Event, Limits, Outbox, Statistics }
 import ./chaos { Broken, Entry, Token, World }
 import ./plain
 
-pub type Fault = broken | past_the_last_process | before_the_first_process | in_the_past | too_many
+pub type Fault =
+  | broken
+  | past_the_last_process
+  | before_the_first_process
+  | in_the_past
+  | too_many
+  | too_soon
 
 pub data Traps {
   world: World,
@@ -15,7 +21,14 @@ pub data Traps {
   fatal: Int? = none,     // Which of the sequential run's events fails.
 }
 
-pub fn Traps.new(world: World, fault: Fault) -> Traps {
+pub fn Traps.new(any_world: World, fault: Fault) -> Traps {
+  // A send can only be too soon if there's a lookahead, and another process.
+  world = if fault == :too_soon {
+    World { ..any_world, has_lookahead: true, processes: max(any_world.processes, 2) }
+  } else {
+    any_world
+  }
+
   expected = plain.run(world)
   Traps { world, fault, true_states: Set.of(expected.log.map(entry => entry.state)), expected }
 }
@@ -30,7 +43,9 @@ fn Traps.handle(self, edit state: u64, event: Event<Token>, edit outbox: Outbox<
       :past_the_last_process => outbox.send(@world.processes, 0, event.message)
       :before_the_first_process => outbox.send(-1, 0, event.message)
       :in_the_past => outbox.send(0, -1, event.message)
-      :too_many => for _ in 0..=chaos.max_sends { outbox.send(0, 0, event.message) }
+      :too_many => for _ in 0..=chaos.max_sends { outbox.send(event.process, 0, event.message) }
+      :too_soon =>
+        outbox.send((event.process + 1) % @world.processes, @world.lookahead() - 1, event.message)
     }
   }
 
@@ -44,6 +59,7 @@ fn Traps.failure_at(self, entry: Entry) -> Text {
     :before_the_first_process => "{timewarp.SendError.no_such_process(-1)}"
     :in_the_past => "{timewarp.SendError.in_the_past}"
     :too_many => "{timewarp.SendError.too_many_sends(chaos.max_sends)}"
+    :too_soon => "{timewarp.SendError.too_soon(@world.lookahead() - 1, @world.lookahead())}"
   }
 }
 
