@@ -29,6 +29,9 @@ pub data Limits {
   buffers: BufferCount,
   // How many events each thread can have handled that aren't final yet.
   saved_states: Capacity = 1024,
+  // Whether the threads only run as far ahead as the model's lookahead makes safe. The handler then
+  // never meets a state that a sequential run doesn't.
+  cautious: Bool = false,
 }
 
 pub data Statistics {
