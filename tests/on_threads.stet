@@ -1,8 +1,11 @@
-// Runs models that fail on real threads, which a test never has. test/failures.sh builds it.
+// Tries failures and cautious runs on real threads, which a test never has. test/failures.sh builds
+// it.
 import cores
 import timewarp { Limits, Statistics }
 import ./chaos { World }
+import ./plain
 import ./traps { Fault, Traps }
+import ./witness
 
 const seeds: u32 = 60
 
@@ -33,6 +36,15 @@ fn check_all() -> List<Statistics?> {
     }
 
     if sprung < Int(seeds) / 2 { panic("only {sprung} runs met a trap for {fault.name}") }
+  }
+
+  for seed in 0..seeds {
+    busy = World { seed, processes: 24, starts: 200, fuel: 20, max_delay: seed % 50 }
+    world = World { ..busy, is_fragile: seed % 5 == 0, has_lookahead: seed % 3 > 0 }
+    peak = plain.run(world).peak_buffers
+    for buffers in [peak - 1, peak, peak + 1000] {
+      statistics.push(witness.check(world, Limits { threads: 2 + seed % 7, buffers }))
+    }
   }
 
   statistics
