@@ -34,9 +34,10 @@ pub type Shortage = sequential.Shortage
 // Runs a simulation on several threads, in fixed memory, with the results of `run_sequentially`.
 // `release` is called on this thread, with each output in order, once it can't be undone.
 //
-// `handle` may be called many times for one event, and on states that a sequential run never
-// reaches. If it meets one that makes no sense, it should fail, and not panic or loop. A failure
-// ends the run only if its event becomes final, after all earlier output has been released.
+// `handle` may be called many times for one event. Unless the limits ask for a cautious run, it may
+// also be given states that a sequential run never reaches. If it meets one that makes no sense, it
+// should fail, and not panic or loop. A failure ends the run only if its event becomes final, after
+// all earlier output has been released.
 pub fn run<State: Plain, Message: Plain, Output: Plain, E>(
   model: Simulation<State, Message>,
   limits: Limits,

@@ -4,7 +4,7 @@
 import ./allowance { Allowance, share_out }
 import ./calendar { Calendar, overhead }
 import ./crew { Crew }
-import ./event { Envelope, Event, Stamp, earlier }
+import ./event { Envelope, Event, Stamp, Time, earlier }
 import ./finals { Merger }
 import ./history { Capacity }
 import ./layout { Extent, Layout }
@@ -14,7 +14,7 @@ import ./pool { Shelf, slab_size }
 import ./scale { Range }
 import ./sequential { Shortage }
 import ./simulation { Outbox, Simulation }
-import ./window { Activity, Window }
+import ./window { Activity, Window, cautious_end }
 import ./worker { Cancelback, Orders, Tally, Worker, reach }
 
 // Collecting this many takes less time than starting a parallel loop.
@@ -46,6 +46,7 @@ pub data Run<State: Plain> { states: List<State>, statistics: Statistics }
 
 pub type Coordinator<State: Plain, Message: Plain, Output: Plain> {
   limits: Limits,
+  lookahead: Time,
   partition: Partition,
   window: Window,
   merger: Merger<Output>,
@@ -113,6 +114,7 @@ fn Coordinator.new(
 
   var coordinator = Coordinator {
     limits,
+    lookahead: model.lookahead,
     partition,
     window: Window.new(reach(limits.saved_states)),
     merger: Merger<Output>.new(count, limits.saved_states),
@@ -156,8 +158,7 @@ pub fn Coordinator.run_rounds<State: Plain, Message: Plain, Output: Plain, E>(
   var previous = first
   while previous != Stamp.last() {
     (gvt, leader) = @find_gvt()
-    slowest = @workers.at(leader).floor.time
-    end = if gvt.time == Int.max_value() { gvt } else { @window.advance(gvt, slowest) }
+    end = @choose_end(gvt, leader)
     var orders = Orders { gvt, end, layout: @layout(previous, gvt) }
     free = @hand_over_mail()
 
@@ -214,6 +215,13 @@ fn Coordinator.find_gvt(self) -> (Stamp, Int) {
   }
 
   (gvt, leader)
+}
+
+// Returns where the next round ends.
+fn Coordinator.choose_end(edit self, gvt: Stamp, leader: Int) -> Stamp {
+  if gvt.time == Int.max_value() { return gvt }
+  if @limits.cautious { return cautious_end(gvt, @lookahead) }
+  @window.advance(gvt, @workers.at(leader).floor.time)
 }
 
 fn Coordinator.run_workers<State: Plain, Message: Plain, Output: Plain, E>(

@@ -49,7 +49,7 @@ pub fn Window.advance(edit self, gvt: Stamp, slowest: Time) -> Stamp {
   is_narrowest = @bits == one_depth or @idle_rounds >= max_idle_rounds
   if is_narrowest and gvt.depth() < u32.max_value() {
     @end_time = gvt.time
-    return Stamp.new(gvt.time, gvt.depth() + 1, 0, 0)
+    return cautious_end(gvt, 0)
   }
 
   width = 1 << max(@bits, 0)
@@ -57,6 +57,35 @@ pub fn Window.advance(edit self, gvt: Stamp, slowest: Time) -> Stamp {
   @end_time = start.saturating_add(width / 2).saturating_add(width) / width * width
   if @end_time <= start { @end_time = Int.max_value() }
   Stamp.at(@end_time)
+}
+
+// Returns where a round of a cautious run ends. No process can still hear from another before then,
+// so every event in the round has its true state. Cancelback may undo one, but what that sent to
+// other processes hasn't been handled, since it's due after the end of every round so far.
+pub fn cautious_end(gvt: Stamp, lookahead: Time) -> Stamp {
+  require gvt.time < Int.max_value()
+
+  claim gvt.is_before(result), result.serial == 0
+
+  // An event that isn't final can't send anything into the round, if it keeps to the lookahead.
+  claim every cause: Stamp, sent: Stamp {
+    is_possible = sent.time >= cause.time + lookahead
+      and (cause.time, cause.depth()) < (sent.time, sent.depth())
+    if is_possible and not cause.is_before(gvt) { not sent.is_before(result) }
+  }
+
+  // The round has all that's within the lookahead, and all of GVT's own depth.
+  claim every stamp: Stamp {
+    is_near = stamp.time < min(gvt.time + lookahead, Int.max_value())
+      or (stamp.time, stamp.depth()) == (gvt.time, gvt.depth())
+    if is_near { stamp.is_before(result) }
+  }
+
+  if lookahead == 0 and gvt.depth() < u32.max_value() {
+    return Stamp.new(gvt.time, gvt.depth() + 1, 0, 0)
+  }
+
+  Stamp.at(gvt.time.saturating_add(max(lookahead, 1)))
 }
 
 // Takes the number of events that became final in a round.

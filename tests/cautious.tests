@@ -1,4 +1,4 @@
-import timewarp { Limits, Run }
+import timewarp { Event, Limits, Outbox, Run, SendError, Shortage, Simulation }
 import ./chaos { World }
 import ./plain
 import ./reservoir { Manner, Reservoir }
@@ -26,6 +26,89 @@ test "a handler that would panic or loop in a false state finishes a cautious ru
   run = run_reservoir(model, limits, edit outputs)
   expect outputs == List.filled_by(20, i => [10, 11, 12, 14][i % 4])
   expect run.statistics.events == 30 and run.states == [0, 0]
+}
+
+test "a cautious run reports a shortage" {
+  model = Reservoir { manner: :fragile, locks: 1, until: 300 }
+  var outputs = List<Int>()
+  expect run_reservoir(
+    model,
+    Limits { threads: 2, buffers: 3, cautious: true },
+    edit outputs,
+  ) fails Shortage { time: 0, needed: 4, buffers: 3 }
+  expect outputs.is_empty()
+}
+
+type Kind = sequential | ordinary | cautious
+
+// Returns the final states.
+fn Kind.run<Message: Plain, Output: Plain, E>(
+  self,
+  simulation: Simulation<Int, Message>,
+  handle: pure fn(edit Int, Event<Message>, edit Outbox<Message>) -> Output? fails E,
+  edit outputs: List<Output>,
+) -> List<Int> fails Shortage | E {
+  if self == :sequential {
+    return timewarp.run_sequentially(simulation, handle, output => outputs.push(output)).states
+  }
+
+  limits = Limits { threads: 2, buffers: 1000, cautious: self == :cautious }
+  timewarp.run(simulation, limits, handle, output => outputs.push(output)).states
+}
+
+test "every kind of run refuses a send that's too soon, even one that it would drop" {
+  model = Reservoir { manner: :fragile, locks: 1, until: each(300, 3), lookahead: 6 }
+  var outputs = List<Int>()
+  expect each(Kind.all).run(
+    model.simulation(),
+    (edit level, event, edit outbox) => model.handle(edit level, event, edit outbox),
+    edit outputs,
+  ) fails SendError.too_soon(5, 6)
+
+  expect outputs.is_empty()
+}
+
+// README.md's ring. A barge is just its minutes per leg, and a passage is a minute and a lock.
+fn ring(lookahead: timewarp.Time) -> Simulation<Int, Int> {
+  var simulation = Simulation<Int, Int>.new([0, 0, 0, 0], until: 60, lookahead: lookahead)
+  simulation.schedule(0, 0, 25)
+  simulation.schedule(2, 5, 20)
+  simulation
+}
+
+fn sail(edit seen: Int, event: Event<Int>, edit outbox: Outbox<Int>) -> (Int, Int)? {
+  seen += 1
+  outbox.send((event.process + 1) % 4, event.message, event.message)
+  (event.time, event.process)
+}
+
+test "a delay may equal the lookahead, and the output before a shorter one is released" {
+  kind = each(Kind.all)
+  var passages = List<(Int, Int)>()
+  expect kind.run(ring(20), sail, edit passages) == [2, 1, 2, 1]
+  expect passages == [(0, 0), (5, 2), (25, 1), (25, 3), (45, 0), (50, 2)]
+  passages.clear()
+  expect kind.run(ring(21), sail, edit passages) fails SendError.too_soon(20, 21)
+  expect passages == [(0, 0)]
+}
+
+test "a cautious round takes in the whole lookahead, on every thread" {
+  lookahead = each(0, 1, 10, Int.max_value())
+  var simulation = Simulation<Int, Int>.new([0, 0, 0, 0], until: 101, lookahead: lookahead)
+  for process in 0..4 { simulation.schedule(process, 1, 0) }
+  run = timewarp.run(
+    simulation,
+    Limits { threads: 4, buffers: 1000, cautious: true },
+    (edit _, event, edit outbox) => {
+      outbox.send(event.process, 1, 0)
+      some(0)
+    },
+    _ => {},
+  )
+
+  // In the first round only one thread has any room, and the last only releases output.
+  expect run.statistics.events == 400
+  expect run.statistics.rounds == 100.ceil_div(max(lookahead, 1)) + 2
 }
 
 type Threads = Int where 1 <= it <= 9
