@@ -21,6 +21,20 @@ peak=$(field 1 5)
 grep -q '^The runs match\.$' out
 test "$(field 4 3)" -gt 0
 
+# A cautious run needs just the same buffers.
+"$PROGRAM" --cautious --threads 4 --buffers 14998 > out
+grep -q '^4 threads: 2961682 events' out
+grep -q '^51133 barges delivered 10218188 tonnes\.$' out
+grep -q '^The runs match\.$' out
+status=0
+"$PROGRAM" --cautious --threads 4 --buffers 14997 > out 2> error || status=$?
+test $status = 1
+grep -q 'out of memory at time 756006:' error
+
+# With some to spare, it rolls nothing back.
+"$PROGRAM" --cautious --threads 4 > out
+test "$(field 3 3)" = 0
+
 # Every delivery is printed the same, even from a small and crowded network.
 "$PROGRAM" --locks 50 --days 100 --threads 1 --log | grep '^day ' > expected
 "$PROGRAM" --locks 50 --days 100 --threads 7 --log > out

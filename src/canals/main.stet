@@ -20,6 +20,7 @@ data Options {
   threads: WorkerCount?,          // by default, one for each core
   buffers: BufferCount?,          // by default, the sequential run's and 4096 for each thread
   saved_states: Capacity = 1024,  // for each thread
+  cautious: Bool,                 // only run as far ahead as the lookahead makes safe
   log: Bool,                      // print each delivery as it becomes final
 }
 
@@ -67,7 +68,7 @@ fn compare_runs(options: Options) -> Bool {
   start = Clock.monotonic()
   run = timewarp.run(
     simulation,
-    Limits { threads, buffers, saved_states: options.saved_states },
+    Limits { threads, buffers, saved_states: options.saved_states, cautious: options.cautious },
     (edit lock, event, edit outbox) => traffic.handle(network, edit lock, event, edit outbox),
     delivery => {
       ledger.add(delivery)

@@ -26,7 +26,7 @@ table opposite(heading: Heading) -> Heading {
 }
 
 const longest_leg = 120 * 60
-const shortest_leg = 60
+pub const shortest_leg = 60
 const bucket_count = 128  // They have to cover more than the longest leg.
 
 // All that a barge needs to know at one lock. It's kept small and together, to stay in the cache.

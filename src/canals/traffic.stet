@@ -2,13 +2,14 @@
 import random
 import splitmix
 import timewarp { Event, Outbox, SendError, Simulation }
-import ./network { Network }
+import ./network { Network, shortest_leg }
 
 pub const hour = 3600
 pub const day = 24 * hour
 
 const lockage_time = 4 * 60
 const turning_time = 3 * 60  // To fill or drain an empty chamber.
+const lookahead = lockage_time + shortest_leg
 const berths = 8
 const mean_loading_time = 16 * hour
 
@@ -35,7 +36,7 @@ pub fn new_simulation(
 ) -> Simulation<Lock, Message> {
   var rng = random.new(seed), locks = List<Lock>()
   for _ in 0..network.lock_count() { locks.push(Lock { dice: rng.next() }) }
-  var simulation = Simulation<Lock, Message>.new(locks, until, max_sends: 2)
+  var simulation = Simulation<Lock, Message>.new(locks, until, max_sends: 2, lookahead: lookahead)
   for lock in 0..network.lock_count() {
     simulation.schedule(lock, rng.below(mean_loading_time), :loaded) catch e { panic("{e}") }
   }

@@ -16,13 +16,14 @@ test "the canals give the same deliveries and locks on any number of threads" {
     delivery => expected.push(delivery),
   )
 
+  buffers = sequential.peak_buffers + each(0, 500)
   run = timewarp.run(
     simulation,
-    timewarp.Limits { threads: each(1, 2, 7), buffers: sequential.peak_buffers + each(0, 500) },
+    timewarp.Limits { threads: each(1, 2, 7), buffers, cautious: each(false, true) },
     (edit lock, event, edit outbox) => handle(network, edit lock, event, edit outbox),
     delivery => deliveries.push(delivery),
   )
 
   expect expected.size > 100 and deliveries == expected
-  expect run.states == sequential.states
+  expect run.states == sequential.states and simulation.lookahead == 300
 }
