@@ -1,0 +1,41 @@
+// Runs large reservoirs on real threads. test/broadcast.sh builds it.
+import timewarp { Limits }
+import ./reservoir { Reservoir }
+
+data Outcome { events: Int, total: Int, took: Duration }
+
+fn run(model: Reservoir, limits: Limits) -> Outcome {
+  simulation = model.simulation()
+  var total = 0
+  start = Clock.monotonic()
+  finished = timewarp.run(
+    simulation,
+    limits,
+    (edit level, event, edit outbox) => model.handle(edit level, event, edit outbox),
+    output => { total += output },
+  )
+
+  took = Clock.monotonic() - start
+  if finished.states.any(level => level != 0) { panic("a level didn't end at 0") }
+  Outcome { events: finished.statistics.events, total, took }
+}
+
+fn tight_limits(model: Reservoir, cautious: Bool) -> Limits {
+  Limits { threads: 4, buffers: 2 * model.locks + 2, cautious }
+}
+
+fn check(model: Reservoir, cautious: Bool, events: Int, total: Int) {
+  outcome = run(model, tight_limits(model, cautious))
+  Console.print("{model}, cautious {cautious}: {outcome.took.ms()} ms")
+  if (outcome.events, outcome.total) != (events, total) { panic("the results are wrong") }
+}
+
+fn polite(locks: Size) -> Reservoir { Reservoir { manner: :polite, locks, until: 360 } }
+
+fn main() {
+  check(Reservoir { manner: :fragile, locks: 4095, until: 14_400 }, true, 4_914_240, 46_191_600)
+  for cautious in [false, true] {
+    check(polite(100_000), cautious, 3_000_006, 28_200_000)
+    check(polite(800_000), cautious, 24_000_006, 225_600_000)
+  }
+}
