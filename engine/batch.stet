@@ -101,6 +101,11 @@ pub inline fn Batch.holds(self, stamp: Stamp) -> Bool {
   not @is_empty() and not @boundary.is_before(stamp)
 }
 
+// How many of the sorted messages are before `stamp`.
+pub fn Batch.count_before(self, stamp: Stamp) -> Size {
+  @items[@next..@end].partition_point(each => each.stamp.is_before(stamp))
+}
+
 pub inline fn Batch.has_room(self) -> Bool { @late_count < @next }
 
 pub fn Batch.insert(edit self, envelope: Envelope<Message>) {
@@ -115,7 +120,7 @@ pub fn Batch.insert(edit self, envelope: Envelope<Message>) {
 pub fn Batch.remove(edit self, stamp: Stamp) -> Bool {
   require stamp.is_before(@boundary)
 
-  before = @items[@next..@end].partition_point(each => each.stamp.is_before(stamp))
+  before = @count_before(stamp)
   if @items[@next + before].stamp == stamp {
     @items.copy_items(@next, @next + 1, before)
     @next += 1

@@ -156,6 +156,7 @@ pub fn Coordinator.run_rounds<State: Plain, Message: Plain, Output: Plain, E>(
   run_workers: fn(edit Coordinator<State, Message, Output>, Orders),
 ) fails Shortage | E {
   var previous = first
+  var rehearsed: Size? = none  // How many messages the event at GVT sends, once it's been tried.
   while previous != Stamp.last() {
     (gvt, leader) = @find_gvt()
     end = @choose_end(gvt, leader)
@@ -165,10 +166,12 @@ pub fn Coordinator.run_rounds<State: Plain, Message: Plain, Output: Plain, E>(
     // An event at GVT can't be undone, so only a failure or a lack of memory keeps GVT where it
     // was. The first event is checked in the same way, for the sake of the debt.
     if gvt == previous {
-      sends = @workers.at(leader).rehearse(gvt, handle)
+      sends = rehearsed else @workers.at(leader).rehearse(gvt, handle)
+      rehearsed = sends
       orders.cancelback = @unblock(leader, gvt, sends, free)
       @statistics.cancelbacks += Int(orders.cancelback is not none)
     } else {
+      rehearsed = none
       @share_allowance(leader, free)
       if @is_unbalanced(free) { orders.cancelback = :everything }
     }

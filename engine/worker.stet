@@ -9,6 +9,7 @@ import ./history { Capacity, History, Step, is_in_order, no_step }
 import ./layout { Layout }
 import ./mailbag { Mailbag }
 import ./partition { Partition }
+import ./setbacks { Setbacks }
 import ./simulation { Outbox, Simulation }
 import ./stack { Stack }
 
@@ -40,6 +41,7 @@ pub type Worker<State: Plain, Message: Plain, Output: Plain> {
   processes: Stack<Process<State>>,
   outbox: Outbox<Message>,
   history: History<State, Message, Output>,
+  setbacks: Setbacks,
   outbound: Stack<Int>,   // The serials of this round's messages for other workers.
   work_list: Stack<Int>,  // The serials that a cascade of rollbacks has yet to withdraw.
   scratch: List<Int>,
@@ -79,6 +81,7 @@ pub fn Worker.new(
     first_process,
     processes,
     history: History.new(saved_states, Step { envelope: filler, state_before: states[0] }),
+    setbacks: Setbacks.new(filler.label()),
     outbound: Stack.new(round_sends, 0),
     work_list: Stack.new(outbox.capacity(), 0),
     scratch: List.filled(max(saved_states, max_burst + model.max_sends), 0),
@@ -240,7 +243,8 @@ simd fn Worker.receive(edit self, in_transit: [Mailbag<Message>]) {
 }
 
 // Handles events until `end`. It stops sooner if it runs out of room or credit, or meets one that
-// fails. That one stays pending, since its future may yet be rolled back.
+// fails. That one stays pending, since its future may yet be rolled back. It also stops at one
+// that's waiting after a setback.
 fn Worker.speculate<State: Plain, Message: Plain, Output: Plain, E>(
   edit self,
   gvt: Stamp,
@@ -250,6 +254,7 @@ fn Worker.speculate<State: Plain, Message: Plain, Output: Plain, E>(
 ) {
   (first_step, first_serial) = (@history.next, @outbox.next_serial)
   @outbound.truncate(0)
+  @setbacks.forget_through(gvt)
   serial_limit = min(first_serial + min(@allowance.room, @outbound.room()), @last_free_serial())
   while @pending.prepare(end) {
     first = copy @pending.batch.first().stamp
@@ -262,6 +267,9 @@ fn Worker.speculate<State: Plain, Message: Plain, Output: Plain, E>(
       room = min(@history.room(@history.capacity), 1)
     }
 
+    sends_left = min(serial_limit - @outbox.next_serial, @allowance.credit + 1)
+    barrier = @setbacks.barrier(first, sends_left)
+    if @pending.batch.holds(barrier) { room = min(room, @pending.batch.count_before(barrier)) }
     if room == 0 { break }
     burst_start = @outbox.next_serial
     can_go_on = @handle_burst(end, room, serial_limit, handle)
@@ -339,6 +347,7 @@ simd fn Worker.handle_burst<State: Plain, Message: Plain, Output: Plain, E>(
   if is_blocked {
     @processes.items()[steps[handled].envelope.to - @first_process].state =
       steps[handled].state_before
+    @setbacks.note(steps[handled].envelope.label(), @outbox.send_count())
     @outbox.abandon()
   }
 
@@ -473,6 +482,7 @@ fn Worker.roll_back(edit self, number: u32, from: Stamp) {
     @allowance.credit += step.growth()
     @tally.undone += 1
     @tally.anti_messages += step.send_count
+    @setbacks.note(step.envelope.label(), step.send_count)
     for serial in step.first_send..step.first_send + step.send_count {
       label = @outbox.sent(serial).label()
       is_own = 0 <= Int(label.to) - @first_process < @processes.size
