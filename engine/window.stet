@@ -71,6 +71,7 @@ pub fn cautious_end(gvt: Stamp, lookahead: Time) -> Stamp {
   claim every cause: Stamp, sent: Stamp {
     is_possible = sent.time >= cause.time + lookahead
       and (cause.time, cause.depth()) < (sent.time, sent.depth())
+      and sent.serial >= 0
     if is_possible and not cause.is_before(gvt) { not sent.is_before(result) }
   }
 
