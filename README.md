@@ -47,8 +47,18 @@ barges seen: [2, 1, 2, 1]
 - **States, messages and outputs are plain values,** with arrays in place of lists. A handler can read anything that it captures, such as a map. Keep a random number generator in the state, so that it rolls back too.
 - **An event returns at most one output,** and sends at most `max_sends` messages. That's 16 unless you tell `Simulation.new` otherwise.
 - **A model can declare a `lookahead`** to `Simulation.new`, which is the least delay of a message to another process. It's 0 by default. In every kind of run, a shorter delay fails with `SendError.too_soon`. It doesn't apply to starting events, or to a process's messages to itself.
-- **A handler should fail, and not panic or loop,** if a state makes no sense. Speculation can show it states that a sequential run never reaches. A failure only ends the run if its event becomes final. A panic, such as a bad index or an overflow, ends the program at once.
+- **A handler should fail, and not panic or loop,** if a state makes no sense. Speculation can show it states that a sequential run never reaches. A failure only ends the run if its event becomes final. A panic, such as a bad index or an overflow, ends the program at once. If you can't rule that out, ask for a cautious run.
 - **Give neighbors nearby numbers.** Each thread gets a run of consecutive processes, and traffic between threads is what causes rollbacks. The runs shift if one thread is busier than the rest.
+
+### Cautious runs
+With `Limits { threads: 4, buffers: 1000, cautious: true }`, the handler is only called with a state and an event that the sequential run gives it too, though it may get the same pair more than once. If an event fails, the run may also have tried events that the failing one couldn't have affected. Results, failures, shortages and the memory margin are those of an ordinary run.
+
+**Choose a cautious run if your handler could panic or loop in a state that should never happen.** The threads work side by side on the events that are within one `lookahead` of the earliest, so declare the largest that's true. With a lookahead of 0 they only share simultaneous events, and a model that has few of those is quicker on one thread. On four threads, the demo takes about 0.08 s either way. With only 64 locks for 2,000 days, few events fall within its lookahead, and a cautious run takes 1.4 s, against 0.3 s for an ordinary one and 0.08 s sequentially.
+
+For an ordinary run, put `must only panic explicitly` at the top of the handler's file. A release then checks that the handler's own indexes and sums can't fail, in any state. That leaves out:
+- your calls of `panic`, endless loops, and running out of stack or memory;
+- the overflow of a count, such as `n += 1`;
+- whatever it calls in std or another package, and in your other files, unless the line covers those too. It does in main's file, for the modules that it imports.
 
 ### Simultaneous events
 Events at the same time go in this order:
@@ -74,6 +84,8 @@ The margin over the buffers and the final states is then fixed, however long the
 
 A run on one thread has no saved states, and needs nothing more for its processes. Its outbox has `max_sends` places and as many again, or 192 more if that's greater, rounded up to a power of two. Each of those is just a buffer.
 
+`max_sends` costs memory on every thread, even if no event sends that many. Limits that the machine can't supply aren't a `Shortage`: such a `max_sends`, `buffers` or `saved_states` runs the program out of memory as the run starts.
+
 Only an event that sends several messages needs a spare buffer to run ahead. If those are common, add a few thousand buffers for each thread, for speed.
 
 ## The demo
@@ -92,7 +104,7 @@ The busiest lock passed 11333 barges, with a mean wait of 4 min.
 The runs match.
 ```
 
-Add `--buffers 14998` to see cancelback fit the run into the sequential run's buffers, in about the same time, or `--buffers 14997` to see a shortage. `--log` prints each delivery as it becomes final, and `--help` has the rest.
+Add `--buffers 14998` to see cancelback fit the run into the sequential run's buffers, in about the same time, or `--buffers 14997` to see a shortage. `--cautious` makes the second run a cautious one, with the demo's lookahead of 300 seconds. `--log` prints each delivery as it becomes final, and `--help` has the rest.
 
 ## Speed
 bench/batch.stet runs a modeller's batch, as in `--load hops --threads 4`. These are medians on a shared machine with four cores, where times vary by a fifth, and the whole program's peak memory.
@@ -112,10 +124,12 @@ package.counts is a profile that saves about 5% on one thread. bench/train.sh sa
 ## How it works
 The threads work in rounds, and share nothing that changes during one. So even the statistics are the same on every run with the same limits. Between rounds, the coordinator:
 1. finds global virtual time (GVT), the earliest of all pending messages and all messages and anti-messages in transit;
-2. sets how far ahead the workers may run, by how much of their work has been rolled back lately. If nothing has become final for a few rounds, they don't run ahead at all, so anti-messages always catch up;
+2. sets how far ahead the workers may run, by how much of their work has been rolled back lately. If nothing has become final for a few rounds, they don't run ahead at all, so anti-messages always catch up. In a cautious run, they always run to one lookahead past GVT;
 3. hands over the mail, and shares out the free buffers.
 
 Each worker then collects its fossils before GVT, takes its mail and runs ahead. If the buffers are full, it instead returns its furthest-future messages to their senders, which roll back. Afterward the coordinator merges the fossils' output and releases it.
+
+An event with more than 16 sends that doesn't fit isn't tried again until it would. If its work is thrown away three times, it waits for GVT. Each worker remembers 16 such events at once, and gives up the cheapest for a new one.
 
 Pending messages wait unsorted in a calendar, which sorts a few thousand at a time when they're nearly due.
 
@@ -132,6 +146,7 @@ The proofs are about the engine's parts. That a whole run matches a sequential o
 | Sorting | Within a batch's bounds, a later event never gets an earlier slot. | Finding the bounds, and the sort itself. |
 | Merging output | Within a round's limits, keys are in the order of their events, or else tie in a round that's marked to have its ties broken. A key gives back its output's address. | Finding the limits, merging the keys and breaking the ties. |
 | GVT | It's the earliest of every worker's *floor* and every mailbag's mark. Posting moves that mark to or before each message and anti-message that's posted. | That nothing is pending before a worker's floor. |
+| Cautious rounds | The end that's computed for a round takes in all that's within the lookahead of GVT. A message that's sent from GVT on, and keeps to the lookahead, is never before it. | That the workers stop there, and so that the handler meets no false state. |
 | Fossils | From steps that are in order, only those before GVT are collected. | That each round's steps are in order, and that no later ones are forgotten. |
 | Rollback | Afterward a process's newest step, if it has one, is before the given event. If it had to go back, it has the state and the place in its history that an undone step saved. No other process changes, and nor does the number of messages held, or the sum of free and spent credit. | Saving the state, withdrawing what was sent, and putting things back after a handler fails. |
 | Credit and room | Sharing out makes and loses no credit, and gives out no more room than is free. Handling events keeps the sum of free and spent credit, and runs up no debt. A final step frees its room, and a credit if it sent nothing. | What each event is charged, the totals over a whole run, making room for the event at GVT, and deciding on a shortage. |
@@ -146,6 +161,8 @@ The proofs are about the engine's parts. That a whole run matches a sequential o
 - In every round of small generated runs, GVT is compared with each message that's pending or in transit, and the credit and room are added up (engine/coordinator.tests).
 - Failures and bad sends are met by speculation and undone, or become final (tests/failures.tests). A chain of 2^32 sends is only tried on an outbox.
 - A wrong future that would go on forever is withdrawn, within a few rounds for each real event (tests/strays.tests).
+- Every call of the handler in generated cautious runs is one that the plain simulator makes, or one that a failing event couldn't have affected (tests/cautious.tests).
+- In generated waits, an event with many sends is run at most six times. The reservoir's broadcast is run no more often for eight times the locks (tests/broadcasts.tests).
 - The bytes that a run allocates don't depend on its length, and are within the table under Memory, which is less than twice what's needed (tests/memory.tests). That leaves out the threads' stacks and the allocator's own overhead.
 
-**Tested on real threads,** by the scripts in test/: the demo matches its sequential run, the benchmark's checksums match those from before the engine was tuned, and those failures and bad sends give the plain simulator's results. A run 30 times as long takes no more memory, on one thread or four. Withdrawing 100,000 messages at once makes a run at most 15 times slower.
+**Tested on real threads,** by the scripts in test/: the demo matches its sequential run, the benchmark's checksums match those from before the engine was tuned, and those failures and bad sends give the plain simulator's results. Cautious runs meet no false state, and a broadcast to 800,000 locks gives the right results. A run 30 times as long takes no more memory, on one thread or four. Withdrawing 100,000 messages at once makes a run at most 15 times slower.
