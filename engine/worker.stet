@@ -41,7 +41,6 @@ pub type Worker<State: Plain, Message: Plain, Output: Plain> {
   processes: Stack<Process<State>>,
   outbox: Outbox<Message>,
   history: History<State, Message, Output>,
-  setbacks: Setbacks,
   outbound: Stack<Int>,   // The serials of this round's messages for other workers.
   work_list: Stack<Int>,  // The serials that a cascade of rollbacks has yet to withdraw.
   scratch: List<Int>,
@@ -56,6 +55,7 @@ pub type Worker<State: Plain, Message: Plain, Output: Plain> {
   // No event that it has handled is later than the first, or deeper than the second.
   pub readonly latest_time: Time = 0,
   pub readonly deepest: u32 = 0,
+  setbacks: Setbacks,  // Among the fields above, it makes short rounds a few percent slower.
 }
 
 // How many steps a worker may have before it stops moving further ahead. The rest of its saved
