@@ -104,3 +104,61 @@ test "an event with many sends is only run a few times, however long it waits an
 
   expect 1 <= calls <= 6
 }
+
+type Errand = idle | prompt | remind | murmur | announce(Int) | notice
+
+// The last of four processes has a crowd of announcements to make, once process 0 has idled its
+// hours away. In each hour it also has a murmur, which is undone if it runs ahead.
+data Crowd {
+  hours: Int where 1 <= it <= 40,
+  announcements: Int where 1 <= it <= 24,
+  notices: Int where 17 <= it <= 130,  // What the first announcement sends. Each next has one more.
+  whispers: Int where 17 <= it <= 130,  // What a murmur sends.
+}
+
+fn Crowd.simulation(self) -> Simulation<Int, Errand> {
+  var simulation = Simulation<Int, Errand>.new([0, 0, 0, 0], until: 1000, max_sends: 4000)
+  for _ in 0..24 { simulation.schedule(0, 0, :idle) }
+  for hour in 0..@hours {
+    simulation.schedule(0, 10 * hour, :prompt)
+    simulation.schedule(0, 10 * hour + 3, :remind)
+  }
+
+  for i in 0..@announcements { simulation.schedule(3, 10 * @hours + i, :announce(i)) }
+  simulation
+}
+
+fn Crowd.handle(self, event: Event<Errand>, edit outbox: Outbox<Errand>) -> Int? {
+  match event.message {
+    :idle => if event.time < 10 * @hours { outbox.send(0, 1, :idle) }
+    :prompt => outbox.send(3, 5, :murmur)
+    :remind => outbox.send(3, 1, :notice)
+    :murmur => for _ in 0..@whispers { outbox.send(2, 1, :notice) }
+    :announce(i) => for _ in 0..@notices + i { outbox.send(2, 1, :notice) }
+    :notice => {}
+  }
+
+  none
+}
+
+// Returns how many times the handler is called for one announcement.
+fn Crowd.count_runs(self, watched: Int, buffers: Size) -> Int {
+  count_marks(size => {
+    _ = timewarp.run(
+      @simulation(),
+      Limits { threads: 4, buffers, saved_states: 32 },
+      (edit _, event, edit outbox) => {
+        if event.message == :announce(watched) { leave_mark(size) }
+        @handle(event, edit outbox)
+      },
+      _ => {},
+    ) catch _ {
+      panic("it can't fail")
+    }
+  })
+}
+
+test "smaller events that keep being undone don't make a crowd of waiting ones run again" {
+  crowd = Crowd { hours: 40, announcements: each(16, 20), notices: 100, whispers: 17 }
+  expect 1 <= crowd.count_runs(0, 100_000) <= 6
+}
