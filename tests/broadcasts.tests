@@ -162,3 +162,19 @@ test "smaller events that keep being undone don't make a crowd of waiting ones r
   crowd = Crowd { hours: 40, announcements: each(16, 20), notices: 100, whispers: 17 }
   expect 1 <= crowd.count_runs(0, 100_000) <= 6
 }
+
+test "each of a crowd of events with many sends is only run a few times" (
+  crowd: Crowd,
+  watched: u8,
+  margin: u16,
+) {
+  expected = timewarp.run_sequentially(
+    crowd.simulation(),
+    (edit _, event, edit outbox) => crowd.handle(event, edit outbox),
+    _ => {},
+  )
+
+  for number in [0, watched % crowd.announcements] {
+    expect 1 <= crowd.count_runs(number, expected.peak_buffers + margin) <= 6
+  }
+}
