@@ -129,7 +129,7 @@ The threads work in rounds, and share nothing that changes during one. So even t
 
 Each worker then collects its fossils before GVT, takes its mail and runs ahead. If the buffers are full, it instead returns its furthest-future messages to their senders, which roll back. Afterward the coordinator merges the fossils' output and releases it.
 
-An event with more than 16 sends that doesn't fit isn't tried again until it would. If its work is thrown away three times, it waits for GVT. Each worker remembers 16 such events at once, and gives up the cheapest for a new one.
+An event with more than 16 sends that doesn't fit isn't tried again until it would. If its work is thrown away three times, it waits for GVT. Each worker remembers the earliest 16 such events of each size, to within a factor of two. If there are more, it doesn't run past the last of those until GVT gets there.
 
 Pending messages wait unsorted in a calendar, which sorts a few thousand at a time when they're nearly due.
 
@@ -162,7 +162,7 @@ The proofs are about the engine's parts. That a whole run matches a sequential o
 - Failures and bad sends are met by speculation and undone, or become final (tests/failures.tests). A chain of 2^32 sends is only tried on an outbox.
 - A wrong future that would go on forever is withdrawn, within a few rounds for each real event (tests/strays.tests).
 - Every call of the handler in generated cautious runs is one that the plain simulator makes, or one that a failing event couldn't have affected (tests/cautious.tests).
-- In generated waits, an event with many sends is run at most six times. The reservoir's broadcast is run no more often for eight times the locks (tests/broadcasts.tests).
+- In generated waits, alone or in a crowd, an event with many sends is run at most six times. The reservoir's broadcast is run no more often for eight times the locks (tests/broadcasts.tests).
 - The bytes that a run allocates don't depend on its length, and are within the table under Memory, which is less than twice what's needed (tests/memory.tests). That leaves out the threads' stacks and the allocator's own overhead.
 
 **Tested on real threads,** by the scripts in test/: the demo matches its sequential run, the benchmark's checksums match those from before the engine was tuned, and those failures and bad sends give the plain simulator's results. Cautious runs meet no false state, and a broadcast to 800,000 locks gives the right results. A run 30 times as long takes no more memory, on one thread or four. Withdrawing 100,000 messages at once makes a run at most 15 times slower.

@@ -10,15 +10,20 @@ const few_sends = 16
 // With fewer, models that are full of such events spend more rounds waiting for GVT.
 const max_tries = 3
 
-const max_setbacks = 16
+// Each size class has its own places, so that cheap events can't push out a costly one.
+const places_per_class = 16
 
 data Setback { label: Label, sends: Int, tries: Int }
 
 pub type Setbacks { entries: Stack<Setback> }
 
-pub fn Setbacks.new(filler: Label) -> Setbacks {
-  Setbacks { entries: Stack.new(max_setbacks, Setback { label: filler, sends: 0, tries: 0 }) }
+pub fn Setbacks.new(max_sends: Size, filler: Label) -> Setbacks {
+  capacity = places_per_class * size_class(max_sends) + 1
+  Setbacks { entries: Stack.new(capacity, Setback { label: filler, sends: 0, tries: 0 }) }
 }
+
+// This is 0 for a few sends, and goes up by 1 as they double.
+fn size_class(sends: Int) -> Int { u64(max(sends - 1, 0) / few_sends).bit_width() }
 
 // Takes an event whose `sends` messages have been thrown away.
 pub inline fn Setbacks.note(edit self, label: Label, sends: Int) {
@@ -26,20 +31,34 @@ pub inline fn Setbacks.note(edit self, label: Label, sends: Int) {
 }
 
 fn Setbacks.add(edit self, label: Label, sends: Int) {
+  class = size_class(sends)
+
   // An event that's been withdrawn and sent again only differs in its serial.
   known = @entries.items().find_where(each => {
-    each.label.to == label.to and each.label.stamp.prefix() == label.stamp.prefix()
+    each.label.to == label.to
+      and each.label.stamp.prefix() == label.stamp.prefix()
+      and size_class(each.sends) == class
   })
 
   if known is some(at) {
     @entries.items()[at] = Setback { label, sends, tries: @entries.items()[at].tries + 1 }
-  } else if @entries.room() > 0 {
-    @entries.push(Setback { label, sends, tries: 1 })
-  } else {
-    // It may have been displaced in this way itself, so it gets no more tries.
-    cheapest = @entries.items().find_min_by(each => each.sends) else panic("the list is full")
-    @entries.items()[cheapest] = Setback { label, sends, tries: max_tries }
+    return
   }
+
+  @entries.push(Setback { label, sends, tries: 1 })
+  if @entries.items().count(each => size_class(each.sends) == class) > places_per_class {
+    // The latest is forgotten. It's safe behind the one before it, if that waits for GVT.
+    @entries.items().swap(@find_latest(class), @entries.size - 1)
+    @entries.truncate(@entries.size - 1)
+    @entries.items()[@find_latest(class)].tries = max_tries
+  }
+}
+
+// Returns where the latest event of a class is. There has to be one.
+fn Setbacks.find_latest(self, class: Int) -> Int {
+  @entries.items().find_max_by(each => {
+    (size_class(each.sends) == class, each.label.stamp.prefix(), each.label.stamp.serial)
+  }) else panic("the class has events")
 }
 
 // Forgets the events that GVT has reached, so that the one at GVT is never held back.

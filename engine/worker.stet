@@ -81,7 +81,7 @@ pub fn Worker.new(
     first_process,
     processes,
     history: History.new(saved_states, Step { envelope: filler, state_before: states[0] }),
-    setbacks: Setbacks.new(filler.label()),
+    setbacks: Setbacks.new(model.max_sends, filler.label()),
     outbound: Stack.new(round_sends, 0),
     work_list: Stack.new(outbox.capacity(), 0),
     scratch: List.filled(max(saved_states, max_burst + model.max_sends), 0),
