@@ -13,12 +13,12 @@ fn count_marks(run: fn(Size)) -> Int {
 fn leave_mark(size: Size) { _ = List.filled(size, u8(0)) }
 
 // Returns how many times the handler is called for the reservoir's two events.
-fn count_broadcasts(locks: Size, cautious: Bool) -> Int {
+fn count_broadcasts(locks: Size, cautious: Bool, saved_states: Size = 8, spare: Size = 0) -> Int {
   model = Reservoir { manner: :polite, locks, until: 120 }
   count_marks(size => {
     _ = timewarp.run(
       model.simulation(),
-      Limits { threads: 4, buffers: 2 * locks + 2, saved_states: 8, cautious },
+      Limits { threads: 4, buffers: 2 * locks + 2 + spare, saved_states, cautious },
       (edit level, event, edit outbox) => {
         if event.process == 0 { leave_mark(size) }
         model.handle(edit level, event, edit outbox)
@@ -33,6 +33,10 @@ fn count_broadcasts(locks: Size, cautious: Bool) -> Int {
 test "a broadcast to eight times the locks isn't run any more often" {
   cautious = each(false, true)
   expect 2 <= count_broadcasts(800, cautious) <= count_broadcasts(100, cautious)
+}
+
+test "7,400 sends with one saved state and one spare buffer are only run a few times" {
+  expect 2 <= count_broadcasts(7399, each(false, true), saved_states: 1, spare: 1) <= 6
 }
 
 type Message = tick | prepare | announce | notice
