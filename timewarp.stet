@@ -2,6 +2,9 @@
 //
 // A simulation is a list of processes, each with its own state, that send each other timed
 // messages. A handler says what a process does with a message.
+//
+// A run can be split into *legs*. Each gives back the paused run as a new simulation, from which
+// any kind of run can carry on.
 
 pub module
 
@@ -28,6 +31,7 @@ pub type Capacity = history.Capacity
 // How a run ends.
 pub type Run<State: Plain> = coordinator.Run<State>
 pub type SequentialRun<State: Plain> = sequential.SequentialRun<State>
+pub type SequentialLeg<State: Plain, Message: Plain> = sequential.SequentialLeg<State, Message>
 pub type Statistics = coordinator.Statistics
 pub type Shortage = sequential.Shortage
 
@@ -54,5 +58,15 @@ pub fn run_sequentially<State: Plain, Message: Plain, Output: Plain, E>(
   handle: pure fn(edit State, Event<Message>, edit Outbox<Message>) -> Output? fails E,
   release: fn(Output) fails E,
 ) -> SequentialRun<State> fails E {
-  sequential.run(model, handle, release)
+  sequential.run(model, model.until, handle, release).into_run()
+}
+
+// Like `run_sequentially`, but handles only the events before the time `pause_at`.
+pub fn run_leg_sequentially<State: Plain, Message: Plain, Output: Plain, E>(
+  model: Simulation<State, Message>,
+  pause_at: Int,
+  handle: pure fn(edit State, Event<Message>, edit Outbox<Message>) -> Output? fails E,
+  release: fn(Output) fails E,
+) -> SequentialLeg<State, Message> fails E {
+  sequential.run(model, pause_at, handle, release)
 }

@@ -235,6 +235,16 @@ pub fn Calendar.hand_over(
   left >= 0
 }
 
+// Moves all of its messages to the end of a list, in no particular order.
+pub fn Calendar.empty_into(edit self, edit envelopes: List<Envelope<Message>>) {
+  if not @batch.is_empty() { @spill() }
+  for edit chain in @chains {
+    @pool.drain(replace(edit chain, Chain {}), (edit _, envelope) => envelopes.push(envelope))
+  }
+
+  @size = 0
+}
+
 inline fn Calendar.is_in_ring(self, time: Time) -> Bool {
   // A time before tomorrow wraps around to a large number.
   (u64(time) -% @tomorrow) >> @day_bits < u64(@day_count)

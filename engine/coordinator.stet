@@ -73,7 +73,7 @@ pub fn run<State: Plain, Message: Plain, Output: Plain, E>(
   release: fn(Output) fails E,
 ) -> Run<State> fails Shortage | E {
   if model.starts.size > limits.buffers {
-    fail Shortage { time: 0, needed: model.starts.size, buffers: limits.buffers }
+    fail Shortage { time: model.time, needed: model.starts.size, buffers: limits.buffers }
   }
 
   // With one worker nothing can arrive in the past, so there's no need to be able to roll back.
@@ -82,8 +82,7 @@ pub fn run<State: Plain, Message: Plain, Output: Plain, E>(
     return Run { states: finished.states, statistics: Statistics { events: finished.events } }
   }
 
-  first = model.starts.min_by(start => start.stamp.time)
-    else return Run { states: model.states, statistics: Statistics {} }
+  first = model.first_waiting() else return Run { states: model.states, statistics: Statistics {} }
   var coordinator = Coordinator<State, Message, Output>.new(model, limits, first)
   coordinator.run_rounds(first.stamp, handle, release, (edit same, orders) => {
     same.run_workers(orders, handle)

@@ -18,9 +18,9 @@ test "processes move to an idle worker, along with their states and messages" {
     output => outputs.push(output),
     (edit same, orders) => same.run_workers(orders, pass_on),
   )
-  plain = sequential.run(model, pass_on, output => expected.push(output))
+  plain = sequential.run(model, model.until, pass_on, output => expected.push(output))
   expect 28 <= coordinator.partition.start(1) <= 32
-  expect outputs == expected and coordinator.summary().states == plain.states
+  expect outputs == expected and coordinator.summary().states == plain.paused.states
 }
 
 fn pass_on(edit state: Int, event: Event<Int>, edit outbox: Outbox<Int>) -> Int? {
@@ -84,7 +84,7 @@ test "in every round, nothing is left before GVT, and the credit and the room ad
   }
 
   (model, expected) = (world.simulation(), plain_model.run(world))
-  first = model.starts.min_by(start => start.stamp.time) else return
+  first = model.first_waiting() else return
   limits = Limits { threads, buffers: expected.peak_buffers + margin % 8, saved_states }
   var coordinator = Coordinator<u64, Token, Entry>.new(model, limits, first)
   var log = List<Entry>(), gvt = Stamp.first()

@@ -13,6 +13,18 @@ pub data SequentialRun<State: Plain> {
   peak_buffers: Size,
 }
 
+// A sequential run as far as a pause. Its peak counts the messages that it began with.
+pub data SequentialLeg<State: Plain, Message: Plain> {
+  paused: Simulation<State, Message>,
+  events: Int,
+  peak_buffers: Size,
+}
+
+pub fn SequentialLeg.into_run(take self) -> SequentialRun<State> {
+  SequentialLeg { paused, events, peak_buffers } = take self
+  SequentialRun { states: paused.into_states(), events, peak_buffers }
+}
+
 // At `time`, even a sequential run has `needed` messages. It may have more later.
 pub data Shortage { time: Time, needed: Int, buffers: Int }
 
@@ -28,21 +40,23 @@ pub type Sequencer<State: Plain, Message: Plain> {
   pending: Calendar<Message>,
   outbox: Outbox<Message>,
   room: Size,  // How many messages the calendar can hold.
+  pause: Int,
   events: Int = 0,
   peak_buffers: Size,
-  queued_serial: Int = 0,  // The messages from this one on are still in the outbox.
+  queued_serial: Int,  // The messages from this one on are still in the outbox.
 }
 
-// Runs in as much memory as that takes.
+// Handles the events before `pause`, in as much memory as that takes.
 pub fn run<State: Plain, Message: Plain, Output: Plain, E>(
   model: Simulation<State, Message>,
+  pause: Int,
   handle: pure fn(edit State, Event<Message>, edit Outbox<Message>) -> Output? fails E,
   release: fn(Output) fails E,
-) -> SequentialRun<State> fails E {
-  filler = model.starts.first() else return without_events(model)
-  var sequencer = Sequencer.new(model, model.starts.size, filler)
+) -> SequentialLeg<State, Message> fails E {
+  filler = model.starts.first() else return without_events(model, pause)
+  var sequencer = Sequencer.new(model, model.starts.size, pause, filler)
   while not sequencer.run_while_it_fits(handle, release, (_, _) => {}) { sequencer.grow(filler) }
-  sequencer.summary()
+  sequencer.summary(model)
 }
 
 // Runs in fixed memory. The starting events have to fit.
@@ -52,29 +66,39 @@ pub fn run_within<State: Plain, Message: Plain, Output: Plain, E>(
   handle: pure fn(edit State, Event<Message>, edit Outbox<Message>) -> Output? fails E,
   release: fn(Output) fails E,
 ) -> SequentialRun<State> fails Shortage | E {
-  filler = model.starts.first() else return without_events(model)
-  var sequencer = Sequencer.new(model, buffers, filler)
+  filler = model.starts.first() else return without_events(model, model.until).into_run()
+  var sequencer = Sequencer.new(model, buffers, model.until, filler)
   sequencer.run_to_end(handle, release)
-  sequencer.summary()
+  sequencer.summary(model).into_run()
 }
 
 fn without_events<State: Plain, Message: Plain>(
   model: Simulation<State, Message>,
-) -> SequentialRun<State> {
-  SequentialRun { states: model.states, events: 0, peak_buffers: 0 }
+  pause: Int,
+) -> SequentialLeg<State, Message> {
+  SequentialLeg { paused: model.paused(pause, model.states, []), events: 0, peak_buffers: 0 }
 }
 
 // Allocates all the memory for a run that has up to `room` messages at once.
 fn Sequencer.new(
   model: Simulation<State, Message>,
   room: Size,
+  pause: Int,
   filler: Envelope<Message>,
 ) -> Sequencer<State, Message> {
   var pending = Calendar<Message>.new(u32(model.states.size), room, 0, filler)
   pending.make_room(room, filler)
   for envelope in model.starts { pending.insert(envelope) }
   outbox = model.new_outbox(max_burst + model.max_sends, filler)
-  Sequencer { states: model.states, pending, outbox, room, peak_buffers: model.starts.size }
+  Sequencer {
+    states: model.states,
+    pending,
+    queued_serial: outbox.next_serial,
+    outbox,
+    room,
+    pause,
+    peak_buffers: model.starts.size,
+  }
 }
 
 fn Sequencer.grow(edit self, filler: Envelope<Message>) {
@@ -96,7 +120,7 @@ pub fn Sequencer.run_to_end<State: Plain, Message: Plain, Output: Plain, E>(
   if not is_done { panic("a run that outgrows its room has already failed") }
 }
 
-// Handles events, and asks `check_peak` about each new peak. Returns true at the end of the run, or
+// Handles events, and asks `check_peak` about each new peak. Returns true at the pause, or
 // false if it has to grow before it can go on.
 simd fn Sequencer.run_while_it_fits<State: Plain, Message: Plain, Output: Plain, E>(
   edit self,
@@ -107,21 +131,25 @@ simd fn Sequencer.run_while_it_fits<State: Plain, Message: Plain, Output: Plain,
   edit states = @states[..]
   edit outbox = @outbox
   edit pending = @pending
+  end = Stamp.at(max(@pause, 0))
 
   // It's quicker to handle a burst of events and then queue what they sent, than to take turns.
   while @peak_buffers <= @room {
     first_serial = replace(edit @queued_serial, outbox.next_serial)
     pending.insert_each(outbox.next_serial - first_serial, i => outbox.sent(first_serial + i))
-    if not pending.prepare(Stamp.last()) { return true }
+    if not pending.prepare(end) { return true }
 
     burst = pending.batch.burst(max_burst)
+    if burst.events[0].stamp.time >= end.time { return true }
+
+    fence = min(burst.fence, end.prefix())
     var count = pending.size, handled = 0, spare = outbox.capacity() - burst.events.size
     outbox.start_burst()
 
     // An event that sends one message changes no count, and only the first can set a peak.
     usual_sends = if count < @peak_buffers { 1 } else { -1 }
     for i, next in burst.events {
-      if next.stamp.prefix() >= burst.fence { break }
+      if next.stamp.prefix() >= fence { break }
       states.prefetch(burst.upcoming[i].to)
       outbox.open(next)
       output = handle(edit states[next.to], next.event(), edit outbox)
@@ -149,6 +177,13 @@ simd fn Sequencer.run_while_it_fits<State: Plain, Message: Plain, Output: Plain,
   false
 }
 
-fn Sequencer.summary(take self) -> SequentialRun<State> {
-  SequentialRun { states: take @states, events: @events, peak_buffers: @peak_buffers }
+fn Sequencer.summary(
+  take self,
+  model: Simulation<State, Message>,
+) -> SequentialLeg<State, Message> {
+  var waiting = List<Envelope<Message>>()
+  waiting.reserve_exact(@pending.size)
+  @pending.empty_into(edit waiting)
+  paused = model.paused(@pause, take @states, waiting)
+  SequentialLeg { paused, events: @events, peak_buffers: @peak_buffers }
 }

@@ -1,5 +1,6 @@
-// A simulation's starting point, and the outbox through which its handler sends messages.
-import ./event { Envelope, Stamp, Time }
+// A simulation that's new or paused, and the outbox through which its handler sends messages.
+import sorted
+import ./event { Envelope, Event, Stamp, Time }
 
 // A stamp holds a process's number plus 1 in a u32.
 const max_processes = 0xffff_ffff
@@ -25,13 +26,17 @@ SendError is Shown {
   }
 }
 
+// All that a run starts from. A paused run is one of these too, with a later `time`.
 pub type Simulation<State: Plain, Message: Plain> {
+  pub readonly time: Time = 0,
   pub readonly states: List<State>,
   pub readonly until: Time,
   pub readonly max_sends: Size,
   pub readonly lookahead: Time,
+  // The waiting messages. Each one's serial is its place here, so a new one can come after them
+  // all.
   internal readonly starts: List<Envelope<Message>> = [],
-} where states.size <= max_processes
+} where states.size <= max_processes and time <= until
 
 // Makes a simulation with one process for each of `states`, numbered from 0. It ends just before
 // the time `until`. One event may send at most `max_sends` messages. `lookahead` is the least delay
@@ -47,9 +52,9 @@ pub fn Simulation.new(
   Simulation { states, until, max_sends, lookahead }
 }
 
-// Adds a starting event.
+// Adds a starting event, at the simulation's time or later.
 pub fn Simulation.schedule(edit self, to: Int, at: Int, message: Message) fails SendError {
-  claim fails == (to < 0 or to >= @states.size or at < 0)
+  claim fails == (to < 0 or to >= @states.size or at < @time)
   claim if succeeds and at < @until {
     @starts.size == old @starts.size + 1
       and identical(@starts[..old @starts.size], old @starts)
@@ -63,11 +68,49 @@ pub fn Simulation.schedule(edit self, to: Int, at: Int, message: Message) fails 
   }
 
   if not (0 <= to < @states.size) { fail :no_such_process(to) }
-  if at < 0 { fail :in_the_past }
+  if at < @time { fail :in_the_past }
   if at >= @until { return }
 
   stamp = Stamp.new(at, 0, 0, @starts.size)
   @starts.push(Envelope { stamp, to: u32(to), message })
+}
+
+// Returns the messages that are waiting, in the order that they'd be handled.
+pub fn Simulation.waiting(self) -> List<Event<Message>> {
+  var envelopes = copy @starts
+  put_in_order(edit envelopes)
+  envelopes.map(envelope => envelope.event())
+}
+
+internal fn Simulation.first_waiting(self) -> Envelope<Message>? {
+  @starts.min_by(start => (start.stamp.prefix(), start.stamp.serial))
+}
+
+// Returns the run that's left when a leg from this one has handled all the events before `pause`.
+internal fn Simulation.paused(
+  self,
+  pause: Int,
+  take states: List<State>,
+  take waiting: List<Envelope<Message>>,
+) -> Simulation<State, Message> {
+  // This leaves no trace of which threads sent them, or of how many came before.
+  put_in_order(edit waiting)
+  for serial in 0..waiting.size { waiting[serial].stamp.serial = serial }
+
+  Simulation {
+    time: pause.clamp(@time, @until),
+    states,
+    until: @until,
+    max_sends: @max_sends,
+    lookahead: @lookahead,
+    starts: waiting,
+  }
+}
+
+internal fn Simulation.into_states(take self) -> List<State> { take @states }
+
+fn put_in_order<Message: Plain>(edit envelopes: [Envelope<Message>]) {
+  sorted.sort_unstable(edit envelopes, (a, b) => a.stamp.is_before(b.stamp))
 }
 
 // Collects the messages that events send. It numbers them in order, and keeps the latest in a ring,
@@ -98,6 +141,7 @@ internal fn Simulation.new_outbox(
     max_sends: @max_sends,
     lookahead: @lookahead,
     ring: List.filled(ring_size(max(capacity, 2 * @max_sends)), filler),
+    next_serial: @starts.size,
   }
 }
 

@@ -1,5 +1,6 @@
 // The plainest way to run a chaos.World, written from README.md's rules. It calls nothing of the
 // engine's.
+import timewarp { Event }
 import ./chaos { Broken, Entry, Token, World }
 
 pub data Outcome {
@@ -13,39 +14,69 @@ pub data Outcome {
 // `order` is the time, the sends with no delay that led here, the sender and the order of sending.
 data Waiting { order: (Int, Int, Int, Int), to: Int, token: Token }
 
-pub fn run(world: World) -> Outcome {
-  var outcome = Outcome { states: List.filled(world.processes, 0) }
-  var waiting = List<Waiting>(), sent = 0
-  for send in world.first_sends() {
-    sent += 1
-    if send.delay < world.until() {
-      waiting.push(Waiting { order: (send.delay, 0, -1, sent), to: send.to, token: send.token })
-    }
-  }
+// A run between two legs.
+pub type Paused {
+  world: World,
+  pub readonly time: Int = 0,
+  pub states: List<u64>,
+  waiting: List<Waiting> = [],
+  sent: Int = 0,
+}
 
-  outcome.peak_buffers = waiting.size
-  while waiting.find_min_by(each => each.order) is some(first) {
-    Waiting { order, to: process, token } = waiting.swap_remove(first)
+pub fn run(world: World) -> Outcome {
+  var paused = Paused.new(world)
+  paused.carry_on(world.until())
+}
+
+pub fn Paused.new(world: World) -> Paused {
+  var paused = Paused { world, states: List.filled(world.processes, 0) }
+  for send in world.first_sends() { paused.schedule(send.to, send.delay, send.token) }
+  paused
+}
+
+pub fn Paused.schedule(edit self, to: Int, at: Int, token: Token) {
+  @sent += 1
+  if at < @world.until() {
+    @waiting.push(Waiting { order: (at, 0, -1, @sent), to, token })
+  }
+}
+
+// Returns the waiting messages, in order.
+pub fn Paused.messages(self) -> List<Event<Token>> {
+  @waiting
+    .sorted_by(each => each.order)
+    .map(each => Event { time: each.order.0, process: each.to, message: each.token })
+}
+
+// Handles the events before `pause`.
+pub fn Paused.carry_on(edit self, pause: Int) -> Outcome {
+  var outcome = Outcome { states: [], peak_buffers: @waiting.size }
+  while @waiting.find_min_by(each => each.order) is some(first) {
+    Waiting { order, to: process, token } = copy @waiting[first]
     (time, depth, _, _) = order
-    reaction = world.react(process, outcome.states[process], time, token)
+    if time >= pause { break }
+    reaction = @world.react(process, @states[process], time, token)
     if reaction.is_broken {
       outcome.broken = Broken { time, process }
       break
     }
 
+    _ = @waiting.swap_remove(first)
     for send in reaction.sends {
-      sent += 1
-      if send.delay < world.until() - time {
-        later = (time + send.delay, if send.delay == 0 { depth + 1 } else { 0 }, process, sent)
-        waiting.push(Waiting { order: later, to: send.to, token: send.token })
+      @sent += 1
+      if send.delay < @world.until() - time {
+        later = (time + send.delay, if send.delay == 0 { depth + 1 } else { 0 }, process, @sent)
+        @waiting.push(Waiting { order: later, to: send.to, token: send.token })
       }
     }
 
-    outcome.states[process] = reaction.state
+    @states[process] = reaction.state
     outcome.log.push(Entry { time, process, value: token.value, state: reaction.state })
-    outcome.buffers.push(waiting.size + 1)
-    outcome.peak_buffers = max(outcome.peak_buffers, waiting.size + 1)
+    outcome.buffers.push(@waiting.size + 1)
+    outcome.peak_buffers = max(outcome.peak_buffers, @waiting.size + 1)
   }
 
+  if pause > @time { @time = min(pause, @world.until()) }
+  outcome.states = @states
   outcome
 }

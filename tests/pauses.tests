@@ -1,0 +1,126 @@
+import timewarp { Event, Limits, Outbox, SendError, Simulation }
+import ./chaos { Entry, World }
+import ./plain
+
+// README.md's ring. A passage is a minute, a barge and a lock.
+data Barge { number: Int, minutes_per_leg: Int }
+type Ring = Simulation<Int, Barge>
+type Passage = (Int, Int, Int)
+
+const first_barge = Barge { number: 1, minutes_per_leg: 25 }
+const second_barge = Barge { number: 2, minutes_per_leg: 20 }
+
+fn ring(lookahead: timewarp.Time = 0) -> Ring {
+  var simulation = Ring.new([0, 0, 0, 0], until: 60, lookahead: lookahead)
+  simulation.schedule(0, 0, first_barge)
+  simulation.schedule(2, 5, second_barge)
+  simulation
+}
+
+fn sail(edit seen: Int, event: Event<Barge>, edit outbox: Outbox<Barge>) -> Passage? {
+  seen += 1
+  outbox.send((event.process + 1) % 4, event.message.minutes_per_leg, event.message)
+  (event.time, event.message.number, event.process)
+}
+
+// Each kind of run has its limits, which are none for a sequential one.
+fn each_kind() -> Limits? {
+  each(
+    none,
+    Limits { threads: 1, buffers: 100 },
+    Limits { threads: 2, buffers: 100 },
+    Limits { threads: 4, buffers: 100, saved_states: 1 },
+    Limits { threads: 4, buffers: 100, cautious: true },
+  )
+}
+
+fn pause_ring(from: Ring, at: Int, edit passages: List<Passage>) -> Ring {
+  timewarp.run_leg_sequentially(from, at, sail, passage => passages.push(passage)).paused
+}
+
+// Returns the number of events and the final states.
+fn finish_ring(from: Ring, kind: Limits?, edit passages: List<Passage>) -> (Int, List<Int>) {
+  if kind is some(limits) {
+    run = timewarp.run(from, limits, sail, passage => passages.push(passage))
+    return (run.statistics.events, run.states)
+  }
+
+  run = timewarp.run_sequentially(from, sail, passage => passages.push(passage))
+  (run.events, run.states)
+}
+
+test "the ring pauses at 25, and carries on from there as often as it's asked to" {
+  var passages = List<Passage>()
+  paused = pause_ring(ring(), 25, edit passages)
+  expect passages == [(0, 1, 0), (5, 2, 2)]
+  expect paused.time == 25 and paused.states == [1, 0, 1, 0]
+  expect paused.waiting() == [
+    Event { time: 25, process: 1, message: first_barge },
+    Event { time: 25, process: 3, message: second_barge },
+  ]
+
+  kind = each_kind()
+  for _ in 0..2 {
+    passages.clear()
+    expect finish_ring(paused, kind, edit passages) == (4, [2, 1, 2, 1])
+    expect passages == [(25, 1, 1), (25, 2, 3), (45, 2, 0), (50, 1, 2)]
+  }
+}
+
+test "a pause at or before a run's own time handles nothing" {
+  var passages = List<Passage>()
+  paused = pause_ring(ring(), 25, edit passages)
+  again = pause_ring(paused, each(25, 10, 0, Int.min_value()), edit passages)
+  expect passages.size == 2 and again.time == 25
+  expect again.states == paused.states and again.waiting() == paused.waiting()
+}
+
+test "a pause beyond the end is at the end" {
+  var passages = List<Passage>()
+  paused = pause_ring(ring(), each(60, 1000, Int.max_value()), edit passages)
+  expect passages.size == 6 and paused.time == 60 and paused.waiting().is_empty()
+  expect pause_ring(Ring.new([0], until: 60), 1000, edit passages).time == 60
+}
+
+test "an event after the pause only fails once the run carries on" {
+  var passages = List<Passage>()
+  paused = pause_ring(ring(lookahead: 21), 5, edit passages)
+  expect passages == [(0, 1, 0)]
+  expect finish_ring(paused, each_kind(), edit passages) fails SendError.too_soon(20, 21)
+  expect passages.size == 1
+}
+
+test "if the waiting messages don't fit, the shortage is at the time that the leg began" {
+  var passages = List<Passage>()
+  paused = pause_ring(ring(), 20, edit passages)
+  limits = Limits { threads: each(1, 2), buffers: 1 }
+  expect finish_ring(paused, limits, edit passages) fails timewarp.Shortage {
+    time: 20,
+    needed: 2,
+    buffers: 1,
+  }
+}
+
+test "sequential legs agree with the plain model's" (world: World, pauses: [u8]) {
+  var expected = plain.Paused.new(world), paused = world.simulation()
+  for ticks in pauses {
+    at = Int(ticks) << world.tick_bits
+    outcome = expected.carry_on(at)
+    var log = List<Entry>()
+    leg = timewarp.run_leg_sequentially(
+      paused,
+      at,
+      (edit state, event, edit outbox) => world.handle(edit state, event, edit outbox),
+      entry => log.push(entry),
+    ) catch broken {
+      expect outcome.broken == broken and log == outcome.log
+      return
+    }
+
+    paused = leg.paused
+    expect outcome.broken is none and log == outcome.log
+    expect leg.events == log.size and leg.peak_buffers == outcome.peak_buffers
+    expect paused.time == expected.time and paused.states == expected.states
+    expect paused.waiting() == expected.messages()
+  }
+}
