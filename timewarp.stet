@@ -31,6 +31,7 @@ pub type Capacity = history.Capacity
 // How a run ends.
 pub type Run<State: Plain> = coordinator.Run<State>
 pub type SequentialRun<State: Plain> = sequential.SequentialRun<State>
+pub type Leg<State: Plain, Message: Plain> = coordinator.Leg<State, Message>
 pub type SequentialLeg<State: Plain, Message: Plain> = sequential.SequentialLeg<State, Message>
 pub type Statistics = coordinator.Statistics
 pub type Shortage = sequential.Shortage
@@ -48,7 +49,18 @@ pub fn run<State: Plain, Message: Plain, Output: Plain, E>(
   handle: pure fn(edit State, Event<Message>, edit Outbox<Message>) -> Output? fails E,
   release: fn(Output) fails E,
 ) -> Run<State> fails Shortage | E {
-  coordinator.run(model, limits, handle, release)
+  coordinator.run(model, limits, Int.max_value(), handle, release).into_run()
+}
+
+// Like `run`, but handles only the events before the time `pause_at`.
+pub fn run_leg<State: Plain, Message: Plain, Output: Plain, E>(
+  model: Simulation<State, Message>,
+  limits: Limits,
+  pause_at: Int,
+  handle: pure fn(edit State, Event<Message>, edit Outbox<Message>) -> Output? fails E,
+  release: fn(Output) fails E,
+) -> Leg<State, Message> fails Shortage | E {
+  coordinator.run(model, limits, pause_at, handle, release)
 }
 
 // Handles every event in order on this thread, with as much memory as that takes. Whatever `handle`

@@ -44,9 +44,22 @@ pub data Statistics {
 
 pub data Run<State: Plain> { states: List<State>, statistics: Statistics }
 
+// A run as far as a pause. Its statistics leave out the earlier legs.
+pub data Leg<State: Plain, Message: Plain> {
+  paused: Simulation<State, Message>,
+  statistics: Statistics,
+}
+
+pub fn Leg.into_run(take self) -> Run<State> {
+  Leg { paused, statistics } = take self
+  Run { states: paused.into_states(), statistics }
+}
+
 pub type Coordinator<State: Plain, Message: Plain, Output: Plain> {
   limits: Limits,
   lookahead: Time,
+  // No round goes beyond this, so all that's been handled is final once GVT is there.
+  pause: Stamp,
   partition: Partition,
   window: Window,
   merger: Merger<Output>,
@@ -66,35 +79,42 @@ pub type Coordinator<State: Plain, Message: Plain, Output: Plain> {
   statistics: Statistics = Statistics {},
 }
 
+// Handles the events before `pause`.
 pub fn run<State: Plain, Message: Plain, Output: Plain, E>(
   model: Simulation<State, Message>,
   limits: Limits,
+  pause: Int,
   handle: pure fn(edit State, Event<Message>, edit Outbox<Message>) -> Output? fails E,
   release: fn(Output) fails E,
-) -> Run<State> fails Shortage | E {
+) -> Leg<State, Message> fails Shortage | E {
   if model.starts.size > limits.buffers {
     fail Shortage { time: model.time, needed: model.starts.size, buffers: limits.buffers }
   }
 
   // With one worker nothing can arrive in the past, so there's no need to be able to roll back.
   if limits.threads == 1 or model.states.size == 1 {
-    finished = sequential.run_within(model, limits.buffers, handle, release)
-    return Run { states: finished.states, statistics: Statistics { events: finished.events } }
+    finished = sequential.run_within(model, limits.buffers, pause, handle, release)
+    return Leg { paused: finished.paused, statistics: Statistics { events: finished.events } }
   }
 
-  first = model.first_waiting() else return Run { states: model.states, statistics: Statistics {} }
-  var coordinator = Coordinator<State, Message, Output>.new(model, limits, first)
+  first = model.first_before(pause) else return Leg {
+    paused: model.paused(pause, model.states, model.starts),
+    statistics: Statistics {},
+  }
+
+  var coordinator = Coordinator<State, Message, Output>.new(model, limits, pause, first)
   coordinator.run_rounds(first.stamp, handle, release, (edit same, orders) => {
     same.run_workers(orders, handle)
   })
 
-  coordinator.summary()
+  coordinator.summary(model)
 }
 
 // Allocates all the memory that the run will use.
 fn Coordinator.new(
   model: Simulation<State, Message>,
   limits: Limits,
+  pause: Time,
   first: Envelope<Message>,
 ) -> Coordinator<State, Message, Output> {
   count = min(limits.threads, model.states.size)
@@ -114,6 +134,7 @@ fn Coordinator.new(
   var coordinator = Coordinator {
     limits,
     lookahead: model.lookahead,
+    pause: Stamp.at(pause),
     partition,
     window: Window.new(reach(limits.saved_states)),
     merger: Merger<Output>.new(count, limits.saved_states),
@@ -145,8 +166,9 @@ fn Coordinator.new(
   coordinator
 }
 
-// Runs to the end, and leaves the workers' part of each round to `run_workers`. That's a parameter
-// so that proved.stet can claim that all the rest allocates nothing, since starting threads does.
+// Runs to the pause, and leaves the workers' part of each round to `run_workers`. That's a
+// parameter so that proved.stet can claim that all the rest allocates nothing, since starting
+// threads does.
 pub fn Coordinator.run_rounds<State: Plain, Message: Plain, Output: Plain, E>(
   edit self,
   first: Stamp,
@@ -156,8 +178,9 @@ pub fn Coordinator.run_rounds<State: Plain, Message: Plain, Output: Plain, E>(
 ) fails Shortage | E {
   var previous = first
   var rehearsed: Size? = none  // How many messages the event at GVT sends, once it's been tried.
-  while previous != Stamp.last() {
-    (gvt, leader) = @find_gvt()
+  while previous != @pause {
+    (earliest, leader) = @find_gvt()
+    gvt = earlier(earliest, @pause)
     end = @choose_end(gvt, leader)
     var orders = Orders { gvt, end, layout: @layout(previous, gvt) }
     free = @hand_over_mail()
@@ -221,9 +244,9 @@ fn Coordinator.find_gvt(self) -> (Stamp, Int) {
 
 // Returns where the next round ends.
 fn Coordinator.choose_end(edit self, gvt: Stamp, leader: Int) -> Stamp {
-  if gvt.time == Int.max_value() { return gvt }
-  if @limits.cautious { return cautious_end(gvt, @lookahead) }
-  @window.advance(gvt, @workers.at(leader).floor.time)
+  if gvt.time >= @pause.time { return @pause }
+  if @limits.cautious { return earlier(cautious_end(gvt, @lookahead), @pause) }
+  earlier(@window.advance(gvt, @workers.at(leader).floor.time), @pause)
 }
 
 fn Coordinator.run_workers<State: Plain, Message: Plain, Output: Plain, E>(
@@ -457,8 +480,13 @@ fn Coordinator.count_round(edit self, is_typical: Bool) {
   })
 }
 
-fn Coordinator.summary(take self) -> Run<State> {
-  // The final states can have the buffers' memory.
+// Nothing may be speculative or in transit.
+fn Coordinator.summary(take self, model: Simulation<State, Message>) -> Leg<State, Message> {
+  var waiting = List<Envelope<Message>>()
+  waiting.reserve_exact(@workers.sum(worker => worker.pending.size))
+  @workers.each((edit worker) => worker.pending.empty_into(edit waiting))
+
+  // The states can have the buffers' memory.
   @workers.each((edit worker) => worker.pending.shrink_to(0, edit @spare_slabs))
   @spare_slabs = Shelf.empty(0)
 
@@ -471,5 +499,5 @@ fn Coordinator.summary(take self) -> Run<State> {
     anti_messages: @tally.anti_messages,
   }
 
-  Run { states, statistics }
+  Leg { paused: model.paused(@pause.time, states, waiting), statistics }
 }

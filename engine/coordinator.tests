@@ -10,7 +10,7 @@ test "processes move to an idle worker, along with their states and messages" {
 
   // With few buffers to spare, the messages have to move in instalments.
   limits = Limits { threads: 2, buffers: each(601, 5000), saved_states: 64 }
-  var coordinator = Coordinator<Int, Int, Int>.new(model, limits, model.starts[0])
+  var coordinator = Coordinator<Int, Int, Int>.new(model, limits, model.until, model.starts[0])
   var outputs = List<Int>(), expected = List<Int>()
   coordinator.run_rounds(
     model.starts[0].stamp,
@@ -20,7 +20,7 @@ test "processes move to an idle worker, along with their states and messages" {
   )
   plain = sequential.run(model, model.until, pass_on, output => expected.push(output))
   expect 28 <= coordinator.partition.start(1) <= 32
-  expect outputs == expected and coordinator.summary().states == plain.paused.states
+  expect outputs == expected and coordinator.summary(model).paused.states == plain.paused.states
 }
 
 fn pass_on(edit state: Int, event: Event<Int>, edit outbox: Outbox<Int>) -> Int? {
@@ -84,9 +84,9 @@ test "in every round, nothing is left before GVT, and the credit and the room ad
   }
 
   (model, expected) = (world.simulation(), plain_model.run(world))
-  first = model.first_waiting() else return
+  first = model.first_before(model.until) else return
   limits = Limits { threads, buffers: expected.peak_buffers + margin % 8, saved_states }
-  var coordinator = Coordinator<u64, Token, Entry>.new(model, limits, first)
+  var coordinator = Coordinator<u64, Token, Entry>.new(model, limits, Int.max_value(), first)
   var log = List<Entry>(), gvt = Stamp.first()
   coordinator.run_rounds(
     first.stamp,

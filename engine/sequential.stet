@@ -59,17 +59,18 @@ pub fn run<State: Plain, Message: Plain, Output: Plain, E>(
   sequencer.summary(model)
 }
 
-// Runs in fixed memory. The starting events have to fit.
+// The same in fixed memory. The waiting messages have to fit.
 pub fn run_within<State: Plain, Message: Plain, Output: Plain, E>(
   model: Simulation<State, Message>,
   buffers: Size,
+  pause: Int,
   handle: pure fn(edit State, Event<Message>, edit Outbox<Message>) -> Output? fails E,
   release: fn(Output) fails E,
-) -> SequentialRun<State> fails Shortage | E {
-  filler = model.starts.first() else return without_events(model, model.until).into_run()
-  var sequencer = Sequencer.new(model, buffers, model.until, filler)
+) -> SequentialLeg<State, Message> fails Shortage | E {
+  filler = model.starts.first() else return without_events(model, pause)
+  var sequencer = Sequencer.new(model, buffers, pause, filler)
   sequencer.run_to_end(handle, release)
-  sequencer.summary(model).into_run()
+  sequencer.summary(model)
 }
 
 fn without_events<State: Plain, Message: Plain>(

@@ -82,8 +82,10 @@ pub fn Simulation.waiting(self) -> List<Event<Message>> {
   envelopes.map(envelope => envelope.event())
 }
 
-internal fn Simulation.first_waiting(self) -> Envelope<Message>? {
-  @starts.min_by(start => (start.stamp.prefix(), start.stamp.serial))
+// Returns the message that's handled first, unless it has to wait for `pause`.
+internal fn Simulation.first_before(self, pause: Int) -> Envelope<Message>? {
+  first = try @starts.min_by(start => (start.stamp.prefix(), start.stamp.serial))
+  if first.stamp.time < pause { first } else { none }
 }
 
 // Returns the run that's left when a leg from this one has handled all the events before `pause`.

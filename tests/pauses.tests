@@ -1,6 +1,4 @@
 import timewarp { Event, Limits, Outbox, SendError, Simulation }
-import ./chaos { Entry, World }
-import ./plain
 
 // README.md's ring. A passage is a minute, a barge and a lock.
 data Barge { number: Int, minutes_per_leg: Int }
@@ -34,7 +32,11 @@ fn each_kind() -> Limits? {
   )
 }
 
-fn pause_ring(from: Ring, at: Int, edit passages: List<Passage>) -> Ring {
+fn pause_ring(from: Ring, kind: Limits?, at: Int, edit passages: List<Passage>) -> Ring {
+  if kind is some(limits) {
+    return timewarp.run_leg(from, limits, at, sail, passage => passages.push(passage)).paused
+  }
+
   timewarp.run_leg_sequentially(from, at, sail, passage => passages.push(passage)).paused
 }
 
@@ -51,7 +53,7 @@ fn finish_ring(from: Ring, kind: Limits?, edit passages: List<Passage>) -> (Int,
 
 test "the ring pauses at 25, and carries on from there as often as it's asked to" {
   var passages = List<Passage>()
-  paused = pause_ring(ring(), 25, edit passages)
+  paused = pause_ring(ring(), each_kind(), 25, edit passages)
   expect passages == [(0, 1, 0), (5, 2, 2)]
   expect paused.time == 25 and paused.states == [1, 0, 1, 0]
   expect paused.waiting() == [
@@ -69,22 +71,22 @@ test "the ring pauses at 25, and carries on from there as often as it's asked to
 
 test "a pause at or before a run's own time handles nothing" {
   var passages = List<Passage>()
-  paused = pause_ring(ring(), 25, edit passages)
-  again = pause_ring(paused, each(25, 10, 0, Int.min_value()), edit passages)
+  paused = pause_ring(ring(), each_kind(), 25, edit passages)
+  again = pause_ring(paused, each_kind(), each(25, 10, 0, Int.min_value()), edit passages)
   expect passages.size == 2 and again.time == 25
   expect again.states == paused.states and again.waiting() == paused.waiting()
 }
 
 test "a pause beyond the end is at the end" {
   var passages = List<Passage>()
-  paused = pause_ring(ring(), each(60, 1000, Int.max_value()), edit passages)
+  paused = pause_ring(ring(), each_kind(), each(60, 1000, Int.max_value()), edit passages)
   expect passages.size == 6 and paused.time == 60 and paused.waiting().is_empty()
-  expect pause_ring(Ring.new([0], until: 60), 1000, edit passages).time == 60
+  expect pause_ring(Ring.new([0], until: 60), each_kind(), 1000, edit passages).time == 60
 }
 
 test "an event after the pause only fails once the run carries on" {
   var passages = List<Passage>()
-  paused = pause_ring(ring(lookahead: 21), 5, edit passages)
+  paused = pause_ring(ring(lookahead: 21), each_kind(), 5, edit passages)
   expect passages == [(0, 1, 0)]
   expect finish_ring(paused, each_kind(), edit passages) fails SendError.too_soon(20, 21)
   expect passages.size == 1
@@ -92,35 +94,11 @@ test "an event after the pause only fails once the run carries on" {
 
 test "if the waiting messages don't fit, the shortage is at the time that the leg began" {
   var passages = List<Passage>()
-  paused = pause_ring(ring(), 20, edit passages)
+  paused = pause_ring(ring(), each_kind(), 20, edit passages)
   limits = Limits { threads: each(1, 2), buffers: 1 }
   expect finish_ring(paused, limits, edit passages) fails timewarp.Shortage {
     time: 20,
     needed: 2,
     buffers: 1,
-  }
-}
-
-test "sequential legs agree with the plain model's" (world: World, pauses: [u8]) {
-  var expected = plain.Paused.new(world), paused = world.simulation()
-  for ticks in pauses {
-    at = Int(ticks) << world.tick_bits
-    outcome = expected.carry_on(at)
-    var log = List<Entry>()
-    leg = timewarp.run_leg_sequentially(
-      paused,
-      at,
-      (edit state, event, edit outbox) => world.handle(edit state, event, edit outbox),
-      entry => log.push(entry),
-    ) catch broken {
-      expect outcome.broken == broken and log == outcome.log
-      return
-    }
-
-    paused = leg.paused
-    expect outcome.broken is none and log == outcome.log
-    expect leg.events == log.size and leg.peak_buffers == outcome.peak_buffers
-    expect paused.time == expected.time and paused.states == expected.states
-    expect paused.waiting() == expected.messages()
   }
 }

@@ -1,0 +1,110 @@
+// Runs a chaos.World in legs, and panics unless each one ends just as the plain model's does. The
+// tests share this with tests/on_threads.stet.
+import timewarp { Event, Limits, Outbox, Shortage, Simulation, Statistics }
+import ./chaos { Broken, Entry, Token, World }
+import ./plain
+
+// How to run one leg.
+pub data Plan {
+  ticks: Int where -3 <= it <= 40,  // How far its pause is from its start.
+  threads: Int where 0 <= it <= 6,  // With 0, it's a sequential run.
+  margin: Int where 0 <= it <= 40,  // The buffers that it has beyond a sequential leg's peak.
+  saved_states: Int where 1 <= it <= 200,
+  cautious: Bool = false,
+}
+
+pub type Journey {
+  world: World,
+  expected: plain.Paused,
+  pub readonly paused: Simulation<u64, Token>,
+  pub readonly log: List<Entry> = [],
+  pub readonly broken: Broken? = none,
+  pub readonly statistics: List<Statistics> = [],  // For each leg that had limits.
+}
+
+pub fn Journey.new(world: World) -> Journey {
+  Journey { world, expected: plain.Paused.new(world), paused: world.simulation() }
+}
+
+// Runs a leg, unless an earlier one has failed.
+pub fn Journey.carry_on(edit self, plan: Plan) {
+  @run_leg(plan, @paused.time.saturating_add(plan.ticks << @world.tick_bits))
+}
+
+pub fn Journey.finish(edit self, plan: Plan) { @run_leg(plan, Int.max_value()) }
+
+fn Journey.run_leg(edit self, plan: Plan, pause: Int) {
+  if @broken is not none { return }
+  outcome = @expected.carry_on(pause)
+  var log = List<Entry>()
+  @run_engine(plan, pause, outcome, edit log) catch e {
+    match e {
+      Broken(broken) => @broken = broken
+      Shortage(shortage) => panic("{shortage}")
+    }
+  }
+
+  if log != outcome.log { panic("a leg's output is wrong") }
+  if @broken != outcome.broken { panic("a leg's failure is wrong") }
+  @log += log
+  if @broken is none { @check_paused() }
+}
+
+fn Journey.run_engine(
+  edit self,
+  plan: Plan,
+  pause: Int,
+  outcome: plain.Outcome,
+  edit log: List<Entry>,
+) {
+  world = @world
+  if plan.threads == 0 {
+    leg = timewarp.run_leg_sequentially(
+      @paused,
+      pause,
+      (edit state, event, edit outbox) => handle(world, pause, edit state, event, edit outbox),
+      entry => log.push(entry),
+    )
+
+    if (leg.events, leg.peak_buffers) != (outcome.log.size, outcome.peak_buffers) {
+      panic("a sequential leg's counts are wrong")
+    }
+
+    @paused = leg.paused
+    return
+  }
+
+  Plan { threads, saved_states, cautious, .. } = plan
+  leg = timewarp.run_leg(
+    @paused,
+    Limits { threads, buffers: outcome.peak_buffers + plan.margin, saved_states, cautious },
+    pause,
+    (edit state, event, edit outbox) => handle(world, pause, edit state, event, edit outbox),
+    entry => log.push(entry),
+  )
+
+  if leg.statistics.events != outcome.log.size { panic("a leg's count of events is wrong") }
+  @statistics.push(leg.statistics)
+  @paused = leg.paused
+}
+
+fn handle(
+  world: World,
+  pause: Int,
+  edit state: u64,
+  event: Event<Token>,
+  edit outbox: Outbox<Token>,
+) -> Entry? {
+  if event.time >= pause { panic("the handler met an event from after the pause") }
+  world.handle(edit state, event, edit outbox)
+}
+
+fn Journey.check_paused(self) {
+  if @paused.time != @expected.time { panic("the paused time is wrong") }
+  if @paused.states != @expected.states { panic("the paused states are wrong") }
+  if @paused.waiting() != @expected.messages() { panic("the waiting messages are wrong") }
+  if (@paused.until, @paused.max_sends, @paused.lookahead)
+      != (@world.until(), chaos.max_sends, @world.lookahead()) {
+    panic("a paused run lost its settings")
+  }
+}

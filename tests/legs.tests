@@ -1,0 +1,29 @@
+import timewarp
+import ./chaos { World }
+import ./legs { Journey, Plan }
+import ./plain
+
+test "any legs together give the unbroken run's results" (world: World, plans: [Plan], last: Plan) {
+  var journey = Journey.new(world)
+  for plan in plans { journey.carry_on(plan) }
+  journey.finish(last)
+  unbroken = plain.run(world)
+  expect journey.log == unbroken.log and journey.broken == unbroken.broken
+  expect unbroken.broken is not none or journey.paused.states == unbroken.states
+}
+
+const busy = World { seed: 1, processes: 12, starts: 150, fuel: 12, max_delay: 9 }
+
+test "legs that roll back and return messages leave nothing speculative, and lose no mail" {
+  // A leg's first few rounds don't speculate, so these are longer than that.
+  plan = Plan { ticks: each(15, 25), threads: each(2, 5), margin: 0, saved_states: 64 }
+  var statistics = List<timewarp.Statistics>()
+  for seed in u32(1)..9 {
+    var journey = Journey.new(World { ..busy, seed, has_hot_spot: seed % 2 == 0 })
+    while not journey.paused.waiting().is_empty() { journey.carry_on(plan) }
+    expect journey.log.size == 1800
+    statistics += journey.statistics
+  }
+
+  expect statistics.any(leg => leg.anti_messages > 0) and statistics.any(leg => leg.cancelbacks > 0)
+}
