@@ -21,6 +21,7 @@ pub type Event<Message: Plain> = event.Event<Message>
 pub type Simulation<State: Plain, Message: Plain> = simulation.Simulation<State, Message>
 pub type Outbox<Message: Plain> = simulation.Outbox<Message>
 pub type SendError = simulation.SendError
+pub type NoSuchProcess = simulation.NoSuchProcess
 
 // What a run may use.
 pub type Limits = coordinator.Limits

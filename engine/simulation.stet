@@ -26,6 +26,12 @@ SendError is Shown {
   }
 }
 
+pub data NoSuchProcess { process: Int }
+
+NoSuchProcess is Shown {
+  fn text(self) -> Text { "process {@process} doesn't exist" }
+}
+
 // All that a run starts from. A paused run is one of these too, with a later `time`.
 pub type Simulation<State: Plain, Message: Plain> {
   pub readonly time: Time = 0,
@@ -73,6 +79,19 @@ pub fn Simulation.schedule(edit self, to: Int, at: Int, message: Message) fails 
 
   stamp = Stamp.new(at, 0, 0, @starts.size)
   @starts.push(Envelope { stamp, to: u32(to), message })
+}
+
+// Replaces a process's state.
+pub fn Simulation.set_state(edit self, process: Int, state: State) fails NoSuchProcess {
+  claim fails == (process < 0 or process >= old @states.size)
+  claim if succeeds {
+    identical(self, Simulation { ..old self, states: (old @states).with_item_at(process, state) })
+  } else {
+    identical(self, old self)
+  }
+
+  if not (0 <= process < @states.size) { fail NoSuchProcess { process } }
+  @states[process] = state
 }
 
 // Returns the messages that are waiting, in the order that they'd be handled.

@@ -4,9 +4,11 @@ import timewarp { Event, Limits, Outbox, Shortage, Simulation, Statistics }
 import ./chaos { Broken, Entry, Token, World }
 import ./plain
 
+pub type Ticks = Int where -3 <= it <= 40
+
 // How to run one leg.
 pub data Plan {
-  ticks: Int where -3 <= it <= 40,  // How far its pause is from its start.
+  ticks: Ticks,                     // How far its pause is from its start.
   threads: Int where 0 <= it <= 6,  // With 0, it's a sequential run.
   margin: Int where 0 <= it <= 40,  // The buffers that it has beyond a sequential leg's peak.
   saved_states: Int where 1 <= it <= 200,
@@ -27,11 +29,40 @@ pub fn Journey.new(world: World) -> Journey {
 }
 
 // Runs a leg, unless an earlier one has failed.
-pub fn Journey.carry_on(edit self, plan: Plan) {
-  @run_leg(plan, @paused.time.saturating_add(plan.ticks << @world.tick_bits))
-}
+pub fn Journey.carry_on(edit self, plan: Plan) { @run_leg(plan, @time_after(plan.ticks)) }
 
 pub fn Journey.finish(edit self, plan: Plan) { @run_leg(plan, Int.max_value()) }
+
+pub type Change = set_state(process: u8, state: u64) | schedule(to: u8, ticks: Ticks, value: u64)
+
+pub fn Journey.change(edit self, change: Change) {
+  if @broken is not none { return }
+  match change {
+    :set_state(number, state) => {
+      process = number % @world.processes
+      @paused.set_state(process, state) catch e { panic("{e}") }
+      @expected.states[process] = state
+    }
+    :schedule(number, ticks, value) => {
+      (to, at) = (number % @world.processes, @time_after(ticks))
+      token = Token { fuel: @world.fuel, value }
+      var is_scheduled = true
+      @paused.schedule(to, at, token) catch e {
+        if e != :in_the_past { panic("{e}") }
+        is_scheduled = false
+      }
+
+      if is_scheduled == @expected.is_past(at) { panic("the past ends at the wrong time") }
+      if is_scheduled { @expected.schedule(to, at, token) }
+    }
+  }
+
+  @check_paused()
+}
+
+fn Journey.time_after(self, ticks: Ticks) -> Int {
+  @paused.time.saturating_add(ticks << @world.tick_bits)
+}
 
 fn Journey.run_leg(edit self, plan: Plan, pause: Int) {
   if @broken is not none { return }

@@ -1,6 +1,6 @@
 import timewarp
 import ./chaos { World }
-import ./legs { Journey, Plan }
+import ./legs { Change, Journey, Plan }
 import ./plain
 
 test "any legs together give the unbroken run's results" (world: World, plans: [Plan], last: Plan) {
@@ -10,6 +10,21 @@ test "any legs together give the unbroken run's results" (world: World, plans: [
   unbroken = plain.run(world)
   expect journey.log == unbroken.log and journey.broken == unbroken.broken
   expect unbroken.broken is not none or journey.paused.states == unbroken.states
+}
+
+test "a run that's changed at its pauses carries on as the plain model does" (
+  world: World,
+  stages: [(Plan, Change, Change)],
+  last: Plan,
+) {
+  var journey = Journey.new(world)
+  for (plan, first, second) in stages {
+    journey.carry_on(plan)
+    journey.change(first)
+    journey.change(second)
+  }
+
+  journey.finish(last)
 }
 
 const busy = World { seed: 1, processes: 12, starts: 150, fuel: 12, max_delay: 9 }

@@ -1,4 +1,4 @@
-import timewarp { Event, Limits, Outbox, SendError, Simulation }
+import timewarp { Event, Limits, Outbox, SendError, Shortage, Simulation }
 
 // README.md's ring. A passage is a minute, a barge and a lock.
 data Barge { number: Int, minutes_per_leg: Int }
@@ -32,12 +32,22 @@ fn each_kind() -> Limits? {
   )
 }
 
-fn pause_ring(from: Ring, kind: Limits?, at: Int, edit passages: List<Passage>) -> Ring {
+fn pause<Message: Plain, Output: Plain, E>(
+  from: Simulation<Int, Message>,
+  kind: Limits?,
+  at: Int,
+  handle: pure fn(edit Int, Event<Message>, edit Outbox<Message>) -> Output? fails E,
+  edit outputs: List<Output>,
+) -> Simulation<Int, Message> fails Shortage | E {
   if kind is some(limits) {
-    return timewarp.run_leg(from, limits, at, sail, passage => passages.push(passage)).paused
+    return timewarp.run_leg(from, limits, at, handle, output => outputs.push(output)).paused
   }
 
-  timewarp.run_leg_sequentially(from, at, sail, passage => passages.push(passage)).paused
+  timewarp.run_leg_sequentially(from, at, handle, output => outputs.push(output)).paused
+}
+
+fn pause_ring(from: Ring, kind: Limits?, at: Int, edit passages: List<Passage>) -> Ring {
+  pause(from, kind, at, sail, edit passages)
 }
 
 // Returns the number of events and the final states.
@@ -96,9 +106,55 @@ test "if the waiting messages don't fit, the shortage is at the time that the le
   var passages = List<Passage>()
   paused = pause_ring(ring(), each_kind(), 20, edit passages)
   limits = Limits { threads: each(1, 2), buffers: 1 }
-  expect finish_ring(paused, limits, edit passages) fails timewarp.Shortage {
+  expect finish_ring(paused, limits, edit passages) fails Shortage {
     time: 20,
     needed: 2,
     buffers: 1,
   }
+}
+
+test "a branch of the ring gets a new count and a third barge, and the other branch doesn't" {
+  var passages = List<Passage>()
+  paused = pause_ring(ring(), each_kind(), 25, edit passages)
+  var changed = copy paused
+  third_barge = Barge { number: 3, minutes_per_leg: 30 }
+  expect changed.schedule(3, 24, third_barge) fails :in_the_past
+  changed.set_state(1, 100)
+  changed.schedule(3, 25, third_barge)
+
+  kind = each_kind()
+  passages.clear()
+  expect finish_ring(changed, kind, edit passages) == (6, [3, 101, 2, 2])
+  expect passages == [(25, 3, 3), (25, 1, 1), (25, 2, 3), (45, 2, 0), (50, 1, 2), (55, 3, 0)]
+  expect finish_ring(paused, kind, edit passages) == (4, [2, 1, 2, 1])
+}
+
+test "a change to a process that doesn't exist is refused, and an event at the end is dropped" {
+  var passages = List<Passage>()
+  var paused = pause_ring(ring(), none, 25, edit passages)
+  process = each(-1, 4)
+  expect paused.set_state(process, 9) fails timewarp.NoSuchProcess { process }
+  expect paused.schedule(process, 24, first_barge) fails SendError.no_such_process(process)
+  paused.schedule(0, 60, first_barge)
+  expect paused.states == [1, 0, 1, 0] and paused.waiting().size == 2
+}
+
+fn write_letters(edit _state: Int, event: Event<Char>, edit outbox: Outbox<Char>) -> Char? {
+  if event.process == 1 { return event.message }
+  for letter in (if event.time == 1 { "AB" } else { "C" }).chars {
+    outbox.send(1, 10 - event.time, letter)
+  }
+
+  none
+}
+
+test "a new event comes after the starting events, and later messages after the waiting ones" {
+  var simulation = Simulation<Int, Char>.new([0, 0], until: 100), letters = List<Char>()
+  for time in [1, 6] { simulation.schedule(0, time, '-') }
+  simulation.schedule(1, 10, 'S')
+  var paused = pause(simulation, each_kind(), 5, write_letters, edit letters)
+  paused.schedule(1, 10, 'T')
+  expect paused.waiting().map(event => event.message) == "-STAB".char_list()
+  _ = pause(paused, each_kind(), 100, write_letters, edit letters)
+  expect letters == "STABC".char_list()
 }

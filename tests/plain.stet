@@ -34,6 +34,8 @@ pub fn Paused.new(world: World) -> Paused {
   paused
 }
 
+pub fn Paused.is_past(self, time: Int) -> Bool { time < @time }
+
 pub fn Paused.schedule(edit self, to: Int, at: Int, token: Token) {
   @sent += 1
   if at < @world.until() {
