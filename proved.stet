@@ -5,19 +5,23 @@
 // that a model can: send, give output and fail.
 import ./engine/coordinator { Coordinator }
 import ./engine/event { Event, Stamp }
-import ./engine/sequential { Sequencer }
+import ./engine/sequential { Sequencer, Shortage }
 import ./engine/simulation { Outbox }
 
 data Stopped {}
 
-pub fn run_on_one_thread(edit sequencer: Sequencer<Int, Int>, edit total: Int) {
+pub fn run_on_one_thread(edit sequencer: Sequencer<Int, Int>, edit total: Int) -> Shortage? {
   claim never allocates
 
-  sequencer.run_to_end(handle, output => add(edit total, output))
+  sequencer.run_in_room(handle, output => add(edit total, output))
 }
 
 // This covers the work between rounds too, such as moving processes and merging output.
-pub fn run_in_rounds(edit coordinator: Coordinator<Int, Int, Int>, first: Stamp, edit total: Int) {
+pub fn run_in_rounds(
+  edit coordinator: Coordinator<Int, Int, Int>,
+  first: Stamp,
+  edit total: Int,
+) -> Shortage? {
   claim never allocates
 
   coordinator.run_rounds(

@@ -12,7 +12,7 @@ import ./engine/coordinator
 import ./engine/event
 import ./engine/history
 import ./engine/partition
-import ./engine/sequential
+import ./engine/sequential { Pause }
 import ./engine/simulation
 
 // Describing a model.
@@ -50,18 +50,23 @@ pub fn run<State: Plain, Message: Plain, Output: Plain, E>(
   handle: pure fn(edit State, Event<Message>, edit Outbox<Message>) -> Output? fails E,
   release: fn(Output) fails E,
 ) -> Run<State> fails Shortage | E {
-  coordinator.run(model, limits, Int.max_value(), handle, release).into_run()
+  coordinator.run(model, limits, Pause { time: Int.max_value() }, handle, release).into_run()
 }
 
 // Like `run`, but handles only the events before the time `pause_at`.
+//
+// With `pause_at_shortage`, a shortage is returned in the leg and doesn't fail it. The run is then
+// paused just before the event that didn't fit, or is unchanged if its waiting messages didn't.
 pub fn run_leg<State: Plain, Message: Plain, Output: Plain, E>(
   model: Simulation<State, Message>,
   limits: Limits,
   pause_at: Int,
   handle: pure fn(edit State, Event<Message>, edit Outbox<Message>) -> Output? fails E,
   release: fn(Output) fails E,
+  pause_at_shortage: Bool = false,
 ) -> Leg<State, Message> fails Shortage | E {
-  coordinator.run(model, limits, pause_at, handle, release)
+  pause = Pause { time: pause_at, at_shortage: pause_at_shortage }
+  coordinator.run(model, limits, pause, handle, release)
 }
 
 // Handles every event in order on this thread, with as much memory as that takes. Whatever `handle`

@@ -12,8 +12,8 @@ import ./mailbag { Mailbag }
 import ./partition { Partition, WorkerCount }
 import ./pool { Shelf, slab_size }
 import ./scale { Range }
-import ./sequential { Shortage }
-import ./simulation { Outbox, Simulation }
+import ./sequential { Pause, Sequencer, SequentialLeg, Shortage }
+import ./simulation { Outbox, Simulation, Stop }
 import ./window { Activity, Window, cautious_end }
 import ./worker { Cancelback, Orders, Tally, Worker, reach }
 
@@ -48,10 +48,11 @@ pub data Run<State: Plain> { states: List<State>, statistics: Statistics }
 pub data Leg<State: Plain, Message: Plain> {
   paused: Simulation<State, Message>,
   statistics: Statistics,
+  shortage: Shortage? = none,  // The one that it paused at, if it was asked to.
 }
 
 pub fn Leg.into_run(take self) -> Run<State> {
-  Leg { paused, statistics } = take self
+  Leg { paused, statistics, .. } = take self
   Run { states: paused.into_states(), statistics }
 }
 
@@ -79,35 +80,39 @@ pub type Coordinator<State: Plain, Message: Plain, Output: Plain> {
   statistics: Statistics = Statistics {},
 }
 
-// Handles the events before `pause`.
+// Runs one leg.
 pub fn run<State: Plain, Message: Plain, Output: Plain, E>(
   model: Simulation<State, Message>,
   limits: Limits,
-  pause: Int,
+  pause: Pause,
   handle: pure fn(edit State, Event<Message>, edit Outbox<Message>) -> Output? fails E,
   release: fn(Output) fails E,
 ) -> Leg<State, Message> fails Shortage | E {
   if model.starts.size > limits.buffers {
-    fail Shortage { time: model.time, needed: model.starts.size, buffers: limits.buffers }
+    shortage = Shortage { time: model.time, needed: model.starts.size, buffers: limits.buffers }
+    if not pause.at_shortage { fail shortage }
+    return Leg { paused: model, statistics: Statistics {}, shortage }
+  }
+
+  first = model.first_before(pause.time) else return Leg {
+    paused: model.paused(:before(pause.time), model.states, model.starts),
+    statistics: Statistics {},
   }
 
   // With one worker nothing can arrive in the past, so there's no need to be able to roll back.
   if limits.threads == 1 or model.states.size == 1 {
-    finished = sequential.run_within(model, limits.buffers, pause, handle, release)
-    return Leg { paused: finished.paused, statistics: Statistics { events: finished.events } }
+    var sequencer = Sequencer.new(model, limits.buffers, pause, first)
+    shortage = sequencer.run_in_room(handle, release)
+    SequentialLeg { paused, events, .. } = sequencer.summary(model, pause.stop(shortage))
+    return Leg { paused, statistics: Statistics { events }, shortage }
   }
 
-  first = model.first_before(pause) else return Leg {
-    paused: model.paused(pause, model.states, model.starts),
-    statistics: Statistics {},
-  }
-
-  var coordinator = Coordinator<State, Message, Output>.new(model, limits, pause, first)
-  coordinator.run_rounds(first.stamp, handle, release, (edit same, orders) => {
+  var coordinator = Coordinator<State, Message, Output>.new(model, limits, pause.time, first)
+  shortage = coordinator.run_rounds(first.stamp, handle, release, (edit same, orders) => {
     same.run_workers(orders, handle)
   })
 
-  coordinator.summary(model)
+  Leg { ..coordinator.summary(model, pause.stop(shortage)), shortage }
 }
 
 // Allocates all the memory that the run will use.
@@ -166,16 +171,18 @@ fn Coordinator.new(
   coordinator
 }
 
-// Runs to the pause, and leaves the workers' part of each round to `run_workers`. That's a
-// parameter so that proved.stet can claim that all the rest allocates nothing, since starting
-// threads does.
+// Runs to the pause, or else to just before an event that doesn't fit. Either way, nothing is left
+// speculative or in transit.
+//
+// It leaves the workers' part of each round to `run_workers`. That's a parameter so that
+// proved.stet can claim that all the rest allocates nothing, since starting threads does.
 pub fn Coordinator.run_rounds<State: Plain, Message: Plain, Output: Plain, E>(
   edit self,
   first: Stamp,
   handle: pure fn(edit State, Event<Message>, edit Outbox<Message>) -> Output? fails E,
   release: fn(Output) fails E,
   run_workers: fn(edit Coordinator<State, Message, Output>, Orders),
-) fails Shortage | E {
+) -> Shortage? fails E {
   var previous = first
   var rehearsed: Size? = none  // How many messages the event at GVT sends, once it's been tried.
   while previous != @pause {
@@ -184,14 +191,21 @@ pub fn Coordinator.run_rounds<State: Plain, Message: Plain, Output: Plain, E>(
     end = @choose_end(gvt, leader)
     var orders = Orders { gvt, end, layout: @layout(previous, gvt) }
     free = @hand_over_mail()
+    var shortage: Shortage? = none
 
     // An event at GVT can't be undone, so only a failure or a lack of memory keeps GVT where it
     // was. The first event is checked in the same way, for the sake of the debt.
     if gvt == previous {
       sends = rehearsed else @workers.at(leader).rehearse(gvt, handle)
       rehearsed = sends
-      orders.cancelback = @unblock(leader, gvt, sends, free)
-      @statistics.cancelbacks += Int(orders.cancelback is not none)
+      shortage = @find_shortage(gvt, sends)
+      if shortage is none {
+        orders.cancelback = @unblock(leader, sends, free)
+        @statistics.cancelbacks += Int(orders.cancelback is not none)
+      } else {
+        @share_allowance(leader, free)  // The mail needs its slabs.
+        orders.cancelback = :everything
+      }
     } else {
       rehearsed = none
       @share_allowance(leader, free)
@@ -205,12 +219,15 @@ pub fn Coordinator.run_rounds<State: Plain, Message: Plain, Output: Plain, E>(
       @share_allowance(leader, @hand_over_mail())
       run_workers(edit self, orders)
       @finish_round(orders, release)
+      if shortage is not none { return shortage }
       @rebalance()
       @workers.each((edit worker) => worker.find_floor(end))
     }
 
     previous = gvt
   }
+
+  none
 }
 
 // Returns GVT and the *leader*, which is the worker that has the earliest pending event.
@@ -357,23 +374,22 @@ fn Coordinator.hand_over_mail(edit self) -> Size {
   free
 }
 
+// Once no speculation is using credit, what's left is exactly what a sequential run has free at the
+// event at GVT, which sends `sends` messages. So a shortage is never the fault of speculation.
+fn Coordinator.find_shortage(self, gvt: Stamp, sends: Size) -> Shortage? {
+  missing = sends - 1 - @workers.sum(worker => worker.allowance.credit)
+  if missing <= 0 or @workers.sum(worker => worker.speculation.growth) != 0 { return none }
+  Shortage { time: gvt.time, needed: @limits.buffers + missing, buffers: @limits.buffers }
+}
+
 // Makes room for the event at GVT, which sends `sends` messages, or returns the cancelback that's
 // needed first. That may take several rounds, but nothing is handled meanwhile.
-//
-// Once no speculation is using credit, what's left is exactly what a sequential run has free at
-// this event. So a shortage is never the fault of speculation.
-fn Coordinator.unblock(edit self, leader: Int, gvt: Stamp, sends: Size, free: Size) -> Cancelback?
-    fails Shortage {
+fn Coordinator.unblock(edit self, leader: Int, sends: Size, free: Size) -> Cancelback? {
   credit = @workers.sum(worker => worker.allowance.credit)
-  missing = sends - 1 - credit
-  if missing > 0 and @workers.sum(worker => worker.speculation.growth) == 0 {
-    fail Shortage { time: gvt.time, needed: @limits.buffers + missing, buffers: @limits.buffers }
-  }
-
   @workers.each((edit worker) => worker.allowance = Allowance {})
   if @is_short_of_slabs(0) or @room_of(leader) < min(sends, free) { @share_slabs(leader) }
   @workers.at(leader).allowance = Allowance { credit, room: min(@room_of(leader), free) }
-  if missing > 0 { return :half_of_growth }
+  if sends - 1 > credit { return :half_of_growth }
   if sends > free or not @workers.at(leader).can_record(sends) { :half } else { none }
 }
 
@@ -481,7 +497,11 @@ fn Coordinator.count_round(edit self, is_typical: Bool) {
 }
 
 // Nothing may be speculative or in transit.
-fn Coordinator.summary(take self, model: Simulation<State, Message>) -> Leg<State, Message> {
+fn Coordinator.summary(
+  take self,
+  model: Simulation<State, Message>,
+  stop: Stop,
+) -> Leg<State, Message> {
   var waiting = List<Envelope<Message>>()
   waiting.reserve_exact(@workers.sum(worker => worker.pending.size))
   @workers.each((edit worker) => worker.pending.empty_into(edit waiting))
@@ -499,5 +519,5 @@ fn Coordinator.summary(take self, model: Simulation<State, Message>) -> Leg<Stat
     anti_messages: @tally.anti_messages,
   }
 
-  Leg { paused: model.paused(@pause.time, states, waiting), statistics }
+  Leg { paused: model.paused(stop, states, waiting), statistics }
 }

@@ -12,15 +12,16 @@ test "processes move to an idle worker, along with their states and messages" {
   limits = Limits { threads: 2, buffers: each(601, 5000), saved_states: 64 }
   var coordinator = Coordinator<Int, Int, Int>.new(model, limits, model.until, model.starts[0])
   var outputs = List<Int>(), expected = List<Int>()
-  coordinator.run_rounds(
+  shortage = coordinator.run_rounds(
     model.starts[0].stamp,
     pass_on,
     output => outputs.push(output),
     (edit same, orders) => same.run_workers(orders, pass_on),
   )
   plain = sequential.run(model, model.until, pass_on, output => expected.push(output))
-  expect 28 <= coordinator.partition.start(1) <= 32
-  expect outputs == expected and coordinator.summary(model).paused.states == plain.paused.states
+  expect shortage is none and 28 <= coordinator.partition.start(1) <= 32
+  expect outputs == expected
+    and coordinator.summary(model, :before(200)).paused.states == plain.paused.states
 }
 
 fn pass_on(edit state: Int, event: Event<Int>, edit outbox: Outbox<Int>) -> Int? {
@@ -88,7 +89,7 @@ test "in every round, nothing is left before GVT, and the credit and the room ad
   limits = Limits { threads, buffers: expected.peak_buffers + margin % 8, saved_states }
   var coordinator = Coordinator<u64, Token, Entry>.new(model, limits, Int.max_value(), first)
   var log = List<Entry>(), gvt = Stamp.first()
-  coordinator.run_rounds(
+  shortage = coordinator.run_rounds(
     first.stamp,
     (edit state, event, edit outbox) => world.handle(edit state, event, edit outbox),
     entry => log.push(entry),
@@ -109,5 +110,5 @@ test "in every round, nothing is left before GVT, and the credit and the room ad
     },
   )
 
-  expect log == expected.log
+  expect shortage is none and log == expected.log
 }

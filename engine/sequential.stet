@@ -1,7 +1,7 @@
 // Runs a simulation in order on one thread, which defines what a parallel run has to give.
 import ./calendar { Calendar }
 import ./event { Envelope, Event, Stamp, Time }
-import ./simulation { Outbox, Simulation }
+import ./simulation { Outbox, Simulation, Stop }
 
 // This many messages still fit in the fastest cache.
 const max_burst = 192
@@ -34,13 +34,24 @@ Shortage is Shown {
   }
 }
 
+// When a leg is asked to end.
+pub data Pause { time: Int, at_shortage: Bool = false }
+
+// Returns where a leg has ended, or fails with a shortage that it wasn't asked to pause at.
+pub fn Pause.stop(self, shortage: Shortage?) -> Stop fails Shortage {
+  found = shortage else return :before(@time)
+  if not @at_shortage { fail found }
+  :during(found.time)
+}
+
 // A run that's under way.
 pub type Sequencer<State: Plain, Message: Plain> {
   states: List<State>,
   pending: Calendar<Message>,
   outbox: Outbox<Message>,
   room: Size,  // How many messages the calendar can hold.
-  pause: Int,
+  end: Stamp,
+  state_before: Box<State>?,  // The latest event's, which is only saved to pause at a shortage.
   events: Int = 0,
   peak_buffers: Size,
   queued_serial: Int,  // The messages from this one on are still in the outbox.
@@ -53,38 +64,23 @@ pub fn run<State: Plain, Message: Plain, Output: Plain, E>(
   handle: pure fn(edit State, Event<Message>, edit Outbox<Message>) -> Output? fails E,
   release: fn(Output) fails E,
 ) -> SequentialLeg<State, Message> fails E {
-  filler = model.starts.first() else return without_events(model, pause)
-  var sequencer = Sequencer.new(model, model.starts.size, pause, filler)
-  while not sequencer.run_while_it_fits(handle, release, (_, _) => {}) { sequencer.grow(filler) }
-  sequencer.summary(model)
+  first = model.first_before(pause) else return SequentialLeg {
+    paused: model.paused(:before(pause), model.states, model.starts),
+    events: 0,
+    peak_buffers: model.starts.size,
+  }
+
+  var sequencer = Sequencer.new(model, model.starts.size, Pause { time: pause }, first)
+  while not sequencer.run_while_it_fits(handle, release, Int.max_value()) { sequencer.grow(first) }
+  sequencer.summary(model, :before(pause))
 }
 
-// The same in fixed memory. The waiting messages have to fit.
-pub fn run_within<State: Plain, Message: Plain, Output: Plain, E>(
-  model: Simulation<State, Message>,
-  buffers: Size,
-  pause: Int,
-  handle: pure fn(edit State, Event<Message>, edit Outbox<Message>) -> Output? fails E,
-  release: fn(Output) fails E,
-) -> SequentialLeg<State, Message> fails Shortage | E {
-  filler = model.starts.first() else return without_events(model, pause)
-  var sequencer = Sequencer.new(model, buffers, pause, filler)
-  sequencer.run_to_end(handle, release)
-  sequencer.summary(model)
-}
-
-fn without_events<State: Plain, Message: Plain>(
-  model: Simulation<State, Message>,
-  pause: Int,
-) -> SequentialLeg<State, Message> {
-  SequentialLeg { paused: model.paused(pause, model.states, []), events: 0, peak_buffers: 0 }
-}
-
-// Allocates all the memory for a run that has up to `room` messages at once.
-fn Sequencer.new(
+// Allocates all the memory for a run that has up to `room` messages at once. The waiting ones have
+// to fit.
+pub fn Sequencer.new(
   model: Simulation<State, Message>,
   room: Size,
-  pause: Int,
+  pause: Pause,
   filler: Envelope<Message>,
 ) -> Sequencer<State, Message> {
   var pending = Calendar<Message>.new(u32(model.states.size), room, 0, filler)
@@ -97,7 +93,8 @@ fn Sequencer.new(
     queued_serial: outbox.next_serial,
     outbox,
     room,
-    pause,
+    end: Stamp.at(pause.time),
+    state_before: if pause.at_shortage { Box.of(model.states[0]) } else { none },
     peak_buffers: model.starts.size,
   }
 }
@@ -107,37 +104,47 @@ fn Sequencer.grow(edit self, filler: Envelope<Message>) {
   @pending.make_room(@room, filler)
 }
 
-// Handles every event in the room that it has. proved.stet claims that this allocates nothing.
-pub fn Sequencer.run_to_end<State: Plain, Message: Plain, Output: Plain, E>(
+// Runs to the pause in the room that it has, or else to just before the event that doesn't fit.
+// proved.stet claims that this allocates nothing.
+pub fn Sequencer.run_in_room<State: Plain, Message: Plain, Output: Plain, E>(
   edit self,
   handle: pure fn(edit State, Event<Message>, edit Outbox<Message>) -> Output? fails E,
   release: fn(Output) fails E,
-) fails Shortage | E {
-  buffers = @room
-  is_done = @run_while_it_fits(handle, release, (time, needed) => {
-    if needed > buffers { fail Shortage { time, needed, buffers } }
-  })
+) -> Shortage? fails E {
+  if @run_while_it_fits(handle, release, @room) { return none }
 
-  if not is_done { panic("a run that outgrows its room has already failed") }
+  too_large = @pending.batch.first().label()
+  if @state_before is some(saved) { @states[too_large.to] = saved.value }
+  @outbox.abandon()
+  queue_sends(@outbox, edit @queued_serial, edit @pending)
+  Shortage { time: too_large.stamp.time, needed: @peak_buffers, buffers: @room }
 }
 
-// Handles events, and asks `check_peak` about each new peak. Returns true at the pause, or
-// false if it has to grow before it can go on.
+inline fn queue_sends<Message: Plain>(
+  outbox: Outbox<Message>,
+  edit queued_serial: Int,
+  edit pending: Calendar<Message>,
+) {
+  first_serial = replace(edit queued_serial, outbox.next_serial)
+  pending.insert_each(outbox.next_serial - first_serial, i => outbox.sent(first_serial + i))
+}
+
+// Handles events. Returns true at the pause, or false once it has outgrown its room. An event that
+// needs more than `buffers` stays pending and gives no output, but the caller has to undo the rest.
 simd fn Sequencer.run_while_it_fits<State: Plain, Message: Plain, Output: Plain, E>(
   edit self,
   handle: pure fn(edit State, Event<Message>, edit Outbox<Message>) -> Output? fails E,
   release: fn(Output) fails E,
-  check_peak: fn(Time, Size) fails E,
+  buffers: Int,
 ) -> Bool fails E {
   edit states = @states[..]
   edit outbox = @outbox
   edit pending = @pending
-  end = Stamp.at(max(@pause, 0))
+  end = copy @end
 
   // It's quicker to handle a burst of events and then queue what they sent, than to take turns.
   while @peak_buffers <= @room {
-    first_serial = replace(edit @queued_serial, outbox.next_serial)
-    pending.insert_each(outbox.next_serial - first_serial, i => outbox.sent(first_serial + i))
+    queue_sends(outbox, edit @queued_serial, edit pending)
     if not pending.prepare(end) { return true }
 
     burst = pending.batch.burst(max_burst)
@@ -152,13 +159,14 @@ simd fn Sequencer.run_while_it_fits<State: Plain, Message: Plain, Output: Plain,
     for i, next in burst.events {
       if next.stamp.prefix() >= fence { break }
       states.prefetch(burst.upcoming[i].to)
+      if edit @state_before is some(saved) { saved.value = states[next.to] }
       outbox.open(next)
       output = handle(edit states[next.to], next.event(), edit outbox)
       sends = outbox.send_count()
       if sends != usual_sends {
         if count + sends > @peak_buffers {
           @peak_buffers = count + sends
-          check_peak(next.stamp.time, @peak_buffers)
+          if @peak_buffers > buffers { break }
         }
 
         count += sends - 1
@@ -178,13 +186,14 @@ simd fn Sequencer.run_while_it_fits<State: Plain, Message: Plain, Output: Plain,
   false
 }
 
-fn Sequencer.summary(
+pub fn Sequencer.summary(
   take self,
   model: Simulation<State, Message>,
+  stop: Stop,
 ) -> SequentialLeg<State, Message> {
   var waiting = List<Envelope<Message>>()
   waiting.reserve_exact(@pending.size)
   @pending.empty_into(edit waiting)
-  paused = model.paused(@pause, take @states, waiting)
+  paused = model.paused(stop, take @states, waiting)
   SequentialLeg { paused, events: @events, peak_buffers: @peak_buffers }
 }

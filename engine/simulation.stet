@@ -32,9 +32,13 @@ NoSuchProcess is Shown {
   fn text(self) -> Text { "process {@process} doesn't exist" }
 }
 
+// Where a leg ends: once it has handled all that's before a time, or partway through an instant.
+pub type Stop = before(Int) | during(Time)
+
 // All that a run starts from. A paused run is one of these too, with a later `time`.
 pub type Simulation<State: Plain, Message: Plain> {
   pub readonly time: Time = 0,
+  is_mid_instant: Bool = false,  // Whether it stopped among the events at `time`.
   pub readonly states: List<State>,
   pub readonly until: Time,
   pub readonly max_sends: Size,
@@ -58,9 +62,10 @@ pub fn Simulation.new(
   Simulation { states, until, max_sends, lookahead }
 }
 
-// Adds a starting event, at the simulation's time or later.
+// Adds a starting event, at the simulation's time or later. If it's paused at an event that didn't
+// fit, the new one has to be later.
 pub fn Simulation.schedule(edit self, to: Int, at: Int, message: Message) fails SendError {
-  claim fails == (to < 0 or to >= @states.size or at < @time)
+  claim fails == (to < 0 or to >= @states.size or at < @time + Int(@is_mid_instant))
   claim if succeeds and at < @until {
     @starts.size == old @starts.size + 1
       and identical(@starts[..old @starts.size], old @starts)
@@ -74,7 +79,7 @@ pub fn Simulation.schedule(edit self, to: Int, at: Int, message: Message) fails 
   }
 
   if not (0 <= to < @states.size) { fail :no_such_process(to) }
-  if at < @time { fail :in_the_past }
+  if at < @time or (at == @time and @is_mid_instant) { fail :in_the_past }
   if at >= @until { return }
 
   stamp = Stamp.new(at, 0, 0, @starts.size)
@@ -107,10 +112,10 @@ internal fn Simulation.first_before(self, pause: Int) -> Envelope<Message>? {
   if first.stamp.time < pause { first } else { none }
 }
 
-// Returns the run that's left when a leg from this one has handled all the events before `pause`.
+// Returns the run that's left when a leg from this one ends at `stop`.
 internal fn Simulation.paused(
   self,
-  pause: Int,
+  stop: Stop,
   take states: List<State>,
   take waiting: List<Envelope<Message>>,
 ) -> Simulation<State, Message> {
@@ -118,8 +123,15 @@ internal fn Simulation.paused(
   put_in_order(edit waiting)
   for serial in 0..waiting.size { waiting[serial].stamp.serial = serial }
 
+  (time, is_mid_instant) = match stop {
+    :before(pause) if pause <= @time => (@time, @is_mid_instant)
+    :before(pause) => (min(pause, @until), false)
+    :during(instant) => (instant, true)
+  }
+
   Simulation {
-    time: pause.clamp(@time, @until),
+    time,
+    is_mid_instant,
     states,
     until: @until,
     max_sends: @max_sends,

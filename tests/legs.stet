@@ -10,9 +10,11 @@ pub type Ticks = Int where -3 <= it <= 40
 pub data Plan {
   ticks: Ticks,                     // How far its pause is from its start.
   threads: Int where 0 <= it <= 6,  // With 0, it's a sequential run.
-  margin: Int where 0 <= it <= 40,  // The buffers that it has beyond a sequential leg's peak.
+  // The buffers that it has beyond a sequential leg's peak. With fewer, it pauses at a shortage.
+  margin: Int where -12 <= it <= 20,
   saved_states: Int where 1 <= it <= 200,
   cautious: Bool = false,
+  is_wary: Bool = false,  // Whether it would pause at a shortage even though it has enough.
 }
 
 pub type Journey {
@@ -21,6 +23,7 @@ pub type Journey {
   pub readonly paused: Simulation<u64, Token>,
   pub readonly log: List<Entry> = [],
   pub readonly broken: Broken? = none,
+  pub readonly shortages: Int = 0,
   pub readonly statistics: List<Statistics> = [],  // For each leg that had limits.
 }
 
@@ -31,7 +34,10 @@ pub fn Journey.new(world: World) -> Journey {
 // Runs a leg, unless an earlier one has failed.
 pub fn Journey.carry_on(edit self, plan: Plan) { @run_leg(plan, @time_after(plan.ticks)) }
 
-pub fn Journey.finish(edit self, plan: Plan) { @run_leg(plan, Int.max_value()) }
+pub fn Journey.finish(edit self, plan: Plan) {
+  @run_leg(plan, Int.max_value())
+  @run_leg(Plan { ..plan, margin: 0 }, Int.max_value())  // That may have paused at a shortage.
+}
 
 pub type Change = set_state(process: u8, state: u64) | schedule(to: u8, ticks: Ticks, value: u64)
 
@@ -66,9 +72,13 @@ fn Journey.time_after(self, ticks: Ticks) -> Int {
 
 fn Journey.run_leg(edit self, plan: Plan, pause: Int) {
   if @broken is not none { return }
-  outcome = @expected.carry_on(pause)
+  var trial = copy @expected
+  margin = if plan.threads == 0 { 0 } else { plan.margin }
+  peak = trial.carry_on(pause).peak_buffers
+  buffers = max(peak + margin, 0)
+  outcome = @expected.carry_on(pause, buffers)
   var log = List<Entry>()
-  @run_engine(plan, pause, outcome, edit log) catch e {
+  @run_engine(plan, pause, buffers, outcome, edit log) catch e {
     match e {
       Broken(broken) => @broken = broken
       Shortage(shortage) => panic("{shortage}")
@@ -85,6 +95,7 @@ fn Journey.run_engine(
   edit self,
   plan: Plan,
   pause: Int,
+  buffers: Int,
   outcome: plain.Outcome,
   edit log: List<Entry>,
 ) {
@@ -108,13 +119,16 @@ fn Journey.run_engine(
   Plan { threads, saved_states, cautious, .. } = plan
   leg = timewarp.run_leg(
     @paused,
-    Limits { threads, buffers: outcome.peak_buffers + plan.margin, saved_states, cautious },
+    Limits { threads, buffers, saved_states, cautious },
     pause,
     (edit state, event, edit outbox) => handle(world, pause, edit state, event, edit outbox),
     entry => log.push(entry),
+    pause_at_shortage: plan.margin < 0 or plan.is_wary,
   )
 
+  if leg.shortage != outcome.shortage { panic("a leg's shortage is wrong") }
   if leg.statistics.events != outcome.log.size { panic("a leg's count of events is wrong") }
+  @shortages += Int(leg.shortage is not none)
   @statistics.push(leg.statistics)
   @paused = leg.paused
 }

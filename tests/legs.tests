@@ -42,3 +42,14 @@ test "legs that roll back and return messages leave nothing speculative, and los
 
   expect statistics.any(leg => leg.anti_messages > 0) and statistics.any(leg => leg.cancelbacks > 0)
 }
+
+test "a run can be short again and again, even within one instant" {
+  plan = Plan { ticks: 40, threads: each(1, 2, 5), margin: 0, saved_states: 200 }
+  world = World { ..busy, starts: 60, fuel: 30, max_delay: each(0, 3, 9) }
+  var journey = Journey.new(world)
+  for lack in reverse 1..=12 { journey.carry_on(Plan { ..plan, margin: -lack }) }
+  expect journey.shortages == 12
+  expect journey.statistics.any(leg => leg.rolled_back > 0) == (plan.threads > 1)
+  journey.finish(plan)
+  expect journey.log == plain.run(world).log
+}

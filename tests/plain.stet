@@ -1,6 +1,6 @@
 // The plainest way to run a chaos.World, written from README.md's rules. It calls nothing of the
 // engine's.
-import timewarp { Event }
+import timewarp { Event, Shortage }
 import ./chaos { Broken, Entry, Token, World }
 
 pub data Outcome {
@@ -9,6 +9,7 @@ pub data Outcome {
   buffers: List<Int> = [],  // How many each event in the log needed.
   peak_buffers: Int = 0,
   broken: Broken? = none,
+  shortage: Shortage? = none,
 }
 
 // `order` is the time, the sends with no delay that led here, the sender and the order of sending.
@@ -18,6 +19,7 @@ data Waiting { order: (Int, Int, Int, Int), to: Int, token: Token }
 pub type Paused {
   world: World,
   pub readonly time: Int = 0,
+  short_at: Int? = none,  // The time of the latest event that didn't fit.
   pub states: List<u64>,
   waiting: List<Waiting> = [],
   sent: Int = 0,
@@ -34,7 +36,7 @@ pub fn Paused.new(world: World) -> Paused {
   paused
 }
 
-pub fn Paused.is_past(self, time: Int) -> Bool { time < @time }
+pub fn Paused.is_past(self, time: Int) -> Bool { time < @time or @short_at == time }
 
 pub fn Paused.schedule(edit self, to: Int, at: Int, token: Token) {
   @sent += 1
@@ -50,9 +52,14 @@ pub fn Paused.messages(self) -> List<Event<Token>> {
     .map(each => Event { time: each.order.0, process: each.to, message: each.token })
 }
 
-// Handles the events before `pause`.
-pub fn Paused.carry_on(edit self, pause: Int) -> Outcome {
-  var outcome = Outcome { states: [], peak_buffers: @waiting.size }
+// Handles the events before `pause`, or up to one that doesn't fit.
+pub fn Paused.carry_on(edit self, pause: Int, buffers: Int = Int.max_value()) -> Outcome {
+  var outcome = Outcome { states: @states, peak_buffers: @waiting.size }
+  if @waiting.size > buffers {
+    outcome.shortage = Shortage { time: @time, needed: @waiting.size, buffers }
+    return outcome
+  }
+
   while @waiting.find_min_by(each => each.order) is some(first) {
     Waiting { order, to: process, token } = copy @waiting[first]
     (time, depth, _, _) = order
@@ -60,6 +67,13 @@ pub fn Paused.carry_on(edit self, pause: Int) -> Outcome {
     reaction = @world.react(process, @states[process], time, token)
     if reaction.is_broken {
       outcome.broken = Broken { time, process }
+      break
+    }
+
+    needed = @waiting.size + reaction.sends.count(send => send.delay < @world.until() - time)
+    if needed > buffers {
+      outcome.shortage = Shortage { time, needed, buffers }
+      (@time, @short_at) = (time, time)
       break
     }
 
@@ -78,7 +92,7 @@ pub fn Paused.carry_on(edit self, pause: Int) -> Outcome {
     outcome.peak_buffers = max(outcome.peak_buffers, @waiting.size + 1)
   }
 
-  if pause > @time { @time = min(pause, @world.until()) }
+  if pause > @time and outcome.shortage is none { @time = min(pause, @world.until()) }
   outcome.states = @states
   outcome
 }
