@@ -3,7 +3,7 @@
 import cli
 import cores
 import splitmix
-import timewarp { BufferCount, Capacity, Limits, Simulation, WorkerCount }
+import timewarp { BufferCount, Capacity, Limits, Simulation, Statistics, WorkerCount }
 import ./network { LockCount, Network, market_name }
 import ./traffic { Delivery, Lock, Message, day, hour }
 
@@ -11,6 +11,7 @@ import ./traffic { Delivery, Lock, Message, day, hour }
 const roomy_margin = 4096
 
 type Days = Int where 0 <= it <= 1_000_000
+type Hours = Int where it >= 1
 
 // Simulates the barges on a continent's canals, sequentially and on threads, and compares the runs.
 data Options {
@@ -21,6 +22,8 @@ data Options {
   buffers: BufferCount?,          // by default, the sequential run's and 4096 for each thread
   saved_states: Capacity = 1024,  // for each thread
   cautious: Bool,                 // only run as far ahead as the lookahead makes safe
+  pause_hours: Hours?,            // pause the second run this often
+  grow: Bool,                     // carry on from a shortage, with twice the buffers that it needed
   log: Bool,                      // print each delivery as it becomes final
 }
 
@@ -51,7 +54,7 @@ fn main() -> u8 {
 
 fn compare_runs(options: Options) -> Bool {
   network = Network.new(options.locks, options.seed)
-  simulation = traffic.new_simulation(network, options.days * day, options.seed)
+  var simulation = traffic.new_simulation(network, options.days * day, options.seed)
 
   var expected = Ledger {}, start = Clock.monotonic()
   sequential = timewarp.run_sequentially(
@@ -63,25 +66,64 @@ fn compare_runs(options: Options) -> Bool {
   print_run("Sequential", sequential.events, sequential.peak_buffers, Clock.monotonic() - start)
 
   threads = options.threads else min(cores.count(), 256)
-  buffers = options.buffers else (sequential.peak_buffers + threads * roomy_margin)
-  var ledger = Ledger {}
-  start = Clock.monotonic()
-  run = timewarp.run(
-    simulation,
-    Limits { threads, buffers, saved_states: options.saved_states, cautious: options.cautious },
-    (edit lock, event, edit outbox) => traffic.handle(network, edit lock, event, edit outbox),
-    delivery => {
-      ledger.add(delivery)
-      if options.log { Console.print(describe(delivery)) }
-    },
-  )
+  var limits = Limits {
+    threads,
+    buffers: options.buffers else (sequential.peak_buffers + threads * roomy_margin),
+    saved_states: options.saved_states,
+    cautious: options.cautious,
+  }
 
-  statistics = run.statistics
+  var ledger = Ledger {}, statistics = Statistics {}
+  start = Clock.monotonic()
+  while simulation.time < simulation.until {
+    leg = timewarp.run_leg(
+      simulation,
+      limits,
+      next_pause(simulation.time, options.pause_hours),
+      (edit lock, event, edit outbox) => traffic.handle(network, edit lock, event, edit outbox),
+      delivery => {
+        ledger.add(delivery)
+        if options.log { Console.print(describe(delivery)) }
+      },
+      pause_at_shortage: options.grow,
+    )
+
+    if leg.shortage is some(shortage) {
+      Console.print("{shortage}")
+      limits.buffers = 2 * shortage.needed
+    }
+
+    statistics = add_up(statistics, leg.statistics)
+    simulation = take leg.paused
+  }
+
   title = threads.with_noun("thread", "threads")
-  print_run(title, statistics.events, buffers, Clock.monotonic() - start)
+  print_run(title, statistics.events, limits.buffers, Clock.monotonic() - start)
   print_statistics(statistics)
-  print_traffic(ledger, run.states)
-  ledger == expected and run.states == sequential.states and statistics.events == sequential.events
+  print_traffic(ledger, simulation.states)
+  ledger == expected
+    and simulation.states == sequential.states
+    and statistics.events == sequential.events
+}
+
+// Returns the first multiple of `hours` that's after `now`, or else a time beyond any run's end.
+fn next_pause(now: timewarp.Time, hours: Hours?) -> Int {
+  period = (hours else return Int.max_value()).saturating_mul(hour)
+  (now / period + 1).saturating_mul(period)
+}
+
+expect next_pause(0, 7) == 7 * hour and next_pause(7 * hour, 7) == 14 * hour
+expect next_pause(47_250, 24) == day
+expect next_pause(47_250, each(none, Int.max_value())) == Int.max_value()
+
+fn add_up(a: Statistics, b: Statistics) -> Statistics {
+  Statistics {
+    events: a.events + b.events,
+    rolled_back: a.rolled_back + b.rolled_back,
+    anti_messages: a.anti_messages + b.anti_messages,
+    cancelbacks: a.cancelbacks + b.cancelbacks,
+    rounds: a.rounds + b.rounds,
+  }
 }
 
 fn print_run(title: Str, events: Int, buffers: Int, took: Duration) {
