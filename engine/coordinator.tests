@@ -112,3 +112,32 @@ test "in every round, nothing is left before GVT, and the credit and the room ad
 
   expect shortage is none and log == expected.log
 }
+
+test "a paused run is the very same value, whichever threads and legs led to it" (
+  any_world: World,
+  threads: Threads,
+  saved_states: SavedStates,
+  ticks: u8,
+) {
+  world = World { ..any_world, starts: any_world.starts % 50, is_fragile: false }
+  pause = Int(ticks) << world.tick_bits
+  expected = sequential.run(
+    world.simulation(),
+    pause,
+    (edit state, event, edit outbox) => world.handle(edit state, event, edit outbox),
+    _ => {},
+  )
+
+  var paused = world.simulation()
+  for time in [pause / 2, pause] {
+    paused = run(
+      paused,
+      Limits { threads, buffers: expected.peak_buffers, saved_states },
+      Pause { time },
+      (edit state, event, edit outbox) => world.handle(edit state, event, edit outbox),
+      _ => {},
+    ).paused
+  }
+
+  expect paused == expected.paused
+}

@@ -17,9 +17,14 @@ fn hop(edit dice: u64, event: Event<Int>, edit outbox: Outbox<Int>) -> Int? {
   event.time
 }
 
-fn bytes_for(until: Int, limits: Limits) -> Int {
+fn hopping(until: Int) -> Simulation<u64, Int> {
   var simulation = Simulation<u64, Int>.new(List.filled_by(processes, i => u64(i)), until)
   simulation.schedule(0, 0, 9)
+  simulation
+}
+
+fn bytes_for(until: Int, limits: Limits) -> Int {
+  simulation = hopping(until)
   sim.bytes_allocated(() => {
     _ = timewarp.run(simulation, limits, hop, _ => {})
   })
@@ -28,6 +33,29 @@ fn bytes_for(until: Int, limits: Limits) -> Int {
 test "a long run allocates no more than one that ends at once" {
   limits = Limits { threads: each(1, 2, 5), buffers: each(513, 3000), saved_states: each(8, 256) }
   expect bytes_for(400, limits) == bytes_for(1, limits)
+}
+
+test "a leg only adds a buffer for each waiting message, however long the run has been going" {
+  limits = Limits { threads: each(1, 2, 5), buffers: each(513, 3000), saved_states: 256 }
+  paused = timewarp.run_leg_sequentially(hopping(1000), each(200, 900), hop, _ => {}).paused
+  expect paused.waiting().size == 512
+  allocated = sim.bytes_allocated(() => {
+    _ = timewarp.run_leg(paused, limits, paused.time + 30, hop, _ => {})
+  })
+
+  expect allocated == bytes_for(1, limits) + 512 * (32 + 8)
+}
+
+test "a pause at a shortage also saves one state, on one thread" {
+  (simulation, limits) = (hopping(1000), Limits { threads: each(1, 2), buffers: 300 })
+  allocated = sim.bytes_allocated(() => {
+    leg = timewarp.run_leg(simulation, limits, 1000, hop, _ => {}, pause_at_shortage: true)
+    if leg.shortage?.needed != 301 { panic("it's meant to be short") }
+  })
+
+  // The event that didn't fit was one of the 301, and it sent two of the others.
+  expect allocated
+    == bytes_for(1, limits) + 299 * (32 + 8) + (if limits.threads == 1 { 8 } else { 0 })
 }
 
 data Setup { limits: Limits, processes: Int, max_sends: Int }

@@ -1,8 +1,9 @@
-// Tries failures and cautious runs on real threads, which a test never has. test/failures.sh builds
-// it.
+// Tries failures, cautious runs and pauses on real threads, which a test never has.
+// test/failures.sh builds it.
 import cores
 import timewarp { Limits, Statistics }
 import ./chaos { World }
+import ./legs { Journey, Plan }
 import ./plain
 import ./traps { Fault, Traps }
 import ./witness
@@ -47,5 +48,32 @@ fn check_all() -> List<Statistics?> {
     }
   }
 
+  for seed in 0..seeds {
+    for leg in run_in_legs(seed) { statistics.push(leg) }
+  }
+
   statistics
+}
+
+// Every other leg is short of buffers, and the run is changed at each pause.
+fn run_in_legs(seed: u32) -> List<Statistics> {
+  busy = World { seed, processes: 24, starts: 200, fuel: 20, max_delay: seed % 20 }
+  var journey =
+    Journey.new(World { ..busy, is_fragile: seed % 10 == 0, has_lookahead: seed % 3 == 0 })
+  plan = Plan {
+    ticks: 20,
+    threads: 2 + seed % 5,
+    margin: 0,
+    saved_states: 200,
+    cautious: seed % 4 == 0,
+  }
+
+  for leg in u8(0)..6 {
+    journey.carry_on(Plan { ..plan, margin: if leg % 2 == 0 { -6 + Int(leg) } else { 0 } })
+    journey.change(:set_state(leg, seed))
+    journey.change(:schedule(leg, leg % 3, seed))
+  }
+
+  journey.finish(plan)
+  journey.statistics
 }

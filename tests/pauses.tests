@@ -158,3 +158,17 @@ test "a new event comes after the starting events, and later messages after the 
   _ = pause(paused, each_kind(), 100, write_letters, edit letters)
   expect letters == "STABC".char_list()
 }
+
+test "a leg takes no more rounds for starting later" {
+  limits = Limits { threads: 2, buffers: 100, cautious: each(false, true) }
+  var rounds = List<Int>()
+  for start in [0, 1 << 60] {
+    var simulation = Ring.new([0, 0, 0, 0], until: start + 2000)
+    simulation.schedule(0, start, first_barge)
+    simulation.schedule(2, start + 5, second_barge)
+    paused = timewarp.run_leg(simulation, limits, start + 500, sail, _ => {}).paused
+    rounds.push(timewarp.run_leg(paused, limits, start + 1000, sail, _ => {}).statistics.rounds)
+  }
+
+  expect 0 < rounds[1] <= rounds[0]
+}
