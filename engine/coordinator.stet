@@ -261,6 +261,10 @@ fn Coordinator.find_gvt(self) -> (Stamp, Int) {
 
 // Returns where the next round ends.
 fn Coordinator.choose_end(edit self, gvt: Stamp, leader: Int) -> Stamp {
+  // No round goes beyond the pause, and until then each takes in the event at GVT.
+  claim not @pause.is_before(result)
+  claim if gvt.time < @pause.time { gvt.is_before(result) }
+
   if gvt.time >= @pause.time { return @pause }
   if @limits.cautious { return earlier(cautious_end(gvt, @lookahead), @pause) }
   earlier(@window.advance(gvt, @workers.at(leader).floor.time), @pause)

@@ -43,10 +43,10 @@ pub type Simulation<State: Plain, Message: Plain> {
   pub readonly until: Time,
   pub readonly max_sends: Size,
   pub readonly lookahead: Time,
-  // The waiting messages. Each one's serial is its place here, so a new one can come after them
-  // all.
-  internal readonly starts: List<Envelope<Message>> = [],
+  internal readonly starts: List<Envelope<Message>> = [],  // The messages that are waiting.
 } where states.size <= max_processes and time <= until
+  // So a message whose serial is their count, or more, comes after those that it would tie with.
+  claim every place, start in @starts { start.stamp.serial == place }
 
 // Makes a simulation with one process for each of `states`, numbered from 0. It ends just before
 // the time `until`. One event may send at most `max_sends` messages. `lookahead` is the least delay
@@ -108,6 +108,11 @@ pub fn Simulation.waiting(self) -> List<Event<Message>> {
 
 // Returns the message that's handled first, unless it has to wait for `pause`.
 internal fn Simulation.first_before(self, pause: Int) -> Envelope<Message>? {
+  claim (result is none) == @starts.all(start => start.stamp.time >= pause)
+  claim if result is some(first) {
+    every start in @starts { not start.stamp.is_before(first.stamp) }
+  }
+
   first = try @starts.min_by(start => (start.stamp.prefix(), start.stamp.serial))
   if first.stamp.time < pause { first } else { none }
 }
@@ -119,10 +124,19 @@ internal fn Simulation.paused(
   take states: List<State>,
   take waiting: List<Envelope<Message>>,
 ) -> Simulation<State, Message> {
-  // This leaves no trace of which threads sent them, or of how many came before.
-  put_in_order(edit waiting)
-  for serial in 0..waiting.size { waiting[serial].stamp.serial = serial }
+  claim (result.until, result.max_sends, result.lookahead) == (@until, @max_sends, @lookahead)
+  claim identical(result.states, old states), result.starts.size == (old waiting).size
 
+  // A pause is never beyond the end, and one that isn't later than the last changes neither the
+  // time nor what may be scheduled.
+  claim match stop {
+    :before(pause) => result.time == max(@time, min(pause, @until))
+      and result.is_mid_instant == (@is_mid_instant and pause <= @time)
+    :during(instant) => result.time == instant and result.is_mid_instant
+  }
+
+  put_in_order(edit waiting)
+  renumber(edit waiting)
   (time, is_mid_instant) = match stop {
     :before(pause) if pause <= @time => (@time, @is_mid_instant)
     :before(pause) => (min(pause, @until), false)
@@ -144,6 +158,22 @@ internal fn Simulation.into_states(take self) -> List<State> { take @states }
 
 fn put_in_order<Message: Plain>(edit envelopes: [Envelope<Message>]) {
   sorted.sort_unstable(edit envelopes, (a, b) => a.stamp.is_before(b.stamp))
+}
+
+// Leaves no trace of which threads sent some messages, or of how many were sent before them.
+fn renumber<Message: Plain>(edit envelopes: [Envelope<Message>]) {
+  // Only the serials change, and messages that were in order still are.
+  claim every place, was in old envelopes {
+    identical(envelopes[place], Envelope { ..was, stamp: Stamp { ..was.stamp, serial: place } })
+  }
+
+  claim every place in 1..envelopes.size {
+    if (old envelopes)[place - 1].stamp.is_before((old envelopes)[place].stamp) {
+      envelopes[place - 1].stamp.is_before(envelopes[place].stamp)
+    }
+  }
+
+  for place in 0..envelopes.size { envelopes[place].stamp.serial = place }
 }
 
 // Collects the messages that events send. It numbers them in order, and keeps the latest in a ring,
@@ -168,6 +198,8 @@ internal fn Simulation.new_outbox(
   capacity: Size,
   filler: Envelope<Message>,
 ) -> Outbox<Message> {
+  claim every start in @starts { start.stamp.serial < result.next_serial }
+
   Outbox {
     process_count: @states.size,
     until: @until,
