@@ -118,3 +118,31 @@ test "a shortage that the caller's own code fails with doesn't pause the run" {
     pause_at_shortage: true,
   ) fails Shortage { time: 1, needed: 3, buffers: 2 }
 }
+
+test "an event that's scheduled ahead of the waiting messages is the first that has to fit" {
+  var simulation = Splitting.new([0, 0], until: 100)
+  simulation.schedule(0, 0, 1)
+  var paused = timewarp.run_leg_sequentially(simulation, 1, pass_on, _ => {}).paused
+  paused.schedule(0, 1, 1)
+  leg = timewarp.run_leg(paused, each_limits(2), 100, pass_on, _ => {}, pause_at_shortage: true)
+  expect leg.shortage == Shortage { time: 1, needed: 3, buffers: 2 }
+  expect leg.paused.states == [1, 0] and leg.paused.waiting() == paused.waiting()
+}
+
+// Sends process 0 as many messages as it's told to, which send no more.
+fn pass_on(edit count: Int, event: Event<Int>, edit outbox: Outbox<Int>) -> Int? {
+  count += 1
+  for _ in 0..event.message { outbox.send(0, 1, 0) }
+  none
+}
+
+test "a run pauses at a shortage while all the other threads' mail is on its way to one" {
+  var simulation = Splitting.new([0, 0, 0, 0, 0], until: 100)
+  for sends in [0, 3] { simulation.schedule(0, 5, sends) }
+  for i in 0..2800 { simulation.schedule(1 + i % 4, 5, 1) }
+  limits = Limits { threads: 5, buffers: 2802 }
+  leg = timewarp.run_leg(simulation, limits, 100, pass_on, _ => {}, pause_at_shortage: true)
+  expect leg.shortage == Shortage { time: 5, needed: 2804, buffers: 2802 }
+  expect leg.statistics.rolled_back == 2800 and leg.paused.states == [1, 0, 0, 0, 0]
+  expect leg.paused.waiting() == simulation.waiting()[1..]
+}
