@@ -50,6 +50,60 @@ barges seen: [2, 1, 2, 1]
 - **A handler should fail, and not panic or loop,** if a state makes no sense. Speculation can show it states that a sequential run never reaches. A failure only ends the run if its event becomes final. A panic, such as a bad index or an overflow, ends the program at once. If you can't rule that out, ask for a cautious run.
 - **Give neighbors nearby numbers.** Each thread gets a run of consecutive processes, and traffic between threads is what causes rollbacks. The runs shift if one thread is busier than the rest.
 
+### Pausing a run
+`run_leg` and `run_leg_sequentially` handle just the events before a time, and release their output. They return that *leg's* statistics and the `paused` run. That's a `Simulation` too, so you can look at it, change it, and give it to any kind of run as often as you like. This is examples/what_if.stet:
+
+```stet
+// Warms up a ring of four locks once, and then tries it with and without a third barge.
+import canal/timewarp { Event, Limits, Outbox, Simulation }
+
+data Barge { minutes_per_leg: Int }
+
+fn handle(edit seen: Int, event: Event<Barge>, edit outbox: Outbox<Barge>) -> Int? {
+  barge = event.message
+  seen += 1
+  outbox.send(to: (event.process + 1) % 4, delay: barge.minutes_per_leg, message: barge)
+  event.time
+}
+
+fn main() {
+  var ring = Simulation<Int, Barge>.new([0, 0, 0, 0], until: 60)
+  ring.schedule(to: 0, at: 0, message: Barge { minutes_per_leg: 25 })
+  ring.schedule(to: 2, at: 5, message: Barge { minutes_per_leg: 20 })
+
+  limits = Limits { threads: 2, buffers: 1000 }
+  warm = timewarp.run_leg(ring, limits, pause_at: 25, handle, _ => {}).paused
+  Console.print("at minute {warm.time}: {warm.states}")
+  for event in warm.waiting() {
+    Console.print("  a barge is due at lock {event.process} at minute {event.time}")
+  }
+
+  var busier = copy warm
+  busier.set_state(process: 1, state: 100)
+  busier.schedule(to: 3, at: 25, message: Barge { minutes_per_leg: 30 })
+
+  Console.print("with the changes: {timewarp.run(busier, limits, handle, _ => {}).states}")
+  Console.print("without them: {timewarp.run(warm, limits, handle, _ => {}).states}")
+}
+```
+```text
+at minute 25: [1, 0, 1, 0]
+  a barge is due at lock 1 at minute 25
+  a barge is due at lock 3 at minute 25
+with the changes: [3, 101, 2, 2]
+without them: [2, 1, 2, 1]
+```
+
+- **A paused run keeps its `until`, `max_sends` and `lookahead`.** Each leg can have its own limits. A pause beyond `until` is at `until`, and one at or before the run's own `time` handles nothing.
+- **`waiting()` lists its messages** in the order that they'd be handled.
+- **`schedule` takes the paused time or later,** and otherwise fails with `SendError.in_the_past`. The new event counts as a starting event, scheduled after all the others.
+- **A sequential leg's `peak_buffers` counts the messages that it began with.** That many buffers are enough for the leg on any threads.
+- **With `pause_at_shortage: true`, `run_leg` returns a shortage** as the leg's `shortage`, so check that field. The run is paused just before the event that didn't fit, even partway through an instant, and you can carry on with more buffers. An event that you then schedule has to be later than the shortage. If the waiting messages alone don't fit, the run comes back unchanged. A handler's failure still fails the leg.
+
+**A paused run takes *s* bytes for each process, and 32 + *m* for each waiting message,** where *s* and *m* are as under Memory. That's about 0.9 MB for the demo after ten days. It's allocated as its leg ends, and the one that the leg began from is left as it was.
+
+Each leg sets up the engine again and sorts the messages that it leaves, so a pause's cost depends on the processes, those messages and the limits, and not on how long the run has been going. In the demo that's about 5 ms, for some 14,000 messages.
+
 ### Cautious runs
 With `Limits { threads: 4, buffers: 1000, cautious: true }`, the handler is only called with a state and an event that the sequential run gives it too, though it may get the same pair more than once. If an event fails, the run may also have tried events that the failing one couldn't have affected. Results, failures, shortages and the memory margin are those of an ordinary run.
 
@@ -67,7 +121,7 @@ Events at the same time go in this order:
 3. In the order that they were scheduled or sent.
 
 ### Memory
-All of the engine's memory is allocated when `run` starts, apart from the list of final states. A message takes up one of the `buffers` from when it's sent until it's handled, and all threads share them. From then until it's final, it's kept with a saved state.
+All of the engine's memory is allocated when `run` or `run_leg` starts, apart from the final states or the paused run. A message takes up one of the `buffers` from when it's sent until it's handled, and all threads share them. From then until it's final, it's kept with a saved state.
 
 **A run finishes if `buffers` is at least the sequential run's `peak_buffers`,** with any number of threads and saved states. With fewer, it fails with a `Shortage`, at the first event that a sequential run couldn't fit either, after releasing all the output before it.
 
@@ -82,7 +136,7 @@ The margin over the buffers and the final states is then fixed, however long the
 | Process, with room for it to move | The processes, and one more for each thread | 16 + 2*s* | 96 |
 | Thread | | 10,000 | |
 
-A run on one thread has no saved states, and needs nothing more for its processes. Its outbox has `max_sends` places and as many again, or 192 more if that's greater, rounded up to a power of two. Each of those is just a buffer.
+A run on one thread has no saved states, apart from one of *s* bytes if it may pause at a shortage, and needs nothing more for its processes. Its outbox has `max_sends` places and as many again, or 192 more if that's greater, rounded up to a power of two. Each of those is just a buffer.
 
 `max_sends` costs memory on every thread, even if no event sends that many. Limits that the machine can't supply aren't a `Shortage`: such a `max_sends`, `buffers` or `saved_states` runs the program out of memory as the run starts.
 
@@ -105,6 +159,8 @@ The runs match.
 ```
 
 Add `--buffers 14998` to see cancelback fit the run into the sequential run's buffers, in about the same time, or `--buffers 14997` to see a shortage. `--cautious` makes the second run a cautious one, with the demo's lookahead of 300 seconds. `--log` prints each delivery as it becomes final, and `--help` has the rest.
+
+`--pause-hours 24` pauses the second run once a day. With `--grow`, as in `--buffers 4096 --grow`, it prints each shortage and carries on with twice the buffers that were needed. Either way, the legs' statistics are added up, and they're compared with the unbroken sequential run.
 
 ## Speed
 bench/batch.stet runs a modeller's batch, as in `--load hops --threads 4`. These are medians on a shared machine with four cores, where times vary by a fifth, and the whole program's peak memory.
@@ -131,17 +187,20 @@ Each worker then collects its fossils before GVT, takes its mail and runs ahead.
 
 An event with more than 16 sends that doesn't fit isn't tried again until it would. If its work is thrown away three times, it waits for GVT. Each worker remembers the earliest 16 such events of each size, to within a factor of two. If there are more, it doesn't run past the last of those until GVT gets there.
 
+No round goes beyond a pause, so once GVT is there, all that's left is pending messages. At a shortage, the workers first undo all that isn't final, and one more round delivers the anti-messages.
+
 Pending messages wait unsorted in a calendar, which sorts a few thousand at a time when they're nearly due.
 
 Start reading at engine/coordinator.stet, and then engine/worker.stet and engine/calendar.stet.
 
 ## What's proved, and what's tested
-The proofs are about the engine's parts. That a whole run matches a sequential one, releases only final output, finishes in `peak_buffers`, reports a shortage exactly and hides failures that were rolled back is only tested. No claim says that GVT ever advances, or how long anything takes. A proof covers the calls that return, and for generic code, the types that this project gives it.
+The proofs are about the engine's parts. That a whole run or a paused one matches a sequential one, releases only final output, finishes in `peak_buffers`, reports a shortage exactly and hides failures that were rolled back is only tested. No claim says that GVT ever advances, or how long anything takes. A proof covers the calls that return, and for generic code, the types that this project gives it.
 
 | Part | Proved | Where the proof stops, and tests take over |
 |-|-|-|
 | The order | Comparing events is a strict total order. | That the calendar and its heap keep to it. |
 | Sends | A send fails exactly when it's bad, and each kind in its own way. One that fails or is too late changes nothing. Any other is recorded as it was given, and comes after its cause. A starting event is refused exactly when its process or its time is bad. | Its delivery. |
+| Pauses | The end that's computed for a round is never beyond the pause. A paused run is built with the same settings, the time of the stop that it's given, and the states and as many messages as it's given. Renumbering those messages changes nothing else, and keeps any that were in order so. A newly scheduled event, and each outbox of the next leg, are numbered after them. Replacing a state changes nothing else, and is refused exactly when there's no such process. | That the loops stop at the pause, saying where they stopped, undoing the event that didn't fit, and gathering and sorting the states and messages. |
 | Bursts | A burst's fence comes before the first message that was added late, and a round's fence agrees with the order. A message that's sent past the burst's horizon comes after the whole batch. | That the loops stop there. |
 | Sorting | Within a batch's bounds, a later event never gets an earlier slot. | Finding the bounds, and the sort itself. |
 | Merging output | Within a round's limits, keys are in the order of their events, or else tie in a round that's marked to have its ties broken. A key gives back its output's address. | Finding the limits, merging the keys and breaking the ties. |
@@ -152,17 +211,18 @@ The proofs are about the engine's parts. That a whole run matches a sequential o
 | Credit and room | Sharing out makes and loses no credit, and gives out no more room than is free. Handling events keeps the sum of free and spent credit, and runs up no debt. A final step frees its room, and a credit if it sent nothing. | What each event is charged, the totals over a whole run, making room for the event at GVT, and deciding on a shortage. |
 | Partition | The thread that's computed for a process is the one whose range holds it. | Moving processes. |
 
-**Checked by the compiler:** once a run has been set up, nothing allocates until its final states are listed. That covers a run on one thread, the workers' rounds and all the work between rounds, for a model made of Ints (proved.stet). It leaves out your handler, your `release` and Stet's own parallel loop. A worker's round also can't fail, so a handler's failure only gets out when the coordinator tries one event again.
+**Checked by the compiler:** once a run has been set up, nothing allocates until its final states or its paused run are put together. That covers a run on one thread, the workers' rounds and all the work between rounds, including stopping at a shortage, for a model made of Ints (proved.stet). It leaves out your handler, your `release` and Stet's own parallel loop. A worker's round also can't fail, so a handler's failure only gets out when the coordinator tries one event again.
 
 **Checked as it runs:** the event that's tried again is at GVT, so it can't be undone. No worker starts a burst before GVT, no more messages exist than there's room for in the buffers and saved states, no fixed list overflows, and every anti-message finds its twin. A bug there would be a panic.
 
 **Tested with the workers in turn:**
 - Generated models, with ties, bursts, moving hot spots, far-apart times and failures, are compared with an independent plain simulator (tests/plain.stet).
+- Generated runs are split into legs of every kind, paused at shortages and changed. Each leg's output, counts and paused run are compared with the plain simulator's, and the handler is never called at the pause or later (tests/legs.tests).
 - In every round of small generated runs, GVT is compared with each message that's pending or in transit, and the credit and room are added up (engine/coordinator.tests).
 - Failures and bad sends are met by speculation and undone, or become final (tests/failures.tests). A chain of 2^32 sends is only tried on an outbox.
 - A wrong future that would go on forever is withdrawn, within a few rounds for each real event (tests/strays.tests).
 - Every call of the handler in generated cautious runs is one that the plain simulator makes, or one that a failing event couldn't have affected (tests/cautious.tests).
 - In generated waits, alone or in a crowd, an event with many sends is run at most six times. The reservoir's broadcast is run no more often for eight times the locks (tests/broadcasts.tests).
-- The bytes that a run allocates don't depend on its length, and are within the table under Memory, which is less than twice what's needed (tests/memory.tests). That leaves out the threads' stacks and the allocator's own overhead.
+- The bytes that a run allocates don't depend on its length, and are within the table under Memory, which is less than twice what's needed (tests/memory.tests). A pause adds just its waiting messages, early or late in a run. That leaves out the threads' stacks and the allocator's own overhead.
 
-**Tested on real threads,** by the scripts in test/: the demo matches its sequential run, the benchmark's checksums match those from before the engine was tuned, and those failures and bad sends give the plain simulator's results. Cautious runs meet no false state, and a broadcast to 800,000 locks gives the right results. A run 30 times as long takes no more memory, on one thread or four. Withdrawing 100,000 messages at once makes a run at most 15 times slower.
+**Tested on real threads,** by the scripts in test/: the demo matches its sequential run, the benchmark's checksums match those from before the engine was tuned, and those failures and bad sends give the plain simulator's results. Cautious runs meet no false state, and a broadcast to 800,000 locks gives the right results. So do runs that are paused, changed or grown, including the demo and that broadcast. A run 30 times as long takes no more memory, on one thread or four. Withdrawing 100,000 messages at once makes a run at most 15 times slower.
