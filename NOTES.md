@@ -1,8 +1,8 @@
 # Notes
 
 ## Open questions about the spec
-- If the waiting messages alone don't fit, may I still schedule an event at the shortage's time? The ticket says that the run is unchanged, and also that an event has to be later than a shortage. For now it's unchanged, so I may if I could before.
-- Is it a shortage if the waiting messages don't fit, but the leg has nothing to handle before its pause? For now it is, since they count toward that leg's `peak_buffers`.
+- May I move the end past a message that my handler sent, and that was dropped because it was due at the old end or later? The ticket gives no latest end. But carrying on without that message would break rules 9 and 10, and keeping all such messages would break rule 4 or take more buffers. For now that move fails, and says when the earliest of them was due, which is the latest end that I can have.
+- Does a later end bring back the messages that an earlier one stopped, and the events that I scheduled for the end or later? For now it does. So they're kept in the simulation, even one whose end I never move, though they take no buffers.
 
 The owner has settled these:
 - An ordinary run may still crash or hang if its handler does so in a false state, which is one that only speculation reaches.
@@ -10,6 +10,7 @@ The owner has settled these:
 - Threads beyond the machine's cores aren't ignored. Each gets its own share of the processes.
 - "Furthest-future" means latest sent. Each thread returns the later half of its own messages.
 - The sequential run's memory is counted in buffers: the most messages that exist at once, including the one being handled and those that it sends.
+- If the waiting messages alone don't fit, the run is unchanged, including what I may schedule. That's a shortage even if the leg has nothing to handle.
 
 ## Rules that must always hold
 1. I get the same events, output, final states and failures as from a plain sequential run, with any number of threads, with or without a lookahead, and cautious or not.
@@ -24,9 +25,12 @@ The owner has settled these:
 10. A paused run is exactly what the sequential run has at that point. Nothing speculative is in it, and nothing in transit is missing.
 11. Carrying on from a paused run never changes it, even if that leg fails.
 12. The cost of pausing and carrying on doesn't depend on how long the run has been going.
+13. A move of the end that fails leaves the run as it was, and no move affects another copy of the run.
+14. Runs whose end I never move keep their results, their speed and their buffers.
 
 ## Other rules
-- Time is a whole number from 0. A message that's due at `until` or later is dropped when it's sent, so it takes no buffer and doesn't count toward `max_sends`.
+- Time is a whole number from 0. A message that a handler sends for `until` or later is dropped at once, so it takes no buffer and doesn't count toward `max_sends`.
+- Only a message that was dropped by a final event limits how late the end can move. One from a future that was rolled back, or from the event that didn't fit, doesn't.
 - A send to a process that doesn't exist, with a negative delay or beyond `max_sends` fails with a `SendError`. So does one that would make a chain of 2^32 sends at one instant.
 - A send to another process with less delay than the lookahead fails too, even if it would be due at `until` or later. A bad process or a negative delay is reported ahead of that, and the other errors after it.
 - If an event both fails and wouldn't fit, its failure is reported, and not the shortage.
