@@ -129,8 +129,8 @@ The margin over the buffers and the final states is then fixed, however long the
 
 | For each | How many there are | Bytes, at most | In the demo |
 |-|-|-|-|
-| Saved state | For each thread, `saved_states` (1,024 by default), rounded up to a power of two | 176 + 2*m* + *s* + 3*o* | 320 |
-| Place in an outbox, with its mail | For each thread, its saved states or twice `max_sends` if that's more, rounded up to a power of two | 184 + 3*m* | 232 |
+| Saved state | For each thread, `saved_states` (1,024 by default), rounded up to a power of two | 184 + 2*m* + *s* + 3*o* | 328 |
+| Place in an outbox, with its mail | For each thread, its saved states or twice `max_sends` if that's more, rounded up to a power of two | 176 + 3*m* | 224 |
 | Extra buffer, for a queue's partly filled pages and space to sort in | For each thread whose share of the buffers is *n*, the least of 1,000 + 2*n*, 18,000 + *n*/8 and 81,000 | 32 + *m* | 48 |
 | Link | For each thread, one for each of the run's buffers, extra buffers and saved states | 1/3 | |
 | Process, with room for it to move | The processes, and one more for each thread | 16 + 2*s* | 96 |

@@ -13,7 +13,7 @@ import ./partition { Partition, WorkerCount }
 import ./pool { Shelf, slab_size }
 import ./scale { Range }
 import ./sequential { Pause, Sequencer, SequentialLeg, Shortage }
-import ./simulation { Outbox, Simulation, Stop }
+import ./simulation { Outbox, Simulation, Stop, none_dropped }
 import ./window { Activity, Window, cautious_end }
 import ./worker { Cancelback, Orders, Tally, Worker, reach }
 
@@ -514,14 +514,18 @@ fn Coordinator.summary(
   @workers.each((edit worker) => worker.pending.shrink_to(0, edit @spare_slabs))
   @spare_slabs = Shelf.empty(0)
 
-  var states = List<State>()
+  var states = List<State>(), earliest_dropped = none_dropped
   states.reserve_exact(@partition.processes())
-  for number in 0..@workers.size { @workers.at(number).add_states(edit states) }
+  for number in 0..@workers.size {
+    @workers.at(number).add_states(edit states)
+    earliest_dropped = min(earliest_dropped, @workers.at(number).earliest_dropped)
+  }
+
   statistics = Statistics {
     ..@statistics,
     rolled_back: @tally.undone,
     anti_messages: @tally.anti_messages,
   }
 
-  Leg { paused: model.paused(stop, states, waiting), statistics }
+  Leg { paused: model.paused(stop, states, waiting, earliest_dropped), statistics }
 }

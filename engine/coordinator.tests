@@ -141,3 +141,25 @@ test "a paused run is the very same value, whichever threads and legs led to it"
 
   expect paused == expected.paused
 }
+
+test "a paused run knows the earliest message that its final events dropped" (
+  any_world: World,
+  number: u8,
+  saved_states: SavedStates,
+  lack: u8,
+) {
+  world = World { ..any_world, ticks: any_world.ticks % 100, is_fragile: false }
+  buffers = max(plain_model.run(world).peak_buffers - lack % 4, 0)
+  var paused = world.simulation(), expected = plain_model.Paused.new(world)
+  for time in [world.until() / 2, world.until()] {
+    paused = run(
+      paused,
+      Limits { threads: 1 + number % 5, buffers, saved_states },
+      Pause { time, at_shortage: true },
+      (edit state, event, edit outbox) => world.handle(edit state, event, edit outbox),
+      _ => {},
+    ).paused
+    _ = expected.carry_on(time, buffers)
+    expect paused.earliest_dropped == (expected.dropped.min() else none_dropped)
+  }
+}

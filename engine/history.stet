@@ -3,8 +3,8 @@
 // Steps are numbered in the order that they ran, and kept in a ring. Each process's are chained
 // from its newest, so that one process can roll back by itself. The steps of one round are a *run*,
 // and are in the order of their stamps. So fossil collection only looks at the start of each run.
-import ./event { Envelope, Stamp }
-import ./simulation { ring_size }
+import ./event { Envelope, Stamp, Time }
+import ./simulation { none_dropped, ring_size }
 import ./stack { Stack }
 
 pub const no_step = -1
@@ -21,6 +21,7 @@ pub data Step<State: Plain, Message: Plain, Output: Plain> {
   output: Output? = none,
   previous: Int = no_step,
   first_send: Int = 0,
+  earliest_dropped: Time = none_dropped,
   send_count: u32 = 0,
   is_undone: Bool = false,
 }

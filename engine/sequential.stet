@@ -1,7 +1,7 @@
 // Runs a simulation in order on one thread, which defines what a parallel run has to give.
 import ./calendar { Calendar }
 import ./event { Envelope, Event, Stamp, Time }
-import ./simulation { Outbox, Simulation, Stop }
+import ./simulation { Outbox, Simulation, Stop, none_dropped }
 
 // This many messages still fit in the fastest cache.
 const max_burst = 192
@@ -51,7 +51,9 @@ pub type Sequencer<State: Plain, Message: Plain> {
   outbox: Outbox<Message>,
   room: Size,  // How many messages the calendar can hold.
   end: Stamp,
-  state_before: Box<State>?,  // The latest event's, which is only saved to pause at a shortage.
+  // These two are from before the latest event, and are only saved to pause at a shortage.
+  state_before: Box<State>?,
+  dropped_before: Time = none_dropped,
   events: Int = 0,
   peak_buffers: Size,
   queued_serial: Int,  // The messages from this one on are still in the outbox.
@@ -114,7 +116,11 @@ pub fn Sequencer.run_in_room<State: Plain, Message: Plain, Output: Plain, E>(
   if @run_while_it_fits(handle, release, @room) { return none }
 
   too_large = @pending.batch.first().label()
-  if @state_before is some(saved) { @states[too_large.to] = saved.value }
+  if @state_before is some(saved) {
+    @states[too_large.to] = saved.value
+    @outbox.earliest_dropped = @dropped_before
+  }
+
   @outbox.abandon()
   queue_sends(@outbox, edit @queued_serial, edit @pending)
   Shortage { time: too_large.stamp.time, needed: @peak_buffers, buffers: @room }
@@ -159,7 +165,11 @@ simd fn Sequencer.run_while_it_fits<State: Plain, Message: Plain, Output: Plain,
     for i, next in burst.events {
       if next.stamp.prefix() >= fence { break }
       states.prefetch(burst.upcoming[i].to)
-      if edit @state_before is some(saved) { saved.value = states[next.to] }
+      if edit @state_before is some(saved) {
+        saved.value = states[next.to]
+        @dropped_before = outbox.earliest_dropped
+      }
+
       outbox.open(next)
       output = handle(edit states[next.to], next.event(), edit outbox)
       sends = outbox.send_count()
@@ -194,6 +204,6 @@ pub fn Sequencer.summary(
   var waiting = List<Envelope<Message>>()
   waiting.reserve_exact(@pending.size)
   @pending.empty_into(edit waiting)
-  paused = model.paused(stop, take @states, waiting)
+  paused = model.paused(stop, take @states, waiting, @outbox.earliest_dropped)
   SequentialLeg { paused, events: @events, peak_buffers: @peak_buffers }
 }

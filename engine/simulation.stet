@@ -5,6 +5,9 @@ import ./event { Envelope, Event, Stamp, Time }
 // A stamp holds a process's number plus 1 in a u32.
 const max_processes = 0xffff_ffff
 
+// The time of the earliest dropped message, if there's none that any end could take in.
+pub const none_dropped: Time = Int.max_value()
+
 pub type SendError =
   | no_such_process(Int)
   | in_the_past
@@ -44,7 +47,10 @@ pub type Simulation<State: Plain, Message: Plain> {
   pub readonly max_sends: Size,
   pub readonly lookahead: Time,
   internal readonly starts: List<Envelope<Message>> = [],  // The messages that are waiting.
-} where states.size <= max_processes and time <= until
+  // When the earliest message that a handler has sent for the end or later was due. Keeping those
+  // messages could take any amount of memory.
+  internal readonly earliest_dropped: Time = none_dropped,
+} where states.size <= max_processes and time <= until <= earliest_dropped
   // So a message whose serial is their count, or more, comes after those that it would tie with.
   claim every place, start in @starts { start.stamp.serial == place }
 
@@ -117,15 +123,18 @@ internal fn Simulation.first_before(self, pause: Int) -> Envelope<Message>? {
   if first.stamp.time < pause { first } else { none }
 }
 
-// Returns the run that's left when a leg from this one ends at `stop`.
+// Returns the run that's left when a leg from this one ends at `stop`. `earliest_dropped` is that
+// leg's own.
 internal fn Simulation.paused(
   self,
   stop: Stop,
   take states: List<State>,
   take waiting: List<Envelope<Message>>,
+  earliest_dropped: Time = none_dropped,
 ) -> Simulation<State, Message> {
   claim (result.until, result.max_sends, result.lookahead) == (@until, @max_sends, @lookahead)
   claim identical(result.states, old states), result.starts.size == (old waiting).size
+  claim result.earliest_dropped == min(@earliest_dropped, earliest_dropped)
 
   // A pause is never beyond the end, and one that isn't later than the last changes neither the
   // time nor what may be scheduled.
@@ -151,6 +160,7 @@ internal fn Simulation.paused(
     max_sends: @max_sends,
     lookahead: @lookahead,
     starts: waiting,
+    earliest_dropped: min(@earliest_dropped, earliest_dropped),
   }
 }
 
@@ -189,6 +199,8 @@ pub type Outbox<Message: Plain> {
   origin: u32 = 0,
   first_send: Int = 0,
   internal next_serial: Int = 0,
+  // When the earliest message that it has dropped was due. Whoever undoes events puts this back.
+  internal earliest_dropped: Time = none_dropped,
   soonest: Int = Int.max_value(),  // The earliest time of a message in this burst of events.
 } where process_count <= max_processes
 
@@ -267,8 +279,14 @@ pub inline fn Outbox.send(edit self, to: Int, delay: Int, message: Message) fail
     succeeds
   }
 
-  // A send that fails or is too late leaves no trace. Any other is kept, in its place in the order.
-  claim if fails or not is_in_time { identical(self, old self) }
+  // A send that fails leaves no trace, and one that's too late leaves only its time, if that's the
+  // earliest. Any other is kept, in its place in the order.
+  claim if fails { identical(self, old self) }
+  claim if succeeds and not is_in_time {
+    identical(self, Outbox { ..old self, earliest_dropped: @earliest_dropped })
+      and @earliest_dropped == min(old @earliest_dropped, @time + delay)
+  }
+
   claim if succeeds and is_in_time {
     sent = @sent(serial)
     @next_serial == serial + 1
@@ -279,6 +297,7 @@ pub inline fn Outbox.send(edit self, to: Int, delay: Int, message: Message) fail
       and sent.stamp.origin() == @origin
       and sent.stamp.serial == serial
       and @soonest == min(old @soonest, sent.stamp.time)
+      and @earliest_dropped == old @earliest_dropped
   }
 
   // No message is before its cause, whoever sent that, and no event sends too many.
@@ -293,7 +312,11 @@ pub inline fn Outbox.send(edit self, to: Int, delay: Int, message: Message) fail
     if to + 1 != @origin { fail :too_soon(delay, @lookahead) }
   }
 
-  if delay >= @until - @time { return }
+  if delay >= @until - @time {
+    @earliest_dropped = min(@earliest_dropped, @time.saturating_add(delay))
+    return
+  }
+
   if @depth == u32.max_value() and delay == 0 { fail :endless_instant }
   if @send_count() >= @max_sends { fail :too_many_sends(@max_sends) }
 

@@ -10,7 +10,7 @@ import ./layout { Layout }
 import ./mailbag { Mailbag }
 import ./partition { Partition }
 import ./setbacks { Setbacks }
-import ./simulation { Outbox, Simulation }
+import ./simulation { Outbox, Simulation, none_dropped }
 import ./stack { Stack }
 
 // This many messages still fit in the fastest cache.
@@ -55,6 +55,7 @@ pub type Worker<State: Plain, Message: Plain, Output: Plain> {
   // No event that it has handled is later than the first, or deeper than the second.
   pub readonly latest_time: Time = 0,
   pub readonly deepest: u32 = 0,
+  pub readonly earliest_dropped: Time = none_dropped,  // Of the steps that are final.
   setbacks: Setbacks,  // Among the fields above, it makes short rounds a few percent slower.
 }
 
@@ -188,7 +189,7 @@ fn Worker.collect_fossils(edit self, gvt: Stamp, layout: Layout) {
 
   @finals.clear()
   @history.collect_fossils(gvt, steps => {
-    collect(steps, layout, edit @finals, edit @speculation, edit @allowance)
+    collect(steps, layout, edit @finals, edit @speculation, edit @allowance, edit @earliest_dropped)
   })
 }
 
@@ -199,6 +200,7 @@ simd fn collect<State: Plain, Message: Plain, Output: Plain>(
   edit finals: Finals<Output>,
   edit speculation: Speculation,
   edit allowance: Allowance,
+  edit earliest_dropped: Time,
 ) {
   // Each step that wasn't undone frees its room, and if it sent nothing, its buffer's credit.
   claim allowance.room == old allowance.room + steps.count(step => not step.is_undone)
@@ -218,6 +220,7 @@ simd fn collect<State: Plain, Message: Plain, Output: Plain>(
       allowance.credit += Int(step.send_count == 0)
     }
 
+    earliest_dropped = min(earliest_dropped, step.earliest_dropped)
     if step.output is some(output) { finals.add(layout, step.envelope.stamp, output) }
   }
 
@@ -324,6 +327,7 @@ simd fn Worker.handle_burst<State: Plain, Message: Plain, Output: Plain, E>(
     step.state_before = process.state
     (step.first_send, step.send_count, step.is_undone) = (@outbox.next_serial, 1, false)
     @outbox.open(next)
+    @outbox.earliest_dropped = none_dropped  // Each step has its own, since it may be undone.
     step.output = handle(edit process.state, next.event(), edit @outbox) catch _ {
       is_blocked = true
       break
@@ -339,6 +343,7 @@ simd fn Worker.handle_burst<State: Plain, Message: Plain, Output: Plain, E>(
       if spare < 0 { @outbox.end_burst() }
     }
 
+    step.earliest_dropped = @outbox.earliest_dropped
     step.previous = replace(edit process.newest_step, first_step + i)
     handled = i + 1
     if @outbox.is_burst_over(burst.horizon) { break }

@@ -80,6 +80,15 @@ test "an anti-message undoes its twin, even once that's been handled" {
   expect worker.states() == [15, 15] and worker.messages_held() == 4
 }
 
+test "a dropped message only counts once its sender is final" {
+  var worker = new_worker()
+  deliver(edit worker, [digit(60, 9), digit(70, 9)])
+  expect worker.earliest_dropped == none_dropped
+  deliver(edit worker, [], [digit(60, 9)])
+  worker.collect_fossils(Stamp.last(), orders().layout)
+  expect worker.earliest_dropped == 120
+}
+
 test "a failure waits, and is forgotten when a straggler averts it" {
   var worker = new_worker()
   deliver(edit worker, [digit(1, 1), digit(3, 3)])

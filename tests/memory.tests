@@ -73,7 +73,7 @@ fn Setup.stated_margin(self, m: Int, s: Int, o: Int) -> Int {
   }
 
   outbox = power_of_two(max(saved_states, 2 * @max_sends))
-  threads * (each_thread + saved_states * (176 + 2 * m + s + 3 * o) + outbox * (184 + 3 * m))
+  threads * (each_thread + saved_states * (184 + 2 * m + s + 3 * o) + outbox * (176 + 3 * m))
     + (@processes + threads) * (16 + 2 * s)
 }
 

@@ -23,6 +23,7 @@ pub type Paused {
   pub states: List<u64>,
   waiting: List<Waiting> = [],
   sent: Int = 0,
+  pub readonly dropped: List<Int> = [],  // When each message that was sent too late was due.
 }
 
 pub fn run(world: World) -> Outcome {
@@ -83,6 +84,8 @@ pub fn Paused.carry_on(edit self, pause: Int, buffers: Int = Int.max_value()) ->
       if send.delay < @world.until() - time {
         later = (time + send.delay, if send.delay == 0 { depth + 1 } else { 0 }, process, @sent)
         @waiting.push(Waiting { order: later, to: send.to, token: send.token })
+      } else {
+        @dropped.push(time.saturating_add(send.delay))
       }
     }
 
