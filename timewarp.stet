@@ -22,6 +22,7 @@ pub type Simulation<State: Plain, Message: Plain> = simulation.Simulation<State,
 pub type Outbox<Message: Plain> = simulation.Outbox<Message>
 pub type SendError = simulation.SendError
 pub type NoSuchProcess = simulation.NoSuchProcess
+pub type UntilError = simulation.UntilError
 
 // What a run may use.
 pub type Limits = coordinator.Limits

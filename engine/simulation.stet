@@ -35,6 +35,21 @@ NoSuchProcess is Shown {
   fn text(self) -> Text { "process {@process} doesn't exist" }
 }
 
+// Why the end of a run can't be moved.
+pub type UntilError = too_early(until: Int, earliest: Time) | too_late(until: Int, latest: Time)
+
+UntilError is Shown {
+  fn text(self) -> Text {
+    match self {
+      :too_early(until, earliest) =>
+        "the end can't be moved to {until}, since times before {earliest} are in the run's past"
+      :too_late(until, latest) =>
+        "the end can't be moved to {until}, since a message that was due at {latest} "
+          + "has been dropped, so {latest} is the latest that it can be"
+    }
+  }
+}
+
 // Where a leg ends: once it has handled all that's before a time, or partway through an instant.
 pub type Stop = before(Int) | during(Time)
 
@@ -47,6 +62,9 @@ pub type Simulation<State: Plain, Message: Plain> {
   pub readonly max_sends: Size,
   pub readonly lookahead: Time,
   internal readonly starts: List<Envelope<Message>> = [],  // The messages that are waiting.
+  // Those that were scheduled for the end or later, or that an earlier end has cut off. Any that
+  // tie are in order, whatever their serials. Legs share them, so they add nothing to a pause.
+  set_aside: Frozen<List<Envelope<Message>>> = Frozen.of([]),
   // When the earliest message that a handler has sent for the end or later was due. Keeping those
   // messages could take any amount of memory.
   internal readonly earliest_dropped: Time = none_dropped,
@@ -69,7 +87,7 @@ pub fn Simulation.new(
 }
 
 // Adds a starting event, at the simulation's time or later. If it's paused at an event that didn't
-// fit, the new one has to be later.
+// fit, the new one has to be later. One at the end or later only happens if the end moves past it.
 pub fn Simulation.schedule(edit self, to: Int, at: Int, message: Message) fails SendError {
   claim fails == (to < 0 or to >= @states.size or at < @time + Int(@is_mid_instant))
   claim if succeeds and at < @until {
@@ -80,16 +98,33 @@ pub fn Simulation.schedule(edit self, to: Int, at: Int, message: Message) fails 
         to: u32(to),
         message,
       })
+  } else if succeeds {
+    identical(self, Simulation { ..old self, set_aside: @set_aside })
   } else {
     identical(self, old self)
   }
 
   if not (0 <= to < @states.size) { fail :no_such_process(to) }
   if at < @time or (at == @time and @is_mid_instant) { fail :in_the_past }
-  if at >= @until { return }
 
-  stamp = Stamp.new(at, 0, 0, @starts.size)
-  @starts.push(Envelope { stamp, to: u32(to), message })
+  start = Envelope { stamp: Stamp.new(at, 0, 0, @starts.size), to: u32(to), message }
+  if at < @until { @starts.push(start) } else { @set_aside.edit_value(all => all.push(start)) }
+}
+
+// Moves the end. It can't go before any time that could be scheduled, or past a message that a
+// handler sent for the end or later, since that was dropped.
+pub fn Simulation.set_until(edit self, until: Int) fails UntilError {
+  if until == @until { return }
+  earliest = @time + Int(@is_mid_instant)
+  if until < earliest { fail :too_early(until, earliest) }
+  if until > @earliest_dropped { fail :too_late(until, @earliest_dropped) }
+
+  all = @starts + @set_aside.value
+  var starts = all.filter(envelope => envelope.stamp.time < until)
+  renumber(edit starts)
+  @starts = starts
+  @set_aside = Frozen.of(all.filter(envelope => envelope.stamp.time >= until))
+  @until = until
 }
 
 // Replaces a process's state.
@@ -160,6 +195,7 @@ internal fn Simulation.paused(
     max_sends: @max_sends,
     lookahead: @lookahead,
     starts: waiting,
+    set_aside: @set_aside,
     earliest_dropped: min(@earliest_dropped, earliest_dropped),
   }
 }

@@ -46,6 +46,17 @@ test "a leg only adds a buffer for each waiting message, however long the run ha
   expect allocated == bytes_for(1, limits) + 512 * (32 + 8)
 }
 
+test "events that are beyond the end add nothing to a leg" {
+  var simulation = hopping(1)
+  for i in 0..1000 { simulation.schedule(0, 1 + i, 0) }
+  limits = Limits { threads: each(1, 2), buffers: 513 }
+  allocated = sim.bytes_allocated(() => {
+    _ = timewarp.run_leg(simulation, limits, 1, hop, _ => {})
+  })
+
+  expect allocated == bytes_for(1, limits)
+}
+
 test "a pause at a shortage also saves one state, on one thread" {
   (simulation, limits) = (hopping(1000), Limits { threads: each(1, 2), buffers: 300 })
   allocated = sim.bytes_allocated(() => {

@@ -1,4 +1,4 @@
-import timewarp { Event, Limits, Outbox, SendError, Shortage, Simulation }
+import timewarp { Event, Limits, Outbox, SendError, Shortage, Simulation, UntilError }
 
 // README.md's ring. A passage is a minute, a barge and a lock.
 data Barge { number: Int, minutes_per_leg: Int }
@@ -129,7 +129,7 @@ test "a branch of the ring gets a new count and a third barge, and the other bra
   expect finish_ring(paused, kind, edit passages) == (4, [2, 1, 2, 1])
 }
 
-test "a change to a process that doesn't exist is refused, and an event at the end is dropped" {
+test "a change to a process that doesn't exist is refused, and an event at the end doesn't wait" {
   var passages = List<Passage>()
   var paused = pause_ring(ring(), none, 25, edit passages)
   process = each(-1, 4)
@@ -171,4 +171,124 @@ test "a leg takes no more rounds for starting later" {
   }
 
   expect 0 < rounds[1] <= rounds[0]
+}
+
+fn paused_ring(kind: Limits?, at: Int) -> Ring {
+  var passages = List<Passage>()
+  pause_ring(ring(), kind, at, edit passages)
+}
+
+// What the ring gives from minute 25 on, if it ends at 80.
+const passages_to_80: List<Passage> = [
+  (25, 1, 1),
+  (25, 2, 3),
+  (45, 2, 0),
+  (50, 1, 2),
+  (65, 2, 1),
+  (75, 1, 3),
+]
+
+test "a paused ring carries on to a later end, and a copy of it keeps the old one" {
+  paused = paused_ring(each_kind(), 25)
+  var longer = copy paused, passages = List<Passage>()
+  longer.set_until(80)
+  expect longer.until == 80 and longer.time == 25 and longer.states == [1, 0, 1, 0]
+  expect longer.waiting() == paused.waiting() and longer.waiting().size == 2
+
+  kind = each_kind()
+  expect finish_ring(longer, kind, edit passages) == (6, [2, 2, 2, 2])
+  expect passages == passages_to_80
+  expect finish_ring(paused, kind, edit passages) == (4, [2, 1, 2, 1])
+}
+
+test "scheduling and pausing go by the new end" {
+  var paused = paused_ring(each_kind(), 25), passages = List<Passage>()
+  paused.set_until(80)
+  paused.schedule(1, 70, Barge { number: 3, minutes_per_leg: 30 })
+  ended = pause_ring(paused, each_kind(), 1000, edit passages)
+  expect passages == passages_to_80[..5] + [(70, 3, 1), (75, 1, 3)]
+  expect ended.time == 80 and ended.states == [2, 3, 2, 2]
+}
+
+test "a paused ring carries on to an earlier end" {
+  var paused = paused_ring(each_kind(), 25), passages = List<Passage>()
+  paused.set_until(46)
+  expect finish_ring(paused, each_kind(), edit passages) == (3, [2, 1, 1, 1])
+  expect passages == [(25, 1, 1), (25, 2, 3), (45, 2, 0)]
+}
+
+// The same kind of run, with just this many buffers.
+fn with_buffers(kind: Limits?, buffers: timewarp.BufferCount) -> Limits? {
+  kind.map(limits => Limits { ..limits, buffers })
+}
+
+test "the earliest end is the run's own time, which leaves nothing waiting" {
+  before = paused_ring(each_kind(), 25)
+  var paused = copy before, passages = List<Passage>()
+  for until in [24, -1, Int.min_value()] {
+    expect paused.set_until(until) fails UntilError.too_early(until, 25)
+  }
+
+  paused.set_until(60)
+  expect paused.until == 60 and paused.waiting() == before.waiting()
+
+  paused.set_until(25)
+  expect paused.waiting().is_empty()
+  expect finish_ring(paused, with_buffers(each_kind(), 0), edit passages) == (0, [1, 0, 1, 0])
+  expect passages.is_empty()
+}
+
+test "a new ring with an earlier end needs no buffer for the barge that's cut off" {
+  var short = ring(), passages = List<Passage>()
+  short.set_until(5)
+  expect short.waiting() == [Event { time: 0, process: 0, message: first_barge }]
+  expect finish_ring(short, with_buffers(each_kind(), 1), edit passages) == (1, [1, 0, 0, 0])
+  expect passages == [(0, 1, 0)]
+}
+
+test "the end can move up to a message that was dropped, but not past it" {
+  // At minute 45, barge 2 was sent on for minute 65. A leg with no events doesn't forget that.
+  var passages = List<Passage>()
+  var paused = pause_ring(paused_ring(each_kind(), 46), each_kind(), each(47, 1000), edit passages)
+  expect paused.set_until(66) fails UntilError.too_late(66, 65)
+  expect paused.until == 60
+  paused.set_until(65)
+  expect paused.set_until(66) fails UntilError.too_late(66, 65)
+}
+
+test "a message that's due beyond the largest time doesn't limit the end" {
+  var simulation = Ring.new([0, 0, 0, 0], until: 60), passages = List<Passage>()
+  simulation.schedule(0, 5, Barge { number: 1, minutes_per_leg: Int.max_value() })
+  var paused = pause_ring(simulation, each_kind(), 60, edit passages)
+  paused.set_until(Int.max_value())
+  paused.schedule(0, Int.max_value() - 1, first_barge)
+  var ended = pause_ring(paused, each_kind(), Int.max_value(), edit passages)
+  expect passages == [(5, 1, 0), (Int.max_value() - 1, 1, 0)]
+  expect ended.set_until(Int.max_value()) succeeds
+}
+
+test "a later end brings back what was cut off or scheduled beyond the end, in its order" {
+  var simulation = Simulation<Int, Char>.new([0, 0], until: 100), letters = List<Char>()
+  simulation.schedule(0, 1, '-')
+  simulation.schedule(1, 100, 'Z')
+  simulation.schedule(1, 10, 'S')
+  var paused = pause(simulation, each_kind(), 5, write_letters, edit letters)
+  paused.set_until(10)
+  paused.schedule(1, 10, 'T')
+  paused = pause(paused, each_kind(), 6, write_letters, edit letters)
+  expect paused.waiting().is_empty()
+
+  paused.set_until(101)
+  paused.schedule(1, 10, 'U')
+  paused.schedule(0, 6, '-')
+  _ = pause(paused, each_kind(), 1000, write_letters, edit letters)
+  expect letters == "STUABCZ".char_list()
+}
+
+test "a move that fails says why" {
+  expect "{UntilError.too_early(24, 25)}"
+    == "the end can't be moved to 24, since times before 25 are in the run's past"
+  expect "{UntilError.too_late(80, 65)}"
+    == "the end can't be moved to 80, since a message that was due at 65 has been dropped, "
+      + "so 65 is the latest that it can be"
 }

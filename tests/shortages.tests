@@ -81,6 +81,37 @@ test "with a sequential leg's buffers, the instant finishes" {
   expect later.schedule(0, 8, 0) succeeds
 }
 
+test "after a shortage, the end has to be later than its instant, which can then finish" {
+  var paused = run_leg(splitting(3), each_limits(6)).0.paused
+  expect paused.set_until(7) fails :too_early(7, 8)
+  paused.set_until(8)
+  expect paused.schedule(0, 7, 0) fails :in_the_past
+  (leg, outputs) = run_leg(paused, each_limits(9))
+  expect outputs == [1, 1, 1, 0, 0, 0, 0, 0, 0, 0, 0]
+  expect leg.shortage is none and leg.paused.states == [5, 10]
+}
+
+test "what the event that didn't fit would have dropped doesn't limit the end" {
+  var simulation = splitting(0)
+  simulation.schedule(1, 8, 2)
+  leg = timewarp.run_leg(
+    simulation,
+    each_limits(2),
+    100,
+    (edit count, event, edit outbox) => {
+      outbox.send(0, if event.time == 7 { 200 } else { 100 }, 0)
+      pass_on(edit count, event, edit outbox)
+    },
+    _ => {},
+    pause_at_shortage: true,
+  )
+
+  var paused = copy leg.paused
+  expect leg.shortage == Shortage { time: 8, needed: 3, buffers: 2 }
+  expect paused.set_until(208) fails :too_late(208, 207)
+  expect paused.set_until(207) succeeds
+}
+
 test "if the waiting messages alone don't fit, an event can still be scheduled at that time" {
   (leg, _) = run_leg(splitting(3), each_limits(0))
   expect leg.shortage == Shortage { time: 0, needed: 1, buffers: 0 }
@@ -88,6 +119,7 @@ test "if the waiting messages alone don't fit, an event can still be scheduled a
   var paused = copy leg.paused
   expect paused.time == 0 and paused.waiting() == splitting(3).waiting()
   expect paused.schedule(0, 0, 0) succeeds
+  expect paused.set_until(0) succeeds
 }
 
 test "a leg that isn't asked to pause at a shortage fails" {
