@@ -1,8 +1,8 @@
 # Notes
 
 ## Open questions about the spec
-- May I move the end past a message that my handler sent, and that was dropped because it was due at the old end or later? The ticket gives no latest end. But carrying on without that message would break rules 9 and 10, and keeping all such messages would break rule 4 or take more buffers. For now that move fails, and says when the earliest of them was due, which is the latest end that I can have.
-- Does a later end bring back the messages that an earlier one stopped, and the events that I scheduled for the end or later? For now it does. So they're kept in the simulation, even one whose end I never move, though they take no buffers.
+- May I move the end past a message that was dropped, because it was sent or scheduled for the old end or later? The ticket gives no latest end. But carrying on without that message would break rules 9 and 10, and keeping all such messages would break rule 4 or 14. For now that move fails, and says when the earliest of them was due, which is the latest end that I can have.
+- Does a later end bring back the messages that stopped waiting at an earlier one? For now it does, so they're kept in the simulation, though they take no buffers.
 
 The owner has settled these:
 - An ordinary run may still crash or hang if its handler does so in a false state, which is one that only speculation reaches.
@@ -29,8 +29,8 @@ The owner has settled these:
 14. Runs whose end I never move keep their results, their speed and their buffers.
 
 ## Other rules
-- Time is a whole number from 0. A message that a handler sends for `until` or later is dropped at once, so it takes no buffer and doesn't count toward `max_sends`.
-- Only a message that was dropped by a final event limits how late the end can move. One from a future that was rolled back, or from the event that didn't fit, doesn't.
+- Time is a whole number from 0. A message that's due at `until` or later is dropped when it's sent, so it takes no buffer and doesn't count toward `max_sends`.
+- A message that was dropped in a future that was rolled back, or by the event that didn't fit, doesn't limit how late the end can move.
 - A send to a process that doesn't exist, with a negative delay or beyond `max_sends` fails with a `SendError`. So does one that would make a chain of 2^32 sends at one instant.
 - A send to another process with less delay than the lookahead fails too, even if it would be due at `until` or later. A bad process or a negative delay is reported ahead of that, and the other errors after it.
 - If an event both fails and wouldn't fit, its failure is reported, and not the shortage.

@@ -67,7 +67,9 @@ pub fn run_leg<State: Plain, Message: Plain, Output: Plain, E>(
   pause_at_shortage: Bool = false,
 ) -> Leg<State, Message> fails Shortage | E {
   pause = Pause { time: pause_at, at_shortage: pause_at_shortage }
-  coordinator.run(model, limits, pause, handle, release)
+  var leg = coordinator.run(model, limits, pause, handle, release)
+  simulation.keep_cut_off(model, edit leg.paused)
+  leg
 }
 
 // Handles every event in order on this thread, with as much memory as that takes. Whatever `handle`
@@ -87,5 +89,7 @@ pub fn run_leg_sequentially<State: Plain, Message: Plain, Output: Plain, E>(
   handle: pure fn(edit State, Event<Message>, edit Outbox<Message>) -> Output? fails E,
   release: fn(Output) fails E,
 ) -> SequentialLeg<State, Message> fails E {
-  sequential.run(model, pause_at, handle, release)
+  var leg = sequential.run(model, pause_at, handle, release)
+  simulation.keep_cut_off(model, edit leg.paused)
+  leg
 }

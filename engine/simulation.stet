@@ -62,11 +62,10 @@ pub type Simulation<State: Plain, Message: Plain> {
   pub readonly max_sends: Size,
   pub readonly lookahead: Time,
   internal readonly starts: List<Envelope<Message>> = [],  // The messages that are waiting.
-  // Those that were scheduled for the end or later, or that an earlier end has cut off. Any that
-  // tie are in order, whatever their serials. Legs share them, so they add nothing to a pause.
-  set_aside: Frozen<List<Envelope<Message>>> = Frozen.of([]),
-  // When the earliest message that a handler has sent for the end or later was due. Keeping those
-  // messages could take any amount of memory.
+  // Those that stopped waiting when the end moved earlier. A later end brings them back.
+  cut_off: List<Envelope<Message>> = [],
+  // When the earliest message that was sent or scheduled for the end or later was due. Keeping
+  // those messages could take any amount of memory.
   internal readonly earliest_dropped: Time = none_dropped,
 } where states.size <= max_processes and time <= until <= earliest_dropped
   // So a message whose serial is their count, or more, comes after those that it would tie with.
@@ -87,7 +86,7 @@ pub fn Simulation.new(
 }
 
 // Adds a starting event, at the simulation's time or later. If it's paused at an event that didn't
-// fit, the new one has to be later. One at the end or later only happens if the end moves past it.
+// fit, the new one has to be later. One that's due at the end or later is dropped.
 pub fn Simulation.schedule(edit self, to: Int, at: Int, message: Message) fails SendError {
   claim fails == (to < 0 or to >= @states.size or at < @time + Int(@is_mid_instant))
   claim if succeeds and at < @until {
@@ -99,31 +98,36 @@ pub fn Simulation.schedule(edit self, to: Int, at: Int, message: Message) fails 
         message,
       })
   } else if succeeds {
-    identical(self, Simulation { ..old self, set_aside: @set_aside })
+    identical(self, Simulation { ..old self, earliest_dropped: min(old @earliest_dropped, at) })
   } else {
     identical(self, old self)
   }
 
   if not (0 <= to < @states.size) { fail :no_such_process(to) }
   if at < @time or (at == @time and @is_mid_instant) { fail :in_the_past }
+  if at >= @until {
+    @earliest_dropped = min(@earliest_dropped, at)
+    return
+  }
 
-  start = Envelope { stamp: Stamp.new(at, 0, 0, @starts.size), to: u32(to), message }
-  if at < @until { @starts.push(start) } else { @set_aside.edit_value(all => all.push(start)) }
+  stamp = Stamp.new(at, 0, 0, @starts.size)
+  @starts.push(Envelope { stamp, to: u32(to), message })
 }
 
-// Moves the end. It can't go before any time that could be scheduled, or past a message that a
-// handler sent for the end or later, since that was dropped.
+// Moves the end. It can't go before any time that could be scheduled, or past a message that's
+// been dropped. Waiting messages that are due at the new end or later are kept for a later one.
 pub fn Simulation.set_until(edit self, until: Int) fails UntilError {
   if until == @until { return }
   earliest = @time + Int(@is_mid_instant)
   if until < earliest { fail :too_early(until, earliest) }
   if until > @earliest_dropped { fail :too_late(until, @earliest_dropped) }
 
-  all = @starts + @set_aside.value
+  // Messages that tie are in the same list, in order, so they stay in order.
+  all = @starts + @cut_off
   var starts = all.filter(envelope => envelope.stamp.time < until)
   renumber(edit starts)
   @starts = starts
-  @set_aside = Frozen.of(all.filter(envelope => envelope.stamp.time >= until))
+  @cut_off = all.filter(envelope => envelope.stamp.time >= until)
   @until = until
 }
 
@@ -195,9 +199,19 @@ internal fn Simulation.paused(
     max_sends: @max_sends,
     lookahead: @lookahead,
     starts: waiting,
-    set_aside: @set_aside,
     earliest_dropped: min(@earliest_dropped, earliest_dropped),
   }
+}
+
+// Gives a paused run the cut-off messages of the one that its leg began from. `paused` leaves them
+// out, so that a run that only returns its states doesn't allocate them.
+pub fn keep_cut_off<State: Plain, Message: Plain>(
+  from: Simulation<State, Message>,
+  edit paused: Simulation<State, Message>,
+) {
+  require paused.until == from.until
+
+  paused.cut_off = from.cut_off
 }
 
 internal fn Simulation.into_states(take self) -> List<State> { take @states }

@@ -46,15 +46,19 @@ test "a leg only adds a buffer for each waiting message, however long the run ha
   expect allocated == bytes_for(1, limits) + 512 * (32 + 8)
 }
 
-test "events that are beyond the end add nothing to a leg" {
-  var simulation = hopping(1)
+test "messages that were cut off only add to a paused run, and dropped ones add nothing" {
+  var simulation = hopping(301)
   for i in 0..1000 { simulation.schedule(0, 1 + i, 0) }
+  simulation.set_until(1)
   limits = Limits { threads: each(1, 2), buffers: 513 }
   allocated = sim.bytes_allocated(() => {
     _ = timewarp.run_leg(simulation, limits, 1, hop, _ => {})
   })
 
-  expect allocated == bytes_for(1, limits)
+  expect allocated == bytes_for(1, limits) + 300 * (32 + 8)
+  expect bytes_for(1, limits) == sim.bytes_allocated(() => {
+    _ = timewarp.run(simulation, limits, hop, _ => {})
+  })
 }
 
 test "a pause at a shortage also saves one state, on one thread" {

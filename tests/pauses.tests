@@ -129,7 +129,7 @@ test "a branch of the ring gets a new count and a third barge, and the other bra
   expect finish_ring(paused, kind, edit passages) == (4, [2, 1, 2, 1])
 }
 
-test "a change to a process that doesn't exist is refused, and an event at the end doesn't wait" {
+test "a change to a process that doesn't exist is refused, and an event at the end is dropped" {
   var passages = List<Passage>()
   var paused = pause_ring(ring(), none, 25, edit passages)
   process = each(-1, 4)
@@ -267,14 +267,12 @@ test "a message that's due beyond the largest time doesn't limit the end" {
   expect ended.set_until(Int.max_value()) succeeds
 }
 
-test "a later end brings back what was cut off or scheduled beyond the end, in its order" {
+test "a later end brings back what an earlier one cut off, in its order" {
   var simulation = Simulation<Int, Char>.new([0, 0], until: 100), letters = List<Char>()
   simulation.schedule(0, 1, '-')
-  simulation.schedule(1, 100, 'Z')
-  simulation.schedule(1, 10, 'S')
+  for letter in "ST".chars { simulation.schedule(1, 10, letter) }
   var paused = pause(simulation, each_kind(), 5, write_letters, edit letters)
   paused.set_until(10)
-  paused.schedule(1, 10, 'T')
   paused = pause(paused, each_kind(), 6, write_letters, edit letters)
   expect paused.waiting().is_empty()
 
@@ -282,7 +280,23 @@ test "a later end brings back what was cut off or scheduled beyond the end, in i
   paused.schedule(1, 10, 'U')
   paused.schedule(0, 6, '-')
   _ = pause(paused, each_kind(), 1000, write_letters, edit letters)
-  expect letters == "STUABCZ".char_list()
+  expect letters == "STUABC".char_list()
+}
+
+test "an event that was scheduled for the end or later was dropped too" {
+  var simulation = ring()
+  for at in [90, 70, 80] { simulation.schedule(0, at, first_barge) }
+  expect simulation.set_until(71) fails UntilError.too_late(71, 70)
+  simulation.set_until(70)
+  expect simulation.waiting() == ring().waiting()
+}
+
+const empty_ring = Ring.new([0, 0, 0, 0], until: 60)
+
+test "a simulation can be a constant" {
+  var longer = copy empty_ring
+  longer.set_until(80)
+  expect (empty_ring.until, longer.until) == (60, 80)
 }
 
 test "a move that fails says why" {

@@ -23,7 +23,7 @@ pub type Paused {
   pub states: List<u64>,
   waiting: List<Waiting> = [],
   sent: Int = 0,
-  pub readonly dropped: List<Int> = [],  // When each message that was sent too late was due.
+  pub readonly dropped: List<Int> = [],  // When each message that was too late was due.
 }
 
 pub fn run(world: World) -> Outcome {
@@ -43,6 +43,8 @@ pub fn Paused.schedule(edit self, to: Int, at: Int, token: Token) {
   @sent += 1
   if at < @world.until() {
     @waiting.push(Waiting { order: (at, 0, -1, @sent), to, token })
+  } else {
+    @dropped.push(at)
   }
 }
 
