@@ -66,7 +66,24 @@ pub fn Journey.change(edit self, change: Change) {
   @check_paused()
 }
 
-fn Journey.time_after(self, ticks: Ticks) -> Int {
+// Returns false if the move was refused.
+pub fn Journey.move_end(edit self, until: Int) -> Bool {
+  if @broken is not none { return false }
+  var is_moved = true
+  @paused.set_until(until) catch _ { is_moved = false }
+  if is_moved != @expected.move_end(until) { panic("the wrong ends are refused") }
+  @check_paused()
+  is_moved
+}
+
+// Moves the end as far as it can go, having tried just beyond that.
+pub fn Journey.move_to_latest_end(edit self) {
+  latest = @expected.dropped.min() else Int.max_value()
+  _ = @move_end(latest.saturating_add(1))
+  _ = @move_end(latest)
+}
+
+pub fn Journey.time_after(self, ticks: Ticks) -> Int {
   @paused.time.saturating_add(ticks << @world.tick_bits)
 }
 
@@ -149,7 +166,7 @@ fn Journey.check_paused(self) {
   if @paused.states != @expected.states { panic("the paused states are wrong") }
   if @paused.waiting() != @expected.messages() { panic("the waiting messages are wrong") }
   if (@paused.until, @paused.max_sends, @paused.lookahead)
-      != (@world.until(), chaos.max_sends, @world.lookahead()) {
+      != (@expected.until, chaos.max_sends, @world.lookahead()) {
     panic("a paused run lost its settings")
   }
 }

@@ -1,6 +1,6 @@
 import timewarp
 import ./chaos { World }
-import ./legs { Change, Journey, Plan }
+import ./legs { Change, Journey, Plan, Ticks }
 import ./plain
 
 test "any legs together give the unbroken run's results" (world: World, plans: [Plan], last: Plan) {
@@ -22,6 +22,44 @@ test "a run that's changed at its pauses carries on as the plain model does" (
     journey.carry_on(plan)
     journey.change(first)
     journey.change(second)
+  }
+
+  journey.finish(last)
+}
+
+test "a run whose end is moved gives the results of one that had its last end all along" (
+  any_world: World,
+  stages: [(Plan, Ticks)],
+  last: Plan,
+) {
+  // An end that's near makes it drop messages.
+  world = World { ..any_world, ticks: any_world.ticks % 150, tick_bits: 0 }
+  var journey = Journey.new(world)
+  for (plan, ticks) in stages {
+    _ = journey.move_end(journey.paused.until + 2 * ticks - 40)
+    journey.carry_on(plan)
+  }
+
+  if journey.paused.until % 2 == 0 { journey.move_to_latest_end() }
+  journey.finish(last)
+
+  var unmoved = plain.Paused.ending_at(world, journey.paused.until)
+  unbroken = unmoved.carry_on(Int.max_value())
+  expect journey.log == unbroken.log and journey.broken == unbroken.broken
+  expect unbroken.broken is not none or journey.paused.states == unbroken.states
+}
+
+test "a run that's changed between moves of its end carries on as the plain model does" (
+  any_world: World,
+  stages: [(Ticks, Change, Plan)],
+  last: Plan,
+) {
+  var journey = Journey.new(World { ..any_world, ticks: any_world.ticks % 150 })
+  for (ticks, change, plan) in stages {
+    _ = journey.move_end(journey.time_after(ticks))
+    journey.change(change)
+    journey.move_to_latest_end()
+    journey.carry_on(plan)
   }
 
   journey.finish(last)
@@ -52,4 +90,25 @@ test "a run can be short again and again, even within one instant" {
   expect journey.statistics.any(leg => leg.rolled_back > 0) == (plan.threads > 1)
   journey.finish(plan)
   expect journey.log == plain.run(world).log
+}
+
+test "messages that are dropped in futures that are rolled back don't limit the end" {
+  world = World { ..busy, seed: each(1, 2, 3) }
+  expected = plain.run(world)
+  true_states = Set.of(expected.log.map(entry => entry.state))
+  var leg = timewarp.run_leg(
+    world.simulation(),
+    timewarp.Limits { threads: each(2, 5), buffers: expected.peak_buffers + each(-1, 0, 500) },
+    world.until(),
+    (edit state, event, edit outbox) => {
+      entry = world.handle(edit state, event, edit outbox)
+      if not true_states.has(state) { outbox.send(0, world.until(), event.message) }
+      entry
+    },
+    _ => {},
+    pause_at_shortage: true,
+  )
+
+  expect leg.statistics.rolled_back > 0
+  expect leg.paused.set_until(Int.max_value()) succeeds
 }

@@ -49,7 +49,7 @@ fn check_all() -> List<Statistics?> {
   }
 
   for seed in 0..seeds {
-    for leg in run_in_legs(seed) { statistics.push(leg) }
+    for leg in run_in_legs(seed) + run_to_moving_end(seed) { statistics.push(leg) }
   }
 
   statistics
@@ -72,6 +72,29 @@ fn run_in_legs(seed: u32) -> List<Statistics> {
     journey.carry_on(Plan { ..plan, margin: if leg % 2 == 0 { -6 + Int(leg) } else { 0 } })
     journey.change(:set_state(leg, seed))
     journey.change(:schedule(leg, leg % 3, seed))
+  }
+
+  journey.finish(plan)
+  journey.statistics
+}
+
+// The end moves earlier and back, and then as late as it can after each leg that nears it.
+fn run_to_moving_end(seed: u32) -> List<Statistics> {
+  world = World { seed, processes: 24, starts: 200, fuel: 20, max_delay: 1 + seed % 20, ticks: 45 }
+  var journey = Journey.new(World { ..world, has_lookahead: seed % 3 == 0 })
+  plan = Plan {
+    ticks: 20,
+    threads: 2 + seed % 5,
+    margin: 0,
+    saved_states: 200,
+    cautious: seed % 4 == 0,
+  }
+
+  journey.carry_on(plan)
+  if not (journey.move_end(21) and journey.move_end(45)) { panic("nothing has been dropped yet") }
+  for leg in 0..2 {
+    journey.carry_on(Plan { ..plan, margin: -leg })
+    journey.move_to_latest_end()
   }
 
   journey.finish(plan)

@@ -19,9 +19,11 @@ data Waiting { order: (Int, Int, Int, Int), to: Int, token: Token }
 pub type Paused {
   world: World,
   pub readonly time: Int = 0,
+  pub readonly until: Int,
   short_at: Int? = none,  // The time of the latest event that didn't fit.
   pub states: List<u64>,
   waiting: List<Waiting> = [],
+  cut_off: List<Waiting> = [],
   sent: Int = 0,
   pub readonly dropped: List<Int> = [],  // When each message that was too late was due.
 }
@@ -31,8 +33,10 @@ pub fn run(world: World) -> Outcome {
   paused.carry_on(world.until())
 }
 
-pub fn Paused.new(world: World) -> Paused {
-  var paused = Paused { world, states: List.filled(world.processes, 0) }
+pub fn Paused.new(world: World) -> Paused { Paused.ending_at(world, world.until()) }
+
+pub fn Paused.ending_at(world: World, until: Int) -> Paused {
+  var paused = Paused { world, until, states: List.filled(world.processes, 0) }
   for send in world.first_sends() { paused.schedule(send.to, send.delay, send.token) }
   paused
 }
@@ -41,11 +45,21 @@ pub fn Paused.is_past(self, time: Int) -> Bool { time < @time or @short_at == ti
 
 pub fn Paused.schedule(edit self, to: Int, at: Int, token: Token) {
   @sent += 1
-  if at < @world.until() {
+  if at < @until {
     @waiting.push(Waiting { order: (at, 0, -1, @sent), to, token })
   } else {
     @dropped.push(at)
   }
+}
+
+// Returns false if the end can't move there.
+pub fn Paused.move_end(edit self, until: Int) -> Bool {
+  if @is_past(until) or @dropped.any(due => due < until) { return false }
+  @until = until
+  all = @cut_off + @waiting
+  @waiting = all.filter(each => each.order.0 < until)
+  @cut_off = all.filter(each => each.order.0 >= until)
+  true
 }
 
 // Returns the waiting messages, in order.
@@ -73,7 +87,7 @@ pub fn Paused.carry_on(edit self, pause: Int, buffers: Int = Int.max_value()) ->
       break
     }
 
-    needed = @waiting.size + reaction.sends.count(send => send.delay < @world.until() - time)
+    needed = @waiting.size + reaction.sends.count(send => send.delay < @until - time)
     if needed > buffers {
       outcome.shortage = Shortage { time, needed, buffers }
       (@time, @short_at) = (time, time)
@@ -83,7 +97,7 @@ pub fn Paused.carry_on(edit self, pause: Int, buffers: Int = Int.max_value()) ->
     _ = @waiting.swap_remove(first)
     for send in reaction.sends {
       @sent += 1
-      if send.delay < @world.until() - time {
+      if send.delay < @until - time {
         later = (time + send.delay, if send.delay == 0 { depth + 1 } else { 0 }, process, @sent)
         @waiting.push(Waiting { order: later, to: send.to, token: send.token })
       } else {
@@ -97,7 +111,7 @@ pub fn Paused.carry_on(edit self, pause: Int, buffers: Int = Int.max_value()) ->
     outcome.peak_buffers = max(outcome.peak_buffers, @waiting.size + 1)
   }
 
-  if pause > @time and outcome.shortage is none { @time = min(pause, @world.until()) }
+  if pause > @time and outcome.shortage is none { @time = min(pause, @until) }
   outcome.states = @states
   outcome
 }
