@@ -32,12 +32,12 @@ fn check(model: Reservoir, cautious: Bool, events: Int, total: Int) {
 
 fn polite(locks: Size) -> Reservoir { Reservoir { manner: :polite, locks, until: 360 } }
 
-// Pauses just after the second broadcast, and then carries on.
+// Pauses just after the second broadcast, cuts it off and brings it back, and then carries on.
 fn check_pause(limits: Limits) {
   model = polite(800_000)
   var total = 0
   start = Clock.monotonic()
-  leg = timewarp.run_leg(
+  var leg = timewarp.run_leg(
     model.simulation(),
     limits,
     62,
@@ -52,6 +52,11 @@ fn check_pause(limits: Limits) {
     and waiting.first() == Event<Message> { time: 65, process: 1, message: :water(4) }
     and waiting.last() == Event<Message> { time: 120, process: 0, message: :open_sluices }
   if not is_right { panic("the paused run is wrong") }
+
+  leg.paused.set_until(65)
+  if not leg.paused.waiting().is_empty() { panic("a message after the end is waiting") }
+  leg.paused.set_until(360)
+  if leg.paused.waiting() != waiting { panic("the messages that came back are wrong") }
 
   rest = timewarp.run(
     leg.paused,
