@@ -90,7 +90,8 @@ pub fn Simulation.new(
 pub fn Simulation.schedule(edit self, to: Int, at: Int, message: Message) fails SendError {
   claim fails == (to < 0 or to >= @states.size or at < @time + Int(@is_mid_instant))
   claim if succeeds and at < @until {
-    @starts.size == old @starts.size + 1
+    identical(self, Simulation { ..old self, starts: @starts })
+      and @starts.size == old @starts.size + 1
       and identical(@starts[..old @starts.size], old @starts)
       and identical(@starts[old @starts.size], Envelope {
         stamp: Stamp { time: at, rank: 0, serial: old @starts.size },
@@ -117,6 +118,41 @@ pub fn Simulation.schedule(edit self, to: Int, at: Int, message: Message) fails 
 // Moves the end. It can't go before any time that could be scheduled, or past a message that's
 // been dropped. Waiting messages that are due at the new end or later are kept for a later one.
 pub fn Simulation.set_until(edit self, until: Int) fails UntilError {
+  spec first_end = (old @time) + Int(old @is_mid_instant)
+  spec last_end = old @earliest_dropped
+  spec is_moved = until != old @until and first_end <= until <= last_end
+  spec held = old @starts + old @cut_off
+  spec in_time = held.filter(envelope => envelope.stamp.time < until)
+
+  claim if is_moved or until == old @until {
+    succeeds
+  } else if until < first_end {
+    fails :too_early(until, first_end)
+  } else {
+    fails :too_late(until, last_end)
+  }
+
+  claim if is_moved {
+    identical(self, Simulation { ..old self, until, starts: @starts, cut_off: @cut_off })
+  } else {
+    identical(self, old self)
+  }
+
+  // The messages before the new end are waiting, and are numbered in the order that they had.
+  claim if is_moved {
+    @starts.size == in_time.size and every place, was in in_time {
+      identical(@starts[place], Envelope { ..was, stamp: Stamp { ..was.stamp, serial: place } })
+    }
+  }
+
+  claim if is_moved {
+    identical(@cut_off, held.filter(envelope => envelope.stamp.time >= until))
+  }
+
+  // No message is lost or doubled, and none that's beyond the end needs a buffer.
+  claim @starts.size + @cut_off.size == held.size
+  claim if is_moved { @starts.all(start => start.stamp.time < @until) }
+
   if until == @until { return }
   earliest = @time + Int(@is_mid_instant)
   if until < earliest { fail :too_early(until, earliest) }
@@ -210,6 +246,8 @@ pub fn keep_cut_off<State: Plain, Message: Plain>(
   edit paused: Simulation<State, Message>,
 ) {
   require paused.until == from.until
+
+  claim identical(paused, Simulation { ..old paused, cut_off: from.cut_off })
 
   paused.cut_off = from.cut_off
 }
