@@ -94,15 +94,39 @@ with the changes: [3, 101, 2, 2]
 without them: [2, 1, 2, 1]
 ```
 
-- **A paused run keeps its `until`, `max_sends` and `lookahead`.** Each leg can have its own limits. A pause beyond `until` is at `until`, and one at or before the run's own `time` handles nothing.
+- **A paused run keeps its `max_sends` and `lookahead`, and its `until` unless you move it.** Each leg can have its own limits. A pause beyond `until` is at `until`, and one at or before the run's own `time` handles nothing.
 - **`waiting()` lists its messages** in the order that they'd be handled.
 - **`schedule` takes the paused time or later,** and otherwise fails with `SendError.in_the_past`. The new event counts as a starting event, scheduled after all the others.
 - **A sequential leg's `peak_buffers` counts the messages that it began with.** That many buffers are enough for the leg on any threads.
 - **With `pause_at_shortage: true`, `run_leg` returns a shortage** as the leg's `shortage`, so check that field. The run is paused just before the event that didn't fit, even partway through an instant, and you can carry on with more buffers. An event that you then schedule has to be later than the shortage. If the waiting messages alone don't fit, the run comes back unchanged. A handler's failure still fails the leg.
 
-**A paused run takes *s* bytes for each process, and 32 + *m* for each waiting message,** where *s* and *m* are as under Memory. That's about 0.9 MB for the demo after ten days. It's allocated as its leg ends, and the one that the leg began from is left as it was.
+**A paused run takes *s* bytes for each process, and 32 + *m* for each message that's waiting or was cut off by an earlier end,** where *s* and *m* are as under Memory. That's about 0.9 MB for the demo after ten days. It's allocated as its leg ends, and the one that the leg began from is left as it was.
 
 Each leg sets up the engine again and sorts the messages that it leaves, so a pause's cost depends on the processes, those messages and the limits, and not on how long the run has been going. In the demo that's about 5 ms, for some 14,000 messages.
+
+### Moving the end
+`set_until` moves the end of a new or paused simulation, later or earlier, as often as you like. Its time, states, `max_sends` and `lookahead` stay as they were, its waiting messages keep their order, and no other copy of it changes. This is from examples/longer.stet, which has the same ring:
+
+```stet
+limits = Limits { threads: 2, buffers: 1000 }
+var warm = timewarp.run_leg(ring, limits, pause_at: 25, handle, _ => {}).paused
+warm.set_until(80)
+Console.print("by minute {warm.until}: {timewarp.run(warm, limits, handle, _ => {}).states}")
+
+var too_late = timewarp.run_leg(ring, limits, pause_at: 50, handle, _ => {}).paused
+too_late.set_until(80) catch e { Console.print("{e}") }
+```
+```text
+by minute 80: [2, 2, 2, 2]
+the end can't be moved to 80, since a message that was due at 65 has been dropped, so 65 is the latest that it can be
+```
+
+A move that fails changes nothing, and asking for the end that it already has always succeeds.
+
+- **The earliest end is the run's own `time`,** or one later if it's paused at an event that didn't fit. Before that, the move fails with `UntilError.too_early(until, earliest)`.
+- **The latest end is when the earliest dropped message was due.** A message that's sent or scheduled for `until` or later is dropped, and the run would be wrong without it. So a move past one fails with `UntilError.too_late(until, latest)`, and you can move to `latest` instead. That's the same for every kind of run.
+- **To be sure of room to go on, start with a distant `until`,** and move it earlier once you know where to stop. Until then, all the messages that are due before it need buffers. The demo's model, made for 100 days, has dropped nothing by day 90, but it has by day 99.
+- **An earlier end cuts off the waiting messages that are due then or later.** They need no buffers, and a later end brings them back, in their order.
 
 ### Cautious runs
 With `Limits { threads: 4, buffers: 1000, cautious: true }`, the handler is only called with a state and an event that the sequential run gives it too, though it may get the same pair more than once. If an event fails, the run may also have tried events that the failing one couldn't have affected. Results, failures, shortages and the memory margin are those of an ordinary run.
@@ -199,8 +223,9 @@ The proofs are about the engine's parts. That a whole run or a paused one matche
 | Part | Proved | Where the proof stops, and tests take over |
 |-|-|-|
 | The order | Comparing events is a strict total order. | That the calendar and its heap keep to it. |
-| Sends | A send fails exactly when it's bad, and each kind in its own way. One that fails or is too late changes nothing. Any other is recorded as it was given, and comes after its cause. A starting event is refused exactly when its process or its time is bad. | Its delivery. |
+| Sends | A send fails exactly when it's bad, and each kind in its own way. One that fails changes nothing, and one that's too late leaves only its time, if that's the earliest. Any other is recorded as it was given, and comes after its cause. A starting event is refused exactly when its process or its time is bad. | Its delivery. |
 | Pauses | The end that's computed for a round is never beyond the pause. A paused run is built with the same settings, the time of the stop that it's given, and the states and as many messages as it's given. Renumbering those messages changes nothing else, and keeps any that were in order so. A newly scheduled event, and each outbox of the next leg, are numbered after them. Replacing a state changes nothing else, and is refused exactly when there's no such process. | That the loops stop at the pause, saying where they stopped, undoing the event that didn't fit, and gathering and sorting the states and messages. |
+| Moving the end | A move is refused exactly when it's a change to a time before the earliest end, or after the earliest dropped message that's been recorded. One that's refused, or that asks for the same end, changes nothing. Any other changes only the end and which messages are waiting: just those before it, numbered in the order that they had. The rest are kept. Scheduling records an event that it drops. | That a leg records just what its final events dropped, and passes on the messages that were cut off. That those come back in the order that they'd have been handled. |
 | Bursts | A burst's fence comes before the first message that was added late, and a round's fence agrees with the order. A message that's sent past the burst's horizon comes after the whole batch. | That the loops stop there. |
 | Sorting | Within a batch's bounds, a later event never gets an earlier slot. | Finding the bounds, and the sort itself. |
 | Merging output | Within a round's limits, keys are in the order of their events, or else tie in a round that's marked to have its ties broken. A key gives back its output's address. | Finding the limits, merging the keys and breaking the ties. |
@@ -218,11 +243,12 @@ The proofs are about the engine's parts. That a whole run or a paused one matche
 **Tested with the workers in turn:**
 - Generated models, with ties, bursts, moving hot spots, far-apart times and failures, are compared with an independent plain simulator (tests/plain.stet).
 - Generated runs are split into legs of every kind, paused at shortages and changed. Each leg's output, counts and paused run are compared with the plain simulator's, and the handler is never called at the pause or later (tests/legs.tests).
+- Generated runs have their ends moved between legs, and are compared with a plain run that had the last end all along. The moves that are refused are just those that the plain simulator refuses, and a message that's dropped in a false future limits none (tests/legs.tests).
 - In every round of small generated runs, GVT is compared with each message that's pending or in transit, and the credit and room are added up (engine/coordinator.tests).
 - Failures and bad sends are met by speculation and undone, or become final (tests/failures.tests). A chain of 2^32 sends is only tried on an outbox.
 - A wrong future that would go on forever is withdrawn, within a few rounds for each real event (tests/strays.tests).
 - Every call of the handler in generated cautious runs is one that the plain simulator makes, or one that a failing event couldn't have affected (tests/cautious.tests).
 - In generated waits, alone or in a crowd, an event with many sends is run at most six times. The reservoir's broadcast is run no more often for eight times the locks (tests/broadcasts.tests).
-- The bytes that a run allocates don't depend on its length, and are within the table under Memory, which is less than twice what's needed (tests/memory.tests). A pause adds just its waiting messages, early or late in a run. That leaves out the threads' stacks and the allocator's own overhead.
+- The bytes that a run allocates don't depend on its length, and are within the table under Memory, which is less than twice what's needed (tests/memory.tests). A pause adds just its waiting and cut-off messages, early or late in a run. That leaves out the threads' stacks and the allocator's own overhead.
 
-**Tested on real threads,** by the scripts in test/: the demo matches its sequential run, the benchmark's checksums match those from before the engine was tuned, and those failures and bad sends give the plain simulator's results. Cautious runs meet no false state, and a broadcast to 800,000 locks gives the right results. So do runs that are paused, changed or grown, including the demo and that broadcast. A run 30 times as long takes no more memory, on one thread or four. Withdrawing 100,000 messages at once makes a run at most 15 times slower.
+**Tested on real threads,** by the scripts in test/: the demo matches its sequential run, the benchmark's checksums match those from before the engine was tuned, and those failures and bad sends give the plain simulator's results. Cautious runs meet no false state, and a broadcast to 800,000 locks gives the right results. So do runs that are paused, changed, grown or given a new end, including the demo and that broadcast. A run 30 times as long takes no more memory, on one thread or four. Withdrawing 100,000 messages at once makes a run at most 15 times slower.
