@@ -160,11 +160,19 @@ pub fn Simulation.set_until(edit self, until: Int) fails UntilError {
 
   // Messages that tie are in the same list, in order, so they stay in order.
   all = @starts + @cut_off
+  proof each_is_on_one_side(all, until)
   var starts = all.filter(envelope => envelope.stamp.time < until)
   renumber(edit starts)
   @starts = starts
   @cut_off = all.filter(envelope => envelope.stamp.time >= until)
   @until = until
+}
+
+// The prover can find this by itself, but only after a long search.
+proof fn each_is_on_one_side<Message: Plain>(envelopes: [Envelope<Message>], until: Int) {
+  claim envelopes.filter(envelope => envelope.stamp.time < until).size
+      + envelopes.filter(envelope => envelope.stamp.time >= until).size
+    == envelopes.size
 }
 
 // Replaces a process's state.
