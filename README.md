@@ -218,25 +218,28 @@ Pending messages wait unsorted in a calendar, which sorts a few thousand at a ti
 Start reading at engine/coordinator.stet, and then engine/worker.stet and engine/calendar.stet.
 
 ## What's proved, and what's tested
-The proofs are about the engine's parts. That a whole run or a paused one matches a sequential one, releases only final output, finishes in `peak_buffers`, reports a shortage exactly and hides failures that were rolled back is only tested. No claim says that GVT ever advances, or how long anything takes. A proof covers the calls that return, and for generic code, the types that this project gives it.
+The proofs are about the engine's parts. **What's promised of a whole run is only tested,** even if it's paused or its end is moved: that it matches a sequential one, releases only final output, finishes in `peak_buffers`, reports a shortage exactly and hides failures that were rolled back. No claim says that GVT ever advances, or how long anything takes.
 
-| Part | Proved | Where the proof stops, and tests take over |
+Each proof takes its part's input as given. So it's only tested that the engine calls each part when it should, with your model's settings and limits, and acts on the answer. A proof covers the calls that return, and for generic code, the types that this project gives it.
+
+| Part | Proved | Only tested |
 |-|-|-|
-| The order | Comparing events is a strict total order. | That the calendar and its heap keep to it. |
-| Sends | A send fails exactly when it's bad, and each kind in its own way. One that fails changes nothing, and one that's too late leaves only its time, if that's the earliest. Any other is recorded as it was given, and comes after its cause. A starting event is refused exactly when its process or its time is bad. | Its delivery. |
-| Pauses | The end that's computed for a round is never beyond the pause. A paused run is built with the same settings, the time of the stop that it's given, and the states and as many messages as it's given. Renumbering those messages changes nothing else, and keeps any that were in order so. A newly scheduled event, and each outbox of the next leg, are numbered after them. Replacing a state changes nothing else, and is refused exactly when there's no such process. | That the loops stop at the pause, saying where they stopped, undoing the event that didn't fit, and gathering and sorting the states and messages. |
-| Moving the end | A move is refused exactly when it's a change to a time before the earliest end, or after the earliest dropped message that's been recorded. One that's refused, or that asks for the same end, changes nothing. Any other changes only the end and which messages are waiting: just those before it, numbered in the order that they had. The rest are kept. Scheduling records an event that it drops. | That a leg records just what its final events dropped, and passes on the messages that were cut off. That those come back in the order that they'd have been handled. |
-| Bursts | A burst's fence comes before the first message that was added late, and a round's fence agrees with the order. A message that's sent past the burst's horizon comes after the whole batch. | That the loops stop there. |
-| Sorting | Within a batch's bounds, a later event never gets an earlier slot. | Finding the bounds, and the sort itself. |
-| Merging output | Within a round's limits, keys are in the order of their events, or else tie in a round that's marked to have its ties broken. A key gives back its output's address. | Finding the limits, merging the keys and breaking the ties. |
-| GVT | It's the earliest of every worker's *floor* and every mailbag's mark. Posting moves that mark to or before each message and anti-message that's posted. | That nothing is pending before a worker's floor. |
-| Cautious rounds | The end that's computed for a round takes in all that's within the lookahead of GVT. A message that's sent from GVT on, and keeps to the lookahead, is never before it. | That the workers stop there, and so that the handler meets no false state. |
-| Fossils | From steps that are in order, only those before GVT are collected. | That each round's steps are in order, and that no later ones are forgotten. |
-| Rollback | Afterward a process's newest step, if it has one, is before the given event. If it had to go back, it has the state and the place in its history that an undone step saved. No other process changes, and nor does the number of messages held, or the sum of free and spent credit. | Saving the state, withdrawing what was sent, and putting things back after a handler fails. |
-| Credit and room | Sharing out makes and loses no credit, and gives out no more room than is free. Handling events keeps the sum of free and spent credit, and runs up no debt. A final step frees its room, and a credit if it sent nothing. | What each event is charged, the totals over a whole run, making room for the event at GVT, and deciding on a shortage. |
-| Partition | The thread that's computed for a process is the one whose range holds it. | Moving processes. |
+| The order | Comparing events is a strict total order. | That the calendar hands them out in that order. |
+| Sends | A send fails exactly when it's bad, with the right error, and then changes nothing. One that's due at the end or later is dropped, and the earliest such time is recorded. Any other is recorded as it was given, and comes after its cause. | That it's delivered. |
+| Changing a run | `schedule` is refused exactly when its process or its time is bad. It puts the event after those that were scheduled for the same time, or records that it dropped it. `set_state` is refused exactly when there's no such process. Neither changes anything else. | That the next leg carries on from those changes. |
+| Pauses | No round is told to go beyond the pause. A paused run keeps its settings, and has the time, the states and the number of messages that it's built from. Renumbering those messages keeps them in order, and the next leg's are numbered after them. | That a leg stops at the pause, reports where it stopped, undoes the event that didn't fit, and gathers the right states and messages, in order. |
+| Moving the end | A move is refused exactly when the new end is before the earliest allowed, or after the earliest dropped message on record. Asking for the same end succeeds. Neither that nor a refusal changes anything. Any other move changes only the end and which messages are waiting. Those due before it wait, in the order that they had, and the rest are kept. | That a leg records just what its final events dropped, and passes on the messages that were cut off. That those come back in the order that they'd have been handled. |
+| Sorting | A batch of messages is first spread over slots. Within the batch's bounds, a later event never gets an earlier slot. | Finding the bounds, and the rest of the sort. |
+| Bursts | A *burst* is a series of events from a sorted batch. It's told to stop before the first message that has joined the batch since, at the round's end, and once it sends a message that could belong in the batch. | That it stops there, and that the batch knows its first newcomer and its last message. |
+| Merging output | Outputs are merged by short keys. Within a round's bounds, those are in the order of their events, or else tie in a round that's marked to have its ties broken. Each key leads back to its output's place. | Finding the bounds, merging the keys and breaking the ties. |
+| GVT | It's the earliest of the times that the workers report for their pending messages and their mail. The time for the mail is never after a message or an anti-message that's been posted. | That the time for the pending messages is right, and that all mail is posted. |
+| Cautious rounds | The end that's computed for one takes in all that's within the lookahead of GVT. A message that's sent from GVT on, and keeps to the lookahead, is never before it. | That a cautious run uses that end and stops there, and so that the handler meets no false state. |
+| Fossils | If the handled events are listed in order, only those before GVT are collected. | That they're in order, and that no later ones are forgotten. |
+| Rollback | Afterward, the last event that the process has handled, if it isn't final, is before the one that it was rolled back for. If it had to go back, it has the state that was saved for an undone event. No other process changes, and nor do the number of messages held and the total credit. | Noticing that a rollback is needed, saving the state, withdrawing what was sent, and putting things back after a handler fails. |
+| Sharing memory | A worker needs *room* for each message that it sends, and *credit* for each after an event's first. Sharing out makes and loses no credit, and gives out no more room than is free. Handling events never overspends credit or loses track of it. A final event frees its room, and a credit if it sent nothing. | What each event is charged, the totals over a whole run, making room for the event at GVT, and deciding on a shortage. |
+| Threads | The thread that's computed for a process is one whose range holds it. | Moving processes between threads. |
 
-**Checked by the compiler:** once a run has been set up, nothing allocates until its final states or its paused run are put together. That covers a run on one thread, the workers' rounds and all the work between rounds, including stopping at a shortage, for a model made of Ints (proved.stet). It leaves out your handler, your `release` and Stet's own parallel loop. A worker's round also can't fail, so a handler's failure only gets out when the coordinator tries one event again.
+**Checked by the compiler:** once `run` or `run_leg` has been set up, nothing allocates until its final states or its paused run are put together. That covers one thread or several, and stopping at a shortage, for a model made of Ints (proved.stet). It leaves out your handler, your `release` and Stet's own parallel loop. The two sequential functions allocate as they need to. A worker's round also can't fail, so a handler's failure only gets out when the coordinator tries one event again.
 
 **Checked as it runs:** the event that's tried again is at GVT, so it can't be undone. No worker starts a burst before GVT, no more messages exist than there's room for in the buffers and saved states, no fixed list overflows, and every anti-message finds its twin. A bug there would be a panic.
 
