@@ -1,16 +1,6 @@
-import sim
 import timewarp { Event, Limits, Outbox, Simulation }
+import ./marks { count_marks, leave_mark }
 import ./reservoir { Reservoir }
-
-const mark_size = 64
-
-// A handler is pure, so it can only leave a mark by allocating one of the size that `run` is given.
-fn count_marks(run: fn(Size)) -> Int {
-  (sim.bytes_allocated(() => run(2 * mark_size)) - sim.bytes_allocated(() => run(mark_size)))
-    / mark_size
-}
-
-fn leave_mark(size: Size) { _ = List.filled(size, u8(0)) }
 
 // Returns how many times the handler is called for the reservoir's two events.
 fn count_broadcasts(locks: Size, cautious: Bool, saved_states: Size = 8, spare: Size = 0) -> Int {
