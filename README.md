@@ -48,6 +48,7 @@ barges seen: [2, 1, 2, 1]
 - **An event returns at most one output,** and sends at most `max_sends` messages. That's 16 unless you tell `Simulation.new` otherwise.
 - **A model can declare a `lookahead`** to `Simulation.new`, which is the least delay of a message to another process. It's 0 by default. In every kind of run, a shorter delay fails with `SendError.too_soon`. It doesn't apply to starting events, or to a process's messages to itself.
 - **A handler should fail, and not panic or loop,** if a state makes no sense. Speculation can show it states that a sequential run never reaches. A failure only ends the run if its event becomes final. A panic, such as a bad index or an overflow, ends the program at once. If you can't rule that out, ask for a cautious run.
+- **Events can be due far ahead,** such as reports and tolls at the end of a season. However many there are, and however long they wait, each is run about ten times at most if the run keeps a steady pace.
 - **Give neighbors nearby numbers.** Each thread gets a run of consecutive processes, and traffic between threads is what causes rollbacks. The runs shift if one thread is busier than the rest.
 
 ### Pausing a run
@@ -204,10 +205,12 @@ package.counts is a profile that saves about 5% on one thread. bench/train.sh sa
 ## How it works
 The threads work in rounds, and share nothing that changes during one. So even the statistics are the same on every run with the same limits. Between rounds, the coordinator:
 1. finds global virtual time (GVT), the earliest of all pending messages and all messages and anti-messages in transit;
-2. sets how far ahead the workers may run, by how much of their work has been rolled back lately. If nothing has become final for a few rounds, they don't run ahead at all, so anti-messages always catch up. In a cautious run, they always run to one lookahead past GVT;
+2. sets how far ahead the workers may run, by how much of their work has been rolled back lately. If nothing has become final for a few rounds, they don't run ahead at all, so anti-messages always catch up. In a cautious run, they run to one lookahead past GVT. Either way, they may be kept on a *leash*, as below;
 3. hands over the mail, and shares out the free buffers.
 
 Each worker then collects its fossils before GVT, takes its mail and runs ahead. If the buffers are full, it instead returns its furthest-future messages to their senders, which roll back. Afterward the coordinator merges the fossils' output and releases it.
+
+Once an event's work has been thrown away, because it was undone, failed or didn't fit, the workers are on a leash until GVT reaches its time. A round then only goes as far ahead as GVT has come in the last eight. So an event that's due far ahead is tried once, and then left until it's nearly due.
 
 An event with more than 16 sends that doesn't fit isn't tried again until it would. If its work is thrown away three times, it waits for GVT. Each worker remembers the earliest 16 such events of each size, to within a factor of two. If there are more, it doesn't run past the last of those until GVT gets there.
 
@@ -233,7 +236,8 @@ Each proof takes its part's input as given. So it's only tested that the engine 
 | Bursts | A *burst* is a series of events from a sorted batch. It's told to stop before the first message that has joined the batch since, at the round's end, and once it sends a message that could belong in the batch. | That it stops there, and that the batch knows its first newcomer and its last message. |
 | Merging output | Outputs are merged by short keys. Within a round's bounds, those are in the order of their events, or else tie in a round that's marked to have its ties broken. Each key leads back to its output's place. | Finding the bounds, merging the keys and breaking the ties. |
 | GVT | It's the earliest of the times that the workers report for their pending messages and their mail. The time for the mail is never after a message or an anti-message that's been posted. | That the time for the pending messages is right, and that all mail is posted. |
-| Cautious rounds | The end that's computed for one takes in all that's within the lookahead of GVT. A message that's sent from GVT on, and keeps to the lookahead, is never before it. | That a cautious run uses that end and stops there, and so that the handler meets no false state. |
+| Cautious rounds | The end that's computed for one takes in all that's within the lookahead of GVT. A message that's sent from GVT on, and keeps to the lookahead, is never before it. | That a cautious run stops by that end, and so that the handler meets no false state. |
+| The leash | With it or without, each round before the pause is told to take in the event at GVT. | That it keeps an event from being run again and again. |
 | Fossils | If the handled events are listed in order, only those before GVT are collected. | That they're in order, and that no later ones are forgotten. |
 | Rollback | Afterward, the last event that the process has handled, if it isn't final, is before the one that it was rolled back for. If it had to go back, it has the state that was saved for an undone event. No other process changes, and nor do the number of messages held and the total credit. | Noticing that a rollback is needed, saving the state, withdrawing what was sent, and putting things back after a handler fails. |
 | Sharing memory | A worker needs *room* for each message that it sends, and *credit* for each after an event's first. Sharing out makes and loses no credit, and gives out no more room than is free. Handling events never overspends credit or loses track of it. A final event frees its room, and a credit if it sent nothing. | What each event is charged, the totals over a whole run, making room for the event at GVT, and deciding on a shortage. |
@@ -252,6 +256,7 @@ Each proof takes its part's input as given. So it's only tested that the engine 
 - A wrong future that would go on forever is withdrawn, within a few rounds for each real event (tests/strays.tests).
 - Every call of the handler in generated cautious runs is one that the plain simulator makes, or one that a failing event couldn't have affected (tests/cautious.tests).
 - In generated waits, alone or in a crowd, an event with many sends is run at most six times. The reservoir's broadcast is run no more often for eight times the locks (tests/broadcasts.tests).
+- In generated seasons of up to 1,500 steps, a report or a toll that's due far ahead is run at most 20 times (tests/far_events.tests). In seasons of 100,000, a report is run at most 50 times (tests/seasons.tests).
 - The bytes that a run allocates don't depend on its length, and are within the table under Memory, which is less than twice what's needed (tests/memory.tests). A pause adds just its waiting and cut-off messages, early or late in a run. That leaves out the threads' stacks and the allocator's own overhead.
 
 **Tested on real threads,** by the scripts in test/: the demo matches its sequential run, the benchmark's checksums match those from before the engine was tuned, and those failures and bad sends give the plain simulator's results. Cautious runs meet no false state, and a broadcast to 800,000 locks gives the right results. So do runs that are paused, changed, grown or given a new end, including the demo and that broadcast. A run 30 times as long takes no more memory, on one thread or four. Withdrawing 100,000 messages at once makes a run at most 15 times slower.

@@ -8,6 +8,7 @@ import ./event { Envelope, Event, Stamp, Time, earlier }
 import ./finals { Merger }
 import ./history { Capacity }
 import ./layout { Extent, Layout }
+import ./leash { Leash }
 import ./mailbag { Mailbag }
 import ./partition { Partition, WorkerCount }
 import ./pool { Shelf, slab_size }
@@ -63,6 +64,7 @@ pub type Coordinator<State: Plain, Message: Plain, Output: Plain> {
   pause: Stamp,
   partition: Partition,
   window: Window,
+  leash: Leash,
   merger: Merger<Output>,
   workers: Crew<Worker<State, Message, Output>>,
   in_transit: List<Mailbag<Message>>,  // From each worker, while they're being delivered.
@@ -142,6 +144,7 @@ fn Coordinator.new(
     pause: Stamp.at(pause),
     partition,
     window: Window.new(reach(limits.saved_states)),
+    leash: Leash.new(first.stamp.time),
     merger: Merger<Output>.new(count, limits.saved_states),
     in_transit: List.filled(count, workers.at(0).outgoing),
     workers,
@@ -266,8 +269,11 @@ fn Coordinator.choose_end(edit self, gvt: Stamp, leader: Int) -> Stamp {
   claim if gvt.time < @pause.time { gvt.is_before(result) }
 
   if gvt.time >= @pause.time { return @pause }
-  if @limits.cautious { return earlier(cautious_end(gvt, @lookahead), @pause) }
-  earlier(@window.advance(gvt, @workers.at(leader).floor.time), @pause)
+  var setback: Time = 0
+  for number in 0..@workers.size { setback = max(setback, @workers.at(number).latest_setback()) }
+  limit = earlier(@leash.advance(gvt.time, setback), @pause)
+  if @limits.cautious { return earlier(cautious_end(gvt, @lookahead), limit) }
+  earlier(@window.advance(gvt, @workers.at(leader).floor.time), limit)
 }
 
 fn Coordinator.run_workers<State: Plain, Message: Plain, Output: Plain, E>(

@@ -101,6 +101,9 @@ pub inline fn Worker.messages_held(self) -> Int { @pending.size + @speculation.s
 
 pub inline fn Worker.next_serial(self) -> Int { @outbox.next_serial }
 
+// The time of the latest event whose work it has thrown away.
+pub inline fn Worker.latest_setback(self) -> Time { @setbacks.latest_time }
+
 // Whether it has space to record an event that sends `count` messages.
 pub fn Worker.can_record(self, count: Size) -> Bool {
   @history.room(@history.capacity) > 0 and @outbox.next_serial + count <= @last_free_serial()
