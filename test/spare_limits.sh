@@ -1,0 +1,7 @@
+#!/bin/sh
+# Buffers that a run doesn't need don't slow its events.
+set -e
+scratch=$(mktemp -d)
+trap 'rm -r "$scratch"' EXIT
+stet build tests/spare_limits.stet -o "$scratch/spare_limits"
+"$scratch/spare_limits"
