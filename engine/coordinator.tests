@@ -30,6 +30,64 @@ fn pass_on(edit state: Int, event: Event<Int>, edit outbox: Outbox<Int>) -> Int?
   state
 }
 
+type SpareBuffers = Int where 1000 <= it <= 100_000
+
+test "spare buffers stay where they are when processes move" (buffers: SpareBuffers) {
+  var model = Simulation<Int, Int>.new(List.filled(40, 0), 200)
+  for process in 0..40 { model.schedule(process, process, 0) }
+  limits = Limits { threads: 2, buffers }
+  var coordinator = Coordinator<Int, Int, Int>.new(model, limits, model.until, model.starts[0])
+  slabs = coordinator.workers.at(0).pending.slab_count()
+  coordinator.loads[1] = 100
+  coordinator.rebalance()
+  expect coordinator.workers.at(0).pending.size == 30
+  expect coordinator.workers.at(0).pending.slab_count() == slabs
+}
+
+// What happened in a run, apart from its results.
+data Effort { moves: Int, threaded_rounds: Int }
+
+// Each of `barges` shuttles between two processes that are `stride` apart, starting with the first
+// few. Every process also has `closings` events that wait for the end.
+fn measure_effort(barges: Size, stride: Size, closings: Size, saved_states: Capacity) -> Effort {
+  var model = Simulation<Int, Int>.new(List.filled(40, 0), 2001), threaded_rounds = 0
+  for process in 0..barges { model.schedule(process, 0, stride) }
+  for i in 0..40 * closings { model.schedule(i % 40, 2000, 0) }
+  limits = Limits { threads: 4, buffers: 5000, saved_states }
+  var coordinator = Coordinator<Int, Int, Int>.new(model, limits, model.until, model.starts[0])
+  _ = coordinator.run_rounds(
+    model.starts[0].stamp,
+    shuttle,
+    _ => {},
+    (edit same, orders) => {
+      threaded_rounds += Int(same.needs_threads(orders.end))
+      same.run_workers(orders, shuttle)
+    },
+  )
+
+  Effort { moves: coordinator.moves, threaded_rounds }
+}
+
+fn shuttle(edit _state: Int, event: Event<Int>, edit outbox: Outbox<Int>) -> Int? {
+  outbox.send(event.process + event.message, 1, -event.message)
+  none
+}
+
+type SpareStates = Int where 1024 <= it <= 50_000
+
+test "spare saved states don't leave all the work to one thread" (saved_states: SpareStates) {
+  expect measure_effort(barges: 5, stride: 5, closings: 0, saved_states).moves > 0
+}
+
+test "events that wait in saved states don't make short rounds start threads" (
+  saved_states: SpareStates,
+  closings: u8,
+) {
+  // The barge changes threads in each of some 2,000 rounds, and nothing else is due in them.
+  effort = measure_effort(barges: 1, stride: 10, closings: closings % 100, saved_states)
+  expect effort.threaded_rounds <= 50
+}
+
 // Checks what the proofs take for granted, as a round starts. `final` events have been collected.
 fn audit(
   coordinator: Coordinator<u64, Token, Entry>,

@@ -1,5 +1,5 @@
 #!/bin/sh
-# Buffers that a run doesn't need don't slow its events.
+# Buffers and saved states that a run doesn't need don't multiply the time of its events.
 set -e
 scratch=$(mktemp -d)
 trap 'rm -r "$scratch"' EXIT

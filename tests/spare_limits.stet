@@ -1,10 +1,12 @@
-// Times runs that have far more buffers than they need. test/spare_limits.sh builds it.
+// Times runs that have far more buffers or saved states than they need. test/spare_limits.sh builds
+// it.
 import cores
 import timewarp { Limits }
 import ./season { Season }
 
-// Spare limits shouldn't slow a run's events at all. This leaves room for noise.
-const max_slowdown = 2.5
+// Spare limits only cost an event some misses of the cache. These leave room for noise.
+const max_slowdown = 3
+const noise = 20ms
 
 // Times a run from its first output to its last, which leaves out setting up.
 fn time(model: Season, limits: Limits) -> Duration {
@@ -28,12 +30,32 @@ fn is_as_quick(model: Season, enough: Limits, spare: Limits) -> Bool {
   }
 
   Console.print("{model} in {spare}: {took.ms()} ms, or {usual.ms()} ms with less")
-  took.float_seconds() <= max_slowdown * usual.float_seconds()
+  took <= usual * max_slowdown + noise
+}
+
+// Tries more buffers, and then more saved states. Returns how many of the two were too slow.
+fn count_slow(model: Season, enough: Limits) -> Int {
+  [Limits { ..enough, buffers: 4_000_000 }, Limits { ..enough, saved_states: 200_000 }]
+    .count(spare => not is_as_quick(model, enough, spare))
 }
 
 fn main() -> u8 {
   cores.at_most(1)  // So the times don't depend on how many cores are free.
-  closing = Season { locks: 4096, end: 200_000, has_closings: true, reports: 10 }
-  limits = Limits { threads: 4, buffers: 20_000, cautious: true }
-  if is_as_quick(closing, limits, Limits { ..limits, buffers: 4_000_000 }) { 0 } else { 1 }
+  var slow = 0
+  for locks in [4, 64, 4096] {
+    for has_tolls in [false, true] {
+      model = Season { locks, end: 50_000, has_tolls, has_closings: true, reports: 10 }
+      limits = Limits { threads: 4, buffers: if has_tolls { 60_000 } else { 5000 } }
+      slow += count_slow(model, Limits { ..limits, threads: 1 })
+      for cautious in [false, true] {
+        // With few saved states, processes often move between threads.
+        for saved_states in [1024, 2] {
+          slow += count_slow(model, Limits { ..limits, saved_states, cautious })
+        }
+      }
+    }
+  }
+
+  Console.print("{slow} runs were too slow.")
+  if slow == 0 { 0 } else { 1 }
 }
