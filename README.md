@@ -216,7 +216,7 @@ An event with more than 16 sends that doesn't fit isn't tried again until it wou
 
 No round goes beyond a pause, so once GVT is there, all that's left is pending messages. At a shortage, the workers first undo all that isn't final, and one more round delivers the anti-messages.
 
-Pending messages wait unsorted in a calendar, which sorts a few thousand at a time when they're nearly due.
+Pending messages wait unsorted in a calendar, which sorts a few thousand at a time when they're nearly due. It keeps a set of the days that have messages, so that it never searches through empty ones.
 
 Start reading at engine/coordinator.stet, and then engine/worker.stet and engine/calendar.stet.
 

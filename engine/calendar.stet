@@ -6,12 +6,12 @@
 // - the batch, in order.
 import sorted
 import ./batch { Batch }
+import ./day_set { DaySet, max_days }
 import ./event { Envelope, Stamp, Time }
 import ./pool { Chain, Pool, Shelf, Slab, page_size, slab_size }
 import ./scale { Bounds, Range }
 import ./sorter { SorterCapacity, max_capacity }
 
-const max_days = 1 << 12
 const max_day_bits = 50  // So the end of the ring fits in a u64.
 const max_segments = 16
 
@@ -42,6 +42,8 @@ pub type Calendar<Message: Plain> {
   far_floor: Time = Int.max_value(),
   waste: Waste = Waste {},
   pub readonly size: Int = 0,
+  // The ring's chains that have messages. A long ring may be nearly empty, so it's never searched.
+  busy_days: DaySet = DaySet.new(),
 }
 
 // Returns an empty calendar, which has no room until it's given slabs.
@@ -131,7 +133,9 @@ pub inline fn Calendar.insert_each_if(
 
     day = envelope.stamp.time >> day_bits
     if 0 <= day - today < day_count {
-      @pool.append(edit @chains[first_day + (day & (day_count - 1))], envelope)
+      edit chain = @chains[first_day + (day & (day_count - 1))]
+      if chain.is_empty() { @busy_days.add(day & (day_count - 1)) }
+      @pool.append(edit chain, envelope)
     } else {
       @insert_outside_ring(envelope)
     }
@@ -159,13 +163,11 @@ pub fn Calendar.floor(self) -> Stamp {
   }
 
   if @size == 0 { return Stamp.last() }
-  today = @tomorrow >> @day_bits
-  for day in today..today + u64(@day_count) {
-    if day << @day_bits >= u64(@far_floor) { break }
-    if not @chains[@day_chain(Int(day))].is_empty() { return Stamp.at(Int(day << @day_bits)) }
-  }
-
-  Stamp.at(@far_floor)
+  today = Int(@tomorrow >> @day_bits)
+  start = today & (@day_count - 1)
+  busy = @busy_days.first_from(start) else @busy_days.first_from(0) else return Stamp.at(@far_floor)
+  day = today + ((busy - start) & (@day_count - 1))
+  Stamp.at(min(day << @day_bits, @far_floor))
 }
 
 // Removes the messages whose stamps are `stamp_at(i)` for each `i` up to `count`, and returns how
@@ -184,6 +186,8 @@ pub fn Calendar.remove_each(edit self, count: Int, stamp_at: fn(Int) -> Stamp) -
       removed += @pool.remove_where(edit @chains[at], end - start, each => {
         is_among(each, start, end, stamp_at)
       })
+
+      @note_if_empty(at)
     }
 
     start = end
@@ -219,7 +223,9 @@ pub fn Calendar.hand_over(
 ) -> Bool {
   if not @batch.is_empty() { @spill() }
   var left = most
-  for edit chain in @chains {
+  var next: Int? = 0
+  while next is some(at) {
+    edit chain = @chains[at]
     @pool.drain(replace(edit chain, Chain {}), (edit pool, envelope) => {
       is_leaving = processes.low <= envelope.to <= processes.high
       left -= Int(is_leaving)
@@ -229,6 +235,9 @@ pub fn Calendar.hand_over(
         pool.append(edit chain, envelope)
       }
     })
+
+    @note_if_empty(at)
+    next = @chain_after(at)
   }
 
   @size -= most - max(left, 0)
@@ -243,6 +252,17 @@ pub fn Calendar.empty_into(edit self, edit envelopes: List<Envelope<Message>>) {
   }
 
   @size = 0
+  @busy_days = DaySet.new()
+}
+
+// Returns the next place in `chains`, but skips the days that have no messages.
+fn Calendar.chain_after(self, at: Int) -> Int? {
+  if at < far { at + 1 } else { first_day + try @busy_days.first_from(at + 1 - first_day) }
+}
+
+// Takes a place in `chains` that has lost messages.
+inline fn Calendar.note_if_empty(edit self, at: Int) {
+  if at >= first_day and @chains[at].is_empty() { @busy_days.remove(at - first_day) }
 }
 
 inline fn Calendar.is_in_ring(self, time: Time) -> Bool {
@@ -328,6 +348,7 @@ fn Calendar.start_day(edit self, time: Time) -> Bounds {
 
   at = @day_chain(day)
   @chains[0] = replace(edit @chains[at], Chain {})
+  @note_if_empty(at)
   @floors[0] = Stamp.at(time)
   @tomorrow += u64(1) << @day_bits
 
@@ -350,6 +371,7 @@ fn Calendar.search_far(edit self) {
     is_far = day - today >= day_count
     @far_floor = min(@far_floor, if is_far { envelope.stamp.time } else { Int.max_value() })
     at = if is_far { far } else { first_day + (day & (day_count - 1)) }
+    if not is_far { @busy_days.add(at - first_day) }
     pool.append(edit @chains[at], envelope)
   })
 }
@@ -406,6 +428,7 @@ fn Calendar.start_over(edit self, day_bits: Int) {
     if at != far { @move_chain(at, far) }
   }
 
+  @busy_days = DaySet.new()
   @earliest_segment = 0
   @day_bits = day_bits
   @tomorrow = u64(@far_floor) >> day_bits << day_bits

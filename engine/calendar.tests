@@ -117,3 +117,30 @@ test "days are tuned even if messages are only being taken" {
   while calendar.size > 0 { _ = calendar.pop() }
   expect calendar.day_bits >= 17
 }
+
+test "a long ring gives up its messages in order, also once some have gone to another" (seed: u32) {
+  var rng = random.new(seed), calendars = List.filled_by(2, _ => calendar_for(1 << 20, 400))
+  var models = [List<Envelope<Int>>(), List<Envelope<Int>>()], now = 0
+  for serial in 0..400 {
+    (at, to) = (rng.below(2), u32(rng.below(3)))
+    added = Envelope { ..envelope_at(now + rng.below(1 << rng.below(14)), serial), to }
+    calendars[at].insert(added)
+    models[at].push(added)
+    if rng.below(8) == 0 {
+      calendars.edit_two(at, 1 - at, (edit giver, edit taker) => {
+        expect giver.hand_over(edit taker, Range { low: to, high: to }, 400)
+      })
+
+      models[1 - at] += models[at].filter(each => each.to == to)
+      models[at].retain(each => each.to != to)
+    }
+
+    models[at].sort_by(each => (each.stamp.time, each.stamp.serial))
+    while not models[at].is_empty() and rng.chance(0.4) {
+      now = models[at][0].stamp.time
+      expect calendars[at].pop() == models[at].remove(0)
+    }
+
+    expect calendars[at].size == models[at].size
+  }
+}

@@ -35,8 +35,9 @@ fn is_as_quick(model: Season, enough: Limits, spare: Limits) -> Bool {
 
 // Tries more buffers, and then more saved states. Returns how many of the two were too slow.
 fn count_slow(model: Season, enough: Limits) -> Int {
-  [Limits { ..enough, buffers: 4_000_000 }, Limits { ..enough, saved_states: 200_000 }]
-    .count(spare => not is_as_quick(model, enough, spare))
+  [Limits { ..enough, buffers: 4_000_000 }, Limits { ..enough, saved_states: 200_000 }].count(
+    spare => not is_as_quick(model, enough, spare)
+  )
 }
 
 fn main() -> u8 {
