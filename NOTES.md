@@ -28,6 +28,7 @@ The owner has settled these:
 13. A move of the end that fails leaves the run as it was, and no move affects another copy of the run.
 14. Runs whose end I never move keep their results, their speed and their buffers.
 15. An event that's due far ahead isn't run again and again as the run goes on, however few or many there are.
+16. Buffers and saved states that my run doesn't need cost memory and setting up, and don't multiply the time of its events.
 
 ## Other rules
 - Time is a whole number from 0. A message that's due at `until` or later is dropped when it's sent, so it takes no buffer and doesn't count toward `max_sends`.

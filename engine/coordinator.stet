@@ -21,6 +21,8 @@ import ./worker { Cancelback, Orders, Tally, Worker, reach }
 // Collecting this many takes less time than starting a parallel loop.
 const few_fossils = 32
 
+const usual_saved_states = 1024
+
 pub type BufferCount = Int where 0 <= it <= 4_000_000_000
 
 pub data Limits {
@@ -29,7 +31,7 @@ pub data Limits {
   // at least a sequential run's `peak_buffers`, and may be faster with a few more.
   buffers: BufferCount,
   // How many events each thread can have handled that aren't final yet.
-  saved_states: Capacity = 1024,
+  saved_states: Capacity = usual_saved_states,
   // Whether the threads only run as far ahead as the model's lookahead makes safe. The handler then
   // never meets a state that a sequential run doesn't.
   cautious: Bool = false,
@@ -281,7 +283,7 @@ fn Coordinator.run_workers<State: Plain, Message: Plain, Output: Plain, E>(
   orders: Orders,
   handle: pure fn(edit State, Event<Message>, edit Outbox<Message>) -> Output? fails E,
 ) {
-  if @needs_threads(orders.end) {
+  if @needs_threads(orders) {
     @workers.each_in_parallel(
       (edit worker) => worker.run_round(orders, @partition, @in_transit, handle)
     )
@@ -309,15 +311,16 @@ fn Coordinator.finish_round<State: Plain, Message: Plain, Output: Plain, E>(
   @count_round(orders.cancelback != :everything)
 }
 
-// Whether more than one worker has anything much to do before `end`. Only speed depends on this.
-fn Coordinator.needs_threads(self, end: Stamp) -> Bool {
+// Whether more than one worker has anything much to do in a round. Only speed depends on this.
+fn Coordinator.needs_threads(self, orders: Orders) -> Bool {
   claim never allocates
 
   var busy = 0
   for number in 0..@workers.size {
     worker = @workers.at(number)
     has_mail = @in_transit.any(bag => not bag.messages_for(number).is_empty())
-    busy += Int(has_mail or worker.floor.is_before(end) or worker.speculation.steps > few_fossils)
+    has_events = has_mail or worker.floor.is_before(orders.end)
+    busy += Int(has_events or worker.has_fossils(orders.gvt, more_than: few_fossils))
     if busy > 1 { return true }
   }
 
@@ -330,7 +333,10 @@ fn Coordinator.is_unbalanced(self, free: Size) -> Bool {
   waited = (@loads.max() else panic("there are workers")) - @loads.sum() / @workers.size
   messages = @total_room - free
   instalments = 1 + messages / (4 * (free + 1))
-  cost = i128(messages / 2) * instalments + @partition.processes() / 8 + @limits.saved_states
+
+  // The saved states that are in use count among the messages. Spare ones add nothing to the cost.
+  restart = min(@limits.saved_states, usual_saved_states)
+  cost = i128(messages / 2) * instalments + @partition.processes() / 8 + restart
   waited > cost * min(@moves + 1, 8)
 }
 
@@ -353,11 +359,12 @@ fn Coordinator.rebalance(edit self) {
       (edit giver, edit taker) => giver.give_processes(edit taker, (now - was).abs()),
     )
 
-    // The taker can only have the giver's slabs once they're empty.
+    // The taker can only have the giver's slabs once they're empty. Sharing slabs takes time for
+    // each spare buffer, so it's only done if the taker may need them.
     var is_done = false
     while not is_done {
       for each in 0..@workers.size { @needs[each] = @workers.at(each).messages_held() + @overhead }
-      @share_slabs(to)
+      if @room_of(to) < @workers.at(from).pending.size { @share_slabs(to) }
       room = @room_of(to)
       @workers.edit_two(from, to, (edit giver, edit taker) => {
         is_done = giver.pending.hand_over(edit taker.pending, moving, room)

@@ -60,7 +60,7 @@ fn measure_effort(barges: Size, stride: Size, closings: Size, saved_states: Capa
     shuttle,
     _ => {},
     (edit same, orders) => {
-      threaded_rounds += Int(same.needs_threads(orders.end))
+      threaded_rounds += Int(same.needs_threads(orders))
       same.run_workers(orders, shuttle)
     },
   )

@@ -115,6 +115,13 @@ pub inline fn History.each(self, visit: fn(Int)) {
   }
 }
 
+// Whether any run has more than so many steps before `gvt`.
+pub fn History.has_fossils(self, gvt: Stamp, more_than: Size) -> Bool {
+  @runs.items().any(run => {
+    run.start + more_than < run.end and @step(run.start + more_than).envelope.stamp.is_before(gvt)
+  })
+}
+
 pub spec fn is_in_order<State: Plain, Message: Plain, Output: Plain>(
   steps: [Step<State, Message, Output>],
 ) -> Bool {

@@ -104,6 +104,10 @@ pub inline fn Worker.next_serial(self) -> Int { @outbox.next_serial }
 // The time of the latest event whose work it has thrown away.
 pub inline fn Worker.latest_setback(self) -> Time { @setbacks.latest_time }
 
+pub inline fn Worker.has_fossils(self, gvt: Stamp, more_than: Size) -> Bool {
+  @speculation.steps > more_than and @history.has_fossils(gvt, more_than)
+}
+
 // Whether it has space to record an event that sends `count` messages.
 pub fn Worker.can_record(self, count: Size) -> Bool {
   @history.room(@history.capacity) > 0 and @outbox.next_serial + count <= @last_free_serial()

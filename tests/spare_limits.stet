@@ -4,7 +4,7 @@ import cores
 import timewarp { Limits }
 import ./season { Season }
 
-// Spare limits only cost an event some misses of the cache. These leave room for noise.
+// Spare limits should cost an event little or nothing. These leave room for noise.
 const max_slowdown = 3
 const noise = 20ms
 
