@@ -129,7 +129,7 @@ test "a branch of the ring gets a new count and a third barge, and the other bra
   expect finish_ring(paused, kind, edit passages) == (4, [2, 1, 2, 1])
 }
 
-test "a change to a process that doesn't exist is refused, and an event at the end is dropped" {
+test "a change to a process that doesn't exist is refused, and an event at the end doesn't wait" {
   var passages = List<Passage>()
   var paused = pause_ring(ring(), none, 25, edit passages)
   process = each(-1, 4)
@@ -283,12 +283,52 @@ test "a later end brings back what an earlier one cut off, in its order" {
   expect letters == "STUABC".char_list()
 }
 
-test "an event that was scheduled for the end or later was dropped too" {
+// The ring, with a third barge at lock 1.
+fn ring_with_barge_at(minute: Int) -> Ring {
   var simulation = ring()
-  for at in [90, 70, 80] { simulation.schedule(0, at, first_barge) }
-  expect simulation.set_until(71) fails UntilError.too_late(71, 70)
-  simulation.set_until(70)
+  simulation.schedule(1, minute, Barge { number: 3, minutes_per_leg: 30 })
+  simulation
+}
+
+const passages_to_60: List<Passage> = [(0, 1, 0), (5, 2, 2)] + passages_to_80[..4]
+
+test "an event that's scheduled beyond the end isn't waiting, and needs no buffer" {
+  var passages = List<Passage>()
+  simulation = ring_with_barge_at(each(60, 70))
   expect simulation.waiting() == ring().waiting()
+  expect finish_ring(simulation, with_buffers(each_kind(), 3), edit passages) == (6, [2, 1, 2, 1])
+  expect passages == passages_to_60
+}
+
+test "a later end takes in an event that was scheduled beyond the end, after any legs" {
+  var simulation = ring_with_barge_at(70), passages = List<Passage>()
+  kind = each_kind()
+  for time in [0, 3, 25].last_items(each(0, 1, 3)) {
+    simulation = pause_ring(simulation, kind, time, edit passages)
+  }
+
+  simulation.set_until(80)
+  expect finish_ring(simulation, each_kind(), edit passages).1 == [2, 3, 2, 2]
+  expect passages == passages_to_60 + [(65, 2, 1), (70, 3, 1), (75, 1, 3)]
+}
+
+test "an event that was scheduled beyond the end comes before one that's scheduled later" {
+  var passages = List<Passage>()
+  var paused = pause_ring(ring_with_barge_at(65), each_kind(), 25, edit passages)
+  paused.set_until(80)
+  paused.schedule(1, 65, Barge { number: 4, minutes_per_leg: 30 })
+  expect finish_ring(paused, each_kind(), edit passages).1 == [2, 4, 2, 2]
+  expect passages == passages_to_60 + [(65, 3, 1), (65, 4, 1), (65, 2, 1), (75, 1, 3)]
+}
+
+test "only a message that a handler sent limits the end, and not an earlier scheduled one" {
+  var passages = List<Passage>()
+  var paused = pause_ring(ring_with_barge_at(62), each_kind(), 50, edit passages)
+  expect paused.set_until(80) fails UntilError.too_late(80, 65)
+  paused.set_until(65)
+  passages.clear()
+  expect finish_ring(paused, each_kind(), edit passages) == (2, [2, 2, 2, 1])
+  expect passages == [(50, 1, 2), (62, 3, 1)]
 }
 
 const empty_ring = Ring.new([0, 0, 0, 0], until: 60)
