@@ -99,10 +99,18 @@ pub fn Simulation.schedule(edit self, to: Int, at: Int, message: Message) fails 
         message,
       })
   } else if succeeds {
-    identical(self, Simulation { ..old self, earliest_dropped: min(old @earliest_dropped, at) })
+    identical(self, Simulation { ..old self, cut_off: @cut_off })
+      and @cut_off.size == old @cut_off.size + 1
+      and identical(@cut_off[..old @cut_off.size], old @cut_off)
+      and identical(@cut_off[old @cut_off.size].event(), Event { time: at, process: to, message })
+      and @cut_off[old @cut_off.size].stamp.rank == 0
   } else {
     identical(self, old self)
   }
+
+  // Whenever it's due, an event that's accepted isn't lost, and doesn't limit the end.
+  claim @starts.size + @cut_off.size == old @starts.size + old @cut_off.size + Int(succeeds)
+  claim @earliest_dropped == old @earliest_dropped
 
   if not (0 <= to < @states.size) { fail :no_such_process(to) }
   if at < @time or (at == @time and @is_mid_instant) { fail :in_the_past }

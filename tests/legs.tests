@@ -65,6 +65,23 @@ test "a run that's changed between moves of its end carries on as the plain mode
   journey.finish(last)
 }
 
+test "it makes no difference whether events are scheduled before the end moves or after" (
+  any_world: World,
+  changes: [Change],
+  last: Plan,
+) {
+  world = World { ..any_world, ticks: any_world.ticks % 40, tick_bits: 0 }
+  var before = Journey.new(world), after = Journey.new(world)
+  expect after.move_end(100)
+  for change in changes {
+    before.change(change)
+    after.change(change)
+  }
+
+  expect before.move_end(100) and before.paused.waiting() == after.paused.waiting()
+  before.finish(last)
+}
+
 const busy = World { seed: 1, processes: 12, starts: 150, fuel: 12, max_delay: 9 }
 
 test "legs that roll back and return messages leave nothing speculative, and lose no mail" {

@@ -25,7 +25,7 @@ pub type Paused {
   waiting: List<Waiting> = [],
   cut_off: List<Waiting> = [],
   sent: Int = 0,
-  pub readonly dropped: List<Int> = [],  // When each message that was too late was due.
+  pub readonly dropped: List<Int> = [],  // When each message that was sent too late was due.
 }
 
 pub fn run(world: World) -> Outcome {
@@ -45,11 +45,8 @@ pub fn Paused.is_past(self, time: Int) -> Bool { time < @time or @short_at == ti
 
 pub fn Paused.schedule(edit self, to: Int, at: Int, token: Token) {
   @sent += 1
-  if at < @until {
-    @waiting.push(Waiting { order: (at, 0, -1, @sent), to, token })
-  } else {
-    @dropped.push(at)
-  }
+  event = Waiting { order: (at, 0, -1, @sent), to, token }
+  if at < @until { @waiting.push(event) } else { @cut_off.push(event) }
 }
 
 // Returns false if the end can't move there.
