@@ -1,8 +1,7 @@
 # Notes
 
 ## Open questions about the spec
-- May I move the end past a message that was dropped, because it was sent or scheduled for the old end or later? The ticket gives no latest end. But carrying on without that message would break rules 9 and 10, and keeping all such messages would break rule 4 or 14. For now that move fails, and says when the earliest of them was due, which is the latest end that I can have.
-- Does a later end bring back the messages that stopped waiting at an earlier one? For now it does, so they're kept in the simulation, though they take no buffers.
+There are none.
 
 The owner has settled these:
 - An ordinary run may still crash or hang if its handler does so in a false state, which is one that only speculation reaches.
@@ -11,6 +10,8 @@ The owner has settled these:
 - "Furthest-future" means latest sent. Each thread returns the later half of its own messages.
 - The sequential run's memory is counted in buffers: the most messages that exist at once, including the one being handled and those that it sends.
 - If the waiting messages alone don't fit, the run is unchanged, including what I may schedule. That's a shortage even if the leg has nothing to handle.
+- A move of the end past a message that a handler sent, and that was dropped, fails.
+- A later end brings back what an earlier one cut off, and takes in what I scheduled beyond the end.
 
 ## Rules that must always hold
 1. I get the same events, output, final states and failures as from a plain sequential run, with any number of threads, with or without a lookahead, and cautious or not.
@@ -31,7 +32,7 @@ The owner has settled these:
 16. Buffers and saved states that my run doesn't need cost memory and setting up, and don't multiply the time of its events.
 
 ## Other rules
-- Time is a whole number from 0. A message that's due at `until` or later is dropped when it's sent, so it takes no buffer and doesn't count toward `max_sends`.
+- Time is a whole number from 0. A message that a handler sends for `until` or later is dropped at once, so it takes no buffer and doesn't count toward `max_sends`.
 - A message that was dropped in a future that was rolled back, or by the event that didn't fit, doesn't limit how late the end can move.
 - A send to a process that doesn't exist, with a negative delay or beyond `max_sends` fails with a `SendError`. So does one that would make a chain of 2^32 sends at one instant.
 - A send to another process with less delay than the lookahead fails too, even if it would be due at `until` or later. A bad process or a negative delay is reported ahead of that, and the other errors after it.

@@ -101,7 +101,7 @@ without them: [2, 1, 2, 1]
 - **A sequential leg's `peak_buffers` counts the messages that it began with.** That many buffers are enough for the leg on any threads.
 - **With `pause_at_shortage: true`, `run_leg` returns a shortage** as the leg's `shortage`, so check that field. The run is paused just before the event that didn't fit, even partway through an instant, and you can carry on with more buffers. An event that you then schedule has to be later than the shortage. If the waiting messages alone don't fit, the run comes back unchanged. A handler's failure still fails the leg.
 
-**A paused run takes *s* bytes for each process, and 32 + *m* for each message that's waiting or was cut off by an earlier end,** where *s* and *m* are as under Memory. That's about 0.9 MB for the demo after ten days. It's allocated as its leg ends, and the one that the leg began from is left as it was.
+**A paused run takes *s* bytes for each process, and 32 + *m* for each message that's waiting or cut off,** where *s* and *m* are as under Memory. That's about 0.9 MB for the demo after ten days. It's allocated as its leg ends, and the one that the leg began from is left as it was.
 
 Each leg sets up the engine again and sorts the messages that it leaves, so a pause's cost depends on the processes, those messages and the limits, and not on how long the run has been going. In the demo that's about 5 ms, for some 14,000 messages.
 
@@ -125,9 +125,10 @@ the end can't be moved to 80, since a message that was due at 65 has been droppe
 A move that fails changes nothing, and asking for the end that it already has always succeeds.
 
 - **The earliest end is the run's own `time`,** or one later if it's paused at an event that didn't fit. Before that, the move fails with `UntilError.too_early(until, earliest)`.
-- **The latest end is when the earliest dropped message was due.** A message that's sent or scheduled for `until` or later is dropped, and the run would be wrong without it. So a move past one fails with `UntilError.too_late(until, latest)`, and you can move to `latest` instead. That's the same for every kind of run.
+- **The latest end is when the earliest dropped message was due.** A message that a handler sends for `until` or later is dropped, and the run would be wrong without it. So a move past one fails with `UntilError.too_late(until, latest)`, and you can move to `latest` instead. That's the same for every kind of run.
 - **To be sure of room to go on, start with a distant `until`,** and move it earlier once you know where to stop. Until then, all the messages that are due before it need buffers. The demo's model, made for 100 days, has dropped nothing by day 90, but it has by day 99.
 - **An earlier end cuts off the waiting messages that are due then or later.** They need no buffers, and a later end brings them back, in their order.
+- **An event that you schedule for `until` or later is cut off in the same way.** It isn't waiting, outlasts any number of legs and doesn't limit the end. A later end takes it in, in the order that you scheduled it.
 
 ### Cautious runs
 With `Limits { threads: 4, buffers: 1000, cautious: true }`, the handler is only called with a state and an event that the sequential run gives it too, though it may get the same pair more than once. If an event fails, the run may also have tried events that the failing one couldn't have affected. Results, failures, shortages and the memory margin are those of an ordinary run.
@@ -231,7 +232,7 @@ Each proof takes its part's input as given. So it's only tested that the engine 
 |-|-|-|
 | The order | Comparing events is a strict total order. | That the calendar hands them out in that order. |
 | Sends | A send fails exactly when it's bad, with the right error, and then changes nothing. One that's due at the end or later is dropped, and the earliest such time is recorded. Any other is recorded as it was given, and comes after its cause. | That it's delivered. |
-| Changing a run | `schedule` is refused exactly when its process or its time is bad. It puts the event after those that were scheduled for the same time, or records that it dropped it. `set_state` is refused exactly when there's no such process. Neither changes anything else. | That the next leg carries on from those changes. |
+| Changing a run | `schedule` is refused exactly when its process or its time is bad. It puts the event after those that were scheduled for the same time, among the waiting messages or, from the end on, those that are cut off. It never limits the end. `set_state` is refused exactly when there's no such process. Neither changes anything else. | That the next leg carries on from those changes. |
 | Pauses | No round is told to go beyond the pause. A paused run keeps its settings, and has the time, the states and the number of messages that it's built from. Renumbering those messages keeps them in order, and the next leg's are numbered after them. | That a leg stops at the pause, reports where it stopped, undoes the event that didn't fit, and gathers the right states and messages, in order. |
 | Moving the end | A move is refused exactly when the new end is before the earliest allowed, or after the earliest dropped message on record. Asking for the same end succeeds. Neither that nor a refusal changes anything. Any other move changes only the end and which messages are waiting. Those due before it wait, in the order that they had, and the rest are kept. | That a leg records just what its final events dropped, and passes on the messages that were cut off. That those come back in the order that they'd have been handled. |
 | Sorting | A batch of messages is first spread over slots. Within the batch's bounds, a later event never gets an earlier slot. | Finding the bounds, and the rest of the sort. |

@@ -62,9 +62,10 @@ pub type Simulation<State: Plain, Message: Plain> {
   pub readonly max_sends: Size,
   pub readonly lookahead: Time,
   internal readonly starts: List<Envelope<Message>> = [],  // The messages that are waiting.
-  // Those that stopped waiting when the end moved earlier. A later end brings them back.
+  // Those that were scheduled for the end or later, or stopped waiting when it moved earlier. A
+  // later end takes them in. Any that tie are in order, whatever their serials.
   cut_off: List<Envelope<Message>> = [],
-  // When the earliest message that was sent or scheduled for the end or later was due. Keeping
+  // When the earliest message that a handler has sent for the end or later was due. Keeping
   // those messages could take any amount of memory.
   internal readonly earliest_dropped: Time = none_dropped,
 } where states.size <= max_processes and time <= until <= earliest_dropped
@@ -86,7 +87,7 @@ pub fn Simulation.new(
 }
 
 // Adds a starting event, at the simulation's time or later. If it's paused at an event that didn't
-// fit, the new one has to be later. One that's due at the end or later is dropped.
+// fit, the new one has to be later. One at the end or later is kept for a later end.
 pub fn Simulation.schedule(edit self, to: Int, at: Int, message: Message) fails SendError {
   claim fails == (to < 0 or to >= @states.size or at < @time + Int(@is_mid_instant))
   claim if succeeds and at < @until {
@@ -114,13 +115,9 @@ pub fn Simulation.schedule(edit self, to: Int, at: Int, message: Message) fails 
 
   if not (0 <= to < @states.size) { fail :no_such_process(to) }
   if at < @time or (at == @time and @is_mid_instant) { fail :in_the_past }
-  if at >= @until {
-    @earliest_dropped = min(@earliest_dropped, at)
-    return
-  }
 
-  stamp = Stamp.new(at, 0, 0, @starts.size)
-  @starts.push(Envelope { stamp, to: u32(to), message })
+  start = Envelope { stamp: Stamp.new(at, 0, 0, @starts.size), to: u32(to), message }
+  if at < @until { @starts.push(start) } else { @cut_off.push(start) }
 }
 
 // Moves the end. It can't go before any time that could be scheduled, or past a message that's

@@ -46,7 +46,7 @@ test "a leg only adds a buffer for each waiting message, however long the run ha
   expect allocated == bytes_for(1, limits) + 512 * (32 + 8)
 }
 
-test "messages that were cut off only add to a paused run, and dropped ones add nothing" {
+test "messages that are cut off, or scheduled beyond the end, only add to a paused run" {
   var simulation = hopping(301)
   for i in 0..1000 { simulation.schedule(0, 1 + i, 0) }
   simulation.set_until(1)
@@ -55,7 +55,7 @@ test "messages that were cut off only add to a paused run, and dropped ones add 
     _ = timewarp.run_leg(simulation, limits, 1, hop, _ => {})
   })
 
-  expect allocated == bytes_for(1, limits) + 300 * (32 + 8)
+  expect allocated == bytes_for(1, limits) + 1000 * (32 + 8)
   expect bytes_for(1, limits) == sim.bytes_allocated(() => {
     _ = timewarp.run(simulation, limits, hop, _ => {})
   })
