@@ -43,6 +43,7 @@ The owner has settled these:
 - A pause at a negative time is like any other that's before the paused run's own time.
 - After a pause at an event that didn't fit, scheduling at that time fails until a leg has moved the time on.
 - Scheduling for a process that doesn't exist is reported ahead of a time in the past. Replacing the state of one fails with `NoSuchProcess`.
+- A paused run with more than 1,024 cut-off messages can't be a constant, since it shares them. A new simulation can be one, with any number.
 - Only the engine's own shortage pauses a run. A `Shortage` that the handler or `release` fails with is a failure like any other.
 - A run uses at most one thread for each process and for each core, and accepts up to 256. Its results and statistics don't depend on how many cores it really gets.
 - A run on one thread, or with one process, never speculates. It ignores `saved_states`, and all its statistics but `events` are 0.

@@ -1,5 +1,6 @@
 // A simulation that's new or paused, and the outbox through which its handler sends messages.
 import sorted
+import ./cut_off { CutOff }
 import ./event { Envelope, Event, Stamp, Time }
 
 // A stamp holds a process's number plus 1 in a u32.
@@ -64,7 +65,7 @@ pub type Simulation<State: Plain, Message: Plain> {
   internal readonly starts: List<Envelope<Message>> = [],  // The messages that are waiting.
   // Those that were scheduled for the end or later, or stopped waiting when it moved earlier. A
   // later end takes them in. Any that tie are in order, whatever their serials.
-  cut_off: List<Envelope<Message>> = [],
+  cut_off: CutOff<Message> = :own([]),
   // When the earliest message that a handler has sent for the end or later was due. Keeping
   // those messages could take any amount of memory.
   internal readonly earliest_dropped: Time = none_dropped,
@@ -89,28 +90,28 @@ pub fn Simulation.new(
 // Adds a starting event, at the simulation's time or later. If it's paused at an event that didn't
 // fit, the new one has to be later. One at the end or later is kept for a later end.
 pub fn Simulation.schedule(edit self, to: Int, at: Int, message: Message) fails SendError {
+  spec kept = (old @cut_off).items()
+  spec added = Envelope {
+    stamp: Stamp { time: at, rank: 0, serial: old @starts.size },
+    to: u32(to),
+    message,
+  }
+
   claim fails == (to < 0 or to >= @states.size or at < @time + Int(@is_mid_instant))
   claim if succeeds and at < @until {
     identical(self, Simulation { ..old self, starts: @starts })
       and @starts.size == old @starts.size + 1
       and identical(@starts[..old @starts.size], old @starts)
-      and identical(@starts[old @starts.size], Envelope {
-        stamp: Stamp { time: at, rank: 0, serial: old @starts.size },
-        to: u32(to),
-        message,
-      })
+      and identical(@starts[old @starts.size], added)
   } else if succeeds {
     identical(self, Simulation { ..old self, cut_off: @cut_off })
-      and @cut_off.size == old @cut_off.size + 1
-      and identical(@cut_off[..old @cut_off.size], old @cut_off)
-      and identical(@cut_off[old @cut_off.size].event(), Event { time: at, process: to, message })
-      and @cut_off[old @cut_off.size].stamp.rank == 0
+      and identical(@cut_off.items(), kept + [added])
   } else {
     identical(self, old self)
   }
 
   // Whenever it's due, an event that's accepted isn't lost, and doesn't limit the end.
-  claim @starts.size + @cut_off.size == old @starts.size + old @cut_off.size + Int(succeeds)
+  claim @starts.size + @cut_off.items().size == old @starts.size + kept.size + Int(succeeds)
   claim @earliest_dropped == old @earliest_dropped
 
   if not (0 <= to < @states.size) { fail :no_such_process(to) }
@@ -126,7 +127,7 @@ pub fn Simulation.set_until(edit self, until: Int) fails UntilError {
   spec first_end = (old @time) + Int(old @is_mid_instant)
   spec last_end = old @earliest_dropped
   spec is_moved = until != old @until and first_end <= until <= last_end
-  spec held = old @starts + old @cut_off
+  spec held = old @starts + (old @cut_off).items()
   spec in_time = held.filter(envelope => envelope.stamp.time < until)
 
   claim if is_moved or until == old @until {
@@ -151,11 +152,11 @@ pub fn Simulation.set_until(edit self, until: Int) fails UntilError {
   }
 
   claim if is_moved {
-    identical(@cut_off, held.filter(envelope => envelope.stamp.time >= until))
+    identical(@cut_off.items(), held.filter(envelope => envelope.stamp.time >= until))
   }
 
   // No message is lost or doubled, and none that's beyond the end needs a buffer.
-  claim @starts.size + @cut_off.size == held.size
+  claim @starts.size + @cut_off.items().size == held.size
   claim if is_moved { @starts.all(start => start.stamp.time < @until) }
 
   if until == @until { return }
@@ -164,12 +165,12 @@ pub fn Simulation.set_until(edit self, until: Int) fails UntilError {
   if until > @earliest_dropped { fail :too_late(until, @earliest_dropped) }
 
   // Messages that tie are in the same list, in order, so they stay in order.
-  all = @starts + @cut_off
+  all = @starts + @cut_off.items()
   proof each_is_on_one_side(all, until)
   var starts = all.filter(envelope => envelope.stamp.time < until)
   renumber(edit starts)
   @starts = starts
-  @cut_off = all.filter(envelope => envelope.stamp.time >= until)
+  @cut_off = :own(all.filter(envelope => envelope.stamp.time >= until))
   @until = until
 }
 
@@ -260,9 +261,10 @@ pub fn keep_cut_off<State: Plain, Message: Plain>(
 ) {
   require paused.until == from.until
 
-  claim identical(paused, Simulation { ..old paused, cut_off: from.cut_off })
+  claim identical(paused, Simulation { ..old paused, cut_off: paused.cut_off })
+  claim identical(paused.cut_off.items(), from.cut_off.items())
 
-  paused.cut_off = from.cut_off
+  paused.cut_off = from.cut_off.pass_on()
 }
 
 internal fn Simulation.into_states(take self) -> List<State> { take @states }

@@ -61,6 +61,22 @@ test "messages that are cut off, or scheduled beyond the end, only add to a paus
   })
 }
 
+test "a long timetable beyond the end isn't copied at every pause" {
+  var simulation = hopping(1)
+  for i in 0..5000 { simulation.schedule(0, 1 + i, 0) }
+  var paused = timewarp.run_leg_sequentially(simulation, 0, hop, _ => {}).paused
+
+  // Nor is it copied when it's added to at each pause, once it has grown to make room.
+  paused.schedule(0, 1, 0)
+  paused = timewarp.run_leg_sequentially(paused, 0, hop, _ => {}).paused
+  expect sim.bytes_allocated(() => paused.schedule(0, 1, 0)) <= 32 + 8
+
+  limits = Limits { threads: each(1, 2), buffers: 513 }
+  expect bytes_for(1, limits) == sim.bytes_allocated(() => {
+    _ = timewarp.run_leg(paused, limits, 1, hop, _ => {})
+  })
+}
+
 test "a pause at a shortage also saves one state, on one thread" {
   (simulation, limits) = (hopping(1000), Limits { threads: each(1, 2), buffers: 300 })
   allocated = sim.bytes_allocated(() => {

@@ -331,6 +331,38 @@ test "only a message that a handler sent limits the end, and not an earlier sche
   expect passages == [(50, 1, 2), (62, 3, 1)]
 }
 
+// A ring whose only barges are beyond the end.
+fn ring_with_timetable(count: Size) -> Ring {
+  var simulation = Ring.new([0, 0, 0, 0], until: 60)
+  for number in 0..count {
+    simulation.schedule(number % 4, 70, Barge { number, minutes_per_leg: 30 })
+  }
+
+  simulation
+}
+
+fn numbers_waiting_by_80(take simulation: Ring) -> List<Int> {
+  simulation.set_until(80)
+  simulation.waiting().map(event => event.message.number)
+}
+
+test "branches of a run each keep their own events beyond the end, however many they share" {
+  var passages = List<Passage>()
+  (count, kind) = (each(3, 3000), each_kind())
+  paused = pause_ring(ring_with_timetable(count), kind, 10, edit passages)
+  var branch = pause_ring(paused, kind, 20, edit passages)
+  branch.schedule(0, 70, Barge { number: count, minutes_per_leg: 30 })
+  branch = pause_ring(branch, kind, 30, edit passages)
+  expect numbers_waiting_by_80(branch) == List.filled_by(count + 1, number => number)
+  expect numbers_waiting_by_80(paused) == List.filled_by(count, number => number)
+}
+
+const long_timetable = ring_with_timetable(1100)
+
+test "a constant can have many events beyond the end" {
+  expect numbers_waiting_by_80(long_timetable).size == 1100
+}
+
 const empty_ring = Ring.new([0, 0, 0, 0], until: 60)
 
 test "a simulation can be a constant" {
