@@ -5,6 +5,7 @@ There are none.
 
 The owner has settled these:
 - An ordinary run may still crash or hang if its handler does so in a false state, which is one that only speculation reaches.
+- A cautious run may panic in a true state, at an event that the sequential run never gets to because an earlier one fails.
 - Limits that the machine can't supply aren't a `Shortage`.
 - Threads beyond the machine's cores aren't ignored. Each gets its own share of the processes.
 - "Furthest-future" means latest sent. Each thread returns the later half of its own messages.

@@ -47,7 +47,7 @@ barges seen: [2, 1, 2, 1]
 - **States, messages and outputs are plain values,** with arrays in place of lists. A handler can read anything that it captures, such as a map. Keep a random number generator in the state, so that it rolls back too.
 - **An event returns at most one output,** and sends at most `max_sends` messages. That's 16 unless you tell `Simulation.new` otherwise.
 - **A model can declare a `lookahead`** to `Simulation.new`, which is the least delay of a message to another process. It's 0 by default. In every kind of run, a shorter delay fails with `SendError.too_soon`. It doesn't apply to starting events, or to a process's messages to itself.
-- **A handler should fail, and not panic or loop,** if a state makes no sense. Speculation can show it states that a sequential run never reaches. A failure only ends the run if its event becomes final. A panic, such as a bad index or an overflow, ends the program at once. If you can't rule that out, ask for a cautious run.
+- **A handler should fail, and not panic or loop,** if a state makes no sense. Speculation can show it states that a sequential run never reaches. A failure only ends the run if its event becomes final. A panic, such as a bad index or an overflow, ends the program at once. If you can't rule that out, ask for a cautious run, which avoids the panics of false states, but not those of true ones.
 - **Events can be due far ahead,** such as reports and tolls at the end of a season. However many there are, and however long they wait, each is run about ten times at most if the run keeps a steady pace.
 - **Give neighbors nearby numbers.** Each thread gets a run of consecutive processes, and traffic between threads is what causes rollbacks. The runs shift if one thread is busier than the rest.
 
@@ -131,7 +131,9 @@ A move that fails changes nothing, and asking for the end that it already has al
 - **An event that you schedule for `until` or later is cut off in the same way.** It isn't waiting, outlasts any number of legs and doesn't limit the end. A later end takes it in, in the order that you scheduled it.
 
 ### Cautious runs
-With `Limits { threads: 4, buffers: 1000, cautious: true }`, the handler is only called with a state and an event that the sequential run gives it too, though it may get the same pair more than once. If an event fails, the run may also have tried events that the failing one couldn't have affected. Results, failures, shortages and the memory margin are those of an ordinary run.
+With `Limits { threads: 4, buffers: 1000, cautious: true }`, the handler is never called in a state that only speculation reaches. If the sequential run finishes, the handler is only called with a state and an event that it gets there too, though it may get the same pair more than once. Results, failures, shortages and the memory margin are those of an ordinary run.
+
+**A cautious run can still panic or hang where the sequential run only fails.** Before it reports a failure or a shortage, it may try later events that the failing one couldn't have affected, which the sequential run never gets to. Say that the lookahead is 10, process 0 has an event at time 0 and one that fails at time 1, and process 1 has one that panics at time 2. The sequential run gives a failure that you can catch, but a cautious run on two threads ends the program.
 
 **Choose a cautious run if your handler could panic or loop in a state that should never happen.** The threads work side by side on the events that are within one `lookahead` of the earliest, so declare the largest that's true. With a lookahead of 0 they only share simultaneous events, and a model that has few of those is quicker on one thread. On four threads, the demo takes about 0.08 s either way. With only 64 locks for 2,000 days, few events fall within its lookahead, and a cautious run takes 1.4 s, against 0.3 s for an ordinary one and 0.08 s sequentially.
 

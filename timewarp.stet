@@ -44,7 +44,8 @@ pub type Shortage = sequential.Shortage
 // `handle` may be called many times for one event. Unless the limits ask for a cautious run, it may
 // also be given states that a sequential run never reaches. If it meets one that makes no sense, it
 // should fail, and not panic or loop. A failure ends the run only if its event becomes final, after
-// all earlier output has been released.
+// all earlier output has been released. By then even a cautious run may have tried later events, so
+// a panic in one of those can end the program where `run_sequentially` would only fail.
 pub fn run<State: Plain, Message: Plain, Output: Plain, E>(
   model: Simulation<State, Message>,
   limits: Limits,

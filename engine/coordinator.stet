@@ -33,7 +33,7 @@ pub data Limits {
   // How many events each thread can have handled that aren't final yet.
   saved_states: Capacity = usual_saved_states,
   // Whether the threads only run as far ahead as the model's lookahead makes safe. The handler then
-  // never meets a state that a sequential run doesn't.
+  // never meets a false state. It may still be given events that are later than one that fails.
   cautious: Bool = false,
 }
 

@@ -1,5 +1,6 @@
 import timewarp { Event, Limits, Outbox, Run, SendError, Shortage, Simulation }
 import ./chaos { World }
+import ./marks { count_marks, leave_mark }
 import ./plain
 import ./reservoir { Manner, Reservoir }
 import ./witness
@@ -136,4 +137,25 @@ test "an event that cancelback undoes in a cautious run is handled again in the 
   }
 
   expect rolled_back > 0
+}
+
+data Jammed {}
+
+// README.md warns of this, since a panic in the later event would end the program.
+test "a cautious run can try an event that's just after the sequential run's failure" {
+  var simulation = Simulation<Int, Int>.new([0, 0], until: 100, lookahead: 10)
+  for (process, time) in [(0, 0), (0, 1), (1, 2)] { simulation.schedule(process, time, 0) }
+  kind = each(Kind.sequential, :cautious)
+  calls = count_marks(size => {
+    var outputs = List<Int>()
+    expect kind.run(simulation, (edit _, event, edit _) => {
+      if event.time == 1 { fail Jammed {} }
+      if event.time == 2 { leave_mark(size) }
+      some(event.time)
+    }, edit outputs) fails Jammed {}
+
+    expect outputs == [0]
+  })
+
+  expect (calls > 0) == (kind == :cautious)
 }
