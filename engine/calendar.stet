@@ -133,9 +133,8 @@ pub inline fn Calendar.insert_each_if(
 
     day = envelope.stamp.time >> day_bits
     if 0 <= day - today < day_count {
-      edit chain = @chains[first_day + (day & (day_count - 1))]
-      if chain.is_empty() { @busy_days.add(day & (day_count - 1)) }
-      @pool.append(edit chain, envelope)
+      place = day & (day_count - 1)
+      @pool.append_and_tell(edit @chains[first_day + place], envelope, () => @busy_days.add(place))
     } else {
       @insert_outside_ring(envelope)
     }

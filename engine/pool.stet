@@ -78,8 +78,19 @@ pub fn Pool.grow_to(edit self, count: Size, filler: Envelope<Message>) {
 pub inline fn Pool.slab_count(self) -> Size { @slabs.size }
 
 pub inline fn Pool.append(edit self, edit chain: Chain, envelope: Envelope<Message>) {
+  @append_and_tell(edit chain, envelope, () => {})
+}
+
+// Also calls `if_first` if the chain was empty. That's only tested once for each page.
+pub inline fn Pool.append_and_tell(
+  edit self,
+  edit chain: Chain,
+  envelope: Envelope<Message>,
+  if_first: fn(),
+) {
   var slot = chain.end
   if slot & (page_size - 1) == 0 {
+    if chain.is_empty() { if_first() }
     page = @vacant
     @vacant = replace(edit @links[page], chain.newest())
     chain.pages += 1
