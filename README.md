@@ -203,7 +203,7 @@ bench/batch.stet runs a modeller's batch, as in `--load hops --threads 4`. These
 | `hops`: random hops with delays up to 1,000, and output from most | 16 million | 0.6 s, 7 MB | 0.55 s, 4 MB |
 | `ties`: the same with delays up to 3 | 16 million | 0.7 s, 7 MB | 0.8 s, 4 MB |
 
-Any speedup depends on the model. Threads gain little if the handler is cheap, most messages cross between them and most events have output, which only one thread can release. With only 64 locks, four threads take three or four times as long as one. More threads than cores only slows a run. On four cores, the demo takes 2 s with 256 threads, or 20 s if it also has no spare buffers.
+Any speedup depends on the model. Threads gain little if the handler is cheap, most messages cross between them and most events have output, which only one thread can release. With only 64 locks, four threads take three or four times as long as one. More threads than cores only slows a run. On four cores, the demo takes 1.5 s with 256 threads, or 8 s if it also has no spare buffers.
 
 package.counts is a profile that saves about 5% on one thread. bench/train.sh says how to take it again.
 
