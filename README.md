@@ -262,6 +262,6 @@ Each proof takes its part's input as given. So it's only tested that the engine 
 - Every call of the handler in generated cautious runs is one that the plain simulator makes, or one that a failing event couldn't have affected (tests/cautious.tests).
 - In generated waits, alone or in a crowd, an event with many sends is run at most six times. The reservoir's broadcast is run no more often for eight times the locks (tests/broadcasts.tests).
 - In generated seasons of up to 1,500 steps, a report or a toll that's due far ahead is run at most 20 times (tests/far_events.tests). In seasons of 100,000, a report is run at most 50 times (tests/seasons.tests).
-- The bytes that a run allocates don't depend on its length, and are within the table under Memory, which is less than twice what's needed (tests/memory.tests). A pause adds just its waiting and cut-off messages, early or late in a run, and doesn't copy a long list of cut-off ones again. That leaves out the threads' stacks and the allocator's own overhead.
+- The bytes that a run allocates don't depend on its length, and are within the table under Memory, which is less than twice what's needed plus 14 KB (tests/memory.tests). A pause adds just its waiting and cut-off messages, early or late in a run, and doesn't copy a long list of cut-off ones again. That leaves out the threads' stacks and the allocator's own overhead.
 
 **Tested on real threads,** by the scripts in test/: the demo matches its sequential run, the benchmark's checksums match those from before the engine was tuned, and those failures and bad sends give the plain simulator's results. Cautious runs meet no false state, and a broadcast to 800,000 locks gives the right results. So do runs that are paused, changed, grown or given a new end, including the demo and that broadcast. A run 30 times as long takes no more memory, on one thread or four. Seasons of up to two million events, with reports, tolls or closing events that wait for the end, give the right results without running the reports and tolls again and again. Withdrawing 100,000 messages at once makes a run at most 15 times slower. Four million buffers or 200,000 saved states make a ring's events at most three times slower, which allows for a noisy machine.

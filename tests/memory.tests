@@ -114,7 +114,10 @@ fn power_of_two(least: Int) -> Int {
   power
 }
 
-// The sizes here are in words. The margin has to be enough, and less than twice what's needed.
+// A small queue grows in large steps, and the table has to allow for the top of each.
+const step_allowance = 14_000
+
+// The sizes here are in words. The margin has to be enough, and about twice what's needed at most.
 fn check_margin<m, s, o>(setup: Setup, message: [Int; m], state: [Int; s], output: [Int; o]) {
   states = List.filled(setup.processes, state)
   var simulation = Simulation<[Int; s], [Int; m]>.new(states, 1, setup.max_sends)
@@ -124,7 +127,7 @@ fn check_margin<m, s, o>(setup: Setup, message: [Int; m], state: [Int; s], outpu
   })
 
   margin = allocated - setup.limits.buffers * (32 + 8 * m) - setup.processes * 8 * s
-  expect margin <= setup.stated_margin(8 * m, 8 * s, 8 * o) < 2 * margin
+  expect margin <= setup.stated_margin(8 * m, 8 * s, 8 * o) < 2 * margin + step_allowance
 }
 
 fn check_margins(setup: Setup) {
@@ -151,6 +154,7 @@ test "a run allocates no more than the stated margin" (
 test "each line of the stated margin holds by itself" {
   (threads, buffers, saved_states, process_count, max_sends) = each(
     (2, 1, 1, 2, 0),
+    (1, 424, 1, 1, 0),
     (2, 1, 16_384, 2, 1),
     (2, 1, 8193, 2, 1),
     (2, 1, 1, 2, 8192),
