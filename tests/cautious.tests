@@ -1,8 +1,10 @@
-import timewarp { Event, Limits, Outbox, Run, SendError, Shortage, Simulation }
+import timewarp { Limits, Run, SendError, Shortage, Simulation }
 import ./chaos { World }
+import ./kinds { Kind, all_kinds }
 import ./marks { count_marks, leave_mark }
 import ./plain
 import ./reservoir { Manner, Reservoir }
+import ./ring { Passage, new_ring, sail, usual_passages }
 import ./witness
 
 fn run_reservoir(model: Reservoir, limits: Limits, edit outputs: List<Int>) -> Run<Int> {
@@ -40,27 +42,10 @@ test "a cautious run reports a shortage" {
   expect outputs.is_empty()
 }
 
-type Kind = sequential | ordinary | cautious
-
-// Returns the final states.
-fn Kind.run<Message: Plain, Output: Plain, E>(
-  self,
-  simulation: Simulation<Int, Message>,
-  handle: pure fn(edit Int, Event<Message>, edit Outbox<Message>) -> Output? fails E,
-  edit outputs: List<Output>,
-) -> List<Int> fails Shortage | E {
-  if self == :sequential {
-    return timewarp.run_sequentially(simulation, handle, output => outputs.push(output)).states
-  }
-
-  limits = Limits { threads: 2, buffers: 1000, cautious: self == :cautious }
-  timewarp.run(simulation, limits, handle, output => outputs.push(output)).states
-}
-
 test "every kind of run refuses a send that's too soon, even one that it would drop" {
   model = Reservoir { manner: :fragile, locks: 1, until: each(300, 3), lookahead: 6 }
   var outputs = List<Int>()
-  expect each(Kind.all).run(
+  expect each(all_kinds).finish(
     model.simulation(),
     (edit level, event, edit outbox) => model.handle(edit level, event, edit outbox),
     edit outputs,
@@ -69,28 +54,14 @@ test "every kind of run refuses a send that's too soon, even one that it would d
   expect outputs.is_empty()
 }
 
-// README.md's ring. A barge is just its minutes per leg, and a passage is a minute and a lock.
-fn ring(lookahead: timewarp.Time) -> Simulation<Int, Int> {
-  var simulation = Simulation<Int, Int>.new([0, 0, 0, 0], until: 60, lookahead: lookahead)
-  simulation.schedule(0, 0, 25)
-  simulation.schedule(2, 5, 20)
-  simulation
-}
-
-fn sail(edit seen: Int, event: Event<Int>, edit outbox: Outbox<Int>) -> (Int, Int)? {
-  seen += 1
-  outbox.send((event.process + 1) % 4, event.message, event.message)
-  (event.time, event.process)
-}
-
 test "a delay may equal the lookahead, and the output before a shorter one is released" {
-  kind = each(Kind.all)
-  var passages = List<(Int, Int)>()
-  expect kind.run(ring(20), sail, edit passages) == [2, 1, 2, 1]
-  expect passages == [(0, 0), (5, 2), (25, 1), (25, 3), (45, 0), (50, 2)]
+  kind = each(all_kinds)
+  var passages = List<Passage>()
+  expect kind.finish(new_ring(lookahead: 20), sail, edit passages) == (6, [2, 1, 2, 1])
+  expect passages == usual_passages
   passages.clear()
-  expect kind.run(ring(21), sail, edit passages) fails SendError.too_soon(20, 21)
-  expect passages == [(0, 0)]
+  expect kind.finish(new_ring(lookahead: 21), sail, edit passages) fails SendError.too_soon(20, 21)
+  expect passages == [(0, 1, 0)]
 }
 
 test "a cautious round takes in the whole lookahead, on every thread" {
@@ -145,10 +116,10 @@ data Jammed {}
 test "a cautious run can try an event that's just after the sequential run's failure" {
   var simulation = Simulation<Int, Int>.new([0, 0], until: 100, lookahead: 10)
   for (process, time) in [(0, 0), (0, 1), (1, 2)] { simulation.schedule(process, time, 0) }
-  kind = each(Kind.sequential, :cautious)
+  kind = each(Kind.sequential, :limited(Limits { threads: 2, buffers: 1000, cautious: true }))
   calls = count_marks(size => {
     var outputs = List<Int>()
-    expect kind.run(simulation, (edit _, event, edit _) => {
+    expect kind.finish(simulation, (edit _, event, edit _) => {
       if event.time == 1 { fail Jammed {} }
       if event.time == 2 { leave_mark(size) }
       some(event.time)
@@ -157,5 +128,5 @@ test "a cautious run can try an event that's just after the sequential run's fai
     expect outputs == [0]
   })
 
-  expect (calls > 0) == (kind == :cautious)
+  expect (calls > 0) == (kind != :sequential)
 }

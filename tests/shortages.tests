@@ -1,4 +1,5 @@
 import timewarp { Event, Leg, Limits, Outbox, SendError, Shortage, Simulation }
+import ./kinds { all_limits }
 
 type Splitting = Simulation<Int, Int>
 
@@ -19,11 +20,7 @@ fn split(edit count: Int, event: Event<Int>, edit outbox: Outbox<Int>) -> Int? {
   event.message
 }
 
-fn each_limits(buffers: timewarp.BufferCount) -> Limits {
-  (threads, saved_states, cautious) =
-    each((1, 1024, false), (2, 1024, false), (2, 1, false), (2, 1024, true))
-  Limits { threads, buffers, saved_states, cautious }
-}
+fn each_limits(buffers: timewarp.BufferCount) -> Limits { Limits { ..each(all_limits), buffers } }
 
 // Returns the leg and its output.
 fn run_leg(from: Splitting, limits: Limits, pause_at: Int = 100) -> (Leg<Int, Int>, List<Int>) {
