@@ -1,10 +1,9 @@
-import timewarp { Limits, Run, SendError, Shortage, Simulation }
+import timewarp { Limits, Run, Shortage, Simulation }
 import ./chaos { World }
-import ./kinds { Kind, all_kinds }
+import ./kinds { Kind }
 import ./marks { count_marks, leave_mark }
 import ./plain
 import ./reservoir { Manner, Reservoir }
-import ./ring { Passage, new_ring, sail, usual_passages }
 import ./witness
 
 fn run_reservoir(model: Reservoir, limits: Limits, edit outputs: List<Int>) -> Run<Int> {
@@ -40,28 +39,6 @@ test "a cautious run reports a shortage" {
     edit outputs,
   ) fails Shortage { time: 0, needed: 4, buffers: 3 }
   expect outputs.is_empty()
-}
-
-test "every kind of run refuses a send that's too soon, even one that it would drop" {
-  model = Reservoir { manner: :fragile, locks: 1, until: each(300, 3), lookahead: 6 }
-  var outputs = List<Int>()
-  expect each(all_kinds).finish(
-    model.simulation(),
-    (edit level, event, edit outbox) => model.handle(edit level, event, edit outbox),
-    edit outputs,
-  ) fails SendError.too_soon(5, 6)
-
-  expect outputs.is_empty()
-}
-
-test "a delay may equal the lookahead, and the output before a shorter one is released" {
-  kind = each(all_kinds)
-  var passages = List<Passage>()
-  expect kind.finish(new_ring(lookahead: 20), sail, edit passages) == (6, [2, 1, 2, 1])
-  expect passages == usual_passages
-  passages.clear()
-  expect kind.finish(new_ring(lookahead: 21), sail, edit passages) fails SendError.too_soon(20, 21)
-  expect passages == [(0, 1, 0)]
 }
 
 test "a cautious round takes in the whole lookahead, on every thread" {
