@@ -48,3 +48,16 @@ test $status = 1
 grep -q 'out of memory at time' error
 grep '^day ' short > released
 head -n "$(wc -l < released)" expected | cmp - released
+
+# With no days, there are no events, and so no busiest lock.
+"$PROGRAM" --days 0 --threads 4 > out
+grep -q '^Sequential: 0 events ' out
+grep -q '^4 threads: 0 events ' out
+grep -q '^0 barges delivered 0 tonnes\.$' out
+grep -q '^The runs match\.$' out
+test "$(grep -c busiest out)" = 0
+
+status=0
+"$PROGRAM" --locks 1 > out 2> error || status=$?
+test $status = 2
+grep -q -e '--locks must be 2 to 1000000' error

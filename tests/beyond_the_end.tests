@@ -1,6 +1,6 @@
 // Events that are scheduled for the end or later, which are kept for a later end.
-import timewarp { UntilError }
-import ./kinds { all_kinds }
+import timewarp { Limits, Shortage, UntilError }
+import ./kinds { all_kinds, all_limits }
 import ./ring { Barge, Passage, Ring, new_ring, sail, third_barge, usual_passages }
 
 // The ring, with a third barge at lock 1.
@@ -28,6 +28,24 @@ test "a later end takes in an event that was scheduled beyond the end, after any
 
   simulation.set_until(80)
   expect each(all_kinds).finish(simulation, sail, edit passages).1 == [2, 3, 2, 2]
+  expect passages == usual_passages + [(65, 2, 1), (70, 3, 1), (75, 1, 3)]
+}
+
+test "an event that was scheduled beyond the end outlasts a pause at a shortage" {
+  var passages = List<Passage>()
+  (buffers, needed) = each((1, 2), (2, 3))
+  var leg = timewarp.run_leg(
+    ring_with_barge_at(70),
+    Limits { ..each(all_limits), buffers },
+    60,
+    sail,
+    passage => passages.push(passage),
+    pause_at_shortage: true,
+  )
+
+  expect leg.shortage == Shortage { time: 0, needed, buffers }
+  leg.paused.set_until(80)
+  expect each(all_kinds).with_buffers(4).finish(leg.paused, sail, edit passages).1 == [2, 3, 2, 2]
   expect passages == usual_passages + [(65, 2, 1), (70, 3, 1), (75, 1, 3)]
 }
 
@@ -74,6 +92,24 @@ test "branches of a run each keep their own events beyond the end, however many 
   branch = kind.pause(branch, 30, sail, edit passages)
   expect numbers_waiting_by_80(branch) == List.filled_by(count + 1, number => number)
   expect numbers_waiting_by_80(paused) == List.filled_by(count, number => number)
+}
+
+test "a long timetable is taken in a part at a time, and only that part needs buffers" {
+  var ring = Ring.new([0, 0, 0, 0], until: 60), passages = List<Passage>()
+  for number in 0..3000 {
+    ring.schedule(number % 4, 60 + number, Barge { number, minutes_per_leg: 10_000 })
+  }
+
+  kind = each(all_kinds)
+  ring = kind.with_buffers(0).pause(ring, 10, sail, edit passages)
+  for (until, waiting, seen) in [(1060, 1000, 250), (3060, 2000, 750)] {
+    ring.set_until(until)
+    expect ring.waiting().size == waiting
+    ring = kind.with_buffers(waiting).pause(ring, until, sail, edit passages)
+    expect ring.states == [seen, seen, seen, seen]
+  }
+
+  expect ring.set_until(20_000) fails UntilError.too_late(20_000, 10_060)
 }
 
 const long_timetable = ring_with_timetable(1100)

@@ -1,5 +1,7 @@
-import timewarp { Limits, Shortage, Simulation }
+import timewarp { Event, Limits, Outbox, SendError, Shortage, Simulation }
 import ./chaos { World }
+import ./kinds { all_kinds }
+import ./ring { Barge, Passage, new_ring, sail, usual_passages }
 import ./traps { Fault, Traps }
 
 const busy = World { seed: 1, processes: 12, starts: 40, fuel: 25, max_delay: 9 }
@@ -49,5 +51,23 @@ fn overflow(threads: Threads, third_delay: Int) {
 test "an event that both fails and wouldn't fit reports its failure" {
   threads = each(1, 2)
   expect overflow(threads, 9) fails Shortage { time: 5, needed: 3, buffers: 2 }
-  expect overflow(threads, -1) fails timewarp.SendError.in_the_past
+  expect overflow(threads, -1) fails SendError.in_the_past
+}
+
+fn sail_after_bad_sends(
+  edit seen: Int,
+  event: Event<Barge>,
+  edit outbox: Outbox<Barge>,
+) -> Passage? {
+  outbox.send(4, event.message.minutes_per_leg, event.message) catch _ { seen += 10 }
+  outbox.send(0, -1, event.message) catch _ { seen += 100 }
+  sail(edit seen, event, edit outbox)
+}
+
+test "a bad send that the handler catches takes no buffer, and doesn't count toward max_sends" {
+  var passages = List<Passage>()
+  kind = each(all_kinds).with_buffers(3)
+  expect kind.finish(new_ring(max_sends: 1), sail_after_bad_sends, edit passages)
+    == (6, [222, 111, 222, 111])
+  expect passages == usual_passages
 }

@@ -1,5 +1,5 @@
 // `set_until`, on new and paused runs. legs.tests does the same with generated runs.
-import timewarp { Event, UntilError }
+import timewarp { Event, SendError, UntilError }
 import ./kinds { Kind, all_kinds }
 import ./ring { Barge, Passage, Ring, first_barge, new_ring, sail, third_barge, usual_passages }
 
@@ -73,6 +73,19 @@ test "the end can move up to a message that was dropped, but not past it" {
   expect paused.until == 60
   paused.set_until(65)
   expect paused.set_until(66) fails UntilError.too_late(66, 65)
+}
+
+test "a message that's dropped limits the end, but doesn't count toward max_sends" {
+  var passages = List<Passage>()
+  kind = each(all_kinds)
+  var ended = kind.pause(new_ring(until: 25, max_sends: 0), 25, sail, edit passages)
+  expect passages == [(0, 1, 0), (5, 2, 2)] and ended.states == [1, 0, 1, 0]
+  expect ended.set_until(26) fails UntilError.too_late(26, 25)
+
+  passages.clear()
+  longer = new_ring(until: 26, max_sends: 0)
+  expect kind.finish(longer, sail, edit passages) fails SendError.too_many_sends(0)
+  expect passages.is_empty()
 }
 
 test "a message that's due beyond the largest time doesn't limit the end" {

@@ -36,6 +36,39 @@ test "a pause beyond the end is at the end" {
   expect each(all_kinds).pause(Ring.new([0], until: 60), 1000, sail, edit passages).time == 60
 }
 
+test "a simulation with no processes can be paused, in no buffers" {
+  var empty = Ring.new([], until: 60), passages = List<Passage>()
+  expect empty.schedule(0, 0, first_barge) fails SendError.no_such_process(0)
+  (pause_at, time) = each((25, 25), (1000, 60))
+  paused = each(all_kinds).with_buffers(0).pause(empty, pause_at, sail, edit passages)
+  expect paused.time == time and paused.states.is_empty() and paused.waiting().is_empty()
+  expect passages.is_empty()
+}
+
+data Enough {}
+
+test "a leg whose `release` fails leaves the paused run as it was" {
+  var passages = List<Passage>()
+  paused = each(all_kinds).pause(new_ring(), 25, sail, edit passages)
+  passages.clear()
+  expect each(all_kinds).pause_releasing(paused, 60, sail, passage => {
+    if passage.0 == 45 { fail Enough {} }
+    passages.push(passage)
+  }) fails Enough {}
+
+  expect passages == [(25, 1, 1), (25, 2, 3)]
+  passages.clear()
+  expect each(all_kinds).finish(paused, sail, edit passages) == (4, [2, 1, 2, 1])
+  expect passages == [(25, 1, 1), (25, 2, 3), (45, 2, 0), (50, 1, 2)]
+}
+
+test "a leg can be turned into a run, which has just its states and its counts" {
+  leg = timewarp.run_leg(new_ring(), Limits { threads: 2, buffers: 3 }, 25, sail, _ => {})
+  expect leg.into_run() == timewarp.Run<Int> { states: [1, 0, 1, 0], statistics: leg.statistics }
+  expect timewarp.run_leg_sequentially(new_ring(), 25, sail, _ => {}).into_run()
+    == timewarp.SequentialRun<Int> { states: [1, 0, 1, 0], events: 2, peak_buffers: 3 }
+}
+
 test "an event after the pause only fails once the run carries on" {
   var passages = List<Passage>()
   paused = each(all_kinds).pause(new_ring(lookahead: 21), 5, sail, edit passages)
