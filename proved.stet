@@ -4,9 +4,10 @@
 // allocate. So they run the engine with a handler and a `release` that don't, but that do all else
 // that a model can: send, give output and fail.
 import ./engine/coordinator { Coordinator }
+import ./engine/errors { Shortage }
 import ./engine/event { Event, Stamp }
-import ./engine/sequential { Sequencer, Shortage }
-import ./engine/simulation { Outbox }
+import ./engine/outbox { Outbox }
+import ./engine/sequential { Sequencer }
 
 data Stopped {}
 

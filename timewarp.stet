@@ -9,8 +9,10 @@
 pub module
 
 import ./engine/coordinator
+import ./engine/errors
 import ./engine/event
 import ./engine/history
+import ./engine/outbox
 import ./engine/partition
 import ./engine/sequential { Pause }
 import ./engine/simulation
@@ -19,10 +21,10 @@ import ./engine/simulation
 pub type Time = event.Time
 pub type Event<Message: Plain> = event.Event<Message>
 pub type Simulation<State: Plain, Message: Plain> = simulation.Simulation<State, Message>
-pub type Outbox<Message: Plain> = simulation.Outbox<Message>
-pub type SendError = simulation.SendError
-pub type NoSuchProcess = simulation.NoSuchProcess
-pub type UntilError = simulation.UntilError
+pub type Outbox<Message: Plain> = outbox.Outbox<Message>
+pub type SendError = errors.SendError
+pub type NoSuchProcess = errors.NoSuchProcess
+pub type UntilError = errors.UntilError
 
 // What a run may use.
 pub type Limits = coordinator.Limits
@@ -36,7 +38,7 @@ pub type SequentialRun<State: Plain> = sequential.SequentialRun<State>
 pub type Leg<State: Plain, Message: Plain> = coordinator.Leg<State, Message>
 pub type SequentialLeg<State: Plain, Message: Plain> = sequential.SequentialLeg<State, Message>
 pub type Statistics = coordinator.Statistics
-pub type Shortage = sequential.Shortage
+pub type Shortage = errors.Shortage
 
 // Runs a simulation on several threads, in fixed memory, with the results of `run_sequentially`.
 // `release` is called on this thread, with each output in order, once it can't be undone.

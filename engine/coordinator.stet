@@ -4,17 +4,19 @@
 import ./allowance { Allowance, share_out }
 import ./calendar { Calendar, overhead }
 import ./crew { Crew }
-import ./event { Envelope, Event, Stamp, Time, earlier }
+import ./errors { Shortage }
+import ./event { Envelope, Event, Stamp, Time, earlier, none_dropped }
 import ./finals { Merger }
 import ./history { Capacity }
 import ./layout { Extent, Layout }
 import ./leash { Leash }
 import ./mailbag { Mailbag }
+import ./outbox { Outbox }
 import ./partition { Partition, WorkerCount }
 import ./pool { Shelf, slab_size }
 import ./scale { Range }
-import ./sequential { Pause, Sequencer, SequentialLeg, Shortage }
-import ./simulation { Outbox, Simulation, Stop, none_dropped }
+import ./sequential { Pause, Sequencer, SequentialLeg }
+import ./simulation { Simulation, Stop }
 import ./window { Activity, Window, cautious_end }
 import ./worker { Cancelback, Orders, Tally, Worker, reach }
 
@@ -92,14 +94,14 @@ pub fn run<State: Plain, Message: Plain, Output: Plain, E>(
   handle: pure fn(edit State, Event<Message>, edit Outbox<Message>) -> Output? fails E,
   release: fn(Output) fails E,
 ) -> Leg<State, Message> fails Shortage | E {
-  if model.starts.size > limits.buffers {
-    shortage = Shortage { time: model.time, needed: model.starts.size, buffers: limits.buffers }
+  if model.pending.size > limits.buffers {
+    shortage = Shortage { time: model.time, needed: model.pending.size, buffers: limits.buffers }
     if not pause.at_shortage { fail shortage }
     return Leg { paused: model, statistics: Statistics {}, shortage }
   }
 
   first = model.first_before(pause.time) else return Leg {
-    paused: model.paused(:before(pause.time), model.states, model.starts),
+    paused: model.paused(:before(pause.time), model.states, model.pending),
     statistics: Statistics {},
   }
 
@@ -155,15 +157,15 @@ fn Coordinator.new(
     total_room,
     needs: List.filled(count, overhead(usual_size)),
     allowances: List.filled(count, Allowance {}),
-    start_count: model.starts.size,
+    start_count: model.pending.size,
     loads: List.filled(count, 0),
     handled: List.filled(count, 0),
     goals: List.filled(count, 0),
   }
 
-  for envelope in model.starts { coordinator.needs[partition.owner(envelope.to)] += 1 }
+  for envelope in model.pending { coordinator.needs[partition.owner(envelope.to)] += 1 }
   coordinator.share_slabs(none)
-  for envelope in model.starts {
+  for envelope in model.pending {
     coordinator.workers.at(partition.owner(envelope.to)).pending.insert(envelope)
   }
 
@@ -171,7 +173,7 @@ fn Coordinator.new(
 
   // An event's own buffer is free again once it's been handled, so one is kept out of the credit.
   // That leaves a debt if the starting events fill them all, which the first event has to pay off.
-  credit = limits.buffers - 1 - model.starts.size
+  credit = limits.buffers - 1 - model.pending.size
   coordinator.workers.at(partition.owner(first.to)).allowance.credit = credit
   coordinator
 }

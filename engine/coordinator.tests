@@ -10,10 +10,10 @@ test "processes move to an idle worker, along with their states and messages" {
 
   // With few buffers to spare, the messages have to move in instalments.
   limits = Limits { threads: 2, buffers: each(601, 5000), saved_states: 64 }
-  var coordinator = Coordinator<Int, Int, Int>.new(model, limits, model.until, model.starts[0])
+  var coordinator = Coordinator<Int, Int, Int>.new(model, limits, model.until, model.pending[0])
   var outputs = List<Int>(), expected = List<Int>()
   shortage = coordinator.run_rounds(
-    model.starts[0].stamp,
+    model.pending[0].stamp,
     pass_on,
     output => outputs.push(output),
     (edit same, orders) => same.run_workers(orders, pass_on),
@@ -36,7 +36,7 @@ test "spare buffers stay where they are when processes move" (buffers: SpareBuff
   var model = Simulation<Int, Int>.new(List.filled(40, 0), 200)
   for process in 0..40 { model.schedule(process, process, 0) }
   limits = Limits { threads: 2, buffers }
-  var coordinator = Coordinator<Int, Int, Int>.new(model, limits, model.until, model.starts[0])
+  var coordinator = Coordinator<Int, Int, Int>.new(model, limits, model.until, model.pending[0])
   slabs = coordinator.workers.at(0).pending.slab_count()
   coordinator.loads[1] = 100
   coordinator.rebalance()
@@ -54,9 +54,9 @@ fn measure_effort(barges: Size, stride: Size, closings: Size, saved_states: Capa
   for process in 0..barges { model.schedule(process, 0, stride) }
   for i in 0..40 * closings { model.schedule(i % 40, 2000, 0) }
   limits = Limits { threads: 4, buffers: 5000, saved_states }
-  var coordinator = Coordinator<Int, Int, Int>.new(model, limits, model.until, model.starts[0])
+  var coordinator = Coordinator<Int, Int, Int>.new(model, limits, model.until, model.pending[0])
   _ = coordinator.run_rounds(
-    model.starts[0].stamp,
+    model.pending[0].stamp,
     shuttle,
     _ => {},
     (edit same, orders) => {

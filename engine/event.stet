@@ -3,6 +3,12 @@
 // Virtual time, in whatever unit the model chooses.
 pub type Time = Int where it >= 0
 
+// A stamp holds a process's number plus 1 in a u32.
+pub const max_processes = 0xffff_ffff
+
+// The time of the earliest dropped message, if there's none that any end could take in.
+pub const none_dropped: Time = Int.max_value()
+
 // What a handler is given: `message` has reached `process`, at `time`.
 pub data Event<Message: Plain> { time: Time, process: Int, message: Message }
 

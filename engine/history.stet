@@ -3,8 +3,8 @@
 // Steps are numbered in the order that they ran, and kept in a ring. Each process's are chained
 // from its newest, so that one process can roll back by itself. The steps of one round are a *run*,
 // and are in the order of their stamps. So fossil collection only looks at the start of each run.
-import ./event { Envelope, Stamp, Time }
-import ./simulation { none_dropped, ring_size }
+import ./event { Envelope, Stamp, Time, none_dropped }
+import ./outbox { ring_size }
 import ./stack { Stack }
 
 pub const no_step = -1

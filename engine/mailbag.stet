@@ -1,8 +1,8 @@
 // What one worker has sent to the others during a round. These are the messages in transit.
 import sorted
 import ./event { Envelope, Label, Stamp, earlier }
+import ./outbox { Outbox }
 import ./partition { Partition }
-import ./simulation { Outbox }
 import ./stack { Stack }
 
 // An anti-message is always sent in a later round than its twin, so it can't overtake it.

@@ -1,7 +1,9 @@
 // Runs a simulation in order on one thread, which defines what a parallel run has to give.
 import ./calendar { Calendar }
-import ./event { Envelope, Event, Stamp, Time }
-import ./simulation { Outbox, Simulation, Stop, none_dropped }
+import ./errors { Shortage }
+import ./event { Envelope, Event, Stamp, Time, none_dropped }
+import ./outbox { Outbox }
+import ./simulation { Simulation, Stop }
 
 // This many messages still fit in the fastest cache.
 const max_burst = 192
@@ -23,15 +25,6 @@ pub data SequentialLeg<State: Plain, Message: Plain> {
 pub fn SequentialLeg.into_run(take self) -> SequentialRun<State> {
   SequentialLeg { paused, events, peak_buffers } = take self
   SequentialRun { states: paused.into_states(), events, peak_buffers }
-}
-
-// At `time`, even a sequential run has `needed` messages. It may have more later.
-pub data Shortage { time: Time, needed: Int, buffers: Int }
-
-Shortage is Shown {
-  fn text(self) -> Text {
-    "out of memory at time {@time}: {@needed} buffers are needed, but there are only {@buffers}"
-  }
 }
 
 // When a leg is asked to end.
@@ -67,12 +60,12 @@ pub fn run<State: Plain, Message: Plain, Output: Plain, E>(
   release: fn(Output) fails E,
 ) -> SequentialLeg<State, Message> fails E {
   first = model.first_before(pause) else return SequentialLeg {
-    paused: model.paused(:before(pause), model.states, model.starts),
+    paused: model.paused(:before(pause), model.states, model.pending),
     events: 0,
-    peak_buffers: model.starts.size,
+    peak_buffers: model.pending.size,
   }
 
-  var sequencer = Sequencer.new(model, model.starts.size, Pause { time: pause }, first)
+  var sequencer = Sequencer.new(model, model.pending.size, Pause { time: pause }, first)
   while not sequencer.run_while_it_fits(handle, release, Int.max_value()) { sequencer.grow(first) }
   sequencer.summary(model, :before(pause))
 }
@@ -87,8 +80,8 @@ pub fn Sequencer.new(
 ) -> Sequencer<State, Message> {
   var pending = Calendar<Message>.new(u32(model.states.size), room, 0, filler)
   pending.make_room(room, filler)
-  for envelope in model.starts { pending.insert(envelope) }
-  outbox = model.new_outbox(max_burst + model.max_sends, filler)
+  for envelope in model.pending { pending.insert(envelope) }
+  outbox = Outbox.new(model, max_burst + model.max_sends, filler)
   Sequencer {
     states: model.states,
     pending,
@@ -97,7 +90,7 @@ pub fn Sequencer.new(
     room,
     end: Stamp.at(pause.time),
     state_before: if pause.at_shortage { Box.of(model.states[0]) } else { none },
-    peak_buffers: model.starts.size,
+    peak_buffers: model.pending.size,
   }
 }
 

@@ -3,14 +3,15 @@
 import sorted
 import ./allowance { Allowance }
 import ./calendar { Calendar }
-import ./event { Envelope, Event, Label, Stamp, Time }
+import ./event { Envelope, Event, Label, Stamp, Time, none_dropped }
 import ./finals { Finals }
 import ./history { Capacity, History, Step, is_in_order, no_step }
 import ./layout { Layout }
 import ./mailbag { Mailbag }
+import ./outbox { Outbox }
 import ./partition { Partition }
 import ./setbacks { Setbacks }
-import ./simulation { Outbox, Simulation, none_dropped }
+import ./simulation { Simulation }
 import ./stack { Stack }
 
 // This many messages still fit in the fastest cache.
@@ -75,7 +76,7 @@ pub fn Worker.new(
   states = model.states[first_process..partition.start(number + 1)]
   var processes = Stack.new(partition.max_share(), Process { state: states[0] })
   for state in states { processes.push(Process { state }) }
-  outbox = model.new_outbox(saved_states, filler)
+  outbox = Outbox.new(model, saved_states, filler)
   round_sends = max(reach(saved_states), model.max_sends)
   Worker {
     number,
