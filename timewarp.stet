@@ -8,13 +8,14 @@
 
 pub module
 
-import ./engine/coordinator
 import ./engine/errors
 import ./engine/event
 import ./engine/history
+import ./engine/leg { Outcome, Pause, SequentialOutcome }
+import ./engine/limits
 import ./engine/outbox
 import ./engine/partition
-import ./engine/sequential { Pause }
+import ./engine/results
 import ./engine/simulation
 
 // Describing a model.
@@ -27,17 +28,17 @@ pub type NoSuchProcess = errors.NoSuchProcess
 pub type UntilError = errors.UntilError
 
 // What a run may use.
-pub type Limits = coordinator.Limits
+pub type Limits = limits.Limits
 pub type WorkerCount = partition.WorkerCount
-pub type BufferCount = coordinator.BufferCount
+pub type BufferCount = limits.BufferCount
 pub type Capacity = history.Capacity
 
 // How a run ends.
-pub type Run<State: Plain> = coordinator.Run<State>
-pub type SequentialRun<State: Plain> = sequential.SequentialRun<State>
-pub type Leg<State: Plain, Message: Plain> = coordinator.Leg<State, Message>
-pub type SequentialLeg<State: Plain, Message: Plain> = sequential.SequentialLeg<State, Message>
-pub type Statistics = coordinator.Statistics
+pub type Run<State: Plain> = results.Run<State>
+pub type SequentialRun<State: Plain> = results.SequentialRun<State>
+pub type Leg<State: Plain, Message: Plain> = results.Leg<State, Message>
+pub type SequentialLeg<State: Plain, Message: Plain> = results.SequentialLeg<State, Message>
+pub type Statistics = results.Statistics
 pub type Shortage = errors.Shortage
 
 // Runs a simulation on several threads, in fixed memory, with the results of `run_sequentially`.
@@ -54,7 +55,9 @@ pub fn run<State: Plain, Message: Plain, Output: Plain, E>(
   handle: pure fn(edit State, Event<Message>, edit Outbox<Message>) -> Output? fails E,
   release: fn(Output) fails E,
 ) -> Run<State> fails Shortage | E {
-  coordinator.run(model, limits, Pause { time: Int.max_value() }, handle, release).into_run()
+  pause = Pause { time: Int.max_value() }
+  Outcome { ending, statistics, .. } = leg.run(model, limits, pause, handle, release)
+  Run { states: ending.states, statistics }
 }
 
 // Like `run`, but handles only the events before the time `pause_at`.
@@ -70,9 +73,8 @@ pub fn run_leg<State: Plain, Message: Plain, Output: Plain, E>(
   pause_at_shortage: Bool = false,
 ) -> Leg<State, Message> fails Shortage | E {
   pause = Pause { time: pause_at, at_shortage: pause_at_shortage }
-  var leg = coordinator.run(model, limits, pause, handle, release)
-  simulation.keep_cut_off(model, edit leg.paused)
-  leg
+  Outcome { ending, statistics, shortage } = leg.run(model, limits, pause, handle, release)
+  Leg { paused: simulation.paused(model, ending), statistics, shortage }
 }
 
 // Handles every event in order on this thread, with as much memory as that takes. Whatever `handle`
@@ -82,7 +84,9 @@ pub fn run_sequentially<State: Plain, Message: Plain, Output: Plain, E>(
   handle: pure fn(edit State, Event<Message>, edit Outbox<Message>) -> Output? fails E,
   release: fn(Output) fails E,
 ) -> SequentialRun<State> fails E {
-  sequential.run(model, model.until, handle, release).into_run()
+  SequentialOutcome { ending, events, peak_buffers } =
+    leg.run_sequentially(model, model.until, handle, release)
+  SequentialRun { states: ending.states, events, peak_buffers }
 }
 
 // Like `run_sequentially`, but handles only the events before the time `pause_at`.
@@ -92,7 +96,7 @@ pub fn run_leg_sequentially<State: Plain, Message: Plain, Output: Plain, E>(
   handle: pure fn(edit State, Event<Message>, edit Outbox<Message>) -> Output? fails E,
   release: fn(Output) fails E,
 ) -> SequentialLeg<State, Message> fails E {
-  var leg = sequential.run(model, pause_at, handle, release)
-  simulation.keep_cut_off(model, edit leg.paused)
-  leg
+  SequentialOutcome { ending, events, peak_buffers } =
+    leg.run_sequentially(model, pause_at, handle, release)
+  SequentialLeg { paused: simulation.paused(model, ending), events, peak_buffers }
 }

@@ -7,59 +7,21 @@ import ./crew { Crew }
 import ./errors { Shortage }
 import ./event { Envelope, Event, Stamp, Time, earlier, none_dropped }
 import ./finals { Merger }
-import ./history { Capacity }
 import ./layout { Extent, Layout }
 import ./leash { Leash }
+import ./limits { Limits, usual_saved_states }
 import ./mailbag { Mailbag }
 import ./outbox { Outbox }
-import ./partition { Partition, WorkerCount }
+import ./partition { Partition }
 import ./pool { Shelf, slab_size }
+import ./results { Statistics }
 import ./scale { Range }
-import ./sequential { Pause, Sequencer, SequentialLeg }
-import ./simulation { Simulation, Stop }
+import ./simulation { Ending, Simulation, Stop }
 import ./window { Activity, Window, cautious_end }
 import ./worker { Cancelback, Orders, Tally, Worker, reach }
 
 // Collecting this many takes less time than starting a parallel loop.
 const few_fossils = 32
-
-const usual_saved_states = 1024
-
-pub type BufferCount = Int where 0 <= it <= 4_000_000_000
-
-pub data Limits {
-  threads: WorkerCount,
-  // How many messages can be waiting at once, on all threads together. The run finishes if this is
-  // at least a sequential run's `peak_buffers`, and may be faster with a few more.
-  buffers: BufferCount,
-  // How many events each thread can have handled that aren't final yet.
-  saved_states: Capacity = usual_saved_states,
-  // Whether the threads only run as far ahead as the model's lookahead makes safe. The handler then
-  // never meets a false state. It may still be given events that are later than one that fails.
-  cautious: Bool = false,
-}
-
-pub data Statistics {
-  events: Int = 0,       // Those that became final.
-  rolled_back: Int = 0,  // Those that were handled and then undone.
-  anti_messages: Int = 0,
-  cancelbacks: Int = 0,  // The times that messages were returned to make room.
-  rounds: Int = 0,
-}
-
-pub data Run<State: Plain> { states: List<State>, statistics: Statistics }
-
-// A run as far as a pause. Its statistics leave out the earlier legs.
-pub data Leg<State: Plain, Message: Plain> {
-  paused: Simulation<State, Message>,
-  statistics: Statistics,
-  shortage: Shortage? = none,  // The one that it paused at, if it was asked to.
-}
-
-pub fn Leg.into_run(take self) -> Run<State> {
-  Leg { paused, statistics, .. } = take self
-  Run { states: paused.into_states(), statistics }
-}
 
 pub type Coordinator<State: Plain, Message: Plain, Output: Plain> {
   limits: Limits,
@@ -83,46 +45,11 @@ pub type Coordinator<State: Plain, Message: Plain, Output: Plain> {
   goals: List<Int>,    // Scratch space for moving them.
   moves: Int = 0,
   tally: Tally = Tally {},
-  statistics: Statistics = Statistics {},
-}
-
-// Runs one leg.
-pub fn run<State: Plain, Message: Plain, Output: Plain, E>(
-  model: Simulation<State, Message>,
-  limits: Limits,
-  pause: Pause,
-  handle: pure fn(edit State, Event<Message>, edit Outbox<Message>) -> Output? fails E,
-  release: fn(Output) fails E,
-) -> Leg<State, Message> fails Shortage | E {
-  if model.pending.size > limits.buffers {
-    shortage = Shortage { time: model.time, needed: model.pending.size, buffers: limits.buffers }
-    if not pause.at_shortage { fail shortage }
-    return Leg { paused: model, statistics: Statistics {}, shortage }
-  }
-
-  first = model.first_before(pause.time) else return Leg {
-    paused: model.paused(:before(pause.time), model.states, model.pending),
-    statistics: Statistics {},
-  }
-
-  // With one worker nothing can arrive in the past, so there's no need to be able to roll back.
-  if limits.threads == 1 or model.states.size == 1 {
-    var sequencer = Sequencer.new(model, limits.buffers, pause, first)
-    shortage = sequencer.run_in_room(handle, release)
-    SequentialLeg { paused, events, .. } = sequencer.summary(model, pause.stop(shortage))
-    return Leg { paused, statistics: Statistics { events }, shortage }
-  }
-
-  var coordinator = Coordinator<State, Message, Output>.new(model, limits, pause.time, first)
-  shortage = coordinator.run_rounds(first.stamp, handle, release, (edit same, orders) => {
-    same.run_workers(orders, handle)
-  })
-
-  Leg { ..coordinator.summary(model, pause.stop(shortage)), shortage }
+  pub readonly statistics: Statistics = Statistics {},
 }
 
 // Allocates all the memory that the run will use.
-fn Coordinator.new(
+pub fn Coordinator.new(
   model: Simulation<State, Message>,
   limits: Limits,
   pause: Time,
@@ -280,7 +207,7 @@ fn Coordinator.choose_end(edit self, gvt: Stamp, leader: Int) -> Stamp {
   earlier(@window.advance(gvt, @workers.at(leader).floor.time), limit)
 }
 
-fn Coordinator.run_workers<State: Plain, Message: Plain, Output: Plain, E>(
+pub fn Coordinator.run_workers<State: Plain, Message: Plain, Output: Plain, E>(
   edit self,
   orders: Orders,
   handle: pure fn(edit State, Event<Message>, edit Outbox<Message>) -> Output? fails E,
@@ -501,6 +428,7 @@ fn Coordinator.count_round(edit self, is_typical: Bool) {
   final = @tally.handled - @tally.undone - @workers.sum(worker => worker.speculation.steps)
   @window.count_final(final - replace(edit @statistics.events, final))
   @statistics.rounds += 1
+  (@statistics.rolled_back, @statistics.anti_messages) = (@tally.undone, @tally.anti_messages)
   for number in 0..@workers.size {
     handled = @workers.at(number).tally.handled
     @loads[number] += handled - replace(edit @handled[number], handled)
@@ -516,11 +444,7 @@ fn Coordinator.count_round(edit self, is_typical: Bool) {
 }
 
 // Nothing may be speculative or in transit.
-fn Coordinator.summary(
-  take self,
-  model: Simulation<State, Message>,
-  stop: Stop,
-) -> Leg<State, Message> {
+pub fn Coordinator.into_ending(take self, stop: Stop) -> Ending<State, Message> {
   var waiting = List<Envelope<Message>>()
   waiting.reserve_exact(@workers.sum(worker => worker.pending.size))
   @workers.each((edit worker) => worker.pending.empty_into(edit waiting))
@@ -536,11 +460,5 @@ fn Coordinator.summary(
     earliest_dropped = min(earliest_dropped, @workers.at(number).earliest_dropped)
   }
 
-  statistics = Statistics {
-    ..@statistics,
-    rolled_back: @tally.undone,
-    anti_messages: @tally.anti_messages,
-  }
-
-  Leg { paused: model.paused(stop, states, waiting, earliest_dropped), statistics }
+  Ending { stop, states, waiting, earliest_dropped }
 }

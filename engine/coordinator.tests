@@ -1,3 +1,4 @@
+import timewarp { Capacity }
 import ../tests/chaos { Entry, Token, World }
 import ../tests/plain as plain_model
 
@@ -18,10 +19,9 @@ test "processes move to an idle worker, along with their states and messages" {
     output => outputs.push(output),
     (edit same, orders) => same.run_workers(orders, pass_on),
   )
-  plain = sequential.run(model, model.until, pass_on, output => expected.push(output))
+  plain = timewarp.run_sequentially(model, pass_on, output => expected.push(output))
   expect shortage is none and 28 <= coordinator.partition.start(1) <= 32
-  expect outputs == expected
-    and coordinator.summary(model, :before(200)).paused.states == plain.paused.states
+  expect outputs == expected and coordinator.into_ending(:before(200)).states == plain.states
 }
 
 fn pass_on(edit state: Int, event: Event<Int>, edit outbox: Outbox<Int>) -> Int? {
@@ -169,55 +169,4 @@ test "in every round, nothing is left before GVT, and the credit and the room ad
   )
 
   expect shortage is none and log == expected.log
-}
-
-test "a paused run is the very same value, whichever threads and legs led to it" (
-  any_world: World,
-  threads: Threads,
-  saved_states: SavedStates,
-  ticks: u8,
-) {
-  world = World { ..any_world, starts: any_world.starts % 50, is_fragile: false }
-  pause = Int(ticks) << world.tick_bits
-  expected = sequential.run(
-    world.simulation(),
-    pause,
-    (edit state, event, edit outbox) => world.handle(edit state, event, edit outbox),
-    _ => {},
-  )
-
-  var paused = world.simulation()
-  for time in [pause / 2, pause] {
-    paused = run(
-      paused,
-      Limits { threads, buffers: expected.peak_buffers, saved_states },
-      Pause { time },
-      (edit state, event, edit outbox) => world.handle(edit state, event, edit outbox),
-      _ => {},
-    ).paused
-  }
-
-  expect paused == expected.paused
-}
-
-test "a paused run knows the earliest message that its final events dropped" (
-  any_world: World,
-  number: u8,
-  saved_states: SavedStates,
-  lack: u8,
-) {
-  world = World { ..any_world, ticks: any_world.ticks % 100, is_fragile: false }
-  buffers = max(plain_model.run(world).peak_buffers - lack % 4, 0)
-  var paused = world.simulation(), expected = plain_model.Paused.new(world)
-  for time in [world.until() / 2, world.until()] {
-    paused = run(
-      paused,
-      Limits { threads: 1 + number % 5, buffers, saved_states },
-      Pause { time, at_shortage: true },
-      (edit state, event, edit outbox) => world.handle(edit state, event, edit outbox),
-      _ => {},
-    ).paused
-    _ = expected.carry_on(time, buffers)
-    expect paused.earliest_dropped == (expected.dropped.min() else none_dropped)
-  }
 }

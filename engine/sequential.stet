@@ -3,39 +3,10 @@ import ./calendar { Calendar }
 import ./errors { Shortage }
 import ./event { Envelope, Event, Stamp, Time, none_dropped }
 import ./outbox { Outbox }
-import ./simulation { Simulation, Stop }
+import ./simulation { Ending, Simulation, Stop }
 
 // This many messages still fit in the fastest cache.
 const max_burst = 192
-
-pub data SequentialRun<State: Plain> {
-  states: List<State>,
-  events: Int,
-  // The most messages that existed at once, counting the one being handled and those that it sent.
-  peak_buffers: Size,
-}
-
-// A sequential run as far as a pause. Its peak counts the messages that it began with.
-pub data SequentialLeg<State: Plain, Message: Plain> {
-  paused: Simulation<State, Message>,
-  events: Int,
-  peak_buffers: Size,
-}
-
-pub fn SequentialLeg.into_run(take self) -> SequentialRun<State> {
-  SequentialLeg { paused, events, peak_buffers } = take self
-  SequentialRun { states: paused.into_states(), events, peak_buffers }
-}
-
-// When a leg is asked to end.
-pub data Pause { time: Int, at_shortage: Bool = false }
-
-// Returns where a leg has ended, or fails with a shortage that it wasn't asked to pause at.
-pub fn Pause.stop(self, shortage: Shortage?) -> Stop fails Shortage {
-  found = shortage else return :before(@time)
-  if not @at_shortage { fail found }
-  :during(found.time)
-}
 
 // A run that's under way.
 pub type Sequencer<State: Plain, Message: Plain> {
@@ -47,27 +18,9 @@ pub type Sequencer<State: Plain, Message: Plain> {
   // These two are from before the latest event, and are only saved to pause at a shortage.
   state_before: Box<State>?,
   dropped_before: Time = none_dropped,
-  events: Int = 0,
-  peak_buffers: Size,
+  pub readonly events: Int = 0,
+  pub readonly peak_buffers: Size,
   queued_serial: Int,  // The messages from this one on are still in the outbox.
-}
-
-// Handles the events before `pause`, in as much memory as that takes.
-pub fn run<State: Plain, Message: Plain, Output: Plain, E>(
-  model: Simulation<State, Message>,
-  pause: Int,
-  handle: pure fn(edit State, Event<Message>, edit Outbox<Message>) -> Output? fails E,
-  release: fn(Output) fails E,
-) -> SequentialLeg<State, Message> fails E {
-  first = model.first_before(pause) else return SequentialLeg {
-    paused: model.paused(:before(pause), model.states, model.pending),
-    events: 0,
-    peak_buffers: model.pending.size,
-  }
-
-  var sequencer = Sequencer.new(model, model.pending.size, Pause { time: pause }, first)
-  while not sequencer.run_while_it_fits(handle, release, Int.max_value()) { sequencer.grow(first) }
-  sequencer.summary(model, :before(pause))
 }
 
 // Allocates all the memory for a run that has up to `room` messages at once. The waiting ones have
@@ -75,7 +28,8 @@ pub fn run<State: Plain, Message: Plain, Output: Plain, E>(
 pub fn Sequencer.new(
   model: Simulation<State, Message>,
   room: Size,
-  pause: Pause,
+  pause: Time,
+  may_pause_at_shortage: Bool,
   filler: Envelope<Message>,
 ) -> Sequencer<State, Message> {
   var pending = Calendar<Message>.new(u32(model.states.size), room, 0, filler)
@@ -88,15 +42,23 @@ pub fn Sequencer.new(
     queued_serial: outbox.next_serial,
     outbox,
     room,
-    end: Stamp.at(pause.time),
-    state_before: if pause.at_shortage { Box.of(model.states[0]) } else { none },
+    end: Stamp.at(pause),
+    state_before: if may_pause_at_shortage { Box.of(model.states[0]) } else { none },
     peak_buffers: model.pending.size,
   }
 }
 
-fn Sequencer.grow(edit self, filler: Envelope<Message>) {
-  @room = @peak_buffers
-  @pending.make_room(@room, filler)
+// Runs to the pause, and allocates more room whenever it needs some.
+pub fn Sequencer.run_and_grow<State: Plain, Message: Plain, Output: Plain, E>(
+  edit self,
+  handle: pure fn(edit State, Event<Message>, edit Outbox<Message>) -> Output? fails E,
+  release: fn(Output) fails E,
+  filler: Envelope<Message>,
+) fails E {
+  while not @run_while_it_fits(handle, release, Int.max_value()) {
+    @room = @peak_buffers
+    @pending.make_room(@room, filler)
+  }
 }
 
 // Runs to the pause in the room that it has, or else to just before the event that doesn't fit.
@@ -189,14 +151,9 @@ simd fn Sequencer.run_while_it_fits<State: Plain, Message: Plain, Output: Plain,
   false
 }
 
-pub fn Sequencer.summary(
-  take self,
-  model: Simulation<State, Message>,
-  stop: Stop,
-) -> SequentialLeg<State, Message> {
+pub fn Sequencer.into_ending(take self, stop: Stop) -> Ending<State, Message> {
   var waiting = List<Envelope<Message>>()
   waiting.reserve_exact(@pending.size)
   @pending.empty_into(edit waiting)
-  paused = model.paused(stop, take @states, waiting, @outbox.earliest_dropped)
-  SequentialLeg { paused, events: @events, peak_buffers: @peak_buffers }
+  Ending { stop, states: take @states, waiting, earliest_dropped: @outbox.earliest_dropped }
 }

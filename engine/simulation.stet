@@ -4,8 +4,19 @@ import ./cut_off { CutOff }
 import ./errors { NoSuchProcess, SendError, UntilError }
 import ./event { Envelope, Event, Stamp, Time, max_processes, none_dropped }
 
-// Where a leg ends: once it has handled all that's before a time, or partway through an instant.
-pub type Stop = before(Int) | during(Time)
+// Where a leg ends.
+pub type Stop =
+  | unstarted     // Where it began, since its waiting messages didn't fit.
+  | before(Int)   // Once it has handled all that's before a time.
+  | during(Time)  // Partway through an instant, just before an event that didn't fit.
+
+// All that a leg has changed, whichever engine ran it. `paused` makes a paused run of it.
+pub data Ending<State: Plain, Message: Plain> {
+  stop: Stop,
+  states: List<State>,
+  waiting: List<Envelope<Message>>,  // In any order.
+  earliest_dropped: Time,            // Of the messages that this leg's events sent.
+}
 
 // All that a run starts from. A paused run is one of these too, with a later `time`.
 pub type Simulation<State: Plain, Message: Plain> {
@@ -166,59 +177,53 @@ internal fn Simulation.first_before(self, pause: Int) -> Envelope<Message>? {
   if first.stamp.time < pause { first } else { none }
 }
 
-// Returns the run that's left when a leg from this one ends at `stop`. `earliest_dropped` is that
-// leg's own.
-internal fn Simulation.paused(
-  self,
-  stop: Stop,
-  take states: List<State>,
-  take waiting: List<Envelope<Message>>,
-  earliest_dropped: Time = none_dropped,
+// Returns the ending of a leg from this run that handles nothing.
+internal fn Simulation.idle_ending(self, stop: Stop) -> Ending<State, Message> {
+  Ending { stop, states: @states, waiting: @pending, earliest_dropped: none_dropped }
+}
+
+// Returns the run that's left when a leg that began at `from` has ended. It isn't a method, since
+// timewarp.stet would need that to be `pub`, and callers could then use it too.
+pub fn paused<State: Plain, Message: Plain>(
+  from: Simulation<State, Message>,
+  take ending: Ending<State, Message>,
 ) -> Simulation<State, Message> {
-  claim (result.until, result.max_sends, result.lookahead) == (@until, @max_sends, @lookahead)
-  claim identical(result.states, old states), result.pending.size == (old waiting).size
-  claim result.earliest_dropped == min(@earliest_dropped, earliest_dropped)
+  claim (result.until, result.max_sends, result.lookahead)
+    == (from.until, from.max_sends, from.lookahead)
+  claim identical(result.states, (old ending).states),
+    result.pending.size == (old ending).waiting.size
+  claim result.earliest_dropped == min(from.earliest_dropped, (old ending).earliest_dropped)
+  claim identical(result.cut_off.items(), from.cut_off.items())
 
   // A pause is never beyond the end, and one that isn't later than the last changes neither the
   // time nor what may be scheduled.
-  claim match stop {
-    :before(pause) => result.time == max(@time, min(pause, @until))
-      and result.is_mid_instant == (@is_mid_instant and pause <= @time)
+  claim match (old ending).stop {
+    :unstarted => result.time == from.time and result.is_mid_instant == from.is_mid_instant
+    :before(pause) => result.time == max(from.time, min(pause, from.until))
+      and result.is_mid_instant == (from.is_mid_instant and pause <= from.time)
     :during(instant) => result.time == instant and result.is_mid_instant
   }
 
-  put_in_order(edit waiting)
-  renumber(edit waiting)
-  (time, is_mid_instant) = match stop {
-    :before(pause) if pause <= @time => (@time, @is_mid_instant)
-    :before(pause) => (min(pause, @until), false)
+  // A run whose leg never started comes back just as it was.
+  if ending.stop != :unstarted { put_in_order(edit ending.waiting) }
+  renumber(edit ending.waiting)
+  (time, is_mid_instant) = match ending.stop {
+    :before(pause) if pause > from.time => (min(pause, from.until), false)
+    :before(_) | :unstarted => (from.time, from.is_mid_instant)
     :during(instant) => (instant, true)
   }
 
   Simulation {
     time,
     is_mid_instant,
-    states,
-    until: @until,
-    max_sends: @max_sends,
-    lookahead: @lookahead,
-    pending: waiting,
-    earliest_dropped: min(@earliest_dropped, earliest_dropped),
+    states: take ending.states,
+    until: from.until,
+    max_sends: from.max_sends,
+    lookahead: from.lookahead,
+    pending: take ending.waiting,
+    cut_off: from.cut_off.pass_on(),
+    earliest_dropped: min(from.earliest_dropped, ending.earliest_dropped),
   }
-}
-
-// Gives a paused run the cut-off messages of the one that its leg began from. `paused` leaves them
-// out, so that a run that only returns its states doesn't allocate them.
-pub fn keep_cut_off<State: Plain, Message: Plain>(
-  from: Simulation<State, Message>,
-  edit paused: Simulation<State, Message>,
-) {
-  require paused.until == from.until
-
-  claim identical(paused, Simulation { ..old paused, cut_off: paused.cut_off })
-  claim identical(paused.cut_off.items(), from.cut_off.items())
-
-  paused.cut_off = from.cut_off.pass_on()
 }
 
 internal fn Simulation.into_states(take self) -> List<State> { take @states }
