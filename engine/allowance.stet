@@ -1,4 +1,5 @@
-// Shares out the free buffers among the workers.
+// One worker's part of the budget, and the arithmetic of evening those parts out. budget.stet
+// explains credit and room, and decides when to share them.
 
 // What a worker may use. It gets some back when its steps become final or are undone.
 pub data Allowance {

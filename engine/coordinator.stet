@@ -1,8 +1,7 @@
 // Runs the workers in rounds. Within a round they share nothing that changes, so they need no
 // locks. Between rounds, this releases what's become final, finds global virtual time (GVT), hands
 // over the mail and shares out the free buffers.
-import ./allowance { Allowance, share_out }
-import ./calendar { Calendar, overhead }
+import ./budget { Budget }
 import ./crew { Crew }
 import ./errors { Shortage }
 import ./event { Envelope, Event, Stamp, Time, earlier, none_dropped }
@@ -13,7 +12,6 @@ import ./limits { Limits, usual_saved_states }
 import ./mailbag { Mailbag }
 import ./outbox { Outbox }
 import ./partition { Partition }
-import ./pool { Shelf, slab_size }
 import ./results { Statistics }
 import ./scale { Range }
 import ./simulation { Ending, Simulation, Stop }
@@ -34,12 +32,7 @@ pub type Coordinator<State: Plain, Message: Plain, Output: Plain> {
   merger: Merger<Output>,
   workers: Crew<Worker<State, Message, Output>>,
   in_transit: List<Mailbag<Message>>,  // From each worker, while they're being delivered.
-  spare_slabs: Shelf<Message>,
-  overhead: Size,  // Of each worker's calendar.
-  total_room: Size,  // For all the messages that are pending, in transit or not yet final.
-  needs: List<Int>,  // The room that each worker needs before it sends anything.
-  allowances: List<Allowance>,  // Scratch space for sharing them out.
-  start_count: Size,
+  budget: Budget<State, Message, Output>,
   loads: List<Int>,    // The events that each worker has handled since processes last moved.
   handled: List<Int>,  // And in all.
   goals: List<Int>,    // Scratch space for moving them.
@@ -57,19 +50,21 @@ pub fn Coordinator.new(
 ) -> Coordinator<State, Message, Output> {
   count = min(limits.threads, model.states.size)
   partition = Partition.new(model.states.size, count)
-  usual_size = limits.buffers / count
-  total_room = limits.buffers + count * limits.saved_states
-
-  // Each worker may have a slab that's only partly used.
-  slab_count = (total_room + count * overhead(usual_size)) / slab_size + count
-  workers = Crew.new(count, number => {
-    pending = Calendar.new(u32(model.states.size), usual_size, slab_count, first)
+  var budget = Budget<State, Message, Output>.new(limits, count, first)
+  var workers = Crew.new(count, number => {
+    pending = budget.new_calendar(u32(model.states.size), first)
     Worker<State, Message, Output>.new(
       model, partition, number, limits.saved_states, pending, first,
     )
   })
 
-  var coordinator = Coordinator {
+  budget.open(edit workers, partition, model.pending, leader: partition.owner(first.to))
+  for envelope in model.pending {
+    workers.at(partition.owner(envelope.to)).pending.insert(envelope)
+  }
+
+  workers.each((edit worker) => worker.find_floor(Stamp.at(first.stamp.time + 1)))
+  Coordinator {
     limits,
     lookahead: model.lookahead,
     pause: Stamp.at(pause),
@@ -79,30 +74,11 @@ pub fn Coordinator.new(
     merger: Merger<Output>.new(count, limits.saved_states),
     in_transit: List.filled(count, workers.at(0).outgoing),
     workers,
-    spare_slabs: Shelf.full(slab_count, first),
-    overhead: overhead(usual_size),
-    total_room,
-    needs: List.filled(count, overhead(usual_size)),
-    allowances: List.filled(count, Allowance {}),
-    start_count: model.pending.size,
+    budget,
     loads: List.filled(count, 0),
     handled: List.filled(count, 0),
     goals: List.filled(count, 0),
   }
-
-  for envelope in model.pending { coordinator.needs[partition.owner(envelope.to)] += 1 }
-  coordinator.share_slabs(none)
-  for envelope in model.pending {
-    coordinator.workers.at(partition.owner(envelope.to)).pending.insert(envelope)
-  }
-
-  coordinator.workers.each((edit worker) => worker.find_floor(Stamp.at(first.stamp.time + 1)))
-
-  // An event's own buffer is free again once it's been handled, so one is kept out of the credit.
-  // That leaves a debt if the starting events fill them all, which the first event has to pay off.
-  credit = limits.buffers - 1 - model.pending.size
-  coordinator.workers.at(partition.owner(first.to)).allowance.credit = credit
-  coordinator
 }
 
 // Runs to the pause, or else to just before an event that doesn't fit. Either way, nothing is left
@@ -132,17 +108,17 @@ pub fn Coordinator.run_rounds<State: Plain, Message: Plain, Output: Plain, E>(
     if gvt == previous {
       sends = rehearsed else @workers.at(leader).rehearse(gvt, handle)
       rehearsed = sends
-      shortage = @find_shortage(gvt, sends)
+      shortage = @budget.find_shortage(@workers, gvt.time, sends)
       if shortage is none {
-        orders.cancelback = @unblock(leader, sends, free)
+        orders.cancelback = @budget.unblock(edit @workers, leader, sends, free)
         @statistics.cancelbacks += Int(orders.cancelback is not none)
       } else {
-        @share_allowance(leader, free)  // The mail needs its slabs.
+        @budget.share(edit @workers, leader, free)  // The mail needs its slabs.
         orders.cancelback = :everything
       }
     } else {
       rehearsed = none
-      @share_allowance(leader, free)
+      @budget.share(edit @workers, leader, free)
       if @is_unbalanced(free) { orders.cancelback = :everything }
     }
 
@@ -150,7 +126,8 @@ pub fn Coordinator.run_rounds<State: Plain, Message: Plain, Output: Plain, E>(
     @finish_round(orders, release)
     if orders.cancelback == :everything {
       // Another round delivers the anti-messages.
-      @share_allowance(leader, @hand_over_mail())
+      still_free = @hand_over_mail()
+      @budget.share(edit @workers, leader, still_free)
       run_workers(edit self, orders)
       @finish_round(orders, release)
       if shortage is not none { return shortage }
@@ -260,7 +237,7 @@ fn Coordinator.needs_threads(self, orders: Orders) -> Bool {
 // few moves come sooner, since they gain the most.
 fn Coordinator.is_unbalanced(self, free: Size) -> Bool {
   waited = (@loads.max() else panic("there are workers")) - @loads.sum() / @workers.size
-  messages = @total_room - free
+  messages = @budget.total_room - free
   instalments = 1 + messages / (4 * (free + 1))
 
   // The saved states that are in use count among the messages. Spare ones add nothing to the cost.
@@ -288,13 +265,11 @@ fn Coordinator.rebalance(edit self) {
       (edit giver, edit taker) => giver.give_processes(edit taker, (now - was).abs()),
     )
 
-    // The taker can only have the giver's slabs once they're empty. Sharing slabs takes time for
-    // each spare buffer, so it's only done if the taker may need them.
+    // The taker can only have the giver's slabs once they're empty, so this may take instalments.
     var is_done = false
     while not is_done {
-      for each in 0..@workers.size { @needs[each] = @workers.at(each).messages_held() + @overhead }
-      if @room_of(to) < @workers.at(from).pending.size { @share_slabs(to) }
-      room = @room_of(to)
+      wanted = @workers.at(from).pending.size
+      room = @budget.find_room(edit @workers, to, wanted)
       @workers.edit_two(from, to, (edit giver, edit taker) => {
         is_done = giver.pending.hand_over(edit taker.pending, moving, room)
       })
@@ -308,90 +283,12 @@ fn Coordinator.hand_over_mail(edit self) -> Size {
     swap(edit @in_transit[number], edit @workers.at(number).outgoing)
   }
 
-  // The result's type checks, in every round, that no more messages exist than there's room for.
-  var free = @total_room
-  for number in 0..@workers.size {
-    held =
-      @workers.at(number).messages_held() + @in_transit.sum(bag => bag.messages_for(number).size)
-    @needs[number] = held + @overhead
-    free -= held
-  }
-
-  free
-}
-
-// Once no speculation is using credit, what's left is exactly what a sequential run has free at the
-// event at GVT, which sends `sends` messages. So a shortage is never the fault of speculation.
-fn Coordinator.find_shortage(self, gvt: Stamp, sends: Size) -> Shortage? {
-  missing = sends - 1 - @workers.sum(worker => worker.allowance.credit)
-  if missing <= 0 or @workers.sum(worker => worker.speculation.growth) != 0 { return none }
-  Shortage { time: gvt.time, needed: @limits.buffers + missing, buffers: @limits.buffers }
-}
-
-// Makes room for the event at GVT, which sends `sends` messages, or returns the cancelback that's
-// needed first. That may take several rounds, but nothing is handled meanwhile.
-fn Coordinator.unblock(edit self, leader: Int, sends: Size, free: Size) -> Cancelback? {
-  credit = @workers.sum(worker => worker.allowance.credit)
-  @workers.each((edit worker) => worker.allowance = Allowance {})
-  if @is_short_of_slabs(0) or @room_of(leader) < min(sends, free) { @share_slabs(leader) }
-  @workers.at(leader).allowance = Allowance { credit, room: min(@room_of(leader), free) }
-  if sends - 1 > credit { return :half_of_growth }
-  if sends > free or not @workers.at(leader).can_record(sends) { :half } else { none }
-}
-
-// A send uses up some room, which is backed both by the sender's slabs and by what's free in all.
-// So mail always fits. A debt stays with the worker that has it.
-fn Coordinator.share_allowance(edit self, leader: Int, free: Size) {
-  fair_room = free / @workers.size
-  if @is_short_of_slabs(min(fair_room / 2, @limits.saved_states)) { @share_slabs(none) }
-
-  for number in 0..@workers.size {
-    credit = @workers.at(number).allowance.credit
-    @allowances[number] = Allowance { credit, room: @room_of(number) }
-  }
-
-  share_out(edit @allowances, leader, free)
-  for number, allowance in @allowances { @workers.at(number).allowance = allowance }
-}
-
-inline fn Coordinator.room_of(self, number: Int) -> Int {
-  @workers.at(number).pending.slab_count() * slab_size - @needs[number]
-}
-
-inline fn Coordinator.is_short_of_slabs(self, room: Int) -> Bool {
-  for number in 0..@workers.size {
-    if @room_of(number) < room { return true }
-  }
-
-  false
-}
-
-// Gives each worker the slabs that it needs. The rest go to `favorite`, or else are shared evenly.
-fn Coordinator.share_slabs(edit self, favorite: Int?) {
-  count = @workers.size
-  extra = @spare_slabs.size
-    + @workers.sum(worker => worker.pending.slab_count())
-    - @needs.sum(need => need.ceil_div(slab_size))
-  for is_giving in [false, true] {
-    for number, need in @needs {
-      share = match favorite {
-        some(chosen) => if number == chosen { extra } else { 0 }
-        none => extra / count
-      }
-
-      slabs = need.ceil_div(slab_size) + share
-      edit pending = @workers.at(number).pending
-      pending.shrink_to(slabs, edit @spare_slabs)
-      while is_giving and pending.slab_count() < slabs {
-        pending.add(@spare_slabs.pop() else panic("there are slabs for all the buffers"))
-      }
-    }
-  }
+  @budget.take_stock(@workers, @in_transit)
 }
 
 // Returns the keys for the output from `previous` up to `gvt`.
 fn Coordinator.layout(self, previous: Stamp, gvt: Stamp) -> Layout {
-  var latest = previous.time, depth: u32 = 0, serial = @start_count
+  var latest = previous.time, depth: u32 = 0, serial = 0
   for number in 0..@workers.size {
     worker = @workers.at(number)
     latest = max(latest, worker.latest_time)
@@ -450,8 +347,7 @@ pub fn Coordinator.into_ending(take self, stop: Stop) -> Ending<State, Message> 
   @workers.each((edit worker) => worker.pending.empty_into(edit waiting))
 
   // The states can have the buffers' memory.
-  @workers.each((edit worker) => worker.pending.shrink_to(0, edit @spare_slabs))
-  @spare_slabs = Shelf.empty(0)
+  @budget.close(edit @workers)
 
   var states = List<State>(), earliest_dropped = none_dropped
   states.reserve_exact(@partition.processes())

@@ -93,6 +93,7 @@ fn audit(
   coordinator: Coordinator<u64, Token, Entry>,
   orders: Orders,
   expected: plain_model.Outcome,
+  start_count: Size,
   final: Int,
 ) {
   var credit = 0, room = 0
@@ -115,15 +116,15 @@ fn audit(
     }
 
     expect stamps.all(stamp => not stamp.is_before(orders.gvt))
-    expect worker.allowance.room <= coordinator.room_of(number)
+    expect worker.allowance.room <= coordinator.budget.room_of(coordinator.workers, number)
     credit += worker.allowance.credit + worker.speculation.growth
     room += worker.allowance.room + worker.speculation.steps
   }
 
   // The credit, spent or not, is just what a sequential run has free after the same events.
-  in_use = if final == 0 { coordinator.start_count + 1 } else { expected.buffers[final - 1] }
+  in_use = if final == 0 { start_count + 1 } else { expected.buffers[final - 1] }
   expect credit == coordinator.limits.buffers - in_use
-  expect room <= coordinator.total_room
+  expect room <= coordinator.budget.total_room
 }
 
 type Threads = Int where 2 <= it <= 5
@@ -160,7 +161,7 @@ test "in every round, nothing is left before GVT, and the credit and the room ad
       expect expected.log[final..].all(entry => entry.time >= gvt.time)
       expect not orders.gvt.is_before(gvt)
       gvt = orders.gvt
-      audit(same, orders, expected, final)
+      audit(same, orders, expected, model.pending.size, final)
       same.run_workers(
         orders,
         (edit state, event, edit outbox) => world.handle(edit state, event, edit outbox),
