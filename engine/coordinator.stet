@@ -1,6 +1,7 @@
 // Runs the workers in rounds. Within a round they share nothing that changes, so they need no
-// locks. Between rounds, this releases what's become final, finds global virtual time (GVT), hands
-// over the mail and shares out the free buffers.
+// locks. Between rounds, this releases what's become final, finds global virtual time (GVT) and
+// hands over the mail. It has the budget share out the memory, and the balancer move processes.
+import ./balancer { Balancer }
 import ./budget { Budget }
 import ./crew { Crew }
 import ./errors { Shortage }
@@ -8,15 +9,14 @@ import ./event { Envelope, Event, Stamp, Time, earlier, none_dropped }
 import ./finals { Merger }
 import ./layout { Extent, Layout }
 import ./leash { Leash }
-import ./limits { Limits, usual_saved_states }
+import ./limits { Limits }
 import ./mailbag { Mailbag }
 import ./outbox { Outbox }
 import ./partition { Partition }
 import ./results { Statistics }
-import ./scale { Range }
 import ./simulation { Ending, Simulation, Stop }
 import ./window { Activity, Window, cautious_end }
-import ./worker { Cancelback, Orders, Tally, Worker, reach }
+import ./worker { Orders, Tally, Worker, reach }
 
 // Collecting this many takes less time than starting a parallel loop.
 const few_fossils = 32
@@ -33,10 +33,7 @@ pub type Coordinator<State: Plain, Message: Plain, Output: Plain> {
   workers: Crew<Worker<State, Message, Output>>,
   in_transit: List<Mailbag<Message>>,  // From each worker, while they're being delivered.
   budget: Budget<State, Message, Output>,
-  loads: List<Int>,    // The events that each worker has handled since processes last moved.
-  handled: List<Int>,  // And in all.
-  goals: List<Int>,    // Scratch space for moving them.
-  moves: Int = 0,
+  balancer: Balancer,
   tally: Tally = Tally {},
   pub readonly statistics: Statistics = Statistics {},
 }
@@ -75,9 +72,7 @@ pub fn Coordinator.new(
     in_transit: List.filled(count, workers.at(0).outgoing),
     workers,
     budget,
-    loads: List.filled(count, 0),
-    handled: List.filled(count, 0),
-    goals: List.filled(count, 0),
+    balancer: Balancer.new(count, limits.saved_states),
   }
 }
 
@@ -101,44 +96,69 @@ pub fn Coordinator.run_rounds<State: Plain, Message: Plain, Output: Plain, E>(
     end = @choose_end(gvt, leader)
     var orders = Orders { gvt, end, layout: @layout(previous, gvt) }
     free = @hand_over_mail()
-    var shortage: Shortage? = none
 
     // An event at GVT can't be undone, so only a failure or a lack of memory keeps GVT where it
-    // was. The first event is checked in the same way, for the sake of the debt.
+    // was. The first event is checked in the same way, for the sake of the budget's debt.
     if gvt == previous {
       sends = rehearsed else @workers.at(leader).rehearse(gvt, handle)
       rehearsed = sends
-      shortage = @budget.find_shortage(@workers, gvt.time, sends)
-      if shortage is none {
-        orders.cancelback = @budget.unblock(edit @workers, leader, sends, free)
-        @statistics.cancelbacks += Int(orders.cancelback is not none)
-      } else {
+      if @budget.find_shortage(@workers, gvt.time, sends) is some(shortage) {
         @budget.share(edit @workers, leader, free)  // The mail needs its slabs.
-        orders.cancelback = :everything
+        @undo_speculation(orders, leader, release, run_workers)
+        return shortage
       }
+
+      orders.cancelback = @budget.unblock(edit @workers, leader, sends, free)
+      @statistics.cancelbacks += Int(orders.cancelback is not none)
+      @run_round(orders, release, run_workers)
     } else {
       rehearsed = none
       @budget.share(edit @workers, leader, free)
-      if @is_unbalanced(free) { orders.cancelback = :everything }
-    }
-
-    run_workers(edit self, orders)
-    @finish_round(orders, release)
-    if orders.cancelback == :everything {
-      // Another round delivers the anti-messages.
-      still_free = @hand_over_mail()
-      @budget.share(edit @workers, leader, still_free)
-      run_workers(edit self, orders)
-      @finish_round(orders, release)
-      if shortage is not none { return shortage }
-      @rebalance()
-      @workers.each((edit worker) => worker.find_floor(end))
+      if @balancer.is_due(@partition.processes(), @budget.total_room - free, free) {
+        @undo_speculation(orders, leader, release, run_workers)
+        @balancer.rebalance(edit @partition, edit @workers, edit @budget)
+        @workers.each((edit worker) => worker.find_floor(end))
+      } else {
+        @run_round(orders, release, run_workers)
+      }
     }
 
     previous = gvt
   }
 
   none
+}
+
+// Has the workers carry out their orders, and then releases the output that's become final.
+fn Coordinator.run_round<State: Plain, Message: Plain, Output: Plain, E>(
+  edit self,
+  orders: Orders,
+  release: fn(Output) fails E,
+  run_workers: fn(edit Coordinator<State, Message, Output>, Orders),
+) fails E {
+  run_workers(edit self, orders)
+  @swap_finals()
+  @merger.release_all(orders.layout, release)
+  @swap_finals()
+
+  // Undoing everything says nothing about whether the window is too wide.
+  @count_round(is_typical: orders.cancelback != :everything)
+}
+
+// Leaves nothing speculative or in transit. One round undoes all that isn't final, and another
+// delivers the anti-messages.
+fn Coordinator.undo_speculation<State: Plain, Message: Plain, Output: Plain, E>(
+  edit self,
+  orders: Orders,
+  leader: Int,
+  release: fn(Output) fails E,
+  run_workers: fn(edit Coordinator<State, Message, Output>, Orders),
+) fails E {
+  undo = Orders { ..orders, cancelback: :everything }
+  @run_round(undo, release, run_workers)
+  free = @hand_over_mail()
+  @budget.share(edit @workers, leader, free)
+  @run_round(undo, release, run_workers)
 }
 
 // Returns GVT and the *leader*, which is the worker that has the earliest pending event.
@@ -206,17 +226,6 @@ pub fn Coordinator.run_workers_in_turn<State: Plain, Message: Plain, Output: Pla
   @workers.each((edit worker) => worker.run_round(orders, @partition, @in_transit, handle))
 }
 
-fn Coordinator.finish_round<State: Plain, Message: Plain, Output: Plain, E>(
-  edit self,
-  orders: Orders,
-  release: fn(Output) fails E,
-) fails E {
-  @swap_finals()
-  @merger.release_all(orders.layout, release)
-  @swap_finals()
-  @count_round(orders.cancelback != :everything)
-}
-
 // Whether more than one worker has anything much to do in a round. Only speed depends on this.
 fn Coordinator.needs_threads(self, orders: Orders) -> Bool {
   claim never allocates
@@ -231,50 +240,6 @@ fn Coordinator.needs_threads(self, orders: Orders) -> Bool {
   }
 
   false
-}
-
-// Whether waiting for the busiest worker has cost more than moving some processes would. The first
-// few moves come sooner, since they gain the most.
-fn Coordinator.is_unbalanced(self, free: Size) -> Bool {
-  waited = (@loads.max() else panic("there are workers")) - @loads.sum() / @workers.size
-  messages = @budget.total_room - free
-  instalments = 1 + messages / (4 * (free + 1))
-
-  // The saved states that are in use count among the messages. Spare ones add nothing to the cost.
-  restart = min(@limits.saved_states, usual_saved_states)
-  cost = i128(messages / 2) * instalments + @partition.processes() / 8 + restart
-  waited > cost * min(@moves + 1, 8)
-}
-
-// Moves processes from the busier workers to their neighbors. Nothing may be speculative.
-fn Coordinator.rebalance(edit self) {
-  @partition.find_goals(@loads, edit @goals)
-  @loads.fill(0)
-  @moves += 1
-  for number in 1..@workers.size {
-    was = @partition.start(number)
-    @partition.move_start(number, @goals[number])
-    now = @partition.start(number)
-    if now == was { continue }
-
-    (from, to) = if now > was { (number, number - 1) } else { (number - 1, number) }
-    moving = Range { low: min(was, now), high: max(was, now) - 1 }
-    @workers.edit_two(
-      from,
-      to,
-      (edit giver, edit taker) => giver.give_processes(edit taker, (now - was).abs()),
-    )
-
-    // The taker can only have the giver's slabs once they're empty, so this may take instalments.
-    var is_done = false
-    while not is_done {
-      wanted = @workers.at(from).pending.size
-      room = @budget.find_room(edit @workers, to, wanted)
-      @workers.edit_two(from, to, (edit giver, edit taker) => {
-        is_done = giver.pending.hand_over(edit taker.pending, moving, room)
-      })
-    }
-  }
 }
 
 // Returns how much room is free.
@@ -326,10 +291,7 @@ fn Coordinator.count_round(edit self, is_typical: Bool) {
   @window.count_final(final - replace(edit @statistics.events, final))
   @statistics.rounds += 1
   (@statistics.rolled_back, @statistics.anti_messages) = (@tally.undone, @tally.anti_messages)
-  for number in 0..@workers.size {
-    handled = @workers.at(number).tally.handled
-    @loads[number] += handled - replace(edit @handled[number], handled)
-  }
+  for number in 0..@workers.size { @balancer.count(number, @workers.at(number).tally.handled) }
 
   if not is_typical { return }
   @window.update(Activity {

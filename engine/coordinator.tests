@@ -38,8 +38,12 @@ test "spare buffers stay where they are when processes move" (buffers: SpareBuff
   limits = Limits { threads: 2, buffers }
   var coordinator = Coordinator<Int, Int, Int>.new(model, limits, model.until, model.pending[0])
   slabs = coordinator.workers.at(0).pending.slab_count()
-  coordinator.loads[1] = 100
-  coordinator.rebalance()
+  coordinator.balancer.count(worker: 1, handled: 100)
+  coordinator.balancer.rebalance(
+    edit coordinator.partition,
+    edit coordinator.workers,
+    edit coordinator.budget,
+  )
   expect coordinator.workers.at(0).pending.size == 30
   expect coordinator.workers.at(0).pending.slab_count() == slabs
 }
@@ -65,7 +69,7 @@ fn measure_effort(barges: Size, stride: Size, closings: Size, saved_states: Capa
     },
   )
 
-  Effort { moves: coordinator.moves, threaded_rounds }
+  Effort { moves: coordinator.balancer.moves, threaded_rounds }
 }
 
 fn shuttle(edit _state: Int, event: Event<Int>, edit outbox: Outbox<Int>) -> Int? {

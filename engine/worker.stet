@@ -21,8 +21,11 @@ data Process<State: Plain> { state: State, newest_step: Int = no_step }
 
 pub data Tally { handled: Int = 0, undone: Int = 0, anti_messages: Int = 0, stragglers: Int = 0 }
 
-// What's rolled back to free credit, to free anything else, or so that processes can move.
-pub type Cancelback = half_of_growth | half | everything
+// Which of the steps that aren't final a worker has to undo.
+pub type Cancelback =
+  | half_of_growth  // The later half of those that spent credit.
+  | half            // The later half, which frees room and saved states.
+  | everything
 
 pub data Orders {
   gvt: Stamp,
