@@ -16,8 +16,8 @@ pub type Outbox<Message: Plain> {
   origin: u32 = 0,
   first_send: Int = 0,
   internal next_serial: Int = 0,
-  // When the earliest message that it has dropped was due. Whoever undoes events puts this back.
-  internal earliest_dropped: Time = none_dropped,
+  // When the earliest message that it has dropped was due, of those that haven't been reported.
+  earliest_dropped: Time = none_dropped,
   soonest: Int = Int.max_value(),  // The earliest time of a message in this burst of events.
 } where process_count <= max_processes
 
@@ -66,8 +66,18 @@ internal inline fn Outbox.open(edit self, cause: Envelope<Message>) {
 // How many messages the latest event has sent.
 internal inline fn Outbox.send_count(self) -> Int { @next_serial - @first_send }
 
-// Drops those messages.
-internal inline fn Outbox.abandon(edit self) { @next_serial = @first_send }
+// Returns when the earliest message was due, of those that it has dropped since the last report.
+// Whoever may abandon an event has to have asked for one since the event before it.
+internal inline fn Outbox.report_dropped(edit self) -> Time {
+  claim result == old @earliest_dropped, @earliest_dropped == none_dropped
+
+  replace(edit @earliest_dropped, none_dropped)
+}
+
+// Forgets all that the latest event has sent, including what was dropped.
+internal inline fn Outbox.abandon(edit self) {
+  (@next_serial, @earliest_dropped) = (@first_send, none_dropped)
+}
 
 internal inline fn Outbox.sent(self, serial: Int) -> read Envelope<Message> {
   @ring[serial & (@ring.size - 1)]

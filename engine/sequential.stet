@@ -15,9 +15,9 @@ pub type Sequencer<State: Plain, Message: Plain> {
   outbox: Outbox<Message>,
   room: Size,  // How many messages the calendar can hold.
   end: Stamp,
-  // These two are from before the latest event, and are only saved to pause at a shortage.
+  // From before the latest event. It's only saved to pause at a shortage.
   state_before: Box<State>?,
-  dropped_before: Time = none_dropped,
+  earliest_dropped: Time = none_dropped,  // Of those that the outbox has reported.
   pub readonly events: Int = 0,
   pub readonly peak_buffers: Size,
   queued_serial: Int,  // The messages from this one on are still in the outbox.
@@ -71,11 +71,7 @@ pub fn Sequencer.run_in_room<State: Plain, Message: Plain, Output: Plain, E>(
   if @run_while_it_fits(handle, release, @room) { return none }
 
   too_large = @pending.batch.first().label()
-  if @state_before is some(saved) {
-    @states[too_large.to] = saved.value
-    @outbox.earliest_dropped = @dropped_before
-  }
-
+  if @state_before is some(saved) { @states[too_large.to] = saved.value }
   @outbox.abandon()
   queue_sends(@outbox, edit @queued_serial, edit @pending)
   Shortage { time: too_large.stamp.time, needed: @peak_buffers, buffers: @room }
@@ -120,9 +116,11 @@ simd fn Sequencer.run_while_it_fits<State: Plain, Message: Plain, Output: Plain,
     for i, next in burst.events {
       if next.stamp.prefix() >= fence { break }
       states.prefetch(burst.upcoming[i].to)
+
+      // If this event doesn't fit, it's undone. Other runs can leave the report until the end.
       if edit @state_before is some(saved) {
         saved.value = states[next.to]
-        @dropped_before = outbox.earliest_dropped
+        @earliest_dropped = min(@earliest_dropped, outbox.report_dropped())
       }
 
       outbox.open(next)
@@ -155,5 +153,6 @@ pub fn Sequencer.into_ending(take self, stop: Stop) -> Ending<State, Message> {
   var waiting = List<Envelope<Message>>()
   waiting.reserve_exact(@pending.size)
   @pending.empty_into(edit waiting)
-  Ending { stop, states: take @states, waiting, earliest_dropped: @outbox.earliest_dropped }
+  earliest_dropped = min(@earliest_dropped, @outbox.report_dropped())
+  Ending { stop, states: take @states, waiting, earliest_dropped }
 }

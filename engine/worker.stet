@@ -338,7 +338,6 @@ simd fn Worker.handle_burst<State: Plain, Message: Plain, Output: Plain, E>(
     step.state_before = process.state
     (step.first_send, step.send_count, step.is_undone) = (@outbox.next_serial, 1, false)
     @outbox.open(next)
-    @outbox.earliest_dropped = none_dropped  // Each step has its own, since it may be undone.
     step.output = handle(edit process.state, next.event(), edit @outbox) catch _ {
       is_blocked = true
       break
@@ -354,7 +353,7 @@ simd fn Worker.handle_burst<State: Plain, Message: Plain, Output: Plain, E>(
       if spare < 0 { @outbox.end_burst() }
     }
 
-    step.earliest_dropped = @outbox.earliest_dropped
+    step.earliest_dropped = @outbox.report_dropped()
     step.previous = replace(edit process.newest_step, first_step + i)
     handled = i + 1
     if @outbox.is_burst_over(burst.horizon) { break }
