@@ -5,6 +5,14 @@ import ./pool { Chain, Pool }
 import ./scale { Bounds }
 import ./sorter { Sorter, SorterCapacity }
 
+// The most events in a burst. This many messages still fit in the fastest cache.
+pub const max_burst = 192
+
+// A burst skips its bookkeeping for an event that sends the usual count of messages, which is 1. If
+// even those need it, the usual count is this instead. No event matches it, so one comparison does
+// for both cases.
+pub const no_usual_count = -1
+
 // How many events ahead a process's state is fetched.
 const fetch_ahead = 8
 

@@ -198,7 +198,7 @@ fn Coordinator.choose_end(edit self, gvt: Stamp, leader: Int) -> Stamp {
 
   if gvt.time >= @pause.time { return @pause }
   var setback: Time = 0
-  for number in 0..@workers.size { setback = max(setback, @workers.at(number).latest_setback()) }
+  for number in 0..@workers.size { setback = max(setback, @workers.at(number).latest_setback) }
   limit = earlier(@leash.advance(gvt.time, setback), @pause)
   if @limits.cautious { return earlier(cautious_end(gvt, @lookahead), limit) }
   earlier(@window.advance(gvt, @workers.at(leader).floor.time), limit)
@@ -257,7 +257,7 @@ fn Coordinator.layout(self, previous: Stamp, gvt: Stamp) -> Layout {
   for number in 0..@workers.size {
     worker = @workers.at(number)
     latest = max(latest, worker.latest_time)
-    depth = max(depth, worker.deepest)
+    depth = max(depth, worker.depth_bound)
     serial = max(serial, worker.next_serial())
   }
 

@@ -1,12 +1,10 @@
 // Runs a simulation in order on one thread, which defines what a parallel run has to give.
+import ./batch { max_burst, no_usual_count }
 import ./calendar { Calendar }
 import ./errors { Shortage }
 import ./event { Envelope, Event, Stamp, Time, none_dropped }
 import ./outbox { Outbox }
 import ./simulation { Ending, Simulation, Stop }
-
-// This many messages still fit in the fastest cache.
-const max_burst = 192
 
 // A run that's under way.
 pub type Sequencer<State: Plain, Message: Plain> {
@@ -112,7 +110,7 @@ simd fn Sequencer.run_while_it_fits<State: Plain, Message: Plain, Output: Plain,
     outbox.start_burst()
 
     // An event that sends one message changes no count, and only the first can set a peak.
-    usual_sends = if count < @peak_buffers { 1 } else { -1 }
+    usual_sends = if count < @peak_buffers { 1 } else { no_usual_count }
     for i, next in burst.events {
       if next.stamp.prefix() >= fence { break }
       states.prefetch(burst.upcoming[i].to)

@@ -1,8 +1,7 @@
 // The events with many sends whose work a worker has had to throw away, because they didn't fit,
 // failed or were undone. Such an event isn't tried again until it would fit, and after a few tries
-// it waits for GVT, where room is made for it. Of those with few sends, only the latest time is
-// kept, for the leash. Only speed depends on this.
-import ./event { Label, Stamp, Time, earlier }
+// it waits for GVT, where room is made for it. Only speed depends on this.
+import ./event { Label, Stamp, earlier }
 import ./stack { Stack }
 
 // Sending this many again costs little beside the rest of a round.
@@ -16,10 +15,7 @@ const places_per_class = 16
 
 data Setback { label: Label, sends: Int, tries: Int }
 
-pub type Setbacks {
-  entries: Stack<Setback>,
-  pub readonly latest_time: Time = 0,  // Of all the events that it's been told of.
-}
+pub type Setbacks { entries: Stack<Setback> }
 
 pub fn Setbacks.new(max_sends: Size, filler: Label) -> Setbacks {
   capacity = places_per_class * size_class(max_sends) + 1
@@ -31,7 +27,6 @@ fn size_class(sends: Int) -> Int { u64(max(sends - 1, 0) / few_sends).bit_width(
 
 // Takes an event whose `sends` messages have been thrown away.
 pub inline fn Setbacks.note(edit self, label: Label, sends: Int) {
-  @latest_time = max(@latest_time, label.stamp.time)
   if sends > few_sends { @add(label, sends) }
 }
 

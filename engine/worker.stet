@@ -2,6 +2,7 @@
 // to hear whether another worker has something earlier for it, and rolls back when it was wrong.
 import sorted
 import ./allowance { Allowance }
+import ./batch { max_burst, no_usual_count }
 import ./calendar { Calendar }
 import ./event { Envelope, Event, Label, Stamp, Time, none_dropped }
 import ./finals { Finals }
@@ -14,10 +15,13 @@ import ./setbacks { Setbacks }
 import ./simulation { Simulation }
 import ./stack { Stack }
 
-// This many messages still fit in the fastest cache.
-const max_burst = 192
-
 data Process<State: Plain> { state: State, newest_step: Int = no_step }
+
+// The processes that a worker has. A hot loop takes a copy, which can stay in registers.
+data Share { first: u32, size: Size }
+
+// A process before the first wraps around to a large number, so one comparison is enough.
+inline fn Share.has(self, process: u32) -> Bool { process -% @first < @size }
 
 pub data Tally { handled: Int = 0, undone: Int = 0, anti_messages: Int = 0, stragglers: Int = 0 }
 
@@ -58,7 +62,8 @@ pub type Worker<State: Plain, Message: Plain, Output: Plain> {
   pub readonly floor: Stamp = Stamp.last(),  // Nothing is pending before this.
   // No event that it has handled is later than the first, or deeper than the second.
   pub readonly latest_time: Time = 0,
-  pub readonly deepest: u32 = 0,
+  pub readonly depth_bound: u32 = 0,
+  pub readonly latest_setback: Time = 0,  // Of the events whose work it has thrown away.
   pub readonly earliest_dropped: Time = none_dropped,  // Of the steps that are final.
   setbacks: Setbacks,  // Among the fields above, it makes short rounds a few percent slower.
 }
@@ -104,9 +109,6 @@ pub fn Worker.add_states(self, edit states: List<State>) {
 pub inline fn Worker.messages_held(self) -> Int { @pending.size + @speculation.steps }
 
 pub inline fn Worker.next_serial(self) -> Int { @outbox.next_serial }
-
-// The time of the latest event whose work it has thrown away.
-pub inline fn Worker.latest_setback(self) -> Time { @setbacks.latest_time }
 
 pub inline fn Worker.has_fossils(self, gvt: Stamp, more_than: Size) -> Bool {
   @speculation.steps > more_than and @history.has_fossils(gvt, more_than)
@@ -320,7 +322,7 @@ simd fn Worker.handle_burst<State: Plain, Message: Plain, Output: Plain, E>(
   // There's room for each event to send one message, unless there's none at all. Only an event that
   // sends some other number has to be looked at.
   sends_left = serial_limit - @outbox.next_serial
-  usual_sends = if sends_left > 0 { 1 } else { -1 }
+  usual_sends = if sends_left > 0 { 1 } else { no_usual_count }
   first_step = @history.next
   edit steps = @history.blank_steps(min(room, sends_left.clamp(1, max_burst)))
   burst = @pending.batch.burst(steps.size)
@@ -362,11 +364,13 @@ simd fn Worker.handle_burst<State: Plain, Message: Plain, Output: Plain, E>(
   if is_blocked {
     @processes.items()[steps[handled].envelope.to - @first_process].state =
       steps[handled].state_before
-    @setbacks.note(steps[handled].envelope.label(), @outbox.send_count())
+    @note_setback(steps[handled].envelope.label(), @outbox.send_count())
     @outbox.abandon()
   }
 
-  @deepest |= u32(ranks >> 32)
+  // Merging the ranks' bits is cheaper than finding the greatest depth. It gives a bound that has
+  // just as many bits, and their number is all that a layout goes by.
+  @depth_bound |= u32(ranks >> 32)
   @history.record(handled)
   @pending.skip(handled)
   not is_blocked
@@ -375,13 +379,13 @@ simd fn Worker.handle_burst<State: Plain, Message: Plain, Output: Plain, E>(
 // Queues the messages for its own processes, from `first_serial` on, and lists the others.
 simd fn Worker.route(edit self, first_serial: Int) {
   count = @outbox.next_serial - first_serial
-  (first_process, process_count) = (@first_process, u64(@processes.size))
+  share = @share()
   if @is_traffic_local {
     @pending.insert_each_if(
       count,
       i => @outbox.sent(first_serial + i),
       (i, envelope) => {
-        is_own = u64(envelope.to -% first_process) < process_count
+        is_own = share.has(envelope.to)
         if not is_own { @outbound.push(first_serial + i) }
         is_own
       },
@@ -394,7 +398,7 @@ simd fn Worker.route(edit self, first_serial: Int) {
     for i in 0..count {
       own[own_count] = first_serial + i
       others[i - own_count] = first_serial + i
-      own_count += Int(u64(@outbox.sent(first_serial + i).to -% first_process) < process_count)
+      own_count += Int(share.has(@outbox.sent(first_serial + i).to))
     }
 
     @outbound.keep(count - own_count)
@@ -404,7 +408,7 @@ simd fn Worker.route(edit self, first_serial: Int) {
   if @outbox.is_burst_over(@history.frontier.time) {
     for serial in first_serial..first_serial + count {
       label = @outbox.sent(serial).label()
-      if @owns(label.to) { @make_way_for(label) }
+      if share.has(label.to) { @make_way_for(label) }
     }
 
     @finish_cascade()
@@ -439,8 +443,12 @@ inline fn Worker.last_free_serial(self) -> Int {
   oldest + @outbox.capacity()
 }
 
-inline fn Worker.owns(self, process: u32) -> Bool {
-  0 <= Int(process) - @first_process < @processes.size
+inline fn Worker.share(self) -> Share { Share { first: @first_process, size: @processes.size } }
+
+// Takes an event whose work, with its `sends` messages, has been thrown away.
+inline fn Worker.note_setback(edit self, label: Label, sends: Int) {
+  @latest_setback = max(@latest_setback, label.stamp.time)
+  @setbacks.note(label, sends)
 }
 
 // If a message that has arrived is a straggler, its process rolls back to before it.
@@ -485,8 +493,9 @@ fn Worker.roll_back(edit self, number: u32, from: Stamp) {
   claim @allowance.credit + @speculation.growth == old @allowance.credit + old @speculation.growth
 
   spec var latest = no_step
-  edit process = @processes.items()[number - @first_process]
+  share = @share()
   loop {
+    edit process = @processes.items()[number - @first_process]
     spec newest = process.newest_step
     step = @history.undo(edit process.newest_step, from) else break
     spec latest = newest
@@ -497,11 +506,10 @@ fn Worker.roll_back(edit self, number: u32, from: Stamp) {
     @allowance.credit += step.growth()
     @tally.undone += 1
     @tally.anti_messages += step.send_count
-    @setbacks.note(step.envelope.label(), step.send_count)
+    @note_setback(step.envelope.label(), step.send_count)
     for serial in step.first_send..step.first_send + step.send_count {
       label = @outbox.sent(serial).label()
-      is_own = 0 <= Int(label.to) - @first_process < @processes.size
-      if is_own { @work_list.push(serial) } else { @outgoing.post_anti_message(label) }
+      if share.has(label.to) { @work_list.push(serial) } else { @outgoing.post_anti_message(label) }
     }
   }
 }
