@@ -24,7 +24,10 @@ test "a batch agrees with a sorted list" (seed: u32, size: u8, bits: Bits) {
   var pool = Pool<Int>.new(1), batch = Batch<Int>.new(256, filler)
   pool.add(Slab.new(filler))
   for serial in reverse 0..=Int(size) { model.push(any_envelope(edit rng, bits, serial)) }
-  for envelope in model { pool.append(edit chain, envelope) }
+  for envelope in model {
+    pool.append(edit chain, envelope, () => {})
+  }
+
   batch.load(pool, chain, none)
   model = in_order(model)
 
@@ -66,7 +69,10 @@ test "a batch is sorted even if some messages are deeper than its bounds say" (
 
   var pool = Pool<Int>.new(1), batch = Batch<Int>.new(256, model[0])
   pool.add(Slab.new(model[0]))
-  for envelope in model { pool.append(edit chain, envelope) }
+  for envelope in model {
+    pool.append(edit chain, envelope, () => {})
+  }
+
   batch.load(pool, chain, Bounds {
     times: Range { low: 0, high: 3 },
     depths: Range { low: 0, high: 0 },

@@ -6,18 +6,16 @@
 // - the batch, in order.
 import sorted
 import ./batch { Batch }
-import ./day_set { DaySet, max_days }
+import ./chains { Chains, far, first_day, max_segments }
+import ./day_set { max_days }
 import ./event { Envelope, Stamp, Time }
-import ./pool { Chain, Pool, Shelf, Slab, page_size, slab_size }
+import ./pool { Pool, Shelf, Slab, page_size, slab_size }
 import ./scale { Bounds, Range }
 import ./sorter { SorterCapacity, max_capacity }
 
 const max_day_bits = 50  // So the end of the ring fits in a u64.
-const max_segments = 16
 
-// Places in `chains`. The latest segment is first.
-const far = max_segments
-const first_day = far + 1
+type DayBits = Int where 0 <= it <= max_day_bits
 
 // Rough costs, in nanoseconds.
 const day_cost = 150
@@ -27,23 +25,33 @@ const move_cost = 5
 // The time that's been lost since the last tuning, because days are too long or too short.
 data Waste { long_days: Int = 0, short_days: Int = 0 }
 
+// The days that the ring covers, numbered from time 0. A hot loop takes a copy, which can stay in
+// registers while it writes to the calendar.
+data Ring { first: Int, day_bits: DayBits, day_count: Size }
+
+// Returns the place of the chain for `time`, unless that's before the ring or beyond it.
+inline fn Ring.place_for(self, time: Time) -> Int? {
+  day = time >> @day_bits
+  if 0 <= day - @first < @day_count { first_day + @position(day) } else { none }
+}
+
+inline fn Ring.position(self, day: Int) -> Int { day & (@day_count - 1) }
+
 pub type Calendar<Message: Plain> {
   internal batch: Batch<Message>,
   pool: Pool<Message>,
-  chains: List<Chain>,
   usual_size: Size,
   process_count: u32,
   // Nothing in a segment is before its floor, and everything in the earlier ones is.
   floors: [Stamp; max_segments],
   earliest_segment: Int where 0 <= it < max_segments = 0,
   day_count: Size,  // A power of two.
-  day_bits: Int where 0 <= it <= max_day_bits = 0,
+  day_bits: DayBits = 0,
   tomorrow: u64 = 0,  // When the ring starts.
   far_floor: Time = Int.max_value(),
   waste: Waste = Waste {},
   pub readonly size: Int = 0,
-  // The ring's chains that have messages. A long ring may be nearly empty, so it's never searched.
-  busy_days: DaySet = DaySet.new(),
+  chains: Chains,
 }
 
 // Returns an empty calendar, which has no room until it's given slabs.
@@ -57,7 +65,7 @@ pub fn Calendar.new(
   Calendar {
     batch: Batch.new(batch_for(usual_size), filler),
     pool: Pool.new(max_slabs),
-    chains: List.filled(first_day + day_count, Chain {}),
+    chains: Chains.new(day_count),
     usual_size,
     process_count,
     floors: [Stamp.last(); max_segments],
@@ -85,7 +93,7 @@ pub fn Calendar.make_room(edit self, size: Size, filler: Envelope<Message>) {
     @start_over(@day_bits)
     @usual_size = max(size, 2 * @usual_size)
     @day_count = days_for(@usual_size)
-    @chains.grow_to(first_day + @day_count, Chain {})
+    @chains.grow_to(@day_count)
     @batch = Batch.new(batch_for(@usual_size), filler)
   }
 
@@ -98,7 +106,7 @@ pub fn Calendar.add(edit self, take slab: Slab<Message>) { @pool.add(slab) }
 
 // Gives all but `keep` slabs to `spare`.
 pub fn Calendar.shrink_to(edit self, keep: Size, edit spare: Shelf<Message>) {
-  @pool.shrink_to(keep, edit @chains, edit spare)
+  @chains.pack(edit @pool, keep, edit spare)
 }
 
 pub fn Calendar.insert(edit self, envelope: Envelope<Message>) {
@@ -123,7 +131,7 @@ pub inline fn Calendar.insert_each_if(
   is_wanted: fn(Int, Envelope<Message>) -> Bool,
 ) {
   @size += count
-  (today, day_bits, day_count) = (Int(@tomorrow >> @day_bits), @day_bits, @day_count)
+  ring = @ring()
   for i in 0..count {
     envelope = envelope_at(i)
     if not is_wanted(i, envelope) {
@@ -131,10 +139,8 @@ pub inline fn Calendar.insert_each_if(
       continue
     }
 
-    day = envelope.stamp.time >> day_bits
-    if 0 <= day - today < day_count {
-      place = day & (day_count - 1)
-      @pool.append_and_tell(edit @chains[first_day + place], envelope, () => @busy_days.add(place))
+    if ring.place_for(envelope.stamp.time) is some(place) {
+      @chains.append(edit @pool, place, envelope)
     } else {
       @insert_outside_ring(envelope)
     }
@@ -158,14 +164,15 @@ pub inline fn Calendar.skip(edit self, count: Int) {
 pub fn Calendar.floor(self) -> Stamp {
   if not @batch.is_empty() { return @batch.first().stamp }
   for segment in reverse 0..=@earliest_segment {
-    if not @chains[segment].is_empty() { return @floors[segment] }
+    if not @chains.at(segment).is_empty() { return @floors[segment] }
   }
 
   if @size == 0 { return Stamp.last() }
-  today = Int(@tomorrow >> @day_bits)
-  start = today & (@day_count - 1)
-  busy = @busy_days.first_from(start) else @busy_days.first_from(0) else return Stamp.at(@far_floor)
-  day = today + ((busy - start) & (@day_count - 1))
+  ring = @ring()
+  start = ring.position(ring.first)
+  busy =
+    @chains.first_busy_day(start) else @chains.first_busy_day(0) else return Stamp.at(@far_floor)
+  day = ring.first + ring.position(busy - start)
   Stamp.at(min(day << @day_bits, @far_floor))
 }
 
@@ -182,18 +189,16 @@ pub fn Calendar.remove_each(edit self, count: Int, stamp_at: fn(Int) -> Stamp) -
       removed += Int(@batch.remove(stamp))
     } else if @near_chain(stamp) is some(at) {
       while end < count and @near_chain(stamp_at(end)) == at { end += 1 }
-      removed += @pool.remove_where(edit @chains[at], end - start, each => {
+      removed += @chains.remove_where(edit @pool, at, end - start, each => {
         is_among(each, start, end, stamp_at)
       })
-
-      @note_if_empty(at)
     }
 
     start = end
   }
 
   // A message stays in the far chain for a while after the ring has reached it.
-  removed += @pool.remove_where(edit @chains[far], count - removed, each => {
+  removed += @chains.remove_where(edit @pool, far, count - removed, each => {
     is_among(each, 0, count, stamp_at)
   })
 
@@ -224,19 +229,17 @@ pub fn Calendar.hand_over(
   var left = most
   var next: Int? = 0
   while next is some(at) {
-    edit chain = @chains[at]
-    @pool.drain(replace(edit chain, Chain {}), (edit pool, envelope) => {
+    @pool.drain(@chains.detach(at), (edit pool, envelope) => {
       is_leaving = processes.low <= envelope.to <= processes.high
       left -= Int(is_leaving)
       if is_leaving and left >= 0 {
         other.insert(envelope)
       } else {
-        pool.append(edit chain, envelope)
+        @chains.append(edit pool, at, envelope)
       }
     })
 
-    @note_if_empty(at)
-    next = @chain_after(at)
+    next = @chains.place_after(at)
   }
 
   @size -= most - max(left, 0)
@@ -246,35 +249,20 @@ pub fn Calendar.hand_over(
 // Moves all of its messages to the end of a list, in no particular order.
 pub fn Calendar.empty_into(edit self, edit envelopes: List<Envelope<Message>>) {
   if not @batch.is_empty() { @spill() }
-  for edit chain in @chains {
-    @pool.drain(replace(edit chain, Chain {}), (edit _, envelope) => envelopes.push(envelope))
+  for at in 0..@chains.count() {
+    @pool.drain(@chains.detach(at), (edit _, envelope) => envelopes.push(envelope))
   }
 
   @size = 0
-  @busy_days = DaySet.new()
 }
 
-// Returns the next place in `chains`, but skips the days that have no messages.
-fn Calendar.chain_after(self, at: Int) -> Int? {
-  if at < far { at + 1 } else { first_day + try @busy_days.first_from(at + 1 - first_day) }
+inline fn Calendar.ring(self) -> Ring {
+  Ring { first: Int(@tomorrow >> @day_bits), day_bits: @day_bits, day_count: @day_count }
 }
-
-// Takes a place in `chains` that has lost messages.
-inline fn Calendar.note_if_empty(edit self, at: Int) {
-  if at >= first_day and @chains[at].is_empty() { @busy_days.remove(at - first_day) }
-}
-
-inline fn Calendar.is_in_ring(self, time: Time) -> Bool {
-  // A time before tomorrow wraps around to a large number.
-  (u64(time) -% @tomorrow) >> @day_bits < u64(@day_count)
-}
-
-inline fn Calendar.day_chain(self, day: Int) -> Int { first_day + (day & (@day_count - 1)) }
 
 // The segment or the day that a stamp belongs in, unless it's beyond the ring.
 inline fn Calendar.near_chain(self, stamp: Stamp) -> Int? {
-  if u64(stamp.time) < @tomorrow { return @segment_for(stamp) }
-  if @is_in_ring(stamp.time) { @day_chain(stamp.time >> @day_bits) } else { none }
+  if u64(stamp.time) < @tomorrow { @segment_for(stamp) } else { @ring().place_for(stamp.time) }
 }
 
 inline fn Calendar.segment_for(self, stamp: Stamp) -> Int {
@@ -287,7 +275,7 @@ inline fn Calendar.insert_outside_ring(edit self, envelope: Envelope<Message>) {
   stamp = envelope.stamp
   if u64(stamp.time) >= @tomorrow {
     @far_floor = min(@far_floor, stamp.time)
-    @pool.append(edit @chains[far], envelope)
+    @chains.append(edit @pool, far, envelope)
     return
   }
 
@@ -304,25 +292,28 @@ inline fn Calendar.insert_outside_ring(edit self, envelope: Envelope<Message>) {
 
   segment = @segment_for(stamp)
   if stamp.is_before(@floors[segment]) { @floors[segment] = stamp }
-  @pool.append(edit @chains[segment], envelope)
+  @chains.append(edit @pool, segment, envelope)
 }
 
 // Puts the batch's messages back, to be sorted again.
 fn Calendar.spill(edit self) {
   @floors[@earliest_segment] = @batch.first().stamp
-  @batch.drain(envelope => @pool.append(edit @chains[@earliest_segment], envelope))
+  @batch.drain(envelope => @chains.append(edit @pool, @earliest_segment, envelope))
 }
 
 fn Calendar.refill(edit self, end: Stamp) {
-  if @waste.long_days + @waste.short_days > 4 * move_cost * (@size + @chains.size) { @tune() }
+  if @waste.long_days + @waste.short_days > 4 * move_cost * (@size + @chains.count()) { @tune() }
 
   var bounds: Bounds? = none
   loop {
-    while @earliest_segment > 0 and @chains[@earliest_segment].is_empty() { @earliest_segment -= 1 }
+    while @earliest_segment > 0 and @chains.at(@earliest_segment).is_empty() {
+      @earliest_segment -= 1
+    }
+
     floor = @floor()
     if not floor.is_before(end) { return }
 
-    chain = copy @chains[@earliest_segment]
+    chain = @chains.at(@earliest_segment)
     if chain.is_empty() {
       bounds = @start_day(floor.time)
     } else if chain.size() > @batch.capacity {
@@ -330,8 +321,7 @@ fn Calendar.refill(edit self, end: Stamp) {
       bounds = none
     } else {
       @batch.load(@pool, chain, bounds)
-      @pool.free(chain)
-      @chains[@earliest_segment] = Chain {}
+      @pool.free(@chains.detach(@earliest_segment))
       @floors[@earliest_segment] = Stamp.last()
       return
     }
@@ -341,13 +331,11 @@ fn Calendar.refill(edit self, end: Stamp) {
 // Moves on to the day that has `time`, given that no message is earlier.
 fn Calendar.start_day(edit self, time: Time) -> Bounds {
   day = time >> @day_bits
-  @waste.short_days += day_cost + min(day - Int(@tomorrow >> @day_bits), @day_count)
+  @waste.short_days += day_cost + min(day - @ring().first, @day_count)
   @tomorrow = u64(day) << @day_bits
   if @far_floor >> @day_bits == day { @search_far() }
 
-  at = @day_chain(day)
-  @chains[0] = replace(edit @chains[at], Chain {})
-  @note_if_empty(at)
+  @chains.make_segment(first_day + @ring().position(day), 0)
   @floors[0] = Stamp.at(time)
   @tomorrow += u64(1) << @day_bits
 
@@ -361,17 +349,14 @@ fn Calendar.start_day(edit self, time: Time) -> Bounds {
 
 // Moves the far messages that the ring now reaches into it.
 fn Calendar.search_far(edit self) {
-  searched = replace(edit @chains[far], Chain {})
+  searched = @chains.detach(far)
   @waste.short_days += move_cost * searched.size()
   @far_floor = Int.max_value()
-  (today, day_bits, day_count) = (Int(@tomorrow >> @day_bits), @day_bits, @day_count)
+  ring = @ring()
   @pool.drain(searched, (edit pool, envelope) => {
-    day = envelope.stamp.time >> day_bits
-    is_far = day - today >= day_count
-    @far_floor = min(@far_floor, if is_far { envelope.stamp.time } else { Int.max_value() })
-    at = if is_far { far } else { first_day + (day & (day_count - 1)) }
-    if not is_far { @busy_days.add(at - first_day) }
-    pool.append(edit @chains[at], envelope)
+    at = ring.place_for(envelope.stamp.time) else far
+    @far_floor = min(@far_floor, if at == far { envelope.stamp.time } else { Int.max_value() })
+    @chains.append(edit pool, at, envelope)
   })
 }
 
@@ -379,20 +364,19 @@ fn Calendar.search_far(edit self) {
 fn Calendar.split(edit self) {
   if @earliest_segment == max_segments - 1 {
     @move_chain(1, 0)
-    @chains.copy_items(2, 1, max_segments - 2)
+    for segment in 2..max_segments { @chains.make_segment(segment, segment - 1) }
     @floors.copy_items(1, 0, max_segments - 1)
-    @chains[max_segments - 1] = Chain {}
     @earliest_segment -= 1
   }
 
   later = @earliest_segment
-  whole = replace(edit @chains[later], Chain {})
+  whole = @chains.detach(later)
   var samples = [Stamp.first(); 15]
   @pool.sample(whole, edit samples)
   sorted.sort_unstable(edit samples, (a, b) => a.is_before(b))
   median = samples[7]
   @pool.drain(whole, (edit pool, envelope) => {
-    pool.append(edit @chains[later + Int(envelope.stamp.is_before(median))], envelope)
+    @chains.append(edit pool, later + Int(envelope.stamp.is_before(median)), envelope)
   })
 
   @floors[later + 1] = replace(edit @floors[later], median)
@@ -401,8 +385,8 @@ fn Calendar.split(edit self) {
 }
 
 fn Calendar.move_chain(edit self, from: Int, to: Int) {
-  moved = replace(edit @chains[from], Chain {})
-  @pool.drain(moved, (edit pool, envelope) => pool.append(edit @chains[to], envelope))
+  moved = @chains.detach(from)
+  @pool.drain(moved, (edit pool, envelope) => @chains.append(edit pool, to, envelope))
 }
 
 // Changes the length of a day if one kind of waste far outweighs the other. The batch is empty.
@@ -423,11 +407,10 @@ fn Calendar.tune(edit self) {
 fn Calendar.start_over(edit self, day_bits: Int) {
   if @size == 0 { return }
   @far_floor = @floor().time
-  for at in 0..@chains.size {
+  for at in 0..@chains.count() {
     if at != far { @move_chain(at, far) }
   }
 
-  @busy_days = DaySet.new()
   @earliest_segment = 0
   @day_bits = day_bits
   @tomorrow = u64(@far_floor) >> day_bits << day_bits

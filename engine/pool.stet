@@ -77,12 +77,9 @@ pub fn Pool.grow_to(edit self, count: Size, filler: Envelope<Message>) {
 
 pub inline fn Pool.slab_count(self) -> Size { @slabs.size }
 
-pub inline fn Pool.append(edit self, edit chain: Chain, envelope: Envelope<Message>) {
-  @append_and_tell(edit chain, envelope, () => {})
-}
-
-// Also calls `if_first` if the chain was empty. That's only tested once for each page.
-pub inline fn Pool.append_and_tell(
+// Adds a message, and calls `if_first` if the chain was empty. That's only tested once for each
+// page.
+pub inline fn Pool.append(
   edit self,
   edit chain: Chain,
   envelope: Envelope<Message>,

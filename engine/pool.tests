@@ -25,7 +25,7 @@ test "chains agree with lists while slabs come and go" (seed: u32) {
 
     (a, b) = (rng.below(3), rng.below(3))
     if lists[a].is_empty() or rng.below(8) < (if step < 500 { 7 } else { 1 }) {
-      pool.append(edit chains[a], numbered(step))
+      pool.append(edit chains[a], numbered(step), () => {})
       lists[a].push(step)
     } else if rng.below(10) > 0 {
       stamp = numbered(lists[a].swap_remove(rng.below(lists[a].size))).stamp
@@ -34,7 +34,7 @@ test "chains agree with lists while slabs come and go" (seed: u32) {
       }
     } else {
       drained = replace(edit chains[a], Chain {})
-      pool.drain(drained, (edit same, envelope) => same.append(edit chains[b], envelope))
+      pool.drain(drained, (edit same, envelope) => same.append(edit chains[b], envelope, () => {}))
       moved = lists[a].take()
       lists[b].append(moved)
     }
@@ -47,7 +47,10 @@ test "many messages are removed in one search, newest first" {
   var pool = Pool<Int>.new(1), chain = Chain {}
   pool.add(Slab.new(numbered(0)))
   all = List.filled_by(each(48, 49), serial => serial)
-  for serial in all { pool.append(edit chain, numbered(serial)) }
+  for serial in all {
+    pool.append(edit chain, numbered(serial), () => {})
+  }
+
   (spacing, most) = (each(1, 2, 16), each(0, 20, 99))
   gone = copy all.filter(serial => serial % spacing == 0).last_items(most)
   expect pool.remove_where(edit chain, most, stamp => stamp.serial % spacing == 0) == gone.size
@@ -59,7 +62,10 @@ test "samples are spread over a chain, and a freed chain's pages can be used aga
   pool.add(Slab.new(numbered(0)))
   for _ in 0..2 {
     var chain = Chain {}
-    for serial in 0..250 { pool.append(edit chain, numbered(serial)) }
+    for serial in 0..250 {
+      pool.append(edit chain, numbered(serial), () => {})
+    }
+
     pool.sample(chain, edit samples)
     expect samples.map(stamp => stamp.serial) == [0, 83, 166]
     pool.free(chain)
