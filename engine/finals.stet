@@ -29,7 +29,7 @@ pub fn Finals.new(worker: Int, capacity: Size) -> Finals<Output> {
 
 pub fn Finals.clear(edit self) { (@size, @sorted_size) = (0, 0) }
 
-// Adds an output, which has to be later than the others since the last `end_run`.
+// Adds an output, which has to be later than the others since the last `merge_new_keys`.
 pub inline fn Finals.add(edit self, layout: Layout, stamp: Stamp, output: Output) {
   @keys[@size] = layout.key(stamp, @first_address + @size)
   if not layout.is_exact { @stamps[@size] = stamp }
@@ -38,7 +38,7 @@ pub inline fn Finals.add(edit self, layout: Layout, stamp: Stamp, output: Output
 }
 
 // Merges the keys that have just been added with the earlier ones. Few of them overlap, as a rule.
-pub fn Finals.end_run(edit self) {
+pub fn Finals.merge_new_keys(edit self) {
   var older = replace(edit @sorted_size, @size)
   if older == 0 { return }
 
@@ -63,7 +63,7 @@ pub type Merger<Output: Plain> {
   keys: List<Int>,
   scratch: List<Int>,
   outputs: List<Output?>,  // By address.
-  bounds: List<Int>,       // Where each sorted run of `keys` starts, and where the last one ends.
+  bounds: List<Int>,       // Where each sorted part of `keys` starts, and where the last one ends.
 }
 
 pub fn Merger.new(workers: Size, capacity: Size) -> Merger<Output> {
@@ -112,26 +112,26 @@ fn Merger.break_ties(edit self, count: Size, layout: Layout) {
 
 // Puts every source's keys in `keys`, in order, and returns how many there are.
 fn Merger.merge_keys(edit self) -> Size {
-  var runs = 0, count = 0
+  var parts = 0, count = 0
   for source in @sources {
     if source.size == 0 { continue }
     @keys[count..count + source.size].copy_from(source.keys[..source.size])
     count += source.size
-    runs += 1
-    @bounds[runs] = count
+    parts += 1
+    @bounds[parts] = count
   }
 
-  while runs > 1 {
-    for pair in 0..runs.ceil_div(2) {
+  while parts > 1 {
+    for pair in 0..parts.ceil_div(2) {
       start = @bounds[2 * pair]
       middle = @bounds[2 * pair + 1]
-      end = @bounds[min(2 * pair + 2, runs)]
+      end = @bounds[min(2 * pair + 2, parts)]
       merge(@keys[start..middle], @keys[middle..end], edit @scratch[start..end])
       @bounds[pair + 1] = end
     }
 
     swap(edit @keys, edit @scratch)
-    runs = runs.ceil_div(2)
+    parts = parts.ceil_div(2)
   }
 
   count

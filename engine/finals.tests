@@ -28,7 +28,7 @@ test "output is released in order, however much of its stamps fits in a key" (
   for worker in 0..workers {
     var finals = Finals<Stamp>.new(worker, 100)
     for _ in 0..rng.below(5) {
-      var run = List<Stamp>()
+      var stint = List<Stamp>()
       for _ in 0..rng.below(26) {
         stamp = Stamp.new(
           time: first_time + any_field(edit rng, bits[0]),
@@ -38,13 +38,13 @@ test "output is released in order, however much of its stamps fits in a key" (
         )
 
         if not all.has(stamp) {
-          run.push(stamp)
+          stint.push(stamp)
           all.push(stamp)
         }
       }
 
-      for stamp in in_order(run) { finals.add(layout, stamp, stamp) }
-      finals.end_run()
+      for stamp in in_order(stint) { finals.add(layout, stamp, stamp) }
+      finals.merge_new_keys()
     }
 
     merger.sources[worker] = finals

@@ -1,8 +1,9 @@
 // What one worker has done that isn't final yet, with all that it takes to undo it.
 //
 // Steps are numbered in the order that they ran, and kept in a ring. Each process's are chained
-// from its newest, so that one process can roll back by itself. The steps of one round are a *run*,
-// and are in the order of their stamps. So fossil collection only looks at the start of each run.
+// from its newest, so that one process can roll back by itself. The steps of one round are
+// a *stint*, and are in the order of their stamps. So fossil collection only looks at the start of
+// each stint.
 import ./event { Envelope, Stamp, Time, none_dropped }
 import ./outbox { ring_size }
 import ./stack { Stack }
@@ -10,7 +11,7 @@ import ./stack { Stack }
 pub const no_step = -1
 
 // GVT is seldom more than a few rounds behind.
-const max_runs = 32
+const max_stints = 32
 
 pub type Capacity = Int where 1 <= it <= 0xffff_ffff
 
@@ -29,17 +30,17 @@ pub data Step<State: Plain, Message: Plain, Output: Plain> {
 // How many more messages exist because of it, if any.
 pub inline fn Step.growth(self) -> Int { max(Int(@send_count) - 1, 0) }
 
-data Run { start: Int, end: Int }
+data Stint { start: Int, end: Int }
 
 pub type History<State: Plain, Message: Plain, Output: Plain> {
   pub readonly capacity: Capacity,
   ring: List<Step<State, Message, Output>>,
-  runs: Stack<Run>,
+  stints: Stack<Stint>,
   pub readonly oldest: Int = 0,  // The steps before this one have been forgotten.
   pub readonly next: Int = 0,
   // No step from an earlier round is later than this. It's set by fossil collection.
   pub readonly frontier: Stamp = Stamp.first(),
-  run_start: Int = 0,
+  stint_start: Int = 0,
 }
 
 pub fn History.new(
@@ -47,7 +48,7 @@ pub fn History.new(
   filler: Step<State, Message, Output>,
 ) -> History<State, Message, Output> {
   ring = List.filled(ring_size(capacity), filler)
-  History { capacity, ring, runs: Stack.new(max_runs, Run { start: 0, end: 0 }) }
+  History { capacity, ring, stints: Stack.new(max_stints, Stint { start: 0, end: 0 }) }
 }
 
 pub inline fn History.step(self, number: Int) -> edit Step<State, Message, Output> {
@@ -56,10 +57,10 @@ pub inline fn History.step(self, number: Int) -> edit Step<State, Message, Outpu
 
 // How many more steps it can record, if it may use `capacity` places in all.
 pub inline fn History.room(self, capacity: Int) -> Int {
-  if @runs.room() == 0 { 0 } else { max(@oldest + capacity - @next, 0) }
+  if @stints.room() == 0 { 0 } else { max(@oldest + capacity - @next, 0) }
 }
 
-// Places for up to `most` new steps, which have to be later than the others in their run.
+// Places for up to `most` new steps, which have to be later than the others in their stint.
 pub inline fn History.blank_steps(self, most: Int) -> edit [Step<State, Message, Output>] {
   @ring[@next & (@ring.size - 1)..].first_items(most)
 }
@@ -67,9 +68,9 @@ pub inline fn History.blank_steps(self, most: Int) -> edit [Step<State, Message,
 // Keeps the first `count` of those.
 pub inline fn History.record(edit self, count: Int) { @next += count }
 
-pub fn History.end_run(edit self) {
-  if @run_start < @next {
-    @runs.push(Run { start: replace(edit @run_start, @next), end: @next })
+pub fn History.end_stint(edit self) {
+  if @stint_start < @next {
+    @stints.push(Stint { start: replace(edit @stint_start, @next), end: @next })
   }
 }
 
@@ -108,17 +109,18 @@ pub inline fn History.undo(
 
 // Visits the number of each step that's neither final nor undone.
 pub inline fn History.each(self, visit: fn(Int)) {
-  for run in @runs.items() {
-    for number in run.start..run.end {
+  for stint in @stints.items() {
+    for number in stint.start..stint.end {
       if not @step(number).is_undone { visit(number) }
     }
   }
 }
 
-// Whether any run has more than so many steps before `gvt`.
+// Whether any stint has more than so many steps before `gvt`.
 pub fn History.has_fossils(self, gvt: Stamp, more_than: Size) -> Bool {
-  @runs.items().any(run => {
-    run.start + more_than < run.end and @step(run.start + more_than).envelope.stamp.is_before(gvt)
+  @stints.items().any(stint => {
+    stint.start + more_than < stint.end
+      and @step(stint.start + more_than).envelope.stamp.is_before(gvt)
   })
 }
 
@@ -130,7 +132,7 @@ pub spec fn is_in_order<State: Plain, Message: Plain, Output: Plain>(
   }
 }
 
-// Returns how many of a run's steps are final.
+// Returns how many of a stint's steps are final.
 inline fn count_final<State: Plain, Message: Plain, Output: Plain>(
   steps: [Step<State, Message, Output>],
   gvt: Stamp,
@@ -151,8 +153,8 @@ pub inline fn History.collect_fossils(
 ) {
   var kept = 0
   @frontier = Stamp.first()
-  for at in 0..@runs.size {
-    var start = @runs.items()[at].start, end = @runs.items()[at].end
+  for at in 0..@stints.size {
+    var start = @stints.items()[at].start, end = @stints.items()[at].end
     while start < end {
       steps = @ring[start & (@ring.size - 1)..].first_items(end - start)
       final = count_final(steps, gvt)
@@ -166,10 +168,10 @@ pub inline fn History.collect_fossils(
     while @step(end - 1).is_undone { end -= 1 }
     latest = copy @step(end - 1).envelope.stamp
     if @frontier.is_before(latest) { @frontier = latest }
-    @runs.items()[kept] = Run { start, end }
+    @stints.items()[kept] = Stint { start, end }
     kept += 1
   }
 
-  @runs.truncate(kept)
-  @oldest = @runs.items().first()?.start else @next
+  @stints.truncate(kept)
+  @oldest = @stints.items().first()?.start else @next
 }

@@ -19,7 +19,7 @@ fn sample() -> Sample {
       sample.history.record(1)
     }
 
-    sample.history.end_run()
+    sample.history.end_stint()
   }
 
   sample
@@ -35,7 +35,7 @@ fn Sample.undo_all(edit self, process: Int, from: Int) -> List<(Int, Int)> {
   undone
 }
 
-// Returns the output that's become final, with a 0 after each run's.
+// Returns the output that's become final, with a 0 after each stint's.
 fn Sample.collect(edit self, gvt: Int) -> List<Int> {
   var outputs = List<Int>()
   @history.collect_fossils(Stamp.at(gvt), steps => {

@@ -1,4 +1,4 @@
-// Divides the processes among the workers, in runs of consecutive numbers.
+// Divides the processes among the workers, in ranges of consecutive numbers.
 
 // This is the most cores that a Stet program can use.
 pub type WorkerCount = Int where 1 <= it <= 256

@@ -237,7 +237,7 @@ simd fn collect<State: Plain, Message: Plain, Output: Plain>(
     if step.output is some(output) { finals.add(layout, step.envelope.stamp, output) }
   }
 
-  finals.end_run()
+  finals.merge_new_keys()
   speculation.steps -= count
   allowance.room += count
 }
@@ -298,7 +298,7 @@ fn Worker.speculate<State: Plain, Message: Plain, Output: Plain, E>(
     @latest_time = max(@latest_time, @history.step(@history.next - 1).envelope.stamp.time)
   }
 
-  @history.end_run()
+  @history.end_stint()
   @tally.handled += handled
   @speculation.steps += handled
   @allowance.room -= @outbox.next_serial - first_serial
