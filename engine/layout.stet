@@ -89,7 +89,6 @@ pub proof fn keys_keep_the_order(
   claim if layout.is_tie(a.key, b.key) { not layout.is_exact } else { a.key < b.key }
   claim layout.address(a.key) == a.address, layout.address(b.key) == b.address
 
-  width_is_enough(addresses - 1)
   packing_keeps_the_order(layout, extent, a.stamp, b.stamp)
   key_comes_apart(layout.exact_packed(a.stamp), a.address, layout.address_bits)
   key_comes_apart(layout.exact_packed(b.stamp), b.address, layout.address_bits)

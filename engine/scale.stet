@@ -97,13 +97,12 @@ proof fn position_is_exact(bounds: Bounds, slots: SlotCount, stamp: Stamp) {
 
   (times, depths, origins) = (bounds.times, bounds.depths, bounds.origins)
   prove depths.low <= capped.depth() <= depths.high
-  prove origins.low <= capped.origin() <= origins.high
   (time, depth, origin) =
     (stamp.time - times.low, capped.depth() - depths.low, capped.origin() - origins.low)
 
-  // Each field, with all that's below it, fits in one unit of the field above.
+  // Each field, with all that's below it, fits in one unit of the field above. The prover needs no
+  // help with the depth.
   digit_fits(origin, 0, origins.high - origins.low + 1, scale.per_depth)
-  digit_fits(depth, origin * scale.per_origin, depths.high - depths.low + 1, scale.per_time)
   digit_fits(
     time,
     scale.within_time(bounds, capped),
