@@ -84,7 +84,7 @@ pub fn Budget.close(edit self, edit workers: Crew<Worker<State, Message, Output>
 
 // Counts the messages that each worker holds or is about to be given, and returns how much room is
 // free. The result's type checks, in every round, that no more exist than there's room for.
-pub fn Budget.take_stock(
+pub inline fn Budget.take_stock(
   edit self,
   workers: Crew<Worker<State, Message, Output>>,
   in_transit: [Mailbag<Message>],

@@ -280,18 +280,19 @@ fn Coordinator.swap_finals(edit self) {
 }
 
 fn Coordinator.count_round(edit self, is_typical: Bool) {
-  before = replace(edit @tally, Tally {
-    handled: @workers.sum(worker => worker.tally.handled),
-    undone: @workers.sum(worker => worker.tally.undone),
-    anti_messages: @workers.sum(worker => worker.tally.anti_messages),
-    stragglers: @workers.sum(worker => worker.tally.stragglers),
-  })
+  var total = Tally {}, speculative = 0
+  for number in 0..@workers.size {
+    worker = @workers.at(number)
+    total.add(worker.tally)
+    speculative += worker.speculation.steps
+    @balancer.count(number, worker.tally.handled)
+  }
 
-  final = @tally.handled - @tally.undone - @workers.sum(worker => worker.speculation.steps)
+  before = replace(edit @tally, total)
+  final = @tally.handled - @tally.undone - speculative
   @window.count_final(final - replace(edit @statistics.events, final))
   @statistics.rounds += 1
   (@statistics.rolled_back, @statistics.anti_messages) = (@tally.undone, @tally.anti_messages)
-  for number in 0..@workers.size { @balancer.count(number, @workers.at(number).tally.handled) }
 
   if not is_typical { return }
   @window.update(Activity {

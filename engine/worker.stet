@@ -25,6 +25,13 @@ inline fn Share.has(self, process: u32) -> Bool { process -% @first < @size }
 
 pub data Tally { handled: Int = 0, undone: Int = 0, anti_messages: Int = 0, stragglers: Int = 0 }
 
+pub inline fn Tally.add(edit self, other: Tally) {
+  @handled += other.handled
+  @undone += other.undone
+  @anti_messages += other.anti_messages
+  @stragglers += other.stragglers
+}
+
 // Which of the steps that aren't final a worker has to undo.
 pub type Cancelback =
   | half_of_growth  // The later half of those that spent credit.
