@@ -71,7 +71,8 @@ test "a cautious run only makes the plain model's calls of the handler, and ends
 ) {
   peak = plain.run(world).peak_buffers
   for buffers in [peak + margin, peak, max(peak - 1, 0)] {
-    _ = witness.check(world, Limits { threads, buffers, saved_states })
+    expect witness.check(world, Limits { threads, buffers, saved_states }).is_short()
+      == (buffers < peak)
   }
 }
 
@@ -81,7 +82,7 @@ test "an event that cancelback undoes in a cautious run is handled again in the 
   for seed in u32(1)..9 {
     world = World { seed, processes: 12, starts: 150, fuel: 8, max_delay: 9, has_lookahead: true }
     limits = Limits { threads: 4, buffers: plain.run(world).peak_buffers + margin, saved_states }
-    rolled_back += (witness.check(world, limits) else panic("it can't fail")).rolled_back
+    rolled_back += witness.check(world, limits).statistics().rolled_back
   }
 
   expect rolled_back > 0

@@ -18,6 +18,9 @@ pub data World {
   has_lookahead: Bool = false,
 }
 
+// A world of 1,000 events, which is sure to roll back on several threads.
+pub const busy = World { seed: 1, processes: 12, starts: 40, fuel: 25, max_delay: 9 }
+
 pub data Token { fuel: Int, value: u64 }
 pub data Send { to: Int, delay: Int, token: Token }
 pub data Reaction { state: u64, sends: List<Send>, is_broken: Bool }

@@ -1,10 +1,8 @@
 import timewarp { Event, Limits, Outbox, SendError, Shortage, Simulation }
-import ./chaos { World }
+import ./chaos { World, busy }
 import ./kinds { all_kinds }
 import ./ring { Barge, Passage, new_ring, sail, usual_passages }
 import ./traps { Fault, Traps }
-
-const busy = World { seed: 1, processes: 12, starts: 40, fuel: 25, max_delay: 9 }
 
 test "speculation meets a failure or a bad send, undoes it, and never reports it" {
   traps = Traps.new(busy, each(Fault.all))
@@ -24,9 +22,9 @@ test "a failure or a bad send that becomes final is reported, after all the outp
 ) {
   traps = Traps.new(World { ..world, is_fragile: false }, fault)
   limits = Limits { threads, buffers: traps.expected.peak_buffers + margin, saved_states }
-  expect traps.check(limits) is not none
+  expect traps.check(limits) is :finished(_)
   if traps.expected.log.is_empty() { return }
-  expect Traps { ..traps, fatal: Int(fatal) % traps.expected.log.size }.check(limits) is none
+  expect Traps { ..traps, fatal: Int(fatal) % traps.expected.log.size }.check(limits) is :failed(_)
 }
 
 // The event at time 5 runs out of buffers with its second message, and then tries to send a third.

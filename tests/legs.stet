@@ -1,5 +1,4 @@
-// Runs a chaos.World in legs, and panics unless each one ends just as the plain model's does. The
-// tests share this with tests/on_threads.stet.
+// Runs a chaos.World in legs, and panics unless each one ends just as the plain model's does.
 import timewarp { Event, Limits, Outbox, Shortage, Simulation, Statistics }
 import ./chaos { Broken, Entry, Token, World }
 import ./plain

@@ -5,54 +5,60 @@ import timewarp { Limits, Statistics }
 import ./chaos { World }
 import ./legs { Journey, Plan }
 import ./plain
+import ./referee { Verdict }
 import ./traps { Fault, Traps }
 import ./witness
 
 const seeds: u32 = 60
 
 fn main() {
-  statistics = check_all()
+  verdicts = check_all()
   cores.at_most(1)
-  if check_all() != statistics { panic("the statistics depend on the number of cores") }
-  Console.print("{statistics.size} runs match the plain model.")
+  if check_all() != verdicts { panic("the statistics depend on the number of cores") }
+  Console.print("{verdicts.size} runs match the plain model.")
 }
 
-fn check_all() -> List<Statistics?> {
-  var statistics = List<Statistics?>()
-  for fault in Fault.all {
-    var sprung = 0
-    for seed in 0..seeds {
-      world = World { seed, processes: 24, starts: 200, fuel: 20, max_delay: 1 + seed % 50 }
-      var traps = Traps.new(World { ..world, has_hot_spot: seed % 5 == 0 }, fault)
-      buffers = traps.expected.peak_buffers + (if seed % 4 == 0 { 0 } else { 1000 })
-      limits = Limits { threads: 2 + seed % 7, buffers }
-      sprung += Int(traps.is_sprung(limits))
-      statistics.push(traps.check(limits))
-
-      last = traps.expected.log.size - 1
-      for fatal in [0, last * Int(seed) / Int(seeds), last] {
-        traps.fatal = fatal
-        statistics.push(traps.check(limits))
-      }
-    }
-
-    if sprung < Int(seeds) / 2 { panic("only {sprung} runs met a trap for {fault.name}") }
+fn check_all() -> List<Verdict> {
+  var verdicts = List<Verdict>()
+  for fault in Fault.all { verdicts += run_with_traps(fault) }
+  for seed in 0..seeds {
+    verdicts += run_cautiously(seed)
+    for leg in run_in_legs(seed) + run_to_moving_end(seed) { verdicts.push(:finished(leg)) }
   }
 
+  verdicts
+}
+
+// The fault is met in futures that are rolled back, and then also in events that become final.
+fn run_with_traps(fault: Fault) -> List<Verdict> {
+  var verdicts = List<Verdict>(), sprung = 0
   for seed in 0..seeds {
-    busy = World { seed, processes: 24, starts: 200, fuel: 20, max_delay: seed % 50 }
-    world = World { ..busy, is_fragile: seed % 5 == 0, has_lookahead: seed % 3 > 0 }
-    peak = plain.run(world).peak_buffers
-    for buffers in [peak - 1, peak, peak + 1000] {
-      statistics.push(witness.check(world, Limits { threads: 2 + seed % 7, buffers }))
+    world = World { seed, processes: 24, starts: 200, fuel: 20, max_delay: 1 + seed % 50 }
+    var traps = Traps.new(World { ..world, has_hot_spot: seed % 5 == 0 }, fault)
+    buffers = traps.expected.peak_buffers + (if seed % 4 == 0 { 0 } else { 1000 })
+    limits = Limits { threads: 2 + seed % 7, buffers }
+    sprung += Int(traps.is_sprung(limits))
+    verdicts.push(traps.check(limits))
+
+    last = traps.expected.log.size - 1
+    for fatal in [0, last * Int(seed) / Int(seeds), last] {
+      traps.fatal = fatal
+      verdicts.push(traps.check(limits))
     }
   }
 
-  for seed in 0..seeds {
-    for leg in run_in_legs(seed) + run_to_moving_end(seed) { statistics.push(leg) }
-  }
+  if sprung < Int(seeds) / 2 { panic("only {sprung} runs met a trap for {fault.name}") }
+  verdicts
+}
 
-  statistics
+// With too few buffers, just enough and plenty.
+fn run_cautiously(seed: u32) -> List<Verdict> {
+  busy = World { seed, processes: 24, starts: 200, fuel: 20, max_delay: seed % 50 }
+  world = World { ..busy, is_fragile: seed % 5 == 0, has_lookahead: seed % 3 > 0 }
+  peak = plain.run(world).peak_buffers
+  [peak - 1, peak, peak + 1000].map(buffers => {
+    witness.check(world, Limits { threads: 2 + seed % 7, buffers })
+  })
 }
 
 // Every other leg is short of buffers, and the run is changed at each pause.

@@ -1,42 +1,17 @@
-import timewarp { Limits, Shortage, Simulation, Statistics }
-import ./chaos { Broken, Entry, World }
+import timewarp { Limits, Shortage, Simulation }
+import ./chaos { World, busy }
 import ./plain
+import ./referee { check }
 
 type Threads = Int where 1 <= it <= 9
 
-// Checks all that a run releases and returns against the plain model. Returns its statistics, or
-// none if it failed just as the plain model says that it should.
-fn check(world: World, limits: Limits) -> Statistics? {
-  expected = plain.run(world)
-  var log = List<Entry>()
-  run = timewarp.run(
-    world.simulation(),
-    limits,
-    (edit state, event, edit outbox) => world.handle(edit state, event, edit outbox),
-    entry => log.push(entry),
-  ) catch failure {
-    match failure {
-      Broken(broken) => expect expected.broken == broken and log == expected.log
-      Shortage(shortage) => panic("{shortage}")
-    }
-
-    return none
-  }
-
-  expect expected.broken is none and log == expected.log
-  expect run.states == expected.states and run.statistics.events == log.size
-  run.statistics
-}
-
-const busy = World { seed: 1, processes: 12, starts: 40, fuel: 25, max_delay: 9 }
-
 test "with ample memory, a run agrees with the plain model" (world: World, threads: Threads) {
-  _ = check(world, Limits { threads, buffers: 20_000, saved_states: 10_000 })
+  expect not check(world, Limits { threads, buffers: 20_000, saved_states: 10_000 }).is_short()
 }
 
 test "a busy world rolls back on several threads, and not on one" {
   threads = each(1, 2, 3, 4, 12, 256)
-  statistics = check(busy, Limits { threads, buffers: 4000 }) else panic("it can't fail")
+  statistics = check(busy, Limits { threads, buffers: 4000 }).statistics()
   expect statistics.events == 1000
   expect (statistics.rolled_back > 0) == (threads > 1)
   expect (statistics.anti_messages > 0) == (threads > 1)
@@ -44,7 +19,7 @@ test "a busy world rolls back on several threads, and not on one" {
 
 test "times can be far apart, right up to the largest" {
   world = World { ..busy, max_delay: 50, starts: 4, fuel: 40, tick_bits: each(1, 30, 52) }
-  _ = check(world, Limits { threads: each(1, 3), buffers: 100 })
+  expect not check(world, Limits { threads: each(1, 3), buffers: 100 }).is_short()
 
   var simulation = Simulation<Int, Int>.new([0, 0], Int.max_value()), times = List<Int>()
   simulation.schedule(0, 0, Int.max_value() - 2)
@@ -63,7 +38,7 @@ test "times can be far apart, right up to the largest" {
 
 test "only a failure that a sequential run meets is reported" {
   world = World { ..busy, seed: u32(each(0..20)), starts: 8, is_fragile: true }
-  _ = check(world, Limits { threads: 4, buffers: 4000 })
+  expect not check(world, Limits { threads: 4, buffers: 4000 }).is_short()
 }
 
 type Margin = Int where 0 <= it <= 300
@@ -76,8 +51,8 @@ test "a run finishes in the sequential run's buffers, or any more" (
   saved_states: SavedStates,
 ) {
   peak = plain.run(world).peak_buffers
-  _ = check(world, Limits { threads, buffers: peak, saved_states })
-  _ = check(world, Limits { threads, buffers: peak + margin, saved_states })
+  expect not check(world, Limits { threads, buffers: peak, saved_states }).is_short()
+  expect not check(world, Limits { threads, buffers: peak + margin, saved_states }).is_short()
 }
 
 test "cancelback makes room when the buffers fill, even as the load moves" {
@@ -86,7 +61,7 @@ test "cancelback makes room when the buffers fill, even as the load moves" {
   for seed in u32(1)..17 {
     world = World { ..busy, seed, starts: 150, fuel: 8, max_delay: 40, has_hot_spot }
     buffers = plain.run(world).peak_buffers + margin
-    statistics = check(world, Limits { threads, buffers }) else panic("it can't fail")
+    statistics = check(world, Limits { threads, buffers }).statistics()
     cancelbacks += statistics.cancelbacks
   }
 
@@ -96,34 +71,13 @@ test "cancelback makes room when the buffers fill, even as the load moves" {
 
 test "cancelback makes room when the saved states fill" {
   limits = Limits { threads: 3, buffers: 1000, saved_states: 4 }
-  expect (check(busy, limits) else panic("it can't fail")).cancelbacks > 0
+  expect check(busy, limits).statistics().cancelbacks > 0
 }
 
 test "a run finishes with hardly any saved states, even if everything happens at once" {
   world = World { ..busy, max_delay: each(0, 1, 9) }
-  _ = check(world, Limits { threads: 3, buffers: 1000, saved_states: each(1, 2, 7) })
-}
-
-// Expects a run to stop at the very event where a sequential one needs more buffers than it has.
-fn check_shortage(world: World, limits: Limits) {
-  expected = plain.run(world)
-  starts = world.first_sends().count(send => send.delay < world.until())
-  (done, time, needed) = if starts > limits.buffers {
-    (0, 0, starts)
-  } else {
-    at = expected.buffers.find_where(n => n > limits.buffers) else panic("it's meant to be short")
-    (at, expected.log[at].time, expected.buffers[at])
-  }
-
-  var log = List<Entry>()
-  expect timewarp.run(
-    world.simulation(),
-    limits,
-    (edit state, event, edit outbox) => world.handle(edit state, event, edit outbox),
-    entry => log.push(entry),
-  ) fails Shortage { time, needed, buffers: limits.buffers }
-
-  expect log == expected.log[..done]
+  expect not check(world, Limits { threads: 3, buffers: 1000, saved_states: each(1, 2, 7) })
+    .is_short()
 }
 
 test "with fewer buffers than a sequential run, the shortage is reported" (
@@ -134,13 +88,13 @@ test "with fewer buffers than a sequential run, the shortage is reported" (
 ) {
   peak = plain.run(world).peak_buffers
   if peak == 0 { return }
-  check_shortage(world, Limits { threads, buffers: peak - 1, saved_states })
-  check_shortage(world, Limits { threads, buffers: lack % peak, saved_states })
+  expect check(world, Limits { threads, buffers: peak - 1, saved_states }).is_short()
+  expect check(world, Limits { threads, buffers: lack % peak, saved_states }).is_short()
 }
 
 test "a shortage comes after all the output that a sequential run could give" {
   buffers = plain.run(busy).peak_buffers - each(1, 2, 20)
-  check_shortage(busy, Limits { threads: each(1, 2, 5), buffers })
+  expect check(busy, Limits { threads: each(1, 2, 5), buffers }).is_short()
 }
 
 data Enough {}

@@ -1,8 +1,9 @@
 // A chaos.World with traps in it. Many of the events that only speculation can reach fail, and so
-// may one that a sequential run does reach. The tests share this with tests/on_threads.stet.
-import timewarp { Event, Limits, Outbox, Statistics }
+// may one that a sequential run does reach.
+import timewarp { Event, Limits, Outbox }
 import ./chaos { Broken, Entry, Token, World }
 import ./plain
+import ./referee { Expected, Failure, Verdict }
 
 pub type Fault =
   | broken
@@ -52,42 +53,27 @@ fn Traps.handle(self, edit state: u64, event: Event<Token>, edit outbox: Outbox<
   entry
 }
 
-fn Traps.failure_at(self, entry: Entry) -> Text {
+fn Traps.failure_at(self, entry: Entry) -> Failure {
   match @fault {
-    :broken => "broken at {entry.time} in {entry.process}"
-    :past_the_last_process => "{timewarp.SendError.no_such_process(@world.processes)}"
-    :before_the_first_process => "{timewarp.SendError.no_such_process(-1)}"
-    :in_the_past => "{timewarp.SendError.in_the_past}"
-    :too_many => "{timewarp.SendError.too_many_sends(chaos.max_sends)}"
-    :too_soon => "{timewarp.SendError.too_soon(@world.lookahead() - 1, @world.lookahead())}"
+    :broken => :broken(Broken { time: entry.time, process: entry.process })
+    :past_the_last_process => :bad_send(:no_such_process(@world.processes))
+    :before_the_first_process => :bad_send(:no_such_process(-1))
+    :in_the_past => :bad_send(:in_the_past)
+    :too_many => :bad_send(:too_many_sends(chaos.max_sends))
+    :too_soon => :bad_send(:too_soon(@world.lookahead() - 1, @world.lookahead()))
   }
 }
 
 // Panics unless a run releases and returns just what the plain model does, up to the fatal event.
-// Returns its statistics, or none if there's such an event.
-pub fn Traps.check(self, limits: Limits) -> Statistics? {
-  var log = List<Entry>()
-  run = timewarp.run(
-    @world.simulation(),
-    limits,
-    (edit state, event, edit outbox) => @handle(edit state, event, edit outbox),
-    entry => log.push(entry),
-  ) catch e {
-    failure = match e {
-      Broken(broken) => "broken at {broken.time} in {broken.process}"
-      timewarp.SendError(error) => "{error}"
-      timewarp.Shortage(shortage) => "{shortage}"
-    }
-
-    at = @fatal else panic("a failure that was never final was reported: {failure}")
-    if failure != @failure_at(@expected.log[at]) { panic("the wrong failure: {failure}") }
-    if log != @expected.log[..at] { panic("the output before a failure is wrong") }
-    return none
+pub fn Traps.check(self, limits: Limits) -> Verdict {
+  expected = match @fatal {
+    some(at) => Expected { log: @expected.log[..at], failure: @failure_at(@expected.log[at]) }
+    none => Expected { log: @expected.log, states: @expected.states }
   }
 
-  if @fatal is not none { panic("a final failure was lost") }
-  if log != @expected.log or run.states != @expected.states { panic("the results are wrong") }
-  run.statistics
+  referee.check_handler(@world, limits, expected, (edit state, event, edit outbox) => {
+    @handle(edit state, event, edit outbox)
+  })
 }
 
 // Checks a run that only fails in futures that are rolled back, and returns whether it met a trap.
