@@ -1,82 +1,30 @@
 // An event that's due far ahead mustn't be run again and again, whatever throws its work away: a
 // straggler, a lack of room, a failure in a false state, or processes that move between threads.
-import timewarp { Event, Limits, Outbox, Simulation }
+import timewarp { Limits }
 import ./marks { count_marks, leave_mark }
+import ./season { Message, Report, Season }
 
-type Message = barge(Int) | report(Int) | toll(Int) | notice
 data Early {}
+data Outcome { events: Int, outputs: List<Report>, states: List<Int> }
 
-data Traffic {
-  locks: Int where 2 <= it <= 16,
-  barges: Int where 1 <= it <= 4,
-  legs: Int where 500 <= it <= 1500,  // How long the season is.
-  leg_bits: Int where 0 <= it <= 40,  // A leg takes 2 to this power.
-  // How many locks further on a barge goes. With 0, the lookahead is the whole season.
-  stride: Int where 0 <= it <= 3,
-  reports: Int where 1 <= it <= 100,
-  spacing: Int where 0 <= it <= 4,  // The legs between reports, of which the last is at the end.
-  notices: Int where 0 <= it <= 3,  // What each report sends.
-  has_tolls: Bool,                  // Whether the first barge sends one for the end on each leg.
-  is_strict: Bool,                  // Whether a report fails in a false state.
-}
-
-fn Traffic.simulation(self) -> Simulation<Int, Message> {
-  until = (@legs + 1) << @leg_bits
-  lookahead = if @stride == 0 { until } else { 1 << @leg_bits }
-  var simulation = Simulation<Int, Message>.new(List.filled(@locks, 0), until, lookahead: lookahead)
-  for i in 0..@barges { simulation.schedule(i * @locks / @barges, 0, :barge(i)) }
-  for i in 0..@reports {
-    simulation.schedule(i % @locks, (@legs - i * @spacing) << @leg_bits, :report(i))
-  }
-
-  simulation
-}
-
-// A report's output is its number and its lock's count.
-fn Traffic.handle(
-  self,
-  edit count: Int,
-  event: Event<Message>,
-  edit outbox: Outbox<Message>,
-) -> (Int, Int)? {
-  count += 1
-  match event.message {
-    :barge(number) => {
-      outbox.send((event.process + @stride) % @locks, 1 << @leg_bits, event.message)
-      if @has_tolls and number == 0 {
-        delay = (@legs << @leg_bits) - event.time
-        outbox.send(event.process, delay, :toll(event.time >> @leg_bits))
-      }
-    }
-    :report(number) => {
-      for _ in 0..@notices { outbox.send(event.process, 0, :notice) }
-      return (number, count)
-    }
-    :toll(_) | :notice => {}
-  }
-
-  none
-}
-
-// Checks a run against a sequential one, and returns how many times `watched` is run. The buffers
-// in `limits` are those beyond the sequential run's.
-fn Traffic.count_runs(self, watched: Message, limits: Limits) -> Int {
-  var true_outputs = List<(Int, Int)>()
-  expected = timewarp.run_sequentially(
-    @simulation(),
-    (edit count, event, edit outbox) => @handle(edit count, event, edit outbox),
-    output => true_outputs.push(output),
-  )
-
+// Checks a run, and returns how many times `watched` is run. If it's strict, a report fails in a
+// false state.
+fn count_runs(
+  model: Season,
+  limits: Limits,
+  watched: Message,
+  expected: Outcome,
+  is_strict: Bool = false,
+) -> Int {
   count_marks(size => {
-    var outputs = List<(Int, Int)>()
+    var outputs = List<Report>()
     run = timewarp.run(
-      @simulation(),
-      Limits { ..limits, buffers: expected.peak_buffers + limits.buffers },
+      model.simulation(),
+      limits,
       (edit count, event, edit outbox) => {
         if event.message == watched { leave_mark(size) }
-        output = @handle(edit count, event, edit outbox)
-        if @is_strict and output is some(found) and not true_outputs.has(found) { fail Early {} }
+        output = model.handle(edit count, event, edit outbox)
+        if is_strict and output is some(found) and not expected.outputs.has(found) { fail Early {} }
         output
       },
       output => outputs.push(output),
@@ -84,8 +32,98 @@ fn Traffic.count_runs(self, watched: Message, limits: Limits) -> Int {
       panic("it can't fail")
     }
 
-    expect run.states == expected.states and outputs == true_outputs
+    expect Outcome { events: run.statistics.events, outputs, states: run.states } == expected
   })
+}
+
+// Returns how many times a report is run, on two threads or four.
+fn count_reports(model: Season, number: Int, expected: Outcome) -> Int {
+  count_runs(model, Limits { threads: each(2, 4), buffers: 1000 }, :report(number), expected)
+}
+
+const one_barge: List<Int> = [25_001, 25_000, 25_000, 25_000]
+
+test "a report at the end of the season is run 50 times at most" {
+  model = Season { locks: 4, legs: 100_000, reports: 1, report_lock: each(0, 3) }
+  expected = Outcome {
+    events: 100_002,
+    outputs: [Report { number: 0, count: 25_000 }],
+    states: one_barge,
+  }
+
+  expect 1 <= count_reports(model, 0, expected) <= 50
+}
+
+test "none of ten reports is run more than 50 times" {
+  set_time_limit(120s)
+  model = Season { locks: 4, legs: 100_000, reports: 10, spacing: 10_000 }
+  outputs = List.filled_by(10, i => Report { number: 9 - i, count: 2500 * (i + 1) })
+  expected = Outcome { events: 100_011, outputs, states: one_barge }
+  expect 1 <= count_reports(model, each(0..10), expected) <= 50
+}
+
+test "a report behind eight barges is run 50 times at most" {
+  model = Season { locks: 64, legs: 100_000, barges: 8, reports: 1 }
+  states = List.filled_by(64, lock => 12_500 + Int(lock % 8 == 0))
+  expected = Outcome { events: 800_009, outputs: [Report { number: 0, count: 12_500 }], states }
+  expect 1 <= count_reports(model, 0, expected) <= 50
+}
+
+test "each toll is only rolled back a few times" {
+  model = Season { locks: 4, legs: 2000, has_tolls: true }
+  run = timewarp.run(
+    model.simulation(),
+    Limits { threads: 4, buffers: 18_386, saved_states: each(1024, 65_536) },
+    (edit count, event, edit outbox) => model.handle(edit count, event, edit outbox),
+    _ => {},
+  )
+
+  expect run.statistics.events == 4002 and run.states == [1002, 1000, 1000, 1000]
+  expect run.statistics.rolled_back <= 5 * 2001
+}
+
+// The ranges that a generated Season is drawn from. Its reports are at one lock after another.
+data Traffic {
+  locks: Int where 2 <= it <= 16,
+  barges: Int where 1 <= it <= 4,
+  legs: Int where 500 <= it <= 1500,
+  leg_bits: Int where 0 <= it <= 40,
+  stride: Int where 0 <= it <= 3,
+  reports: Int where 1 <= it <= 100,
+  spacing: Int where 0 <= it <= 4,
+  notices: Int where 0 <= it <= 3,
+  has_tolls: Bool,
+  is_strict: Bool,
+}
+
+// Checks a run against a sequential one, and returns how many times `watched` is run. The buffers
+// in `limits` are those beyond the sequential run's.
+fn Traffic.count_runs(self, watched: Message, limits: Limits) -> Int {
+  Traffic { locks, barges, legs, leg_bits, stride, reports, spacing, notices, has_tolls, .. } = self
+  model = Season {
+    locks,
+    legs,
+    leg_bits,
+    barges,
+    stride,
+    has_tolls,
+    reports,
+    spacing,
+    report_stride: 1,
+    counts_reports: true,
+    notices,
+  }
+
+  var outputs = List<Report>()
+  run = timewarp.run_sequentially(
+    model.simulation(),
+    (edit count, event, edit outbox) => model.handle(edit count, event, edit outbox),
+    output => outputs.push(output),
+  )
+
+  expected = Outcome { events: run.events, outputs, states: run.states }
+  buffers = run.peak_buffers + limits.buffers
+  count_runs(model, Limits { ..limits, buffers }, watched, expected, @is_strict)
 }
 
 // This doesn't grow with the season, which has hundreds of laps.

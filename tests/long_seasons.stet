@@ -9,7 +9,7 @@ fn check(model: Season, limits: Limits, events: Int, states: [Int], outputs: [In
     model.simulation(),
     limits,
     (edit count, event, edit outbox) => model.handle(edit count, event, edit outbox),
-    output => released.push(output),
+    report => released.push(report.count),
   )
 
   took = Clock.monotonic() - start
@@ -23,7 +23,7 @@ fn check(model: Season, limits: Limits, events: Int, states: [Int], outputs: [In
 
 fn check_reports() {
   for (threads, report_lock) in [(2, 0), (4, 0), (2, 3), (4, 3)] {
-    model = Season { locks: 4, end: 100_000, reports: 1, report_lock, effort: 1_000_000 }
+    model = Season { locks: 4, legs: 100_000, reports: 1, report_lock, effort: 1_000_000 }
     states = [25_001, 25_000, 25_000, 25_000]
     counts = check(model, Limits { threads, buffers: 1000 }, 100_002, states, [25_000])
     if counts.rolled_back >= 50 { panic("the report was run again and again") }
@@ -36,7 +36,7 @@ fn check_tolls(model: Season, limits: Limits, events: Int, states: [Int]) {
 }
 
 fn check_few_locks_with_tolls() {
-  model = Season { locks: 4, end: 200_000, has_tolls: true }
+  model = Season { locks: 4, legs: 200_000, has_tolls: true }
   states = [100_002, 100_000, 100_000, 100_000]
   for saved_states in [65_536, 1024] {
     limits = Limits { threads: 4, buffers: 216_386, saved_states }
@@ -54,7 +54,7 @@ fn check_few_locks_with_tolls() {
 }
 
 fn check_many_locks_with_tolls() {
-  model = Season { locks: 64, end: 1_000_000, has_tolls: true }
+  model = Season { locks: 64, legs: 1_000_000, has_tolls: true }
   states = List.filled_by(64, lock => if lock == 0 { 31_252 } else { 31_250 })
   check_tolls(
     model,
@@ -65,7 +65,7 @@ fn check_many_locks_with_tolls() {
 }
 
 fn check_closings() {
-  model = Season { locks: 4096, end: 2_000_000, has_closings: true }
+  model = Season { locks: 4096, legs: 2_000_000, has_closings: true }
   states = List.filled_by(4096, lock => if lock <= 1152 { 490 } else { 489 })
   for buffers in [20_000, 4_000_000] {
     _ = check(model, Limits { threads: 4, buffers, cautious: true }, 2_004_097, states, [])

@@ -1,43 +1,67 @@
 // Barges go round a ring of locks for a season, while other events wait for its end. Each lock
-// counts its barges, tolls and closing events.
+// counts the events that it has handled.
 import splitmix
-import timewarp { Event, Outbox, Simulation, Time }
+import timewarp { Event, Outbox, Simulation }
 
-pub type Message = barge | toll | closing | report
+// Barges and reports have numbers, and a toll has the leg on which it was sent.
+pub type Message = barge(Int) | toll(Int) | closing | report(Int) | notice
+
+// What a report finds at its lock.
+pub data Report { number: Int, count: Int }
 
 pub data Season {
   locks: Size,
-  end: Time,
+  legs: Size,                             // How long it is.
+  leg_bits: Int where 0 <= it <= 40 = 0,  // A leg takes 2 to this power.
   barges: Size = 1,
-  has_tolls: Bool = false,     // Whether each passage leaves a toll, which is due at the end.
-  has_closings: Bool = false,  // Whether each lock has an event at the end.
-  reports: Size = 0,           // They're evenly spaced, and the last is at the end.
-  report_lock: Size = 0,
-  effort: Size = 0,  // A million makes a report take some 5 ms.
+  // How many locks further on a barge goes. With 0, the lookahead is the whole season.
+  stride: Size = 1,
+  has_tolls: Bool = false,       // Whether the first barge sends one for the end on each leg.
+  has_closings: Bool = false,    // Whether each lock has an event at the end.
+  reports: Size = 0,             // They're numbered back from the end, where report 0 is.
+  spacing: Size = 0,             // The legs between them.
+  report_lock: Size = 0,         // Where report 0 is.
+  report_stride: Size = 0,       // How many locks further on each of the others is.
+  counts_reports: Bool = false,  // Whether a report adds to the count, or only reads it.
+  notices: Size = 0,             // What each report sends.
+  effort: Size = 0,              // A million makes a report take some 5 ms.
 }
 
 pub fn Season.simulation(self) -> Simulation<Int, Message> {
-  var simulation = Simulation<Int, Message>.new(List.filled(@locks, 0), @end + 1, lookahead: 1)
-  for barge in 0..@barges { simulation.schedule(barge * @locks / @barges, 0, :barge) }
-  for lock in 0..Int(@has_closings) * @locks { simulation.schedule(lock, @end, :closing) }
-  for report in 1..=@reports {
-    simulation.schedule(@report_lock, report * @end / @reports, :report)
+  until = (@legs + 1) << @leg_bits
+  lookahead = if @stride == 0 { until } else { 1 << @leg_bits }
+  var simulation = Simulation<Int, Message>.new(List.filled(@locks, 0), until, lookahead: lookahead)
+  for i in 0..@barges { simulation.schedule(i * @locks / @barges, 0, :barge(i)) }
+  for lock in 0..Int(@has_closings) * @locks { simulation.schedule(lock, @end(), :closing) }
+  for i in 0..@reports {
+    lock = (@report_lock + i * @report_stride) % @locks
+    simulation.schedule(lock, (@legs - i * @spacing) << @leg_bits, :report(i))
   }
 
   simulation
 }
+
+fn Season.end(self) -> Int { @legs << @leg_bits }
 
 pub fn Season.handle(
   self,
   edit count: Int,
   event: Event<Message>,
   edit outbox: Outbox<Message>,
-) -> Int? {
-  if event.message == :report { return @work_out(count) }
-  count += 1
-  if event.message == :barge {
-    outbox.send((event.process + 1) % @locks, 1, :barge)
-    if @has_tolls { outbox.send(event.process, @end - event.time, :toll) }
+) -> Report? {
+  if @counts_reports or event.message is not :report(_) { count += 1 }
+  match event.message {
+    :barge(number) => {
+      outbox.send((event.process + @stride) % @locks, 1 << @leg_bits, event.message)
+      if @has_tolls and number == 0 {
+        outbox.send(event.process, @end() - event.time, :toll(event.time >> @leg_bits))
+      }
+    }
+    :report(number) => {
+      for _ in 0..@notices { outbox.send(event.process, 0, :notice) }
+      return Report { number, count: @work_out(count) }
+    }
+    :toll(_) | :closing | :notice => {}
   }
 
   none

@@ -45,7 +45,15 @@ fn main() -> u8 {
   var slow = 0
   for locks in [4, 64, 4096] {
     for has_tolls in [false, true] {
-      model = Season { locks, end: 50_000, has_tolls, has_closings: true, reports: 10 }
+      model = Season {
+        locks,
+        legs: 50_000,
+        has_tolls,
+        has_closings: true,
+        reports: 10,
+        spacing: 5000,
+      }
+
       limits = Limits { threads: 4, buffers: if has_tolls { 60_000 } else { 5000 } }
       slow += count_slow(model, Limits { ..limits, threads: 1 })
       for cautious in [false, true] {
