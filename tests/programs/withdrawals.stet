@@ -1,4 +1,4 @@
-// Times runs in which a great many messages are withdrawn at once. test/withdrawals.sh builds it.
+// A rollback that withdraws 100,000 messages has to take time in proportion to them.
 import cores
 import timewarp { Event, Limits, Outbox, Simulation }
 

@@ -1,8 +1,7 @@
-// Moves the end of the demo's default model, at full size and on real threads. test/moves.sh
-// builds it.
+// Moves the end of the demo's default model from day 10 to day 100, on real threads.
 import timewarp { Limits, Simulation }
-import ../src/canals/network { Network }
-import ../src/canals/traffic { Lock, Message, day }
+import ../../src/canals/network { Network }
+import ../../src/canals/traffic { Lock, Message, day }
 
 type Canals = Simulation<Lock, Message>
 

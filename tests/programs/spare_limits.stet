@@ -1,8 +1,7 @@
-// Times runs that have far more buffers or saved states than they need. test/spare_limits.sh builds
-// it.
+// Buffers and saved states that a run doesn't need mustn't multiply the time of its events.
 import cores
 import timewarp { Limits }
-import ./season { Season }
+import ../season { Season }
 
 // Spare limits should cost an event little or nothing. These leave room for noise.
 const max_slowdown = 3

@@ -1,6 +1,7 @@
-// Runs large reservoirs on real threads. test/broadcast.sh builds it.
+// Broadcasts to up to 800,000 locks give the right results on real threads, with a pause or
+// without.
 import timewarp { Event, Limits }
-import ./reservoir { Message, Reservoir }
+import ../reservoir { Message, Reservoir }
 
 data Outcome { events: Int, total: Int, took: Duration }
 

@@ -1,6 +1,7 @@
-// Runs seasons at full size on real threads. test/seasons.sh builds it.
+// Runs seasons at full size on real threads, with reports, tolls and closing events that wait for
+// the end.
 import timewarp { Limits, Shortage, Statistics }
-import ./season { Season }
+import ../season { Season }
 
 fn check(model: Season, limits: Limits, events: Int, states: [Int], outputs: [Int]) -> Statistics {
   var released = List<Int>()

@@ -1,13 +1,13 @@
-// Tries failures, cautious runs and pauses on real threads, which a test never has.
-// test/failures.sh builds it.
+// Compares generated runs on real threads with the plain model's: runs whose handlers fail or make
+// bad sends, cautious runs, and runs that are paused, changed and given a new end.
 import cores
 import timewarp { Limits, Statistics }
-import ./chaos { World }
-import ./legs { Journey, Plan }
-import ./plain
-import ./referee { Verdict }
-import ./traps { Fault, Traps }
-import ./witness
+import ../chaos { World }
+import ../legs { Journey, Plan }
+import ../plain
+import ../referee { Verdict }
+import ../traps { Fault, Traps }
+import ../witness
 
 const seeds: u32 = 60
 

@@ -1,6 +1,6 @@
 #!/bin/sh
-# Other tests run parallel loops in order, so this is where the engine meets real threads. The demo
-# exits with 1 unless its deliveries and final states match its sequential run's.
+# Runs the demo unbroken, with each kind of limit. It exits with 1 unless its deliveries and final
+# states match its sequential run's.
 set -e
 scratch=$(mktemp -d)
 trap 'rm -r "$scratch"' EXIT
