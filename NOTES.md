@@ -18,24 +18,28 @@ There are none.
 12. Buffers and saved states that my run doesn't need cost memory and setting up, and don't multiply the time of its events.
 
 ## Other rules
-- Time is a whole number from 0.
 - A message that's dropped takes no buffer, and doesn't count toward `max_sends`.
 - A message that was dropped in a future that was rolled back, or by the event that didn't fit, doesn't limit how late the end can move.
 - A send to a process that doesn't exist, with a negative delay or beyond `max_sends` fails with a `SendError`. So does one that would make a chain of 2^32 sends at one instant.
-- A send to another process with less delay than the lookahead fails too, even if it would be due at `until` or later. A bad process or a negative delay is reported ahead of that, and the other errors after it.
-- A sequential run's `peak_buffers` is the most messages that exist at once, including the one being handled and those that it sends.
+- The lookahead doesn't apply to scheduled events, or to a process's messages to itself.
+- A send to another process with less delay than the lookahead fails with `too_soon`, even if it would be due at `until` or later. A bad process or a negative delay is reported ahead of that, and the other errors after it.
+- A sequential run's `peak_buffers` is the most messages that exist at once, including the one being handled and those that it sends. A leg's also counts the messages that it began with, and that many buffers are enough for the leg on any threads.
 - If an event both fails and wouldn't fit, its failure is reported, and not the shortage.
-- If the waiting messages alone don't fit, that's a shortage even if the leg has nothing to handle. It's at the time that the leg began, which is 0 for a new simulation, and it doesn't change what I may schedule.
+- If the waiting messages alone don't fit, that's a shortage even if the leg has nothing to handle. It's at the time that the leg began, which is 0 for a new simulation, and a run that pauses there comes back unchanged, including what I may schedule.
 - A run that fails returns no states and no paused run. The output that it released still stands.
 - A leg never calls the handler for an event at its pause or later, even speculatively.
-- A pause at a negative time is like any other that's before the paused run's own time.
-- After a pause at an event that didn't fit, scheduling at that time fails until a leg has moved the time on.
+- A pause beyond `until` is at `until`. One at or before the run's own time handles nothing, even if it's negative.
+- A paused run keeps its `until`, `max_sends` and `lookahead`. A move of the end changes only the end and which messages are waiting, and a move to the same end always succeeds.
+- A pause at an event that didn't fit can be partway through an instant. Until a leg has moved the time on, a scheduled event and a new end both have to be later than that.
+- An event that I schedule at a pause counts as scheduled after all the others.
 - Scheduling for a process that doesn't exist is reported ahead of a time in the past. Replacing the state of one fails with `NoSuchProcess`.
-- A paused run with more than 1,024 cut-off messages can't be a constant, since it shares them. A new simulation can be one, with any number.
+- If more than 1,024 messages are cut off, only the first leg copies them, and later ones share that copy. Such a paused run can't be a constant. A new simulation can be one, with any number.
 - Only the engine's own shortage pauses a run. A `Shortage` that the handler or `release` fails with is a failure like any other.
 - A run uses at most one thread for each process and for each core, and accepts up to 256. Those that I ask for beyond the machine's cores aren't ignored, and each gets its own share of the processes. So the results and statistics don't depend on how many cores a run really gets.
 - A run on one thread, or with one process, never speculates. It ignores `saved_states`, and all its statistics but `events` are 0.
 - The "furthest-future" messages that cancelback returns are those that were sent latest. Each thread returns the later half of its own.
+- An event that's due far ahead is run about ten times at most, if the run keeps a steady pace.
 - The count of events rolled back includes those that were undone so that processes could move to another thread, or to pause at a shortage.
 - The demo exits with 1 if its two runs differ, or on a shortage without `--grow`.
+- With `--grow`, the demo prints each shortage and carries on with twice the buffers that were needed. Its statistics are those of all its legs, added up.
 - The demo's `--pause-hours` counts from time 0, so a shortage doesn't shift the later pauses.

@@ -16,7 +16,11 @@ fn main() {
   ring.schedule(to: 0, at: 0, message: Barge { number: 1, minutes_per_leg: 25 })
   ring.schedule(to: 2, at: 5, message: Barge { number: 2, minutes_per_leg: 20 })
 
-  run = timewarp.run(ring, Limits { threads: 2, buffers: 1000 }, handle, passage => {
+  // A sequential run finds the most messages that exist at once. Each of them needs a buffer.
+  needed = timewarp.run_sequentially(ring, handle, _ => {}).peak_buffers
+  Console.print("buffers needed: {needed}")
+
+  run = timewarp.run(ring, Limits { threads: 2, buffers: needed }, handle, passage => {
     Console.print("minute {passage.minute}: barge {passage.barge} at lock {passage.lock}")
   })
 

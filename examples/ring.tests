@@ -5,6 +5,7 @@ test "it prints what README.md says" {
   code = with Console = edit stdout, Log = FakeLog.new() { main() }
   expect code == 0
   expect stdout.out.utf8_lossy().lines() == [
+    "buffers needed: 3",
     "minute 0: barge 1 at lock 0",
     "minute 5: barge 2 at lock 2",
     "minute 25: barge 1 at lock 1",
