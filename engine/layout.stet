@@ -92,7 +92,6 @@ pub proof fn keys_keep_the_order(
   packing_keeps_the_order(layout, extent, a.stamp, b.stamp)
   key_comes_apart(layout.exact_packed(a.stamp), a.address, layout.address_bits)
   key_comes_apart(layout.exact_packed(b.stamp), b.address, layout.address_bits)
-  prove a.key == (layout.exact_packed(a.stamp) << layout.address_bits) + a.address
 }
 
 spec fn Layout.is_for(self, extent: Extent) -> Bool {
